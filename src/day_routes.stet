@@ -1,0 +1,75 @@
+// The routes that set up a day and show its hours.
+import error
+import json { Json }
+import time
+import server/http { Anyone, Request, Response }
+import server/verbs { Verbs }
+import ./access { Manager }
+import ./clock { ClockTime }
+import ./day { Day }
+import ./dock { Berths, Boats, Dock, JobMinutes }
+import ./state { database }
+
+pub fn add_routes(edit router: http.Router<Text>) {
+  router.write("PUT /days/:date", set_up)
+  router.read("GET /days/:date", show)
+}
+
+data Setup is Json {
+  opens: ClockTime,
+  dusk: ClockTime,
+  boats: Boats,
+  berths: Berths = 2,
+  briefing_minutes: JobMinutes = 10,
+  landing_minutes: JobMinutes = 5,
+  service_minutes: JobMinutes = 15,
+  recall_minutes: JobMinutes = 10,
+}
+
+fn Setup.to_dock(self) -> Dock {
+  if @opens.minute >= @dusk.minute { fail error.bad_request("the dock has to open before dusk") }
+  if @opens.minute < @briefing_minutes {
+    fail error.bad_request("the first briefing can't begin before midnight")
+  }
+
+  Dock {
+    opens: @opens.minute,
+    dusk: @dusk.minute,
+    boats: @boats,
+    berths: @berths,
+    briefing_minutes: @briefing_minutes,
+    landing_minutes: @landing_minutes,
+    service_minutes: @service_minutes,
+    recall_minutes: @recall_minutes,
+  }
+}
+
+data DayView is Json { date: time.Date, dock: Setup }
+
+fn view(date: time.Date, day: Day) -> DayView {
+  dock = Setup {
+    opens: ClockTime(day.dock.opens),
+    dusk: ClockTime(day.dock.dusk),
+    boats: day.dock.boats,
+    berths: day.dock.berths,
+    briefing_minutes: day.dock.briefing_minutes,
+    landing_minutes: day.dock.landing_minutes,
+    service_minutes: day.dock.service_minutes,
+    recall_minutes: day.dock.recall_minutes,
+  }
+
+  DayView { date, dock }
+}
+
+fn set_up(manager: Manager, request: Request, date: time.Date, setup: Setup) -> Response {
+  dock = setup.to_dock()
+  database.write(request, manager.caller, (state, _) => {
+    day = Day(dock)
+    state.days.put(date, day)
+    http.json_of(200, view(date, day))
+  })
+}
+
+fn show(_: Anyone, request: Request, date: time.Date) -> DayView {
+  database.read(request, state => view(date, error.found(state.days.get(date))))
+}

@@ -1,0 +1,31 @@
+// Checks the built server, with real sockets and files. The test runner gives it the program's path
+// in PROGRAM, a free port in PORT, and that port's address in URL.
+import exec
+import json { Json }
+import settings
+import web
+
+data Login is Json { name: Text, password: Text }
+data Session is Json { token: Text }
+
+// Starts the server, and waits until it says that it's ready.
+fn start() -> exec.Child {
+  program = settings.program("PROGRAM") else panic("PROGRAM isn't set")
+  options = exec.Start { output: :pipe, error: :inherit, overrides: exec.any_environment() }
+  :started(server) = exec.start(program, options) else panic("the server didn't start")
+  if Exec.stream(server, :output)?.next() is none { panic("the server didn't start") }
+  server
+}
+
+fn main() {
+  url = settings.url("URL") else panic("URL isn't set")
+  api = web.Client { site: web.site(url) }
+  login = json.encode(Login { name: "ann", password: "a long password" })
+  var server = start()
+  _ = api.post_json<Session>("/join", login)
+
+  _ = exec.stop(server, :kill, 0s)
+  server = start()
+  _ = api.post_json<Session>("/login", login)
+  if exec.stop(server, :term, 10s) is not :exited(0) { panic("the server didn't stop cleanly") }
+}
