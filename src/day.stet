@@ -1,8 +1,68 @@
-// One day's plan.
+// One day's plan. `now` is always in minutes from this day's midnight, so it's negative on an
+// earlier day.
 import server/store
-import ./dock { Dock }
+import ./clock { Minute }
+import ./dock { Dock, Slot }
+import ./traffic { Traffic }
+import ./trip { Booking, Length, Trip }
 
-pub type Day { pub readonly dock: Dock }
+// Quotas, which keep a day small enough to save and to replan at once.
+pub const max_trips = 500
+pub const max_trips_per_customer = 20
+
+pub type Day { pub readonly dock: Dock, pub readonly trips: List<Trip> = [] }
+  // **Home before dusk.**
+  claim every trip in @trips {
+    @dock.opens <= trip.slot.launch and trip.slot.back < @dock.dusk
+  }
+
 pub Day is store.Row
 
+pub type Refusal = outside_hours | too_late | no_boat | dock_busy | too_many_trips | has_bookings
+
 pub fn Day.new(dock: Dock) -> Day { Day { dock } }
+
+pub fn Day.change_dock(edit self, dock: Dock) {
+  if dock == @dock { return }
+  if not @trips.is_empty() { fail Refusal.has_bookings }
+  @dock = dock
+}
+
+fn Day.traffic(self) -> Traffic {
+  var traffic = Traffic(@dock)
+  for trip in @trips { traffic.add(trip.slot) }
+
+  traffic
+}
+
+// Returns why a new trip can't go at this time, or none if it can.
+fn Day.refusal(self, traffic: Traffic, launch: Minute, minutes: Length, now: Int) -> Refusal? {
+  if launch < @dock.opens or launch + minutes >= @dock.dusk { return :outside_hours }
+  if @dock.briefing_starts(launch) < now { return :too_late }
+
+  slot = Slot { launch, back: launch + minutes }
+  if not traffic.has_boat_for(slot) { return :no_boat }
+  if not traffic.has_berths_for(slot) { return :dock_busy }
+  none
+}
+
+// Lists the times at which a trip of this length could be booked.
+pub fn Day.free_launches(self, minutes: Length, now: Int) -> List<Minute> {
+  traffic = @traffic()
+  var free = List<Minute>()
+  for launch in @dock.opens..@dock.dusk {
+    if @refusal(traffic, launch, minutes, now) is none { free.push(launch) }
+  }
+
+  free
+}
+
+// Adds the trip at exactly the time that it asks for, or fails with a Refusal.
+pub fn Day.book(edit self, booking: Booking, now: Int) {
+  Booking { customer, terms, .. } = booking
+  if @refusal(@traffic(), terms.launch, terms.minutes, now) is some(reason) { fail reason }
+
+  theirs = @trips.count(trip => trip.booking.customer.id == customer.id)
+  if @trips.size >= max_trips or theirs >= max_trips_per_customer { fail Refusal.too_many_trips }
+  @trips.push(Trip(booking))
+}

@@ -17,3 +17,15 @@ pub data Dock {
   service_minutes: JobMinutes,
   recall_minutes: JobMinutes,  // how long a boat needs to reach the dock once it's called
 } where briefing_minutes <= opens < dusk
+
+// When a boat leaves the dock, and when it's due back there.
+pub data Slot { launch: Minute, back: Minute } where launch < back
+
+pub fn Slot.minutes(self) -> Int { @back - @launch }
+
+pub fn Dock.briefing_starts(self, launch: Minute) -> Int { launch - @briefing_minutes }
+
+pub fn Dock.landing_ends(self, back: Minute) -> Int { back + @landing_minutes }
+
+// When a boat that's due back at `back` can be given to the next party.
+pub fn Dock.boat_is_ready(self, back: Minute) -> Int { @landing_ends(back) + @service_minutes }

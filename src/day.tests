@@ -1,0 +1,56 @@
+import ./samples { at, sample_booking, sample_dock, yesterday }
+
+test "a trip launches after opening and ends before dusk" {
+  var day = Day(sample_dock(4))
+  expect day.book(sample_booking("ann", "08:59", 60), yesterday) fails :outside_hours
+  expect day.book(sample_booking("ann", "17:00", 60), yesterday) fails :outside_hours
+  expect day.book(sample_booking("ann", "17:00", 1439), yesterday) fails :outside_hours
+  day.book(sample_booking("ann", "09:00", 60), yesterday)
+  day.book(sample_booking("bo", "17:00", 59), yesterday)
+}
+
+test "a booking leaves time for its briefing" {
+  var day = Day(sample_dock(4))
+  expect day.book(sample_booking("ann", "10:00", 60), at("09:51")) fails :too_late
+  day.book(sample_booking("ann", "10:00", 60), at("09:50"))
+}
+
+test "the dock briefs and lands only two boats at once" {
+  var day = Day(sample_dock(9))
+  for name in ["ann", "bo"] { day.book(sample_booking(name, "10:00", 60), yesterday) }
+
+  // These would be briefed or land beside the first two, as they're briefed or as they land.
+  expect day.book(sample_booking("cy", each("10:09", "11:14"), 30), yesterday) fails :dock_busy
+  expect day.book(sample_booking("cy", "10:30", each(26, 34)), yesterday) fails :dock_busy
+  day.book(sample_booking("cy", "10:10", 55), yesterday)
+}
+
+test "a boat is landed, fueled, cleaned and briefed between trips" {
+  var day = Day(sample_dock(1))
+  day.book(sample_booking("ann", "11:00", 60), yesterday)
+  expect day.book(sample_booking("bo", each("09:31", "12:29"), 60), yesterday) fails :no_boat
+
+  free = day.free_launches(60, yesterday)
+  expect free.size == 31 + 270
+  expect ["09:00", "09:30", "12:30", "16:59"].all(time => free.has(at(time)))
+}
+
+test "a customer and a day each have a quota" {
+  var day = Day(Dock { ..sample_dock(200, berths: 20), dusk: at("23:00") })
+  for i in 0..max_trips {
+    day.book(sample_booking("{i / 20}", "{clock.ClockTime(540 + i)}", 30), yesterday)
+    if i == 19 {
+      expect day.book(sample_booking("0", "22:00", 30), yesterday) fails :too_many_trips
+    }
+  }
+
+  expect day.book(sample_booking("ann", "22:00", 30), yesterday) fails :too_many_trips
+}
+
+test "the dock can't change under a booking" {
+  var day = Day(sample_dock(1))
+  day.change_dock(sample_dock(2))
+  day.book(sample_booking("ann", "11:00", 60), yesterday)
+  day.change_dock(sample_dock(2))
+  expect day.change_dock(sample_dock(1)) fails :has_bookings
+}
