@@ -1,5 +1,7 @@
 // Times of day at the lake. The plan counts whole minutes from local midnight.
+import settings
 import time
+import zone { Zone }
 
 pub const minutes_per_day = 1440
 
@@ -23,6 +25,26 @@ pub ClockTime is FromText {
 }
 
 pub fn ClockTime.new(minute: Minute) -> ClockTime { ClockTime { minute } }
+
+// Returns the lake's local time at `moment`, in minutes from midnight on `date`. That's negative on
+// an earlier day, and more than any Minute on a later one.
+pub fn minutes_into(date: time.Date, moment: Moment) -> Int {
+  local = settings.Given<Zone>.get().to_local(moment)
+  time.days_between(date, local.date) * minutes_per_day + local.time.hour * 60 + local.time.minute
+}
+
+// Returns whether the lake's clocks are put forward or back between these times, where a difference
+// of two Minutes wouldn't be the time that passed.
+pub fn changes_between(date: time.Date, first: Minute, last: Minute) -> Bool {
+  lake = settings.Given<Zone>.get()
+  :unique(from) = lake.to_moment(local_time(date, first)) else return true
+  :unique(to) = lake.to_moment(local_time(date, last)) else return true
+  (to - from).seconds() != (last - first) * 60
+}
+
+fn local_time(date: time.Date, minute: Minute) -> zone.LocalTime {
+  zone.LocalTime { date, time: time.TimeOfDay.from_ms_since_midnight(minute * 60_000) }
+}
 
 test "a time reads back as it was written" (minute: Minute) {
   expect ClockTime.read("{ClockTime(minute)}") == ClockTime(minute)

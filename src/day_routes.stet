@@ -1,4 +1,4 @@
-// The routes that set up a day and show its hours.
+// The routes that set up a day and show its hours and free times.
 import error
 import json { Json }
 import time
@@ -8,11 +8,14 @@ import ./access { Manager }
 import ./clock { ClockTime }
 import ./day { Day }
 import ./dock { Berths, Boats, Dock, JobMinutes }
+import ./refusals
 import ./state { database }
+import ./trip { Length }
 
 pub fn add_routes(edit router: http.Router<Text>) {
   router.write("PUT /days/:date", set_up)
   router.read("GET /days/:date", show)
+  router.read("GET /days/:date/launches", list_launches)
 }
 
 data Setup is Json {
@@ -63,8 +66,13 @@ fn view(date: time.Date, day: Day) -> DayView {
 
 fn set_up(manager: Manager, request: Request, date: time.Date, setup: Setup) -> Response {
   dock = setup.to_dock()
+  if clock.changes_between(date, dock.briefing_starts(dock.opens), dock.dusk) {
+    fail error.bad_request("the clocks change during those hours")
+  }
+
   database.write(request, manager.caller, (state, _) => {
-    day = Day(dock)
+    var day = state.days.get(date) else Day(dock)
+    day.change_dock(dock) catch e { fail refusals.to_error(e) }
     state.days.put(date, day)
     http.json_of(200, view(date, day))
   })
@@ -72,4 +80,15 @@ fn set_up(manager: Manager, request: Request, date: time.Date, setup: Setup) -> 
 
 fn show(_: Anyone, request: Request, date: time.Date) -> DayView {
   database.read(request, state => view(date, error.found(state.days.get(date))))
+}
+
+data Wanted is http.Query { minutes: Length }
+data Launches is Json { launches: List<ClockTime> }
+
+fn list_launches(_: Anyone, request: Request, date: time.Date, wanted: Wanted) -> Launches {
+  now = clock.minutes_into(date, Clock.now())
+  database.read(request, state => {
+    free = error.found(state.days.get(date)).free_launches(wanted.minutes, now)
+    Launches { launches: free.map(launch => ClockTime(launch)) }
+  })
 }

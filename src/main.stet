@@ -4,6 +4,8 @@
 import cores
 import settings
 import system
+import tzdata
+import zone
 import server/auth
 import server/config
 import server/http
@@ -13,10 +15,12 @@ import ./access
 import ./accounts
 import ./day_routes
 import ./state { database }
+import ./trip_routes
 
 fn add_routes(edit router: http.Router<Text>) {
   accounts.add_routes(edit router)
   day_routes.add_routes(edit router)
+  trip_routes.add_routes(edit router)
   router.health("/healthz", () => true)
 }
 
@@ -28,15 +32,17 @@ fn main() {
   system.private_file_modes()  // so that this machine's other users can't read what it saves
   host = settings.host("HOST") else "127.0.0.1"
   port = settings.port("PORT") else 8080
+  lake_zone = settings.parsed("LAKE_ZONE", tzdata.load, "a time zone such as America/Chicago")
+    else zone.Zone.new_utc()
   http_config = http.Config {
     max_body: 65_536,
     staff_role: access.dockhand_role,
-    logged_params: ["date"],
+    logged_params: ["date", "id"],
   }
 
   // Check the settings first, since opening the data may upgrade it, and that can't be undone.
   http_config.validate(host)
-  with saved_state.Store = database.open() {
+  with saved_state.Store = database.open(), settings.Given = settings.give(lake_zone) {
     members.add_admin_from_env("MANAGER_NAME", "MANAGER_PASSWORD", database, access.manager_role)
     cores.each(config.core_count(port), _ => {
       http.serve(

@@ -1,6 +1,8 @@
 // These tests run the real server on a simulated network, disk and clock, which starts just after
 // 09:00 UTC on 2027-03-01.
-import server/scenarios { TestClient, anonymous, as_user, kill, start }
+import json
+import tasks
+import server/scenarios { Reply, TestClient, anonymous, as_user, kill, start }
 
 const today = "/days/2027-03-01"
 const manager_settings: [Str; 2] = ["MANAGER_NAME=meg", "MANAGER_PASSWORD=meg password"]
@@ -15,6 +17,16 @@ fn log_in(name: Str) -> TestClient {
   as_user(name)
     .with_login(anonymous().post("/login", "name={name}&password={name}+password", :form))
 }
+
+// Sets up today, and returns the manager.
+fn open_dock(boats: Int) -> TestClient {
+  meg = log_in("meg")
+  setup = json.object().put("opens", "09:00").put("dusk", "18:00").put("boats", boats)
+  expect meg.put(today, setup.finish()).status() == 200
+  meg
+}
+
+fn book(customer: TestClient, body: Str) -> Reply { customer.post("{today}/trips", body) }
 
 test "a manager sets up a day, which anyone can see after a crash" with scenarios {
   with_server(() => {
@@ -36,5 +48,45 @@ test "a day that makes no sense is refused" with scenarios {
     expect meg.put(today, `{"opens":"18:00","dusk":"18:00","boats":4}`).status() == 400
     expect meg.put(today, `{"opens":"00:05","dusk":"18:00","boats":4}`).status() == 400
     expect meg.put(today, `{"opens":"09:00","dusk":"18:00","boats":0}`).status() == 400
+  })
+}
+
+test "a customer books a free time, and only they see the trip" with scenarios {
+  with_server(() => {
+    _ = open_dock(1)
+    (ann, bo) = (sign_up("ann"), sign_up("bo"))
+    expect book(ann, `{"launch":"10:00","minutes":60,"min_minutes":61}`).status() == 400
+    id = book(ann, `{"launch":"10:00","minutes":60,"max_delay":30}`).text_at("id")
+
+    expect ann.get("/trips/{id}").text_at("back") == "11:00"
+    expect ann.get("/trips").int_at("trips.0.booked.min_minutes") == 60
+    expect bo.get("/trips/{id}").status() == 404 and bo.get("/trips").int_at("trips.size") == 0
+    expect book(bo, `{"launch":"11:00","minutes":60}`).text_at("error") == "no_boat"
+    expect bo.get("{today}/launches?minutes=60").text_at("launches.0") == "11:30"
+  })
+}
+
+test "when three customers race for the last boat, one gets it" with scenarios {
+  with_server(() => {
+    _ = open_dock(1)
+    customers = ["ann", "bo", "cy"].map(name => sign_up(name))
+    statuses = simulate(only: [], () => tasks.map_index(3, i => {
+      book(customers[i], `{"launch":"10:00","minutes":60}`).status()
+    }))
+
+    expect statuses.sorted() == [201, 409, 409]
+  })
+}
+
+test "times are the lake's own" with scenarios {
+  settings: List<Str> = [manager_settings[0], manager_settings[1], "LAKE_ZONE=Europe/Berlin"]
+  scenarios.run(main, settings: settings, () => {
+    meg = open_dock(1)
+    expect book(meg, `{"launch":"10:05","minutes":60}`).text_at("error") == "too_late"
+    expect book(meg, `{"launch":"10:15","minutes":60}`).status() == 201
+
+    // Summer time begins at 02:00 on this day.
+    expect meg.put("/days/2027-03-28", `{"opens":"01:00","dusk":"18:00","boats":1}`).status() == 400
+    expect meg.put("/days/2027-03-28", `{"opens":"09:00","dusk":"18:00","boats":1}`).status() == 200
   })
 }

@@ -4,9 +4,36 @@ import server/saved_state { Tx }
 import server/store
 import ./access
 import ./day { Day }
+import ./trip { Trip }
 
-pub type State { pub days: store.Table<time.Date, Day> = store.Table() }
+pub data DayIndexes { customer: store.Index<Text> }
+
+pub DayIndexes is store.Indexes<time.Date, Day> {
+  fn add_keys(edit self, _date: time.Date, day: Day) {
+    for trip in day.trips { @customer.add(trip.booking.customer.id) }
+  }
+}
+
+// A whole day is one row, so that Day's claims cover everything that's saved.
+pub type State { pub days: store.Table<time.Date, Day, store.InMemory, DayIndexes> = store.Table() }
 pub State is store.Tables
+
+pub data DatedTrip { date: time.Date, trip: Trip }
+
+// Returns a customer's trips by date, and then in the order that they were booked. Customers'
+// routes find trips only through this, so they never hold anyone else's.
+pub fn State.trips_of(self, customer_id: Str) -> List<DatedTrip> {
+  claim every found in result { found.trip.booking.customer.id == customer_id }
+
+  var trips = List<DatedTrip>()
+  for row in @days.all_with_key(it => it.customer, customer_id) {
+    for trip in row.value().trips {
+      if trip.booking.customer.id == customer_id { trips.push(DatedTrip { date: row.key(), trip }) }
+    }
+  }
+
+  trips
+}
 
 pub const database = saved_state.Database<State>.new()
 

@@ -1,0 +1,67 @@
+// The routes for a customer's own trips.
+import error
+import json { Json }
+import time
+import server/http { Created, Reply, Request, Response, SignedIn }
+import server/verbs { Verbs }
+import ./clock { ClockTime, Minute }
+import ./refusals
+import ./state { database, DatedTrip, State }
+import ./trip { Booking, Customer, Length, Terms }
+import ./trip_view { TripView }
+
+pub fn add_routes(edit router: http.Router<Text>) {
+  router.write("POST /days/:date/trips", book)
+  router.read("GET /trips", list)
+  router.read("GET /trips/:id", show)
+}
+
+// Someone else's trip gets 404, as if it didn't exist.
+fn own_trip(state: State, customer_id: Str, id: Str) -> DatedTrip {
+  error.found(state.trips_of(customer_id).first_where(found => found.trip.booking.id == id))
+}
+
+// A customer who doesn't say otherwise accepts neither a delay nor a shorter trip.
+data NewTrip is Json {
+  launch: ClockTime,
+  minutes: Length,
+  max_delay: Minute = 0,
+  min_minutes: Length? = none,
+}
+
+fn NewTrip.terms(self) -> Terms {
+  min_minutes = @min_minutes else @minutes
+  if min_minutes > @minutes {
+    fail error.bad_request("min_minutes can't be more than minutes")
+  }
+
+  Terms { launch: @launch.minute, minutes: @minutes, max_delay: @max_delay, min_minutes }
+}
+
+fn book(caller: SignedIn<Text>, request: Request, date: time.Date, new: NewTrip) -> Response {
+  terms = new.terms()
+  database.write(request, caller, (state, tx) => {
+    var day = error.found(state.days.get(date))
+    member = tx.members.get(tx.user_id) else panic("a signed-in caller is a member")
+    id = tx.new_id()
+    booking = Booking { id, customer: Customer { id: tx.user_id, name: member.name }, terms }
+    day.book(booking, clock.minutes_into(date, tx.now)) catch e { fail refusals.to_error(e) }
+    state.days.put(date, day)
+    Created(TripView(date, own_trip(state, tx.user_id, id).trip)).respond()
+  })
+}
+
+data Trips is Json { trips: List<TripView> }
+
+fn list(caller: SignedIn<Text>, request: Request) -> Trips {
+  database.read(request, state => {
+    Trips { trips: state.trips_of(caller.id).map(found => TripView(found.date, found.trip)) }
+  })
+}
+
+fn show(caller: SignedIn<Text>, request: Request, id: Str) -> TripView {
+  database.read(request, state => {
+    found = own_trip(state, caller.id, id)
+    TripView(found.date, found.trip)
+  })
+}
