@@ -30,7 +30,9 @@ pub fn Day.change_dock(edit self, dock: Dock) {
 
 fn Day.traffic(self) -> Traffic {
   var traffic = Traffic(@dock)
-  for trip in @trips { traffic.add(trip.slot) }
+  for trip in @trips {
+    if trip.sails() { traffic.add(trip.slot) }
+  }
 
   traffic
 }
@@ -65,4 +67,17 @@ pub fn Day.book(edit self, booking: Booking, now: Int) {
   theirs = @trips.count(trip => trip.booking.customer.id == customer.id)
   if @trips.size >= max_trips or theirs >= max_trips_per_customer { fail Refusal.too_many_trips }
   @trips.push(Trip(booking))
+}
+
+// A customer may cancel until their briefing begins, and gets a rain check for the whole trip.
+pub fn Day.cancel(edit self, id: Str, now: Int) {
+  index = @trips.find_where(trip => trip.booking.id == id) else panic("the trip is on this day")
+  match @trips[index].status {
+    :canceled => return
+    :confirmed => if @dock.briefing_starts(@trips[index].slot.launch) < now {
+      fail Refusal.too_late
+    }
+  }
+
+  @trips[index].cancel()
 }

@@ -54,3 +54,13 @@ test "the dock can't change under a booking" {
   day.change_dock(sample_dock(2))
   expect day.change_dock(sample_dock(1)) fails :has_bookings
 }
+
+test "canceling before the briefing frees the boat and credits every minute" {
+  var day = Day(sample_dock(1))
+  day.book(sample_booking("ann", "11:00", 60), yesterday)
+  expect day.cancel("ann", at("10:51")) fails :too_late
+  for _ in 0..2 { day.cancel("ann", at("10:50")) }
+
+  expect day.trips[0].provided == 0 and day.trips[0].credited == 60
+  day.book(sample_booking("bo", "11:00", 60), at("10:50"))
+}

@@ -90,3 +90,23 @@ test "times are the lake's own" with scenarios {
     expect meg.put("/days/2027-03-28", `{"opens":"09:00","dusk":"18:00","boats":1}`).status() == 200
   })
 }
+
+test "a rain check pays for another trip, once, even if it's spent twice at the same time"
+    with scenarios {
+  with_server(() => {
+    _ = open_dock(4)
+    ann = sign_up("ann")
+    id = book(ann, `{"launch":"10:00","minutes":60}`).text_at("id")
+    expect sign_up("bo").post("/trips/{id}/cancel", "").status() == 404
+    expect ann.post("/trips/{id}/cancel", "").int_at("credited_minutes") == 60
+    expect book(ann, `{"launch":"12:00","minutes":30,"use_credit":31}`).status() == 400
+
+    statuses = simulate(only: [], () => tasks.map_index(2, _ => {
+      book(ann, `{"launch":"12:00","minutes":90,"use_credit":45}`).status()
+    }))
+
+    expect statuses.sorted() == [201, 409]
+    checks = ann.get("/rain-checks")
+    expect checks.int_at("balance") == 15 and checks.int_at("rain_checks.0.minutes") == 60
+  })
+}

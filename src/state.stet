@@ -35,6 +35,25 @@ pub fn State.trips_of(self, customer_id: Str) -> List<DatedTrip> {
   trips
 }
 
+// Returns the minutes of rain checks that a customer has left. It's worked out from their trips, so
+// there's no second ledger to disagree with them.
+pub fn State.credit_of(self, customer_id: Str) -> Int {
+  @trips_of(customer_id).sum(found => found.trip.credited - found.trip.booking.credit_used)
+}
+
+// Returns whether `rule` holds for each trip that a change touches, given the trip as it was and
+// as it is. Either is none if the trip isn't there. Trips keep their places in a day's list.
+fn all_trip_changes(before: State, after: State, rule: fn(Trip?, Trip?) -> Bool) -> Bool {
+  after.days.all_changes(before.days, (_, old_day, new_day) => {
+    for index in 0..max(old_day?.trips.size else 0, new_day?.trips.size else 0) {
+      (was, now) = (old_day?.trips.get(index), new_day?.trips.get(index))
+      if was != now and not rule(was, now) { return false }
+    }
+
+    true
+  })
+}
+
 pub const database = saved_state.Database<State>.new()
 
 pub State is saved_state.Stored {
@@ -43,7 +62,27 @@ pub State is saved_state.Stored {
   fn rules(before: State, after: State, edit tx: Tx) {
     State { days } = after  // A new table won't compile until it's listed here.
 
+    is_manager = tx.role >= access.manager_role
     same_setup = days.all_changes(before.days, (_, was, now) => was?.dock == now?.dock)
-    tx.guard_rule("only a manager sets up a day", same_setup or tx.role >= access.manager_role)
+    tx.guard_rule("only a manager sets up a day", same_setup or is_manager)
+
+    only_own = all_trip_changes(before, after, (_, now) => now?.booking.customer.id == tx.user_id)
+    tx.guard_rule("a customer changes only their own trips", only_own or is_manager)
+
+    credit_kept = all_trip_changes(before, after, (was, now) => match (was, now) {
+      (none, _) => true
+      (some(_), none) => false
+      (some(earlier), some(later)) =>
+        later.booking == earlier.booking and later.credited >= earlier.credited
+    })
+
+    tx.guard_rule("a booking is kept, and its credit is never taken back", credit_kept)
+
+    is_covered = all_trip_changes(before, after, (was, now) => match (was, now) {
+      (none, some(added)) => after.credit_of(added.booking.customer.id) >= 0
+      _ => true
+    })
+
+    tx.guard_rule("nobody spends credit that they don't have", is_covered)
   }
 }

@@ -1,4 +1,4 @@
-// The routes for a customer's own trips.
+// The routes for a customer's own trips and rain checks.
 import error
 import json { Json }
 import time
@@ -14,6 +14,8 @@ pub fn add_routes(edit router: http.Router<Text>) {
   router.write("POST /days/:date/trips", book)
   router.read("GET /trips", list)
   router.read("GET /trips/:id", show)
+  router.write("POST /trips/:id/cancel", cancel)
+  router.read("GET /rain-checks", list_rain_checks)
 }
 
 // Someone else's trip gets 404, as if it didn't exist.
@@ -27,6 +29,7 @@ data NewTrip is Json {
   minutes: Length,
   max_delay: Minute = 0,
   min_minutes: Length? = none,
+  use_credit: Minute = 0,
 }
 
 fn NewTrip.terms(self) -> Terms {
@@ -40,11 +43,20 @@ fn NewTrip.terms(self) -> Terms {
 
 fn book(caller: SignedIn<Text>, request: Request, date: time.Date, new: NewTrip) -> Response {
   terms = new.terms()
+  if new.use_credit > new.minutes {
+    fail error.bad_request("use_credit can't be more than minutes")
+  }
+
   database.write(request, caller, (state, tx) => {
     var day = error.found(state.days.get(date))
+    if new.use_credit > state.credit_of(tx.user_id) {
+      fail error.conflict("your rain checks don't cover that", code: "not_enough_credit")
+    }
+
     member = tx.members.get(tx.user_id) else panic("a signed-in caller is a member")
     id = tx.new_id()
-    booking = Booking { id, customer: Customer { id: tx.user_id, name: member.name }, terms }
+    customer = Customer { id: tx.user_id, name: member.name }
+    booking = Booking { id, customer, terms, credit_used: new.use_credit }
     day.book(booking, clock.minutes_into(date, tx.now)) catch e { fail refusals.to_error(e) }
     state.days.put(date, day)
     Created(TripView(date, own_trip(state, tx.user_id, id).trip)).respond()
@@ -63,5 +75,32 @@ fn show(caller: SignedIn<Text>, request: Request, id: Str) -> TripView {
   database.read(request, state => {
     found = own_trip(state, caller.id, id)
     TripView(found.date, found.trip)
+  })
+}
+
+fn cancel(caller: SignedIn<Text>, request: Request, id: Str) -> Response {
+  database.write(request, caller, (state, tx) => {
+    date = own_trip(state, tx.user_id, id).date
+    var day = state.days.get(date) else panic("the trip was found on this day")
+    day.cancel(id, clock.minutes_into(date, tx.now)) catch e { fail refusals.to_error(e) }
+    state.days.put(date, day)
+    http.json_of(200, TripView(date, own_trip(state, tx.user_id, id).trip))
+  })
+}
+
+data RainCheck is Json { trip: Text, date: time.Date, minutes: Int }
+data RainChecks is Json { balance: Int, rain_checks: List<RainCheck> }
+
+fn list_rain_checks(caller: SignedIn<Text>, request: Request) -> RainChecks {
+  database.read(request, state => {
+    rain_checks = state.trips_of(caller.id)
+      .filter(found => found.trip.credited > 0)
+      .map(found => RainCheck {
+        trip: found.trip.booking.id,
+        date: found.date,
+        minutes: found.trip.credited,
+      })
+
+    RainChecks { balance: state.credit_of(caller.id), rain_checks }
   })
 }

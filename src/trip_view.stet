@@ -2,7 +2,7 @@
 import json { Json }
 import time
 import ./clock { ClockTime }
-import ./trip { Trip }
+import ./trip { Status, Trip }
 
 pub data TermsView is Json { launch: ClockTime, minutes: Int, max_delay: Int, min_minutes: Int }
 
@@ -11,11 +11,22 @@ pub data TripView is Json {
   date: time.Date,
   customer: Text,
   booked: TermsView,
-  launch: ClockTime,
-  back: ClockTime,
+  status: Status,
+  launch: ClockTime?,  // These two are left out unless the trip has a place in the plan.
+  back: ClockTime?,
+  paid_minutes: Int,
+  paid_with_credit: Int,
+  provided_minutes: Int,
+  credited_minutes: Int,
 }
 
 pub fn TripView.new(date: time.Date, trip: Trip) -> TripView {
+  claim result.paid_minutes == trip.booking.terms.minutes
+  claim result.provided_minutes == trip.provided and result.credited_minutes == trip.credited
+  claim result.paid_minutes == result.provided_minutes + result.credited_minutes
+  claim if result.launch is some(launch) { launch.minute == trip.slot.launch }
+  claim if result.back is some(back) { back.minute == trip.slot.back }
+
   terms = trip.booking.terms
   TripView {
     id: trip.booking.id,
@@ -27,7 +38,12 @@ pub fn TripView.new(date: time.Date, trip: Trip) -> TripView {
       max_delay: terms.max_delay,
       min_minutes: terms.min_minutes,
     },
-    launch: ClockTime(trip.slot.launch),
-    back: ClockTime(trip.slot.back),
+    status: trip.status,
+    launch: if trip.sails() { ClockTime(trip.slot.launch) } else { none },
+    back: if trip.sails() { ClockTime(trip.slot.back) } else { none },
+    paid_minutes: terms.minutes,
+    paid_with_credit: trip.booking.credit_used,
+    provided_minutes: trip.provided,
+    credited_minutes: trip.credited,
   }
 }

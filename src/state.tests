@@ -1,0 +1,56 @@
+// These tests break each rule in `State.rules` on purpose. The routes never do, so nothing else
+// would notice if a rule were weakened or removed.
+import ./samples { sample_booking, sample_dock, yesterday }
+import ./trip { Booking }
+
+const date = time.Date { year: 2027, month: 3, day: 1 }
+
+// Ann has a trip, and Bo has canceled one of 60 minutes.
+fn sample_day() -> Day {
+  var day = Day(sample_dock(2))
+  day.book(sample_booking("ann", "10:00", 60), yesterday)
+  day.book(sample_booking("bo", "12:00", 60), yesterday)
+  day.cancel("bo", yesterday)
+  day
+}
+
+// Returns whether the rules let this user make this edit to the sample day. Meg is the manager.
+fn is_allowed(user_id: Str, make_edit: fn(edit Day) fails day.Refusal) -> Bool {
+  var before = State {}, changed = sample_day()
+  before.days.put(date, changed)
+  make_edit(edit changed)
+
+  role = if user_id == "meg" { access.manager_role } else { 0 }
+  var after = copy before, tx = saved_state.fake_tx(user_id, Moment.epoch(), role)
+  after.days.put(date, changed)
+  saved_state.run_rules(before, after, edit tx)
+  tx.broken_rule is none
+}
+
+test "only a manager sets up a day" {
+  role = each(0, access.dockhand_role, access.manager_role)
+  var after = State {}, tx = saved_state.fake_tx("ann", Moment.epoch(), role)
+  after.days.put(date, Day(sample_dock(1)))
+  saved_state.run_rules(State {}, after, edit tx)
+  expect (tx.broken_rule is none) == (role == access.manager_role)
+}
+
+test "a customer changes only their own trips" {
+  expect is_allowed(each("ann", "meg"), changed => changed.cancel("ann", yesterday))
+  expect not is_allowed("bo", changed => changed.cancel("ann", yesterday))
+}
+
+test "a booking is kept, and its credit is never taken back" {
+  expect not is_allowed("meg", changed => { changed = Day(sample_dock(2)) })
+  expect not is_allowed("meg", changed => {
+    changed = Day(sample_dock(2))
+    changed.book(sample_booking("ann", "10:00", 60), yesterday)
+    changed.book(sample_booking("bo", "12:00", 60), yesterday)
+  })
+}
+
+test "nobody spends credit that they don't have" {
+  credit_used = each(60, 61)
+  booking = Booking { ..sample_booking("bo", "14:00", 90), credit_used }
+  expect is_allowed("bo", changed => changed.book(booking, yesterday)) == (credit_used == 60)
+}
