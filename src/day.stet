@@ -67,6 +67,7 @@ pub fn Day.book(edit self, booking: Booking, now: Int) {
   theirs = @trips.count(trip => trip.booking.customer.id == customer.id)
   if @trips.size >= max_trips or theirs >= max_trips_per_customer { fail Refusal.too_many_trips }
   @trips.push(Trip(booking))
+  @assign_boats(now)
 }
 
 // A customer may cancel until their briefing begins, and gets a rain check for the whole trip.
@@ -80,4 +81,22 @@ pub fn Day.cancel(edit self, id: Str, now: Int) {
   }
 
   @trips[index].cancel()
+}
+
+// Gives each trip, in the order of launch, the boat that has been ready the longest. That always
+// finds one, as long as the fleet is never exceeded. A party keeps its boat once it's being
+// briefed.
+fn Day.assign_boats(edit self, now: Int) {
+  var ready_at = List.filled(@dock.boats, 0), order = List.filled_by(@trips.size, index => index)
+  order.sort_by(index => @trips[index].slot.launch)
+  for index in order {
+    if not @trips[index].sails() { continue }
+    slot = @trips[index].slot
+    if @dock.briefing_starts(slot.launch) >= now {
+      rested = ready_at.find_min_by(minute => minute) else panic("a fleet has a boat")
+      @trips[index].give_boat(rested + 1)
+    }
+
+    ready_at[@trips[index].boat - 1] = @dock.boat_is_ready(slot.back)
+  }
 }

@@ -64,3 +64,12 @@ test "canceling before the briefing frees the boat and credits every minute" {
   expect day.trips[0].provided == 0 and day.trips[0].credited == 60
   day.book(sample_booking("bo", "11:00", 60), at("10:50"))
 }
+
+test "a party that's being briefed keeps its boat" {
+  var day = Day(sample_dock(3))
+  day.book(sample_booking("ann", "10:00", 60), yesterday)
+  day.book(sample_booking("bo", "10:30", 60), yesterday)
+  day.cancel("ann", yesterday)
+  day.book(sample_booking("cy", "10:40", 60), at("10:25"))
+  expect day.trips[1].boat == 2 and day.trips[2].boat == 1
+}

@@ -3,6 +3,7 @@ import time
 import server/saved_state { Tx }
 import server/store
 import ./access
+import ./audit
 import ./day { Day }
 import ./trip { Trip }
 
@@ -54,6 +55,13 @@ fn all_trip_changes(before: State, after: State, rule: fn(Trip?, Trip?) -> Bool)
   })
 }
 
+// One customer's booking may change which boat another is going to get.
+fn differs_only_in_boat(was: Trip?, now: Trip?) -> Bool {
+  var renumbered = was else return false
+  renumbered.give_boat(now?.boat else return false)
+  now == renumbered
+}
+
 pub const database = saved_state.Database<State>.new()
 
 pub State is saved_state.Stored {
@@ -66,7 +74,10 @@ pub State is saved_state.Stored {
     same_setup = days.all_changes(before.days, (_, was, now) => was?.dock == now?.dock)
     tx.guard_rule("only a manager sets up a day", same_setup or is_manager)
 
-    only_own = all_trip_changes(before, after, (_, now) => now?.booking.customer.id == tx.user_id)
+    only_own = all_trip_changes(before, after, (was, now) => {
+      now?.booking.customer.id == tx.user_id or differs_only_in_boat(was, now)
+    })
+
     tx.guard_rule("a customer changes only their own trips", only_own or is_manager)
 
     credit_kept = all_trip_changes(before, after, (was, now) => match (was, now) {
@@ -84,5 +95,12 @@ pub State is saved_state.Stored {
     })
 
     tx.guard_rule("nobody spends credit that they don't have", is_covered)
+
+    has_room = days.all_changes(before.days, (_, _, now) => match now {
+      some(day) => audit.fits_dock(day.dock, day.trips)
+      none => true
+    })
+
+    tx.guard_rule("no boat or berth is booked twice", has_room)
   }
 }

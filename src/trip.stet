@@ -1,7 +1,7 @@
 // One booking: what the customer asked for, what they're getting, and what they're owed.
 import server/store
 import ./clock { Minute, minutes_per_day }
-import ./dock { Slot }
+import ./dock { Boats, Slot }
 
 pub type Length = Int where 1 <= it < minutes_per_day
 
@@ -25,6 +25,7 @@ pub type Trip {
   pub readonly slot: Slot,
   pub readonly provided: Minute,
   pub readonly credited: Minute,
+  pub readonly boat: Boats = 1,  // its number, which the Day chooses
 }
   // **Every minute is accounted for.**
   claim @booking.terms.minutes == @provided + @credited
@@ -52,3 +53,5 @@ pub fn Trip.cancel(edit self) {
   @credited += @provided
   @provided = 0
 }
+
+pub fn Trip.give_boat(edit self, boat: Boats) { @boat = boat }
