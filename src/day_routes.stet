@@ -1,14 +1,15 @@
-// The routes that set up a day and show its hours and free times.
+// The routes that set up a day and show its hours, free times and running order.
 import error
 import json { Json }
 import time
 import server/http { Anyone, Request, Response }
 import server/verbs { Verbs }
-import ./access { Manager }
+import ./access { Dockhand, Manager }
 import ./clock { ClockTime }
 import ./day { Day }
 import ./dock { Berths, Boats, Dock, JobMinutes }
 import ./refusals
+import ./running_order { Job }
 import ./state { database }
 import ./trip { Length }
 
@@ -16,6 +17,7 @@ pub fn add_routes(edit router: http.Router<Text>) {
   router.write("PUT /days/:date", set_up)
   router.read("GET /days/:date", show)
   router.read("GET /days/:date/launches", list_launches)
+  router.read("GET /days/:date/running-order", show_running_order)
 }
 
 data Setup is Json {
@@ -70,7 +72,7 @@ fn set_up(manager: Manager, request: Request, date: time.Date, setup: Setup) -> 
     fail error.bad_request("the clocks change during those hours")
   }
 
-  database.write(request, manager.caller, (state, _) => {
+  database.write(request, manager, (state, _) => {
     var day = state.days.get(date) else Day(dock)
     day.change_dock(dock) catch e { fail refusals.to_error(e) }
     state.days.put(date, day)
@@ -90,5 +92,13 @@ fn list_launches(_: Anyone, request: Request, date: time.Date, wanted: Wanted) -
   database.read(request, state => {
     free = error.found(state.days.get(date)).free_launches(wanted.minutes, now)
     Launches { launches: free.map(launch => ClockTime(launch)) }
+  })
+}
+
+data RunningOrder is Json { jobs: List<Job> }
+
+fn show_running_order(_: Dockhand, request: Request, date: time.Date) -> RunningOrder {
+  database.read(request, state => {
+    RunningOrder { jobs: running_order.jobs_for(error.found(state.days.get(date))) }
   })
 }

@@ -36,7 +36,7 @@ fn main() {
     else zone.Zone.new_utc()
   http_config = http.Config {
     max_body: 65_536,
-    staff_role: access.dockhand_role,
+    staff_role: access.manager_role,
     logged_params: ["date", "id"],
   }
 

@@ -110,3 +110,20 @@ test "a rain check pays for another trip, once, even if it's spent twice at the 
     expect checks.int_at("balance") == 15 and checks.int_at("rain_checks.0.minutes") == 60
   })
 }
+
+test "the running order is for dockhands, for as long as the manager says" with scenarios {
+  with_server(() => {
+    meg = open_dock(1)
+    (ann, dan) = (sign_up("ann"), sign_up("dan"))
+    expect book(ann, `{"launch":"10:00","minutes":60}`).status() == 201
+    expect dan.get("{today}/running-order").status() == 403
+
+    expect meg.put("/dockhands/dan", "").status() == 204
+    expect dan.get("{today}/running-order").text_at("jobs.0.customer") == "ann"
+    expect dan.put("/dockhands/ann", "").status() == 403
+
+    expect meg.delete("/dockhands/meg").status() == 403
+    expect meg.delete("/dockhands/dan").status() == 204
+    expect dan.get("{today}/running-order").status() == 403
+  })
+}
