@@ -3,6 +3,9 @@
 import server/store
 import ./clock { Minute }
 import ./dock { Dock, Slot }
+import ./lake { Closure, Lake }
+import ./planner
+import ./recalls
 import ./traffic { Traffic }
 import ./trip { Booking, Length, Trip }
 
@@ -10,26 +13,34 @@ import ./trip { Booking, Length, Trip }
 pub const max_trips = 500
 pub const max_trips_per_customer = 20
 
-pub type Day { pub readonly dock: Dock, pub readonly trips: List<Trip> = [] }
-  // **Home before dusk.**
-  claim every trip in @trips {
-    @dock.opens <= trip.slot.launch and trip.slot.back < @dock.dusk
-  }
+pub type Day { pub readonly lake: Lake, pub readonly trips: List<Trip> = [] }
+  // **Safe on the water.** No launch, and no minute that's provided, falls within a closure, and
+  // every boat is due back before dusk.
+  // allow(slow-guard): a day has at most `max_trips`, and only a manager adds closures.
+  claim every trip in @trips { @lake.suits(trip) }
 
 pub Day is store.Row
 
-pub type Refusal = outside_hours | too_late | no_boat | dock_busy | too_many_trips | has_bookings
+pub type Refusal =
+  | outside_hours
+  | too_late
+  | no_boat
+  | dock_busy
+  | too_many_trips
+  | has_bookings
+  | lake_closed
+  | ends_too_soon
 
-pub fn Day.new(dock: Dock) -> Day { Day { dock } }
+pub fn Day.new(dock: Dock) -> Day { Day { lake: Lake { dock } } }
 
 pub fn Day.change_dock(edit self, dock: Dock) {
-  if dock == @dock { return }
+  if dock == @lake.dock { return }
   if not @trips.is_empty() { fail Refusal.has_bookings }
-  @dock = dock
+  @lake.dock = dock
 }
 
 fn Day.traffic(self) -> Traffic {
-  var traffic = Traffic(@dock)
+  var traffic = Traffic(@lake.dock)
   for trip in @trips {
     if trip.sails() { traffic.add(trip.slot) }
   }
@@ -39,10 +50,11 @@ fn Day.traffic(self) -> Traffic {
 
 // Returns why a new trip can't go at this time, or none if it can.
 fn Day.refusal(self, traffic: Traffic, launch: Minute, minutes: Length, now: Int) -> Refusal? {
-  if launch < @dock.opens or launch + minutes >= @dock.dusk { return :outside_hours }
-  if @dock.briefing_starts(launch) < now { return :too_late }
+  if launch < @lake.dock.opens or launch + minutes >= @lake.dock.dusk { return :outside_hours }
+  if @lake.dock.briefing_starts(launch) < now { return :too_late }
 
   slot = Slot { launch, back: launch + minutes }
+  if not @lake.is_open_for(slot) { return :lake_closed }
   if not traffic.has_boat_for(slot) { return :no_boat }
   if not traffic.has_berths_for(slot) { return :dock_busy }
   none
@@ -52,7 +64,7 @@ fn Day.refusal(self, traffic: Traffic, launch: Minute, minutes: Length, now: Int
 pub fn Day.free_launches(self, minutes: Length, now: Int) -> List<Minute> {
   traffic = @traffic()
   var free = List<Minute>()
-  for launch in @dock.opens..@dock.dusk {
+  for launch in @lake.dock.opens..@lake.dock.dusk {
     if @refusal(traffic, launch, minutes, now) is none { free.push(launch) }
   }
 
@@ -75,7 +87,9 @@ pub fn Day.cancel(edit self, id: Str, now: Int) {
   index = @trips.find_where(trip => trip.booking.id == id) else panic("the trip is on this day")
   match @trips[index].status {
     :canceled => return
-    :confirmed => if @dock.briefing_starts(@trips[index].slot.launch) < now {
+    :recalled => fail Refusal.too_late
+    :on_hold => {}
+    :confirmed => if @lake.dock.briefing_starts(@trips[index].slot.launch) < now {
       fail Refusal.too_late
     }
   }
@@ -83,20 +97,53 @@ pub fn Day.cancel(edit self, id: Str, now: Int) {
   @trips[index].cancel()
 }
 
+// Closes the lake, and rebuilds the day. What has happened can't change, so a closure that's given
+// a start in the past begins now.
+pub fn Day.close(edit self, from: Minute, until: Minute?, now: Int) {
+  if now >= @lake.dock.dusk { fail Refusal.too_late }
+  start = max(from, now)
+  if until is some(end) and end <= start { fail Refusal.ends_too_soon }
+
+  var lake = copy @lake
+  lake.closures.push(Closure { from: start, until })
+  @rebuild(lake, now)
+}
+
+// Sets or changes when a closure ends, and rebuilds the day. A time in the past means now. A
+// closure that ends before it has begun is called off.
+pub fn Day.reopen(edit self, closure: Size, until: Minute?, now: Int) {
+  require closure < @lake.closures.size
+
+  // Boats may have launched since it ended.
+  if now > @lake.closures[closure].ends() or now >= @lake.dock.dusk { fail Refusal.too_late }
+
+  var lake = copy @lake
+  from = lake.closures[closure].from
+  lake.closures[closure] = Closure { from, until: until.map(end => max(end, max(from, now))) }
+  @rebuild(lake, now)
+}
+
+fn Day.rebuild(edit self, take lake: Lake, now: Int) {
+  @trips = planner.replan(lake, recalls.recall_boats(lake, @trips, now), now)
+  @lake = lake
+  @assign_boats(now)
+}
+
 // Gives each trip, in the order of launch, the boat that has been ready the longest. That always
 // finds one, as long as the fleet is never exceeded. A party keeps its boat once it's being
 // briefed.
 fn Day.assign_boats(edit self, now: Int) {
-  var ready_at = List.filled(@dock.boats, 0), order = List.filled_by(@trips.size, index => index)
+  var ready_at = List.filled(@lake.dock.boats, 0)
+  var order = List.filled_by(@trips.size, index => index)
   order.sort_by(index => @trips[index].slot.launch)
   for index in order {
     if not @trips[index].sails() { continue }
     slot = @trips[index].slot
-    if @dock.briefing_starts(slot.launch) >= now {
+    if @lake.dock.briefing_starts(slot.launch) >= now {
       rested = ready_at.find_min_by(minute => minute) else panic("a fleet has a boat")
       @trips[index].give_boat(rested + 1)
     }
 
-    ready_at[@trips[index].boat - 1] = @dock.boat_is_ready(slot.back)
+    ready_at[@trips[index].boat - 1] = @lake.dock.boat_is_ready(slot.back)
   }
 }

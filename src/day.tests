@@ -1,4 +1,4 @@
-import ./samples { at, sample_booking, sample_dock, yesterday }
+import ./samples { at, booked_day, outcomes, sample_booking, sample_dock, yesterday }
 
 test "a trip launches after opening and ends before dusk" {
   var day = Day(sample_dock(4))
@@ -72,4 +72,38 @@ test "a party that's being briefed keeps its boat" {
   day.cancel("ann", yesterday)
   day.book(sample_booking("cy", "10:40", 60), at("10:25"))
   expect day.trips[1].boat == 2 and day.trips[2].boat == 1
+}
+
+test "a trip can't be booked into a closure, but can end as it begins or launch as it ends" {
+  var day = Day(sample_dock(4))
+  day.close(at("12:00"), at("13:00"), yesterday)
+  expect day.book(
+    sample_booking("ann", each("11:01", "12:00", "12:59"), 60),
+    yesterday,
+  ) fails :lake_closed
+  for launch in ["11:00", "13:00"] { day.book(sample_booking("ann", launch, 60), yesterday) }
+}
+
+test "a closure can't reach into the past" {
+  var day = booked_day(sample_dock(1), [sample_booking("ann", "10:00", 30)])
+  expect day.close(at("09:00"), at("11:00"), at("11:00")) fails :ends_too_soon
+  expect day.close(at("09:00"), none, at("18:00")) fails :too_late
+
+  day.close(at("09:00"), at("12:00"), at("11:00"))
+  day.reopen(0, at("11:10"), at("11:20"))
+  expect day.lake.closures == [Closure { from: at("11:00"), until: at("11:20") }]
+  expect day.reopen(0, at("15:00"), at("11:21")) fails :too_late
+  expect outcomes(day) == ["confirmed 10:00-10:30 +0"]
+}
+
+test "a trip is on hold only while it could still go, and its customer may give up" {
+  var day = booked_day(sample_dock(2), [
+    sample_booking("ann", "12:00", 60),
+    sample_booking("bo", "12:00", 60, max_delay: 120),
+  ])
+  day.close(0, none, at("12:00"))
+  expect outcomes(day) == ["canceled +60", "on_hold +0"]
+
+  day.cancel("bo", at("12:30"))
+  expect outcomes(day) == ["canceled +60", "canceled +60"]
 }

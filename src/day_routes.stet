@@ -53,14 +53,14 @@ data DayView is Json { date: time.Date, dock: Setup }
 
 fn view(date: time.Date, day: Day) -> DayView {
   dock = Setup {
-    opens: ClockTime(day.dock.opens),
-    dusk: ClockTime(day.dock.dusk),
-    boats: day.dock.boats,
-    berths: day.dock.berths,
-    briefing_minutes: day.dock.briefing_minutes,
-    landing_minutes: day.dock.landing_minutes,
-    service_minutes: day.dock.service_minutes,
-    recall_minutes: day.dock.recall_minutes,
+    opens: ClockTime(day.lake.dock.opens),
+    dusk: ClockTime(day.lake.dock.dusk),
+    boats: day.lake.dock.boats,
+    berths: day.lake.dock.berths,
+    briefing_minutes: day.lake.dock.briefing_minutes,
+    landing_minutes: day.lake.dock.landing_minutes,
+    service_minutes: day.lake.dock.service_minutes,
+    recall_minutes: day.lake.dock.recall_minutes,
   }
 
   DayView { date, dock }

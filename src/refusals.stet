@@ -14,5 +14,7 @@ fn explain(refusal: Refusal) -> error.Sentence {
     :dock_busy => "the dock is full when that trip would be briefed or land"
     :too_many_trips => "the day, or this customer, has too many bookings"
     :has_bookings => "the day already has bookings"
+    :lake_closed => "the lake is closed for some of that time"
+    :ends_too_soon => "a closure has to end after it begins"
   }
 }

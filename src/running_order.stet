@@ -28,10 +28,10 @@ pub fn jobs_for(day: Day) -> List<Job> {
   var jobs = List<(Int, Job)>()
   for trip in day.trips {
     if not trip.sails() { continue }
-    jobs.push(job(day.dock.briefing_starts(trip.slot.launch), :brief, trip))
+    jobs.push(job(day.lake.dock.briefing_starts(trip.slot.launch), :brief, trip))
     jobs.push(job(trip.slot.launch, :launch, trip))
     jobs.push(job(trip.slot.back, :land, trip))
-    jobs.push(job(day.dock.landing_ends(trip.slot.back), :fuel_and_clean, trip))
+    jobs.push(job(day.lake.dock.landing_ends(trip.slot.back), :fuel_and_clean, trip))
   }
 
   jobs.sort_by(((minute, listed)) => (minute, Int(listed.task), listed.boat))

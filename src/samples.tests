@@ -1,5 +1,6 @@
 // Docks and bookings for the tests of the plan.
 import ./clock { ClockTime, Minute }
+import ./day { Day }
 import ./dock { Berths, Boats, Dock }
 import ./trip { Booking, Customer, Length, Terms }
 
@@ -37,5 +38,26 @@ pub fn sample_booking(
     minutes,
     max_delay,
     min_minutes: min_minutes else minutes,
+  })
+}
+
+pub fn booked_day(dock: Dock, bookings: [Booking]) -> Day {
+  var day = Day(dock)
+  for booking in bookings { day.book(booking, yesterday) }
+
+  day
+}
+
+// Describes each trip by its status, its times and its rain check, as in "recalled
+// 10:00-10:40 +30".
+pub fn outcomes(day: Day) -> List<Text> {
+  day.trips.map(trip => {
+    times = if trip.sails() {
+      " {ClockTime(trip.slot.launch)}-{ClockTime(trip.slot.back)}"
+    } else {
+      ""
+    }
+
+    "{trip.status}{times} +{trip.credited}"
   })
 }

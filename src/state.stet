@@ -71,8 +71,8 @@ pub State is saved_state.Stored {
     State { days } = after  // A new table won't compile until it's listed here.
 
     is_manager = tx.role >= access.manager_role
-    same_setup = days.all_changes(before.days, (_, was, now) => was?.dock == now?.dock)
-    tx.guard_rule("only a manager sets up a day", same_setup or is_manager)
+    same_lake = days.all_changes(before.days, (_, was, now) => was?.lake == now?.lake)
+    tx.guard_rule("only a manager sets up a day or closes the lake", same_lake or is_manager)
 
     only_own = all_trip_changes(before, after, (was, now) => {
       now?.booking.customer.id == tx.user_id or differs_only_in_boat(was, now)
@@ -97,7 +97,7 @@ pub State is saved_state.Stored {
     tx.guard_rule("nobody spends credit that they don't have", is_covered)
 
     has_room = days.all_changes(before.days, (_, _, now) => match now {
-      some(day) => audit.fits_dock(day.dock, day.trips)
+      some(day) => audit.fits_dock(day.lake.dock, day.trips)
       none => true
     })
 

@@ -35,6 +35,11 @@ test "only a manager sets up a day" {
   expect (tx.broken_rule is none) == (role == access.manager_role)
 }
 
+test "only a manager closes the lake" {
+  user_id = each("ann", "meg")
+  expect is_allowed(user_id, changed => changed.close(0, 60, yesterday)) == (user_id == "meg")
+}
+
 test "a customer changes only their own trips" {
   expect is_allowed(each("ann", "meg"), changed => changed.cancel("ann", yesterday))
   expect not is_allowed("bo", changed => changed.cancel("ann", yesterday))

@@ -1,6 +1,7 @@
 // Counts the boats and berths in use at each minute, to find where another trip fits.
 import ./clock { Minute }
 import ./dock { Dock, Slot }
+import ./trip { Trip }
 
 pub type Traffic { dock: Dock, boats_used: List<Int>, berths_used: List<Int> }
 
@@ -10,7 +11,18 @@ pub fn Traffic.new(dock: Dock) -> Traffic {
   Traffic { dock, boats_used: unused, berths_used: unused }
 }
 
+pub fn Traffic.of_launched(dock: Dock, trips: [Trip], now: Int) -> Traffic {
+  var traffic = Traffic(dock)
+  for trip in trips {
+    if trip.has_launched(now) { traffic.add(trip.slot) }
+  }
+
+  traffic
+}
+
 pub fn Traffic.add(edit self, slot: Slot) { @count(slot, 1) }
+
+pub fn Traffic.remove(edit self, slot: Slot) { @count(slot, -1) }
 
 fn Traffic.count(edit self, slot: Slot, change: Int) {
   briefing = @dock.briefing_starts(slot.launch)
@@ -23,7 +35,7 @@ fn Traffic.can_brief(self, launch: Minute) -> Bool {
   @berths_used[@dock.briefing_starts(launch)..launch].all(used => used < @dock.berths)
 }
 
-fn Traffic.can_land(self, back: Minute) -> Bool {
+pub fn Traffic.can_land(self, back: Minute) -> Bool {
   @berths_used[back..@dock.landing_ends(back)].all(used => used < @dock.berths)
 }
 
@@ -35,4 +47,8 @@ pub fn Traffic.has_boat_for(self, slot: Slot) -> Bool {
   @boats_used[@dock.briefing_starts(slot.launch)..@dock.boat_is_ready(slot.back)].all(
     used => used < @dock.boats
   )
+}
+
+pub fn Traffic.has_room_for(self, slot: Slot) -> Bool {
+  @has_berths_for(slot) and @has_boat_for(slot)
 }

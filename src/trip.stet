@@ -1,7 +1,7 @@
 // One booking: what the customer asked for, what they're getting, and what they're owed.
 import server/store
 import ./clock { Minute, minutes_per_day }
-import ./dock { Boats, Slot }
+import ./dock { Boats, Dock, Slot }
 
 pub type Length = Int where 1 <= it < minutes_per_day
 
@@ -15,10 +15,11 @@ pub data Customer { id: Text, name: Text }
 pub data Booking { id: Text, customer: Customer, terms: Terms, credit_used: Minute = 0 }
   where credit_used <= terms.minutes
 
-pub type Status = confirmed | canceled
+// A trip is `on_hold` while it waits to hear when the lake reopens.
+pub type Status = confirmed | on_hold | recalled | canceled
 
 // `provided` counts the minutes that the customer has had or is still promised, and `credited` is
-// their rain check. A canceled trip keeps its last slot, but doesn't use it.
+// their rain check. A trip that's on hold or canceled keeps its last slot, but doesn't use it.
 pub type Trip {
   pub readonly booking: Booking,
   pub readonly status: Status,
@@ -31,9 +32,13 @@ pub type Trip {
   claim @booking.terms.minutes == @provided + @credited
   // **What's counted as provided is what's on the plan.**
   claim match @status {
-    :confirmed => @provided == @slot.back - @slot.launch
+    :confirmed | :on_hold => @provided == @slot.back - @slot.launch
+    :recalled => @provided <= @slot.back - @slot.launch
     :canceled => @provided == 0
   }
+  // **Never too short.** With the claim above, only a canceled or recalled trip can provide
+  // nothing.
+  claim @provided == 0 or @provided >= @booking.terms.min_minutes
 
 pub Trip is store.Row
 
@@ -46,7 +51,43 @@ pub fn Trip.new(booking: Booking) -> Trip {
 }
 
 // Returns whether the trip has used its slot, or is going to.
-pub fn Trip.sails(self) -> Bool { @status is :confirmed }
+pub fn Trip.sails(self) -> Bool { @status is :confirmed | :recalled }
+
+// A trip that launches in the present minute can still be stopped.
+pub fn Trip.has_launched(self, now: Int) -> Bool {
+  @status is :recalled or (@status is :confirmed and @slot.launch < now)
+}
+
+pub fn Trip.is_waiting(self, now: Int) -> Bool {
+  @status is not :canceled and not @has_launched(now)
+}
+
+pub fn Trip.latest_launch(self) -> Int { @booking.terms.launch + @booking.terms.max_delay }
+
+// Returns whether the trip could go on its customer's terms, if the lake and the dock were free.
+pub fn Trip.can_still_go(self, dock: Dock, now: Int) -> Bool {
+  soonest = max(@slot.launch, now + dock.briefing_minutes)
+  soonest <= @latest_launch() and soonest + @booking.terms.min_minutes < dock.dusk
+}
+
+pub fn Trip.hold(edit self) {
+  require @status is :confirmed | :on_hold
+
+  @status = :on_hold
+}
+
+// Ends the trip when the lake closes, or when the boat is due back if that's sooner. A trip that
+// hasn't had its minimum by then counts for nothing, and is credited in full.
+pub fn Trip.recall(edit self, closes: Minute, back: Minute) {
+  require @slot.launch < back
+
+  had = min(@provided, min(closes, back) - @slot.launch)
+  kept = if had >= @booking.terms.min_minutes { had } else { 0 }
+  @status = :recalled
+  @slot = Slot { launch: @slot.launch, back }
+  @credited += @provided - kept
+  @provided = kept
+}
 
 pub fn Trip.cancel(edit self) {
   @status = :canceled

@@ -1,0 +1,59 @@
+// When the lake may be used: after opening, before dusk and outside every closure.
+import ./clock { Minute, minutes_per_day }
+import ./dock { Dock, Slot }
+import ./trip { Trip }
+
+// The lake is closed from `from` up to, but not including, `until`. That's none while nobody knows
+// when it will reopen.
+pub data Closure { from: Minute, until: Minute? } where from <= (until else minutes_per_day)
+
+pub fn Closure.ends(self) -> Int { @until else minutes_per_day }
+
+// Returns whether it includes any minute from `start` up to, but not including, `end`.
+pub fn Closure.overlaps(self, start: Int, end: Int) -> Bool {
+  max(@from, start) < min(@ends(), end)
+}
+
+pub data Lake { dock: Dock, closures: List<Closure> = [] }
+
+pub fn Lake.is_open_for(self, slot: Slot) -> Bool {
+  @dock.opens <= slot.launch
+    and slot.back < @dock.dusk
+    and @closures.all(closure => not closure.overlaps(slot.launch, slot.back))
+}
+
+// Returns when a closure would first catch a boat that's out for this slot.
+pub fn Lake.closes_during(self, slot: Slot) -> Minute? {
+  @closures
+    .filter(closure => closure.overlaps(slot.launch, slot.back))
+    .map(closure => closure.from)
+    .min()
+}
+
+pub fn Lake.awaits_reopening(self) -> Bool { @closures.any(closure => closure.until is none) }
+
+// The rules that a day's trips follow, in the claims' own words.
+pub spec fn Lake.suits(self, trip: Trip) -> Bool {
+  @allows_launch(trip)
+    and if trip.status is :confirmed | :recalled {
+      every closure in @closures {
+        trip.provided == 0
+          or closure.until == closure.from
+          or trip.slot.launch + trip.provided <= closure.from
+          or (closure.until is some(until) and until <= trip.slot.launch)
+      }
+    } else {
+      true
+    }
+}
+
+pub spec fn Lake.allows_launch(self, trip: Trip) -> Bool {
+  if trip.status is :confirmed | :recalled {
+    @dock.opens <= trip.slot.launch and trip.slot.back < @dock.dusk and every closure in @closures {
+      trip.slot.launch < closure.from
+        or (closure.until is some(until) and until <= trip.slot.launch)
+    }
+  } else {
+    true
+  }
+}
