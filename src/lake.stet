@@ -32,6 +32,27 @@ pub fn Lake.closes_during(self, slot: Slot) -> Minute? {
 
 pub fn Lake.awaits_reopening(self) -> Bool { @closures.any(closure => closure.until is none) }
 
+// A lake with a table of how long a boat may stay out, so that a search needn't look through the
+// closures at every step.
+pub type OpenWater { pub readonly lake: Lake, last_backs: List<Int> }
+
+pub fn OpenWater.new(lake: Lake) -> OpenWater {
+  OpenWater { lake, last_backs: List.filled_by(minutes_per_day, launch => lake.last_back(launch)) }
+}
+
+pub fn OpenWater.last_back(self, launch: Minute) -> Int { @last_backs[launch] }
+
+// Returns the latest that a boat launched at this time may be due back. That's no later than the
+// launch if it may not launch then at all.
+fn Lake.last_back(self, launch: Int) -> Int {
+  var last: Int = if launch < @dock.opens { launch } else { @dock.dusk - 1 }
+  for closure in @closures {
+    if closure.overlaps(launch, last) { last = closure.from }
+  }
+
+  last
+}
+
 // The rules that a day's trips follow, in the claims' own words.
 pub spec fn Lake.suits(self, trip: Trip) -> Bool {
   @allows_launch(trip)

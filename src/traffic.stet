@@ -31,7 +31,7 @@ fn Traffic.count(edit self, slot: Slot, change: Int) {
   for minute in slot.back..@dock.landing_ends(slot.back) { @berths_used[minute] += change }
 }
 
-fn Traffic.can_brief(self, launch: Minute) -> Bool {
+pub fn Traffic.can_brief(self, launch: Minute) -> Bool {
   @berths_used[@dock.briefing_starts(launch)..launch].all(used => used < @dock.berths)
 }
 
@@ -51,4 +51,14 @@ pub fn Traffic.has_boat_for(self, slot: Slot) -> Bool {
 
 pub fn Traffic.has_room_for(self, slot: Slot) -> Bool {
   @has_berths_for(slot) and @has_boat_for(slot)
+}
+
+// Returns the first minute from `from` on when every boat is in use, or `until` if there's none
+// before that.
+pub fn Traffic.boats_run_out(self, from: Int, until: Int) -> Int {
+  for minute in from..until {
+    if @boats_used[minute] >= @dock.boats { return minute }
+  }
+
+  until
 }

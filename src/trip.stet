@@ -39,6 +39,8 @@ pub type Trip {
   // **Never too short.** With the claim above, only a canceled or recalled trip can provide
   // nothing.
   claim @provided == 0 or @provided >= @booking.terms.min_minutes
+  // **Never too late,** and never before the time that was booked.
+  claim @booking.terms.launch <= @slot.launch <= @booking.terms.launch + @booking.terms.max_delay
 
 pub Trip is store.Row
 
@@ -68,6 +70,28 @@ pub fn Trip.latest_launch(self) -> Int { @booking.terms.launch + @booking.terms.
 pub fn Trip.can_still_go(self, dock: Dock, now: Int) -> Bool {
   soonest = max(@slot.launch, now + dock.briefing_minutes)
   soonest <= @latest_launch() and soonest + @booking.terms.min_minutes < dock.dusk
+}
+
+// A party that has kept its launch time may be partway through its briefing already.
+pub fn Trip.can_be_briefed(self, dock: Dock, launch: Minute, now: Int) -> Bool {
+  dock.briefing_starts(launch) >= now or (@status is :confirmed and launch == @slot.launch)
+}
+
+// What a customer has been told is relied on: they may have gone to lunch until the new time, or
+// spent the credit. So a trip never moves earlier or grows longer again.
+pub fn Trip.accepts(self, slot: Slot) -> Bool {
+  @status is :confirmed | :on_hold
+    and @slot.launch <= slot.launch <= @latest_launch()
+    and @booking.terms.min_minutes <= slot.minutes() <= @provided
+}
+
+pub fn Trip.move_to(edit self, slot: Slot) {
+  require @accepts(slot)
+
+  @status = :confirmed
+  @slot = slot
+  @credited += @provided - slot.minutes()
+  @provided = slot.minutes()
 }
 
 pub fn Trip.hold(edit self) {

@@ -1,0 +1,86 @@
+// A plan in the making. It only ever holds slots that the lake and the customers accept, so the
+// planner can try whatever it likes.
+import ./dock { Slot }
+import ./lake { Lake, OpenWater }
+import ./traffic { Traffic }
+import ./trip { Trip }
+
+// `slot` is where a trip that hasn't left would go, or none if it has no place yet.
+pub data Entry { trip: Trip, slot: Slot? = none }
+
+pub type Draft {
+  water: OpenWater,
+  now: Int,
+  traffic: Traffic,
+  pub readonly entries: List<Entry>,  // one for each of the day's trips, in the same order
+}
+
+// Starts with each waiting trip in the slot that it was promised, if that's still usable.
+pub fn Draft.new(lake: Lake, trips: [Trip], now: Int) -> Draft {
+  var traffic = Traffic.of_launched(lake.dock, trips, now), entries = List<Entry>()
+  for trip in trips {
+    is_kept = trip.is_waiting(now)
+      and trip.sails()
+      and lake.is_open_for(trip.slot)
+      and traffic.has_room_for(trip.slot)
+    if is_kept { traffic.add(trip.slot) }
+    entries.push(Entry { trip, slot: if is_kept { trip.slot } else { none } })
+  }
+
+  Draft { water: OpenWater(lake), now, traffic, entries }
+}
+
+// Gives a waiting trip the longest slot of up to `wanted` minutes, and the earliest of those. If
+// there's none, it stays as it is.
+pub fn Draft.place(edit self, index: Size, wanted: Int) {
+  current = @entries[index].slot
+  if current is some(slot) { @traffic.remove(slot) }
+  chosen = @longest_slot(@entries[index].trip, wanted) else current
+  if chosen is some(slot) { @traffic.add(slot) }
+  @entries[index].slot = chosen
+}
+
+fn Draft.longest_slot(self, trip: Trip, wanted: Int) -> Slot? {
+  dock = @water.lake.dock
+  longest = min(wanted, trip.provided)
+  var best: Slot? = none, shortest: Int = trip.booking.terms.min_minutes
+
+  // Boats are free from the launch's briefing up to here. It only moves forward, which keeps the
+  // search linear.
+  var boat_free_until = 0
+  for launch in trip.slot.launch..min(trip.latest_launch() + 1, dock.dusk) {
+    if shortest > longest { break }
+    limit = min(launch + longest, @water.last_back(launch))
+    if limit < launch + shortest or not trip.can_be_briefed(dock, launch, @now) { continue }
+
+    from = max(boat_free_until, dock.briefing_starts(launch))
+    boat_free_until = @traffic.boats_run_out(from, dock.boat_is_ready(limit))
+    last = min(limit, boat_free_until - dock.landing_minutes - dock.service_minutes)
+    if last < launch + shortest or not @traffic.can_brief(launch) { continue }
+
+    for back in reverse launch + shortest..last + 1 {
+      if not @traffic.can_land(back) { continue }
+      best = Slot { launch, back }
+      shortest = back - launch + 1
+      break
+    }
+  }
+
+  best
+}
+
+// Returns the trips as this draft has them. One without a place is put on hold while the lake may
+// yet reopen in time for it, and is otherwise canceled.
+pub fn Draft.to_trips(self) -> List<Trip> {
+  @entries.map(entry => {
+    var trip = copy entry.trip
+    if entry.slot is some(slot) {
+      trip.move_to(slot)
+    } else if trip.is_waiting(@now) {
+      can_wait = @water.lake.awaits_reopening() and trip.can_still_go(@water.lake.dock, @now)
+      if can_wait { trip.hold() } else { trip.cancel() }
+    }
+
+    trip
+  })
+}

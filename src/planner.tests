@@ -1,0 +1,65 @@
+import ./samples { at, booked_day, outcomes, sample_booking, sample_dock }
+import ./trip { Booking }
+import ./dock
+
+// Returns what becomes of these bookings when the manager says at 11:00 that the lake will be
+// closed from 12:00 to 14:00.
+fn after_storm(boats: dock.Boats, bookings: [Booking]) -> List<Text> {
+  var day = booked_day(sample_dock(boats), bookings)
+  day.close(at("12:00"), at("14:00"), at("11:00"))
+  outcomes(day)
+}
+
+test "the reopening launches two at a time, and cancels whoever can't wait that long" {
+  expect after_storm(5, [
+    sample_booking("ann", "13:00", 60, max_delay: 60),
+    sample_booking("bo", "13:00", 60, max_delay: 60),
+    sample_booking("cy", "13:10", 60, max_delay: 60),
+    sample_booking("di", "13:10", 60, max_delay: 59),
+  ])
+    == [
+      "confirmed 14:00-15:00 +0",
+      "confirmed 14:00-15:00 +0",
+      "confirmed 14:10-15:10 +0",
+      "canceled +60",
+    ]
+}
+
+test "a delayed trip is shortened to beat dusk, but not below its minimum" {
+  expect after_storm(2, [
+    sample_booking("ann", "12:00", 300, max_delay: 120, min_minutes: 239),
+    sample_booking("bo", "12:00", 300, max_delay: 120, min_minutes: 240),
+  ]) == ["confirmed 14:00-17:59 +61", "canceled +300"]
+}
+
+test "a trip that runs into a forecast storm waits for it if it can, or else ends early" {
+  expect after_storm(2, [
+    sample_booking("ann", "11:15", 60, max_delay: 180, min_minutes: 30),
+    sample_booking("bo", "11:15", 60, min_minutes: 30),
+  ]) == ["confirmed 14:00-15:00 +0", "confirmed 11:15-12:00 +15"]
+}
+
+test "a party that's being briefed can still launch on time" {
+  expect after_storm(1, [sample_booking("ann", "11:05", 90, min_minutes: 30)])
+    == ["confirmed 11:05-12:00 +35"]
+}
+
+test "a trip on hold goes once the lake reopens and it has been briefed" {
+  var day = booked_day(sample_dock(1), [sample_booking("ann", "12:30", 60, max_delay: 120)])
+  day.close(0, none, at("12:00"))
+  day.reopen(0, 0, at("13:00"))
+  expect outcomes(day) == ["confirmed 13:10-14:10 +0"]
+}
+
+test "a longer closure delays a trip again, and a shorter one doesn't bring it forward" {
+  var day = booked_day(sample_dock(1), [sample_booking("ann", "12:30", 60, max_delay: 120)])
+  day.close(0, at("13:00"), at("12:00"))
+  day.reopen(0, at("14:00"), at("12:50"))
+  expect outcomes(day) == ["confirmed 14:00-15:00 +0"]
+
+  day.reopen(0, at("13:20"), at("13:00"))
+  expect outcomes(day) == ["confirmed 14:00-15:00 +0"]
+
+  day.close(0, at("14:31"), at("13:30"))
+  expect outcomes(day) == ["canceled +60"]
+}
