@@ -49,7 +49,20 @@ fn Setup.to_dock(self) -> Dock {
   }
 }
 
-data DayView is Json { date: time.Date, dock: Setup }
+pub data ClosureView { number: Int, from: ClockTime, until: ClockTime? }
+pub ClosureView is Json { writes_null = true }
+
+pub fn closures_of(day: Day) -> List<ClosureView> {
+  var views = List<ClosureView>()
+  for index, closure in day.lake.closures {
+    until = closure.until.map(end => ClockTime(end))
+    views.push(ClosureView { number: index + 1, from: ClockTime(closure.from), until })
+  }
+
+  views
+}
+
+data DayView is Json { date: time.Date, dock: Setup, closures: List<ClosureView> }
 
 fn view(date: time.Date, day: Day) -> DayView {
   dock = Setup {
@@ -63,7 +76,7 @@ fn view(date: time.Date, day: Day) -> DayView {
     recall_minutes: day.lake.dock.recall_minutes,
   }
 
-  DayView { date, dock }
+  DayView { date, dock, closures: closures_of(day) }
 }
 
 fn set_up(manager: Manager, request: Request, date: time.Date, setup: Setup) -> Response {

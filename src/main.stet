@@ -15,12 +15,14 @@ import ./access
 import ./accounts
 import ./day_routes
 import ./state { database }
+import ./storm_routes
 import ./trip_routes
 
 fn add_routes(edit router: http.Router<Text>) {
   accounts.add_routes(edit router)
   day_routes.add_routes(edit router)
   trip_routes.add_routes(edit router)
+  storm_routes.add_routes(edit router)
   router.health("/healthz", () => true)
 }
 
@@ -37,7 +39,7 @@ fn main() {
   http_config = http.Config {
     max_body: 65_536,
     staff_role: access.manager_role,
-    logged_params: ["date", "id"],
+    logged_params: ["date", "id", "number"],
   }
 
   // Check the settings first, since opening the data may upgrade it, and that can't be undone.

@@ -2,7 +2,7 @@
 // 09:00 UTC on 2027-03-01.
 import json
 import tasks
-import server/scenarios { Reply, TestClient, anonymous, as_user, kill, start }
+import server/scenarios { Reply, TestClient, anonymous, as_user, kill, start, wait }
 
 const today = "/days/2027-03-01"
 const manager_settings: [Str; 2] = ["MANAGER_NAME=meg", "MANAGER_PASSWORD=meg password"]
@@ -125,5 +125,64 @@ test "the running order is for dockhands, for as long as the manager says" with 
     expect meg.delete("/dockhands/meg").status() == 403
     expect meg.delete("/dockhands/dan").status() == 204
     expect dan.get("{today}/running-order").status() == 403
+  })
+}
+
+test "a storm recalls one customer and delays another" with scenarios {
+  with_server(() => {
+    meg = open_dock(1)
+    (ann, bo) = (sign_up("ann"), sign_up("bo"))
+    _ = book(ann, `{"launch":"10:00","minutes":120,"min_minutes":45}`)
+    _ = book(bo, `{"launch":"12:30","minutes":60,"max_delay":90}`)
+
+    wait(2h)
+    expect ann.post("{today}/closures", "\{}").status() == 403
+    closed = meg.post("{today}/closures", "\{}")
+    expect closed.json_at("closures") == `[{"number":1,"from":"11:00","until":null}]`
+    expect closed.int_at("changed.size") == 2
+    expect ann.get("/trips").text_at("trips.0.back") == "11:10"
+    expect ann.get("/rain-checks").int_at("balance") == 60
+    expect bo.get("/trips").text_at("trips.0.status") == "on_hold"
+    expect book(ann, `{"launch":"16:00","minutes":60}`).text_at("error") == "lake_closed"
+
+    wait(1h)
+    expect meg.put("{today}/closures/2", `{"until":"13:15"}`).status() == 404
+    expect meg.put("{today}/closures/1", `{"until":"13:15"}`).int_at("changed.size") == 1
+    expect bo.get("/trips").text_at("trips.0.launch") == "13:15"
+    expect book(ann, `{"launch":"16:00","minutes":60,"use_credit":60}`).status() == 201
+  })
+}
+
+test "a booking that races with a closure doesn't launch in it" with scenarios {
+  with_server(() => {
+    (meg, ann) = (open_dock(1), sign_up("ann"))
+    simulate(only: [], () => {
+      _ = tasks.map_index(2, i => match i {
+        0 => book(ann, `{"launch":"12:00","minutes":60}`)
+        else => meg.post("{today}/closures", `{"from":"11:00","until":"13:00"}`)
+      })
+    })
+
+    expect meg.get("{today}/running-order").int_at("jobs.size") == 0
+    expect ann.get("/rain-checks").int_at("balance") == 60 * ann.get("/trips").int_at("trips.size")
+  })
+}
+
+test "whatever fails, a closure is saved with its rain checks, and a retry credits nothing twice"
+    with scenarios {
+  with_server(() => {
+    (meg, ann) = (open_dock(1), sign_up("ann"))
+    _ = book(ann, `{"launch":"12:00","minutes":60}`)
+    close = meg.with_header("idempotency-key", "storm")
+      .new_request("POST", "{today}/closures", `{"from":"12:00","until":"13:00"}`)
+
+    reply = simulate(() => close.send())
+    closures = meg.get(today).int_at("closures.size")
+    if reply.end is :status(201) { expect closures == 1 }
+    expect ann.get("/rain-checks").int_at("balance") == 60 * closures
+
+    expect close.send().status() == 201
+    expect meg.get(today).int_at("closures.size") == 1
+    expect ann.get("/rain-checks").int_at("balance") == 60
   })
 }

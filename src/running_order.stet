@@ -5,7 +5,7 @@ import ./day { Day }
 import ./trip { Trip }
 
 // Jobs at the same minute are listed in this order, which frees berths before it fills them.
-pub type Task = launch | fuel_and_clean | land | brief
+pub type Task = recall | launch | fuel_and_clean | land | brief
 
 pub data Job is Json { time: ClockTime, task: Task, boat: Int, customer: Text, trip: Text }
 
@@ -30,6 +30,11 @@ pub fn jobs_for(day: Day) -> List<Job> {
     if not trip.sails() { continue }
     jobs.push(job(day.lake.dock.briefing_starts(trip.slot.launch), :brief, trip))
     jobs.push(job(trip.slot.launch, :launch, trip))
+    if trip.status is :recalled {
+      call_at = max(trip.slot.back - day.lake.dock.recall_minutes, trip.slot.launch + 1)
+      jobs.push(job(call_at, :recall, trip))
+    }
+
     jobs.push(job(trip.slot.back, :land, trip))
     jobs.push(job(day.lake.dock.landing_ends(trip.slot.back), :fuel_and_clean, trip))
   }
