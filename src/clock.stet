@@ -42,6 +42,14 @@ pub fn changes_between(date: time.Date, first: Minute, last: Minute) -> Bool {
   (to - from).seconds() != (last - first) * 60
 }
 
+// If the clocks change at this time, it returns the later of the two moments that could be meant.
+pub fn moment_of(date: time.Date, minute: Minute) -> Moment {
+  match settings.Given<Zone>.get().to_moment(local_time(date, minute)) {
+    :unique(moment) => moment
+    :ambiguous(first, second) | :skipped(first, second) => max(first, second)
+  }
+}
+
 fn local_time(date: time.Date, minute: Minute) -> zone.LocalTime {
   zone.LocalTime { date, time: time.TimeOfDay.from_ms_since_midnight(minute * 60_000) }
 }

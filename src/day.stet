@@ -123,6 +123,18 @@ pub fn Day.reopen(edit self, closure: Size, until: Minute?, now: Int) {
   @rebuild(lake, now)
 }
 
+// Returns when the first of the trips on hold expires.
+pub fn Day.next_expiry(self) -> Minute? {
+  held = @trips.filter(trip => trip.status is :on_hold)
+  Minute(try held.map(trip => trip.expires(@lake.dock)).min())
+}
+
+pub fn Day.expire_holds(edit self, now: Int) {
+  for edit trip in @trips {
+    if trip.status is :on_hold and now >= trip.expires(@lake.dock) { trip.cancel() }
+  }
+}
+
 fn Day.rebuild(edit self, take lake: Lake, now: Int) {
   @trips = planner.replan(lake, recalls.recall_boats(lake, @trips, now), now)
   @lake = lake

@@ -77,7 +77,7 @@ pub fn Draft.to_trips(self) -> List<Trip> {
     if entry.slot is some(slot) {
       trip.move_to(slot)
     } else if trip.is_waiting(@now) {
-      can_wait = @water.lake.awaits_reopening() and trip.can_still_go(@water.lake.dock, @now)
+      can_wait = @water.lake.awaits_reopening() and @now < trip.expires(@water.lake.dock)
       if can_wait { trip.hold() } else { trip.cancel() }
     }
 

@@ -14,6 +14,7 @@ import server/saved_state
 import ./access
 import ./accounts
 import ./day_routes
+import ./holds
 import ./state { database }
 import ./storm_routes
 import ./trip_routes
@@ -23,6 +24,7 @@ fn add_routes(edit router: http.Router<Text>) {
   day_routes.add_routes(edit router)
   trip_routes.add_routes(edit router)
   storm_routes.add_routes(edit router)
+  holds.add_job(edit router)
   router.health("/healthz", () => true)
 }
 

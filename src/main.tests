@@ -186,3 +186,23 @@ test "whatever fails, a closure is saved with its rain checks, and a retry credi
     expect ann.get("/rain-checks").int_at("balance") == 60
   })
 }
+
+test "if the lake is never reopened, each trip on hold is credited as it expires" with scenarios {
+  with_server(() => {
+    (meg, ann) = (open_dock(2), sign_up("ann"))
+    _ = book(ann, `{"launch":"10:00","minutes":60,"max_delay":60}`)
+    _ = book(ann, `{"launch":"10:00","minutes":120,"max_delay":900}`)
+    expect meg.post("{today}/closures", "\{}").status() == 201
+
+    wait(110m)  // At 10:50, the first could still be briefed for 11:00.
+    expect ann.get("/rain-checks").int_at("balance") == 0
+    wait(2m)
+    expect ann.get("/rain-checks").int_at("balance") == 60
+
+    kill()
+    wait(5h)  // By 15:50, the second couldn't be back before dusk.
+    start([])
+    wait(1m)
+    expect ann.get("/rain-checks").int_at("balance") == 180
+  })
+}

@@ -15,8 +15,19 @@ pub DayIndexes is store.Indexes<time.Date, Day> {
   }
 }
 
+pub data CheckIndexes { due: store.Due }
+
+pub CheckIndexes is store.Indexes<time.Date, Moment> {
+  fn add_keys(edit self, _date: time.Date, at: Moment) { @due.add(at) }
+}
+
 // A whole day is one row, so that Day's claims cover everything that's saved.
-pub type State { pub days: store.Table<time.Date, Day, store.InMemory, DayIndexes> = store.Table() }
+pub type State {
+  pub days: store.Table<time.Date, Day, store.InMemory, DayIndexes> = store.Table(),
+  // When to look for expired holds on each day that has trips on hold.
+  pub hold_checks: store.Table<time.Date, Moment, store.InMemory, CheckIndexes> = store.Table(),
+}
+
 pub State is store.Tables
 
 pub data DatedTrip { date: time.Date, trip: Trip }
@@ -68,14 +79,17 @@ pub State is saved_state.Stored {
   keeps_members = true
 
   fn rules(before: State, after: State, edit tx: Tx) {
-    State { days } = after  // A new table won't compile until it's listed here.
+    State { days, hold_checks: _ } = after  // A new table won't compile until it's listed here.
 
     is_manager = tx.role >= access.manager_role
     same_lake = days.all_changes(before.days, (_, was, now) => was?.lake == now?.lake)
     tx.guard_rule("only a manager sets up a day or closes the lake", same_lake or is_manager)
 
     only_own = all_trip_changes(before, after, (was, now) => {
-      now?.booking.customer.id == tx.user_id or differs_only_in_boat(was, now)
+      now?.booking.customer.id == tx.user_id
+        or differs_only_in_boat(was, now)
+        // holds.stet
+        or (tx.user_id == "" and was?.status == :on_hold and now?.status == :canceled)
     })
 
     tx.guard_rule("a customer changes only their own trips", only_own or is_manager)

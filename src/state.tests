@@ -42,7 +42,7 @@ test "only a manager closes the lake" {
 
 test "a customer changes only their own trips" {
   expect is_allowed(each("ann", "meg"), changed => changed.cancel("ann", yesterday))
-  expect not is_allowed("bo", changed => changed.cancel("ann", yesterday))
+  expect not is_allowed(each("bo", ""), changed => changed.cancel("ann", yesterday))
 }
 
 test "a booking is kept, and its credit is never taken back" {

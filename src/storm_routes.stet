@@ -9,6 +9,7 @@ import ./access { Manager }
 import ./clock { ClockTime }
 import ./day { Day, Refusal }
 import ./day_routes { ClosureView }
+import ./holds
 import ./refusals
 import ./state { database, State }
 import ./trip_view { TripView }
@@ -64,6 +65,7 @@ fn rebuild(
   var day = copy before, changed = List<TripView>()
   change(edit day, clock.minutes_into(date, tx.now)) catch Refusal(e) { fail refusals.to_error(e) }
   state.days.put(date, day)
+  holds.schedule(edit state, date, day)
 
   for index, trip in day.trips {
     view = TripView(date, trip)

@@ -66,10 +66,11 @@ pub fn Trip.is_waiting(self, now: Int) -> Bool {
 
 pub fn Trip.latest_launch(self) -> Int { @booking.terms.launch + @booking.terms.max_delay }
 
-// Returns whether the trip could go on its customer's terms, if the lake and the dock were free.
-pub fn Trip.can_still_go(self, dock: Dock, now: Int) -> Bool {
-  soonest = max(@slot.launch, now + dock.briefing_minutes)
-  soonest <= @latest_launch() and soonest + @booking.terms.min_minutes < dock.dusk
+// Returns the first minute at which it's too late to brief this party for any trip that they'd
+// accept, even with the lake and the dock free.
+pub fn Trip.expires(self, dock: Dock) -> Int {
+  last_launch = min(@latest_launch(), dock.dusk - 1 - @booking.terms.min_minutes)
+  last_launch - dock.briefing_minutes + 1
 }
 
 // A party that has kept its launch time may be partway through its briefing already.
