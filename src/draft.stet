@@ -40,6 +40,27 @@ pub fn Draft.place(edit self, index: Size, wanted: Int) {
   @entries[index].slot = chosen
 }
 
+// Moves a trip that has a slot to its shortest and latest, to leave room for the ones before it.
+pub fn Draft.give_way(edit self, index: Size) {
+  current = @entries[index].slot else return
+  @traffic.remove(current)
+  chosen = @last_slot(@entries[index].trip) else current
+  @traffic.add(chosen)
+  @entries[index].slot = chosen
+}
+
+fn Draft.last_slot(self, trip: Trip) -> Slot? {
+  dock = @water.lake.dock
+  for launch in reverse trip.slot.launch..min(trip.latest_launch() + 1, dock.dusk) {
+    back = launch + trip.booking.terms.min_minutes
+    if back > @water.last_back(launch) or not trip.can_be_briefed(dock, launch, @now) { continue }
+    slot = Slot { launch, back }
+    if @traffic.has_room_for(slot) { return slot }
+  }
+
+  none
+}
+
 fn Draft.longest_slot(self, trip: Trip, wanted: Int) -> Slot? {
   dock = @water.lake.dock
   longest = min(wanted, trip.provided)

@@ -1,16 +1,95 @@
-// Plans the trips that haven't left yet around the lake's closures.
+// Plans the trips that haven't left yet around the lake's closures, and shares out the lost time.
+//
+// It's a heuristic, which drafts the day in a few ways and keeps the fairest. Nothing here decides
+// whether a slot is allowed, since a Draft takes no other kind.
 import ./draft { Draft }
 import ./lake { Lake }
 import ./trip { Trip }
 
-// Trips that have lost their slots are delayed or shortened into the gaps, earliest booking first.
-pub fn replan(lake: Lake, trips: [Trip], now: Int) -> List<Trip> {
-  var draft = Draft(lake, trips, now)
-  waiting = List
-    .filled_by(trips.size, index => index)
-    .filter(index => trips[index].is_waiting(now))
-    .sorted_by(index => trips[index].booking.terms.launch)
-  for index in waiting { draft.place(index, trips[index].provided) }
+// Trips are shortened in steps of this many percent of what was paid for.
+const share_step = 5
 
-  draft.to_trips()
+pub fn replan(lake: Lake, trips: [Trip], now: Int) -> List<Trip> {
+  start = Draft(lake, trips, now)
+  waiting =
+    List.filled_by(trips.size, index => Size(index)).filter(index => trips[index].is_waiting(now))
+  displaced = waiting.filter(index => start.entries[index].slot is none)
+  if displaced.is_empty() { return start.to_trips() }
+
+  // Trips that still have their slots may be asked to give way too, until their briefing begins.
+  anyone = waiting.filter(index => {
+    start.entries[index].slot is none or lake.dock.briefing_starts(trips[index].slot.launch) >= now
+  })
+
+  // A tie goes to the first draft, which disturbs the fewest trips and keeps them in order.
+  var best = copy start
+  for movable in [displaced, anyone] {
+    in_order = movable.sorted_by(index => trips[index].booking.terms.launch)
+    most_urgent_first = movable.sorted_by(index => trips[index].latest_launch())
+    for order in [in_order, most_urgent_first] {
+      draft = share_out(start, order)
+      if fairness(draft, waiting) > fairness(best, waiting) { best = draft }
+    }
+  }
+
+  best.to_trips()
+}
+
+// Drafts the day by moving only the trips in `order`, which take turns in that order.
+fn share_out(start: Draft, order: [Size]) -> Draft {
+  // A trip that gives way still holds a slot, so it can't be canceled to make room for another.
+  var squeezed = copy start
+  for index in reverse order { squeezed.give_way(index) }
+
+  // Offer everyone the same share of their trip, and find the share that works out best.
+  var best = copy squeezed, best_share = 0
+  for share in 0..=100 by share_step {
+    var draft = copy squeezed
+    for index in order {
+      draft.place(index, minutes_at(draft.entries[index].trip, share))
+    }
+
+    if fairness(draft, order) >= fairness(best, order) { (best, best_share) = (draft, share) }
+  }
+
+  // Hand back the time that's left a step at a time, so that nobody takes all of it.
+  for share in best_share..=100 by share_step { _ = top_up(edit best, order, share) }
+  while top_up(edit best, order, 100) {}
+
+  best
+}
+
+// Lets each trip grow to this share, or else move earlier. Returns whether any did.
+fn top_up(edit draft: Draft, order: [Size], share: Int) -> Bool {
+  var has_changed = false
+  for index in order {
+    before = draft.entries[index].slot
+    draft.place(index, max(minutes_at(draft.entries[index].trip, share), before?.minutes() else 0))
+    if draft.entries[index].slot != before { has_changed = true }
+  }
+
+  has_changed
+}
+
+fn minutes_at(trip: Trip, share: Int) -> Int {
+  max(trip.booking.terms.min_minutes, (trip.booking.terms.minutes * share).ceil_div(100))
+}
+
+// Of two drafts, the greater is fairer. It compares the percentage that the worst-off customer
+// keeps, then the next worst and so on, which puts the fewest cancellations first. The total delay
+// only breaks a tie.
+fn fairness(draft: Draft, indexes: [Size]) -> (List<Int>, Int) {
+  var shares = List<Int>(), delay = 0
+  for index in indexes {
+    terms = draft.entries[index].trip.booking.terms
+    if draft.entries[index].slot is some(slot) {
+      shares.push((slot.minutes() * 100).ceil_div(terms.minutes))
+      delay += slot.launch - terms.launch
+    } else {
+      shares.push(0)
+    }
+  }
+
+  shares.sort()
+  (shares, -delay)
 }

@@ -63,3 +63,44 @@ test "a longer closure delays a trip again, and a shorter one doesn't bring it f
   day.close(0, at("14:31"), at("13:30"))
   expect outcomes(day) == ["canceled +60"]
 }
+
+test "one boat's lost hour is shared evenly by the rest of its customers" {
+  bookings = ["12:59", "14:49", "16:39"].map(launch => sample_booking("ann", launch, 80, 90, 30))
+  expect after_storm(1, bookings)
+    == ["confirmed 14:00-15:00 +20", "confirmed 15:30-16:30 +20", "confirmed 17:00-17:59 +21"]
+}
+
+test "later trips are delayed, and not shortened, when that's enough" {
+  expect after_storm(1, [
+    sample_booking("ann", "13:00", 60, max_delay: 60, min_minutes: 30),
+    sample_booking("bo", "14:30", 60, max_delay: 90, min_minutes: 30),
+    sample_booking("cy", "17:10", 45, max_delay: 90, min_minutes: 30),
+  ]) == ["confirmed 14:00-15:00 +0", "confirmed 15:30-16:30 +0", "confirmed 17:10-17:55 +0"]
+}
+
+test "a trip that the storm missed is never canceled for one that it hit" {
+  expect after_storm(1, [
+    sample_booking("ann", "13:00", 60, max_delay: 90),
+    sample_booking("bo", "14:30", 60),
+  ]) == ["canceled +60", "confirmed 14:30-15:30 +0"]
+}
+
+test "a patient customer lets a later one go first, if that saves a trip" {
+  expect after_storm(1, [
+    sample_booking("ann", "12:00", 60, max_delay: 240),
+    sample_booking("bo", "13:30", 60, max_delay: 30),
+  ]) == ["confirmed 15:30-16:30 +0", "confirmed 14:00-15:00 +0"]
+}
+
+test "long and short trips lose about the same share, and do again if the storm goes on" {
+  var day = booked_day(sample_dock(1), [
+    sample_booking("ann", "09:30", 240, max_delay: 300, min_minutes: 30),
+    sample_booking("bo", "15:59", 120, max_delay: 120, min_minutes: 30),
+  ])
+  day.close(0, at("14:00"), at("09:00"))
+  shares = day.trips.map(trip => trip.provided * 100 / trip.booking.terms.minutes)
+  expect shares.all(share => 50 <= share <= 60)
+
+  day.reopen(0, at("14:30"), at("13:00"))
+  expect day.trips.all(trip => 45 <= trip.provided * 100 / trip.booking.terms.minutes <= 55)
+}
