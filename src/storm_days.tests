@@ -1,0 +1,196 @@
+// Plays random days of bookings, cancellations and storms. After each step, it checks the plan
+// minute by minute against the spec's words, with none of the planner's own arithmetic.
+import random { Rng }
+import ./day { Day }
+import ./dock { Dock }
+import ./lake { Lake }
+import ./samples { booking_for }
+import ./trip { Terms, Trip }
+import ./audit
+import ./clock
+
+fn is_closed(lake: Lake, minute: Int) -> Bool {
+  lake.closures.any(closure => closure.from <= minute < (closure.until else 9999))
+}
+
+fn is_on_plan(trip: Trip) -> Bool { trip.status is :confirmed | :recalled }
+
+// Returns how many boats and berths a trip with these times uses in this minute.
+fn use_at(dock: Dock, launch: Int, back: Int, minute: Int) -> (Int, Int) {
+  has_boat =
+    launch - dock.briefing_minutes <= minute < back + dock.landing_minutes + dock.service_minutes
+  has_berth = launch - dock.briefing_minutes <= minute < launch
+    or back <= minute < back + dock.landing_minutes
+  (if has_boat { 1 } else { 0 }, if has_berth { 1 } else { 0 })
+}
+
+// Returns how many boats and berths are spare in each minute, if one trip is left out.
+fn spare(day: Day, without: Int = -1) -> List<(Int, Int)> {
+  dock = day.lake.dock
+  var left: List<(Int, Int)> = List.filled(dock.dusk + 20, (Int(dock.boats), Int(dock.berths)))
+  for index, trip in day.trips {
+    if index == without or not is_on_plan(trip) { continue }
+    for minute in 0..left.size {
+      (boats, berths) = use_at(dock, trip.slot.launch, trip.slot.back, minute)
+      left[minute] = (left[minute].0 - boats, left[minute].1 - berths)
+    }
+  }
+
+  left
+}
+
+fn could_go(lake: Lake, left: [(Int, Int)], launch: Int, back: Int, now: Int) -> Bool {
+  dock = lake.dock
+  if launch < dock.opens or launch - dock.briefing_minutes < now or back >= dock.dusk {
+    return false
+  }
+
+  for minute in launch - dock.briefing_minutes..back + 20 {
+    (boats, berths) = use_at(dock, launch, back, minute)
+    if boats > left[minute].0 or berths > left[minute].1 { return false }
+    if launch <= minute < back and is_closed(lake, minute) { return false }
+  }
+
+  true
+}
+
+fn check_rules(day: Day) {
+  expect spare(day).all(((boats, berths)) => boats >= 0 and berths >= 0)
+  expect audit.fits_dock(day.lake.dock, day.trips)
+  for trip in day.trips {
+    terms = trip.booking.terms
+    expect terms.minutes == trip.provided + trip.credited
+    if trip.status is :on_hold {
+      expect day.lake.closures.any(closure => closure.until is none)
+    }
+
+    if not is_on_plan(trip) { continue }
+
+    expect not is_closed(day.lake, trip.slot.launch) and trip.slot.back < day.lake.dock.dusk
+    expect terms.launch <= trip.slot.launch <= terms.launch + terms.max_delay
+    expect trip.provided >= terms.min_minutes or (trip.status is :recalled and trip.provided == 0)
+    for minute in 0..trip.provided { expect not is_closed(day.lake, trip.slot.launch + minute) }
+  }
+}
+
+// What has happened stays as it was, and what a customer was told only changes for a reason.
+fn check_history(before: Day, after: Day, now: Int) {
+  for index, was in before.trips {
+    trip = after.trips[index]
+    expect trip.credited >= was.credited and trip.slot.launch >= was.slot.launch
+    if was.status is :canceled
+        or (is_on_plan(was) and was.slot.back + 1 < now and was.status is :confirmed) {
+      expect trip == was
+    } else if is_on_plan(was) and was.slot.launch < now {
+      expect is_on_plan(trip) and trip.slot.launch == was.slot.launch and trip.boat == was.boat
+      expect min(was.slot.back, now + after.lake.dock.recall_minutes)
+        <= trip.slot.back
+        <= was.slot.back
+    } else if is_on_plan(trip) and (trip.slot.launch != was.slot.launch or was.status is :on_hold) {
+      expect trip.slot.launch - after.lake.dock.briefing_minutes >= now
+    }
+  }
+}
+
+// Nobody loses time that's there to be had: with the other trips as they are, no trip could be
+// longer, or as long and earlier, and none that was dropped could go.
+fn check_nothing_is_wasted(before: Day, after: Day, now: Int) {
+  for index, was in before.trips {
+    trip = after.trips[index]
+    is_unchanged = trip.status is :confirmed and trip.slot == was.slot
+    if was.status is :canceled or trip.status is :recalled or is_unchanged { continue }
+
+    left = spare(after, without: index)
+    terms = was.booking.terms
+    has = if trip.status is :confirmed { trip.provided } else { 0 }
+    for launch in was.slot.launch..=terms.launch + terms.max_delay {
+      for minutes in max(has, terms.min_minutes)..=was.provided {
+        if minutes > has or launch < trip.slot.launch {
+          expect not could_go(after.lake, left, launch, launch + minutes, now)
+        }
+      }
+    }
+  }
+}
+
+// A trip that no closure touches keeps a place, unless a recalled boat needed its berth.
+fn check_bystanders(before: Day, after: Day) {
+  if after.trips.any(trip => trip.status is :recalled) { return }
+  for index, was in before.trips {
+    is_touched = List
+      .filled_by(was.provided, i => was.slot.launch + i)
+      .any(minute => is_closed(after.lake, minute))
+    if was.status is :confirmed and not is_touched {
+      expect after.trips[index].status is :confirmed
+    }
+  }
+}
+
+// The days are short and the jobs quick, so that a brute-force search is cheap and ties are common.
+fn random_dock(edit rng: Rng) -> Dock {
+  Dock {
+    opens: 5,
+    dusk: 60 + rng.below(60),
+    boats: 1 + rng.below(6),
+    berths: 1 + rng.below(3),
+    briefing_minutes: 1 + rng.below(5),
+    landing_minutes: 1 + rng.below(5),
+    service_minutes: 1 + rng.below(8),
+    recall_minutes: 1 + rng.below(5),
+  }
+}
+
+fn try_booking(edit day: Day, edit rng: Rng, now: Int) {
+  (launch, minutes) = (rng.below(120), 1 + rng.below(35))
+  terms = Terms {
+    launch,
+    minutes,
+    max_delay: rng.below(3) * rng.below(30),
+    min_minutes: 1 + rng.below(minutes),
+  }
+
+  is_free = could_go(day.lake, spare(day), launch, launch + minutes, now)
+  count = day.trips.size
+  day.book(booking_for("{count}", terms), now) catch _ {}
+  expect (day.trips.size > count) == is_free
+}
+
+fn change_weather(edit day: Day, edit rng: Rng, now: Int) {
+  from = max(now + rng.below(25) - 10, 0)
+  until: clock.Minute? = if rng.below(3) == 0 { none } else { from + rng.below(30) }
+  if day.lake.closures.is_empty() or rng.below(2) == 0 {
+    day.close(from, until, now)
+  } else {
+    day.reopen(rng.below(day.lake.closures.size), until, now)
+  }
+}
+
+test "every rule holds through a day of storms" (seed: u64) {
+  var rng = random.new(seed), now = -5
+  var day = Day(random_dock(edit rng))
+  for _ in 0..40 { try_booking(edit day, edit rng, now) }
+
+  for _ in 0..12 {
+    now += rng.below(14)
+    before = copy day
+    match rng.below(6) {
+      0 => try_booking(edit day, edit rng, now)
+      1 => if not day.trips.is_empty() {
+        day.cancel("{rng.below(day.trips.size)}", now) catch _ {}
+      }
+      2 => day.expire_holds(now)
+      else => {
+        change_weather(edit day, edit rng, now) catch _ {
+          expect day == before
+          continue
+        }
+
+        check_nothing_is_wasted(before, day, now)
+        check_bystanders(before, day)
+      }
+    }
+
+    check_rules(day)
+    check_history(before, day, now)
+  }
+}
