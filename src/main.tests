@@ -2,6 +2,8 @@
 // 09:00 UTC on 2027-03-01.
 import json
 import tasks
+import server/access_test { Customer }
+import server/request_search
 import server/scenarios { Reply, TestClient, anonymous, as_user, kill, start, wait }
 
 const today = "/days/2027-03-01"
@@ -205,4 +207,42 @@ test "if the lake is never reopened, each trip on hold is credited as it expires
     wait(1m)
     expect ann.get("/rain-checks").int_at("balance") == 180
   })
+}
+
+// Passes through every route, so that the next two tests can copy its requests.
+fn set_up_customer(name: Str) -> Customer {
+  (customer, spare) = (sign_up(name), log_in(name))
+  meg = open_dock(8)
+  launch = if name == access_test.names[0] { "10:00" } else { "12:00" }
+  trip = json.object().put("launch", launch).put("minutes", 60).put("max_delay", 60)
+  canceled = book(customer, trip.finish()).text_at("id")
+  _ = customer.post("/trips/{canceled}/cancel", "")
+  _ = book(customer, trip.put("use_credit", 40).finish())
+  _ = customer.get("{today}/launches?minutes=60")
+  _ = meg.post("{today}/closures", `{"from":"11:15","until":"11:30"}`)
+  _ = meg.put("{today}/closures/{meg.get(today).int_at("closures.size")}", `{"until":"11:20"}`)
+
+  Customer {
+    people: [customer],
+    staff: [meg],
+    staff_only: [
+      "PUT /days/:date", "/days/:date/closures/*", "/days/:date/running-order", "/dockhands/*",
+    ],
+    leavers: [(spare, spare.new_request("POST", "/logout", ""))],
+  }
+}
+
+test "each route keeps customers apart" with scenarios {
+  set_time_limit(5m)
+
+  // Everyone shares the lake, so its free times and closures are public.
+  access_test.run(with_server, set_up_customer, [
+    :shared("GET /days/:date"),
+    :shared("GET /days/:date/launches"),
+  ])
+}
+
+// This fails if a generated request breaks a rule in state.stet, causes a panic or gets a 500.
+test "no sequence of requests breaks a rule" (seed: request_search.Seed) with scenarios {
+  request_search.run(with_server, seed, set_up_customer)
 }
