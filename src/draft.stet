@@ -66,11 +66,12 @@ fn Draft.longest_slot(self, trip: Trip, wanted: Int) -> Slot? {
   longest = min(wanted, trip.provided)
   var best: Slot? = none, shortest: Int = trip.booking.terms.min_minutes
 
-  // Boats are free from the launch's briefing up to here. It only moves forward, which keeps the
-  // search linear.
-  var boat_free_until = 0
+  // Both of these only move forward, which keeps the search linear. A boat is free from the
+  // launch's briefing up to the first. A landing before the second has been tried with an earlier
+  // launch, and would only make a shorter trip with this one.
+  var boat_free_until = 0, untried = 0
   for launch in trip.slot.launch..min(trip.latest_launch() + 1, dock.dusk) {
-    if shortest > longest { break }
+    if shortest > longest or launch + shortest >= dock.dusk { break }
     limit = min(launch + longest, @water.last_back(launch))
     if limit < launch + shortest or not trip.can_be_briefed(dock, launch, @now) { continue }
 
@@ -79,12 +80,14 @@ fn Draft.longest_slot(self, trip: Trip, wanted: Int) -> Slot? {
     last = min(limit, boat_free_until - dock.landing_minutes - dock.service_minutes)
     if last < launch + shortest or not @traffic.can_brief(launch) { continue }
 
-    for back in reverse launch + shortest..last + 1 {
+    for back in reverse max(launch + shortest, untried)..last + 1 {
       if not @traffic.can_land(back) { continue }
       best = Slot { launch, back }
       shortest = back - launch + 1
       break
     }
+
+    untried = last + 1
   }
 
   best

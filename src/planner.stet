@@ -6,8 +6,16 @@ import ./draft { Draft }
 import ./lake { Lake }
 import ./trip { Trip }
 
-// Trips are shortened in steps of this many percent of what was paid for.
-const share_step = 5
+// A closure is planned inside one change to the store, which is refused if it takes over a second.
+// So these two keep the number of searches about the same, however many trips there are to move.
+// The first is the step by which trips are shortened, in percent of what was paid for.
+table share_step(trips: Size) -> Int {
+  0..=75   => 5
+  76..=150 => 10
+  else     => 25
+}
+
+const max_final_searches = 1500
 
 pub fn replan(lake: Lake, trips: [Trip], now: Int) -> List<Trip> {
   start = Draft(lake, trips, now)
@@ -42,8 +50,9 @@ fn share_out(start: Draft, order: [Size]) -> Draft {
   for index in reverse order { squeezed.give_way(index) }
 
   // Offer everyone the same share of their trip, and find the share that works out best.
+  step = share_step(order.size)
   var best = copy squeezed, best_share = 0
-  for share in 0..=100 by share_step {
+  for share in 0..=100 by step {
     var draft = copy squeezed
     for index in order {
       draft.place(index, minutes_at(draft.entries[index].trip, share))
@@ -53,18 +62,28 @@ fn share_out(start: Draft, order: [Size]) -> Draft {
   }
 
   // Hand back the time that's left a step at a time, so that nobody takes all of it.
-  for share in best_share..=100 by share_step { _ = top_up(edit best, order, share) }
-  while top_up(edit best, order, 100) {}
+  for share in best_share..100 by step { top_up(edit best, order, share) }
+  for _ in 0..max_final_searches.ceil_div(order.size) {
+    if not improve(edit best, order) { break }
+  }
 
   best
 }
 
-// Lets each trip grow to this share, or else move earlier. Returns whether any did.
-fn top_up(edit draft: Draft, order: [Size], share: Int) -> Bool {
+// Lets each trip that's below this share grow toward it.
+fn top_up(edit draft: Draft, order: [Size], share: Int) {
+  for index in order {
+    wanted = minutes_at(draft.entries[index].trip, share)
+    if wanted > (draft.entries[index].slot?.minutes() else 0) { draft.place(index, wanted) }
+  }
+}
+
+// Lets each trip grow as far as it can, or else move earlier. Returns whether any did.
+fn improve(edit draft: Draft, order: [Size]) -> Bool {
   var has_changed = false
   for index in order {
     before = draft.entries[index].slot
-    draft.place(index, max(minutes_at(draft.entries[index].trip, share), before?.minutes() else 0))
+    draft.place(index, draft.entries[index].trip.provided)
     if draft.entries[index].slot != before { has_changed = true }
   }
 

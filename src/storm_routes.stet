@@ -15,8 +15,11 @@ import ./state { database, State }
 import ./trip_view { TripView }
 
 pub fn add_routes(edit router: http.Router<Text>) {
-  router.write("POST /days/:date/closures", close)
-  router.write("PUT /days/:date/closures/:number", reopen)
+  // A closure mustn't be refused for taking long, so it gets all the time that a change may.
+  router.with(http.Options { cpu: 1s }, group => {
+    group.write("POST /days/:date/closures", close)
+    group.write("PUT /days/:date/closures/:number", reopen)
+  })
 }
 
 // Without `from` the lake closes now, and without `until` it stays closed until further notice.

@@ -1,31 +1,93 @@
-// Checks the built server, with real sockets and files. The test runner gives it the program's path
-// in PROGRAM, a free port in PORT, and that port's address in URL.
+// Takes the built server through a storm on the largest day that it allows, with a dock so slow
+// that the planner has to search hard. The test runner gives it the program's path in PROGRAM, a
+// free port in PORT, and that port's address in URL.
 import exec
 import json { Json }
 import settings
 import web
 
-data Login is Json { name: Text, password: Text }
+const password = "a long password"
+const customers = 25
+const trips_each = 20
+
 data Session is Json { token: Text }
+data Launches is Json { launches: List<Text> }
+data Trip is Json { status: Text, paid_minutes: Int, provided_minutes: Int, credited_minutes: Int }
+data Trips is Json { trips: List<Trip> }
+data Replanned is Json { changed: List<Trip> }
+data RainChecks is Json { balance: Int }
 
 // Starts the server, and waits until it says that it's ready.
 fn start() -> exec.Child {
   program = settings.program("PROGRAM") else panic("PROGRAM isn't set")
-  options = exec.Start { output: :pipe, error: :inherit, overrides: exec.any_environment() }
+  options = exec.Start {
+    output: :pipe,
+    env: [
+      exec.Variable { name: "MANAGER_NAME", value: "meg" },
+      exec.Variable { name: "MANAGER_PASSWORD", value: password },
+    ],
+    overrides: exec.any_environment(),
+  }
+
   :started(server) = exec.start(program, options) else panic("the server didn't start")
   if Exec.stream(server, :output)?.next() is none { panic("the server didn't start") }
   server
 }
 
+fn sign_in(url: Url, path: Url, name: Str) -> web.Client {
+  var client = web.Client { site: web.site(url) }
+  login = json.object().put("name", name).put("password", password).finish()
+  client.auth = web.bearer_from_secret(client.post_json<Session>(path, login).token, url)
+  client
+}
+
+fn book_a_free_time(customer: web.Client, number: Int) {
+  minutes = 100 + number * 37 % 250
+  free = customer.get_json<Launches>("/days/2999-06-01/launches?minutes={minutes}").launches
+  trip = json.object()
+    .put("launch", free[number * 7919 % free.size])
+    .put("minutes", minutes)
+    .put("max_delay", 1439)
+    .put("min_minutes", minutes / (1 + number % 3))
+  _ = customer.post_json<Trip>("/days/2999-06-01/trips", trip.finish())
+}
+
 fn main() {
   url = settings.url("URL") else panic("URL isn't set")
-  api = web.Client { site: web.site(url) }
-  login = json.encode(Login { name: "ann", password: "a long password" })
-  var server = start()
-  _ = api.post_json<Session>("/join", login)
+  var server = start(), clients = List<web.Client>()
+  manager = sign_in(url, "/login", "meg")
+  dock = json.object()
+    .put("opens", "00:10")
+    .put("dusk", "23:59")
+    .put("boats", 200)
+    .put("berths", 20)
+    .put("briefing_minutes", 1)
+    .put("landing_minutes", 35)
+    .put("service_minutes", 1)
+  _ = manager.request("/days/2999-06-01", web.Request { method: "PUT", body: :json(dock.finish()) })
+  for number in 0..customers { clients.push(sign_in(url, "/join", "customer{number}")) }
+  for number in 0..customers * trips_each { book_a_free_time(clients[number % customers], number) }
 
+  storm = json.object().put("from", "08:00").put("until", "14:00").finish()
+  changed = manager.post_json<Replanned>("/days/2999-06-01/closures", storm).changed
+  credited = changed.sum(trip => trip.credited_minutes)
+  if credited == 0 { panic("the storm cost nobody anything") }
+
+  // The new plan and its rain checks are really on the disk.
   _ = exec.stop(server, :kill, 0s)
   server = start()
-  _ = api.post_json<Session>("/login", login)
+  _ = manager.get("/days/2999-06-01/running-order")
+  var balances = 0
+  for client in clients {
+    trips = client.get_json<Trips>("/trips").trips
+    if trips.count(trip => trip.paid_minutes == trip.provided_minutes + trip.credited_minutes)
+        != trips_each {
+      panic("a customer's minutes don't add up")
+    }
+
+    balances += client.get_json<RainChecks>("/rain-checks").balance
+  }
+
+  if balances != credited { panic("the rain checks don't match the storm's") }
   if exec.stop(server, :term, 10s) is not :exited(0) { panic("the server didn't stop cleanly") }
 }
