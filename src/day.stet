@@ -99,7 +99,15 @@ pub fn Day.cancel(edit self, id: Str, now: Int) {
 
 // Closes the lake, and rebuilds the day. What has happened can't change, so a closure that's given
 // a start in the past begins now.
-pub fn Day.close(edit self, from: Minute, until: Minute?, now: Int) {
+pub fn Day.close(edit self, from: Minute, until: Minute?, clock_time: Int) {
+  claim @trips.size == old @trips.size
+  claim if succeeds {
+    @lake.closures.last() is some(added)
+      and added.until == until
+      and added.from == max(from, (old self).present(clock_time))
+  }
+
+  now = @present(clock_time)
   if now >= @lake.dock.dusk { fail Refusal.too_late }
   start = max(from, now)
   if until is some(end) and end <= start { fail Refusal.ends_too_soon }
@@ -111,8 +119,10 @@ pub fn Day.close(edit self, from: Minute, until: Minute?, now: Int) {
 
 // Sets or changes when a closure ends, and rebuilds the day. A time in the past means now. A
 // closure that ends before it has begun is called off.
-pub fn Day.reopen(edit self, closure: Size, until: Minute?, now: Int) {
+pub fn Day.reopen(edit self, closure: Size, until: Minute?, clock_time: Int) {
   require closure < @lake.closures.size
+
+  now = @present(clock_time)
 
   // Boats may have launched since it ended.
   if now > @lake.closures[closure].ends() or now >= @lake.dock.dusk { fail Refusal.too_late }
@@ -121,6 +131,20 @@ pub fn Day.reopen(edit self, closure: Size, until: Minute?, now: Int) {
   from = lake.closures[closure].from
   lake.closures[closure] = Closure { from, until: until.map(end => max(end, max(from, now))) }
   @rebuild(lake, now)
+}
+
+// A boat that has been recalled has surely launched, even if the clock has been set back since.
+fn Day.present(self, clock_time: Int) -> Int {
+  claim every trip in @trips {
+    if trip.has_launched(result) { trip.slot.launch < result }
+  }
+
+  var now = clock_time
+  for trip in @trips {
+    if trip.status is :recalled { now = max(now, trip.slot.launch + 1) }
+  }
+
+  now
 }
 
 // Returns when the first of the trips on hold expires.
@@ -136,6 +160,10 @@ pub fn Day.expire_holds(edit self, now: Int) {
 }
 
 fn Day.rebuild(edit self, take lake: Lake, now: Int) {
+  proved require every trip in @trips {
+    if trip.has_launched(now) { lake.allows_launch(trip) }
+  }
+
   @trips = planner.replan(lake, recalls.recall_boats(lake, @trips, now), now)
   @lake = lake
   @assign_boats(now)

@@ -107,3 +107,10 @@ test "a trip is on hold only while it could still go, and its customer may give 
   day.cancel("bo", at("12:30"))
   expect outcomes(day) == ["canceled +60", "canceled +60"]
 }
+
+test "a closure doesn't cover a recalled boat's launch if the clock is set back" {
+  var day = booked_day(sample_dock(1), [sample_booking("ann", "10:00", 120)])
+  day.close(0, none, at("10:05"))
+  day.close(0, none, at("09:58"))
+  expect day.lake.closures[1].from == at("10:01")
+}

@@ -9,14 +9,30 @@ import ./trip { Trip }
 pub data Entry { trip: Trip, slot: Slot? = none }
 
 pub type Draft {
-  water: OpenWater,
-  now: Int,
+  pub readonly water: OpenWater,
+  pub readonly now: Int,
   traffic: Traffic,
   pub readonly entries: List<Entry>,  // one for each of the day's trips, in the same order
+}
+  claim every entry in @entries { is_sound(@water.lake, entry, @now) }
+
+spec fn is_sound(lake: Lake, entry: Entry, now: Int) -> Bool {
+  (entry.trip.is_waiting(now) or lake.suits(entry.trip))
+    and if entry.slot is some(slot) {
+      entry.trip.accepts(slot) and lake.is_clear(slot.launch, slot.back)
+    } else {
+      true
+    }
 }
 
 // Starts with each waiting trip in the slot that it was promised, if that's still usable.
 pub fn Draft.new(lake: Lake, trips: [Trip], now: Int) -> Draft {
+  proved require every trip in trips {
+    if trip.has_launched(now) { lake.suits(trip) }
+  }
+
+  claim result.water.lake == lake and result.entries.size == trips.size
+
   var traffic = Traffic.of_launched(lake.dock, trips, now), entries = List<Entry>()
   for trip in trips {
     is_kept = trip.is_waiting(now)
@@ -33,6 +49,8 @@ pub fn Draft.new(lake: Lake, trips: [Trip], now: Int) -> Draft {
 // Gives a waiting trip the longest slot of up to `wanted` minutes, and the earliest of those. If
 // there's none, it stays as it is.
 pub fn Draft.place(edit self, index: Size, wanted: Int) {
+  require @entries[index].trip.is_waiting(@now)
+
   current = @entries[index].slot
   if current is some(slot) { @traffic.remove(slot) }
   chosen = @longest_slot(@entries[index].trip, wanted) else current
@@ -50,6 +68,11 @@ pub fn Draft.give_way(edit self, index: Size) {
 }
 
 fn Draft.last_slot(self, trip: Trip) -> Slot? {
+  proved require trip.status is :confirmed | :on_hold
+  claim if result is some(slot) {
+    trip.accepts(slot) and @water.lake.is_clear(slot.launch, slot.back)
+  }
+
   dock = @water.lake.dock
   for launch in reverse trip.slot.launch..min(trip.latest_launch() + 1, dock.dusk) {
     back = launch + trip.booking.terms.min_minutes
@@ -62,6 +85,11 @@ fn Draft.last_slot(self, trip: Trip) -> Slot? {
 }
 
 fn Draft.longest_slot(self, trip: Trip, wanted: Int) -> Slot? {
+  proved require trip.status is :confirmed | :on_hold
+  claim if result is some(slot) {
+    trip.accepts(slot) and @water.lake.is_clear(slot.launch, slot.back)
+  }
+
   dock = @water.lake.dock
   longest = min(wanted, trip.provided)
   var best: Slot? = none, shortest: Int = trip.booking.terms.min_minutes
@@ -96,6 +124,9 @@ fn Draft.longest_slot(self, trip: Trip, wanted: Int) -> Slot? {
 // Returns the trips as this draft has them. One without a place is put on hold while the lake may
 // yet reopen in time for it, and is otherwise canceled.
 pub fn Draft.to_trips(self) -> List<Trip> {
+  claim result.size == @entries.size
+  claim every trip in result { @water.lake.suits(trip) }
+
   @entries.map(entry => {
     var trip = copy entry.trip
     if entry.slot is some(slot) {

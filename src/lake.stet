@@ -35,22 +35,40 @@ pub fn Lake.awaits_reopening(self) -> Bool { @closures.any(closure => closure.un
 // A lake with a table of how long a boat may stay out, so that a search needn't look through the
 // closures at every step.
 pub type OpenWater { pub readonly lake: Lake, last_backs: List<Int> }
+  claim @last_backs.size == minutes_per_day
+  claim every launch, last in @last_backs { @lake.is_clear(launch, last) }
 
 pub fn OpenWater.new(lake: Lake) -> OpenWater {
+  claim result.lake == lake
+
   OpenWater { lake, last_backs: List.filled_by(minutes_per_day, launch => lake.last_back(launch)) }
 }
 
-pub fn OpenWater.last_back(self, launch: Minute) -> Int { @last_backs[launch] }
+pub fn OpenWater.last_back(self, launch: Minute) -> Int {
+  claim @lake.is_clear(launch, result)
+
+  @last_backs[launch]
+}
 
 // Returns the latest that a boat launched at this time may be due back. That's no later than the
 // launch if it may not launch then at all.
 fn Lake.last_back(self, launch: Int) -> Int {
+  claim @is_clear(launch, result)
+
   var last: Int = if launch < @dock.opens { launch } else { @dock.dusk - 1 }
   for closure in @closures {
     if closure.overlaps(launch, last) { last = closure.from }
   }
 
   last
+}
+
+// A boat may be out from `launch` until `back`, or else that's no time at all.
+pub spec fn Lake.is_clear(self, launch: Int, back: Int) -> Bool {
+  back <= launch
+    or (@dock.opens <= launch
+      and back < @dock.dusk
+      and every closure in @closures { not closure.overlaps(launch, back) })
 }
 
 // The rules that a day's trips follow, in the claims' own words.

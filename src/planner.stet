@@ -18,6 +18,13 @@ table share_step(trips: Size) -> Int {
 const max_final_searches = 1500
 
 pub fn replan(lake: Lake, trips: [Trip], now: Int) -> List<Trip> {
+  proved require every trip in trips {
+    if trip.has_launched(now) { lake.suits(trip) }
+  }
+
+  claim result.size == trips.size
+  claim every trip in result { lake.suits(trip) }
+
   start = Draft(lake, trips, now)
   waiting =
     List.filled_by(trips.size, index => Size(index)).filter(index => trips[index].is_waiting(now))
@@ -45,6 +52,8 @@ pub fn replan(lake: Lake, trips: [Trip], now: Int) -> List<Trip> {
 
 // Drafts the day by moving only the trips in `order`, which take turns in that order.
 fn share_out(start: Draft, order: [Size]) -> Draft {
+  claim result.water.lake == start.water.lake and result.entries.size == start.entries.size
+
   // A trip that gives way still holds a slot, so it can't be canceled to make room for another.
   var squeezed = copy start
   for index in reverse order { squeezed.give_way(index) }

@@ -46,6 +46,8 @@ pub Trip is store.Row
 
 pub fn Trip.new(booking: Booking) -> Trip {
   require booking.terms.launch + booking.terms.minutes < minutes_per_day
+  claim result.booking == booking and result.credited == 0
+  claim result.status is :confirmed and result.slot.launch == booking.terms.launch
 
   Terms { launch, minutes, .. } = booking.terms
   slot = Slot { launch, back: launch + minutes }
@@ -87,7 +89,7 @@ pub fn Trip.accepts(self, slot: Slot) -> Bool {
 }
 
 pub fn Trip.move_to(edit self, slot: Slot) {
-  require @accepts(slot)
+  proved require @accepts(slot)
 
   @status = :confirmed
   @slot = slot
@@ -104,7 +106,7 @@ pub fn Trip.hold(edit self) {
 // Ends the trip when the lake closes, or when the boat is due back if that's sooner. A trip that
 // hasn't had its minimum by then counts for nothing, and is credited in full.
 pub fn Trip.recall(edit self, closes: Minute, back: Minute) {
-  require @slot.launch < back
+  proved require @sails() and @slot.launch < back <= @slot.back
 
   had = min(@provided, min(closes, back) - @slot.launch)
   kept = if had >= @booking.terms.min_minutes { had } else { 0 }
