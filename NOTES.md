@@ -7,8 +7,8 @@
 - **Who takes the money?** The spec names no prices, so the service counts only minutes, and takes
   a booking's minutes as paid. Whoever bills customers has to charge for a booking even if it's
   canceled, since canceling earns a rain check.
-- **Is a future trip "provided"?** Yes. Minutes that are still promised count as provided until
-  they're lost, so that the sum holds at every moment.
+- **Is a future trip "provided"?** Yes. Minutes that are still promised, even on hold, count as
+  provided until they're lost, so that the sum holds at every moment.
 
 ## Rules that must always hold
 1. No boat is launched while the lake is closed.
@@ -18,3 +18,25 @@
 5. My credit is never taken back, and no minute of it is spent twice.
 6. The plan never gives one boat to two trips at once, or puts more boats at the dock than fit.
 7. No other customer can see or change my trips, and only a manager can close or reopen the lake.
+
+## Other rules
+- What a customer has been told stands. A replan never moves a trip earlier, lengthens it, or undoes
+  a recall or a cancellation, so ending a closure early only helps trips on hold and new bookings. A
+  manager who doesn't know when a storm will end should leave out `until`.
+- A trip that no closure touches is never canceled to make room for another, unless a recalled boat
+  needs its berth. Once its briefing has begun, it isn't asked to give way either.
+- A closure includes its `from` and not its `until`, so a boat may be due back as it begins, or launch
+  as it ends, after a briefing during it. A trip has to be due back at least a minute before dusk.
+- A `from` or an `until` in the past means now. An `until` at or before a coming closure's start calls
+  it off. A closure that has ended can't be changed, and closures that overlap are ended one by one.
+- A short closure still ends the trips that it catches on the water.
+- The service takes it that the dock follows the running order. Nobody reports launches, late returns
+  or no-shows, and a trip that's over stays `confirmed`.
+- Customers aren't sent messages. They read their trips, and the manager gets the list of changes.
+- Rain checks can be spent at once, on any day, and never expire.
+- Boat numbers in the running order may change until a party's briefing begins.
+- A day's dock can't be changed once it has a booking, and its hours can't span a change of the clocks.
+- A day has at most 200 boats, 20 berths and 500 bookings, and 20 bookings for one customer, counting
+  canceled ones. Each dock job takes 1 to 120 minutes.
+- Lost time is shared in steps of 5% of a trip, or of 10% or 25% when over 75 or 150 trips may move.
+  What's left over is then handed back to the minute.
