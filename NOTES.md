@@ -38,5 +38,5 @@
 - A day's dock can't be changed once it has a booking, and its hours can't span a change of the clocks.
 - A day has at most 200 boats, 20 berths and 500 bookings, and 20 bookings for one customer, counting
   canceled ones. Each dock job takes 1 to 120 minutes.
-- Lost time is shared in steps of 5% of a trip, or of 10% or 25% when over 75 or 150 trips may move.
-  What's left over is then handed back to the minute.
+- Lost time is shared in steps of 5% of a trip, or of 10%, 25% or 50% when over 75, 150 or 250 trips
+  may move. What's left over is then handed back to the minute.

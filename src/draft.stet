@@ -8,6 +8,8 @@ import ./trip { Trip }
 // `slot` is where a trip that hasn't left would go, or none if it has no place yet.
 pub data Entry { trip: Trip, slot: Slot? = none }
 
+pub fn Entry.minutes(self) -> Int { @slot?.minutes() else 0 }
+
 pub type Draft {
   pub readonly water: OpenWater,
   pub readonly now: Int,
@@ -58,27 +60,33 @@ pub fn Draft.place(edit self, index: Size, wanted: Int) {
   @entries[index].slot = chosen
 }
 
-// Moves a trip that has a slot to its shortest and latest, to leave room for the ones before it.
-pub fn Draft.give_way(edit self, index: Size) {
+// Moves a trip that has a slot to the latest one of this length, to leave room for others.
+pub fn Draft.give_way(edit self, index: Size, minutes: Int) {
   current = @entries[index].slot else return
   @traffic.remove(current)
-  chosen = @last_slot(@entries[index].trip) else current
+  chosen = @last_slot(@entries[index].trip, minutes) else current
   @traffic.add(chosen)
   @entries[index].slot = chosen
 }
 
-fn Draft.last_slot(self, trip: Trip) -> Slot? {
+fn Draft.last_slot(self, trip: Trip, minutes: Int) -> Slot? {
+  require trip.booking.terms.min_minutes <= minutes <= trip.provided
   proved require trip.status is :confirmed | :on_hold
   claim if result is some(slot) {
     trip.accepts(slot) and @water.lake.is_clear(slot.launch, slot.back)
   }
 
   dock = @water.lake.dock
+  var boat_needed_at = dock.boat_is_ready(dock.dusk)  // A later launch found the fleet in use here.
   for launch in reverse trip.slot.launch..min(trip.latest_launch() + 1, dock.dusk) {
-    back = launch + trip.booking.terms.min_minutes
+    back = launch + minutes
     if back > @water.last_back(launch) or not trip.can_be_briefed(dock, launch, @now) { continue }
     slot = Slot { launch, back }
-    if @traffic.has_room_for(slot) { return slot }
+    ready = dock.boat_is_ready(back)
+    if ready > boat_needed_at or not @traffic.has_berths_for(slot) { continue }
+
+    boat_needed_at = @traffic.boats_run_out(dock.briefing_starts(launch), ready)
+    if boat_needed_at == ready { return slot }
   }
 
   none

@@ -10,12 +10,13 @@ import ./trip { Trip }
 // So these two keep the number of searches about the same, however many trips there are to move.
 // The first is the step by which trips are shortened, in percent of what was paid for.
 table share_step(trips: Size) -> Int {
-  0..=75   => 5
-  76..=150 => 10
-  else     => 25
+  0..=75    => 5
+  76..=150  => 10
+  151..=250 => 25
+  else      => 50
 }
 
-const max_final_searches = 1500
+const max_final_searches = 1000
 
 pub fn replan(lake: Lake, trips: [Trip], now: Int) -> List<Trip> {
   proved require every trip in trips {
@@ -56,7 +57,9 @@ fn share_out(start: Draft, order: [Size]) -> Draft {
 
   // A trip that gives way still holds a slot, so it can't be canceled to make room for another.
   var squeezed = copy start
-  for index in reverse order { squeezed.give_way(index) }
+  for index in reverse order {
+    squeezed.give_way(index, squeezed.entries[index].trip.booking.terms.min_minutes)
+  }
 
   // Offer everyone the same share of their trip, and find the share that works out best.
   step = share_step(order.size)
@@ -70,33 +73,49 @@ fn share_out(start: Draft, order: [Size]) -> Draft {
     if fairness(draft, order) >= fairness(best, order) { (best, best_share) = (draft, share) }
   }
 
-  // Hand back the time that's left a step at a time, so that nobody takes all of it.
-  for share in best_share..100 by step { top_up(edit best, order, share) }
-  for _ in 0..max_final_searches.ceil_div(order.size) {
-    if not improve(edit best, order) { break }
+  // One tight spot may have held that share down, so go on raising it for those who have room.
+  // Neither way of doing that is always the better.
+  var nudged = copy best
+  for share in best_share..100 by step {
+    grow_into_gaps(edit best, order, share)
+    grow_by_nudging(edit nudged, order, share + step)
   }
 
-  best
+  settle(edit best, order)
+  settle(edit nudged, order)
+  if fairness(nudged, order) > fairness(best, order) { nudged } else { best }
 }
 
-// Lets each trip that's below this share grow toward it.
-fn top_up(edit draft: Draft, order: [Size], share: Int) {
+// Lets each trip that's below this share grow toward it, while the others stay where they are.
+fn grow_into_gaps(edit draft: Draft, order: [Size], share: Int) {
   for index in order {
     wanted = minutes_at(draft.entries[index].trip, share)
-    if wanted > (draft.entries[index].slot?.minutes() else 0) { draft.place(index, wanted) }
+    if wanted > draft.entries[index].minutes() { draft.place(index, wanted) }
   }
 }
 
-// Lets each trip grow as far as it can, or else move earlier. Returns whether any did.
-fn improve(edit draft: Draft, order: [Size]) -> Bool {
-  var has_changed = false
+// Moves every trip as late as it can go, and then brings each forward in turn at this share, or at
+// the length that it has if that's more.
+fn grow_by_nudging(edit draft: Draft, order: [Size], share: Int) {
+  for index in reverse order { draft.give_way(index, draft.entries[index].minutes()) }
   for index in order {
-    before = draft.entries[index].slot
-    draft.place(index, draft.entries[index].trip.provided)
-    if draft.entries[index].slot != before { has_changed = true }
+    wanted = max(minutes_at(draft.entries[index].trip, share), draft.entries[index].minutes())
+    draft.place(index, wanted)
   }
+}
 
-  has_changed
+// Hands out the minutes that are left, until no trip can grow or move earlier.
+fn settle(edit draft: Draft, order: [Size]) {
+  for _ in 0..max_final_searches.ceil_div(order.size) {
+    var has_changed = false
+    for index in order {
+      before = draft.entries[index].slot
+      draft.place(index, draft.entries[index].trip.provided)
+      if draft.entries[index].slot != before { has_changed = true }
+    }
+
+    if not has_changed { return }
+  }
 }
 
 fn minutes_at(trip: Trip, share: Int) -> Int {

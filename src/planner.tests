@@ -104,3 +104,18 @@ test "long and short trips lose about the same share, and do again if the storm 
   day.reopen(0, at("14:30"), at("13:00"))
   expect day.trips.all(trip => 45 <= trip.provided * 100 / trip.booking.terms.minutes <= 55)
 }
+
+test "trips that are cut short before a storm don't hold down the share of those after it" {
+  expect after_storm(2, [
+    sample_booking("ann", "11:15", 180, min_minutes: 30),
+    sample_booking("bo", "13:00", 90, max_delay: 60, min_minutes: 30),
+    sample_booking("cy", "15:00", 90, max_delay: 90, min_minutes: 30),
+    sample_booking("di", "14:45", 150, min_minutes: 30),
+  ])
+    == [
+      "confirmed 11:15-12:00 +135",
+      "confirmed 14:00-15:30 +0",
+      "confirmed 16:00-17:30 +0",
+      "confirmed 14:45-17:15 +0",
+    ]
+}
