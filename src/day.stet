@@ -84,6 +84,8 @@ pub fn Day.book(edit self, booking: Booking, now: Int) {
 
 // A customer may cancel until their briefing begins, and gets a rain check for the whole trip.
 pub fn Day.cancel(edit self, id: Str, now: Int) {
+  require @trips.any(trip => trip.booking.id == id)
+
   index = @trips.find_where(trip => trip.booking.id == id) else panic("the trip is on this day")
   match @trips[index].status {
     :canceled => return
