@@ -9,6 +9,11 @@
   canceled, since canceling earns a rain check.
 - **Is a future trip "provided"?** Yes. Minutes that are still promised, even on hold, count as
   provided until they're lost, so that the sum holds at every moment.
+- **May a boat that no closure catches be called in early, to save another's minimum?** Not today.
+  One that's due back as the lake closes keeps its landing, even if a recalled boat needs it.
+- **When a storm comes sooner than forecast, should earlier recalls be timed afresh?** Not today. A
+  boat that's already due in before the new closure may trade landings with other recalled boats, but
+  isn't shifted by a few minutes to open a landing at a new time, though that could save a minimum.
 
 ## Rules that must always hold
 1. No boat is launched while the lake is closed.
@@ -18,6 +23,11 @@
 5. My credit is never taken back, and no minute of it is spent twice.
 6. The plan never gives one boat to two trips at once, or puts more boats at the dock than fit.
 7. No other customer can see or change my trips, and only a manager can close or reopen the lake.
+8. A recall never cuts my trip below my minimum if another order of the recalled boats' landings would
+   spare it without doing that to someone else.
+9. Clearing the lake comes first. Saving a minimum never leaves more boats out after the closure
+   begins, or makes the last one land later.
+10. A recalled boat gets its recall minutes to come in, and never lands later than it was last due.
 
 ## Other rules
 - What a customer has been told stands. A replan never moves a trip earlier, lengthens it, or undoes
@@ -29,6 +39,9 @@
   as it ends, after a briefing during it. A trip has to be due back at least a minute before dusk.
 - A `from` or an `until` in the past means now. An `until` at or before a coming closure's start calls
   it off. A closure that has ended can't be changed, and closures that overlap are ended one by one.
+- Recalled boats first choose landings in the order that they were due: the last free one before the
+  closure, or else the first after. They trade only to save a minimum, and a boat that has its minimum
+  never loses it by a trade. The trips that are short are tried in the order that they were booked.
 - A short closure still ends the trips that it catches on the water.
 - The service takes it that the dock follows the running order. Nobody reports launches, late returns
   or no-shows, and a trip that's over stays `confirmed`.

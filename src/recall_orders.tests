@@ -33,8 +33,14 @@ fn Storm.is_short(self, trip: Trip, back: Int) -> Bool {
   min(had, trip.provided) < trip.booking.terms.min_minutes
 }
 
+// A boat that has no landing in `backs` yet is taken to stay out for as long as it may.
 fn Storm.count_short(self, backs: [Int]) -> Int {
-  List.filled_by(backs.size, index => @is_short(@trips[index], backs[index])).count(short => short)
+  var short = 0
+  for index, trip in @trips {
+    if @is_short(trip, backs.get(index) else trip.slot.back) { short += 1 }
+  }
+
+  short
 }
 
 // Their briefings are over, so only the landings compete for berths.

@@ -2,6 +2,7 @@
 import ./clock { Minute }
 import ./dock { Slot }
 import ./lake { Lake }
+import ./landings { Landing, save_minimums }
 import ./traffic { Traffic }
 import ./trip { Trip }
 
@@ -16,25 +17,60 @@ pub fn recall_boats(lake: Lake, trips: [Trip], now: Int) -> List<Trip> {
     if trip.has_launched(now) { lake.suits(trip) }
   }
 
+  claim every index, trip in trips {
+    can_be_back(trip.slot, now + lake.dock.recall_minutes, result[index].slot.back)
+  }
+
   backs = stagger(lake, trips, now)
+  var landings =
+    List.filled_by(trips.size, index => landing_for(lake, trips[index], backs[index], now))
+  save_minimums(edit landings)
+
   var recalled = List<Trip>()
   for index, trip in trips {
     var next = copy trip
-    if trip.has_launched(now) and lake.closes_during(trip.slot) is some(closes) {
-      next.recall(closes, backs[index])
-    }
-
+    if must_stop_at(lake, trip, now) is some(stops) { next.recall(stops, landings[index].back) }
     recalled.push(next)
   }
 
   recalled
 }
 
-// Returns when each trip is due back. Boats on the water get the berths ahead of trips that haven't
-// left, and the one that's due soonest chooses first.
+// A boat needs time to come in, and is never kept out longer than it was going to be.
+spec fn can_be_back(slot: Slot, soonest: Int, back: Int) -> Bool {
+  slot.launch < back and min(soonest, slot.back) <= back <= slot.back
+}
+
+// Returns when a recalled boat's time stops at the latest, or none if it isn't recalled. A boat
+// that an earlier recall already brings in before the closure counts too, so that it can trade
+// landings.
+fn must_stop_at(lake: Lake, trip: Trip, now: Int) -> Minute? {
+  if not trip.has_launched(now) { return none }
+  if lake.closes_during(trip.slot) is some(closes) { return closes }
+  if trip.status is :recalled { trip.slot.back } else { none }
+}
+
+// Only a recalled boat can land at any other time than `back`.
+fn landing_for(lake: Lake, trip: Trip, back: Minute, now: Int) -> Landing {
+  stops = must_stop_at(lake, trip, now)
+    else return Landing { back, earliest: back, latest: back, enough: none }
+
+  enough = trip.slot.launch + trip.booking.terms.min_minutes
+  Landing {
+    back,
+    earliest: min(max(now + lake.dock.recall_minutes, trip.slot.launch + 1), back),
+    latest: trip.slot.back,
+    enough: if trip.provided > 0 and enough <= stops { enough } else { none },
+  }
+}
+
+// Returns when each trip is due back, without regard to minimums. Boats on the water get the berths
+// ahead of trips that haven't left, and the one that's due soonest chooses first.
 fn stagger(lake: Lake, trips: [Trip], now: Int) -> List<Minute> {
   claim result.size == trips.size
-  claim every index, trip in trips { trip.slot.launch < result[index] <= trip.slot.back }
+  claim every index, trip in trips {
+    can_be_back(trip.slot, now + lake.dock.recall_minutes, result[index])
+  }
 
   var traffic = Traffic.of_launched(lake.dock, trips, now)
   var backs = trips.map(trip => trip.slot.back), order = List.filled_by(trips.size, index => index)
@@ -52,10 +88,9 @@ fn stagger(lake: Lake, trips: [Trip], now: Int) -> List<Minute> {
   backs
 }
 
-// Chooses the last free landing before the lake closes, or else the first one after. A boat is
-// never kept out longer than it was going to be.
+// Chooses the last free landing before the lake closes, or else the first one after.
 fn choose_landing(traffic: Traffic, slot: Slot, closes: Minute, soonest: Int) -> Minute {
-  claim slot.launch < result <= slot.back
+  claim can_be_back(slot, soonest, result)
 
   earliest = max(soonest, slot.launch + 1)
   for back in reverse earliest..min(closes + 1, slot.back) {

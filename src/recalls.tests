@@ -1,7 +1,7 @@
 import ./day { Day }
 import ./dock { Berths, Dock }
-import ./samples { at, booked_day, outcomes, sample_booking, sample_dock }
-import ./trip { Length }
+import ./samples { at, booked_day, booking_for, outcomes, sample_booking, sample_dock, yesterday }
+import ./trip { Length, Terms }
 import ./running_order
 
 // Five boats are out for four hours, and each customer would settle for one.
@@ -125,4 +125,22 @@ test "a storm that comes sooner doesn't put a boat behind those that were recall
 test "a boat that no closure catches isn't recalled to save another's minimum" {
   day = storm_at_one(1, "11:55", [("10:00", 180, 60), ("11:30", 180, 90)])
   expect outcomes(day) == ["confirmed 10:00-13:00 +0", "recalled 11:30-12:55 +180"]
+}
+
+test "a minimum is saved when it takes a chain of trades" {
+  // The third boat needs the first's landing at 13:00, and only the second can take its 12:50.
+  day = storm_at_one(1, "11:55", [("10:00", 240, 175), ("10:10", 240, 60), ("11:30", 180, 90)])
+  expect outcomes(day)
+    == ["recalled 10:00-12:55 +65", "recalled 10:10-12:50 +80", "recalled 11:30-13:00 +90"]
+}
+
+test "the largest fleet keeps every minimum, though only one order does" {
+  var day = Day(Dock { ..sample_dock(200, 1), briefing_minutes: 1, landing_minutes: 1, opens: 1 })
+  for boat in 0..200 {
+    terms = Terms { launch: 1 + boat, minutes: 600, max_delay: 0, min_minutes: 300 }
+    day.book(booking_for("{boat}", terms), yesterday)
+  }
+
+  day.close(500, none, 250)
+  expect day.trips.all(trip => trip.status is :recalled and trip.provided == 300)
 }
