@@ -1,14 +1,6 @@
 # Notes
 
 ## Open questions about the spec
-- **What if a storm recalls a boat before its customer's minimum?** The lake has to be cleared, and
-  a trip may never be shortened below its minimum. So the boat comes in, the trip counts as not
-  provided at all, and every paid minute is credited. A recalled trip isn't relaunched.
-- **Who takes the money?** The spec names no prices, so the service counts only minutes, and takes
-  a booking's minutes as paid. Whoever bills customers has to charge for a booking even if it's
-  canceled, since canceling earns a rain check.
-- **Is a future trip "provided"?** Yes. Minutes that are still promised, even on hold, count as
-  provided until they're lost, so that the sum holds at every moment.
 - **May a boat that no closure catches be called in early, to save another's minimum?** Not today.
   One that's due back as the lake closes keeps its landing, even if a recalled boat needs it.
 - **When a storm comes sooner than forecast, should earlier recalls be timed afresh?** Not today. A
@@ -18,8 +10,10 @@
 ## Rules that must always hold
 1. No boat is launched while the lake is closed.
 2. Every trip is planned to end before dusk.
-3. My trip is never shorter, or later, than I said I'd accept. Otherwise it's canceled.
-4. The minutes I paid for always equal the minutes provided plus the minutes credited.
+3. My trip is never shorter, or later, than I said I'd accept. Otherwise it's canceled. A boat
+   that has to come in before its minimum counts as not provided, and is credited in full.
+4. The minutes I paid for always equal the minutes provided plus the minutes credited. Minutes that
+   are still promised, even on hold, count as provided.
 5. My credit is never taken back, and no minute of it is spent twice.
 6. The plan never gives one boat to two trips at once, or puts more boats at the dock than fit.
 7. No other customer can see or change my trips, and only a manager can close or reopen the lake.
@@ -30,6 +24,8 @@
 10. A recalled boat gets its recall minutes to come in, and never lands later than it was last due.
 
 ## Other rules
+- The service takes no money. It counts only minutes, and takes a booking's minutes as paid. Whoever
+  bills customers has to charge for a booking even if it's canceled, since canceling earns a rain check.
 - What a customer has been told stands. A replan never moves a trip earlier, lengthens it, or undoes
   a recall or a cancellation, so ending a closure early only helps trips on hold and new bookings. A
   manager who doesn't know when a storm will end should leave out `until`.
@@ -42,7 +38,7 @@
 - Recalled boats first choose landings in the order that they were due: the last free one before the
   closure, or else the first after. They trade only to save a minimum, and a boat that has its minimum
   never loses it by a trade. The trips that are short are tried in the order that they were booked.
-- A short closure still ends the trips that it catches on the water.
+- A short closure still ends the trips that it catches on the water. A recalled trip isn't relaunched.
 - The service takes it that the dock follows the running order. Nobody reports launches, late returns
   or no-shows, and a trip that's over stays `confirmed`.
 - Customers aren't sent messages. They read their trips, and the manager gets the list of changes.
