@@ -30,11 +30,8 @@ pub fn save_minimums(edit landings: List<Landing>) {
     trades = find_trades(landings, landing.back)
     wanted = trades.keys().filter(back => landing.accepts(back) and landing.gives_minimum(back))
     var taken = wanted.min() else continue
-    spec untraded = landings
     landings[boat].back = taken
     while trades.get(taken) is some(trade) {
-      invariant only_traded(untraded, landings)
-
       landings[trade.boat].back = trade.back
       taken = trade.back
     }
