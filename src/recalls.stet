@@ -2,7 +2,7 @@
 import ./clock { Minute }
 import ./dock { Slot }
 import ./lake { Lake }
-import ./landings { Landing, save_minimums }
+import ./landings { Landing, save_minimums, times_of }
 import ./traffic { Traffic }
 import ./trip { Trip }
 
@@ -21,9 +21,18 @@ pub fn recall_boats(lake: Lake, trips: [Trip], now: Int) -> List<Trip> {
     can_be_back(trip.slot, now + lake.dock.recall_minutes, result[index].slot.back)
   }
 
+  // **Clearing the lake comes first.** The recalled boats land at the times that were chosen
+  // without regard to minimums, though maybe in another order, and no other trip is touched.
+  claim is_permutation(result.map(trip => trip.slot.back), stagger(lake, trips, now))
+  claim every index, trip in result {
+    trip.status is :recalled
+      or (trip == trips[index] and trip.slot.back == stagger(lake, trips, now)[index])
+  }
+
   backs = stagger(lake, trips, now)
   var landings =
     List.filled_by(trips.size, index => landing_for(lake, trips[index], backs[index], now))
+  prove times_of(landings) == backs
   save_minimums(edit landings)
 
   var recalled = List<Trip>()
@@ -32,6 +41,8 @@ pub fn recall_boats(lake: Lake, trips: [Trip], now: Int) -> List<Trip> {
     if must_stop_at(lake, trip, now) is some(stops) { next.recall(stops, landings[index].back) }
     recalled.push(next)
   }
+
+  prove recalled.map(trip => trip.slot.back) == times_of(landings)
 
   recalled
 }
@@ -70,6 +81,7 @@ fn stagger(lake: Lake, trips: [Trip], now: Int) -> List<Minute> {
   claim result.size == trips.size
   claim every index, trip in trips {
     can_be_back(trip.slot, now + lake.dock.recall_minutes, result[index])
+      and (must_stop_at(lake, trip, now) is not none or result[index] == trip.slot.back)
   }
 
   var traffic = Traffic.of_launched(lake.dock, trips, now)
