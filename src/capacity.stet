@@ -23,6 +23,11 @@ pub spec fn has_berth(dock: Dock, slot: Slot?, minute: Int) -> Bool {
 }
 
 // A plan has the slot that each of a day's trips uses, if it uses one.
+pub spec fn plan_of(trips: [Trip]) -> [Slot?] {
+  trips.map(trip => if trip.status is :confirmed | :recalled { some(trip.slot) } else { none })
+}
+
+// The part of it that can't wait for a better time, since those boats have left.
 pub spec fn launched_in(trips: [Trip], now: Int) -> [Slot?] {
   trips.map(trip => if trip.has_launched(now) { some(trip.slot) } else { none })
 }
@@ -33,4 +38,23 @@ pub spec fn boats_used(dock: Dock, plan: [Slot?], minute: Int) -> Int {
 
 pub spec fn berths_used(dock: Dock, plan: [Slot?], minute: Int) -> Int {
   plan.count(slot => has_berth(dock, slot, minute))
+}
+
+// At no minute does the plan need more boats or berths than there are.
+pub spec fn fits(dock: Dock, plan: [Slot?]) -> Bool {
+  every minute in 0..end_of_work {
+    boats_used(dock, plan, minute) <= dock.boats and berths_used(dock, plan, minute) <= dock.berths
+  }
+}
+
+// A plan still fits if trips are dropped from it.
+pub proof fn less_fits(dock: Dock, plan: [Slot?], less: [Slot?]) {
+  require fits(dock, plan) and less.size == plan.size
+  require every index, slot in less { slot is none or slot == plan[index] }
+  claim fits(dock, less)
+
+  prove every minute in 0..end_of_work {
+    boats_used(dock, less, minute) <= boats_used(dock, plan, minute)
+      and berths_used(dock, less, minute) <= berths_used(dock, plan, minute)
+  }
 }

@@ -1,8 +1,10 @@
 // One day's plan. `now` is always in minutes from this day's midnight, so it's negative on an
 // earlier day.
 import server/store
+import ./capacity { fits, launched_in, less_fits, plan_of }
 import ./clock { Minute }
 import ./dock { Dock, Slot }
+import ./fleet
 import ./lake { Closure, Lake }
 import ./planner
 import ./recalls
@@ -18,6 +20,9 @@ pub type Day { pub readonly lake: Lake, pub readonly trips: List<Trip> = [] }
   // every boat is due back before dusk.
   // allow(slow-guard): a day has at most `max_trips`, and only a manager adds closures.
   claim every trip in @trips { @lake.suits(trip) }
+  // **Never overbooked.** At no minute are more boats or berths in use than there are.
+  // allow(slow-guard): a day has at most `max_trips`.
+  claim fits(@lake.dock, plan_of(@trips))
 
 pub Day is store.Row
 
@@ -40,8 +45,12 @@ pub fn Day.change_dock(edit self, dock: Dock) {
 }
 
 fn Day.traffic(self) -> Traffic {
+  claim result.dock == @lake.dock and result.counts(plan_of(@trips))
+
   var traffic = Traffic(@lake.dock)
-  for trip in @trips {
+  for index, trip in @trips {
+    invariant traffic.dock == @lake.dock and traffic.counts(plan_of(@trips[..index]))
+
     if trip.sails() { traffic.add(trip.slot) }
   }
 
@@ -79,7 +88,7 @@ pub fn Day.book(edit self, booking: Booking, now: Int) {
   theirs = @trips.count(trip => trip.booking.customer.id == customer.id)
   if @trips.size >= max_trips or theirs >= max_trips_per_customer { fail Refusal.too_many_trips }
   @trips.push(Trip(booking))
-  @assign_boats(now)
+  fleet.assign_boats(edit @trips, @lake.dock, now)
 }
 
 // A customer may cancel until their briefing begins, and gets a rain check for the whole trip.
@@ -159,6 +168,8 @@ pub fn Day.expire_holds(edit self, now: Int) {
   for edit trip in @trips {
     if trip.status is :on_hold and now >= trip.expires(@lake.dock) { trip.cancel() }
   }
+
+  prove plan_of(@trips) == plan_of(old @trips)
 }
 
 fn Day.rebuild(edit self, take lake: Lake, now: Int) {
@@ -166,26 +177,10 @@ fn Day.rebuild(edit self, take lake: Lake, now: Int) {
     if trip.has_launched(now) { lake.allows_launch(trip) }
   }
 
+  proved require lake.dock == @lake.dock
+
+  proof less_fits(lake.dock, plan_of(@trips), launched_in(@trips, now))
   @trips = planner.replan(lake, recalls.recall_boats(lake, @trips, now), now)
   @lake = lake
-  @assign_boats(now)
-}
-
-// Gives each trip, in the order of launch, the boat that has been ready the longest. That always
-// finds one, as long as the fleet is never exceeded. A party keeps its boat once it's being
-// briefed.
-fn Day.assign_boats(edit self, now: Int) {
-  var ready_at = List.filled(@lake.dock.boats, 0)
-  var order = List.filled_by(@trips.size, index => index)
-  order.sort_by(index => @trips[index].slot.launch)
-  for index in order {
-    if not @trips[index].sails() { continue }
-    slot = @trips[index].slot
-    if @lake.dock.briefing_starts(slot.launch) >= now {
-      rested = ready_at.find_min_by(minute => minute) else panic("a fleet has a boat")
-      @trips[index].give_boat(rested + 1)
-    }
-
-    ready_at[@trips[index].boat - 1] = @lake.dock.boat_is_ready(slot.back)
-  }
+  fleet.assign_boats(edit @trips, @lake.dock, now)
 }

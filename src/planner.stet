@@ -2,6 +2,7 @@
 //
 // It's a heuristic, which drafts the day in a few ways and keeps the fairest. Nothing here decides
 // whether a slot is allowed, since a Draft takes no other kind.
+import ./capacity { fits, launched_in, plan_of }
 import ./draft { Draft }
 import ./lake { Lake }
 import ./trip { Trip }
@@ -23,7 +24,9 @@ pub fn replan(lake: Lake, trips: [Trip], now: Int) -> List<Trip> {
     if trip.has_launched(now) { lake.suits(trip) }
   }
 
+  proved require fits(lake.dock, launched_in(trips, now))
   claim result.size == trips.size
+  claim fits(lake.dock, plan_of(result))
   claim every trip in result { lake.suits(trip) }
 
   start = Draft(lake, trips, now)

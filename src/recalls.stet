@@ -1,6 +1,9 @@
 // Calls in the boats that a closure would catch on the water, only as many at once as can land.
+part recall_proofs
+
+import ./capacity { berths_used, boats_used, end_of_work, fits, launched_in }
 import ./clock { Minute }
-import ./dock { Slot }
+import ./dock { Dock, Slot }
 import ./lake { Lake }
 import ./landings { Landing, save_minimums, times_of }
 import ./traffic { Traffic }
@@ -12,7 +15,9 @@ pub fn recall_boats(lake: Lake, trips: [Trip], now: Int) -> List<Trip> {
     if trip.has_launched(now) { lake.allows_launch(trip) }
   }
 
+  proved require fits(lake.dock, launched_in(trips, now))
   claim result.size == trips.size
+  claim fits(lake.dock, launched_in(result, now))
   claim every trip in result {
     if trip.has_launched(now) { lake.suits(trip) }
   }
@@ -35,16 +40,29 @@ pub fn recall_boats(lake: Lake, trips: [Trip], now: Int) -> List<Trip> {
   prove times_of(landings) == backs
   save_minimums(edit landings)
 
-  var recalled = List<Trip>()
-  for index, trip in trips {
-    var next = copy trip
-    if must_stop_at(lake, trip, now) is some(stops) { next.recall(stops, landings[index].back) }
-    recalled.push(next)
+  recalled =
+    List.filled_by(trips.size, index => call_in(lake, trips[index], landings[index].back, now))
+  prove recalled.map(trip => trip.slot.back) == times_of(landings)
+  proof trading_fits(lake.dock, trips, backs, recalled, now)
+  recalled
+}
+
+// Recalls a boat for this landing, if it has to be recalled at all.
+fn call_in(lake: Lake, trip: Trip, back: Minute, now: Int) -> Trip {
+  proved require trip.slot.launch < back <= trip.slot.back
+  claim result.slot.launch == trip.slot.launch
+    and result.has_launched(now) == trip.has_launched(now)
+  claim if must_stop_at(lake, trip, now) is none {
+    result == trip
+  } else {
+    result.status is :recalled and result.slot.back == back
   }
 
-  prove recalled.map(trip => trip.slot.back) == times_of(landings)
+  claim if trip.has_launched(now) and lake.allows_launch(trip) { lake.suits(result) }
 
-  recalled
+  var next = copy trip
+  if must_stop_at(lake, trip, now) is some(stops) { next.recall(stops, back) }
+  next
 }
 
 // A boat needs time to come in, and is never kept out longer than it was going to be.
@@ -75,10 +93,27 @@ fn landing_for(lake: Lake, trip: Trip, back: Minute, now: Int) -> Landing {
   }
 }
 
+// The plan of the boats that have left, if they're due back at these times.
+spec fn landing_at(trips: [Trip], backs: [Minute], now: Int) -> [Slot?] {
+  range_list(0, trips.size).map(index => slot_until(trips[index], backs.get(index) else 0, now))
+}
+
+spec fn slot_until(trip: Trip, back: Minute, now: Int) -> Slot? {
+  if trip.has_launched(now) and trip.slot.launch < back {
+    Slot { launch: trip.slot.launch, back }
+  } else {
+    none
+  }
+}
+
 // Returns when each trip is due back, without regard to minimums. Boats on the water get the berths
 // ahead of trips that haven't left, and the one that's due soonest chooses first.
 fn stagger(lake: Lake, trips: [Trip], now: Int) -> List<Minute> {
   claim result.size == trips.size
+  claim if fits(lake.dock, launched_in(trips, now)) {
+    fits(lake.dock, landing_at(trips, result, now))
+  }
+
   claim every index, trip in trips {
     can_be_back(trip.slot, now + lake.dock.recall_minutes, result[index])
       and (must_stop_at(lake, trip, now) is not none or result[index] == trip.slot.back)
@@ -87,14 +122,28 @@ fn stagger(lake: Lake, trips: [Trip], now: Int) -> List<Minute> {
   var traffic = Traffic.of_launched(lake.dock, trips, now)
   var backs = trips.map(trip => trip.slot.back), order = List.filled_by(trips.size, index => index)
   order.sort_by(index => trips[index].slot.back)
-  for index in order {
+  prove landing_at(trips, backs, now) == launched_in(trips, now)
+  for turn, index in order {
+    invariant backs.size == trips.size
+    invariant traffic.dock == lake.dock and traffic.counts(landing_at(trips, backs, now))
+    invariant if fits(lake.dock, launched_in(trips, now)) {
+      fits(lake.dock, landing_at(trips, backs, now))
+    }
+
+    invariant every later in turn..order.size {
+      backs[order[later]] == trips[order[later]].slot.back
+    }
+
     if not trips[index].has_launched(now) { continue }
     slot = trips[index].slot
     closes = lake.closes_during(slot) else continue
 
+    spec before = landing_at(trips, backs, now)
     traffic.remove(slot)
     backs[index] = choose_landing(traffic, slot, closes, now + lake.dock.recall_minutes)
     traffic.add(Slot { launch: slot.launch, back: backs[index] })
+    prove landing_at(trips, backs, now)
+      == before.with_item_at(index, some(Slot { launch: slot.launch, back: backs[index] }))
   }
 
   backs
@@ -103,6 +152,7 @@ fn stagger(lake: Lake, trips: [Trip], now: Int) -> List<Minute> {
 // Chooses the last free landing before the lake closes, or else the first one after.
 fn choose_landing(traffic: Traffic, slot: Slot, closes: Minute, soonest: Int) -> Minute {
   claim can_be_back(slot, soonest, result)
+  claim result == slot.back or traffic.berth_is_free(result, result + traffic.dock.landing_minutes)
 
   earliest = max(soonest, slot.launch + 1)
   for back in reverse earliest..min(closes + 1, slot.back) {

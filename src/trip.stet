@@ -123,3 +123,11 @@ pub fn Trip.cancel(edit self) {
 }
 
 pub fn Trip.give_boat(edit self, boat: Boats) { @boat = boat }
+
+pub spec fn Trip.is_same_but_for_boat(self, other: Trip) -> Bool {
+  @booking == other.booking
+    and @status == other.status
+    and @slot == other.slot
+    and @provided == other.provided
+    and @credited == other.credited
+}

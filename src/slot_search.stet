@@ -1,0 +1,87 @@
+// Searches for a slot for one trip, among those that the other trips have left free.
+import ./dock { Slot }
+import ./lake { Lake, OpenWater }
+import ./traffic { Traffic }
+import ./trip { Trip }
+
+// The customer accepts this slot, there's time to brief them for it, and the lake is open.
+pub spec fn is_allowed(lake: Lake, trip: Trip, slot: Slot, now: Int) -> Bool {
+  trip.accepts(slot)
+    and trip.can_be_briefed(lake.dock, slot.launch, now)
+    and lake.is_clear(slot.launch, slot.back)
+}
+
+// Returns the latest slot of exactly this length.
+pub fn last_slot(water: OpenWater, traffic: Traffic, trip: Trip, minutes: Int, now: Int) -> Slot? {
+  require trip.booking.terms.min_minutes <= minutes <= trip.provided
+  proved require trip.status is :confirmed | :on_hold and traffic.dock == water.lake.dock
+  claim if result is some(slot) {
+    is_allowed(water.lake, trip, slot, now) and traffic.has_room(slot.launch, slot.back)
+  }
+
+  dock = water.lake.dock
+  var boat_needed_at = dock.boat_is_ready(dock.dusk)  // A later launch found the fleet in use here.
+  for launch in reverse trip.slot.launch..min(trip.latest_launch() + 1, dock.dusk) {
+    back = launch + minutes
+    if back > water.last_back(launch) or not trip.can_be_briefed(dock, launch, now) { continue }
+    slot = Slot { launch, back }
+    ready = dock.boat_is_ready(back)
+    if ready > boat_needed_at or not traffic.has_berths_for(slot) { continue }
+
+    boat_needed_at = traffic.boats_run_out(dock.briefing_starts(launch), ready)
+    if boat_needed_at == ready { return slot }
+  }
+
+  none
+}
+
+// Returns the longest slot of up to `wanted` minutes, and the earliest of those.
+pub fn longest_slot(
+  water: OpenWater,
+  traffic: Traffic,
+  trip: Trip,
+  wanted: Int,
+  now: Int,
+) -> Slot? {
+  proved require trip.status is :confirmed | :on_hold and traffic.dock == water.lake.dock
+  claim if result is some(slot) {
+    is_allowed(water.lake, trip, slot, now) and traffic.has_room(slot.launch, slot.back)
+  }
+
+  dock = water.lake.dock
+  longest = min(wanted, trip.provided)
+  var best: Slot? = none, shortest: Int = trip.booking.terms.min_minutes
+
+  // Both of these only move forward, which keeps the search linear. A boat is free from the
+  // launch's briefing up to the first. A landing before the second has been tried with an earlier
+  // launch, and would only make a shorter trip with this one.
+  var boat_free_until = 0, untried = 0
+  for launch in trip.slot.launch..min(trip.latest_launch() + 1, dock.dusk) {
+    invariant traffic.boat_is_free(launch - dock.briefing_minutes, boat_free_until)
+    invariant shortest >= trip.booking.terms.min_minutes
+    invariant if best is some(slot) {
+      is_allowed(water.lake, trip, slot, now) and traffic.has_room(slot.launch, slot.back)
+    }
+
+    if shortest > longest or launch + shortest >= dock.dusk { break }
+    limit = min(launch + longest, water.last_back(launch))
+    if limit < launch + shortest or not trip.can_be_briefed(dock, launch, now) { continue }
+
+    from = max(boat_free_until, dock.briefing_starts(launch))
+    boat_free_until = traffic.boats_run_out(from, dock.boat_is_ready(limit))
+    last = min(limit, boat_free_until - dock.landing_minutes - dock.service_minutes)
+    if last < launch + shortest or not traffic.can_brief(launch) { continue }
+
+    for back in reverse max(launch + shortest, untried)..last + 1 {
+      if not traffic.can_land(back) { continue }
+      prove water.lake.is_clear(launch, back)
+      best = Slot { launch, back }
+      shortest = back - launch + 1
+      break
+    }
+
+    untried = last + 1
+  }
+
+  best
+}
