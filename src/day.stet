@@ -23,6 +23,9 @@ pub type Day { pub readonly lake: Lake, pub readonly trips: List<Trip> = [] }
   // **Never overbooked.** At no minute are more boats or berths in use than there are.
   // allow(slow-guard): a day has at most `max_trips`.
   claim fits(@lake.dock, plan_of(@trips))
+  // **No boat is given to two parties at once.**
+  // allow(slow-guard): a day has at most `max_trips`.
+  claim fleet.have_own_boats(@lake.dock, @trips)
 
 pub Day is store.Row
 

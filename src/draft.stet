@@ -2,6 +2,7 @@
 // that the dock has room for, so the planner can try whatever it likes.
 import ./capacity { fits, launched_in, plan_of }
 import ./dock { Slot }
+import ./fleet
 import ./lake { Lake, OpenWater }
 import ./slot_search { last_slot, longest_slot }
 import ./traffic { Traffic }
@@ -21,6 +22,15 @@ pub type Draft {
   claim every entry in @entries { is_sound(@water.lake, entry, @now) }
   claim @traffic.dock == @water.lake.dock and @traffic.counts(drafted(@entries, @now))
   claim fits(@water.lake.dock, drafted(@entries, @now))
+  claim every method { @builds_on(old self) }
+
+// It's a draft of the same day as `earlier`.
+pub spec fn Draft.builds_on(self, earlier: Draft) -> Bool {
+  @water.lake == earlier.water.lake
+    and @now == earlier.now
+    and @entries.size == earlier.entries.size
+    and every index, entry in @entries { entry.trip == earlier.entries[index].trip }
+}
 
 pub spec fn drafted(entries: [Entry], now: Int) -> [Slot?] {
   entries.map(entry => if entry.trip.has_launched(now) {
@@ -46,7 +56,8 @@ pub fn Draft.new(lake: Lake, trips: [Trip], now: Int) -> Draft {
   }
 
   proved require fits(lake.dock, launched_in(trips, now))
-  claim result.water.lake == lake and result.entries.size == trips.size
+  claim result.water.lake == lake and result.now == now and result.entries.size == trips.size
+  claim every index, trip in trips { result.entries[index].trip == trip }
 
   var traffic = Traffic.of_launched(lake.dock, trips, now)
   var entries = trips.map(trip => Entry { trip })
@@ -98,6 +109,9 @@ pub fn Draft.to_trips(self) -> List<Trip> {
   claim result.size == @entries.size
   claim every trip in result { @water.lake.suits(trip) }
   claim plan_of(result) == drafted(@entries, @now)
+  claim every index, entry in @entries {
+    fleet.can_keep_boat(@water.lake.dock, entry.trip, result[index], @now)
+  }
 
   @entries.map(entry => {
     var trip = copy entry.trip

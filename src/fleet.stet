@@ -1,27 +1,133 @@
 // Chooses which boat each trip gets.
-import ./capacity { plan_of }
-import ./dock { Dock }
+import ./capacity { boats_used, fits, has_boat, plan_of }
+import ./dock { Dock, Slot }
 import ./trip { Trip }
+
+// Each trip that's on the plan has one of the fleet's boats, and no two have the same one at once.
+pub spec fn have_own_boats(dock: Dock, trips: [Trip]) -> Bool {
+  every index, trip in trips {
+    not trip.sails()
+      or (trip.boat <= dock.boats
+        and every other in 0..index { are_apart(dock, trips[other], trip) })
+  }
+}
+
+pub spec fn are_apart(dock: Dock, one: Trip, other: Trip) -> Bool {
+  gap = dock.landing_minutes + dock.service_minutes + dock.briefing_minutes
+  one.boat != other.boat
+    or not (one.sails() and other.sails())
+    or one.slot.back + gap <= other.slot.launch
+    or other.slot.back + gap <= one.slot.launch
+}
+
+// The same, for just the parties whose briefings have begun.
+pub spec fn briefed_have_own_boats(dock: Dock, trips: [Trip], now: Int) -> Bool {
+  every index, trip in trips {
+    not is_briefed(dock, trip, now)
+      or (trip.boat <= dock.boats and every other in 0..index {
+        not is_briefed(dock, trips[other], now) or are_apart(dock, trips[other], trip)
+      })
+  }
+}
+
+pub spec fn is_briefed(dock: Dock, trip: Trip, now: Int) -> Bool {
+  trip.sails() and trip.slot.launch - dock.briefing_minutes < now
+}
+
+// If this party's briefing has begun, it needs no more of its boat than it had before.
+pub spec fn can_keep_boat(dock: Dock, was: Trip, trip: Trip, now: Int) -> Bool {
+  not is_briefed(dock, trip, now)
+    or (was.sails()
+      and trip.boat == was.boat
+      and trip.slot.launch == was.slot.launch
+      and trip.slot.back <= was.slot.back)
+}
 
 // Gives each trip, in the order of launch, the boat that has been ready the longest. That always
 // finds one, as long as the fleet is never exceeded. A party keeps its boat once it's being
 // briefed.
 pub fn assign_boats(edit trips: List<Trip>, dock: Dock, now: Int) {
-  claim trips.size == old trips.size
-  claim every index, trip in trips { trip.is_same_but_for_boat((old trips)[index]) }
+  proved require fits(dock, plan_of(trips)) and briefed_have_own_boats(dock, trips, now)
+  proved require every trip in trips { not trip.sails() or dock.opens <= trip.slot.launch }
+  claim only_renumbered(dock, old trips, trips, now)
   claim plan_of(trips) == plan_of(old trips)
+  claim have_own_boats(dock, trips)
 
   var ready_at = List.filled(dock.boats, 0)
   var order = List.filled_by(trips.size, index => index)
   order.sort_by(index => trips[index].slot.launch)
-  for index in order {
+  prove every index in 0..trips.size { order.has(index) }
+  spec var last_turns = List.filled(dock.boats, -1)
+  for turn, index in order {
+    invariant only_renumbered(dock, old trips, trips, now)
+    invariant ready_at.size == last_turns.size == dock.boats
+
+    // Each boat is ready once its latest party is done with it.
+    invariant every boat, last in last_turns {
+      if last == -1 {
+        ready_at[boat] == 0
+      } else {
+        0 <= last < turn
+          and trips[order[last]].sails()
+          and trips[order[last]].boat == boat + 1
+          and ready_at[boat] == dock.boat_is_ready(trips[order[last]].slot.back)
+      }
+    }
+
+    invariant every done in 0..turn {
+      not trips[order[done]].sails()
+        or (trips[order[done]].boat <= dock.boats
+          and dock.boat_is_ready(trips[order[done]].slot.back)
+            <= ready_at[trips[order[done]].boat - 1])
+    }
+
+    invariant every later in 0..turn {
+      every earlier in 0..later { are_apart(dock, trips[order[earlier]], trips[order[later]]) }
+    }
+
     if not trips[index].sails() { continue }
     slot = trips[index].slot
+    spec briefing = slot.launch - dock.briefing_minutes
     if dock.briefing_starts(slot.launch) >= now {
       rested = ready_at.find_min_by(minute => minute) else panic("a fleet has a boat")
+
+      // Otherwise there would be a party in every boat as this one is briefed, which is one too
+      // many.
+      prove ready_at[rested] <= briefing by {
+        if ready_at[rested] > briefing {
+          spec parties = last_turns.map(last => order[last]) + [index]
+          prove parties.all_distinct(party => party)
+          each_uses_a_boat(dock, plan_of(old trips), parties, briefing)
+        }
+      }
+
       trips[index].give_boat(rested + 1)
     }
 
+    prove trips[index].boat <= dock.boats and ready_at[trips[index].boat - 1] <= briefing
     ready_at[trips[index].boat - 1] = dock.boat_is_ready(slot.back)
+    spec last_turns = last_turns.with_item_at(trips[index].boat - 1, turn)
+  }
+}
+
+// Nothing has changed but the boats of parties whose briefings haven't begun.
+pub spec fn only_renumbered(dock: Dock, before: [Trip], after: [Trip], now: Int) -> Bool {
+  after.size == before.size and every index, was in before {
+    after[index].is_same_but_for_boat(was)
+      and (after[index] == was or (was.sails() and not is_briefed(dock, was, now)))
+  }
+}
+
+proof fn each_uses_a_boat(dock: Dock, plan: [Slot?], parties: [Int], minute: Int) {
+  require parties.all_distinct(party => party)
+  require every party in parties {
+    0 <= party < plan.size and has_boat(dock, plan[party], minute)
+  }
+
+  decreases parties.size
+  claim boats_used(dock, plan, minute) >= parties.size
+
+  if parties.last() is some(party) {
+    each_uses_a_boat(dock, plan.with_item_at(party, none), parties[..parties.size - 1], minute)
   }
 }

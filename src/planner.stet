@@ -4,6 +4,7 @@
 // whether a slot is allowed, since a Draft takes no other kind.
 import ./capacity { fits, launched_in, plan_of }
 import ./draft { Draft }
+import ./fleet
 import ./lake { Lake }
 import ./trip { Trip }
 
@@ -28,6 +29,7 @@ pub fn replan(lake: Lake, trips: [Trip], now: Int) -> List<Trip> {
   claim result.size == trips.size
   claim fits(lake.dock, plan_of(result))
   claim every trip in result { lake.suits(trip) }
+  claim every index, was in trips { fleet.can_keep_boat(lake.dock, was, result[index], now) }
 
   start = Draft(lake, trips, now)
   waiting =
@@ -56,7 +58,7 @@ pub fn replan(lake: Lake, trips: [Trip], now: Int) -> List<Trip> {
 
 // Drafts the day by moving only the trips in `order`, which take turns in that order.
 fn share_out(start: Draft, order: [Size]) -> Draft {
-  claim result.water.lake == start.water.lake and result.entries.size == start.entries.size
+  claim result.builds_on(start)
 
   // A trip that gives way still holds a slot, so it can't be canceled to make room for another.
   var squeezed = copy start

@@ -4,6 +4,7 @@ part recall_proofs
 import ./capacity { berths_used, boats_used, end_of_work, fits, launched_in }
 import ./clock { Minute }
 import ./dock { Dock, Slot }
+import ./fleet
 import ./lake { Lake }
 import ./landings { Landing, save_minimums, times_of }
 import ./traffic { Traffic }
@@ -18,6 +19,7 @@ pub fn recall_boats(lake: Lake, trips: [Trip], now: Int) -> List<Trip> {
   proved require fits(lake.dock, launched_in(trips, now))
   claim result.size == trips.size
   claim fits(lake.dock, launched_in(result, now))
+  claim every index, was in trips { fleet.can_keep_boat(lake.dock, was, result[index], now) }
   claim every trip in result {
     if trip.has_launched(now) { lake.suits(trip) }
   }
