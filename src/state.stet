@@ -115,6 +115,7 @@ pub State is saved_state.Stored {
       none => true
     })
 
-    tx.guard_rule("no boat or berth is booked twice", has_room)
+    kept_has_room = tx.keeps_rule("no boat or berth is booked twice", has_room)
+    proved require kept_has_room
   }
 }
