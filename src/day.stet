@@ -26,6 +26,13 @@ pub type Day { pub readonly lake: Lake, pub readonly trips: List<Trip> = [] }
   // **No boat is given to two parties at once.**
   // allow(slow-guard): a day has at most `max_trips`.
   claim fleet.have_own_boats(@lake.dock, @trips)
+  // **No booking is lost, and credit is never taken back.**
+  claim every method { @follows(old self) }
+
+spec fn Day.follows(self, earlier: Day) -> Bool {
+  @trips.size >= earlier.trips.size
+    and every index, was in earlier.trips { @trips[index].follows(was) }
+}
 
 pub Day is store.Row
 
@@ -85,6 +92,11 @@ pub fn Day.free_launches(self, minutes: Length, now: Int) -> List<Minute> {
 
 // Adds the trip at exactly the time that it asks for, or fails with a Refusal.
 pub fn Day.book(edit self, booking: Booking, now: Int) {
+  claim @lake == old @lake
+  claim @trips.size == old @trips.size + Int(succeeds)
+  claim every index, was in old @trips { @trips[index].is_same_but_for_boat(was) }
+  claim if succeeds { @trips[@trips.size - 1].is_same_but_for_boat(Trip(booking)) }
+
   Booking { customer, terms, .. } = booking
   if @refusal(@traffic(), terms.launch, terms.minutes, now) is some(reason) { fail reason }
 
@@ -95,10 +107,12 @@ pub fn Day.book(edit self, booking: Booking, now: Int) {
 }
 
 // A customer may cancel until their briefing begins, and gets a rain check for the whole trip.
-pub fn Day.cancel(edit self, id: Str, now: Int) {
-  require @trips.any(trip => trip.booking.id == id)
+pub fn Day.cancel(edit self, index: Size, now: Int) {
+  require index < @trips.size
+  claim @lake == old @lake and @trips.size == old @trips.size
+  claim every other, was in old @trips { other == index or @trips[other] == was }
+  claim if succeeds { @trips[index].status is :canceled } else { @trips == old @trips }
 
-  index = @trips.find_where(trip => trip.booking.id == id) else panic("the trip is on this day")
   match @trips[index].status {
     :canceled => return
     :recalled => fail Refusal.too_late
@@ -135,6 +149,7 @@ pub fn Day.close(edit self, from: Minute, until: Minute?, clock_time: Int) {
 // closure that ends before it has begun is called off.
 pub fn Day.reopen(edit self, closure: Size, until: Minute?, clock_time: Int) {
   require closure < @lake.closures.size
+  claim @trips.size == old @trips.size
 
   now = @present(clock_time)
 
@@ -168,6 +183,11 @@ pub fn Day.next_expiry(self) -> Minute? {
 }
 
 pub fn Day.expire_holds(edit self, now: Int) {
+  claim @lake == old @lake and @trips.size == old @trips.size
+  claim every index, was in old @trips {
+    @trips[index] == was or (was.status is :on_hold and @trips[index].status is :canceled)
+  }
+
   for edit trip in @trips {
     if trip.status is :on_hold and now >= trip.expires(@lake.dock) { trip.cancel() }
   }

@@ -58,8 +58,8 @@ test "the dock can't change under a booking" {
 test "canceling before the briefing frees the boat and credits every minute" {
   var day = Day(sample_dock(1))
   day.book(sample_booking("ann", "11:00", 60), yesterday)
-  expect day.cancel("ann", at("10:51")) fails :too_late
-  for _ in 0..2 { day.cancel("ann", at("10:50")) }
+  expect day.cancel(0, at("10:51")) fails :too_late
+  for _ in 0..2 { day.cancel(0, at("10:50")) }
 
   expect day.trips[0].provided == 0 and day.trips[0].credited == 60
   day.book(sample_booking("bo", "11:00", 60), at("10:50"))
@@ -69,7 +69,7 @@ test "a party that's being briefed keeps its boat" {
   var day = Day(sample_dock(3))
   day.book(sample_booking("ann", "10:00", 60), yesterday)
   day.book(sample_booking("bo", "10:30", 60), yesterday)
-  day.cancel("ann", yesterday)
+  day.cancel(0, yesterday)
   day.book(sample_booking("cy", "10:40", 60), at("10:25"))
   expect day.trips[1].boat == 2 and day.trips[2].boat == 1
 }
@@ -104,7 +104,7 @@ test "a trip is on hold only while it could still go, and its customer may give 
   day.close(0, none, at("12:00"))
   expect outcomes(day) == ["canceled +60", "on_hold +0"]
 
-  day.cancel("bo", at("12:30"))
+  day.cancel(1, at("12:30"))
   expect outcomes(day) == ["canceled +60", "canceled +60"]
 }
 

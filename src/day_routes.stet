@@ -85,7 +85,8 @@ fn set_up(manager: Manager, request: Request, date: time.Date, setup: Setup) -> 
     fail error.bad_request("the clocks change during those hours")
   }
 
-  database.write(request, manager, (state, _) => {
+  database.write(request, manager, (state, tx) => {
+    access.confirm_manager(tx)
     var day = state.days.get(date) else Day(dock)
     day.change_dock(dock) catch e { fail refusals.to_error(e) }
     state.days.put(date, day)

@@ -110,7 +110,8 @@ pub fn Draft.to_trips(self) -> List<Trip> {
   claim every trip in result { @water.lake.suits(trip) }
   claim plan_of(result) == drafted(@entries, @now)
   claim every index, entry in @entries {
-    fleet.can_keep_boat(@water.lake.dock, entry.trip, result[index], @now)
+    result[index].follows(entry.trip)
+      and fleet.can_keep_boat(@water.lake.dock, entry.trip, result[index], @now)
   }
 
   @entries.map(entry => {

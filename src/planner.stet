@@ -29,7 +29,9 @@ pub fn replan(lake: Lake, trips: [Trip], now: Int) -> List<Trip> {
   claim result.size == trips.size
   claim fits(lake.dock, plan_of(result))
   claim every trip in result { lake.suits(trip) }
-  claim every index, was in trips { fleet.can_keep_boat(lake.dock, was, result[index], now) }
+  claim every index, was in trips {
+    result[index].follows(was) and fleet.can_keep_boat(lake.dock, was, result[index], now)
+  }
 
   start = Draft(lake, trips, now)
   waiting =

@@ -19,7 +19,10 @@ pub fn recall_boats(lake: Lake, trips: [Trip], now: Int) -> List<Trip> {
   proved require fits(lake.dock, launched_in(trips, now))
   claim result.size == trips.size
   claim fits(lake.dock, launched_in(result, now))
-  claim every index, was in trips { fleet.can_keep_boat(lake.dock, was, result[index], now) }
+  claim every index, was in trips {
+    result[index].follows(was) and fleet.can_keep_boat(lake.dock, was, result[index], now)
+  }
+
   claim every trip in result {
     if trip.has_launched(now) { lake.suits(trip) }
   }

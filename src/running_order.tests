@@ -9,7 +9,7 @@ test "jobs are in the order of time, and a canceled trip has none" {
   day.book(sample_booking("cy", "14:00", 60), yesterday)
   day.book(sample_booking("bo", "10:10", 30), yesterday)
   day.book(sample_booking("ann", "10:00", 60), yesterday)
-  day.cancel("cy", yesterday)
+  day.cancel(0, yesterday)
   expect lines(day) == [
     "09:50 brief 1 ann",
     "10:00 launch 1 ann",

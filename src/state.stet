@@ -83,7 +83,9 @@ pub State is saved_state.Stored {
 
     is_manager = tx.role >= access.manager_role
     same_lake = days.all_changes(before.days, (_, was, now) => was?.lake == now?.lake)
-    tx.guard_rule("only a manager sets up a day or closes the lake", same_lake or is_manager)
+    kept_same_lake =
+      tx.keeps_rule("only a manager sets up a day or closes the lake", same_lake or is_manager)
+    proved require kept_same_lake
 
     only_own = all_trip_changes(before, after, (was, now) => {
       now?.booking.customer.id == tx.user_id
@@ -92,16 +94,19 @@ pub State is saved_state.Stored {
         or (tx.user_id == "" and was?.status == :on_hold and now?.status == :canceled)
     })
 
-    tx.guard_rule("a customer changes only their own trips", only_own or is_manager)
+    kept_only_own = tx.keeps_rule("a customer changes only their own trips", only_own or is_manager)
+    proved require kept_only_own
 
-    credit_kept = all_trip_changes(before, after, (was, now) => match (was, now) {
+    has_history = all_trip_changes(before, after, (was, now) => match (was, now) {
       (none, _) => true
       (some(_), none) => false
       (some(earlier), some(later)) =>
         later.booking == earlier.booking and later.credited >= earlier.credited
     })
 
-    tx.guard_rule("a booking is kept, and its credit is never taken back", credit_kept)
+    kept_history =
+      tx.keeps_rule("a booking is kept, and its credit is never taken back", has_history)
+    proved require kept_history
 
     is_covered = all_trip_changes(before, after, (was, now) => match (was, now) {
       (none, some(added)) => after.credit_of(added.booking.customer.id) >= 0

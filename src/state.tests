@@ -10,7 +10,7 @@ fn sample_day() -> Day {
   var day = Day(sample_dock(2))
   day.book(sample_booking("ann", "10:00", 60), yesterday)
   day.book(sample_booking("bo", "12:00", 60), yesterday)
-  day.cancel("bo", yesterday)
+  day.cancel(1, yesterday)
   day
 }
 
@@ -41,8 +41,8 @@ test "only a manager closes the lake" {
 }
 
 test "a customer changes only their own trips" {
-  expect is_allowed(each("ann", "meg"), changed => changed.cancel("ann", yesterday))
-  expect not is_allowed(each("bo", ""), changed => changed.cancel("ann", yesterday))
+  expect is_allowed(each("ann", "meg"), changed => changed.cancel(0, yesterday))
+  expect not is_allowed(each("bo", ""), changed => changed.cancel(0, yesterday))
 }
 
 test "a booking is kept, and its credit is never taken back" {

@@ -176,7 +176,7 @@ test "every rule holds through a day of storms" (seed: u64) {
     match rng.below(6) {
       0 => try_booking(edit day, edit rng, now)
       1 => if not day.trips.is_empty() {
-        day.cancel("{rng.below(day.trips.size)}", now) catch _ {}
+        day.cancel(rng.below(day.trips.size), now) catch _ {}
       }
       2 => day.expire_holds(now)
       else => {

@@ -63,6 +63,7 @@ fn rebuild(
   date: time.Date,
   change: fn(edit Day, Int) fails Refusal | error.Error,
 ) -> Replanned {
+  access.confirm_manager(tx)
   tx.allow_when_full()  // A storm doesn't wait for a disk to be cleared.
   before = error.found(state.days.get(date))
   var day = copy before, changed = List<TripView>()

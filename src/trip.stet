@@ -131,3 +131,8 @@ pub spec fn Trip.is_same_but_for_boat(self, other: Trip) -> Bool {
     and @provided == other.provided
     and @credited == other.credited
 }
+
+// It's the same booking as `was`, and has lost none of its credit.
+pub spec fn Trip.follows(self, was: Trip) -> Bool {
+  @booking == was.booking and @credited >= was.credited
+}

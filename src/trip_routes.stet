@@ -80,9 +80,10 @@ fn show(caller: SignedIn<Text>, request: Request, id: Str) -> TripView {
 
 fn cancel(caller: SignedIn<Text>, request: Request, id: Str) -> Response {
   database.write(request, caller, (state, tx) => {
-    date = own_trip(state, tx.user_id, id).date
+    DatedTrip { date, trip } = own_trip(state, tx.user_id, id)
     var day = state.days.get(date) else panic("the trip was found on this day")
-    day.cancel(id, clock.minutes_into(date, tx.now)) catch e { fail refusals.to_error(e) }
+    index = day.trips.find(trip) else panic("the trip was found on this day")
+    day.cancel(index, clock.minutes_into(date, tx.now)) catch e { fail refusals.to_error(e) }
     state.days.put(date, day)
     http.json_of(200, TripView(date, own_trip(state, tx.user_id, id).trip))
   })
