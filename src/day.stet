@@ -36,6 +36,15 @@ spec fn Day.follows(self, earlier: Day) -> Bool {
 
 pub Day is store.Row
 
+// The minutes that this day has credited to a customer, less those that they've spent on it.
+pub spec fn Day.credit_left(self, customer_id: Str) -> Int {
+  @trips.sum(trip => if trip.booking.customer.id == customer_id {
+    trip.credited - trip.booking.credit_used
+  } else {
+    0
+  })
+}
+
 pub type Refusal =
   | outside_hours
   | too_late
@@ -96,6 +105,10 @@ pub fn Day.book(edit self, booking: Booking, now: Int) {
   claim @trips.size == old @trips.size + Int(succeeds)
   claim every index, was in old @trips { @trips[index].is_same_but_for_boat(was) }
   claim if succeeds { @trips[@trips.size - 1].is_same_but_for_boat(Trip(booking)) }
+  claim if succeeds {
+    @credit_left(booking.customer.id)
+      == (old self).credit_left(booking.customer.id) - booking.credit_used
+  }
 
   Booking { customer, terms, .. } = booking
   if @refusal(@traffic(), terms.launch, terms.minutes, now) is some(reason) { fail reason }

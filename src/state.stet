@@ -1,4 +1,6 @@
 // The stored data, and the rules that every change to it has to pass.
+part customers
+
 import time
 import server/saved_state { Tx }
 import server/store
@@ -11,6 +13,10 @@ pub data DayIndexes { customer: store.Index<Text> }
 
 pub DayIndexes is store.Indexes<time.Date, Day> {
   fn add_keys(edit self, _date: time.Date, day: Day) {
+    claim every id: Text {
+      @customer.has(id) == ((old @customer).has(id) or has_trip(day, id))
+    }
+
     for trip in day.trips { @customer.add(trip.booking.customer.id) }
   }
 }
@@ -29,29 +35,6 @@ pub type State {
 }
 
 pub State is store.Tables
-
-pub data DatedTrip { date: time.Date, trip: Trip }
-
-// Returns a customer's trips by date, and then in the order that they were booked. Customers'
-// routes find trips only through this, so they never hold anyone else's.
-pub fn State.trips_of(self, customer_id: Str) -> List<DatedTrip> {
-  claim every found in result { found.trip.booking.customer.id == customer_id }
-
-  var trips = List<DatedTrip>()
-  for row in @days.all_with_key(it => it.customer, customer_id) {
-    for trip in row.value().trips {
-      if trip.booking.customer.id == customer_id { trips.push(DatedTrip { date: row.key(), trip }) }
-    }
-  }
-
-  trips
-}
-
-// Returns the minutes of rain checks that a customer has left. It's worked out from their trips, so
-// there's no second ledger to disagree with them.
-pub fn State.credit_of(self, customer_id: Str) -> Int {
-  @trips_of(customer_id).sum(found => found.trip.credited - found.trip.booking.credit_used)
-}
 
 // Returns whether `rule` holds for each trip that a change touches, given the trip as it was and
 // as it is. Either is none if the trip isn't there. Trips keep their places in a day's list.
@@ -113,7 +96,8 @@ pub State is saved_state.Stored {
       _ => true
     })
 
-    tx.guard_rule("nobody spends credit that they don't have", is_covered)
+    kept_is_covered = tx.keeps_rule("nobody spends credit that they don't have", is_covered)
+    proved require kept_is_covered
 
     has_room = days.all_changes(before.days, (_, _, now) => match now {
       some(day) => audit.fits_dock(day.lake.dock, day.trips)

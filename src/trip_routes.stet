@@ -58,7 +58,7 @@ fn book(caller: SignedIn<Text>, request: Request, date: time.Date, new: NewTrip)
     customer = Customer { id: tx.user_id, name: member.name }
     booking = Booking { id, customer, terms, credit_used: new.use_credit }
     day.book(booking, clock.minutes_into(date, tx.now)) catch e { fail refusals.to_error(e) }
-    state.days.put(date, day)
+    state.put_day(date, day)
     Created(TripView(date, own_trip(state, tx.user_id, id).trip)).respond()
   })
 }
