@@ -47,6 +47,12 @@ pub spec fn fits(dock: Dock, plan: [Slot?]) -> Bool {
   }
 }
 
+pub spec fn are_as_busy(dock: Dock, one: [Slot?], other: [Slot?]) -> Bool {
+  every minute in 0..end_of_work {
+    berths_used(dock, one, minute) == berths_used(dock, other, minute)
+  }
+}
+
 // A plan still fits if trips are dropped from it.
 pub proof fn less_fits(dock: Dock, plan: [Slot?], less: [Slot?]) {
   require fits(dock, plan) and less.size == plan.size

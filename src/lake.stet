@@ -11,6 +11,13 @@ pub fn Closure.ends(self) -> Int { @until else minutes_per_day }
 
 // Returns whether it includes any minute from `start` up to, but not including, `end`.
 pub fn Closure.overlaps(self, start: Int, end: Int) -> Bool {
+  claim result == any minute in start..end { @from <= minute < (@until else minutes_per_day) }
+
+  spec first = max(@from, start)
+  prove if first < min(@ends(), end) {
+    start <= first < end and @from <= first < (@until else minutes_per_day)
+  }
+
   max(@from, start) < min(@ends(), end)
 }
 
@@ -24,6 +31,17 @@ pub fn Lake.is_open_for(self, slot: Slot) -> Bool {
 
 // Returns when a closure would first catch a boat that's out for this slot.
 pub fn Lake.closes_during(self, slot: Slot) -> Minute? {
+  claim (result is none)
+    == every closure in @closures { not closure.overlaps(slot.launch, slot.back) }
+  claim if result is some(closes) {
+    (any closure in @closures {
+      closure.from == closes and closure.overlaps(slot.launch, slot.back)
+    })
+      and every closure in @closures {
+        closes <= closure.from or not closure.overlaps(slot.launch, slot.back)
+      }
+  }
+
   @closures
     .filter(closure => closure.overlaps(slot.launch, slot.back))
     .map(closure => closure.from)

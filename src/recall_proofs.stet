@@ -27,6 +27,7 @@ proof fn trading_fits(dock: Dock, trips: [Trip], backs: [Minute], after: [Trip],
   require are_traded(trips, backs, after, now)
   require fits(dock, launched_in(trips, now)) and fits(dock, landing_at(trips, backs, now))
   claim fits(dock, launched_in(after, now))
+  claim are_as_busy(dock, launched_in(after, now), landing_at(trips, backs, now))
 
   prove every minute in 0..end_of_work {
     boats_used(dock, launched_in(after, now), minute)
@@ -34,7 +35,8 @@ proof fn trading_fits(dock: Dock, trips: [Trip], backs: [Minute], after: [Trip],
   }
 
   prove every minute in 0..end_of_work {
-    berths_used(dock, launched_in(after, now), minute) <= dock.berths
+    berths_used(dock, launched_in(after, now), minute)
+      == berths_used(dock, landing_at(trips, backs, now), minute)
   } by {
     trading_keeps_berths(dock, trips, backs, after, now, minute)
   }
@@ -54,4 +56,32 @@ spec fn are_traded(trips: [Trip], backs: [Minute], after: [Trip], now: Int) -> B
 
 spec fn landings_during(dock: Dock, backs: [Minute], minute: Int) -> Int {
   backs.count(back => back <= minute < back + dock.landing_minutes)
+}
+
+// The boat was to land at `back` in the plan `staggered`, and became `trip` after the trades.
+proof fn recall_is_fair(
+  lake: Lake,
+  was: Trip,
+  back: Minute,
+  trip: Trip,
+  staggered: [Slot?],
+  traded: [Slot?],
+  now: Int,
+) {
+  require are_as_busy(lake.dock, traded, staggered)
+  require if was.has_launched(now) {
+    lake.allows_launch(was)
+      and stays_out_longest(lake, was.slot, back, staggered)
+      and (lake.closes_during(was.slot) is not none or back == was.slot.back)
+      and if must_stop_at(lake, was, now) is some(stops) {
+        enough = was.slot.launch + was.booking.terms.min_minutes
+        trip.status is :recalled
+          and keeps_time_out(was, trip, stops)
+          and (was.provided == 0 or enough > min(stops, back) or enough <= trip.slot.back)
+      } else {
+        trip == was
+      }
+  }
+
+  claim if was.has_launched(now) { is_fair_recall(lake, was, trip, traded) }
 }

@@ -1,12 +1,13 @@
 // Calls in the boats that a closure would catch on the water, only as many at once as can land.
 part recall_proofs
 
-import ./capacity { berths_used, boats_used, end_of_work, fits, launched_in }
+import ./capacity { are_as_busy, berths_used, boats_used, end_of_work, fits, launched_in }
 import ./clock { Minute }
 import ./dock { Dock, Slot }
 import ./fleet
 import ./lake { Lake }
 import ./landings { Landing, save_minimums, times_of }
+import ./reasons { is_fair_recall, is_full }
 import ./traffic { Traffic }
 import ./trip { Trip }
 
@@ -39,6 +40,21 @@ pub fn recall_boats(lake: Lake, trips: [Trip], now: Int) -> List<Trip> {
       or (trip == trips[index] and trip.slot.back == stagger(lake, trips, now)[index])
   }
 
+  claim are_as_busy(
+    lake.dock,
+    launched_in(result, now),
+    landing_at(trips, stagger(lake, trips, now), now),
+  )
+
+  // **No trip is cut short without a reason.**
+  claim every index, was in trips {
+    if was.has_launched(now) {
+      is_fair_recall(lake, was, result[index], launched_in(result, now))
+    } else {
+      result[index] == was
+    }
+  }
+
   backs = stagger(lake, trips, now)
   var landings =
     List.filled_by(trips.size, index => landing_for(lake, trips[index], backs[index], now))
@@ -49,6 +65,22 @@ pub fn recall_boats(lake: Lake, trips: [Trip], now: Int) -> List<Trip> {
     List.filled_by(trips.size, index => call_in(lake, trips[index], landings[index].back, now))
   prove recalled.map(trip => trip.slot.back) == times_of(landings)
   proof trading_fits(lake.dock, trips, backs, recalled, now)
+  prove every index, was in trips {
+    if was.has_launched(now) {
+      is_fair_recall(lake, was, recalled[index], launched_in(recalled, now))
+    }
+  } by {
+    recall_is_fair(
+      lake,
+      was,
+      backs[index],
+      recalled[index],
+      landing_at(trips, backs, now),
+      launched_in(recalled, now),
+      now,
+    )
+  }
+
   recalled
 }
 
@@ -64,10 +96,16 @@ fn call_in(lake: Lake, trip: Trip, back: Minute, now: Int) -> Trip {
   }
 
   claim if trip.has_launched(now) and lake.allows_launch(trip) { lake.suits(result) }
+  claim if must_stop_at(lake, trip, now) is some(stops) { keeps_time_out(trip, result, stops) }
 
   var next = copy trip
   if must_stop_at(lake, trip, now) is some(stops) { next.recall(stops, back) }
   next
+}
+
+spec fn keeps_time_out(was: Trip, trip: Trip, stops: Int) -> Bool {
+  had = min(was.provided, min(stops, trip.slot.back) - was.slot.launch)
+  trip.provided == if had >= was.booking.terms.min_minutes { had } else { 0 }
 }
 
 // A boat needs time to come in, and is never kept out longer than it was going to be.
@@ -111,28 +149,48 @@ spec fn slot_until(trip: Trip, back: Minute, now: Int) -> Slot? {
   }
 }
 
+// A boat that's due `back` before the lake closes had no later landing to take until then.
+spec fn stays_out_longest(lake: Lake, slot: Slot, back: Int, plan: [Slot?]) -> Bool {
+  every later in back + 1..=(lake.closes_during(slot) else 0) {
+    is_full(lake.dock, plan, later, min(later + lake.dock.landing_minutes, slot.back))
+  }
+}
+
 // Returns when each trip is due back, without regard to minimums. Boats on the water get the berths
 // ahead of trips that haven't left, and the one that's due soonest chooses first.
 fn stagger(lake: Lake, trips: [Trip], now: Int) -> List<Minute> {
-  claim result.size == trips.size
-  claim if fits(lake.dock, launched_in(trips, now)) {
-    fits(lake.dock, landing_at(trips, result, now))
+  proved require fits(lake.dock, launched_in(trips, now))
+  claim result.size == trips.size and fits(lake.dock, landing_at(trips, result, now))
+  claim every index, trip in trips {
+    if trip.has_launched(now) {
+      stays_out_longest(lake, trip.slot, result[index], landing_at(trips, result, now))
+    }
   }
 
   claim every index, trip in trips {
     can_be_back(trip.slot, now + lake.dock.recall_minutes, result[index])
-      and (must_stop_at(lake, trip, now) is not none or result[index] == trip.slot.back)
+      and ((trip.has_launched(now) and lake.closes_during(trip.slot) is not none)
+        or result[index] == trip.slot.back)
   }
 
   var traffic = Traffic.of_launched(lake.dock, trips, now)
   var backs = trips.map(trip => trip.slot.back), order = List.filled_by(trips.size, index => index)
   order.sort_by(index => trips[index].slot.back)
+  prove every index in 0..trips.size { order.has(index) }
   prove landing_at(trips, backs, now) == launched_in(trips, now)
   for turn, index in order {
     invariant backs.size == trips.size
     invariant traffic.dock == lake.dock and traffic.counts(landing_at(trips, backs, now))
-    invariant if fits(lake.dock, launched_in(trips, now)) {
-      fits(lake.dock, landing_at(trips, backs, now))
+    invariant fits(lake.dock, landing_at(trips, backs, now))
+    invariant every done in 0..turn {
+      if trips[order[done]].has_launched(now) {
+        stays_out_longest(
+          lake,
+          trips[order[done]].slot,
+          backs[order[done]],
+          landing_at(trips, backs, now),
+        )
+      }
     }
 
     invariant every later in turn..order.size {
@@ -149,6 +207,14 @@ fn stagger(lake: Lake, trips: [Trip], now: Int) -> List<Minute> {
     traffic.add(Slot { launch: slot.launch, back: backs[index] })
     prove landing_at(trips, backs, now)
       == before.with_item_at(index, some(Slot { launch: slot.launch, back: backs[index] }))
+
+    // A boat only frees its berth from when it was due, which is too late for those before it.
+    spec after = landing_at(trips, backs, now)
+    prove every minute in 0..slot.back {
+      berths_used(lake.dock, after, minute) >= berths_used(lake.dock, before, minute)
+    }
+
+    prove stays_out_longest(lake, slot, backs[index], after)
   }
 
   backs
@@ -158,6 +224,9 @@ fn stagger(lake: Lake, trips: [Trip], now: Int) -> List<Minute> {
 fn choose_landing(traffic: Traffic, slot: Slot, closes: Minute, soonest: Int) -> Minute {
   claim can_be_back(slot, soonest, result)
   claim result == slot.back or traffic.berth_is_free(result, result + traffic.dock.landing_minutes)
+  claim every later in result + 1..=min(closes, slot.back - 1) {
+    not traffic.berth_is_free(later, later + traffic.dock.landing_minutes)
+  }
 
   earliest = max(soonest, slot.launch + 1)
   for back in reverse earliest..min(closes + 1, slot.back) {
