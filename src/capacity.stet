@@ -47,6 +47,14 @@ pub spec fn fits(dock: Dock, plan: [Slot?]) -> Bool {
   }
 }
 
+// Another party could have this slot, with the rest of the plan as it is.
+pub spec fn has_room(dock: Dock, plan: [Slot?], slot: Slot) -> Bool {
+  every minute in 0..end_of_work {
+    (not has_boat(dock, slot, minute) or boats_used(dock, plan, minute) < dock.boats)
+      and (not has_berth(dock, slot, minute) or berths_used(dock, plan, minute) < dock.berths)
+  }
+}
+
 pub spec fn are_as_busy(dock: Dock, one: [Slot?], other: [Slot?]) -> Bool {
   every minute in 0..end_of_work {
     berths_used(dock, one, minute) == berths_used(dock, other, minute)

@@ -1,9 +1,10 @@
 // A plan in the making. It only ever holds slots that the lake and the customers accept, and
 // that the dock has room for, so the planner can try whatever it likes.
-import ./capacity { fits, launched_in, plan_of }
+import ./capacity { fits, has_room, launched_in, plan_of }
 import ./dock { Slot }
 import ./fleet
 import ./lake { Lake, OpenWater }
+import ./reasons { has_no_place, is_allowed }
 import ./slot_search { last_slot, longest_slot }
 import ./traffic { Traffic }
 import ./trip { Trip }
@@ -24,12 +25,14 @@ pub type Draft {
   claim fits(@water.lake.dock, drafted(@entries, @now))
   claim every method { @builds_on(old self) }
 
-// It's a draft of the same day as `earlier`.
+// It's a draft of the same day as `earlier`, and no trip that had a place there is without one.
 pub spec fn Draft.builds_on(self, earlier: Draft) -> Bool {
   @water.lake == earlier.water.lake
     and @now == earlier.now
     and @entries.size == earlier.entries.size
-    and every index, entry in @entries { entry.trip == earlier.entries[index].trip }
+    and every index, was in earlier.entries {
+      @entries[index].trip == was.trip and (was.slot is none or @entries[index].slot is not none)
+    }
 }
 
 pub spec fn drafted(entries: [Entry], now: Int) -> [Slot?] {
@@ -43,7 +46,7 @@ pub spec fn drafted(entries: [Entry], now: Int) -> [Slot?] {
 spec fn is_sound(lake: Lake, entry: Entry, now: Int) -> Bool {
   (entry.trip.is_waiting(now) or lake.suits(entry.trip))
     and if entry.slot is some(slot) {
-      entry.trip.is_waiting(now) and slot_search.is_allowed(lake, entry.trip, slot, now)
+      entry.trip.is_waiting(now) and is_allowed(lake, entry.trip, slot, now)
     } else {
       true
     }
@@ -86,12 +89,43 @@ pub fn Draft.new(lake: Lake, trips: [Trip], now: Int) -> Draft {
 // there's none, it stays as it is.
 pub fn Draft.place(edit self, index: Size, wanted: Int) {
   require @entries[index].trip.is_waiting(@now)
+  claim @entries == (old @entries).with_item_at(index, @entries[index])
+  claim if wanted >= @entries[index].trip.provided { @is_placed_if_possible(index) }
 
   current = @entries[index].slot
   if current is some(slot) { @traffic.remove(slot) }
   chosen = longest_slot(@water, @traffic, @entries[index].trip, wanted, @now) else current
   if chosen is some(slot) { @traffic.add(slot) }
   @entries[index].slot = chosen
+}
+
+// Gives a slot to each waiting trip that has none, if there's any left for it.
+pub fn Draft.fill_gaps(edit self) {
+  claim every index in 0..@entries.size { @is_placed_if_possible(index) }
+
+  for index in 0..@entries.size {
+    invariant @builds_on(old self)
+    invariant every done in 0..index { @is_placed_if_possible(done) }
+
+    if @entries[index].slot is not none or not @entries[index].trip.is_waiting(@now) { continue }
+    spec before = drafted(@entries, @now)
+    @place(index, @entries[index].trip.provided)
+    prove drafted(@entries, @now) == before.with_item_at(index, @entries[index].slot)
+    prove every slot: Slot {
+      if has_room(@water.lake.dock, drafted(@entries, @now), slot) {
+        has_room(@water.lake.dock, before, slot)
+      }
+    }
+  }
+}
+
+pub spec fn Draft.is_placed_if_possible(self, index: Int) -> Bool {
+  require 0 <= index < @entries.size
+
+  Entry { trip, slot } = @entries[index]
+  slot is not none
+    or not trip.is_waiting(@now)
+    or has_no_place(@water.lake, trip, drafted(@entries, @now), @now)
 }
 
 // Moves a trip that has a slot to the latest one of this length, to leave room for others.

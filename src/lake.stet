@@ -54,7 +54,7 @@ pub fn Lake.awaits_reopening(self) -> Bool { @closures.any(closure => closure.un
 // closures at every step.
 pub type OpenWater { pub readonly lake: Lake, last_backs: List<Int> }
   claim @last_backs.size == minutes_per_day
-  claim every launch, last in @last_backs { @lake.is_clear(launch, last) }
+  claim every launch, last in @last_backs { @lake.is_last_back(launch, last) }
 
 pub fn OpenWater.new(lake: Lake) -> OpenWater {
   claim result.lake == lake
@@ -63,7 +63,7 @@ pub fn OpenWater.new(lake: Lake) -> OpenWater {
 }
 
 pub fn OpenWater.last_back(self, launch: Minute) -> Int {
-  claim @lake.is_clear(launch, result)
+  claim @lake.is_last_back(launch, result)
 
   @last_backs[launch]
 }
@@ -71,7 +71,7 @@ pub fn OpenWater.last_back(self, launch: Minute) -> Int {
 // Returns the latest that a boat launched at this time may be due back. That's no later than the
 // launch if it may not launch then at all.
 fn Lake.last_back(self, launch: Int) -> Int {
-  claim @is_clear(launch, result)
+  claim @is_last_back(launch, result)
 
   var last: Int = if launch < @dock.opens { launch } else { @dock.dusk - 1 }
   for closure in @closures {
@@ -79,6 +79,10 @@ fn Lake.last_back(self, launch: Int) -> Int {
   }
 
   last
+}
+
+pub spec fn Lake.is_last_back(self, launch: Int, last: Int) -> Bool {
+  @is_clear(launch, last) and not @is_clear(launch, max(last, launch) + 1)
 }
 
 // A boat may be out from `launch` until `back`, or else that's no time at all.

@@ -55,6 +55,8 @@ pub fn replan(lake: Lake, trips: [Trip], now: Int) -> List<Trip> {
     }
   }
 
+  // On a crowded day, the searches may have run out just after a move made room for another trip.
+  best.fill_gaps()
   best.to_trips()
 }
 

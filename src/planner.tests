@@ -1,6 +1,8 @@
-import ./samples { at, booked_day, outcomes, sample_booking, sample_dock }
-import ./trip { Booking }
-import ./dock
+import random
+import ./day { Day }
+import ./samples { at, booked_day, booking_for, outcomes, sample_booking, sample_dock, yesterday }
+import ./trip { Booking, Terms }
+import ./dock { Dock }
 
 // Returns what becomes of these bookings when the manager says at 11:00 that the lake will be
 // closed from 12:00 to 14:00.
@@ -118,4 +120,39 @@ test "trips that are cut short before a storm don't hold down the share of those
       "confirmed 16:00-17:30 +0",
       "confirmed 14:45-17:15 +0",
     ]
+}
+
+// With this many trips to move, the planner runs out of searches while some are still moving.
+test "on a crowded day, no trip is canceled while there's still room for it" {
+  var rng = random.new(12)
+  var day = Day(Dock {
+    opens: 20,
+    dusk: 1200,
+    boats: 30 + rng.below(100),
+    berths: 2 + rng.below(5),
+    briefing_minutes: 1 + rng.below(10),
+    landing_minutes: 1 + rng.below(10),
+    service_minutes: 1 + rng.below(15),
+    recall_minutes: 5,
+  })
+
+  for number in 0..1500 {
+    minutes = 20 + rng.below(200)
+    terms = Terms {
+      launch: 20 + rng.below(1100),
+      minutes,
+      max_delay: rng.below(1200),
+      min_minutes: minutes - rng.below(minutes) * rng.below(2),
+    }
+
+    day.book(booking_for("{number}", terms), yesterday) catch _ {}
+  }
+
+  day.close(20, 60 + rng.below(400), 0)
+  canceled = day.trips.filter(trip => trip.status is :canceled)
+  expect not canceled.is_empty()
+  for trip in canceled {
+    free = day.free_launches(trip.booking.terms.min_minutes, 0)
+    expect not free.any(launch => trip.slot.launch <= launch <= trip.latest_launch())
+  }
 }

@@ -1,5 +1,5 @@
 // The only reasons for which a storm may cost a customer their trip, in the claims' own words.
-import ./capacity { berths_used }
+import ./capacity { berths_used, has_room }
 import ./dock { Dock, Slot }
 import ./lake { Lake }
 import ./trip { Trip }
@@ -25,4 +25,23 @@ pub spec fn is_fair_recall(lake: Lake, was: Trip, trip: Trip, on_water: [Slot?])
 // Every berth is in use at some time in this span.
 pub spec fn is_full(dock: Dock, plan: [Slot?], from: Int, until: Int) -> Bool {
   any minute in from..until { berths_used(dock, plan, minute) >= dock.berths }
+}
+
+// The customer would accept this slot, it's no earlier or longer than they were last told, there's
+// time to brief them for it, and the lake is open.
+pub spec fn is_allowed(lake: Lake, trip: Trip, slot: Slot, now: Int) -> Bool {
+  terms = trip.booking.terms
+  keeps_its_launch = trip.status is :confirmed and slot.launch == trip.slot.launch
+  trip.status is :confirmed | :on_hold
+    and trip.slot.launch <= slot.launch <= terms.launch + terms.max_delay
+    and terms.min_minutes <= slot.back - slot.launch <= trip.provided
+    and (now <= slot.launch - lake.dock.briefing_minutes or keeps_its_launch)
+    and lake.is_clear(slot.launch, slot.back)
+}
+
+// No slot that the trip could take has a boat and berths to spare.
+pub spec fn has_no_place(lake: Lake, trip: Trip, plan: [Slot?], now: Int) -> Bool {
+  every slot: Slot {
+    not (is_allowed(lake, trip, slot, now) and has_room(lake.dock, plan, slot))
+  }
 }

@@ -1,15 +1,10 @@
 // Searches for a slot for one trip, among those that the other trips have left free.
+import ./clock { minutes_per_day }
 import ./dock { Slot }
-import ./lake { Lake, OpenWater }
+import ./lake { OpenWater }
+import ./reasons { is_allowed }
 import ./traffic { Traffic }
 import ./trip { Trip }
-
-// The customer accepts this slot, there's time to brief them for it, and the lake is open.
-pub spec fn is_allowed(lake: Lake, trip: Trip, slot: Slot, now: Int) -> Bool {
-  trip.accepts(slot)
-    and trip.can_be_briefed(lake.dock, slot.launch, now)
-    and lake.is_clear(slot.launch, slot.back)
-}
 
 // Returns the latest slot of exactly this length.
 pub fn last_slot(water: OpenWater, traffic: Traffic, trip: Trip, minutes: Int, now: Int) -> Slot? {
@@ -48,6 +43,11 @@ pub fn longest_slot(
     is_allowed(water.lake, trip, slot, now) and traffic.has_room(slot.launch, slot.back)
   }
 
+  // It finds a slot if there is one.
+  claim if result is none and wanted >= trip.provided {
+    finds_none_before(water, traffic, trip, minutes_per_day, now)
+  }
+
   dock = water.lake.dock
   longest = min(wanted, trip.provided)
   var best: Slot? = none, shortest: Int = trip.booking.terms.min_minutes
@@ -61,6 +61,14 @@ pub fn longest_slot(
     invariant shortest >= trip.booking.terms.min_minutes
     invariant if best is some(slot) {
       is_allowed(water.lake, trip, slot, now) and traffic.has_room(slot.launch, slot.back)
+    }
+
+    invariant if best is none {
+      shortest == trip.booking.terms.min_minutes
+        and (every back in launch + shortest..untried {
+          not traffic.berth_is_free(back, back + dock.landing_minutes)
+        })
+        and (wanted < trip.provided or finds_none_before(water, traffic, trip, launch, now))
     }
 
     if shortest > longest or launch + shortest >= dock.dusk { break }
@@ -84,4 +92,18 @@ pub fn longest_slot(
   }
 
   best
+}
+
+pub spec fn finds_none_before(
+  water: OpenWater,
+  traffic: Traffic,
+  trip: Trip,
+  launch: Int,
+  now: Int,
+) -> Bool {
+  every slot: Slot {
+    slot.launch >= launch
+      or not is_allowed(water.lake, trip, slot, now)
+      or not traffic.has_room(slot.launch, slot.back)
+  }
 }
