@@ -55,19 +55,28 @@ pub spec fn has_room(dock: Dock, plan: [Slot?], slot: Slot) -> Bool {
   }
 }
 
+// The plan includes this slot, and has enough boats and berths for as long as the slot needs them.
+pub spec fn fits_during(dock: Dock, plan: [Slot?], slot: Slot) -> Bool {
+  every minute in 0..end_of_work {
+    (not has_boat(dock, slot, minute) or boats_used(dock, plan, minute) <= dock.boats)
+      and (not has_berth(dock, slot, minute) or berths_used(dock, plan, minute) <= dock.berths)
+  }
+}
+
 pub spec fn are_as_busy(dock: Dock, one: [Slot?], other: [Slot?]) -> Bool {
   every minute in 0..end_of_work {
     berths_used(dock, one, minute) == berths_used(dock, other, minute)
   }
 }
 
-// A plan still fits if trips are dropped from it.
-pub proof fn less_fits(dock: Dock, plan: [Slot?], less: [Slot?]) {
-  require fits(dock, plan) and less.size == plan.size
-  require every index, slot in less { slot is none or slot == plan[index] }
-  claim fits(dock, less)
+// `less` is the plan with some of its trips dropped.
+pub spec fn is_part_of(less: [Slot?], plan: [Slot?]) -> Bool {
+  less.size == plan.size and every index, slot in less { slot is none or slot == plan[index] }
+}
 
-  prove every minute in 0..end_of_work {
+pub proof fn part_uses_less(dock: Dock, less: [Slot?], plan: [Slot?]) {
+  require is_part_of(less, plan)
+  claim every minute in 0..end_of_work {
     boats_used(dock, less, minute) <= boats_used(dock, plan, minute)
       and berths_used(dock, less, minute) <= berths_used(dock, plan, minute)
   }

@@ -1,12 +1,15 @@
 // One day's plan. `now` is always in minutes from this day's midnight, so it's negative on an
 // earlier day.
+part day_proofs
+
 import server/store
-import ./capacity { fits, launched_in, less_fits, plan_of }
+import ./capacity { fits, launched_in, part_uses_less, plan_of }
 import ./clock { Minute }
 import ./dock { Dock, Slot }
 import ./fleet
 import ./lake { Closure, Lake }
 import ./planner
+import ./reasons { could_still_go, is_fair_replan }
 import ./recalls
 import ./traffic { Traffic }
 import ./trip { Booking, Length, Trip }
@@ -143,6 +146,10 @@ pub fn Day.cancel(edit self, index: Size, now: Int) {
 pub fn Day.close(edit self, from: Minute, until: Minute?, clock_time: Int) {
   claim @trips.size == old @trips.size
   claim if succeeds {
+    is_fair_replan(@lake, old @trips, @trips, (old self).present(clock_time))
+  }
+
+  claim if succeeds {
     @lake.closures.last() is some(added)
       and added.until == until
       and added.from == max(from, (old self).present(clock_time))
@@ -163,6 +170,9 @@ pub fn Day.close(edit self, from: Minute, until: Minute?, clock_time: Int) {
 pub fn Day.reopen(edit self, closure: Size, until: Minute?, clock_time: Int) {
   require closure < @lake.closures.size
   claim @trips.size == old @trips.size
+  claim if succeeds {
+    is_fair_replan(@lake, old @trips, @trips, (old self).present(clock_time))
+  }
 
   now = @present(clock_time)
 
@@ -198,7 +208,11 @@ pub fn Day.next_expiry(self) -> Minute? {
 pub fn Day.expire_holds(edit self, now: Int) {
   claim @lake == old @lake and @trips.size == old @trips.size
   claim every index, was in old @trips {
-    @trips[index] == was or (was.status is :on_hold and @trips[index].status is :canceled)
+    if was.status is :on_hold and not could_still_go(@lake.dock, was, now) {
+      @trips[index].status is :canceled
+    } else {
+      @trips[index] == was
+    }
   }
 
   for edit trip in @trips {
@@ -214,9 +228,16 @@ fn Day.rebuild(edit self, take lake: Lake, now: Int) {
   }
 
   proved require lake.dock == @lake.dock
+  claim is_fair_replan(@lake, old @trips, @trips, now)
 
-  proof less_fits(lake.dock, plan_of(@trips), launched_in(@trips, now))
-  @trips = planner.replan(lake, recalls.recall_boats(lake, @trips, now), now)
+  proof part_uses_less(lake.dock, launched_in(@trips, now), plan_of(@trips))
+  recalled = recalls.recall_boats(lake, @trips, now)
+  var trips = planner.replan(lake, recalled, now)
+  proof steps_are_fair(lake, @trips, recalled, trips, now)
+
+  spec planned = trips
+  fleet.assign_boats(edit trips, lake.dock, now)
+  proof renumbering_is_fair(lake, @trips, planned, trips, now)
+  @trips = trips
   @lake = lake
-  fleet.assign_boats(edit @trips, @lake.dock, now)
 }

@@ -1,10 +1,10 @@
 // A plan in the making. It only ever holds slots that the lake and the customers accept, and
 // that the dock has room for, so the planner can try whatever it likes.
-import ./capacity { fits, has_room, launched_in, plan_of }
+import ./capacity { fits, fits_during, has_room, launched_in, part_uses_less, plan_of }
 import ./dock { Slot }
 import ./fleet
 import ./lake { Lake, OpenWater }
-import ./reasons { has_no_place, is_allowed }
+import ./reasons { has_no_place, is_allowed, is_fair_move, is_untouched }
 import ./slot_search { last_slot, longest_slot }
 import ./traffic { Traffic }
 import ./trip { Trip }
@@ -52,6 +52,14 @@ spec fn is_sound(lake: Lake, entry: Entry, now: Int) -> Bool {
     }
 }
 
+// A waiting trip keeps its slot, unless the lake is closed then or the recalls have overfilled it.
+pub spec fn keeps_usable_slot(lake: Lake, trips: [Trip], entry: Entry, now: Int) -> Bool {
+  entry.slot is not none
+    or entry.trip.has_launched(now)
+    or not is_untouched(lake, entry.trip)
+    or not fits_during(lake.dock, plan_of(trips), entry.trip.slot)
+}
+
 // Starts with each waiting trip in the slot that it was promised, if that's still usable.
 pub fn Draft.new(lake: Lake, trips: [Trip], now: Int) -> Draft {
   proved require every trip in trips {
@@ -60,19 +68,31 @@ pub fn Draft.new(lake: Lake, trips: [Trip], now: Int) -> Draft {
 
   proved require fits(lake.dock, launched_in(trips, now))
   claim result.water.lake == lake and result.now == now and result.entries.size == trips.size
-  claim every index, trip in trips { result.entries[index].trip == trip }
+  claim every index, trip in trips {
+    result.entries[index].trip == trip
+      and keeps_usable_slot(lake, trips, result.entries[index], now)
+  }
 
   var traffic = Traffic.of_launched(lake.dock, trips, now)
   var entries = trips.map(trip => Entry { trip })
   prove drafted(entries, now) == launched_in(trips, now)
   for index, trip in trips {
     invariant entries.size == trips.size and every at, entry in entries {
-      entry.trip == trips[at] and is_sound(lake, entry, now) and (at < index or entry.slot is none)
+      entry.trip == trips[at]
+        and is_sound(lake, entry, now)
+        and (entry.slot is none
+          or (at < index and entry.slot == entry.trip.slot and entry.trip.sails()))
+        and (at >= index or keeps_usable_slot(lake, trips, entry, now))
     }
 
     invariant traffic.dock == lake.dock and traffic.counts(drafted(entries, now))
     invariant fits(lake.dock, drafted(entries, now))
 
+    proof part_uses_less(
+      lake.dock,
+      drafted(entries, now).with_item_at(index, plan_of(trips)[index]),
+      plan_of(trips),
+    )
     is_kept = trip.is_waiting(now)
       and trip.sails()
       and lake.is_open_for(trip.slot)
@@ -140,12 +160,22 @@ pub fn Draft.give_way(edit self, index: Size, minutes: Int) {
 // Returns the trips as this draft has them. One without a place is put on hold while the lake may
 // yet reopen in time for it, and is otherwise canceled.
 pub fn Draft.to_trips(self) -> List<Trip> {
+  proved require every index in 0..@entries.size { @is_placed_if_possible(index) }
   claim result.size == @entries.size
   claim every trip in result { @water.lake.suits(trip) }
   claim plan_of(result) == drafted(@entries, @now)
   claim every index, entry in @entries {
     result[index].follows(entry.trip)
       and fleet.can_keep_boat(@water.lake.dock, entry.trip, result[index], @now)
+  }
+
+  claim every index, entry in @entries {
+    if entry.trip.has_launched(@now) {
+      result[index] == entry.trip
+    } else {
+      is_fair_move(@water.lake, entry.trip, result[index], drafted(@entries, @now), @now)
+        and result[index].sails() == (entry.slot is not none)
+    }
   }
 
   @entries.map(entry => {

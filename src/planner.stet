@@ -2,10 +2,11 @@
 //
 // It's a heuristic, which drafts the day in a few ways and keeps the fairest. Nothing here decides
 // whether a slot is allowed, since a Draft takes no other kind.
-import ./capacity { fits, launched_in, plan_of }
+import ./capacity { fits, fits_during, launched_in, plan_of }
 import ./draft { Draft }
 import ./fleet
 import ./lake { Lake }
+import ./reasons { is_fair_move, is_untouched }
 import ./trip { Trip }
 
 // A closure is planned inside one change to the store, which is refused if it takes over a second.
@@ -33,6 +34,8 @@ pub fn replan(lake: Lake, trips: [Trip], now: Int) -> List<Trip> {
     result[index].follows(was) and fleet.can_keep_boat(lake.dock, was, result[index], now)
   }
 
+  claim plans_fairly(lake, trips, result, now)
+
   start = Draft(lake, trips, now)
   waiting =
     List.filled_by(trips.size, index => Size(index)).filter(index => trips[index].is_waiting(now))
@@ -58,6 +61,21 @@ pub fn replan(lake: Lake, trips: [Trip], now: Int) -> List<Trip> {
   // On a crowded day, the searches may have run out just after a move made room for another trip.
   best.fill_gaps()
   best.to_trips()
+}
+
+// The boats that have left stay as they are. A trip that no closure touches keeps a place, unless
+// `trips` needs more of the dock during its slot than there is.
+pub spec fn plans_fairly(lake: Lake, trips: [Trip], planned: [Trip], now: Int) -> Bool {
+  planned.size == trips.size and every index, was in trips {
+    if was.has_launched(now) {
+      planned[index] == was
+    } else {
+      is_fair_move(lake, was, planned[index], plan_of(planned), now)
+        and (planned[index].sails()
+          or not is_untouched(lake, was)
+          or not fits_during(lake.dock, plan_of(trips), was.slot))
+    }
+  }
 }
 
 // Drafts the day by moving only the trips in `order`, which take turns in that order.

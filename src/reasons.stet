@@ -1,8 +1,61 @@
 // The only reasons for which a storm may cost a customer their trip, in the claims' own words.
-import ./capacity { berths_used, has_room }
+import ./capacity { berths_used, has_berth, has_room, launched_in, plan_of }
 import ./dock { Dock, Slot }
 import ./lake { Lake }
 import ./trip { Trip }
+
+// What a change to the closures may do to a day's trips.
+pub spec fn is_fair_replan(lake: Lake, before: [Trip], after: [Trip], now: Int) -> Bool {
+  after.size == before.size and every index, was in before {
+    trip = after[index]
+    if was.has_launched(now) {
+      is_fair_recall(lake, was, trip, launched_in(after, now))
+    } else {
+      is_fair_move(lake, was, trip, plan_of(after), now)
+        and (trip.sails()
+          or not is_untouched(lake, was)
+          or lost_berth_to_recall(lake.dock, was.slot, before, after))
+    }
+  }
+}
+
+// A trip that hasn't left gets a slot that's allowed, unless there's none to be had. Then it's on
+// hold for as long as there's hope, and only otherwise canceled.
+pub spec fn is_fair_move(lake: Lake, was: Trip, trip: Trip, plan: [Slot?], now: Int) -> Bool {
+  has_hope = could_still_go(lake.dock, was, now)
+    and any closure in lake.closures { closure.until is none }
+  match (was.status, trip.status) {
+    (:canceled, _) => trip.is_same_but_for_boat(was)
+    (_, :confirmed) => is_allowed(lake, was, trip.slot, now)
+    (_, :on_hold) => has_no_place(lake, was, plan, now) and has_hope and trip.slot == was.slot
+    (_, :canceled) => has_no_place(lake, was, plan, now) and not has_hope
+    (_, :recalled) => false
+  }
+}
+
+// If its briefing began now, it would launch in time for its customer and have its minimum by dusk.
+pub spec fn could_still_go(dock: Dock, trip: Trip, now: Int) -> Bool {
+  terms = trip.booking.terms
+  launch = now + dock.briefing_minutes
+  launch <= terms.launch + terms.max_delay and launch + terms.min_minutes < dock.dusk
+}
+
+pub spec fn is_untouched(lake: Lake, trip: Trip) -> Bool {
+  trip.status is :confirmed and lake.is_clear(trip.slot.launch, trip.slot.back)
+}
+
+// A recalled boat is now at the dock, where it wasn't before, while this slot needs a berth.
+pub spec fn lost_berth_to_recall(dock: Dock, slot: Slot, before: [Trip], after: [Trip]) -> Bool {
+  require after.size == before.size
+
+  any index, other in after {
+    other.status is :recalled and any minute in 0..capacity.end_of_work {
+      has_berth(dock, slot, minute)
+        and has_berth(dock, other.slot, minute)
+        and not has_berth(dock, before[index].slot, minute)
+    }
+  }
+}
 
 // A boat that has left is recalled only if a closure catches it. It's counted as providing every
 // minute that it's out with the lake open, as long as those reach its minimum. If they don't, then

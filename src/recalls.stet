@@ -47,13 +47,7 @@ pub fn recall_boats(lake: Lake, trips: [Trip], now: Int) -> List<Trip> {
   )
 
   // **No trip is cut short without a reason.**
-  claim every index, was in trips {
-    if was.has_launched(now) {
-      is_fair_recall(lake, was, result[index], launched_in(result, now))
-    } else {
-      result[index] == was
-    }
-  }
+  claim recalls_fairly(lake, trips, result, now)
 
   backs = stagger(lake, trips, now)
   var landings =
@@ -82,6 +76,16 @@ pub fn recall_boats(lake: Lake, trips: [Trip], now: Int) -> List<Trip> {
   }
 
   recalled
+}
+
+pub spec fn recalls_fairly(lake: Lake, trips: [Trip], recalled: [Trip], now: Int) -> Bool {
+  recalled.size == trips.size and every index, was in trips {
+    if was.has_launched(now) {
+      is_fair_recall(lake, was, recalled[index], launched_in(recalled, now))
+    } else {
+      recalled[index] == was
+    }
+  }
 }
 
 // Recalls a boat for this landing, if it has to be recalled at all.
