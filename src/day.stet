@@ -3,8 +3,8 @@
 part day_proofs
 
 import server/store
-import ./capacity { fits, launched_in, part_uses_less, plan_of }
-import ./clock { Minute }
+import ./capacity { fits, has_room, launched_in, part_uses_less, plan_of }
+import ./clock { Minute, minutes_per_day }
 import ./dock { Dock, Slot }
 import ./fleet
 import ./lake { Closure, Lake }
@@ -79,8 +79,25 @@ fn Day.traffic(self) -> Traffic {
   traffic
 }
 
+// A new trip could go at this time: the party can be briefed, the lake is open, and the plan has a
+// boat and berths to spare.
+pub spec fn is_bookable(
+  lake: Lake,
+  plan: [Slot?],
+  launch: Minute,
+  minutes: Length,
+  now: Int,
+) -> Bool {
+  now <= launch - lake.dock.briefing_minutes
+    and lake.is_clear(launch, launch + minutes)
+    and has_room(lake.dock, plan, Slot { launch, back: launch + minutes })
+}
+
 // Returns why a new trip can't go at this time, or none if it can.
 fn Day.refusal(self, traffic: Traffic, launch: Minute, minutes: Length, now: Int) -> Refusal? {
+  proved require traffic.dock == @lake.dock and traffic.counts(plan_of(@trips))
+  claim (result is none) == is_bookable(@lake, plan_of(@trips), launch, minutes, now)
+
   if launch < @lake.dock.opens or launch + minutes >= @lake.dock.dusk { return :outside_hours }
   if @lake.dock.briefing_starts(launch) < now { return :too_late }
 
@@ -93,17 +110,38 @@ fn Day.refusal(self, traffic: Traffic, launch: Minute, minutes: Length, now: Int
 
 // Lists the times at which a trip of this length could be booked.
 pub fn Day.free_launches(self, minutes: Length, now: Int) -> List<Minute> {
+  claim result == bookable_launches(@lake, plan_of(@trips), minutes, now, @lake.dock.dusk)
+
   traffic = @traffic()
   var free = List<Minute>()
   for launch in @lake.dock.opens..@lake.dock.dusk {
+    invariant free == bookable_launches(@lake, plan_of(@trips), minutes, now, launch)
+
     if @refusal(traffic, launch, minutes, now) is none { free.push(launch) }
   }
 
   free
 }
 
+spec fn bookable_launches(
+  lake: Lake,
+  plan: [Slot?],
+  minutes: Length,
+  now: Int,
+  before: Minute,
+) -> [Int] {
+  range_list(lake.dock.opens, before).filter(
+    launch => 0 <= launch < minutes_per_day and is_bookable(lake, plan, launch, minutes, now)
+  )
+}
+
 // Adds the trip at exactly the time that it asks for, or fails with a Refusal.
 pub fn Day.book(edit self, booking: Booking, now: Int) {
+  claim succeeds
+    == (is_bookable(@lake, plan_of(old @trips), booking.terms.launch, booking.terms.minutes, now)
+      and old @trips.size < max_trips
+      and (old @trips).count(trip => trip.booking.customer.id == booking.customer.id)
+        < max_trips_per_customer)
   claim @lake == old @lake
   claim @trips.size == old @trips.size + Int(succeeds)
   claim every index, was in old @trips { @trips[index].is_same_but_for_boat(was) }
@@ -125,6 +163,9 @@ pub fn Day.book(edit self, booking: Booking, now: Int) {
 // A customer may cancel until their briefing begins, and gets a rain check for the whole trip.
 pub fn Day.cancel(edit self, index: Size, now: Int) {
   require index < @trips.size
+  claim fails
+    == ((old @trips)[index].status is :recalled
+      or fleet.is_briefed(@lake.dock, (old @trips)[index], now))
   claim @lake == old @lake and @trips.size == old @trips.size
   claim every other, was in old @trips { other == index or @trips[other] == was }
   claim if succeeds { @trips[index].status is :canceled } else { @trips == old @trips }
@@ -144,15 +185,14 @@ pub fn Day.cancel(edit self, index: Size, now: Int) {
 // Closes the lake, and rebuilds the day. What has happened can't change, so a closure that's given
 // a start in the past begins now.
 pub fn Day.close(edit self, from: Minute, until: Minute?, clock_time: Int) {
-  claim @trips.size == old @trips.size
-  claim if succeeds {
-    is_fair_replan(@lake, old @trips, @trips, (old self).present(clock_time))
-  }
+  spec present = (old self).present(clock_time)
 
+  // **A closure is never refused,** unless it's over, or the day is.
+  claim fails == (present >= @lake.dock.dusk or (until is some(end) and end <= max(from, present)))
+  claim @lake.dock == old @lake.dock and @trips.size == old @trips.size
   claim if succeeds {
-    @lake.closures.last() is some(added)
-      and added.until == until
-      and added.from == max(from, (old self).present(clock_time))
+    @lake.closures == old @lake.closures + [Closure { from: max(from, present), until }]
+      and is_fair_replan(@lake, old @trips, @trips, present)
   }
 
   now = @present(clock_time)
@@ -169,9 +209,15 @@ pub fn Day.close(edit self, from: Minute, until: Minute?, clock_time: Int) {
 // closure that ends before it has begun is called off.
 pub fn Day.reopen(edit self, closure: Size, until: Minute?, clock_time: Int) {
   require closure < @lake.closures.size
-  claim @trips.size == old @trips.size
+  spec present = (old self).present(clock_time)
+  spec was = (old @lake.closures)[closure]
+  claim fails == (present >= @lake.dock.dusk or (was.until is some(end) and end < present))
+  claim @lake.dock == old @lake.dock and @trips.size == old @trips.size
   claim if succeeds {
-    is_fair_replan(@lake, old @trips, @trips, (old self).present(clock_time))
+    @lake.closures == (old @lake.closures).with_item_at(closure, Closure {
+      from: was.from,
+      until: if until is some(end) { some(max(end, max(was.from, present))) } else { none },
+    }) and is_fair_replan(@lake, old @trips, @trips, present)
   }
 
   now = @present(clock_time)
@@ -190,6 +236,10 @@ fn Day.present(self, clock_time: Int) -> Int {
   claim every trip in @trips {
     if trip.has_launched(result) { trip.slot.launch < result }
   }
+
+  claim result == clock_time
+    or (result > clock_time
+      and any trip in @trips { trip.status is :recalled and result == trip.slot.launch + 1 })
 
   var now = clock_time
   for trip in @trips {
@@ -228,7 +278,7 @@ fn Day.rebuild(edit self, take lake: Lake, now: Int) {
   }
 
   proved require lake.dock == @lake.dock
-  claim is_fair_replan(@lake, old @trips, @trips, now)
+  claim @lake == old lake and is_fair_replan(@lake, old @trips, @trips, now)
 
   proof part_uses_less(lake.dock, launched_in(@trips, now), plan_of(@trips))
   recalled = recalls.recall_boats(lake, @trips, now)
