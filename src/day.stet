@@ -4,7 +4,7 @@ part day_proofs
 
 import server/store
 import ./capacity { fits, has_room, launched_in, part_uses_less, plan_of }
-import ./clock { Minute, minutes_per_day }
+import ./clock { Minute }
 import ./dock { Dock, Slot }
 import ./fleet
 import ./lake { Closure, Lake }
@@ -123,16 +123,18 @@ pub fn Day.free_launches(self, minutes: Length, now: Int) -> List<Minute> {
   free
 }
 
-spec fn bookable_launches(
+pub spec fn bookable_launches(
   lake: Lake,
   plan: [Slot?],
   minutes: Length,
   now: Int,
   before: Minute,
 ) -> [Int] {
-  range_list(lake.dock.opens, before).filter(
-    launch => 0 <= launch < minutes_per_day and is_bookable(lake, plan, launch, minutes, now)
-  )
+  decreases before
+
+  if before <= lake.dock.opens { return [] }
+  earlier = bookable_launches(lake, plan, minutes, now, before - 1)
+  if is_bookable(lake, plan, before - 1, minutes, now) { earlier + [before - 1] } else { earlier }
 }
 
 // Adds the trip at exactly the time that it asks for, or fails with a Refusal.

@@ -10,7 +10,7 @@ import ./day { Day }
 import ./dock { Berths, Boats, Dock, JobMinutes }
 import ./refusals
 import ./running_order { Job }
-import ./state { database }
+import ./state { database, State }
 import ./trip { Length }
 
 pub fn add_routes(edit router: http.Router<Text>) {
@@ -20,7 +20,7 @@ pub fn add_routes(edit router: http.Router<Text>) {
   router.read("GET /days/:date/running-order", show_running_order)
 }
 
-data Setup is Json {
+pub data Setup is Json {
   opens: ClockTime,
   dusk: ClockTime,
   boats: Boats,
@@ -62,7 +62,7 @@ pub fn closures_of(day: Day) -> List<ClosureView> {
   views
 }
 
-data DayView is Json { date: time.Date, dock: Setup, closures: List<ClosureView> }
+pub data DayView is Json { date: time.Date, dock: Setup, closures: List<ClosureView> }
 
 fn view(date: time.Date, day: Day) -> DayView {
   dock = Setup {
@@ -95,18 +95,26 @@ fn set_up(manager: Manager, request: Request, date: time.Date, setup: Setup) -> 
 }
 
 fn show(_: Anyone, request: Request, date: time.Date) -> DayView {
-  database.read(request, state => view(date, error.found(state.days.get(date))))
+  database.read(request, state => public_day(state, date))
+}
+
+// Anyone may see this, so privacy.stet has a proof about it.
+pub fn public_day(state: State, date: time.Date) -> DayView {
+  view(date, error.found(state.days.get(date)))
 }
 
 data Wanted is http.Query { minutes: Length }
-data Launches is Json { launches: List<ClockTime> }
+pub data Launches is Json { launches: List<ClockTime> }
 
 fn list_launches(_: Anyone, request: Request, date: time.Date, wanted: Wanted) -> Launches {
   now = clock.minutes_into(date, Clock.now())
-  database.read(request, state => {
-    free = error.found(state.days.get(date)).free_launches(wanted.minutes, now)
-    Launches { launches: free.map(launch => ClockTime(launch)) }
-  })
+  database.read(request, state => public_launches(state, date, wanted.minutes, now))
+}
+
+// Anyone may see these too.
+pub fn public_launches(state: State, date: time.Date, minutes: Length, now: Int) -> Launches {
+  free = error.found(state.days.get(date)).free_launches(minutes, now)
+  Launches { launches: free.map(launch => ClockTime(launch)) }
 }
 
 data RunningOrder is Json { jobs: List<Job> }

@@ -15,6 +15,7 @@ import ./access
 import ./accounts
 import ./day_routes
 import ./holds
+import ./privacy
 import ./state { database }
 import ./storm_routes
 import ./trip_routes

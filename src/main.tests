@@ -5,6 +5,7 @@ import tasks
 import server/access_test { Customer }
 import server/request_search
 import server/scenarios { Reply, TestClient, anonymous, as_user, kill, start, wait }
+import server/two_worlds
 
 const today = "/days/2027-03-01"
 const manager_settings: [Str; 2] = ["MANAGER_NAME=meg", "MANAGER_PASSWORD=meg password"]
@@ -245,4 +246,37 @@ test "each route keeps customers apart" with scenarios {
 // This fails if a generated request breaks a rule in state.stet, causes a panic or gets a 500.
 test "no sequence of requests breaks a rule" (seed: request_search.Seed) with scenarios {
   request_search.run(with_server, seed, set_up_customer)
+}
+
+// A trip uses up free times, which are public. One that's canceled uses none, so it should leave no
+// trace at all.
+test "nobody can tell that Ann booked a trip and canceled it" with scenarios {
+  two_worlds.run(with_server, worlds => {
+    _ = open_dock(4)
+    (ann, bo) = (sign_up("ann"), sign_up("bo"))
+    _ = worlds.secretly(owner: ann, outsiders: [bo, anonymous()], () => {
+      id = book(ann, `{"launch":"10:00","minutes":60}`).text_at("id")
+      ann.post("/trips/{id}/cancel", "")
+    })
+
+    expect book(bo, `{"launch":"12:00","minutes":60}`).status() == 201
+    worlds.also_get(["{today}/launches?minutes=60"])
+  })
+}
+
+test "nobody can tell who has a slot, or what they'd accept in its place" with scenarios {
+  two_worlds.run(with_server, worlds => {
+    _ = open_dock(1)
+    (ann, bo, cy) = (sign_up("ann"), sign_up("bo"), sign_up("cy"))
+    _ = worlds.secretly_either(
+      owner: ann,
+      outsiders: [bo, anonymous()],
+      () => book(ann, `{"launch":"10:00","minutes":60}`),
+      () => book(cy, `{"launch":"10:00","minutes":60,"max_delay":90,"min_minutes":30}`),
+    )
+
+    expect book(bo, `{"launch":"10:30","minutes":60}`).text_at("error") == "no_boat"
+    expect book(bo, `{"launch":"12:00","minutes":60}`).status() == 201
+    worlds.also_get(["{today}/launches?minutes=60"])
+  })
 }

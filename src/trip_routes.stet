@@ -1,4 +1,5 @@
-// The routes for a customer's own trips and rain checks.
+// The routes for a customer's own trips and rain checks. What they show comes from replies.stet,
+// which the proof in privacy.stet covers, so put any new logic there.
 import error
 import json { Json }
 import time
@@ -6,7 +7,8 @@ import server/http { Created, Reply, Request, Response, SignedIn }
 import server/verbs { Verbs }
 import ./clock { ClockTime, Minute }
 import ./refusals
-import ./state { database, DatedTrip, State }
+import ./replies { RainChecks, Trips, own_trip }
+import ./state { database, DatedTrip }
 import ./trip { Booking, Customer, Length, Terms }
 import ./trip_view { TripView }
 
@@ -16,11 +18,6 @@ pub fn add_routes(edit router: http.Router<Text>) {
   router.read("GET /trips/:id", show)
   router.write("POST /trips/:id/cancel", cancel)
   router.read("GET /rain-checks", list_rain_checks)
-}
-
-// Someone else's trip gets 404, as if it didn't exist.
-fn own_trip(state: State, customer_id: Str, id: Str) -> DatedTrip {
-  error.found(state.trips_of(customer_id).first_where(found => found.trip.booking.id == id))
 }
 
 // A customer who doesn't say otherwise accepts neither a delay nor a shorter trip.
@@ -59,23 +56,16 @@ fn book(caller: SignedIn<Text>, request: Request, date: time.Date, new: NewTrip)
     booking = Booking { id, customer, terms, credit_used: new.use_credit }
     day.book(booking, clock.minutes_into(date, tx.now)) catch e { fail refusals.to_error(e) }
     state.put_day(date, day)
-    Created(TripView(date, own_trip(state, tx.user_id, id).trip)).respond()
+    Created(replies.one_trip(state, tx.user_id, id)).respond()
   })
 }
 
-data Trips is Json { trips: List<TripView> }
-
 fn list(caller: SignedIn<Text>, request: Request) -> Trips {
-  database.read(request, state => {
-    Trips { trips: state.trips_of(caller.id).map(found => TripView(found.date, found.trip)) }
-  })
+  database.read(request, state => replies.trips(state, caller.id))
 }
 
 fn show(caller: SignedIn<Text>, request: Request, id: Str) -> TripView {
-  database.read(request, state => {
-    found = own_trip(state, caller.id, id)
-    TripView(found.date, found.trip)
-  })
+  database.read(request, state => replies.one_trip(state, caller.id, id))
 }
 
 fn cancel(caller: SignedIn<Text>, request: Request, id: Str) -> Response {
@@ -85,23 +75,10 @@ fn cancel(caller: SignedIn<Text>, request: Request, id: Str) -> Response {
     index = day.trips.find(trip) else panic("the trip was found on this day")
     day.cancel(index, clock.minutes_into(date, tx.now)) catch e { fail refusals.to_error(e) }
     state.days.put(date, day)
-    http.json_of(200, TripView(date, own_trip(state, tx.user_id, id).trip))
+    http.json_of(200, replies.one_trip(state, tx.user_id, id))
   })
 }
 
-data RainCheck is Json { trip: Text, date: time.Date, minutes: Int }
-data RainChecks is Json { balance: Int, rain_checks: List<RainCheck> }
-
 fn list_rain_checks(caller: SignedIn<Text>, request: Request) -> RainChecks {
-  database.read(request, state => {
-    rain_checks = state.trips_of(caller.id)
-      .filter(found => found.trip.credited > 0)
-      .map(found => RainCheck {
-        trip: found.trip.booking.id,
-        date: found.date,
-        minutes: found.trip.credited,
-      })
-
-    RainChecks { balance: state.credit_of(caller.id), rain_checks }
-  })
+  database.read(request, state => replies.rain_checks(state, caller.id))
 }

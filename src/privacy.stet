@@ -1,0 +1,116 @@
+// Proves that no GET shows a customer anything of another's trips, apart from how busy the dock is.
+// Nothing calls this code. Add a case here for each new route that a customer may read.
+import error
+import time
+import ./capacity { are_as_busy, boats_used, end_of_work, plan_of }
+import ./clock { Minute }
+import ./day { Day, bookable_launches, is_bookable }
+import ./day_routes { DayView, Launches }
+import ./replies { RainChecks, Trips }
+import ./state { State, trips_on }
+import ./trip { Length }
+import ./trip_view { TripView }
+
+pub type OwnGet = trips | one_trip(id: Text) | rain_checks
+pub type PublicGet = day | launches(minutes: Length, now: Int)
+
+type Outcome =
+  | trips(Trips)
+  | one_trip(TripView)
+  | rain_checks(RainChecks)
+  | day(DayView)
+  | launches(Launches)
+  | refused(error.Error)
+
+fn own_outcome(state: State, viewer: Str, get: OwnGet) -> Outcome {
+  match get {
+    :trips => :trips(replies.trips(state, viewer))
+    :one_trip(id) => :one_trip(replies.one_trip(state, viewer, id) catch e { return :refused(e) })
+    :rain_checks => :rain_checks(replies.rain_checks(state, viewer))
+  }
+}
+
+fn public_outcome(state: State, date: time.Date, get: PublicGet) -> Outcome {
+  match get {
+    :day => :day(day_routes.public_day(state, date) catch e { return :refused(e) })
+    :launches(minutes, now) => :launches(
+      day_routes.public_launches(state, date, minutes, now) catch e { return :refused(e) }
+    )
+  }
+}
+
+// Replace any day with any other, in which only the viewer's own trips have to be the same. Their
+// trips, their rain checks and their refusals are all just as they were.
+pub fn others_trips_change_no_reply(
+  edit state: State,
+  viewer: Str,
+  get: OwnGet,
+  date: time.Date,
+  other: Day,
+) -> ProofOnly<Bool> fails nothing {
+  claim result
+
+  was = state.days.get(date) else return proof_only(true)
+  spec is_same_for_viewer = was.trips.filter(trip => trip.booking.customer.id == viewer)
+    == other.trips.filter(trip => trip.booking.customer.id == viewer)
+  spec earlier = state
+  before = own_outcome(state, viewer, get)
+  state.days.put(date, other)
+  prove if is_same_for_viewer {
+    state.days.entries().flat_map(row => trips_on(row.0, row.1, viewer))
+      == earlier.days.entries().flat_map(row => trips_on(row.0, row.1, viewer))
+  }
+
+  after = own_outcome(state, viewer, get)
+  proof_only(not is_same_for_viewer or identical(before, after))
+}
+
+// Replace any day with any other that has the same dock and closures, and as many boats and berths
+// in use at each minute. What's public is just as it was, whoever has booked and on whatever terms.
+pub fn only_busy_times_are_public(
+  edit state: State,
+  asked: time.Date,
+  get: PublicGet,
+  date: time.Date,
+  other: Day,
+) -> ProofOnly<Bool> fails nothing {
+  claim result
+
+  was = state.days.get(date) else return proof_only(true)
+  before = public_outcome(state, asked, get)
+  state.days.put(date, other)
+  after = public_outcome(state, asked, get)
+  proof {
+    if get is :launches(minutes, now) and look_alike(was, other) {
+      have_same_launches(was, other, minutes, now)
+    }
+  }
+
+  proof_only(not look_alike(was, other) or identical(before, after))
+}
+
+spec fn look_alike(one: Day, other: Day) -> Bool {
+  dock = one.lake.dock
+  one.lake == other.lake
+    and are_as_busy(dock, plan_of(one.trips), plan_of(other.trips))
+    and every minute in 0..end_of_work {
+      boats_used(dock, plan_of(one.trips), minute) == boats_used(dock, plan_of(other.trips), minute)
+    }
+}
+
+proof fn have_same_launches(one: Day, other: Day, minutes: Length, now: Int) {
+  require look_alike(one, other)
+  claim bookable_launches(one.lake, plan_of(one.trips), minutes, now, one.lake.dock.dusk)
+    == bookable_launches(one.lake, plan_of(other.trips), minutes, now, one.lake.dock.dusk)
+
+  spec (lake, plan, other_plan) = (one.lake, plan_of(one.trips), plan_of(other.trips))
+  prove every launch: Minute {
+    is_bookable(lake, plan, launch, minutes, now)
+      == is_bookable(lake, other_plan, launch, minutes, now)
+  }
+
+  prove every before in lake.dock.opens..=lake.dock.dusk {
+    bookable_launches(lake, plan, minutes, now, before)
+      == bookable_launches(lake, other_plan, minutes, now, before)
+  }
+}
