@@ -1,10 +1,11 @@
-// How many boats and berths a plan uses, in the claims' own words. It shares no arithmetic with the
-// code that plans, so that one mistake can't fool both.
+// How many boats and berths a plan uses, in the claims' own words. Those share no arithmetic with
+// the code that plans, so that one mistake can't fool both.
 import ./clock { minutes_per_day }
 import ./dock { Dock, Slot }
 import ./trip { Trip }
 
-// Every boat has been landed and cleaned by this minute, since each of those jobs is under 2 hours.
+// Every boat has been landed and cleaned by this minute, since each of those jobs takes at most 2
+// hours.
 pub const end_of_work = minutes_per_day + 240
 
 // A party has its boat from its briefing until the boat has been fueled and cleaned.
@@ -45,6 +46,29 @@ pub spec fn fits(dock: Dock, plan: [Slot?]) -> Bool {
   every minute in 0..end_of_work {
     boats_used(dock, plan, minute) <= dock.boats and berths_used(dock, plan, minute) <= dock.berths
   }
+}
+
+// The same test, in one pass. The store tests a Day's claims each time that it saves or loads one.
+pub fn is_within_limits(dock: Dock, trips: [Trip]) -> Bool {
+  claim result == fits(dock, plan_of(trips))
+  claim never panics
+
+  var boats = [0; end_of_work], berths = [0; end_of_work]
+  for index, trip in trips {
+    invariant every minute in 0..end_of_work {
+      boats[minute] == boats_used(dock, plan_of(trips[..index]), minute)
+        and berths[minute] == berths_used(dock, plan_of(trips[..index]), minute)
+    }
+
+    if not trip.sails() { continue }
+    Slot { launch, back } = trip.slot
+    briefing = max(dock.briefing_starts(launch), 0)
+    for minute in briefing..dock.boat_is_ready(back) { boats[minute] += 1 }
+    for minute in briefing..launch { berths[minute] += 1 }
+    for minute in back..dock.landing_ends(back) { berths[minute] += 1 }
+  }
+
+  boats.all(used => used <= dock.boats) and berths.all(used => used <= dock.berths)
 }
 
 // Another party could have this slot, with the rest of the plan as it is.

@@ -24,8 +24,7 @@ pub type Day { pub readonly lake: Lake, pub readonly trips: List<Trip> = [] }
   // allow(slow-guard): a day has at most `max_trips`, and only a manager adds closures.
   claim every trip in @trips { @lake.suits(trip) }
   // **Never overbooked.** At no minute are more boats or berths in use than there are.
-  // allow(slow-guard): a day has at most `max_trips`.
-  claim fits(@lake.dock, plan_of(@trips))
+  claim capacity.is_within_limits(@lake.dock, @trips)
   // **No boat is given to two parties at once.**
   // allow(slow-guard): a day has at most `max_trips`.
   claim fleet.have_own_boats(@lake.dock, @trips)

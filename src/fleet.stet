@@ -8,7 +8,7 @@ pub spec fn have_own_boats(dock: Dock, trips: [Trip]) -> Bool {
   every index, trip in trips {
     not trip.sails()
       or (trip.boat <= dock.boats
-        and every other in 0..index { are_apart(dock, trips[other], trip) })
+        and every at, other in trips { at >= index or are_apart(dock, other, trip) })
   }
 }
 
