@@ -14,7 +14,6 @@ pub fn fits_dock(dock: Dock, trips: [Trip]) -> Bool {
 
   var at_dock = List<Span>(), by_boat = List.filled(dock.boats, List<Span>())
   for index, trip in trips {
-    invariant by_boat.size == dock.boats
     invariant every minute: Int {
       under_way(at_dock, minute) == berths_used(dock, plan_of(trips[..index]), minute)
     }

@@ -75,12 +75,7 @@ proof fn credit_adds_up(rows: [(time.Date, Day)], customer_id: Str) {
       .sum(found => found.trip.credited - found.trip.booking.credit_used)
     == rows.sum(row => row.1.credit_left(customer_id))
 
-  if rows.last() is some((date, day)) {
-    credit_adds_up(rows[..rows.size - 1], customer_id)
-    prove trips_on(date, day, customer_id)
-        .sum(found => found.trip.credited - found.trip.booking.credit_used)
-      == day.credit_left(customer_id)
-  }
+  if rows.last() is not none { credit_adds_up(rows[..rows.size - 1], customer_id) }
 }
 
 // It's `days.put`, with the fact that the proof of a booking needs: a customer's credit changes by

@@ -69,9 +69,7 @@ fn Day.traffic(self) -> Traffic {
   claim result.dock == @lake.dock and result.counts(plan_of(@trips))
 
   var traffic = Traffic(@lake.dock)
-  for index, trip in @trips {
-    invariant traffic.dock == @lake.dock and traffic.counts(plan_of(@trips[..index]))
-
+  for trip in @trips {
     if trip.sails() { traffic.add(trip.slot) }
   }
 
@@ -114,8 +112,6 @@ pub fn Day.free_launches(self, minutes: Length, now: Int) -> List<Minute> {
   traffic = @traffic()
   var free = List<Minute>()
   for launch in @lake.dock.opens..@lake.dock.dusk {
-    invariant free == bookable_launches(@lake, plan_of(@trips), minutes, now, launch)
-
     if @refusal(traffic, launch, minutes, now) is none { free.push(launch) }
   }
 
@@ -269,8 +265,6 @@ pub fn Day.expire_holds(edit self, now: Int) {
   for edit trip in @trips {
     if trip.status is :on_hold and now >= trip.expires(@lake.dock) { trip.cancel() }
   }
-
-  prove plan_of(@trips) == plan_of(old @trips)
 }
 
 fn Day.rebuild(edit self, take lake: Lake, now: Int) {

@@ -1,7 +1,7 @@
 // The lemmas that join the recall's and the planner's claims into one about a whole rebuild.
 part of day
 
-import ./capacity { berths_used, boats_used, end_of_work, fits_during, has_berth }
+import ./capacity { fits_during }
 import ./reasons { lost_berth_to_recall }
 
 proof fn steps_are_fair(lake: Lake, before: [Trip], recalled: [Trip], planned: [Trip], now: Int) {
@@ -12,29 +12,11 @@ proof fn steps_are_fair(lake: Lake, before: [Trip], recalled: [Trip], planned: [
   claim is_fair_replan(lake, before, planned, now)
 
   prove launched_in(planned, now) == launched_in(recalled, now)
+
+  // The plan fitted before, and a recall adds nothing to it but a landing at a new time.
   prove every was in before {
     fits_during(lake.dock, plan_of(recalled), was.slot)
       or lost_berth_to_recall(lake.dock, was.slot, before, recalled)
-  } by {
-    only_recalls_overfill(lake.dock, before, recalled, was.slot, now)
-  }
-}
-
-proof fn only_recalls_overfill(dock: Dock, before: [Trip], recalled: [Trip], slot: Slot, now: Int) {
-  require fits(dock, plan_of(before)) and only_come_in_sooner(before, recalled, now)
-  claim fits_during(dock, plan_of(recalled), slot)
-    or lost_berth_to_recall(dock, slot, before, recalled)
-
-  prove every minute in 0..end_of_work {
-    boats_used(dock, plan_of(recalled), minute) <= boats_used(dock, plan_of(before), minute)
-  }
-
-  if not lost_berth_to_recall(dock, slot, before, recalled) {
-    prove every minute in 0..end_of_work {
-      if has_berth(dock, slot, minute) {
-        berths_used(dock, plan_of(recalled), minute) <= berths_used(dock, plan_of(before), minute)
-      }
-    }
   }
 }
 

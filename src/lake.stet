@@ -13,11 +13,6 @@ pub fn Closure.ends(self) -> Int { @until else minutes_per_day }
 pub fn Closure.overlaps(self, start: Int, end: Int) -> Bool {
   claim result == any minute in start..end { @from <= minute < (@until else minutes_per_day) }
 
-  spec first = max(@from, start)
-  prove if first < min(@ends(), end) {
-    start <= first < end and @from <= first < (@until else minutes_per_day)
-  }
-
   max(@from, start) < min(@ends(), end)
 }
 

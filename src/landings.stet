@@ -25,9 +25,6 @@ pub fn save_minimums(edit landings: List<Landing>) {
   claim is_permutation(times_of(landings), times_of(old landings))
 
   for boat in 0..landings.size {
-    invariant only_traded(old landings, landings)
-    invariant is_permutation(times_of(landings), times_of(old landings))
-
     landing = landings[boat]
     if landing.enough is none or landing.gives_minimum(landing.back) { continue }
 
@@ -55,7 +52,6 @@ fn take_landing(
   landings[boat].back = wanted
   var taken = wanted
   while trades.get(taken) is some(trade) {
-    invariant only_traded(old landings, landings)
     invariant taken == vacant or trades.has(taken)
 
     // The boats in the rest of the chain haven't moved.

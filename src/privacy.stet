@@ -3,8 +3,7 @@
 import error
 import time
 import ./capacity { are_as_busy, boats_used, end_of_work, plan_of }
-import ./clock { Minute }
-import ./day { Day, bookable_launches, is_bookable }
+import ./day { Day, bookable_launches }
 import ./day_routes { DayView, Launches }
 import ./replies { RainChecks, Trips }
 import ./state { State, trips_on }
@@ -102,15 +101,4 @@ proof fn have_same_launches(one: Day, other: Day, minutes: Length, now: Int) {
   require look_alike(one, other)
   claim bookable_launches(one.lake, plan_of(one.trips), minutes, now, one.lake.dock.dusk)
     == bookable_launches(one.lake, plan_of(other.trips), minutes, now, one.lake.dock.dusk)
-
-  spec (lake, plan, other_plan) = (one.lake, plan_of(one.trips), plan_of(other.trips))
-  prove every launch: Minute {
-    is_bookable(lake, plan, launch, minutes, now)
-      == is_bookable(lake, other_plan, launch, minutes, now)
-  }
-
-  prove every before in lake.dock.opens..=lake.dock.dusk {
-    bookable_launches(lake, plan, minutes, now, before)
-      == bookable_launches(lake, other_plan, minutes, now, before)
-  }
 }

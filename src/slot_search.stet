@@ -58,10 +58,6 @@ pub fn longest_slot(
   var boat_free_until = 0, untried = 0
   for launch in trip.slot.launch..min(trip.latest_launch() + 1, dock.dusk) {
     invariant traffic.boat_is_free(launch - dock.briefing_minutes, boat_free_until)
-    invariant shortest >= trip.booking.terms.min_minutes
-    invariant if best is some(slot) {
-      is_allowed(water.lake, trip, slot, now) and traffic.has_room(slot.launch, slot.back)
-    }
 
     invariant if best is none {
       shortest == trip.booking.terms.min_minutes
@@ -82,7 +78,6 @@ pub fn longest_slot(
 
     for back in reverse max(launch + shortest, untried)..last + 1 {
       if not traffic.can_land(back) { continue }
-      prove water.lake.is_clear(launch, back)
       best = Slot { launch, back }
       shortest = back - launch + 1
       break

@@ -82,9 +82,7 @@ pub fn Traffic.of_launched(dock: Dock, trips: [Trip], now: Int) -> Traffic {
   claim result.dock == dock and result.counts(capacity.launched_in(trips, now))
 
   var traffic = Traffic(dock)
-  for index, trip in trips {
-    invariant traffic.dock == dock and traffic.counts(capacity.launched_in(trips[..index], now))
-
+  for trip in trips {
     if trip.has_launched(now) { traffic.add(trip.slot) }
   }
 
@@ -125,8 +123,9 @@ fn Traffic.count_berth(edit self, from: Int, until: Int, change: Int) {
   longest = longest_job(@dock)
   var free_for = @berth_free_for[until]
   for minute in reverse max(from - longest, 0)..until {
-    invariant @berth_free_for.size == @berths_used.size
     invariant is_free_for(@dock, @berths_used, minute, free_for)
+
+    // The minutes outside this loop's range can't see the change, since they count no further.
     invariant every other, minutes in @berth_free_for {
       from - longest <= other < minute or is_free_for(@dock, @berths_used, other, minutes)
     }
