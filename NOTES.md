@@ -22,6 +22,8 @@
 9. Clearing the lake comes first. Saving a minimum never leaves more boats out after the closure
    begins, or makes the last one land later.
 10. A recalled boat gets its recall minutes to come in, and never lands later than it was last due.
+11. A storm never cancels my trip, or puts it on hold, while the plan has room for it on terms that
+    I'd accept, no earlier and no longer than I was last told.
 
 ## Other rules
 - The service takes no money. It counts only minutes, and takes a booking's minutes as paid. Whoever
@@ -41,6 +43,8 @@
 - A short closure still ends the trips that it catches on the water. A recalled trip isn't relaunched.
 - The service takes it that the dock follows the running order. Nobody reports launches, late returns
   or no-shows, and a trip that's over stays `confirmed`.
+- Free times are public, so anyone can tell when the dock is busy, but not who has booked or on what
+  terms. A refusal also shows that a day has reached its 500 bookings.
 - Customers aren't sent messages. They read their trips, and the manager gets the list of changes.
 - Rain checks can be spent at once, on any day, and never expire.
 - Boat numbers in the running order may change until a party's briefing begins.

@@ -184,7 +184,7 @@ pub fn Day.cancel(edit self, index: Size, now: Int) {
 pub fn Day.close(edit self, from: Minute, until: Minute?, clock_time: Int) {
   spec present = (old self).present(clock_time)
 
-  // **A closure is never refused,** unless it's over, or the day is.
+  // **A closure is refused only if it would end before it begins, or the day is over.**
   claim fails == (present >= @lake.dock.dusk or (until is some(end) and end <= max(from, present)))
   claim @lake.dock == old @lake.dock and @trips.size == old @trips.size
   claim if succeeds {

@@ -46,7 +46,7 @@ pub fn recall_boats(lake: Lake, trips: [Trip], now: Int) -> List<Trip> {
     landing_at(trips, stagger(lake, trips, now), now),
   )
 
-  // **No trip is cut short without a reason.**
+  // **No trip is recalled, or loses its minimum, without a reason.**
   claim recalls_fairly(lake, trips, result, now)
 
   backs = stagger(lake, trips, now)
