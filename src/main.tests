@@ -156,6 +156,18 @@ test "a storm recalls one customer and delays another" with scenarios {
   })
 }
 
+test "a boat that left seconds before the manager's call is recalled" with scenarios {
+  with_server(() => {
+    (meg, ann) = (open_dock(1), sign_up("ann"))
+    _ = book(ann, `{"launch":"10:00","minutes":120}`)
+
+    wait(1h + 45s)
+    _ = meg.post("{today}/closures", each("\{}", `{"from":"11:00","until":"13:00"}`))
+    expect ann.get("/trips").text_at("trips.0.status") == "recalled"
+    expect meg.get("{today}/running-order").text_at("jobs.2.task") == "recall"
+  })
+}
+
 test "a booking that races with a closure doesn't launch in it" with scenarios {
   with_server(() => {
     (meg, ann) = (open_dock(1), sign_up("ann"))
