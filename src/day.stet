@@ -9,7 +9,7 @@ import ./dock { Dock, Slot }
 import ./fleet
 import ./lake { Closure, Lake }
 import ./planner
-import ./reasons { could_still_go, is_fair_replan }
+import ./reasons { could_still_go, is_brought_home, is_fair_replan, leaves_no_boat_out }
 import ./recalls
 import ./traffic { Traffic }
 import ./trip { Booking, Length, Trip }
@@ -192,6 +192,9 @@ pub fn Day.close(edit self, from: Minute, until: Minute?, clock_time: Int) {
       and is_fair_replan(@lake, old @trips, @trips, present)
   }
 
+  // **No boat is forgotten on the water.**
+  claim if succeeds { leaves_no_boat_out(@lake, old @trips, @trips, clock_time) }
+
   now = @present(clock_time)
   if now >= @lake.dock.dusk { fail Refusal.too_late }
   start = max(from, now)
@@ -216,6 +219,8 @@ pub fn Day.reopen(edit self, closure: Size, until: Minute?, clock_time: Int) {
       until: if until is some(end) { some(max(end, max(was.from, present))) } else { none },
     }) and is_fair_replan(@lake, old @trips, @trips, present)
   }
+
+  claim if succeeds { leaves_no_boat_out(@lake, old @trips, @trips, clock_time) }
 
   now = @present(clock_time)
 
@@ -274,6 +279,9 @@ fn Day.rebuild(edit self, take lake: Lake, now: Int) {
 
   proved require lake.dock == @lake.dock
   claim @lake == old lake and is_fair_replan(@lake, old @trips, @trips, now)
+  claim every index, was in old @trips {
+    if was.sails() and was.slot.launch < now { is_brought_home(@lake, was, @trips[index], now) }
+  }
 
   proof part_uses_less(lake.dock, launched_in(@trips, now), plan_of(@trips))
   recalled = recalls.recall_boats(lake, @trips, now)
@@ -283,6 +291,12 @@ fn Day.rebuild(edit self, take lake: Lake, now: Int) {
   spec planned = trips
   fleet.assign_boats(edit trips, lake.dock, now)
   proof renumbering_is_fair(lake, @trips, planned, trips, now)
+  prove every index, was in @trips {
+    if was.sails() and was.slot.launch < now {
+      is_brought_home(lake, was, recalled[index], now) and trips[index] == recalled[index]
+    }
+  }
+
   @trips = trips
   @lake = lake
 }

@@ -75,6 +75,26 @@ pub spec fn is_fair_recall(lake: Lake, was: Trip, trip: Trip, on_water: [Slot?])
     }
 }
 
+// The dock still expects this boat, with the same party, and has recalled it unless the lake is
+// open until it's back. It has time to come in, and is never kept out longer than it was going to
+// be.
+pub spec fn is_brought_home(lake: Lake, was: Trip, trip: Trip, now: Int) -> Bool {
+  Slot { launch, back } = trip.slot
+  (trip.status is :recalled or (trip.status is :confirmed and lake.is_clear(launch, back)))
+    and trip.boat == was.boat
+    and launch == was.slot.launch
+    and min(now + lake.dock.recall_minutes, was.slot.back) <= back <= was.slot.back
+}
+
+// That's so of each boat whose launch time has come by the clock, however recently.
+pub spec fn leaves_no_boat_out(lake: Lake, before: [Trip], after: [Trip], clock_time: Int) -> Bool {
+  after.size == before.size and every index, was in before {
+    if was.status is :confirmed | :recalled and was.slot.launch <= clock_time {
+      is_brought_home(lake, was, after[index], clock_time)
+    }
+  }
+}
+
 // Every berth is in use at some time in this span.
 pub spec fn is_full(dock: Dock, plan: [Slot?], from: Int, until: Int) -> Bool {
   any minute in from..until { berths_used(dock, plan, minute) >= dock.berths }
