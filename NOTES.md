@@ -24,6 +24,7 @@
 10. A recalled boat gets its recall minutes to come in, and never lands later than it was last due.
 11. A storm never cancels my trip, or puts it on hold, while the plan has room for it on terms that
     I'd accept, no earlier and no longer than I was last told.
+12. A boat that has left stays in the running order, and is recalled if a closure would catch it.
 
 ## Other rules
 - The service takes no money. It counts only minutes, and takes a booking's minutes as paid. Whoever
@@ -37,6 +38,8 @@
   as it ends, after a briefing during it. A trip has to be due back at least a minute before dusk.
 - A `from` or an `until` in the past means now. An `until` at or before a coming closure's start calls
   it off. A closure that has ended can't be changed, and closures that overlap are ended one by one.
+- A boat has left as soon as the clock shows its launch time. If the manager calls during that minute,
+  "now" is the next one, so the boat is recalled and not held back.
 - Recalled boats first choose landings in the order that they were due: the last free one before the
   closure, or else the first after. They trade only to save a minimum, and a boat that has its minimum
   never loses it by a trade. The trips that are short are tried in the order that they were booked.

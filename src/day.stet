@@ -233,19 +233,23 @@ pub fn Day.reopen(edit self, closure: Size, until: Minute?, clock_time: Int) {
   @rebuild(lake, now)
 }
 
-// A boat that has been recalled has surely launched, even if the clock has been set back since.
+// Returns the first minute that a closure can still change. That's the clock's, unless a boat has
+// left during it, or one that was recalled shows that the clock has been set back since.
 fn Day.present(self, clock_time: Int) -> Int {
   claim every trip in @trips {
-    if trip.has_launched(result) { trip.slot.launch < result }
+    if trip.has_launched(result) or (trip.sails() and trip.slot.launch <= clock_time) {
+      trip.slot.launch < result
+    }
   }
 
   claim result == clock_time
-    or (result > clock_time
-      and any trip in @trips { trip.status is :recalled and result == trip.slot.launch + 1 })
+    or (result > clock_time and any trip in @trips {
+      trip.has_launched(clock_time + 1) and result == trip.slot.launch + 1
+    })
 
   var now = clock_time
   for trip in @trips {
-    if trip.status is :recalled { now = max(now, trip.slot.launch + 1) }
+    if trip.has_launched(clock_time + 1) { now = max(now, trip.slot.launch + 1) }
   }
 
   now

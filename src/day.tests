@@ -101,11 +101,28 @@ test "a trip is on hold only while it could still go, and its customer may give 
     sample_booking("ann", "12:00", 60),
     sample_booking("bo", "12:00", 60, max_delay: 120),
   ])
-  day.close(0, none, at("12:00"))
+  day.close(0, none, at("11:59"))
   expect outcomes(day) == ["canceled +60", "on_hold +0"]
 
   day.cancel(1, at("12:30"))
   expect outcomes(day) == ["canceled +60", "canceled +60"]
+}
+
+test "a closure begins after a launch in the same minute, and stops one in the next" {
+  var day = booked_day(sample_dock(2), [
+    sample_booking("ann", "10:00", 60),
+    sample_booking("bo", "10:01", 60),
+  ])
+  for _ in 0..2 { day.close(0, none, at("10:00")) }
+
+  expect day.lake.closures.all(closure => closure.from == at("10:01"))
+  expect outcomes(day) == ["recalled 10:00-10:11 +60", "canceled +60"]
+}
+
+test "a closure can't be extended over a boat that has just left" {
+  var day = booked_day(sample_dock(1), [sample_booking("ann", "12:30", 60, max_delay: 120)])
+  day.close(0, at("13:00"), at("12:00"))
+  expect day.reopen(0, at("14:00"), at("13:00")) fails :too_late
 }
 
 test "a closure doesn't cover a recalled boat's launch if the clock is set back" {

@@ -4,7 +4,7 @@ import random { Rng }
 import ./day { Day }
 import ./dock { Dock }
 import ./lake { Lake }
-import ./samples { booking_for, yesterday }
+import ./samples { booking_for, first_changeable, yesterday }
 import ./trip { Terms, Trip }
 
 // The trips that had launched when the manager changed the closures, as they were until then. A
@@ -170,14 +170,14 @@ test "no other way to land the boats keeps more minimums" (seed: u64) {
     for _ in 0..3 {
       now += rng.below(12)
       before = copy day
-      from = max(26 + rng.below(10), now)
+      from = max(26 + rng.below(10), first_changeable(day, now))
       if day.lake.closures.is_empty() or rng.below(4) > 0 {
         day.close(from, from + 1 + rng.below(2) * 20, now)
       } else {
         day.reopen(0, now + rng.below(20), now) catch _ { continue }
       }
 
-      check_recalls(before, day, now)
+      check_recalls(before, day, first_changeable(before, now))
     }
   }
 }

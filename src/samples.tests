@@ -48,6 +48,12 @@ pub fn booked_day(dock: Dock, bookings: [Booking]) -> Day {
   day
 }
 
+// Returns the first minute that a closure can change, if the manager calls when the clock says
+// `now`.
+pub fn first_changeable(day: Day, now: Int) -> Int {
+  if day.trips.any(trip => trip.sails() and trip.slot.launch == now) { now + 1 } else { now }
+}
+
 // Describes each trip by its status, its times and its rain check, as in "recalled
 // 10:00-10:40 +30".
 pub fn outcomes(day: Day) -> List<Text> {

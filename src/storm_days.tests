@@ -4,7 +4,7 @@ import random { Rng }
 import ./day { Day }
 import ./dock { Dock }
 import ./lake { Lake }
-import ./samples { booking_for }
+import ./samples { booking_for, first_changeable }
 import ./trip { Terms, Trip }
 import ./audit
 import ./clock
@@ -81,7 +81,7 @@ fn check_history(before: Day, after: Day, now: Int) {
     if was.status is :canceled
         or (is_on_plan(was) and was.slot.back + 1 < now and was.status is :confirmed) {
       expect trip == was
-    } else if is_on_plan(was) and was.slot.launch < now {
+    } else if is_on_plan(was) and was.slot.launch <= now {
       expect is_on_plan(trip) and trip.slot.launch == was.slot.launch and trip.boat == was.boat
       expect min(was.slot.back, now + after.lake.dock.recall_minutes)
         <= trip.slot.back
@@ -185,7 +185,7 @@ test "every rule holds through a day of storms" (seed: u64) {
           continue
         }
 
-        check_nothing_is_wasted(before, day, now)
+        check_nothing_is_wasted(before, day, first_changeable(before, now))
         check_bystanders(before, day)
       }
     }

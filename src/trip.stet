@@ -57,7 +57,7 @@ pub fn Trip.new(booking: Booking) -> Trip {
 // Returns whether the trip has used its slot, or is going to.
 pub fn Trip.sails(self) -> Bool { @status is :confirmed | :recalled }
 
-// A trip that launches in the present minute can still be stopped.
+// Returns whether the boat left before this minute began.
 pub fn Trip.has_launched(self, now: Int) -> Bool {
   @status is :recalled or (@status is :confirmed and @slot.launch < now)
 }
