@@ -1,7 +1,7 @@
 import random
 import ./day { Day }
 import ./samples { at, booked_day, booking_for, outcomes, sample_booking, sample_dock, yesterday }
-import ./trip { Booking, Terms }
+import ./trip { Booking, Terms, Trip }
 import ./dock { Dock }
 
 // Returns what becomes of these bookings when the manager says at 11:00 that the lake will be
@@ -154,5 +154,36 @@ test "on a crowded day, no trip is canceled while there's still room for it" {
   for trip in canceled {
     free = day.free_launches(trip.booking.terms.min_minutes, 0)
     expect not free.any(launch => trip.slot.launch <= launch <= trip.latest_launch())
+  }
+}
+
+test "on a crowded day, no trip is shortened or delayed while there's room for it not to be" {
+  var rng = random.new(3)
+  var day = Day(Dock { ..sample_dock(100, berths: 8), opens: at("08:00"), dusk: at("20:00") })
+  for number in 0..2000 {
+    minutes = 30 * (1 + rng.below(6))
+    terms = Terms {
+      launch: at("08:00") + 5 * rng.below(140),
+      minutes,
+      max_delay: 30 * rng.below(7),
+      min_minutes: max(15, minutes - 15 * rng.below(6)),
+    }
+
+    day.book(booking_for("{number}", terms), yesterday) catch _ {}
+  }
+
+  day.close(at("11:00"), at("12:00"), yesterday)
+  for index, trip in day.trips {
+    if not trip.sails() or trip.slot == Trip(trip.booking).slot { continue }
+
+    // A customer could otherwise cancel, and book something better at once.
+    var without = copy day
+    without.cancel(index, yesterday)
+    terms = trip.booking.terms
+    same = without.free_launches(trip.provided, yesterday)
+    expect not same.any(launch => terms.launch <= launch < trip.slot.launch)
+    if trip.credited == 0 { continue }
+    longer = without.free_launches(trip.provided + 1, yesterday)
+    expect not longer.any(launch => terms.launch <= launch <= trip.latest_launch())
   }
 }
