@@ -79,6 +79,18 @@ pub spec fn has_room(dock: Dock, plan: [Slot?], slot: Slot) -> Bool {
   }
 }
 
+// The party that has `own` could have this slot in its place, with the rest of the plan as it is.
+pub spec fn has_room_instead(dock: Dock, plan: [Slot?], own: Slot, slot: Slot) -> Bool {
+  every minute in 0..end_of_work {
+    (not has_boat(dock, slot, minute)
+        or has_boat(dock, own, minute)
+        or boats_used(dock, plan, minute) < dock.boats)
+      and (not has_berth(dock, slot, minute)
+        or has_berth(dock, own, minute)
+        or berths_used(dock, plan, minute) < dock.berths)
+  }
+}
+
 // The plan includes this slot, and has enough boats and berths for as long as the slot needs them.
 pub spec fn fits_during(dock: Dock, plan: [Slot?], slot: Slot) -> Bool {
   every minute in 0..end_of_work {

@@ -1,5 +1,5 @@
 // The only reasons for which a storm may cost a customer their trip, in the claims' own words.
-import ./capacity { berths_used, has_berth, has_room, launched_in, plan_of }
+import ./capacity { berths_used, has_berth, has_room, has_room_instead, launched_in, plan_of }
 import ./dock { Dock, Slot }
 import ./lake { Lake }
 import ./trip { Trip }
@@ -19,14 +19,15 @@ pub spec fn is_fair_replan(lake: Lake, before: [Trip], after: [Trip], now: Int) 
   }
 }
 
-// A trip that hasn't left gets a slot that's allowed, unless there's none to be had. Then it's on
-// hold for as long as there's hope, and only otherwise canceled.
+// A trip that hasn't left gets the best slot that's allowed and free. If there's none, it's on hold
+// for as long as there's hope, and only otherwise canceled.
 pub spec fn is_fair_move(lake: Lake, was: Trip, trip: Trip, plan: [Slot?], now: Int) -> Bool {
   has_hope = could_still_go(lake.dock, was, now)
     and any closure in lake.closures { closure.until is none }
   match (was.status, trip.status) {
     (:canceled, _) => trip.is_same_but_for_boat(was)
-    (_, :confirmed) => is_allowed(lake, was, trip.slot, now)
+    (_, :confirmed) =>
+      is_allowed(lake, was, trip.slot, now) and has_no_better(lake, was, trip.slot, plan, now)
     (_, :on_hold) => has_no_place(lake, was, plan, now) and has_hope and trip.slot == was.slot
     (_, :canceled) => has_no_place(lake, was, plan, now) and not has_hope
     (_, :recalled) => false
@@ -117,4 +118,19 @@ pub spec fn has_no_place(lake: Lake, trip: Trip, plan: [Slot?], now: Int) -> Boo
   every slot: Slot {
     not (is_allowed(lake, trip, slot, now) and has_room(lake.dock, plan, slot))
   }
+}
+
+// There's no room for the trip to have a better slot than `own`.
+pub spec fn has_no_better(lake: Lake, trip: Trip, own: Slot, plan: [Slot?], now: Int) -> Bool {
+  every slot: Slot {
+    not (is_better(slot, own)
+      and is_allowed(lake, trip, slot, now)
+      and has_room_instead(lake.dock, plan, own, slot))
+  }
+}
+
+// It's longer than `own`, or as long and earlier.
+pub spec fn is_better(slot: Slot, own: Slot) -> Bool {
+  gained = (slot.back - slot.launch) - (own.back - own.launch)
+  gained > 0 or (gained == 0 and slot.launch < own.launch)
 }
