@@ -25,6 +25,8 @@
 11. A storm never cancels my trip, or puts it on hold, while the plan has room for it on terms that
     I'd accept, no earlier and no longer than I was last told.
 12. A boat that has left stays in the running order, and is recalled if a closure would catch it.
+13. A storm never shortens or delays my trip while the plan has room for it to be longer, or as long
+    and earlier, with the other trips where they are.
 
 ## Other rules
 - The service takes no money. It counts only minutes, and takes a booking's minutes as paid. Whoever

@@ -1,10 +1,10 @@
 // A plan in the making. It only ever holds slots that the lake and the customers accept, and
 // that the dock has room for, so the planner can try whatever it likes.
-import ./capacity { fits, fits_during, has_room, launched_in, part_uses_less, plan_of }
+import ./capacity { fits, fits_during, launched_in, part_uses_less, plan_of }
 import ./dock { Slot }
 import ./fleet
 import ./lake { Lake, OpenWater }
-import ./reasons { has_no_place, is_allowed, is_fair_move, is_untouched }
+import ./reasons { has_no_better, has_no_place, is_allowed, is_fair_move, is_untouched }
 import ./slot_search { last_slot, longest_slot }
 import ./traffic { Traffic }
 import ./trip { Trip }
@@ -13,6 +13,9 @@ import ./trip { Trip }
 pub data Entry { trip: Trip, slot: Slot? = none }
 
 pub fn Entry.minutes(self) -> Int { @slot?.minutes() else 0 }
+
+// The percentage of what was paid for. It's only 0 for a trip without a place.
+pub fn Entry.share(self) -> Int { (@minutes() * 100).ceil_div(@trip.booking.terms.minutes) }
 
 pub type Draft {
   pub readonly water: OpenWater,
@@ -70,6 +73,7 @@ pub fn Draft.new(lake: Lake, trips: [Trip], now: Int) -> Draft {
   claim result.water.lake == lake and result.now == now and result.entries.size == trips.size
   claim every index, trip in trips {
     result.entries[index].trip == trip
+      and (result.entries[index].slot is none or result.has_best_slot(index))
       and keeps_usable_slot(lake, trips, result.entries[index], now)
   }
 
@@ -110,7 +114,7 @@ pub fn Draft.new(lake: Lake, trips: [Trip], now: Int) -> Draft {
 pub fn Draft.place(edit self, index: Size, wanted: Int) {
   require @entries[index].trip.is_waiting(@now)
   claim @entries == (old @entries).with_item_at(index, @entries[index])
-  claim if wanted >= @entries[index].trip.provided { @is_placed_if_possible(index) }
+  claim if wanted >= @entries[index].trip.provided { @has_best_slot(index) }
 
   current = @entries[index].slot
   if current is some(slot) { @traffic.remove(slot) }
@@ -119,33 +123,50 @@ pub fn Draft.place(edit self, index: Size, wanted: Int) {
   @entries[index].slot = chosen
 }
 
-// Gives a slot to each waiting trip that has none, if there's any left for it.
-pub fn Draft.fill_gaps(edit self) {
-  claim every index in 0..@entries.size { @is_placed_if_possible(index) }
+// Offers each of these waiting trips the best slot that's free, and returns whether any moved. One
+// that did may have made room for another that has had its turn.
+pub fn Draft.offer_gaps(edit self, order: [Size]) -> Bool {
+  claim result or every index in order { index < @entries.size and @has_best_slot(index) }
 
-  for index in 0..@entries.size {
+  var has_moved = false
+  for turn, index in order {
     invariant @builds_on(old self)
-    invariant every done in 0..index { @is_placed_if_possible(done) }
+    invariant has_moved
+      or every done in order[..turn] { done < @entries.size and @has_best_slot(done) }
 
-    if @entries[index].slot is not none or not @entries[index].trip.is_waiting(@now) { continue }
-    spec before = drafted(@entries, @now)
+    before = @entries[index].slot
     @place(index, @entries[index].trip.provided)
-    prove drafted(@entries, @now) == before.with_item_at(index, @entries[index].slot)
-    prove every slot: Slot {
-      if has_room(@water.lake.dock, drafted(@entries, @now), slot) {
-        has_room(@water.lake.dock, before, slot)
-      }
-    }
+    if @entries[index].slot != before { has_moved = true }
+  }
+
+  has_moved
+}
+
+// Offers the gaps to the worst off first, until nobody moves. That has to come, since each move
+// gives a trip a better slot than it had.
+pub fn Draft.use_up_gaps(edit self) {
+  claim every index in 0..@entries.size { @has_best_slot(index) }
+
+  order = List
+    .filled_by(@entries.size, index => Size(index))
+    .filter(index => @entries[index].trip.is_waiting(@now))
+    .sorted_by(index => @entries[index].share())
+  prove every index, entry in @entries { order.has(index) or not entry.trip.is_waiting(@now) }
+  loop {
+    invariant @builds_on(old self)
+
+    if not @offer_gaps(order) { return }
   }
 }
 
-pub spec fn Draft.is_placed_if_possible(self, index: Int) -> Bool {
+pub spec fn Draft.has_best_slot(self, index: Int) -> Bool {
   require 0 <= index < @entries.size
 
   Entry { trip, slot } = @entries[index]
-  slot is not none
-    or not trip.is_waiting(@now)
-    or has_no_place(@water.lake, trip, drafted(@entries, @now), @now)
+  not trip.is_waiting(@now) or match slot {
+    some(own) => has_no_better(@water.lake, trip, own, drafted(@entries, @now), @now)
+    none => has_no_place(@water.lake, trip, drafted(@entries, @now), @now)
+  }
 }
 
 // Moves a trip that has a slot to the latest one of this length, to leave room for others.
@@ -160,7 +181,7 @@ pub fn Draft.give_way(edit self, index: Size, minutes: Int) {
 // Returns the trips as this draft has them. One without a place is put on hold while the lake may
 // yet reopen in time for it, and is otherwise canceled.
 pub fn Draft.to_trips(self) -> List<Trip> {
-  proved require every index in 0..@entries.size { @is_placed_if_possible(index) }
+  proved require every index in 0..@entries.size { @has_best_slot(index) }
   claim result.size == @entries.size
   claim every trip in result { @water.lake.suits(trip) }
   claim plan_of(result) == drafted(@entries, @now)

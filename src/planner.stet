@@ -19,7 +19,7 @@ table share_step(trips: Size) -> Int {
   else      => 50
 }
 
-const max_final_searches = 1000
+const max_settling_searches = 1000
 
 pub fn replan(lake: Lake, trips: [Trip], now: Int) -> List<Trip> {
   proved require every trip in trips {
@@ -59,7 +59,7 @@ pub fn replan(lake: Lake, trips: [Trip], now: Int) -> List<Trip> {
   }
 
   // On a crowded day, the searches may have run out just after a move made room for another trip.
-  best.fill_gaps()
+  best.use_up_gaps()
   best.to_trips()
 }
 
@@ -131,17 +131,10 @@ fn grow_by_nudging(edit draft: Draft, order: [Size], share: Int) {
   }
 }
 
-// Hands out the minutes that are left, until no trip can grow or move earlier.
+// Hands out enough of the minutes that are left for drafts to be compared.
 fn settle(edit draft: Draft, order: [Size]) {
-  for _ in 0..max_final_searches.ceil_div(order.size) {
-    var has_changed = false
-    for index in order {
-      before = draft.entries[index].slot
-      draft.place(index, draft.entries[index].trip.provided)
-      if draft.entries[index].slot != before { has_changed = true }
-    }
-
-    if not has_changed { return }
+  for _ in 0..max_settling_searches.ceil_div(order.size) {
+    if not draft.offer_gaps(order) { return }
   }
 }
 
@@ -155,13 +148,9 @@ fn minutes_at(trip: Trip, share: Int) -> Int {
 fn fairness(draft: Draft, indexes: [Size]) -> (List<Int>, Int) {
   var shares = List<Int>(), delay = 0
   for index in indexes {
-    terms = draft.entries[index].trip.booking.terms
-    if draft.entries[index].slot is some(slot) {
-      shares.push((slot.minutes() * 100).ceil_div(terms.minutes))
-      delay += slot.launch - terms.launch
-    } else {
-      shares.push(0)
-    }
+    entry = draft.entries[index]
+    shares.push(entry.share())
+    if entry.slot is some(slot) { delay += slot.launch - entry.trip.booking.terms.launch }
   }
 
   shares.sort()

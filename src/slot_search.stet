@@ -2,7 +2,7 @@
 import ./clock { minutes_per_day }
 import ./dock { Slot }
 import ./lake { OpenWater }
-import ./reasons { is_allowed }
+import ./reasons { is_allowed, is_better }
 import ./traffic { Traffic }
 import ./trip { Trip }
 
@@ -43,9 +43,9 @@ pub fn longest_slot(
     is_allowed(water.lake, trip, slot, now) and traffic.has_room(slot.launch, slot.back)
   }
 
-  // It finds a slot if there is one.
-  claim if result is none and wanted >= trip.provided {
-    finds_none_before(water, traffic, trip, minutes_per_day, now)
+  // It finds the best slot that there is.
+  claim if wanted >= trip.provided {
+    is_best_before(water, traffic, trip, result, minutes_per_day, now)
   }
 
   dock = water.lake.dock
@@ -59,13 +59,16 @@ pub fn longest_slot(
   for launch in trip.slot.launch..min(trip.latest_launch() + 1, dock.dusk) {
     invariant traffic.boat_is_free(launch - dock.briefing_minutes, boat_free_until)
 
-    invariant if best is none {
-      shortest == trip.booking.terms.min_minutes
-        and (every back in launch + shortest..untried {
-          not traffic.berth_is_free(back, back + dock.landing_minutes)
-        })
-        and (wanted < trip.provided or finds_none_before(water, traffic, trip, launch, now))
+    invariant match best {
+      some(slot) => shortest == slot.minutes() + 1 and slot.launch < launch
+      none => shortest == trip.booking.terms.min_minutes
     }
+
+    invariant every back in launch + shortest..untried {
+      not traffic.berth_is_free(back, back + dock.landing_minutes)
+    }
+
+    invariant wanted < trip.provided or is_best_before(water, traffic, trip, best, launch, now)
 
     if shortest > longest or launch + shortest >= dock.dusk { break }
     limit = min(launch + longest, water.last_back(launch))
@@ -89,15 +92,18 @@ pub fn longest_slot(
   best
 }
 
-pub spec fn finds_none_before(
+// Of the slots that launch before this time, none that the trip could have is better than `best`.
+pub spec fn is_best_before(
   water: OpenWater,
   traffic: Traffic,
   trip: Trip,
+  best: Slot?,
   launch: Int,
   now: Int,
 ) -> Bool {
   every slot: Slot {
     slot.launch >= launch
+      or (best is some(own) and not is_better(slot, own))
       or not is_allowed(water.lake, trip, slot, now)
       or not traffic.has_room(slot.launch, slot.back)
   }
