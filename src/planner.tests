@@ -46,6 +46,18 @@ test "a party that's being briefed can still launch on time" {
     == ["confirmed 11:05-12:00 +35"]
 }
 
+// A recall takes one of the two berths at 12:00, when both of the others were to land.
+test "a party that's being briefed doesn't give way to one that isn't, whoever booked first" {
+  var bookings = [
+    sample_booking("ann", "10:00", 180, min_minutes: 60),
+    sample_booking("bo", "11:05", 55),
+    sample_booking("cy", "11:30", 30),
+  ]
+  if each(false, true) { bookings.reverse() }
+  expect after_storm(3, bookings).sorted()
+    == ["canceled +30", "confirmed 11:05-12:00 +0", "recalled 10:00-12:00 +60"]
+}
+
 test "a trip on hold goes once the lake reopens and it has been briefed" {
   var day = booked_day(sample_dock(1), [sample_booking("ann", "12:30", 60, max_delay: 120)])
   day.close(0, none, at("12:00"))
