@@ -2,7 +2,7 @@
 // minute by minute against the spec's words, with none of the planner's own arithmetic.
 import random { Rng }
 import ./day { Day }
-import ./dock { Dock }
+import ./dock { Dock, Slot }
 import ./lake { Lake }
 import ./samples { booking_for, first_changeable }
 import ./trip { Terms, Trip }
@@ -126,6 +126,30 @@ fn check_bystanders(before: Day, after: Day) {
   }
 }
 
+// A party that's being briefed, for a trip that no closure touches, keeps its very slot. Only boats
+// on the water and other such parties can crowd it out.
+fn check_briefings(before: Day, after: Day, now: Int) {
+  dock = after.lake.dock
+  begun = after.trips.filter(trip => {
+    is_on_plan(trip) and trip.slot.launch - dock.briefing_minutes < now
+  })
+
+  for index, was in before.trips {
+    Slot { launch, back } = was.slot
+    trip = after.trips[index]
+    is_being_briefed = was.status is :confirmed and now <= launch < now + dock.briefing_minutes
+    if not is_being_briefed or (trip.status is :confirmed and trip.slot == was.slot) { continue }
+
+    others = begun.filter(other => other.booking != was.booking)
+    minutes = List.filled_by(back + dock.landing_minutes - now, i => now + i)
+    expect minutes.any(minute => {
+      berths = others.sum(other => use_at(dock, other.slot.launch, other.slot.back, minute).1)
+      (launch <= minute < back and is_closed(after.lake, minute))
+        or berths + use_at(dock, launch, back, minute).1 > dock.berths
+    })
+  }
+}
+
 // The days are short and the jobs quick, so that a brute-force search is cheap and ties are common.
 fn random_dock(edit rng: Rng) -> Dock {
   Dock {
@@ -187,10 +211,34 @@ test "every rule holds through a day of storms" (seed: u64) {
 
         check_nothing_is_wasted(before, day, first_changeable(before, now))
         check_bystanders(before, day)
+        check_briefings(before, day, first_changeable(before, now))
       }
     }
 
     check_rules(day)
     check_history(before, day, now)
+  }
+}
+
+// Some boats are out on long trips while others leave on short ones, so recalls often need a berth
+// that's taken.
+test "a recall takes a berth from a party that's being briefed only if it has to" (seed: u64) {
+  var rng = random.new(seed)
+  var booked =
+    Day(Dock { ..random_dock(edit rng), boats: 20, berths: 2 + rng.below(3), briefing_minutes: 5 })
+
+  long_trips = 1 + rng.below(3)
+  for number in 0..40 {
+    launch = if number < long_trips { 5 + rng.below(10) } else { 20 + rng.below(25) }
+    minutes = if number < long_trips { 45 } else { 1 + rng.below(5) }
+    terms = Terms { launch, minutes, max_delay: rng.below(2) * 9, min_minutes: minutes }
+    booked.book(booking_for("{number}", terms), 0) catch _ {}
+  }
+
+  for now in 20..40 {
+    var day = copy booked
+    from = now + 1 + rng.below(10)
+    day.close(from, from + 1, now)
+    check_briefings(booked, day, first_changeable(booked, now))
   }
 }
