@@ -35,7 +35,9 @@
   a recall or a cancellation, so ending a closure early only helps trips on hold and new bookings. A
   manager who doesn't know when a storm will end should leave out `until`.
 - A trip that no closure touches is never canceled to make room for another, unless a recalled boat
-  needs its berth. Once its briefing has begun, it isn't asked to give way either.
+  needs its berth. Once its briefing has begun, it isn't asked to give way either, and it loses a berth
+  to a recall only if no trip that's yet to be briefed could give one up. Otherwise, whoever booked first
+  has the first claim on it.
 - A closure includes its `from` and not its `until`, so a boat may be due back as it begins, or launch
   as it ends, after a briefing during it. A trip has to be due back at least a minute before dusk.
 - A `from` or an `until` in the past means now. An `until` at or before a coming closure's start calls

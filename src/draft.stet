@@ -63,7 +63,8 @@ pub spec fn keeps_usable_slot(lake: Lake, trips: [Trip], entry: Entry, now: Int)
     or not fits_during(lake.dock, plan_of(trips), entry.trip.slot)
 }
 
-// Starts with each waiting trip in the slot that it was promised, if that's still usable.
+// Starts with each waiting trip in the slot that it was promised, if that's still usable. If a
+// recall leaves too few berths, the parties that are being briefed keep theirs first.
 pub fn Draft.new(lake: Lake, trips: [Trip], now: Int) -> Draft {
   proved require every trip in trips {
     if trip.has_launched(now) { lake.suits(trip) }
@@ -80,15 +81,18 @@ pub fn Draft.new(lake: Lake, trips: [Trip], now: Int) -> Draft {
   var traffic = Traffic.of_launched(lake.dock, trips, now)
   var entries = trips.map(trip => Entry { trip })
   prove drafted(entries, now) == launched_in(trips, now)
-  for index, trip in trips {
+  var order = List.filled_by(trips.size, index => index)
+  order.sort_by(index => lake.dock.briefing_starts(trips[index].slot.launch) >= now)
+  prove every index in 0..trips.size { order.has(index) }
+  for turn, index in order {
     invariant entries.size == trips.size and every at, entry in entries {
       entry.trip == trips[at]
         and is_sound(lake, entry, now)
-        and (entry.slot is none
-          or (at < index and entry.slot == entry.trip.slot and entry.trip.sails()))
-        and (at >= index or keeps_usable_slot(lake, trips, entry, now))
+        and (entry.slot is none or (entry.slot == entry.trip.slot and entry.trip.sails()))
     }
 
+    invariant every done in 0..turn { keeps_usable_slot(lake, trips, entries[order[done]], now) }
+    invariant every later in turn..order.size { entries[order[later]].slot is none }
     invariant traffic.dock == lake.dock and traffic.counts(drafted(entries, now))
     invariant fits(lake.dock, drafted(entries, now))
 
@@ -97,10 +101,12 @@ pub fn Draft.new(lake: Lake, trips: [Trip], now: Int) -> Draft {
       drafted(entries, now).with_item_at(index, plan_of(trips)[index]),
       plan_of(trips),
     )
+    trip = trips[index]
     is_kept = trip.is_waiting(now)
       and trip.sails()
       and lake.is_open_for(trip.slot)
       and traffic.has_room_for(trip.slot)
+    prove is_kept or keeps_usable_slot(lake, trips, entries[index], now)
     if not is_kept { continue }
     traffic.add(trip.slot)
     entries[index].slot = trip.slot
