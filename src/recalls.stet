@@ -160,6 +160,15 @@ spec fn stays_out_longest(lake: Lake, slot: Slot, back: Int, plan: [Slot?]) -> B
   }
 }
 
+// A boat that's due `back` after the lake closes had no earlier landing that it could reach. Its
+// own landing doesn't count toward a full dock.
+spec fn is_in_soonest(lake: Lake, slot: Slot, back: Int, plan: [Slot?], now: Int) -> Bool {
+  back <= (lake.closes_during(slot) else back)
+    or every earlier in max(now + lake.dock.recall_minutes, slot.launch + 1)..back {
+      is_full(lake.dock, plan, earlier, min(earlier + lake.dock.landing_minutes, back))
+    }
+}
+
 // Returns when each trip is due back, without regard to minimums. Boats on the water get the berths
 // ahead of trips that haven't left, and the one that's due soonest chooses first.
 fn stagger(lake: Lake, trips: [Trip], now: Int) -> List<Minute> {
@@ -168,6 +177,13 @@ fn stagger(lake: Lake, trips: [Trip], now: Int) -> List<Minute> {
   claim every index, trip in trips {
     if trip.has_launched(now) {
       stays_out_longest(lake, trip.slot, result[index], landing_at(trips, result, now))
+    }
+  }
+
+  // **No boat is left out in a closure while there's a berth for it.**
+  claim every index, trip in trips {
+    if trip.has_launched(now) {
+      is_in_soonest(lake, trip.slot, result[index], landing_at(trips, result, now), now)
     }
   }
 
@@ -197,6 +213,18 @@ fn stagger(lake: Lake, trips: [Trip], now: Int) -> List<Minute> {
       }
     }
 
+    invariant every done in 0..turn {
+      if trips[order[done]].has_launched(now) {
+        is_in_soonest(
+          lake,
+          trips[order[done]].slot,
+          backs[order[done]],
+          landing_at(trips, backs, now),
+          now,
+        )
+      }
+    }
+
     invariant every later in turn..order.size {
       backs[order[later]] == trips[order[later]].slot.back
     }
@@ -219,6 +247,13 @@ fn stagger(lake: Lake, trips: [Trip], now: Int) -> List<Minute> {
     }
 
     prove stays_out_longest(lake, slot, backs[index], after)
+    prove is_in_soonest(lake, slot, backs[index], after, now)
+    prove every done in 0..turn {
+      if trips[order[done]].has_launched(now) {
+        backs[order[done]] <= slot.back
+          and is_in_soonest(lake, trips[order[done]].slot, backs[order[done]], after, now)
+      }
+    }
   }
 
   backs
@@ -230,6 +265,10 @@ fn choose_landing(traffic: Traffic, slot: Slot, closes: Minute, soonest: Int) ->
   claim result == slot.back or traffic.berth_is_free(result, result + traffic.dock.landing_minutes)
   claim every later in result + 1..=min(closes, slot.back - 1) {
     not traffic.berth_is_free(later, later + traffic.dock.landing_minutes)
+  }
+
+  claim result <= closes or every earlier in max(soonest, slot.launch + 1)..result {
+    not traffic.berth_is_free(earlier, earlier + traffic.dock.landing_minutes)
   }
 
   earliest = max(soonest, slot.launch + 1)
