@@ -136,7 +136,6 @@ pub fn Draft.offer_gaps(edit self, order: [Size]) -> Bool {
 
   var has_moved = false
   for turn, index in order {
-    invariant @builds_on(old self)
     invariant has_moved
       or every done in order[..turn] { done < @entries.size and @has_best_slot(done) }
 
@@ -157,10 +156,7 @@ pub fn Draft.use_up_gaps(edit self) {
     .filled_by(@entries.size, index => Size(index))
     .filter(index => @entries[index].trip.is_waiting(@now))
     .sorted_by(index => @entries[index].share())
-  prove every index, entry in @entries { order.has(index) or not entry.trip.is_waiting(@now) }
   loop {
-    invariant @builds_on(old self)
-
     if not @offer_gaps(order) { return }
   }
 }

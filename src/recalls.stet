@@ -241,6 +241,10 @@ fn stagger(lake: Lake, trips: [Trip], now: Int) -> List<Minute> {
       == before.with_item_at(index, some(Slot { launch: slot.launch, back: backs[index] }))
 
     // A boat only frees its berth from when it was due, which is too late for those before it.
+    prove every done in 0..turn {
+      backs[order[done]] <= trips[order[done]].slot.back <= slot.back
+    }
+
     spec after = landing_at(trips, backs, now)
     prove every minute in 0..slot.back {
       berths_used(lake.dock, after, minute) >= berths_used(lake.dock, before, minute)
