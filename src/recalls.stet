@@ -241,10 +241,6 @@ fn stagger(lake: Lake, trips: [Trip], now: Int) -> List<Minute> {
       == before.with_item_at(index, some(Slot { launch: slot.launch, back: backs[index] }))
 
     // A boat only frees its berth from when it was due, which is too late for those before it.
-    prove every done in 0..turn {
-      backs[order[done]] <= trips[order[done]].slot.back <= slot.back
-    }
-
     spec after = landing_at(trips, backs, now)
     prove every minute in 0..slot.back {
       berths_used(lake.dock, after, minute) >= berths_used(lake.dock, before, minute)
@@ -253,9 +249,12 @@ fn stagger(lake: Lake, trips: [Trip], now: Int) -> List<Minute> {
     prove stays_out_longest(lake, slot, backs[index], after)
     prove is_in_soonest(lake, slot, backs[index], after, now)
     prove every done in 0..turn {
+      backs[order[done]] <= trips[order[done]].slot.back <= slot.back
+    }
+
+    prove every done in 0..turn {
       if trips[order[done]].has_launched(now) {
-        backs[order[done]] <= slot.back
-          and is_in_soonest(lake, trips[order[done]].slot, backs[order[done]], after, now)
+        is_in_soonest(lake, trips[order[done]].slot, backs[order[done]], after, now)
       }
     }
   }
