@@ -1,24 +1,5 @@
 # Notes
 
-## Open questions about the spec
-- **May a boat that no closure catches be called in early, to save another's minimum?** Not today.
-  One that's due back as the lake closes keeps its landing, even if a recalled boat needs it.
-- **When a storm comes sooner than forecast, should earlier recalls be timed afresh?** Not today. A
-  boat that's already due in before the new closure may trade landings with other recalled boats, but
-  isn't shifted by a few minutes to open a landing at a new time, though that could save a minimum.
-- **Should a recalled boat land a little sooner, to save a trip that the storm missed?** Not today. With
-  one berth and a closure from 13:00, a recalled boat lands at 13:00, and a 12:00–13:00 trip that can't
-  be shortened is canceled. That's so even if the recalled trip is credited in full anyway.
-- **With short warning, should the first boat land as soon as it can?** Not today. If one berth and
-  three boats get 14 minutes' warning of 12:00, they land at 12:00, 12:05 and 12:10. They could land at
-  11:56, 12:01 and 12:06, which clears the lake sooner and costs the first customer 4 minutes.
-- **Should a closure with no end carry over to the next day?** Not today. The next day's trips launch
-  unless the manager closes that day too.
-- **Should a trip on hold get a time that another customer gives up?** Not today. It's only planned
-  again when the manager adds or changes a closure, so it can expire while anyone could book its time.
-- **Should canceled bookings count toward a day's 500?** They do today. Anyone can sign up, so 25
-  accounts that book and cancel can shut an empty day to everyone, and the manager can't undo it.
-
 ## Rules that must always hold
 1. No boat is launched while the lake is closed.
 2. Every trip is planned to end before dusk.
@@ -59,7 +40,15 @@
 - Recalled boats first choose landings in the order that they were due: the last free one before the
   closure, or else the first after. They trade only to save a minimum, and a boat that has its minimum
   never loses it by a trade. The trips that are short are tried in the order that they were booked.
-- A closure belongs to one day. One with no `until` lasts to the end of that day.
+- With short warning, the first boat may stay out until the closure begins, though calling it sooner
+  would clear the lake sooner.
+- A boat that no closure catches is never called in early, even if a recalled boat needs its landing.
+- Boats that are already due in before a second, sooner closure may trade landings, but aren't timed
+  afresh.
+- A closure belongs to one day. One with no `until` lasts to the end of that day, and the next day's
+  trips launch unless the manager closes that day too.
+- A trip on hold is planned again only when the manager adds or changes a closure. It isn't offered a
+  time that another customer gives up.
 - A short closure still ends the trips that it catches on the water. A recalled trip isn't relaunched.
 - The service takes it that the dock follows the running order. Nobody reports launches, late returns
   or no-shows, and a trip that's over stays `confirmed`.
