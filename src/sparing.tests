@@ -1,0 +1,48 @@
+import ./day { Day }
+import ./dock { Dock }
+import ./samples { at, booked_day, outcomes, sample_booking, sample_dock }
+import ./trip { Booking, Length }
+
+fn ann(min_minutes: Length = 60) -> Booking { sample_booking("ann", "10:00", 240, 0, min_minutes) }
+
+fn bob(min_minutes: Length = 60) -> Booking { sample_booking("bob", "12:00", 60, 0, min_minutes) }
+
+fn narrow_day(bookings: [Booking]) -> Day {
+  booked_day(Dock { ..sample_dock(3, berths: 1), dusk: at("20:00") }, bookings)
+}
+
+// Returns what becomes of these bookings when the lake is closed from 13:00 until 14:00.
+fn after_storm(bookings: [Booking], entered: Str = "11:00") -> List<Text> {
+  var day = narrow_day(bookings)
+  day.close(at("13:00"), at("14:00"), at(entered))
+  outcomes(day)
+}
+
+test "a recalled boat lands sooner, to spare a trip that the storm missed" {
+  var day = narrow_day([ann(), bob()])
+  day.close(at("13:00"), each(some(at("14:00")), none), at("11:00"))
+  expect outcomes(day) == ["recalled 10:00-12:55 +65", "confirmed 12:00-13:00 +0"]
+}
+
+test "a boat that falls below its minimum anyway makes room" {
+  expect after_storm([ann(200), bob()]) == ["recalled 10:00-12:55 +240", "confirmed 12:00-13:00 +0"]
+}
+
+test "no trip is spared at the cost of a minimum" {
+  expect after_storm([ann(180), bob()]) == ["recalled 10:00-13:00 +60", "canceled +60"]
+}
+
+test "a trip that can get by with less time still gives way" {
+  expect after_storm([ann(), bob(50)]) == ["recalled 10:00-13:00 +60", "confirmed 12:00-12:55 +5"]
+}
+
+test "several boats land sooner, in an order that keeps their minimums" {
+  expect after_storm([ann(175), bob(), sample_booking("cy", "10:30", 240, min_minutes: 60)])
+    == ["recalled 10:00-12:55 +65", "confirmed 12:00-13:00 +0", "recalled 10:30-12:50 +100"]
+}
+
+test "a boat makes room only if it still gets its recall minutes" {
+  bookings = [ann(), sample_booking("bob", "12:50", 10)]
+  expect after_storm(bookings, "12:45") == ["recalled 10:00-12:55 +65", "confirmed 12:50-13:00 +0"]
+  expect after_storm(bookings, "12:46") == ["recalled 10:00-13:00 +60", "canceled +10"]
+}
