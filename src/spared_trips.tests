@@ -1,0 +1,211 @@
+// Closes the lake on random days, and tries every way to land the boats that it catches, in search
+// of one that spares a trip. It works minute by minute, with none of the code that makes room.
+import random { Rng }
+import ./day { Day }
+import ./dock { Dock, Slot }
+import ./lake { Lake }
+import ./planner
+import ./recalls
+import ./samples { booking_for, first_changeable, yesterday }
+import ./trip { Terms, Trip }
+
+// `plain` is what would become of the trips in `before` if no boat made room. `caught` lists the
+// boats that a closure catches, and a list of `backs` has a landing time for each.
+data Storm { lake: Lake, now: Int, before: List<Trip>, plain: List<Trip>, caught: List<Int> }
+
+fn is_touched(lake: Lake, slot: Slot) -> Bool {
+  any minute in slot.launch..slot.back {
+    lake.closures.any(closure => closure.from <= minute < (closure.until else 9999))
+  }
+}
+
+fn Storm.new(before: Day, lake: Lake, now: Int) -> Storm {
+  caught = List.filled_by(before.trips.size, index => index).filter(index => {
+    trip = before.trips[index]
+    trip.sails() and trip.slot.launch < now and is_touched(lake, trip.slot)
+  })
+
+  plain = planner.replan(lake, recalls.recall_boats(lake, before.trips, now), now)
+  Storm { lake, now, before: before.trips, plain, caught }
+}
+
+fn slots_of(trips: [Trip]) -> List<Slot?> {
+  trips.map(trip => if trip.sails() { some(trip.slot) } else { none })
+}
+
+fn Storm.backs_in(self, trips: [Trip]) -> List<Int> {
+  @caught.map(index => Int(trips[index].slot.back))
+}
+
+// The trip hasn't left, no closure touches it, and it could still go when it was promised.
+fn Storm.misses(self, index: Int) -> Bool {
+  trip = @before[index]
+  can_go = match trip.status {
+    :confirmed => trip.slot.launch >= @now
+    :on_hold => trip.slot.launch - @lake.dock.briefing_minutes >= @now
+    :recalled | :canceled => false
+  }
+
+  can_go and not is_touched(@lake, trip.slot)
+}
+
+// The boat gets its recall minutes, keeps any minimum that it would have had, and isn't kept out.
+fn Storm.can_land(self, index: Int, back: Int) -> Bool {
+  was = @before[index]
+  min(@now + @lake.dock.recall_minutes, was.slot.back) <= back <= was.slot.back
+    and (@plain[index].provided == 0 or back - was.slot.launch >= was.booking.terms.min_minutes)
+}
+
+fn Storm.clears_as_soon(self, backs: [Int]) -> Bool {
+  plain = @backs_in(@plain)
+  backs.all(back => plain.any(other => back <= other)) and @lake.closures.all(closure => {
+    closure.until == closure.from
+      or backs.count(back => back > closure.from) <= plain.count(back => back > closure.from)
+  })
+}
+
+// How many boats and berths are spare in each minute.
+data Spare { boats: List<Int>, berths: List<Int> }
+
+// Returns false if there isn't room for the trip.
+fn Spare.use(edit self, dock: Dock, launch: Int, back: Int) -> Bool {
+  (briefing, landed) = (launch - dock.briefing_minutes, back + dock.landing_minutes)
+  for minute in briefing..landed + dock.service_minutes {
+    @boats[minute] -= 1
+    if minute < launch or back <= minute < landed { @berths[minute] -= 1 }
+    if @boats[minute] < 0 or @berths[minute] < 0 { return false }
+  }
+
+  true
+}
+
+// Returns whether the boats can land, at no cost and in a way that's `wanted`, while every other
+// trip has its slot in `slots`.
+fn Storm.has_way(self, slots: [Slot?], wanted: fn([Int]) -> Bool) -> Bool {
+  dock = @lake.dock
+  var spare = Spare {
+    boats: List.filled(dock.dusk + 10, Int(dock.boats)),
+    berths: List.filled(dock.dusk + 10, Int(dock.berths)),
+  }
+
+  for index, place in slots {
+    slot = place else continue
+    if not @caught.has(index) and not spare.use(dock, slot.launch, slot.back) { return false }
+  }
+
+  @can_land_rest([], spare, wanted)
+}
+
+fn Storm.can_land_rest(self, backs: [Int], spare: Spare, wanted: fn([Int]) -> Bool) -> Bool {
+  index = @caught.get(backs.size) else return wanted(backs)
+  for back in 0..@lake.dock.dusk {
+    if not @can_land(index, back) or not @clears_as_soon(backs + [back]) { continue }
+    var left = copy spare
+    if left.use(@lake.dock, @before[index].slot.launch, back)
+        and @can_land_rest(backs + [back], left, wanted) {
+      return true
+    }
+  }
+
+  false
+}
+
+// No trip that the storm missed is lost while the boats could make room for it.
+fn Storm.check_none_is_lost(self, after: [Trip]) {
+  for index, trip in after {
+    if trip.sails() or not @misses(index) { continue }
+    var slots = slots_of(after)
+    slots[index] = @before[index].slot
+    expect not @has_way(slots, _ => true)
+  }
+}
+
+// The plan differs from the plain one only if that spares a trip, and then nobody pays for it but
+// the recalled boats, in minutes above their minimums.
+fn Storm.check_cost(self, after: [Trip]) {
+  is_any_spared = any index, trip in after {
+    @misses(index) and trip.sails() and not @plain[index].sails()
+  }
+
+  expect is_any_spared or slots_of(after) == slots_of(@plain)
+  expect @clears_as_soon(@backs_in(after))
+  for index, plain in @plain {
+    trip = after[index]
+    if @caught.has(index) {
+      expect @can_land(index, trip.slot.back) and (trip.provided > 0 or plain.provided == 0)
+    } else if plain.sails() and plain.slot.launch < @now {
+      expect trip == plain
+    } else if plain.sails() {
+      expect trip.sails()
+      expect (trip.provided, -trip.slot.launch) >= (plain.provided, -plain.slot.launch)
+    }
+  }
+}
+
+// Returns by how many minutes in all these landings are later than the plain ones, and sooner.
+fn Storm.shift_of(self, backs: [Int]) -> (Int, Int) {
+  plain = @backs_in(@plain).sorted()
+  var later = 0, sooner = 0
+  for turn, back in backs.sorted() {
+    later += max(back - plain[turn], 0)
+    sooner += max(plain[turn] - back, 0)
+  }
+
+  (later, sooner)
+}
+
+// The boats are left out no longer than they have to be, and then come in no sooner.
+fn Storm.check_least_shift(self, after: [Trip]) {
+  shift = @shift_of(@backs_in(after))
+  expect shift == (0, 0) or not @has_way(slots_of(after), backs => @shift_of(backs) < shift)
+}
+
+// A few boats are out on long trips, while others are briefed and land at about the storms' time.
+fn busy_day(edit rng: Rng) -> Day {
+  var day = Day(Dock {
+    opens: 3,
+    dusk: 80,
+    boats: 3 + rng.below(7),
+    berths: 1 + rng.below(3),
+    briefing_minutes: 1 + rng.below(3),
+    landing_minutes: 1 + rng.below(4),
+    service_minutes: 1 + rng.below(4),
+    recall_minutes: 1 + rng.below(4),
+  })
+
+  long_trips = 1 + rng.below(5)
+  for number in 0..30 {
+    is_long = number < long_trips
+    launch = if is_long { 3 + rng.below(12) } else { 22 + rng.below(24) }
+    minutes = if is_long { 38 + rng.below(20) - launch } else { 1 + rng.below(9) }
+    least = if is_long { 24 + rng.below(14) - launch } else { minutes - rng.below(3) / 2 * 3 }
+    terms = Terms { launch, minutes, max_delay: rng.below(3) / 2 * 9, min_minutes: max(least, 1) }
+    day.book(booking_for("{number}", terms), yesterday) catch _ {}
+  }
+
+  day
+}
+
+test "a trip that the storm missed is spared whenever that's free, and at the least cost" (
+  seed: u64,
+) {
+  var rng = random.new(seed)
+  for _ in 0..10 {
+    var day = busy_day(edit rng), clock = 20
+    for _ in 0..3 {
+      clock += rng.below(9)
+      (before, now) = (copy day, first_changeable(day, clock))
+      from = max(31 + rng.below(8), now)
+      if day.lake.closures.is_empty() or rng.below(4) > 0 {
+        day.close(from, if rng.below(4) == 0 { none } else { from + 1 + rng.below(5) }, clock)
+      } else {
+        day.reopen(0, clock + rng.below(20), clock) catch _ { continue }
+      }
+
+      storm = Storm(before, day.lake, now)
+      storm.check_none_is_lost(day.trips)
+      storm.check_cost(day.trips)
+      storm.check_least_shift(day.trips)
+    }
+  }
+}
