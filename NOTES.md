@@ -20,6 +20,8 @@
 12. A boat that has left stays in the running order, and is recalled if a closure would catch it.
 13. A storm never shortens or delays my trip while the plan has room for it to be longer, or as long
     and earlier, with the other trips where they are.
+14. A storm that misses my trip never takes it from me when the recalled boats could have made room, at
+   no cost to a minimum, to another waiting trip or to clearing the lake.
 
 ## Other rules
 - The service takes no money. It counts only minutes, and takes a booking's minutes as paid. Whoever
@@ -31,6 +33,11 @@
   needs its berth. Once its briefing has begun, it isn't asked to give way either, and it loses a berth
   to a recall only if no trip that's yet to be briefed could give one up. Otherwise, whoever booked first
   has the first claim on it.
+- Boats make room only for a trip that would otherwise be canceled or on hold, and only at the time
+  that it was promised. If not all can be spared, the same order applies: parties that are being
+  briefed, and then whoever booked first.
+- Boats that make room come in no sooner than they need to. They keep their order as far as minimums
+  allow, but one that provides nothing anyway comes in early before one that would lose minutes.
 - A closure includes its `from` and not its `until`, so a boat may be due back as it begins, or launch
   as it ends, after a briefing during it. A trip has to be due back at least a minute before dusk.
 - A `from` or an `until` in the past means now. An `until` at or before a coming closure's start calls
@@ -38,8 +45,8 @@
 - A boat has left as soon as the clock shows its launch time. If the manager calls during that minute,
   "now" is the next one, so the boat is recalled and not held back.
 - Recalled boats first choose landings in the order that they were due: the last free one before the
-  closure, or else the first after. They trade only to save a minimum, and a boat that has its minimum
-  never loses it by a trade. The trips that are short are tried in the order that they were booked.
+  closure, or else the first after. They trade only to save a minimum or a trip, and a boat never loses
+  its minimum by a trade. The trips that are short are tried in the order that they were booked.
 - With short warning, the first boat may stay out until the closure begins, though calling it sooner
   would clear the lake sooner.
 - A boat that no closure catches is never called in early, even if a recalled boat needs its landing.

@@ -11,6 +11,7 @@ import ./lake { Closure, Lake }
 import ./planner
 import ./reasons { could_still_go, is_brought_home, is_fair_replan, leaves_no_boat_out }
 import ./recalls
+import ./sparing
 import ./traffic { Traffic }
 import ./trip { Booking, Length, Trip }
 
@@ -289,7 +290,7 @@ fn Day.rebuild(edit self, take lake: Lake, now: Int) {
 
   proof part_uses_less(lake.dock, launched_in(@trips, now), plan_of(@trips))
   recalled = recalls.recall_boats(lake, @trips, now)
-  var trips = planner.replan(lake, recalled, now)
+  var trips = sparing.spare_trips(@trips, planner.replan(lake, recalled, now)).to_trips()
   proof steps_are_fair(lake, @trips, recalled, trips, now)
 
   spec planned = trips

@@ -115,6 +115,36 @@ pub fn Draft.new(lake: Lake, trips: [Trip], now: Int) -> Draft {
   Draft { water: OpenWater(lake), now, traffic, entries }
 }
 
+pub fn Draft.trips(self) -> List<Trip> { @entries.map(entry => entry.trip) }
+
+pub fn Draft.slots(self) -> List<Slot?> { @entries.map(entry => entry.slot) }
+
+// Returns whether a trip that hasn't left could have the slot that it was promised, given room.
+pub fn Draft.can_go_as_promised(self, index: Size) -> Bool {
+  trip = @entries[index].trip
+  trip.is_waiting(@now)
+    and trip.can_be_briefed(@water.lake.dock, trip.slot.launch, @now)
+    and @water.lake.is_open_for(trip.slot)
+}
+
+// Returns this draft with the boats on the water as they are in `trips`, and with the trips in
+// `kept` in the slots that they were promised. It's none if that wouldn't fit.
+pub fn Draft.with_promises_kept(self, trips: [Trip], kept: [Size]) -> Draft? {
+  var traffic = Traffic(@water.lake.dock), entries = List<Entry>()
+  for index, trip in trips {
+    is_kept = kept.has(index) and @can_go_as_promised(index)
+    slot = if is_kept { some(trip.slot) } else { @entries[index].slot }
+    if (if trip.has_launched(@now) { some(trip.slot) } else { slot }) is some(used) {
+      if not traffic.has_room_for(used) { return none }
+      traffic.add(used)
+    }
+
+    entries.push(Entry { trip, slot })
+  }
+
+  Draft { water: @water, now: @now, traffic, entries }
+}
+
 // Gives a waiting trip the longest slot of up to `wanted` minutes, and the earliest of those. If
 // there's none, it stays as it is.
 pub fn Draft.place(edit self, index: Size, wanted: Int) {

@@ -43,6 +43,11 @@ pub fn Lake.closes_during(self, slot: Slot) -> Minute? {
     .min()
 }
 
+// Returns when each closure begins, unless it has been called off.
+pub fn Lake.closure_starts(self) -> List<Minute> {
+  @closures.filter(closure => closure.from < closure.ends()).map(closure => closure.from)
+}
+
 pub fn Lake.awaits_reopening(self) -> Bool { @closures.any(closure => closure.until is none) }
 
 // A lake with a table of how long a boat may stay out, so that a search needn't look through the

@@ -11,7 +11,7 @@ pub data Landing { back: Minute, earliest: Int, latest: Minute, enough: Int? }
 fn Landing.gives_minimum(self, back: Minute) -> Bool { @enough is some(enough) and enough <= back }
 
 // A boat that has its minimum never trades it away.
-fn Landing.accepts(self, back: Minute) -> Bool {
+pub fn Landing.accepts(self, back: Minute) -> Bool {
   @earliest <= back <= @latest and (@gives_minimum(back) or not @gives_minimum(@back))
 }
 

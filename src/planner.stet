@@ -3,7 +3,7 @@
 // It's a heuristic, which drafts the day in a few ways and keeps the fairest. Nothing here decides
 // whether a slot is allowed, since a Draft takes no other kind.
 import ./capacity { fits, fits_during, launched_in, plan_of }
-import ./draft { Draft }
+import ./draft { Draft, keeps_usable_slot }
 import ./fleet
 import ./lake { Lake }
 import ./reasons { is_fair_move, is_untouched }
@@ -21,26 +21,24 @@ table share_step(trips: Size) -> Int {
 
 const max_settling_searches = 1000
 
-pub fn replan(lake: Lake, trips: [Trip], now: Int) -> List<Trip> {
+pub fn replan(lake: Lake, trips: [Trip], now: Int) -> Draft {
   proved require every trip in trips {
     if trip.has_launched(now) { lake.suits(trip) }
   }
 
   proved require fits(lake.dock, launched_in(trips, now))
-  claim result.size == trips.size
-  claim fits(lake.dock, plan_of(result))
-  claim every trip in result { lake.suits(trip) }
-  claim every index, was in trips {
-    result[index].follows(was) and fleet.can_keep_boat(lake.dock, was, result[index], now)
+  claim result.water.lake == lake and result.now == now and result.entries.size == trips.size
+  claim every index, trip in trips {
+    result.entries[index].trip == trip
+      and result.has_best_slot(index)
+      and keeps_usable_slot(lake, trips, result.entries[index], now)
   }
-
-  claim plans_fairly(lake, trips, result, now)
 
   start = Draft(lake, trips, now)
   waiting =
     List.filled_by(trips.size, index => Size(index)).filter(index => trips[index].is_waiting(now))
   displaced = waiting.filter(index => start.entries[index].slot is none)
-  if displaced.is_empty() { return start.to_trips() }
+  if displaced.is_empty() { return start }
 
   // Trips that still have their slots may be asked to give way too, until their briefing begins.
   anyone = waiting.filter(index => {
@@ -60,7 +58,7 @@ pub fn replan(lake: Lake, trips: [Trip], now: Int) -> List<Trip> {
 
   // On a crowded day, the searches may have run out just after a move made room for another trip.
   best.use_up_gaps()
-  best.to_trips()
+  best
 }
 
 // The boats that have left stay as they are. A trip that no closure touches keeps a place, unless

@@ -46,10 +46,11 @@ test "a party that's being briefed can still launch on time" {
     == ["confirmed 11:05-12:00 +35"]
 }
 
-// A recall takes one of the two berths at 12:00, when both of the others were to land.
+// A recall takes one of the two berths at 12:00, when both of the others were to land. Landing any
+// sooner would cost Ann her minimum.
 test "a party that's being briefed doesn't give way to one that isn't, whoever booked first" {
   var bookings = [
-    sample_booking("ann", "10:00", 180, min_minutes: 60),
+    sample_booking("ann", "10:00", 180, min_minutes: 120),
     sample_booking("bo", "11:05", 55),
     sample_booking("cy", "11:30", 30),
   ]

@@ -4,6 +4,7 @@ import random { Rng }
 import ./day { Day }
 import ./dock { Dock }
 import ./lake { Lake }
+import ./recalls
 import ./samples { booking_for, first_changeable, yesterday }
 import ./trip { Terms, Trip }
 
@@ -132,8 +133,12 @@ fn check_recalls(before: Day, after: Day, now: Int) {
   expect not storm.has_better_order([], backs, short)
   expect not storm.has_better_times([], plain, short)
 
-  // A landing changes only to save a minimum, and never at the cost of another.
-  expect backs == plain or short < storm.count_short(plain)
+  // A landing changes only to save a minimum, and never at the cost of another. After that it may
+  // change to spare a trip, which spared_trips.tests checks.
+  traded = recalls.recall_boats(after.lake, before.trips, now)
+    .filter(trip => trip.sails() and trip.slot.launch < now)
+    .map(trip => Int(trip.slot.back))
+  expect traded == plain or storm.count_short(traded) < storm.count_short(plain)
   for index, trip in storm.trips {
     expect storm.is_short(trip, plain[index]) or not storm.is_short(trip, backs[index])
   }

@@ -88,6 +88,53 @@ pub spec fn recalls_fairly(lake: Lake, trips: [Trip], recalled: [Trip], now: Int
   }
 }
 
+// Returns where else a boat could land, if a closure catches it and it isn't almost home. It `was`
+// one thing before the closure, and `first` after its recall. It only needs a minimum that it has.
+pub fn leeway(lake: Lake, was: Trip, first: Trip, now: Int) -> Landing? {
+  if not was.has_launched(now) or lake.closes_during(was.slot) is none { return none }
+  landing = landing_for(lake, was, first.slot.back, now)
+  if landing.earliest == landing.latest { return none }
+  Landing { ..landing, enough: if first.provided > 0 { landing.enough } else { none } }
+}
+
+// Recalls the boats for these landings in place of their `first` ones. It returns none if that
+// would cost a boat its recall minutes or a customer their minimum, or be slower to clear the lake.
+pub fn retime(lake: Lake, trips: [Trip], first: [Trip], backs: [Minute], now: Int) -> List<Trip>? {
+  var recalled = copy first
+  for index, was in trips {
+    landing = leeway(lake, was, first[index], now) else continue
+    if not landing.accepts(backs[index]) { return none }
+    recalled[index] = call_in(lake, was, backs[index], now)
+  }
+
+  if not clears_as_soon(lake, first, recalled) { return none }
+
+  traffic = Traffic.of_launched(lake.dock, recalled, now)
+  for index, was in trips {
+    if was.has_launched(now) and wastes_minimum(lake, was, recalled[index], traffic) { return none }
+  }
+
+  recalled
+}
+
+// No more boats are out when a closure begins, and the last one lands no later.
+pub fn clears_as_soon(lake: Lake, first: [Trip], trips: [Trip]) -> Bool {
+  before = first.filter(trip => trip.status is :recalled).map(trip => trip.slot.back)
+  after = trips.filter(trip => trip.status is :recalled).map(trip => trip.slot.back)
+  after.all(back => before.any(other => back <= other)) and lake.closure_starts().all(from => {
+    after.count(back => back > from) <= before.count(back => back > from)
+  })
+}
+
+// The trip provides nothing, though a later landing is free that would give it its minimum.
+fn wastes_minimum(lake: Lake, was: Trip, trip: Trip, traffic: Traffic) -> Bool {
+  launch = was.slot.launch
+  enough = launch + was.booking.terms.min_minutes
+  trip.provided == 0 and any back in max(enough, trip.slot.back + 1)..=launch + was.provided {
+    traffic.can_land(back) and lake.is_open_for(Slot { launch, back })
+  }
+}
+
 // Recalls a boat for this landing, if it has to be recalled at all.
 fn call_in(lake: Lake, trip: Trip, back: Minute, now: Int) -> Trip {
   proved require trip.slot.launch < back <= trip.slot.back

@@ -25,7 +25,7 @@ fn Storm.new(before: Day, lake: Lake, now: Int) -> Storm {
     trip.sails() and trip.slot.launch < now and is_touched(lake, trip.slot)
   })
 
-  plain = planner.replan(lake, recalls.recall_boats(lake, before.trips, now), now)
+  plain = planner.replan(lake, recalls.recall_boats(lake, before.trips, now), now).to_trips()
   Storm { lake, now, before: before.trips, plain, caught }
 }
 

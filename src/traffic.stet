@@ -168,6 +168,11 @@ pub fn Traffic.has_room_for(self, slot: Slot) -> Bool {
   @has_berths_for(slot) and @has_boat_for(slot)
 }
 
+// These two have a count for each minute, until the last boat has been cleaned.
+pub fn Traffic.free_boats(self) -> List<Int> { @boats_used.map(used => @dock.boats - used) }
+
+pub fn Traffic.free_berths(self) -> List<Int> { @berths_used.map(used => @dock.berths - used) }
+
 // Returns the first minute from `from` on when every boat is in use, or `until` if there's none
 // before that.
 pub fn Traffic.boats_run_out(self, from: Int, until: Int) -> Int {
