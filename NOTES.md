@@ -36,6 +36,8 @@
 - Boats make room only for a trip that would otherwise be canceled or on hold, and only at the time
   that it was promised. If not all can be spared, the same order applies: parties that are being
   briefed, and then whoever booked first.
+- "No other trip has to move" is measured from the plan in which no boat makes room. The one exception
+  is a trip that gave way into the lost trip's time: it goes back to its own, if there's room for both.
 - Boats that make room come in no sooner than they need to. They keep their order as far as minimums
   allow, but one that provides nothing anyway comes in early before one that would lose minutes.
 - A closure includes its `from` and not its `until`, so a boat may be due back as it begins, or launch

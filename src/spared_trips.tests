@@ -79,9 +79,8 @@ fn Spare.use(edit self, dock: Dock, launch: Int, back: Int) -> Bool {
   true
 }
 
-// Returns whether the boats can land, at no cost and in a way that's `wanted`, while every other
-// trip has its slot in `slots`.
-fn Storm.has_way(self, slots: [Slot?], wanted: fn([Int]) -> Bool) -> Bool {
+// Returns what's left for the boats that are caught, if every other trip can have its slot.
+fn Storm.spare_with(self, slots: [Slot?]) -> Spare? {
   dock = @lake.dock
   var spare = Spare {
     boats: List.filled(dock.dusk + 10, Int(dock.boats)),
@@ -90,10 +89,15 @@ fn Storm.has_way(self, slots: [Slot?], wanted: fn([Int]) -> Bool) -> Bool {
 
   for index, place in slots {
     slot = place else continue
-    if not @caught.has(index) and not spare.use(dock, slot.launch, slot.back) { return false }
+    if not @caught.has(index) and not spare.use(dock, slot.launch, slot.back) { return none }
   }
 
-  @can_land_rest([], spare, wanted)
+  spare
+}
+
+// Returns whether the boats can land among those trips, at no cost and in a way that's `wanted`.
+fn Storm.has_way(self, slots: [Slot?], wanted: fn([Int]) -> Bool) -> Bool {
+  @spare_with(slots) is some(spare) and @can_land_rest([], spare, wanted)
 }
 
 fn Storm.can_land_rest(self, backs: [Int], spare: Spare, wanted: fn([Int]) -> Bool) -> Bool {
@@ -117,6 +121,15 @@ fn Storm.check_none_is_lost(self, after: [Trip]) {
     var slots = slots_of(after)
     slots[index] = @before[index].slot
     expect not @has_way(slots, _ => true)
+    if @spare_with(slots) is not none { continue }
+
+    // Another trip is in its way, which needn't be if that one could keep its own time.
+    for other, was in @before {
+      if not @misses(other) { continue }
+      var both = copy slots
+      both[other] = was.slot
+      expect not @has_way(both, _ => true)
+    }
   }
 }
 

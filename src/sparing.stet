@@ -20,30 +20,45 @@ pub fn spare_trips(trips: [Trip], plain: Draft) -> Draft {
   var best = copy plain
   loop {
     var room = Room(trips, first, best)
-    spared = lost_trips(best).filter(index => room.admit(first[index].slot))
+    gave_way = displaced(best).filter(index => best.entries[index].slot is not none)
+    for lost in lost_trips(best) { room.spare(best, lost, gave_way) }
+
     recalled = recalls.retime(lake, trips, first, room.backs(), now) else return best
-    var next = best.with_promises_kept(recalled, spared) else return best
+    var next = best.with_promises_kept(recalled, room.kept) else return best
     next.use_up_gaps()
     if next.slots() == best.slots() { return next }
     best = next
   }
 }
 
-// Lists the trips that have no place, though they could go as promised if there were room. Parties
-// that are being briefed come first, and then whoever booked first.
-fn lost_trips(draft: Draft) -> List<Size> {
+// Lists the trips that the storm missed, but that don't have the slot that they were promised.
+// Parties that are being briefed come first, and then whoever booked first.
+fn displaced(draft: Draft) -> List<Size> {
   dock = draft.water.lake.dock
   List
     .filled_by(draft.entries.size, index => Size(index))
-    .filter(index => draft.entries[index].slot is none and draft.can_go_as_promised(index))
+    .filter(index => draft.entries[index].slot != draft.entries[index].trip.slot)
+    .filter(index => draft.can_go_as_promised(index))
     .sorted_by(index => dock.briefing_starts(draft.entries[index].trip.slot.launch) >= draft.now)
+}
+
+fn lost_trips(draft: Draft) -> List<Size> {
+  displaced(draft).filter(index => draft.entries[index].slot is none)
 }
 
 // A boat that could land at another time. Its `landing` is the one that it has in the plain plan.
 data Boat { index: Size, landing: Landing }
 
-// The boats that could make room, and the traffic that they have to land among.
-type Room { lake: Lake, now: Int, boats: List<Boat>, others: Traffic, plain_backs: List<Minute> }
+// The boats that could make room, and the traffic that they have to land among. That includes the
+// trips in `kept`, in the slots that they were promised.
+type Room {
+  lake: Lake,
+  now: Int,
+  boats: List<Boat>,  // from the last to land to the first
+  others: Traffic,
+  plain_backs: List<Minute>,
+  kept: List<Size> = [],
+}
 
 fn Room.new(trips: [Trip], first: [Trip], draft: Draft) -> Room {
   (lake, now) = (draft.water.lake, draft.now)
@@ -62,17 +77,36 @@ fn Room.new(trips: [Trip], first: [Trip], draft: Draft) -> Room {
   Room { lake, now, boats, others, plain_backs: first.map(trip => trip.slot.back) }
 }
 
-// Adds a trip in this slot, if the boats can make room for it as well.
-fn Room.admit(edit self, slot: Slot) -> Bool {
-  if not @others.has_room_for(slot) { return false }
+// Spares a lost trip, if the boats can make room for it as well. If a trip that gave way has taken
+// some of its time, they may make room for that one to go back too.
+fn Room.spare(edit self, draft: Draft, lost: Size, gave_way: [Size]) {
+  if @others.has_room_for(draft.entries[lost].trip.slot) {
+    _ = @keep_promises(draft, [lost])
+    return
+  }
 
-  @others.add(slot)
-  can_land = @arrivals().latest_times(@limits()) is not none
-  if not can_land { @others.remove(slot) }
-  can_land
+  for other in gave_way {
+    if not @kept.has(other) and @keep_promises(draft, [other, lost]) { return }
+  }
 }
 
-fn Room.arrivals(self) -> Arrivals {
+// Puts these trips in the slots that they were promised, unless there's no room for all of them.
+fn Room.keep_promises(edit self, draft: Draft, indexes: [Size]) -> Bool {
+  var others = copy @others
+  for index in indexes {
+    entry = draft.entries[index]
+    if entry.slot is some(slot) { others.remove(slot) }
+    if not others.has_room_for(entry.trip.slot) { return false }
+    others.add(entry.trip.slot)
+  }
+
+  if @arrivals(others).latest_times(@limits(others)) is none { return false }
+  @others = others
+  @kept.extend(indexes)
+  true
+}
+
+fn Room.arrivals(self, others: Traffic) -> Arrivals {
   windows = @boats.map(boat => {
     Landing { earliest, latest, enough, .. } = boat.landing
     Window { earliest: max(earliest, enough else earliest), latest }
@@ -80,25 +114,24 @@ fn Room.arrivals(self) -> Arrivals {
 
   Arrivals {
     windows,
-    free_berths: @others.free_berths(),
+    free_berths: others.free_berths(),
     landing_minutes: @lake.dock.landing_minutes,
   }
 }
 
 // Returns how late each landing may be, from last to first, whichever boat it's for.
-fn Room.limits(self) -> List<Int> {
+fn Room.limits(self, others: Traffic) -> List<Int> {
   // The last boat lands no later, and no more are out when a closure begins.
   starts = @lake.closure_starts()
-  var limits = @boats
-    .map(boat => {
-      Int(starts.filter(from => boat.landing.back <= from).min() else @boats[0].landing.back)
-    })
-    .map(limit => min(limit, @boats[0].landing.back))
+  var limits = @boats.map(boat => {
+    last = @boats[0].landing.back
+    Int(starts.filter(from => boat.landing.back <= from < last).min() else last)
+  })
 
   // Enough of them have been cleaned by the time that other parties need them.
   turnaround = @lake.dock.landing_minutes + @lake.dock.service_minutes
   var in_use = @boats.size
-  for minute, free in @others.free_boats() {
+  for minute, free in others.free_boats() {
     while minute >= @now and in_use > free {
       in_use -= 1
       limits[in_use] = min(limits[in_use], minute - turnaround)
@@ -111,8 +144,8 @@ fn Room.limits(self) -> List<Int> {
 // Returns the landings, from last to first. Each is later than in the plain plan only if it has to
 // be, and then sooner only if it has to be.
 fn Room.times(self) -> List<Int> {
-  (arrivals, limits) = (@arrivals(), @limits())
-  earliest = arrivals.earliest_times() else panic("a trip is admitted only if the boats can land")
+  (arrivals, limits) = (@arrivals(@others), @limits(@others))
+  earliest = arrivals.earliest_times() else panic("a trip is spared only if the boats can land")
   wanted = List.filled_by(
     limits.size,
     turn => min(limits[turn], max(@boats[turn].landing.back, earliest[turn])),

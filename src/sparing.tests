@@ -46,3 +46,58 @@ test "a boat makes room only if it still gets its recall minutes" {
   expect after_storm(bookings, "12:45") == ["recalled 10:00-12:55 +65", "confirmed 12:50-13:00 +0"]
   expect after_storm(bookings, "12:46") == ["recalled 10:00-13:00 +60", "canceled +10"]
 }
+
+// Ann and Cy would land at 13:00 and 12:55. Bob would then give way to 12:50, which is Di's time.
+test "a trip that gave way into a lost trip's time goes back, so that both keep theirs" {
+  var day = booked_day(sample_dock(4, berths: 1), [
+    ann(),
+    sample_booking("cy", "10:30", 240, min_minutes: 60),
+    bob(50),
+    sample_booking("di", "11:30", 82),
+  ])
+  day.close(at("13:00"), at("14:00"), at("11:00"))
+  expect outcomes(day) == [
+    "recalled 10:00-12:47 +73",
+    "recalled 10:30-12:42 +108",
+    "confirmed 12:00-13:00 +0",
+    "confirmed 11:30-12:52 +0",
+  ]
+}
+
+test "no trip is spared if one that the storm hit would have to move for it" {
+  var day = booked_day(sample_dock(4, berths: 1), [
+    ann(),
+    sample_booking("bob", "12:00", 57),
+    sample_booking("cy", "11:30", 120, min_minutes: 60),
+  ])
+  day.close(at("13:00"), at("14:00"), at("11:00"))
+  expect outcomes(day) == ["recalled 10:00-13:00 +60", "canceled +57", "confirmed 11:30-12:55 +35"]
+}
+
+// Ann and Cy would land at 13:00 and 12:55. Their minimums leave them one other landing, at 12:50.
+test "if only one can be spared, it's a party that's being briefed, or else whoever booked first" {
+  var waiting = [bob(), sample_booking("di", "12:20", 35)]
+  is_bob_first = each(true, false)
+  if not is_bob_first { waiting.reverse() }
+  entered = each("11:00", "11:55")
+  var day = booked_day(
+    sample_dock(4, berths: 1),
+    [ann(170), sample_booking("cy", "10:30", 240, min_minutes: 140)] + waiting,
+  )
+
+  day.close(at("13:00"), at("14:00"), at(entered))
+  spared = day.trips.filter(trip => trip.status is :confirmed).map(trip => trip.booking.id)
+  expect spared == [if is_bob_first or entered == "11:55" { "bob" } else { "di" }]
+}
+
+test "a boat that provides nothing anyway comes in early, in place of one that would lose minutes" {
+  expect after_storm([ann(200), bob(), sample_booking("cy", "10:30", 240, min_minutes: 60)])
+    == ["recalled 10:00-12:50 +240", "confirmed 12:00-13:00 +0", "recalled 10:30-12:55 +95"]
+}
+
+test "a spared trip stays spared when the closure is changed" {
+  var day = narrow_day([ann(), bob()])
+  day.close(at("13:00"), none, at("11:00"))
+  day.reopen(0, at("15:00"), at("11:30"))
+  expect outcomes(day) == ["recalled 10:00-12:55 +65", "confirmed 12:00-13:00 +0"]
+}
