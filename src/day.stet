@@ -190,7 +190,13 @@ pub fn Day.close(edit self, from: Minute, until: Minute?, clock_time: Int) {
   claim @lake.dock == old @lake.dock and @trips.size == old @trips.size
   claim if succeeds {
     @lake.closures == old @lake.closures + [Closure { from: max(from, present), until }]
-      and is_fair_replan(@lake, old @trips, @trips, present)
+      and is_fair_replan(
+        @lake,
+        old @trips,
+        (old self).first_recall(@lake, present),
+        @trips,
+        present,
+      )
   }
 
   // **No boat is forgotten on the water.**
@@ -218,7 +224,14 @@ pub fn Day.reopen(edit self, closure: Size, until: Minute?, clock_time: Int) {
     @lake.closures == (old @lake.closures).with_item_at(closure, Closure {
       from: was.from,
       until: if until is some(end) { some(max(end, max(was.from, present))) } else { none },
-    }) and is_fair_replan(@lake, old @trips, @trips, present)
+    })
+      and is_fair_replan(
+        @lake,
+        old @trips,
+        (old self).first_recall(@lake, present),
+        @trips,
+        present,
+      )
   }
 
   claim if succeeds { leaves_no_boat_out(@lake, old @trips, @trips, clock_time) }
@@ -277,28 +290,42 @@ pub fn Day.expire_holds(edit self, now: Int) {
   }
 }
 
+// Returns the trips with the boats that this lake's closures catch called in, without regard to the
+// trips that haven't left.
+fn Day.first_recall(self, lake: Lake, now: Int) -> List<Trip> {
+  proved require lake.dock == @lake.dock and every trip in @trips {
+    if trip.has_launched(now) { lake.allows_launch(trip) }
+  }
+
+  proof part_uses_less(lake.dock, launched_in(@trips, now), plan_of(@trips))
+  recalls.recall_boats(lake, @trips, now)
+}
+
 fn Day.rebuild(edit self, take lake: Lake, now: Int) {
   proved require every trip in @trips {
     if trip.has_launched(now) { lake.allows_launch(trip) }
   }
 
   proved require lake.dock == @lake.dock
-  claim @lake == old lake and is_fair_replan(@lake, old @trips, @trips, now)
+  claim @lake == old lake
+  claim is_fair_replan(@lake, old @trips, (old self).first_recall(@lake, now), @trips, now)
   claim every index, was in old @trips {
     if was.sails() and was.slot.launch < now { is_brought_home(@lake, was, @trips[index], now) }
   }
 
-  proof part_uses_less(lake.dock, launched_in(@trips, now), plan_of(@trips))
-  recalled = recalls.recall_boats(lake, @trips, now)
-  var trips = sparing.spare_trips(@trips, planner.replan(lake, recalled, now)).to_trips()
-  proof steps_are_fair(lake, @trips, recalled, trips, now)
+  first = @first_recall(lake, now)
+  plain = planner.replan(lake, first, now)
+  prove plain.trips() == first
+  draft = sparing.spare_trips(@trips, plain)
+  var trips = draft.to_trips()
+  proof steps_are_fair(lake, @trips, first, draft.trips(), trips, now)
 
   spec planned = trips
   fleet.assign_boats(edit trips, lake.dock, now)
-  proof renumbering_is_fair(lake, @trips, planned, trips, now)
+  proof renumbering_is_fair(lake, @trips, first, planned, trips, now)
   prove every index, was in @trips {
     if was.sails() and was.slot.launch < now {
-      is_brought_home(lake, was, recalled[index], now) and trips[index] == recalled[index]
+      is_brought_home(lake, was, planned[index], now) and trips[index] == planned[index]
     }
   }
 

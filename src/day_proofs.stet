@@ -2,39 +2,71 @@
 part of day
 
 import ./capacity { fits_during }
-import ./reasons { lost_berth_to_recall }
+import ./reasons { is_fair_move, is_untouched, lost_berth_to_recall, makes_room_freely, out_after }
 
-proof fn steps_are_fair(lake: Lake, before: [Trip], recalled: [Trip], planned: [Trip], now: Int) {
-  require fits(lake.dock, plan_of(before))
-  require recalls.recalls_fairly(lake, before, recalled, now)
-    and only_come_in_sooner(before, recalled, now)
-  require planner.plans_fairly(lake, recalled, planned, now)
-  claim is_fair_replan(lake, before, planned, now)
+// The boats were called in as in `first`, and then as in `recalled` once they had made room.
+proof fn steps_are_fair(
+  lake: Lake,
+  before: [Trip],
+  first: [Trip],
+  recalled: [Trip],
+  planned: [Trip],
+  now: Int,
+) {
+  require fits(lake.dock, plan_of(before)) and recalls.are_called_in(lake, before, first, now)
+  require recalls.are_called_in(lake, before, recalled, now)
+    and recalls.recalls_fairly(lake, before, recalled, now)
+    and makes_room_freely(lake, before, first, recalled, now)
+  require plans_fairly(lake, first, recalled, planned, now)
+  claim is_fair_replan(lake, before, first, planned, now)
 
   prove launched_in(planned, now) == launched_in(recalled, now)
+  prove every closure in lake.closures {
+    out_after(planned, closure.from) == out_after(recalled, closure.from)
+  }
 
   // The plan fitted before, and a recall adds nothing to it but a landing at a new time.
   prove every was in before {
-    fits_during(lake.dock, plan_of(recalled), was.slot)
-      or lost_berth_to_recall(lake.dock, was.slot, before, recalled)
+    fits_during(lake.dock, plan_of(first), was.slot)
+      or lost_berth_to_recall(lake.dock, was.slot, before, first)
   }
 }
 
-spec fn only_come_in_sooner(before: [Trip], recalled: [Trip], now: Int) -> Bool {
-  recalled.size == before.size and every index, was in before {
-    trip = recalled[index]
-    trip == was
-      or (was.has_launched(now)
-        and trip.status is :recalled
-        and trip.slot.launch == was.slot.launch
-        and trip.slot.back <= was.slot.back)
+// The boats that have left stay as they're `recalled`. A trip that no closure touches keeps a
+// place, unless `first` needs more of the dock during its slot than there is.
+spec fn plans_fairly(
+  lake: Lake,
+  first: [Trip],
+  recalled: [Trip],
+  planned: [Trip],
+  now: Int,
+) -> Bool {
+  planned.size == recalled.size and every index, was in recalled {
+    if was.has_launched(now) {
+      planned[index] == was
+    } else {
+      is_fair_move(lake, was, planned[index], plan_of(planned), now)
+        and (planned[index].sails()
+          or not is_untouched(lake, was)
+          or not fits_during(lake.dock, plan_of(first), was.slot))
+    }
   }
 }
 
-proof fn renumbering_is_fair(lake: Lake, before: [Trip], planned: [Trip], after: [Trip], now: Int) {
-  require is_fair_replan(lake, before, planned, now)
+proof fn renumbering_is_fair(
+  lake: Lake,
+  before: [Trip],
+  first: [Trip],
+  planned: [Trip],
+  after: [Trip],
+  now: Int,
+) {
+  require is_fair_replan(lake, before, first, planned, now)
     and fleet.only_renumbered(lake.dock, planned, after, now)
-  claim is_fair_replan(lake, before, after, now)
+  claim is_fair_replan(lake, before, first, after, now)
 
   prove plan_of(after) == plan_of(planned) and launched_in(after, now) == launched_in(planned, now)
+  prove every closure in lake.closures {
+    out_after(after, closure.from) == out_after(planned, closure.from)
+  }
 }

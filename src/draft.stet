@@ -130,8 +130,32 @@ pub fn Draft.can_go_as_promised(self, index: Size) -> Bool {
 // Returns this draft with the boats on the water as they are in `trips`, and with the trips in
 // `kept` in the slots that they were promised. It's none if that wouldn't fit.
 pub fn Draft.with_promises_kept(self, trips: [Trip], kept: [Size]) -> Draft? {
+  proved require trips.size == @entries.size and every index, trip in trips {
+    if trip.has_launched(@now) {
+      @water.lake.suits(trip) and @entries[index].trip.has_launched(@now)
+    } else {
+      trip == @entries[index].trip
+    }
+  }
+
+  claim if result is some(next) {
+    next.water.lake == @water.lake
+      and next.now == @now
+      and next.entries.size == trips.size
+      and every index, entry in next.entries {
+        stays_or_goes_back(@entries[index], entry, trips[index])
+      }
+  }
+
   var traffic = Traffic(@water.lake.dock), entries = List<Entry>()
   for index, trip in trips {
+    invariant entries.size == index and every at, entry in entries {
+      stays_or_goes_back(@entries[at], entry, trips[at]) and is_sound(@water.lake, entry, @now)
+    }
+
+    invariant traffic.dock == @water.lake.dock and traffic.counts(drafted(entries, @now))
+    invariant fits(@water.lake.dock, drafted(entries, @now))
+
     is_kept = kept.has(index) and @can_go_as_promised(index)
     slot = if is_kept { some(trip.slot) } else { @entries[index].slot }
     if (if trip.has_launched(@now) { some(trip.slot) } else { slot }) is some(used) {
@@ -143,6 +167,10 @@ pub fn Draft.with_promises_kept(self, trips: [Trip], kept: [Size]) -> Draft? {
   }
 
   Draft { water: @water, now: @now, traffic, entries }
+}
+
+pub spec fn stays_or_goes_back(was: Entry, entry: Entry, trip: Trip) -> Bool {
+  entry.trip == trip and (entry.slot == was.slot or entry.slot == trip.slot)
 }
 
 // Gives a waiting trip the longest slot of up to `wanted` minutes, and the earliest of those. If

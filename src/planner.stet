@@ -61,21 +61,6 @@ pub fn replan(lake: Lake, trips: [Trip], now: Int) -> Draft {
   best
 }
 
-// The boats that have left stay as they are. A trip that no closure touches keeps a place, unless
-// `trips` needs more of the dock during its slot than there is.
-pub spec fn plans_fairly(lake: Lake, trips: [Trip], planned: [Trip], now: Int) -> Bool {
-  planned.size == trips.size and every index, was in trips {
-    if was.has_launched(now) {
-      planned[index] == was
-    } else {
-      is_fair_move(lake, was, planned[index], plan_of(planned), now)
-        and (planned[index].sails()
-          or not is_untouched(lake, was)
-          or not fits_during(lake.dock, plan_of(trips), was.slot))
-    }
-  }
-}
-
 // Drafts the day by moving only the trips in `order`, which take turns in that order.
 fn share_out(start: Draft, order: [Size]) -> Draft {
   claim result.builds_on(start)

@@ -4,9 +4,16 @@ import ./dock { Dock, Slot }
 import ./lake { Lake }
 import ./trip { Trip }
 
-// What a change to the closures may do to a day's trips.
-pub spec fn is_fair_replan(lake: Lake, before: [Trip], after: [Trip], now: Int) -> Bool {
-  after.size == before.size and every index, was in before {
+// What a change to the closures may do to a day's trips. `first` has the boats as they were first
+// recalled, before any of them made room for a trip that the storm missed.
+pub spec fn is_fair_replan(
+  lake: Lake,
+  before: [Trip],
+  first: [Trip],
+  after: [Trip],
+  now: Int,
+) -> Bool {
+  makes_room_freely(lake, before, first, after, now) and every index, was in before {
     trip = after[index]
     if was.has_launched(now) {
       is_fair_recall(lake, was, trip, launched_in(after, now))
@@ -14,9 +21,46 @@ pub spec fn is_fair_replan(lake: Lake, before: [Trip], after: [Trip], now: Int) 
       is_fair_move(lake, was, trip, plan_of(after), now)
         and (trip.sails()
           or not is_untouched(lake, was)
-          or lost_berth_to_recall(lake.dock, was.slot, before, after))
+          or lost_berth_to_recall(lake.dock, was.slot, before, first))
     }
   }
+}
+
+// Only a boat that a closure catches makes room. That costs no minimum, and doesn't slow the
+// clearing of the lake.
+pub spec fn makes_room_freely(
+  lake: Lake,
+  before: [Trip],
+  first: [Trip],
+  after: [Trip],
+  now: Int,
+) -> Bool {
+  after.size == first.size == before.size
+    and clears_as_soon(lake, first, after)
+    and every index, was in before {
+      if was.has_launched(now) {
+        (first[index].provided == 0 or after[index].provided > 0)
+          and (after[index].is_same_but_for_boat(first[index])
+            or not lake.is_clear(was.slot.launch, was.slot.back))
+      }
+    }
+}
+
+// No more recalled boats are out after a closure begins, and the last one lands no later.
+pub spec fn clears_as_soon(lake: Lake, first: [Trip], after: [Trip]) -> Bool {
+  (every trip in after {
+    trip.status is not :recalled or any other in first {
+      other.status is :recalled and trip.slot.back <= other.slot.back
+    }
+  })
+    and every closure in lake.closures {
+      closure.until == closure.from
+        or out_after(after, closure.from) <= out_after(first, closure.from)
+    }
+}
+
+pub spec fn out_after(trips: [Trip], minute: Int) -> Int {
+  trips.count(trip => trip.status is :recalled and trip.slot.back > minute)
 }
 
 // A trip that hasn't left gets the best slot that's allowed and free. If there's none, it's on hold

@@ -4,10 +4,9 @@ part recall_proofs
 import ./capacity { are_as_busy, berths_used, boats_used, end_of_work, fits, launched_in }
 import ./clock { Minute }
 import ./dock { Dock, Slot }
-import ./fleet
 import ./lake { Lake }
 import ./landings { Landing, save_minimums, times_of }
-import ./reasons { is_fair_recall, is_full }
+import ./reasons { clears_as_soon, is_brought_home, is_fair_recall, is_full, makes_room_freely }
 import ./traffic { Traffic }
 import ./trip { Trip }
 
@@ -18,19 +17,8 @@ pub fn recall_boats(lake: Lake, trips: [Trip], now: Int) -> List<Trip> {
   }
 
   proved require fits(lake.dock, launched_in(trips, now))
-  claim result.size == trips.size
+  claim are_called_in(lake, trips, result, now)
   claim fits(lake.dock, launched_in(result, now))
-  claim every index, was in trips {
-    result[index].follows(was) and fleet.can_keep_boat(lake.dock, was, result[index], now)
-  }
-
-  claim every trip in result {
-    if trip.has_launched(now) { lake.suits(trip) }
-  }
-
-  claim every index, trip in trips {
-    can_be_back(trip.slot, now + lake.dock.recall_minutes, result[index].slot.back)
-  }
 
   // **Clearing the lake comes first.** The recalled boats land at the times that were chosen
   // without regard to minimums, though maybe in another order, and no other trip is touched.
@@ -78,6 +66,23 @@ pub fn recall_boats(lake: Lake, trips: [Trip], now: Int) -> List<Trip> {
   recalled
 }
 
+// `recalled` has the same trips, except that boats on the water may come in sooner.
+pub spec fn are_called_in(lake: Lake, trips: [Trip], recalled: [Trip], now: Int) -> Bool {
+  recalled.size == trips.size
+    and every index, was in trips { is_called_in(lake, was, recalled[index], now) }
+}
+
+pub spec fn is_called_in(lake: Lake, was: Trip, trip: Trip, now: Int) -> Bool {
+  if was.has_launched(now) {
+    trip.follows(was)
+      and lake.suits(trip)
+      and is_brought_home(lake, was, trip, now)
+      and (trip == was or trip.status is :recalled)
+  } else {
+    trip == was
+  }
+}
+
 pub spec fn recalls_fairly(lake: Lake, trips: [Trip], recalled: [Trip], now: Int) -> Bool {
   recalled.size == trips.size and every index, was in trips {
     if was.has_launched(now) {
@@ -100,34 +105,89 @@ pub fn leeway(lake: Lake, was: Trip, first: Trip, now: Int) -> Landing? {
 // Recalls the boats for these landings in place of their `first` ones. It returns none if that
 // would cost a boat its recall minutes or a customer their minimum, or be slower to clear the lake.
 pub fn retime(lake: Lake, trips: [Trip], first: [Trip], backs: [Minute], now: Int) -> List<Trip>? {
+  proved require every trip in trips {
+    if trip.has_launched(now) { lake.allows_launch(trip) }
+  }
+
+  proved require are_called_in(lake, trips, first, now) and recalls_fairly(lake, trips, first, now)
+  require backs.size == trips.size
+  claim if result is some(retimed) {
+    are_called_in(lake, trips, retimed, now)
+      and recalls_fairly(lake, trips, retimed, now)
+      and makes_room_freely(lake, trips, first, retimed, now)
+  }
+
   var recalled = copy first
   for index, was in trips {
+    invariant recalled.size == trips.size and every at, earlier in trips {
+      recalled[at] == first[at] or is_retimed(lake, earlier, first[at], recalled[at], now)
+    }
+
     landing = leeway(lake, was, first[index], now) else continue
     if not landing.accepts(backs[index]) { return none }
     recalled[index] = call_in(lake, was, backs[index], now)
   }
 
-  if not clears_as_soon(lake, first, recalled) { return none }
+  if is_slower(lake, first, recalled) { return none }
 
   traffic = Traffic.of_launched(lake.dock, recalled, now)
-  for index, was in trips {
-    if was.has_launched(now) and wastes_minimum(lake, was, recalled[index], traffic) { return none }
+  is_wasteful = any index, was in trips {
+    was.has_launched(now) and wastes_minimum(lake, was, recalled[index], traffic)
+  }
+
+  if is_wasteful { return none }
+  prove every index, was in trips {
+    if was.has_launched(now) {
+      is_fair_recall(lake, was, recalled[index], launched_in(recalled, now))
+    }
+  } by {
+    retiming_is_fair(
+      lake,
+      was,
+      first[index],
+      recalled[index],
+      launched_in(first, now),
+      launched_in(recalled, now),
+      now,
+    )
   }
 
   recalled
 }
 
-// No more boats are out when a closure begins, and the last one lands no later.
-pub fn clears_as_soon(lake: Lake, first: [Trip], trips: [Trip]) -> Bool {
-  before = first.filter(trip => trip.status is :recalled).map(trip => trip.slot.back)
-  after = trips.filter(trip => trip.status is :recalled).map(trip => trip.slot.back)
-  after.all(back => before.any(other => back <= other)) and lake.closure_starts().all(from => {
-    after.count(back => back > from) <= before.count(back => back > from)
-  })
+spec fn is_retimed(lake: Lake, was: Trip, first: Trip, trip: Trip, now: Int) -> Bool {
+  was.has_launched(now)
+    and is_called_in(lake, was, trip, now)
+    and trip.status is :recalled
+    and lake.closes_during(was.slot) is some(closes)
+    and keeps_time_out(was, trip, closes)
+    and (first.provided == 0 or trip.provided > 0)
+}
+
+fn is_slower(lake: Lake, first: [Trip], trips: [Trip]) -> Bool {
+  claim result or clears_as_soon(lake, first, trips)
+
+  last = first.filter(trip => trip.status is :recalled).map(trip => trip.slot.back).max() else 0
+  still_out(trips, last) > 0
+    or lake.closure_starts().any(from => still_out(trips, from) > still_out(first, from))
+}
+
+fn still_out(trips: [Trip], minute: Minute) -> Int {
+  trips.count(trip => trip.status is :recalled and minute < trip.slot.back)
 }
 
 // The trip provides nothing, though a later landing is free that would give it its minimum.
 fn wastes_minimum(lake: Lake, was: Trip, trip: Trip, traffic: Traffic) -> Bool {
+  proved require traffic.dock == lake.dock
+  claim result
+    or trip.provided > 0
+    or every back in was.slot.launch + was.booking.terms.min_minutes
+        ..=was.slot.launch + was.provided {
+          back <= trip.slot.back
+            or not lake.is_clear(was.slot.launch, back)
+            or not traffic.berth_is_free(back, back + lake.dock.landing_minutes)
+        }
+
   launch = was.slot.launch
   enough = launch + was.booking.terms.min_minutes
   trip.provided == 0 and any back in max(enough, trip.slot.back + 1)..=launch + was.provided {

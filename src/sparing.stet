@@ -1,17 +1,25 @@
 // Has the boats that a closure catches make room for trips that the storm missed, and that would
 // otherwise be lost. The search only proposes, and `recalls.retime` and the Draft check its answer.
 import ./clock { Minute }
-import ./dock { Slot }
 import ./draft { Draft }
 import ./lake { Lake }
 import ./landing_times { Arrivals, Window }
 import ./landings { Landing, save_minimums }
+import ./reasons { makes_room_freely }
 import ./recalls
 import ./traffic { Traffic }
 import ./trip { Trip }
 
 // `trips` are as they were before the closure, and `plain` is the plan in which no boat makes room.
 pub fn spare_trips(trips: [Trip], plain: Draft) -> Draft {
+  proved require every trip in trips {
+    if trip.has_launched(plain.now) { plain.water.lake.allows_launch(trip) }
+  }
+
+  proved require is_drafted_from(trips, plain)
+  claim result.water.lake == plain.water.lake and result.now == plain.now
+  claim is_drafted_from(trips, result) and costs_nothing(trips, plain, result)
+
   (lake, now, first) = (plain.water.lake, plain.now, plain.trips())
   if lost_trips(plain).is_empty() { return plain }
 
@@ -19,6 +27,9 @@ pub fn spare_trips(trips: [Trip], plain: Draft) -> Draft {
   // is. This ends, since each round but the last gives some trip a better slot.
   var best = copy plain
   loop {
+    invariant best.water.lake == lake and best.now == now
+    invariant is_drafted_from(trips, best) and costs_nothing(trips, plain, best)
+
     var room = Room(trips, first, best)
     gave_way = displaced(best).filter(index => best.entries[index].slot is not none)
     for lost in lost_trips(best) { room.spare(best, lost, gave_way) }
@@ -26,9 +37,26 @@ pub fn spare_trips(trips: [Trip], plain: Draft) -> Draft {
     recalled = recalls.retime(lake, trips, first, room.backs(), now) else return best
     var next = best.with_promises_kept(recalled, room.kept) else return best
     next.use_up_gaps()
+    prove next.trips() == recalled
     if next.slots() == best.slots() { return next }
     best = next
   }
+}
+
+// The boats on the water are fairly recalled, and each of the other trips has its best slot.
+pub spec fn is_drafted_from(trips: [Trip], draft: Draft) -> Bool {
+  recalls.are_called_in(draft.water.lake, trips, draft.trips(), draft.now)
+    and recalls.recalls_fairly(draft.water.lake, trips, draft.trips(), draft.now)
+    and every index in 0..draft.entries.size { draft.has_best_slot(index) }
+}
+
+// **Sparing a trip costs no minimum, no other trip's place, and no time in clearing the lake.**
+pub spec fn costs_nothing(trips: [Trip], plain: Draft, draft: Draft) -> Bool {
+  draft.entries.size == plain.entries.size
+    and makes_room_freely(plain.water.lake, trips, plain.trips(), draft.trips(), plain.now)
+    and every index, was in plain.entries {
+      was.slot is none or draft.entries[index].slot is not none
+    }
 }
 
 // Lists the trips that the storm missed, but that don't have the slot that they were promised.
