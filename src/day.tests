@@ -131,3 +131,32 @@ test "a closure doesn't cover a recalled boat's launch if the clock is set back"
   day.close(0, none, at("09:58"))
   expect day.lake.closures[1].from == at("10:01")
 }
+
+test "only trips that aren't canceled count toward a day's quota" {
+  var day = Day(Dock { ..sample_dock(200, berths: 20), dusk: at("23:00") })
+  for i in 0..max_trips {
+    day.book(sample_booking("{i / 20}", "{clock.ClockTime(540 + i)}", 30), yesterday)
+  }
+
+  late = sample_booking("ann", "22:00", 30)
+  expect day.book(late, yesterday) fails :too_many_trips
+  day.cancel(7, yesterday)
+  expect day.book(sample_booking("0", "22:00", 30), yesterday) fails :too_many_trips
+  day.book(late, yesterday)
+  expect day.book(late, yesterday) fails :too_many_trips
+}
+
+test "a trip that a storm cancels stops counting, but not one that's on hold or over" {
+  var day = Day(Dock { ..sample_dock(200, berths: 20), dusk: at("23:00") })
+  for i in 0..max_trips {
+    max_delay = if i == 400 { 0 } else { 600 }
+    day.book(sample_booking("{i / 20}", "{clock.ClockTime(540 + i)}", 30, max_delay), yesterday)
+  }
+
+  day.close(at("16:00"), at("16:01"), at("12:00"))
+  day.close(at("17:00"), none, at("12:00"))
+  expect day.trips.count(trip => trip.status is :canceled) == 1
+  expect day.trips.any(trip => trip.status is :on_hold)
+  day.book(sample_booking("ann", "12:30", 1), at("12:00"))
+  expect day.book(sample_booking("ann", "12:30", 1), at("12:00")) fails :too_many_trips
+}

@@ -1,6 +1,7 @@
 // Takes the built server through a storm on the largest day that it allows, with a dock so slow
-// that the planner has to search hard. The test runner gives it the program's path in PROGRAM, a
-// free port in PORT, and that port's address in URL.
+// that the planner has to search hard, and then on a day with 5,000 canceled bookings. The test
+// runner gives it the program's path in PROGRAM, a free port in PORT, and that port's address in
+// URL.
 import exec
 import json { Json }
 import settings
@@ -12,7 +13,16 @@ const trips_each = 20
 
 data Session is Json { token: Text }
 data Launches is Json { launches: List<Text> }
-data Trip is Json { status: Text, paid_minutes: Int, provided_minutes: Int, credited_minutes: Int }
+
+data Trip is Json {
+  id: Text,
+  status: Text,
+  back: Text?,
+  paid_minutes: Int,
+  provided_minutes: Int,
+  credited_minutes: Int,
+}
+
 data Trips is Json { trips: List<Trip> }
 data Replanned is Json { changed: List<Trip> }
 data RainChecks is Json { balance: Int }
@@ -52,8 +62,7 @@ fn book_a_free_time(customer: web.Client, number: Int) {
   _ = customer.post_json<Trip>("/days/2999-06-01/trips", trip.finish())
 }
 
-fn main() {
-  url = settings.url("URL") else panic("URL isn't set")
+fn storm_on_the_largest_day(url: Url) {
   var server = start(), clients = List<web.Client>()
   manager = sign_in(url, "/login", "meg")
   dock = json.object()
@@ -90,4 +99,61 @@ fn main() {
 
   if balances != credited { panic("the rain checks don't match the storm's") }
   if exec.stop(server, :term, 10s) is not :exited(0) { panic("the server didn't stop cleanly") }
+}
+
+fn storm_after_many_cancellations(url: Url) {
+  var server = start(), booked = List<(web.Client, List<Text>)>()
+  manager = sign_in(url, "/login", "meg")
+  dock = `{"opens":"09:00","dusk":"20:00","boats":3,"berths":1}`
+  _ = manager.request("/days/2999-06-02", web.Request { method: "PUT", body: :json(dock) })
+  hour = `{"launch":"10:00","minutes":60}`
+  for number in 0..250 {
+    client = sign_in(url, "/join", "fickle{number}")
+    var ids = List<Text>()
+    for _ in 0..trips_each {
+      id = client.post_json<Trip>("/days/2999-06-02/trips", hour).id
+      _ = client.post_json<Trip>("/trips/{id}/cancel", "\{}")
+      ids.push(id)
+    }
+
+    booked.push((client, ids))
+  }
+
+  for (client, ids) in booked {
+    trips = client.get_json<Trips>("/trips").trips
+    if trips.map(trip => trip.id) != ids or trips.any(trip => trip.status != "canceled") {
+      panic("a customer's canceled trips aren't listed as they were booked")
+    }
+
+    if client.get_json<RainChecks>("/rain-checks").balance != 1200 { panic("credit was lost") }
+    refusal =
+      client.send("/days/2999-06-02/trips", web.Request { method: "POST", body: :json(hour) })
+    is_refused = refusal is :response(reply) and reply.body.contains("too_many_trips")
+    if not is_refused { panic("a 21st booking wasn't refused") }
+  }
+
+  (ann, bob) = (sign_in(url, "/join", "ann"), sign_in(url, "/join", "bob"))
+  _ = ann.post_json<Trip>(
+    "/days/2999-06-02/trips",
+    `{"launch":"10:00","minutes":240,"min_minutes":60}`,
+  )
+  _ = bob.post_json<Trip>("/days/2999-06-02/trips", `{"launch":"12:00","minutes":60}`)
+  _ = exec.stop(server, :kill, 0s)
+  server = start()
+
+  began = Clock.monotonic()
+  storm = `{"from":"13:00","until":"14:00"}`
+  changed = manager.post_json<Replanned>("/days/2999-06-02/closures", storm).changed
+  if Clock.monotonic() - began > 1s { panic("the closure kept the manager waiting") }
+  if changed.size != 1 or changed[0].back != "12:55" or changed[0].credited_minutes != 65 {
+    panic("the closure didn't just cut Ann's trip short")
+  }
+
+  if exec.stop(server, :term, 10s) is not :exited(0) { panic("the server didn't stop cleanly") }
+}
+
+fn main() {
+  url = settings.url("URL") else panic("URL isn't set")
+  storm_on_the_largest_day(url)
+  storm_after_many_cancellations(url)
 }
