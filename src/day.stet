@@ -137,7 +137,7 @@ pub spec fn bookable_launches(
 pub fn Day.book(edit self, booking: Booking, now: Int) {
   claim succeeds
     == (is_bookable(@lake, plan_of(old @trips), booking.terms.launch, booking.terms.minutes, now)
-      and old @trips.size < max_trips
+      and (old @trips).count(trip => trip.status is not :canceled) < max_trips
       and (old @trips).count(trip => trip.booking.customer.id == booking.customer.id)
         < max_trips_per_customer)
   claim @lake == old @lake

@@ -6,7 +6,7 @@ import server/saved_state { Tx }
 import server/store
 import ./access
 import ./audit
-import ./day { Day }
+import ./day { Day, max_trips }
 import ./trip { Trip }
 
 pub data DayIndexes { customer: store.Index<Text> }
@@ -98,6 +98,14 @@ pub State is saved_state.Stored {
 
     kept_is_covered = tx.keeps_rule("nobody spends credit that they don't have", is_covered)
     proved require kept_is_covered
+
+    // A closure reads and saves the day's whole row, so that mustn't grow with canceled bookings.
+    is_small = days.all_changes(before.days, (_, was, now) => {
+      (now?.trips.size else 0) <= max(was?.trips.size else 0, max_trips)
+    })
+
+    kept_is_small = tx.keeps_rule("a day's row holds no more than its quota of trips", is_small)
+    proved require kept_is_small
 
     has_room = days.all_changes(before.days, (_, _, now) => match now {
       some(day) => audit.fits_dock(day.lake.dock, day.trips)
