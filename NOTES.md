@@ -22,6 +22,7 @@
     and earlier, with the other trips where they are.
 14. A storm that misses my trip never takes it from me when the recalled boats could have made room, at
    no cost to a minimum, to another waiting trip or to clearing the lake.
+15. Other people's canceled bookings never stop me from booking, or the manager from closing the lake.
 
 ## Other rules
 - The service takes no money. It counts only minutes, and takes a booking's minutes as paid. Whoever
@@ -62,12 +63,15 @@
 - The service takes it that the dock follows the running order. Nobody reports launches, late returns
   or no-shows, and a trip that's over stays `confirmed`.
 - Free times are public, so anyone can tell when the dock is busy, but not who has booked or on what
-  terms. A refusal also shows that a day has reached its 500 bookings.
+  terms. A refusal also shows that a day has reached its 500 trips.
 - Customers aren't sent messages. They read their trips, and the manager gets the list of changes.
 - Rain checks can be spent at once, on any day, and never expire.
 - Boat numbers in the running order may change until a party's briefing begins.
-- A day's dock can't be changed once it has a booking, and its hours can't span a change of the clocks.
-- A day has at most 200 boats, 20 berths and 500 bookings, and 20 bookings for one customer, counting
-  canceled ones. Each dock job takes 1 to 120 minutes.
+- A day's dock can't be changed once it has a booking, even a canceled one, and its hours can't span a change of the clocks.
+- A day has at most 200 boats, 20 berths and 500 trips. A trip that's on hold or over counts, but not
+  one that's canceled, by its customer or by a storm. Each dock job takes 1 to 120 minutes.
+- A customer has at most 20 bookings on a day, counting canceled ones.
+- A canceled trip keeps its id, its rain check and its place in its customer's list, which goes by date
+  and then by the order of booking.
 - Lost time is shared in steps of 5% of a trip, or of 10%, 25% or 50% when over 75, 150 or 250 trips
   may move. What's left over is then handed back to the minute.

@@ -1,4 +1,4 @@
-// Finds a customer's own trips, and the credit that they have left.
+// Books and finds a customer's own trips, and the credit that they have left.
 part of state
 
 pub data DatedTrip { date: time.Date, trip: Trip }
@@ -12,7 +12,34 @@ spec fn has_trip(day: Day, customer_id: Str) -> Bool {
 pub fn State.trips_of(self, customer_id: Str) -> List<DatedTrip> {
   claim every found in result { found.trip.booking.customer.id == customer_id }
 
-  // The index misses none of them, and finds none twice.
+  // The indexes miss none of them, and find none twice.
+  claim result == in_order(
+    @days.entries().flat_map(row => trips_on(row.0, row.1, customer_id))
+      + @canceled_rows_of(customer_id)
+  )
+
+  // A later booking has a greater id.
+  trips = @listed_trips_of(customer_id) + @set_aside_trips_of(customer_id)
+  trips.sorted_by(found => (found.date, found.trip.booking.id[..]))
+}
+
+pub spec fn in_order(trips: [DatedTrip]) -> [DatedTrip] {
+  trips.sorted_by(found => (found.date, found.trip.booking.id[..]))
+}
+
+fn State.set_aside_trips_of(self, customer_id: Str) -> List<DatedTrip> {
+  claim result == @canceled_rows_of(customer_id)
+
+  @canceled.all_with_key(it => it.customer, customer_id).values()
+}
+
+pub spec fn State.canceled_rows_of(self, customer_id: Str) -> [DatedTrip] {
+  @canceled.entries().filter(row => row.1.trip.booking.customer.id == customer_id).map(row => row.1)
+}
+
+// Returns those that are in their days' rows.
+fn State.listed_trips_of(self, customer_id: Str) -> List<DatedTrip> {
+  claim every found in result { found.trip.booking.customer.id == customer_id }
   claim result == @days.entries().flat_map(row => trips_on(row.0, row.1, customer_id))
 
   dates = @dates_of(customer_id)
@@ -66,6 +93,11 @@ pub fn State.credit_of(self, customer_id: Str) -> Int {
 
 pub spec fn State.credit_left(self, customer_id: Str) -> Int {
   @days.entries().sum(row => row.1.credit_left(customer_id))
+    + @canceled.entries().sum(row => credit_from(row.1.trip, customer_id))
+}
+
+pub spec fn credit_from(trip: Trip, customer_id: Str) -> Int {
+  if trip.booking.customer.id == customer_id { trip.credited - trip.booking.credit_used } else { 0 }
 }
 
 proof fn credit_adds_up(rows: [(time.Date, Day)], customer_id: Str) {
@@ -78,9 +110,37 @@ proof fn credit_adds_up(rows: [(time.Date, Day)], customer_id: Str) {
   if rows.last() is not none { credit_adds_up(rows[..rows.size - 1], customer_id) }
 }
 
+// Books a trip on a day that has been set up, or fails with a Refusal. If the day's row has a
+// canceled trip, one is set aside to make way, so the row grows only with the trips that stand.
+pub fn State.book(edit self, date: time.Date, booking: Booking, now: Int) {
+  require @days.has(date)
+
+  // **Nobody's credit changes,** except by what this booking spends.
+  claim if succeeds {
+    every id: Text {
+      @credit_left(id)
+        == (old self).credit_left(id)
+          - if id == booking.customer.id { booking.credit_used } else { 0 }
+    }
+  }
+
+  var day = @days.get(date) else panic("the day has been set up")
+  if day.trips.find_where(trip => trip.status is :canceled) is some(index) {
+    @canceled.insert(day.trips[index].booking.id, DatedTrip { date, trip: day.trips[index] })
+    day = day.without(index)
+  }
+
+  day.book(
+    booking,
+    now,
+    @set_aside_trips_of(booking.customer.id).count(found => found.date == date),
+  )
+  @put_day(date, day)
+}
+
 // It's `days.put`, with the fact that the proof of a booking needs: a customer's credit changes by
 // just what changed on that day.
-pub fn State.put_day(edit self, date: time.Date, take day: Day) {
+fn State.put_day(edit self, date: time.Date, take day: Day) {
   claim @days.differs_only_at((old self).days, date) and identical(@days.row(date), some(old day))
   claim every id: Text {
     @credit_left(id) - (old day).credit_left(id)

@@ -15,7 +15,8 @@ import ./sparing
 import ./traffic { Traffic }
 import ./trip { Booking, Length, Trip }
 
-// Quotas, which keep a day small enough to save and to replan at once.
+// Quotas, which keep a day small enough to save and to replan at once. A canceled trip counts only
+// toward its customer's.
 pub const max_trips = 500
 pub const max_trips_per_customer = 20
 
@@ -133,12 +134,13 @@ pub spec fn bookable_launches(
   if is_bookable(lake, plan, before - 1, minutes, now) { earlier + [before - 1] } else { earlier }
 }
 
-// Adds the trip at exactly the time that it asks for, or fails with a Refusal.
-pub fn Day.book(edit self, booking: Booking, now: Int) {
+// Adds the trip at exactly the time that it asks for, or fails with a Refusal. `set_aside` is how
+// many canceled trips the customer has on this date that are no longer in `trips`.
+pub fn Day.book(edit self, booking: Booking, now: Int, set_aside: Size = 0) {
   claim succeeds
     == (is_bookable(@lake, plan_of(old @trips), booking.terms.launch, booking.terms.minutes, now)
       and (old @trips).count(trip => trip.status is not :canceled) < max_trips
-      and (old @trips).count(trip => trip.booking.customer.id == booking.customer.id)
+      and (old @trips).count(trip => trip.booking.customer.id == booking.customer.id) + set_aside
         < max_trips_per_customer)
   claim @lake == old @lake
   claim @trips.size == old @trips.size + Int(succeeds)
@@ -152,10 +154,22 @@ pub fn Day.book(edit self, booking: Booking, now: Int) {
   Booking { customer, terms, .. } = booking
   if @refusal(@traffic(), terms.launch, terms.minutes, now) is some(reason) { fail reason }
 
-  theirs = @trips.count(trip => trip.booking.customer.id == customer.id)
-  if @trips.size >= max_trips or theirs >= max_trips_per_customer { fail Refusal.too_many_trips }
+  standing = @trips.count(trip => trip.status is not :canceled)
+  theirs = @trips.count(trip => trip.booking.customer.id == customer.id) + set_aside
+  if standing >= max_trips or theirs >= max_trips_per_customer { fail Refusal.too_many_trips }
   @trips.push(Trip(booking))
   fleet.assign_boats(edit @trips, @lake.dock, now)
+}
+
+// Returns the day without one of its canceled trips, which the caller has to keep somewhere else.
+pub fn Day.without(take self, index: Size) -> Day {
+  proved require index < @trips.size and @trips[index].status is :canceled
+  claim result.lake == old @lake
+    and result.trips == (old @trips)[..index] + (old @trips)[index + 1..]
+
+  var trips = take @trips
+  _ = trips.remove(index)
+  Day { lake: take @lake, trips }
 }
 
 // A customer may cancel until their briefing begins, and gets a rain check for the whole trip.

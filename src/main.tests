@@ -252,6 +252,8 @@ test "each route keeps customers apart" with scenarios {
   access_test.run(with_server, set_up_customer, [
     :shared("GET /days/:date"),
     :shared("GET /days/:date/launches"),
+    // A booking may set aside anyone's canceled trip. A rule in state.stet keeps it just as it was.
+    :shared_table("canceled"),
   ])
 }
 
@@ -290,5 +292,69 @@ test "nobody can tell who has a slot, or what they'd accept in its place" with s
     expect book(bo, `{"launch":"10:30","minutes":60}`).text_at("error") == "no_boat"
     expect book(bo, `{"launch":"12:00","minutes":60}`).status() == 201
     worlds.also_get(["{today}/launches?minutes=60"])
+  })
+}
+
+test "canceled trips keep their ids, their credit and their places once others have booked"
+    with scenarios {
+  with_server(() => {
+    meg = open_dock(2)
+    (ann, bo) = (sign_up("ann"), sign_up("bo"))
+    tomorrow = "/days/2027-03-02"
+    _ = meg.put(tomorrow, `{"opens":"09:00","dusk":"18:00","boats":1}`)
+    last = ann.post("{tomorrow}/trips", `{"launch":"10:00","minutes":15}`).text_at("id")
+    ids = ["16:00", "14:00", "12:00", "10:00"].map(launch => {
+      book(ann, json.object().put("launch", launch).put("minutes", 30).finish()).text_at("id")
+    })
+
+    for id in [last, ids[3]] { _ = ann.post("/trips/{id}/cancel", "") }
+    _ = meg.post("{today}/closures", `{"from":"14:00","until":"14:30"}`)
+    (trips, checks) = (ann.get("/trips").body, ann.get("/rain-checks").body)
+    for date in [today, today, tomorrow] {
+      expect bo.post("{date}/trips", `{"launch":"17:00","minutes":30}`).status() == 201
+    }
+
+    kill()
+    start([])
+    expect ann.get("/trips").body == trips and ann.get("/rain-checks").body == checks
+    expect ann.get("/trips").text_at("trips.1.id") == ids[1]
+    expect ann.post("/trips/{ids[1]}/cancel", "").int_at("credited_minutes") == 30
+    expect bo.get("/trips/{ids[1]}").status() == 404
+    expect book(ann, `{"launch":"10:00","minutes":90,"use_credit":76}`).status() == 409
+    expect book(ann, `{"launch":"10:00","minutes":90,"use_credit":75}`).status() == 201
+  })
+}
+
+test "a customer's canceled trips count toward their own limit, for that day alone" with scenarios {
+  with_server(() => {
+    meg = open_dock(1)
+    (ann, bo) = (sign_up("ann"), sign_up("bo"))
+    hour = `{"launch":"10:00","minutes":60}`
+    for _ in 0..20 {
+      expect ann.post("/trips/{book(ann, hour).text_at("id")}/cancel", "").status() == 200
+    }
+
+    expect book(ann, hour).text_at("error") == "too_many_trips"
+    expect book(bo, `{"launch":"12:00","minutes":60}`).status() == 201
+    expect book(ann, hour).text_at("error") == "too_many_trips"
+    _ = meg.put("/days/2027-03-02", `{"opens":"09:00","dusk":"18:00","boats":1}`)
+    expect ann.post("/days/2027-03-02/trips", hour).status() == 201
+  })
+}
+
+test "bookings that race to take a canceled trip's place lose nobody's credit" with scenarios {
+  with_server(() => {
+    _ = open_dock(2)
+    customers = ["ann", "bo", "cy"].map(name => sign_up(name))
+    simulate(only: [], () => {
+      _ = tasks.map_index(3, i => {
+        trip = json.object().put("launch", "1{2 * i}:00").put("minutes", 60).finish()
+        for _ in 0..2 {
+          _ = customers[i].post("/trips/{book(customers[i], trip).text_at("id")}/cancel", "")
+        }
+      })
+    })
+
+    for customer in customers { expect customer.get("/rain-checks").int_at("balance") == 120 }
   })
 }

@@ -59,3 +59,60 @@ test "nobody spends credit that they don't have" {
   booking = Booking { ..sample_booking("bo", "14:00", 90), credit_used }
   expect is_allowed("bo", changed => changed.book(booking, yesterday)) == (credit_used == 60)
 }
+
+// Returns whether the rules let Cy, who has no trips, make this change to the sample day.
+fn may_change(make_change: fn(edit State) fails day.Refusal) -> Bool {
+  var before = State {}, tx = saved_state.fake_tx("cy", Moment.epoch(), 0)
+  before.days.put(date, sample_day())
+  var after = copy before
+  make_change(edit after)
+  saved_state.run_rules(before, after, edit tx)
+  tx.broken_rule is none
+}
+
+test "a canceled trip leaves its day only to be set aside, just as it was" {
+  (canceled, without) = (DatedTrip { date, trip: sample_day().trips[1] }, sample_day().without(1))
+  expect may_change(state => state.book(date, sample_booking("cy", "14:00", 60), yesterday))
+  expect not may_change(state => state.days.put(date, without))
+  expect not may_change(state => state.canceled.insert("bo", canceled))
+
+  var longer = Trip(sample_booking("bo", "12:00", 90))
+  longer.cancel()
+  trip = each(canceled.trip, longer)
+  expect (trip == canceled.trip) == may_change(state => {
+    state.days.put(date, without)
+    state.canceled.insert("bo", DatedTrip { date, trip })
+  })
+}
+
+test "a trip that has been set aside is kept" {
+  var before = State {}, tx = saved_state.fake_tx("meg", Moment.epoch(), access.manager_role)
+  before.canceled.insert("bo", DatedTrip { date, trip: sample_day().trips[1] })
+  var after = copy before
+  after.canceled.remove("bo")
+  saved_state.run_rules(before, after, edit tx)
+  expect tx.broken_rule is not none
+}
+
+test "a day that's full of canceled trips takes a booking, but its row doesn't grow" {
+  var shut = Day(sample_dock(1))
+  for number in 0..max_trips {
+    shut.book(sample_booking("{number}", "10:00", 60), yesterday)
+    shut.cancel(number, yesterday)
+  }
+
+  var before = State {}, tx = saved_state.fake_tx("ann", Moment.epoch(), 0)
+  before.days.put(date, shut)
+  var after = copy before
+  booking = sample_booking("ann", "10:00", 60)
+  makes_way = each(true, false)
+  if makes_way {
+    after.book(date, booking, yesterday)
+  } else {
+    shut.book(booking, yesterday)
+    after.days.put(date, shut)
+  }
+
+  saved_state.run_rules(before, after, edit tx)
+  expect (tx.broken_rule is none) == makes_way
+}

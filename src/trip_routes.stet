@@ -45,7 +45,7 @@ fn book(caller: SignedIn<Text>, request: Request, date: time.Date, new: NewTrip)
   }
 
   database.write(request, caller, (state, tx) => {
-    var day = error.found(state.days.get(date))
+    if not state.days.has(date) { fail error.not_found() }
     if new.use_credit > state.credit_of(tx.user_id) {
       fail error.conflict("your rain checks don't cover that", code: "not_enough_credit")
     }
@@ -54,8 +54,10 @@ fn book(caller: SignedIn<Text>, request: Request, date: time.Date, new: NewTrip)
     id = tx.new_id()
     customer = Customer { id: tx.user_id, name: member.name }
     booking = Booking { id, customer, terms, credit_used: new.use_credit }
-    day.book(booking, clock.minutes_into(date, tx.now)) catch e { fail refusals.to_error(e) }
-    state.put_day(date, day)
+    state.book(date, booking, clock.minutes_into(date, tx.now)) catch e {
+      fail refusals.to_error(e)
+    }
+
     Created(replies.one_trip(state, tx.user_id, id)).respond()
   })
 }
@@ -71,6 +73,8 @@ fn show(caller: SignedIn<Text>, request: Request, id: Str) -> TripView {
 fn cancel(caller: SignedIn<Text>, request: Request, id: Str) -> Response {
   database.write(request, caller, (state, tx) => {
     DatedTrip { date, trip } = own_trip(state, tx.user_id, id)
+    if trip.status is :canceled { return http.json_of(200, TripView(date, trip)) }
+
     var day = state.days.get(date) else panic("the trip was found on this day")
     index = day.trips.find(trip) else panic("the trip was found on this day")
     day.cancel(index, clock.minutes_into(date, tx.now)) catch e { fail refusals.to_error(e) }
