@@ -1,5 +1,14 @@
 # Notes
 
+## Open questions about the spec
+- **May a trip that the storm hit lose a few more minutes, to spare one that it missed?** Not today,
+  since no other trip may have to move. With one berth and a closure from 13:00, a recalled boat lands
+  at 13:00 and displaces a 12:00–12:57 trip. If a third trip is then cut short to land at 12:55, it
+  keeps that time, and the 12:00 trip is canceled.
+- **May a recalled boat land later, to spare a trip?** It may today, if landing sooner wouldn't do and
+  the four conditions in README.md hold. So a boat that's out after the closure begins anyway may wait
+  for a later landing, but never past the last boat's, or past when it was last due.
+
 ## Rules that must always hold
 1. No boat is launched while the lake is closed.
 2. Every trip is planned to end before dusk.

@@ -13,28 +13,31 @@ pub fn State.trips_of(self, customer_id: Str) -> List<DatedTrip> {
   claim every found in result { found.trip.booking.customer.id == customer_id }
 
   // The indexes miss none of them, and find none twice.
-  claim result == in_order(
-    @days.entries().flat_map(row => trips_on(row.0, row.1, customer_id))
-      + @canceled_rows_of(customer_id)
-  )
+  spec stored = @days.entries().flat_map(row => trips_on(row.0, row.1, customer_id))
+    + @canceled_rows_of(customer_id).map(row => row.1)
+  claim result == in_order(stored) and is_permutation(result, stored)
 
-  // A later booking has a greater id.
-  trips = @listed_trips_of(customer_id) + @set_aside_trips_of(customer_id)
-  trips.sorted_by(found => (found.date, found.trip.booking.id[..]))
+  in_order(@listed_trips_of(customer_id) + @set_aside_trips_of(customer_id))
 }
 
-pub spec fn in_order(trips: [DatedTrip]) -> [DatedTrip] {
+// A later booking has a greater id, even if the clock is set back.
+fn in_order(trips: [DatedTrip]) -> List<DatedTrip> {
   trips.sorted_by(found => (found.date, found.trip.booking.id[..]))
 }
 
 fn State.set_aside_trips_of(self, customer_id: Str) -> List<DatedTrip> {
-  claim result == @canceled_rows_of(customer_id)
+  claim result == @canceled_rows_of(customer_id).map(row => row.1)
 
-  @canceled.all_with_key(it => it.customer, customer_id).values()
+  rows = @canceled.all_with_key(it => it.customer, customer_id).to_list()
+  spec expected = @canceled_rows_of(customer_id)
+  prove every row in rows { expected.has(row) }
+  prove every row in expected { rows.has(row) }
+  proof same_members_sorted(rows, expected, (a, b) => a.0 < b.0)
+  rows.map(row => row.1)
 }
 
-pub spec fn State.canceled_rows_of(self, customer_id: Str) -> [DatedTrip] {
-  @canceled.entries().filter(row => row.1.trip.booking.customer.id == customer_id).map(row => row.1)
+pub spec fn State.canceled_rows_of(self, customer_id: Str) -> [(Text, DatedTrip)] {
+  @canceled.entries().filter(row => row.1.trip.booking.customer.id == customer_id)
 }
 
 // Returns those that are in their days' rows.
@@ -93,11 +96,7 @@ pub fn State.credit_of(self, customer_id: Str) -> Int {
 
 pub spec fn State.credit_left(self, customer_id: Str) -> Int {
   @days.entries().sum(row => row.1.credit_left(customer_id))
-    + @canceled.entries().sum(row => credit_from(row.1.trip, customer_id))
-}
-
-pub spec fn credit_from(trip: Trip, customer_id: Str) -> Int {
-  if trip.booking.customer.id == customer_id { trip.credited - trip.booking.credit_used } else { 0 }
+    + @canceled.entries().sum(row => row.1.trip.credit_left(customer_id))
 }
 
 proof fn credit_adds_up(rows: [(time.Date, Day)], customer_id: Str) {
@@ -124,18 +123,63 @@ pub fn State.book(edit self, date: time.Date, booking: Booking, now: Int) {
     }
   }
 
-  var day = @days.get(date) else panic("the day has been set up")
-  if day.trips.find_where(trip => trip.status is :canceled) is some(index) {
-    @canceled.insert(day.trips[index].booking.id, DatedTrip { date, trip: day.trips[index] })
-    day = day.without(index)
+  claim if succeeds {
+    @credit_left(booking.customer.id)
+      == (old self).credit_left(booking.customer.id) - booking.credit_used
   }
 
-  day.book(
-    booking,
-    now,
-    @set_aside_trips_of(booking.customer.id).count(found => found.date == date),
-  )
+  claim if succeeds {
+    @days.differs_only_at((old self).days, date)
+      and (old self).days.row(date) is some(was)
+      and @days.row(date) is some(day)
+      and day.lake == was.lake
+      and day.trips.size <= max(was.trips.size, max_trips)
+      and is_added(trips_left(old self, self, date, was), day.trips, booking)
+  }
+
+  @make_way(date)
+  var day = @days.get(date) else panic("the day has been set up")
+  set_aside = @set_aside_trips_of(booking.customer.id).count(found => found.date == date)
+  day.book(booking, now, set_aside)
   @put_day(date, day)
+}
+
+spec fn is_added(before: [Trip], after: [Trip], booking: Booking) -> Bool {
+  after.size == before.size + 1
+    and after[before.size].booking == booking
+    and every index, was in before { after[index].is_same_but_for_boat(was) }
+}
+
+// Sets aside the first canceled trip in a day's row, if there is one.
+fn State.make_way(edit self, date: time.Date) {
+  claim every id: Text { @credit_left(id) == (old self).credit_left(id) }
+  claim @days.differs_only_at((old self).days, date)
+    and (old self).days.row(date) is some(was)
+    and @days.row(date) is some(left)
+    and left.lake == was.lake
+    and left.trips == trips_left(old self, self, date, was)
+    and (left.trips.size < was.trips.size
+      or (left.trips == was.trips and every trip in was.trips { trip.status is not :canceled }))
+
+  day = @days.get(date) else panic("the day has been set up")
+  index = day.trips.find_where(trip => trip.status is :canceled) else return
+  found = DatedTrip { date, trip: day.trips[index] }
+  spec trip = day.trips[index]
+  @put_day(date, day.without(index))
+  @add_canceled(found)
+  prove is_set_aside(old self, self, date, trip)
+}
+
+fn State.add_canceled(edit self, found: DatedTrip) {
+  claim identical(@days, (old self).days)
+  claim @canceled.differs_only_at((old self).canceled, found.trip.booking.id)
+    and (old self).canceled.row(found.trip.booking.id) is none
+    and identical(@canceled.row(found.trip.booking.id), some(found))
+  claim every id: Text {
+    @credit_left(id) == (old self).credit_left(id) + found.trip.credit_left(id)
+  }
+
+  @canceled.insert(found.trip.booking.id, found)
 }
 
 // It's `days.put`, with the fact that the proof of a booking needs: a customer's credit changes by

@@ -31,22 +31,17 @@ pub type Day { pub readonly lake: Lake, pub readonly trips: List<Trip> = [] }
   // allow(slow-guard): a day has at most `max_trips`.
   claim fleet.have_own_boats(@lake.dock, @trips)
   // **No booking is lost, and credit is never taken back.**
-  claim every method { @follows(old self) }
+  claim every method { all_follow(old @trips, @trips) }
 
-spec fn Day.follows(self, earlier: Day) -> Bool {
-  @trips.size >= earlier.trips.size
-    and every index, was in earlier.trips { @trips[index].follows(was) }
+pub spec fn all_follow(earlier: [Trip], later: [Trip]) -> Bool {
+  later.size >= earlier.size and every index, was in earlier { later[index].follows(was) }
 }
 
 pub Day is store.Row
 
 // The minutes that this day has credited to a customer, less those that they've spent on it.
 pub spec fn Day.credit_left(self, customer_id: Str) -> Int {
-  @trips.sum(trip => if trip.booking.customer.id == customer_id {
-    trip.credited - trip.booking.credit_used
-  } else {
-    0
-  })
+  @trips.sum(trip => trip.credit_left(customer_id))
 }
 
 pub type Refusal =
@@ -145,10 +140,17 @@ pub fn Day.book(edit self, booking: Booking, now: Int, set_aside: Size = 0) {
   claim @lake == old @lake
   claim @trips.size == old @trips.size + Int(succeeds)
   claim every index, was in old @trips { @trips[index].is_same_but_for_boat(was) }
+  claim every canceled: Trip {
+    if canceled.status is :canceled { @trips.count_of(canceled) == (old @trips).count_of(canceled) }
+  }
+
   claim if succeeds { @trips[@trips.size - 1].is_same_but_for_boat(Trip(booking)) }
   claim if succeeds {
-    @credit_left(booking.customer.id)
-      == (old self).credit_left(booking.customer.id) - booking.credit_used
+    every id: Text {
+      @credit_left(id)
+        == (old self).credit_left(id)
+          - if id == booking.customer.id { booking.credit_used } else { 0 }
+    }
   }
 
   Booking { customer, terms, .. } = booking
@@ -166,6 +168,11 @@ pub fn Day.without(take self, index: Size) -> Day {
   proved require index < @trips.size and @trips[index].status is :canceled
   claim result.lake == old @lake
     and result.trips == (old @trips)[..index] + (old @trips)[index + 1..]
+  claim every id: Text {
+    result.credit_left(id) == (old self).credit_left(id) - (old @trips)[index].credit_left(id)
+  }
+
+  claim result.trips.count_of((old @trips)[index]) < (old @trips).count_of((old @trips)[index])
 
   var trips = take @trips
   _ = trips.remove(index)

@@ -6,7 +6,7 @@ import ./capacity { are_as_busy, boats_used, end_of_work, plan_of }
 import ./day { Day, bookable_launches }
 import ./day_routes { DayView, Launches }
 import ./replies { RainChecks, Trips }
-import ./state { State, trips_on }
+import ./state { DatedTrip, State, trips_on }
 import ./trip { Length }
 import ./trip_view { TripView }
 
@@ -62,6 +62,26 @@ pub fn others_trips_change_no_reply(
 
   after = own_outcome(state, viewer, get)
   proof_only(not is_same_for_viewer or identical(before, after))
+}
+
+// The same goes for any canceled trip of someone else's that's set aside.
+pub fn others_canceled_trips_change_no_reply(
+  edit state: State,
+  viewer: Str,
+  own: OwnGet,
+  date: time.Date,
+  public: PublicGet,
+  other: DatedTrip,
+) -> ProofOnly<Bool> fails nothing {
+  claim result
+
+  if other.trip.booking.customer.id == viewer { return proof_only(true) }
+  spec earlier = state
+  before = (own_outcome(state, viewer, own), public_outcome(state, date, public))
+  state.canceled.insert(other.trip.booking.id, other)
+  prove state.canceled_rows_of(viewer) == earlier.canceled_rows_of(viewer)
+  after = (own_outcome(state, viewer, own), public_outcome(state, date, public))
+  proof_only(identical(before, after))
 }
 
 // Replace any day with any other that has the same dock and closures, and as many boats and berths

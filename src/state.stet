@@ -6,7 +6,7 @@ import server/saved_state { Tx }
 import server/store
 import ./access
 import ./audit
-import ./day { Day, max_trips }
+import ./day { Day, all_follow, max_trips }
 import ./trip { Booking, Trip }
 
 pub data DayIndexes { customer: store.Index<Text> }
@@ -46,21 +46,30 @@ pub type State {
 
 pub State is store.Tables
 
-// Returns whether `rule` holds for each trip that a change touches, given the trip as it was and
-// as it is. Either is none if the trip isn't there. Trips keep their order in a day's list, and one
-// that's set aside just as it was counts as untouched.
-fn all_trip_changes(before: State, after: State, rule: fn(Trip?, Trip?) -> Bool) -> Bool {
-  after.days.all_changes(before.days, (date, old_day, new_day) => {
-    size = max(old_day?.trips.size else 0, new_day?.trips.size else 0)
-    gone = old_day?.trips.find_where(trip => is_set_aside(before, after, date, trip)) else size
-    for index in 0..size {
-      was = old_day?.trips.get(if index < gone { index } else { index + 1 })
-      now = new_day?.trips.get(index)
-      if was != now and not rule(was, now) { return false }
-    }
-
-    true
+// Returns whether `rule` holds for each day that a change touches, given its trips as they were and
+// as they are. A trip has the same place in both lists, since one that's set aside is in neither.
+fn all_trip_lists(before: State, after: State, rule: fn([Trip], [Trip]) -> Bool) -> Bool {
+  after.days.all_changes(before.days, (date, old_day, new_day) => match (old_day, new_day) {
+    (some(was), some(now)) => rule(trips_left(before, after, date, was), now.trips)
+    (some(was), none) => rule(trips_left(before, after, date, was), [])
+    (none, some(now)) => rule([], now.trips)
+    (none, none) => true
   })
+}
+
+// Returns the trips that a day had before a change, less the one that the change sets aside, if
+// any.
+fn trips_left(before: State, after: State, date: time.Date, day: Day) -> List<Trip> {
+  claim if identical(after.canceled, before.canceled) { result == day.trips }
+  claim every index, trip in day.trips {
+    if is_set_aside(before, after, date, trip)
+        and every earlier in 0..index { day.trips[earlier].status is not :canceled } {
+      result == day.trips[..index] + day.trips[index + 1..]
+    }
+  }
+
+  gone = day.trips.find_where(trip => is_set_aside(before, after, date, trip)) else return day.trips
+  day.trips[..gone] + day.trips[gone + 1..]
 }
 
 fn is_set_aside(before: State, after: State, date: time.Date, trip: Trip) -> Bool {
@@ -69,8 +78,37 @@ fn is_set_aside(before: State, after: State, date: time.Date, trip: Trip) -> Boo
     and after.canceled.get(trip.booking.id) == DatedTrip { date, trip }
 }
 
+fn keeps_history(earlier: [Trip], later: [Trip]) -> Bool {
+  claim result == all_follow(earlier, later)
+
+  later.size >= earlier.size and every index, was in earlier {
+    later[index].booking == was.booking and later[index].credited >= was.credited
+  }
+}
+
+// Returns whether the customer of each trip that has been added has a balance of zero or more.
+fn State.covers(self, earlier: [Trip], later: [Trip]) -> Bool {
+  claim result == every added in earlier.size..later.size {
+    @credit_left(later[added].booking.customer.id) >= 0
+  }
+
+  for added in earlier.size..later.size {
+    if @credit_of(later[added].booking.customer.id) < 0 { return false }
+  }
+
+  true
+}
+
+fn passes_audit(day: Day) -> Bool {
+  claim result
+
+  audit.fits_dock(day.lake.dock, day.trips)
+}
+
 // Returns how many times this trip is in its day's row.
 fn State.times_listed(self, found: DatedTrip) -> Int {
+  claim result == (@days.row(found.date)?.trips.count_of(found.trip) else 0)
+
   @days.read(found.date, day => day.trips.count(trip => trip == found.trip)) else 0
 }
 
@@ -96,23 +134,21 @@ pub State is saved_state.Stored {
       tx.keeps_rule("only a manager sets up a day or closes the lake", same_lake or is_manager)
     proved require kept_same_lake
 
-    only_own = all_trip_changes(before, after, (was, now) => {
-      now?.booking.customer.id == tx.user_id
-        or differs_only_in_boat(was, now)
-        // holds.stet
-        or (tx.user_id == "" and was?.status == :on_hold and now?.status == :canceled)
+    only_own = all_trip_lists(before, after, (earlier, later) => {
+      every index in 0..max(earlier.size, later.size) {
+        (was, now) = (earlier.get(index), later.get(index))
+        was == now
+          or now?.booking.customer.id == tx.user_id
+          or differs_only_in_boat(was, now)
+          // holds.stet
+          or (tx.user_id == "" and was?.status == :on_hold and now?.status == :canceled)
+      }
     })
 
     kept_only_own = tx.keeps_rule("a customer changes only their own trips", only_own or is_manager)
     proved require kept_only_own
 
-    has_history = all_trip_changes(before, after, (was, now) => match (was, now) {
-      (none, _) => true
-      (some(_), none) => false
-      (some(earlier), some(later)) =>
-        later.booking == earlier.booking and later.credited >= earlier.credited
-    })
-
+    has_history = all_trip_lists(before, after, keeps_history)
     kept_history =
       tx.keeps_rule("a booking is kept, and its credit is never taken back", has_history)
     proved require kept_history
@@ -128,11 +164,7 @@ pub State is saved_state.Stored {
       tx.keeps_rule("a canceled trip is set aside once, and stays as it was", only_moved)
     proved require kept_only_moved
 
-    is_covered = all_trip_changes(before, after, (was, now) => match (was, now) {
-      (none, some(added)) => after.credit_of(added.booking.customer.id) >= 0
-      _ => true
-    })
-
+    is_covered = all_trip_lists(before, after, (earlier, later) => after.covers(earlier, later))
     kept_is_covered = tx.keeps_rule("nobody spends credit that they don't have", is_covered)
     proved require kept_is_covered
 
@@ -145,7 +177,7 @@ pub State is saved_state.Stored {
     proved require kept_is_small
 
     has_room = days.all_changes(before.days, (_, _, now) => match now {
-      some(day) => audit.fits_dock(day.lake.dock, day.trips)
+      some(day) => passes_audit(day)
       none => true
     })
 

@@ -132,6 +132,11 @@ pub spec fn Trip.is_same_but_for_boat(self, other: Trip) -> Bool {
     and @credited == other.credited
 }
 
+// The minutes that this trip has credited to a customer, less those that they spent on it.
+pub spec fn Trip.credit_left(self, customer_id: Str) -> Int {
+  if @booking.customer.id == customer_id { @credited - @booking.credit_used } else { 0 }
+}
+
 // It's the same booking as `was`, and has lost none of its credit.
 pub spec fn Trip.follows(self, was: Trip) -> Bool {
   @booking == was.booking and @credited >= was.credited
