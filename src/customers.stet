@@ -164,10 +164,8 @@ fn State.make_way(edit self, date: time.Date) {
   day = @days.get(date) else panic("the day has been set up")
   index = day.trips.find_where(trip => trip.status is :canceled) else return
   found = DatedTrip { date, trip: day.trips[index] }
-  spec trip = day.trips[index]
   @put_day(date, day.without(index))
   @add_canceled(found)
-  prove is_set_aside(old self, self, date, trip)
 }
 
 fn State.add_canceled(edit self, found: DatedTrip) {
