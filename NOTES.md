@@ -45,7 +45,8 @@
   has the first claim on it.
 - Boats make room only for a trip that would otherwise be canceled or on hold, and only at the time
   that it was promised. If not all can be spared, the same order applies: parties that are being
-  briefed, and then whoever booked first.
+  briefed, and then whoever booked first. A party that has given way, even during its briefing, has no
+  claim on a berth that's freed for another trip.
 - "No other trip has to move" is measured from the plan in which no boat makes room. The one exception
   is a trip that gave way into the lost trip's time: it goes back to its own, if there's room for both.
 - Boats that make room come in no sooner than they need to. They keep their order as far as minimums
@@ -76,7 +77,8 @@
 - Customers aren't sent messages. They read their trips, and the manager gets the list of changes.
 - Rain checks can be spent at once, on any day, and never expire.
 - Boat numbers in the running order may change until a party's briefing begins.
-- A day's dock can't be changed once it has a booking, even a canceled one, and its hours can't span a change of the clocks.
+- A day's dock can't be changed once it has a booking, even a canceled one, and its hours can't span a
+  change of the clocks.
 - A day has at most 200 boats, 20 berths and 500 trips. A trip that's on hold or over counts, but not
   one that's canceled, by its customer or by a storm. Each dock job takes 1 to 120 minutes.
 - A customer has at most 20 bookings on a day, counting canceled ones.

@@ -123,6 +123,7 @@ pub fn State.book(edit self, date: time.Date, booking: Booking, now: Int) {
     }
   }
 
+  // The proofs of `State.rules` need these two.
   claim if succeeds {
     @credit_left(booking.customer.id)
       == (old self).credit_left(booking.customer.id) - booking.credit_used

@@ -95,6 +95,23 @@ test "a boat that provides nothing anyway comes in early, in place of one that w
     == ["recalled 10:00-12:50 +240", "confirmed 12:00-13:00 +0", "recalled 10:30-12:55 +95"]
 }
 
+// Both berths go to the recalled boats at 13:00, when Bob and Di were to land.
+test "a party that's being briefed and can get by still gives way, while another trip is spared" {
+  var day = booked_day(sample_dock(4), [
+    ann(),
+    sample_booking("cy", "10:30", 240, min_minutes: 60),
+    bob(50),
+    sample_booking("di", "12:30", 30),
+  ])
+  day.close(at("13:00"), at("14:00"), at("11:55"))
+  expect outcomes(day) == [
+    "recalled 10:00-13:00 +60",
+    "recalled 10:30-12:55 +95",
+    "confirmed 12:00-12:55 +5",
+    "confirmed 12:30-13:00 +0",
+  ]
+}
+
 test "a spared trip stays spared when the closure is changed" {
   var day = narrow_day([ann(), bob()])
   day.close(at("13:00"), none, at("11:00"))

@@ -4,6 +4,8 @@ import random { Rng }
 import ./day { Day }
 import ./dock { Dock, Slot }
 import ./lake { Lake }
+import ./planner
+import ./recalls
 import ./samples { booking_for, first_changeable }
 import ./trip { Terms, Trip }
 import ./audit
@@ -127,10 +129,12 @@ fn check_bystanders(before: Day, after: Day) {
 }
 
 // A party that's being briefed, for a trip that no closure touches, keeps its very slot. Only boats
-// on the water and other such parties can crowd it out.
+// on the water and other such parties can crowd it out. Those count as they were before any boat
+// made room, since boats don't make room for a party that can get by with another slot.
 fn check_briefings(before: Day, after: Day, now: Int) {
   dock = after.lake.dock
-  begun = after.trips.filter(trip => {
+  plain = planner.replan(after.lake, recalls.recall_boats(after.lake, before.trips, now), now)
+  begun = plain.to_trips().filter(trip => {
     is_on_plan(trip) and trip.slot.launch - dock.briefing_minutes < now
   })
 
