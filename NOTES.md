@@ -1,13 +1,13 @@
 # Notes
 
 ## Open questions about the spec
-- **May a trip that the storm hit lose a few more minutes, to spare one that it missed?** Not today,
-  since no other trip may have to move. With one berth and a closure from 13:00, a recalled boat lands
-  at 13:00 and displaces a 12:00–12:57 trip. If a third trip is then cut short to land at 12:55, it
-  keeps that time, and the 12:00 trip is canceled.
-- **May a recalled boat land later, to spare a trip?** It may today, if landing sooner wouldn't do and
-  the four conditions in README.md hold. So a boat that's out after the closure begins anyway may wait
-  for a later landing, but never past the last boat's, or past when it was last due.
+- **Should a trip on hold keep offers out of the time that it was promised?** It doesn't today, just as
+  it doesn't keep bookings out. An open offer is withdrawn before holds are planned, so it costs them
+  nothing. But one that has been accepted is an ordinary trip, which may be in a hold's way if the
+  closure is then called off.
+- **Should a customer who has 20 bookings on a day get offers?** Not today, since an offer counts toward
+  their 20 and so do canceled trips. Someone who loses 20 trips gets no offer, and someone who loses 15
+  gets five.
 
 ## Rules that must always hold
 1. No boat is launched while the lake is closed.
@@ -32,6 +32,10 @@
 14. A storm that misses my trip never takes it from me when the recalled boats could have made room, at
    no cost to a minimum, to another waiting trip or to clearing the lake.
 15. Other people's canceled bookings never stop me from booking, or the manager from closing the lake.
+16. While my offer is open and my credit covers it, accepting gets me exactly that time, and only once.
+17. An offer never costs anyone their trip, and spends none of my credit unless I accept it.
+18. Once no closure touches the time that my trip on hold was last promised, and I can still be briefed
+    for it, my trip is never canceled to make room for one that a closure touches.
 
 ## Other rules
 - The service takes no money. It counts only minutes, and takes a booking's minutes as paid. Whoever
@@ -49,6 +53,10 @@
   claim on a berth that's freed for another trip.
 - "No other trip has to move" is measured from the plan in which no boat makes room. The one exception
   is a trip that gave way into the lost trip's time: it goes back to its own, if there's room for both.
+- A trip that the storm hit never loses more minutes to spare one that it missed. If it has been planned
+  into the time of a trip that lost its berth to a recall, it keeps that time, and that trip stays lost.
+- A recalled boat may land later to spare a trip, if landing sooner wouldn't do and the four conditions
+  in README.md hold. It never lands after the last boat would have, or after it was last due.
 - Boats that make room come in no sooner than they need to. They keep their order as far as minimums
   allow, but one that provides nothing anyway comes in early before one that would lose minutes.
 - A closure includes its `from` and not its `until`, so a boat may be due back as it begins, or launch
@@ -69,7 +77,11 @@
   trips launch unless the manager closes that day too.
 - A trip on hold is planned again only when the manager adds or changes a closure. It isn't offered a
   time that another customer gives up.
-- A short closure still ends the trips that it catches on the water. A recalled trip isn't relaunched.
+- A trip on hold that the storm turns out to miss gets its promised time back, unless a confirmed trip,
+  a recalled boat or a hold that was booked earlier has it. It then chooses another time that its
+  customer accepts ahead of the trips that a closure touches.
+- A short closure still ends the trips that it catches on the water. A recalled party goes out again
+  only by booking, or by accepting an offer.
 - The service takes it that the dock follows the running order. Nobody reports launches, late returns
   or no-shows, and a trip that's over stays `confirmed`.
 - Free times are public, so anyone can tell when the dock is busy, but not who has booked or on what
@@ -79,10 +91,20 @@
 - Boat numbers in the running order may change until a party's briefing begins.
 - A day's dock can't be changed once it has a booking, even a canceled one, and its hours can't span a
   change of the clocks.
-- A day has at most 200 boats, 20 berths and 500 trips. A trip that's on hold or over counts, but not
-  one that's canceled, by its customer or by a storm. Each dock job takes 1 to 120 minutes.
-- A customer has at most 20 bookings on a day, counting canceled ones.
+- A day has at most 200 boats, 20 berths and 500 trips. An open offer counts, as does a trip that's on
+  hold or over, but not one that's canceled, by its customer or by a storm. Each dock job takes 1 to 120
+  minutes.
+- A customer has at most 20 bookings on a day, counting canceled ones and open offers.
 - A canceled trip keeps its id, its rain check and its place in its customer's list, which goes by date
   and then by the order of booking.
 - Lost time is shared in steps of 5% of a trip, or of 10%, 25% or 50% when over 75, 150 or 250 trips
   may move. What's left over is then handed back to the minute.
+- A trip qualifies for an offer if a storm canceled it, its hold expired, or it has left and has minutes
+  credited. One that its customer canceled doesn't, even while it was on hold, and nor does one that was
+  canceled before offers existed. Asking to cancel a trip that a storm has canceled changes nothing.
+- A trip gets one offer, on its own day. One that's declined or lapses counts, and one that's withdrawn
+  doesn't. A make-up trip that a storm takes qualifies in its own right.
+- An offer is open until the clock shows its `answer_by`. If the clock is set back, it's open again,
+  unless the day has since had a booking, a round or a change to its closures.
+- Any closure that's added or changed withdraws all of the day's open offers, even if it touches none of
+  them or its `until` stays the same. Their trips are listed in `changed`. One that's refused doesn't.
