@@ -64,7 +64,8 @@ pub spec fn keeps_usable_slot(lake: Lake, trips: [Trip], entry: Entry, now: Int)
 }
 
 // Starts with each waiting trip in the slot that it was promised, if that's still usable. If a
-// recall leaves too few berths, the parties that are being briefed keep theirs first.
+// recall leaves too few berths, the parties that are being briefed keep theirs first. Trips on hold
+// come last, since another trip may have been given their time.
 pub fn Draft.new(lake: Lake, trips: [Trip], now: Int) -> Draft {
   proved require every trip in trips {
     if trip.has_launched(now) { lake.suits(trip) }
@@ -112,7 +113,26 @@ pub fn Draft.new(lake: Lake, trips: [Trip], now: Int) -> Draft {
     entries[index].slot = trip.slot
   }
 
-  Draft { water: OpenWater(lake), now, traffic, entries }
+  var draft = Draft { water: OpenWater(lake), now, traffic, entries }
+  for index, trip in trips {
+    if trip.status is :on_hold { draft.try_slot(index, trip.slot) }
+  }
+
+  draft
+}
+
+// Gives a trip that has no place this very slot, if it could take it and there's room.
+pub fn Draft.try_slot(edit self, index: Size, slot: Slot) {
+  trip = @entries[index].trip
+  is_usable = @entries[index].slot is none
+    and trip.is_waiting(@now)
+    and trip.accepts(slot)
+    and trip.can_be_briefed(@water.lake.dock, slot.launch, @now)
+    and @water.lake.is_open_for(slot)
+    and @traffic.has_room_for(slot)
+  if not is_usable { return }
+  @traffic.add(slot)
+  @entries[index].slot = slot
 }
 
 pub fn Draft.trips(self) -> List<Trip> { @entries.map(entry => entry.trip) }

@@ -200,3 +200,31 @@ test "on a crowded day, no trip is shortened or delayed while there's room for i
     expect not longer.any(launch => terms.launch <= launch <= trip.latest_launch())
   }
 }
+
+test "leaving out `until` doesn't cost a trip that the storm misses" {
+  var day = booked_day(Dock { ..sample_dock(1, berths: 1), dusk: at("20:00") }, [
+    sample_booking("ann", "13:00", 120, max_delay: 120),
+    sample_booking("bob", "15:30", 60),
+  ])
+  day.close(at("13:00"), each(none, some(at("14:30"))), at("08:00"))
+  day.reopen(0, at("14:30"), at("08:00"))
+  expect outcomes(day) == ["canceled +120", "confirmed 15:30-16:30 +0"]
+}
+
+test "a trip on hold that the storm misses still gives way, within its customer's limits" {
+  var day = booked_day(Dock { ..sample_dock(1, berths: 1), dusk: at("20:00") }, [
+    sample_booking("ann", "13:00", 120, max_delay: 120),
+    sample_booking("bob", "15:30", 60, max_delay: 90),
+  ])
+  day.close(at("13:00"), none, at("08:00"))
+  day.reopen(0, at("14:30"), at("08:00"))
+  expect outcomes(day) == ["confirmed 14:30-16:30 +0", "confirmed 17:00-18:00 +0"]
+}
+
+test "a trip on hold doesn't take its time back from a trip that has been booked into it" {
+  var day = booked_day(sample_dock(1), [sample_booking("ann", "13:00", 120)])
+  day.close(at("14:00"), none, at("08:00"))
+  day.book(sample_booking("bob", "13:00", 60), at("08:00"))
+  day.reopen(0, 0, at("08:00"))
+  expect outcomes(day) == ["canceled +120", "confirmed 13:00-14:00 +0"]
+}
