@@ -147,6 +147,19 @@ pub fn Draft.can_go_as_promised(self, index: Size) -> Bool {
     and @water.lake.is_open_for(trip.slot)
 }
 
+// Returns this draft without the places of the trips whose promised times a closure touches.
+pub fn Draft.without_touched(self) -> Draft {
+  var traffic = copy @traffic, entries = copy @entries
+  for edit entry in entries {
+    slot = entry.slot else continue
+    if @water.lake.is_open_for(entry.trip.slot) { continue }
+    traffic.remove(slot)
+    entry.slot = none
+  }
+
+  Draft { water: @water, now: @now, traffic, entries }
+}
+
 // Returns this draft with the boats on the water as they are in `trips`, and with the trips in
 // `kept` in the slots that they were promised. It's none if that wouldn't fit.
 pub fn Draft.with_promises_kept(self, trips: [Trip], kept: [Size]) -> Draft? {

@@ -58,7 +58,31 @@ pub fn replan(lake: Lake, trips: [Trip], now: Int) -> Draft {
 
   // On a crowded day, the searches may have run out just after a move made room for another trip.
   best.use_up_gaps()
-  best
+  put_missed_holds_first(best)
+}
+
+// A trip on hold that the storm missed may have found its promised time taken, and so have been
+// planned like any other. If that left it without a place, it takes one from the trips that a
+// closure touches. This ends, since each round but the last finds a place for another such trip.
+fn put_missed_holds_first(planned: Draft) -> Draft {
+  var best = copy planned
+  loop {
+    var next = best.without_touched()
+    bare = next.slots()
+    for index, entry in best.entries {
+      if entry.trip.status is :on_hold and entry.slot is none and best.can_go_as_promised(index) {
+        next.place(index, entry.trip.booking.terms.min_minutes)
+      }
+    }
+
+    if next.slots() == bare { return best }
+    for index, entry in best.entries {
+      if entry.slot is some(slot) { next.try_slot(index, slot) }
+    }
+
+    next.use_up_gaps()
+    best = next
+  }
 }
 
 // Drafts the day by moving only the trips in `order`, which take turns in that order.

@@ -228,3 +228,16 @@ test "a trip on hold doesn't take its time back from a trip that has been booked
   day.reopen(0, 0, at("08:00"))
   expect outcomes(day) == ["canceled +120", "confirmed 13:00-14:00 +0"]
 }
+
+// Cy's booking takes the start of Bob's time. After that there's room for either Ann or Bob.
+test "a trip on hold that can't have its own time still comes before one that the storm hit" {
+  var day = booked_day(sample_dock(1), [
+    sample_booking("ann", "15:00", 30, max_delay: 30),
+    sample_booking("bob", "11:30", 180, max_delay: 240, min_minutes: 120),
+  ])
+  day.close(at("13:00"), none, at("08:00"))
+  day.close(at("14:30"), at("15:30"), at("08:00"))
+  day.book(sample_booking("cy", "11:30", 90), at("08:00"))
+  day.reopen(0, 0, at("08:00"))
+  expect outcomes(day) == ["canceled +30", "confirmed 15:30-17:59 +31", "confirmed 11:30-13:00 +0"]
+}

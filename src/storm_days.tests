@@ -15,6 +15,10 @@ fn is_closed(lake: Lake, minute: Int) -> Bool {
   lake.closures.any(closure => closure.from <= minute < (closure.until else 9999))
 }
 
+fn is_touched(lake: Lake, slot: Slot) -> Bool {
+  any minute in slot.launch..slot.back { is_closed(lake, minute) }
+}
+
 fn is_on_plan(trip: Trip) -> Bool { trip.status is :confirmed | :recalled }
 
 // Returns how many boats and berths a trip with these times uses in this minute.
@@ -26,12 +30,11 @@ fn use_at(dock: Dock, launch: Int, back: Int, minute: Int) -> (Int, Int) {
   (if has_boat { 1 } else { 0 }, if has_berth { 1 } else { 0 })
 }
 
-// Returns how many boats and berths are spare in each minute, if one trip is left out.
-fn spare(day: Day, without: Int = -1) -> List<(Int, Int)> {
-  dock = day.lake.dock
+// Returns how many boats and berths are spare in each minute, if some trips are left out.
+fn spare(dock: Dock, trips: [Trip], without: [Int] = []) -> List<(Int, Int)> {
   var left: List<(Int, Int)> = List.filled(dock.dusk + 20, (Int(dock.boats), Int(dock.berths)))
-  for index, trip in day.trips {
-    if index == without or not is_on_plan(trip) { continue }
+  for index, trip in trips {
+    if without.has(index) or not is_on_plan(trip) { continue }
     for minute in 0..left.size {
       (boats, berths) = use_at(dock, trip.slot.launch, trip.slot.back, minute)
       left[minute] = (left[minute].0 - boats, left[minute].1 - berths)
@@ -57,7 +60,7 @@ fn could_go(lake: Lake, left: [(Int, Int)], launch: Int, back: Int, now: Int) ->
 }
 
 fn check_rules(day: Day) {
-  expect spare(day).all(((boats, berths)) => boats >= 0 and berths >= 0)
+  expect spare(day.lake.dock, day.trips).all(((boats, berths)) => boats >= 0 and berths >= 0)
   expect audit.fits_dock(day.lake.dock, day.trips)
   for trip in day.trips {
     terms = trip.booking.terms
@@ -102,7 +105,7 @@ fn check_nothing_is_wasted(before: Day, after: Day, now: Int) {
     is_unchanged = trip.status is :confirmed and trip.slot == was.slot
     if was.status is :canceled or trip.status is :recalled or is_unchanged { continue }
 
-    left = spare(after, without: index)
+    left = spare(after.lake.dock, after.trips, without: [index])
     terms = was.booking.terms
     has = if trip.status is :confirmed { trip.provided } else { 0 }
     for launch in was.slot.launch..=terms.launch + terms.max_delay {
@@ -119,11 +122,38 @@ fn check_nothing_is_wasted(before: Day, after: Day, now: Int) {
 fn check_bystanders(before: Day, after: Day) {
   if after.trips.any(trip => trip.status is :recalled) { return }
   for index, was in before.trips {
-    is_touched = List
-      .filled_by(was.provided, i => was.slot.launch + i)
-      .any(minute => is_closed(after.lake, minute))
-    if was.status is :confirmed and not is_touched {
+    if was.status is :confirmed and not is_touched(after.lake, was.slot) {
       expect after.trips[index].status is :confirmed
+    }
+  }
+}
+
+// Returns the trips as they would be if no recalled boat made room.
+fn plain_plan(before: Day, after: Day, now: Int) -> List<Trip> {
+  planner.replan(after.lake, recalls.recall_boats(after.lake, before.trips, now), now).to_trips()
+}
+
+// A trip on hold that the storm missed is left without a place only if it would have none even
+// without the waiting trips that a closure touches. The boats count as they were first recalled,
+// since no trip has to move for a berth that they free.
+fn check_holds(before: Day, after: Day, now: Int) {
+  touched = List.filled_by(before.trips.size, index => index).filter(index => {
+    was = before.trips[index]
+    is_touched(after.lake, was.slot) and not (is_on_plan(was) and was.slot.launch < now)
+  })
+
+  left = spare(after.lake.dock, plain_plan(before, after, now), without: touched)
+  for index, was in before.trips {
+    is_missed = was.status is :on_hold
+      and not touched.has(index)
+      and was.slot.launch - after.lake.dock.briefing_minutes >= now
+    if not is_missed or is_on_plan(after.trips[index]) { continue }
+
+    terms = was.booking.terms
+    for launch in was.slot.launch..=terms.launch + terms.max_delay {
+      for minutes in terms.min_minutes..=was.provided {
+        expect not could_go(after.lake, left, launch, launch + minutes, now)
+      }
     }
   }
 }
@@ -133,8 +163,7 @@ fn check_bystanders(before: Day, after: Day) {
 // made room, since boats don't make room for a party that can get by with another slot.
 fn check_briefings(before: Day, after: Day, now: Int) {
   dock = after.lake.dock
-  plain = planner.replan(after.lake, recalls.recall_boats(after.lake, before.trips, now), now)
-  begun = plain.to_trips().filter(trip => {
+  begun = plain_plan(before, after, now).filter(trip => {
     is_on_plan(trip) and trip.slot.launch - dock.briefing_minutes < now
   })
 
@@ -177,7 +206,7 @@ fn try_booking(edit day: Day, edit rng: Rng, now: Int) {
     min_minutes: 1 + rng.below(minutes),
   }
 
-  is_free = could_go(day.lake, spare(day), launch, launch + minutes, now)
+  is_free = could_go(day.lake, spare(day.lake.dock, day.trips), launch, launch + minutes, now)
   count = day.trips.size
   day.book(booking_for("{count}", terms), now) catch _ {}
   expect (day.trips.size > count) == is_free
@@ -215,6 +244,7 @@ test "every rule holds through a day of storms" (seed: u64) {
 
         check_nothing_is_wasted(before, day, first_changeable(before, now))
         check_bystanders(before, day)
+        check_holds(before, day, first_changeable(before, now))
         check_briefings(before, day, first_changeable(before, now))
       }
     }
@@ -244,5 +274,39 @@ test "a recall takes a berth from a party that's being briefed only if it has to
     from = now + 1 + rng.below(10)
     day.close(from, from + 1, now)
     check_briefings(booked, day, first_changeable(booked, now))
+  }
+}
+
+// New bookings take some of the time that the holds were promised, so not all of them get it back.
+// They then compete with the trips that a second, later closure touches.
+test "a trip on hold that the storm missed comes before the trips that it hit" (seed: u64) {
+  var rng = random.new(seed)
+  for _ in 0..10 {
+    var day = Day(random_dock(edit rng))
+    from = 15 + rng.below(15)
+    for number in 0..20 {
+      minutes = 5 + rng.below(15)
+      launch = from - 8 + rng.below(35)
+      terms = Terms {
+        launch,
+        minutes,
+        max_delay: rng.below(50),
+        min_minutes: minutes - rng.below(3),
+      }
+
+      day.book(booking_for("{number}", terms), -5) catch _ {}
+    }
+
+    now = rng.below(from)
+    day.close(from, none, now)
+    for _ in 0..100 { try_booking(edit day, edit rng, now) }
+    day.close(from + 15, from + 16 + rng.below(15), now)
+
+    before = copy day
+    day.reopen(0, from + rng.below(2) * rng.below(5), now)
+    check_rules(day)
+    check_nothing_is_wasted(before, day, first_changeable(before, now))
+    check_bystanders(before, day)
+    check_holds(before, day, first_changeable(before, now))
   }
 }
