@@ -188,6 +188,7 @@ pub fn Day.cancel(edit self, index: Size, now: Int) {
   claim @lake == old @lake and @trips.size == old @trips.size
   claim every other, was in old @trips { other == index or @trips[other] == was }
   claim if succeeds { @trips[index].status is :canceled } else { @trips == old @trips }
+  claim @trips[index].is_lost_to_storm == (old @trips)[index].is_lost_to_storm
 
   match @trips[index].status {
     :canceled => return
@@ -300,14 +301,14 @@ pub fn Day.expire_holds(edit self, now: Int) {
   claim @lake == old @lake and @trips.size == old @trips.size
   claim every index, was in old @trips {
     if was.status is :on_hold and not could_still_go(@lake.dock, was, now) {
-      @trips[index].status is :canceled
+      @trips[index].status is :canceled and @trips[index].is_lost_to_storm
     } else {
       @trips[index] == was
     }
   }
 
   for edit trip in @trips {
-    if trip.status is :on_hold and now >= trip.expires(@lake.dock) { trip.cancel() }
+    if trip.status is :on_hold and now >= trip.expires(@lake.dock) { trip.lose_to_storm() }
   }
 }
 

@@ -160,3 +160,33 @@ test "a trip that a storm cancels stops counting, but not one that's on hold or 
   day.book(sample_booking("ann", "12:30", 1), at("12:00"))
   expect day.book(sample_booking("ann", "12:30", 1), at("12:00")) fails :too_many_trips
 }
+
+fn owed_at(day: Day, time: Str) -> List<Text> {
+  day.trips.filter(trip => trip.is_owed_time(at(time))).map(trip => trip.booking.id)
+}
+
+test "a trip is owed time if a storm cancels it or its hold expires, but not if its customer does" {
+  var day = booked_day(sample_dock(4, berths: 4), [
+    sample_booking("ann", "12:00", 60),
+    sample_booking("bo", "12:00", 60, max_delay: 60),
+    sample_booking("cy", "12:00", 60, max_delay: 60),
+    sample_booking("di", "12:00", 60),
+  ])
+  day.cancel(3, at("11:00"))
+  day.close(0, none, at("11:55"))
+  for index in [0, 2] { day.cancel(index, at("12:00")) }
+  expect owed_at(day, "12:00") == ["ann"]
+
+  day.expire_holds(at("12:51"))
+  expect owed_at(day, "12:51") == ["ann", "bo"]
+}
+
+test "a trip that sails is owed the minutes that it lost once it has left" {
+  var day = booked_day(sample_dock(3), [
+    sample_booking("ann", "10:00", 180, min_minutes: 60),
+    sample_booking("bo", "11:15", 60, min_minutes: 30),
+    sample_booking("cy", "10:00", 30),
+  ])
+  day.close(at("12:00"), at("14:00"), at("11:00"))
+  expect owed_at(day, "11:14") == ["ann"] and owed_at(day, "11:15") == ["ann", "bo"]
+}

@@ -298,7 +298,7 @@ pub fn Draft.to_trips(self) -> List<Trip> {
       trip.move_to(slot)
     } else if trip.is_waiting(@now) {
       can_wait = @water.lake.awaits_reopening() and @now < trip.expires(@water.lake.dock)
-      if can_wait { trip.hold() } else { trip.cancel() }
+      if can_wait { trip.hold() } else { trip.lose_to_storm() }
     }
 
     trip

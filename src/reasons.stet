@@ -73,7 +73,7 @@ pub spec fn is_fair_move(lake: Lake, was: Trip, trip: Trip, plan: [Slot?], now: 
     (_, :confirmed) =>
       is_allowed(lake, was, trip.slot, now) and has_no_better(lake, was, trip.slot, plan, now)
     (_, :on_hold) => has_no_place(lake, was, plan, now) and has_hope and trip.slot == was.slot
-    (_, :canceled) => has_no_place(lake, was, plan, now) and not has_hope
+    (_, :canceled) => has_no_place(lake, was, plan, now) and not has_hope and trip.is_lost_to_storm
     (_, :recalled) => false
   }
 }

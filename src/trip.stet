@@ -27,6 +27,8 @@ pub type Trip {
   pub readonly provided: Minute,
   pub readonly credited: Minute,
   pub readonly boat: Boats = 1,  // its number, which the Day chooses
+  // A closure canceled it, or its hold expired. Builds from before offers didn't record that.
+  pub readonly is_lost_to_storm: Bool = false,
 }
   // **Every minute is accounted for.**
   claim @booking.terms.minutes == @provided + @credited
@@ -36,6 +38,7 @@ pub type Trip {
     :recalled => @provided <= @slot.back - @slot.launch
     :canceled => @provided == 0
   }
+  claim not @is_lost_to_storm or @status is :canceled
   // **Never too short.** With the claim above, only a canceled or recalled trip can provide
   // nothing.
   claim @provided == 0 or @provided >= @booking.terms.min_minutes
@@ -122,6 +125,17 @@ pub fn Trip.cancel(edit self) {
   @provided = 0
 }
 
+pub fn Trip.lose_to_storm(edit self) {
+  @cancel()
+  @is_lost_to_storm = true
+}
+
+// Returns whether it qualifies for an offer of a make-up trip, if it hasn't had one. A boat has
+// left as soon as the clock shows its launch time.
+pub fn Trip.is_owed_time(self, clock_time: Int) -> Bool {
+  @is_lost_to_storm or (@has_launched(clock_time + 1) and @credited > 0)
+}
+
 pub fn Trip.give_boat(edit self, boat: Boats) { @boat = boat }
 
 pub spec fn Trip.is_same_but_for_boat(self, other: Trip) -> Bool {
@@ -130,6 +144,7 @@ pub spec fn Trip.is_same_but_for_boat(self, other: Trip) -> Bool {
     and @slot == other.slot
     and @provided == other.provided
     and @credited == other.credited
+    and @is_lost_to_storm == other.is_lost_to_storm
 }
 
 // The minutes that this trip has credited to a customer, less those that they spent on it.
