@@ -2,6 +2,7 @@
 import ./clock { ClockTime, Minute }
 import ./day { Day }
 import ./dock { Berths, Boats, Dock }
+import ./offer { Offer }
 import ./trip { Booking, Customer, Length, Terms }
 
 pub const yesterday = -1
@@ -65,5 +66,17 @@ pub fn outcomes(day: Day) -> List<Text> {
     }
 
     "{trip.status}{times} +{trip.credited}"
+  })
+}
+
+// The dock that the tests of offers use.
+pub fn narrow_dock(boats: Boats = 1, dusk: Str = "20:00") -> Dock {
+  Dock { ..sample_dock(boats, berths: 1), dusk: at(dusk) }
+}
+
+// Describes each offer by its trip and its times, as in "ann 13:00-15:00".
+pub fn described(offers: [Offer]) -> List<Text> {
+  offers.map(offer => {
+    "{offer.original.id} {ClockTime(offer.slot.launch)}-{ClockTime(offer.slot.back)}"
   })
 }

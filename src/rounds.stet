@@ -1,0 +1,89 @@
+// Chooses the offers of one round, in the time that a day's trips and earlier offers have left
+// free.
+import ./clock { Minute, minutes_per_day }
+import ./dock { Slot }
+import ./lake { Lake, OpenWater }
+import ./offer { Offer }
+import ./slot_search { longest_slot }
+import ./traffic { Traffic }
+import ./trip { Booking, Terms, Trip }
+
+// The least that's offered for a trip that already provides its minimum.
+const shortest_extra_trip = 30
+
+// What a customer may still be offered: their balance, and their quota of trips on the day. Their
+// open offers have been taken off both.
+pub data Allowance { minutes: Int, trips: Int }
+
+// `owed` has the trips that qualify, in the order of booking, and `allowances` has their customers,
+// by id. `places` is what's left of the day's quota.
+pub data Demand { owed: List<Trip>, allowances: Map<Text, Allowance>, places: Int }
+
+type Pass = as_booked | best_fit
+
+pub fn choose_offers(
+  lake: Lake,
+  take traffic: Traffic,
+  take demand: Demand,
+  answer_by: Minute,
+) -> List<Offer> {
+  water = OpenWater(lake)
+  var offers = List<Offer>(), has_offer = List.filled(demand.owed.size, false)
+  for (index, pass) in turns(demand.owed) {
+    if offers.size >= demand.places { break }
+    trip = demand.owed[index]
+    edit left = demand.allowances.get(trip.booking.customer.id)
+      else panic("each customer who is owed time has an allowance")
+    if has_offer[index] or left.trips <= 0 { continue }
+
+    slot = best_slot(water, traffic, trip, pass, left.minutes, answer_by) else continue
+    traffic.add(slot)
+    left.minutes -= slot.minutes()
+    left.trips -= 1
+    has_offer[index] = true
+    offers.push(Offer { original: trip.booking, slot, answer_by })
+  }
+
+  offers
+}
+
+// Each canceled trip first tries for its own time. Then every trip has a turn, beginning with those
+// that provide the smallest share of what was paid for.
+fn turns(owed: [Trip]) -> List<(Size, Pass)> {
+  var order = List.filled_by(owed.size, index => Size(index))
+  canceled = order.filter(index => owed[index].status is :canceled)
+  order.sort_with((one, other) => has_smaller_share(owed[one], owed[other]))
+  canceled.map(index => (index, Pass.as_booked)) + order.map(index => (index, Pass.best_fit))
+}
+
+fn has_smaller_share(one: Trip, other: Trip) -> Bool {
+  one.provided * other.booking.terms.minutes < other.provided * one.booking.terms.minutes
+}
+
+// Returns the longest slot that a trip may be offered for this much credit, and the earliest of
+// those.
+fn best_slot(
+  water: OpenWater,
+  traffic: Traffic,
+  trip: Trip,
+  pass: Pass,
+  credit: Int,
+  answer_by: Minute,
+) -> Slot? {
+  booked = trip.booking.terms
+  least = if trip.provided >= booked.min_minutes { shortest_extra_trip } else { booked.min_minutes }
+  (min_minutes, max_delay) = match pass {
+    :as_booked => (booked.minutes, 0)
+    :best_fit => (least, minutes_per_day - 1)
+  }
+
+  minutes = min(trip.credited, credit)
+  if minutes < min_minutes { return none }
+
+  // That's the slot that a trip on hold would get on these terms, once its party is free.
+  terms = Terms { launch: booked.launch, minutes, max_delay, min_minutes }
+  var wanted = Trip(Booking { ..trip.booking, terms, credit_used: 0 })
+  wanted.hold()
+  landed = if trip.sails() { water.lake.dock.landing_ends(trip.slot.back) } else { 0 }
+  longest_slot(water, traffic, wanted, minutes, max(answer_by, landed))
+}
