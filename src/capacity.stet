@@ -2,6 +2,7 @@
 // the code that plans, so that one mistake can't fool both.
 import ./clock { minutes_per_day }
 import ./dock { Dock, Slot }
+import ./offer { Offer }
 import ./trip { Trip }
 
 // Every boat has been landed and cleaned by this minute, since each of those jobs takes at most 2
@@ -28,6 +29,11 @@ pub spec fn plan_of(trips: [Trip]) -> [Slot?] {
   trips.map(trip => if trip.status is :confirmed | :recalled { some(trip.slot) } else { none })
 }
 
+// The plan as it would be if each of these offers were accepted.
+pub spec fn promised(trips: [Trip], offers: [Offer]) -> [Slot?] { plan_of(trips) + held_by(offers) }
+
+pub spec fn held_by(offers: [Offer]) -> [Slot?] { offers.map(offer => some(offer.slot)) }
+
 // The part of it that can't wait for a better time, since those boats have left.
 pub spec fn launched_in(trips: [Trip], now: Int) -> [Slot?] {
   trips.map(trip => if trip.has_launched(now) { some(trip.slot) } else { none })
@@ -49,19 +55,20 @@ pub spec fn fits(dock: Dock, plan: [Slot?]) -> Bool {
 }
 
 // The same test, in one pass. The store tests a Day's claims each time that it saves or loads one.
-pub fn is_within_limits(dock: Dock, trips: [Trip]) -> Bool {
-  claim result == fits(dock, plan_of(trips))
+pub fn is_within_limits(dock: Dock, trips: [Trip], offers: [Offer]) -> Bool {
+  claim result == fits(dock, promised(trips, offers))
   claim never panics
 
+  plan = trips.map(trip => if trip.sails() { some(trip.slot) } else { none })
+    + offers.map(offer => some(offer.slot))
   var boats = [0; end_of_work], berths = [0; end_of_work]
-  for index, trip in trips {
+  for index, slot in plan {
     invariant every minute in 0..end_of_work {
-      boats[minute] == boats_used(dock, plan_of(trips[..index]), minute)
-        and berths[minute] == berths_used(dock, plan_of(trips[..index]), minute)
+      boats[minute] == boats_used(dock, plan[..index], minute)
+        and berths[minute] == berths_used(dock, plan[..index], minute)
     }
 
-    if not trip.sails() { continue }
-    Slot { launch, back } = trip.slot
+    Slot { launch, back } = slot else continue
     briefing = max(dock.briefing_starts(launch), 0)
     for minute in briefing..dock.boat_is_ready(back) { boats[minute] += 1 }
     for minute in briefing..launch { berths[minute] += 1 }

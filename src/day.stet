@@ -1,13 +1,14 @@
 // One day's plan. `now` is always in minutes from this day's midnight, so it's negative on an
 // earlier day.
-part day_proofs
+part day_offers, day_proofs
 
 import server/store
-import ./capacity { fits, has_room, launched_in, part_uses_less, plan_of }
+import ./capacity { fits, has_room, launched_in, part_uses_less, plan_of, promised }
 import ./clock { Minute }
 import ./dock { Dock, Slot }
 import ./fleet
 import ./lake { Closure, Lake }
+import ./offer { Offer }
 import ./planner
 import ./reasons { could_still_go, is_brought_home, is_fair_replan, leaves_no_boat_out }
 import ./recalls
@@ -16,17 +17,31 @@ import ./traffic { Traffic }
 import ./trip { Booking, Length, Trip }
 
 // Quotas, which keep a day small enough to save and to replan at once. A canceled trip counts only
-// toward its customer's.
+// toward its customer's, and an open offer counts toward both.
 pub const max_trips = 500
 pub const max_trips_per_customer = 20
 
-pub type Day { pub readonly lake: Lake, pub readonly trips: List<Trip> = [] }
+pub type Day {
+  pub readonly lake: Lake,
+  pub readonly trips: List<Trip> = [],
+  // Those that haven't been answered, in the order that they were made. One that has lapsed is
+  // dropped as soon as its time may be given away, so setting the clock back can't promise that
+  // twice.
+  pub readonly offers: List<Offer> = [],
+}
   // **Safe on the water.** No launch, and no minute that's provided, falls within a closure, and
   // every boat is due back before dusk.
   // allow(slow-guard): a day has at most `max_trips`, and only a manager adds closures.
   claim every trip in @trips { @lake.suits(trip) }
-  // **Never overbooked.** At no minute are more boats or berths in use than there are.
-  claim capacity.is_within_limits(@lake.dock, @trips)
+  // **Never overbooked.** At no minute are more boats or berths in use than there are, even if
+  // every offer is accepted.
+  claim capacity.is_within_limits(@lake.dock, @trips, @offers)
+  // **An offer can be kept.** The lake is open for it, its briefing waits for the answer, and it
+  // has a place in the day's quota.
+  // allow(slow-guard): a day has at most `max_trips`, and only a manager adds closures.
+  claim every offer in @offers { can_be_kept(@lake, offer) }
+  claim @offers.is_empty()
+    or @trips.count(trip => trip.status is not :canceled) <= max_trips - @offers.size
   // **No boat is given to two parties at once.**
   // allow(slow-guard): a day has at most `max_trips`.
   claim fleet.have_own_boats(@lake.dock, @trips)
@@ -58,17 +73,22 @@ pub fn Day.new(dock: Dock) -> Day { Day { lake: Lake { dock } } }
 
 pub fn Day.change_dock(edit self, dock: Dock) {
   if dock == @lake.dock { return }
-  if not @trips.is_empty() { fail Refusal.has_bookings }
+  if not (@trips.is_empty() and @offers.is_empty()) { fail Refusal.has_bookings }
   @lake.dock = dock
 }
 
-fn Day.traffic(self) -> Traffic {
-  claim result.dock == @lake.dock and result.counts(plan_of(@trips))
+// The time that's in use, or that an open offer holds.
+pub spec fn Day.taken(self, now: Int) -> [Slot?] { promised(@trips, @open_offers(now)) }
+
+fn Day.traffic(self, now: Int) -> Traffic {
+  claim result.dock == @lake.dock and result.counts(@taken(now))
 
   var traffic = Traffic(@lake.dock)
   for trip in @trips {
     if trip.sails() { traffic.add(trip.slot) }
   }
+
+  for offer in @open_offers(now) { traffic.add(offer.slot) }
 
   traffic
 }
@@ -89,8 +109,8 @@ pub spec fn is_bookable(
 
 // Returns why a new trip can't go at this time, or none if it can.
 fn Day.refusal(self, traffic: Traffic, launch: Minute, minutes: Length, now: Int) -> Refusal? {
-  proved require traffic.dock == @lake.dock and traffic.counts(plan_of(@trips))
-  claim (result is none) == is_bookable(@lake, plan_of(@trips), launch, minutes, now)
+  proved require traffic.dock == @lake.dock and traffic.counts(@taken(now))
+  claim (result is none) == is_bookable(@lake, @taken(now), launch, minutes, now)
 
   if launch < @lake.dock.opens or launch + minutes >= @lake.dock.dusk { return :outside_hours }
   if @lake.dock.briefing_starts(launch) < now { return :too_late }
@@ -104,9 +124,9 @@ fn Day.refusal(self, traffic: Traffic, launch: Minute, minutes: Length, now: Int
 
 // Lists the times at which a trip of this length could be booked.
 pub fn Day.free_launches(self, minutes: Length, now: Int) -> List<Minute> {
-  claim result == bookable_launches(@lake, plan_of(@trips), minutes, now, @lake.dock.dusk)
+  claim result == bookable_launches(@lake, @taken(now), minutes, now, @lake.dock.dusk)
 
-  traffic = @traffic()
+  traffic = @traffic(now)
   var free = List<Minute>()
   for launch in @lake.dock.opens..@lake.dock.dusk {
     if @refusal(traffic, launch, minutes, now) is none { free.push(launch) }
@@ -132,11 +152,15 @@ pub spec fn bookable_launches(
 // Adds the trip at exactly the time that it asks for, or fails with a Refusal. `set_aside` is how
 // many canceled trips the customer has on this date that are no longer in `trips`.
 pub fn Day.book(edit self, booking: Booking, now: Int, set_aside: Size = 0) {
+  spec held = (old self).open_offers(now)
   claim succeeds
-    == (is_bookable(@lake, plan_of(old @trips), booking.terms.launch, booking.terms.minutes, now)
-      and (old @trips).count(trip => trip.status is not :canceled) < max_trips
-      and (old @trips).count(trip => trip.booking.customer.id == booking.customer.id) + set_aside
+    == (is_bookable(@lake, (old self).taken(now), booking.terms.launch, booking.terms.minutes, now)
+      and (old @trips).count(trip => trip.status is not :canceled) + held.size < max_trips
+      and (old @trips).count(trip => trip.booking.customer.id == booking.customer.id)
+          + held.count(offer => offer.original.customer.id == booking.customer.id)
+          + set_aside
         < max_trips_per_customer)
+  claim @offers == if succeeds { held } else { old @offers }
   claim @lake == old @lake
   claim @trips.size == old @trips.size + Int(succeeds)
   claim every index, was in old @trips { @trips[index].is_same_but_for_boat(was) }
@@ -154,19 +178,27 @@ pub fn Day.book(edit self, booking: Booking, now: Int, set_aside: Size = 0) {
   }
 
   Booking { customer, terms, .. } = booking
-  if @refusal(@traffic(), terms.launch, terms.minutes, now) is some(reason) { fail reason }
+  if @refusal(@traffic(now), terms.launch, terms.minutes, now) is some(reason) { fail reason }
 
-  standing = @trips.count(trip => trip.status is not :canceled)
-  theirs = @trips.count(trip => trip.booking.customer.id == customer.id) + set_aside
-  if standing >= max_trips or theirs >= max_trips_per_customer { fail Refusal.too_many_trips }
+  open = @open_offers(now)
+  theirs = @trips.count(trip => trip.booking.customer.id == customer.id)
+    + open.count(offer => offer.original.customer.id == customer.id)
+    + set_aside
+  if @places_left(now) <= 0 or theirs >= max_trips_per_customer { fail Refusal.too_many_trips }
+  @offers = open
   @trips.push(Trip(booking))
   fleet.assign_boats(edit @trips, @lake.dock, now)
+}
+
+fn Day.places_left(self, now: Int) -> Int {
+  max_trips - @trips.count(trip => trip.status is not :canceled) - @open_offers(now).size
 }
 
 // Returns the day without one of its canceled trips, which the caller has to keep somewhere else.
 pub fn Day.without(take self, index: Size) -> Day {
   proved require index < @trips.size and @trips[index].status is :canceled
   claim result.lake == old @lake
+    and result.offers == old @offers
     and result.trips == (old @trips)[..index] + (old @trips)[index + 1..]
   claim every id: Text {
     result.credit_left(id) == (old self).credit_left(id) - (old @trips)[index].credit_left(id)
@@ -176,7 +208,7 @@ pub fn Day.without(take self, index: Size) -> Day {
 
   var trips = take @trips
   _ = trips.remove(index)
-  Day { lake: take @lake, trips }
+  Day { lake: take @lake, trips, offers: take @offers }
 }
 
 // A customer may cancel until their briefing begins, and gets a rain check for the whole trip.
@@ -185,7 +217,7 @@ pub fn Day.cancel(edit self, index: Size, now: Int) {
   claim fails
     == ((old @trips)[index].status is :recalled
       or fleet.is_briefed(@lake.dock, (old @trips)[index], now))
-  claim @lake == old @lake and @trips.size == old @trips.size
+  claim @lake == old @lake and @trips.size == old @trips.size and @offers == old @offers
   claim every other, was in old @trips { other == index or @trips[other] == was }
   claim if succeeds { @trips[index].status is :canceled } else { @trips == old @trips }
   claim @trips[index].is_lost_to_storm == (old @trips)[index].is_lost_to_storm
@@ -202,14 +234,15 @@ pub fn Day.cancel(edit self, index: Size, now: Int) {
   @trips[index].cancel()
 }
 
-// Closes the lake, and rebuilds the day. What has happened can't change, so a closure that's given
-// a start in the past begins now.
+// Closes the lake, withdraws the offers and rebuilds the day. What has happened can't change, so a
+// closure that's given a start in the past begins now.
 pub fn Day.close(edit self, from: Minute, until: Minute?, clock_time: Int) {
   spec present = (old self).present(clock_time)
 
   // **A closure is refused only if it would end before it begins, or the day is over.**
   claim fails == (present >= @lake.dock.dusk or (until is some(end) and end <= max(from, present)))
   claim @lake.dock == old @lake.dock and @trips.size == old @trips.size
+  claim if succeeds { @offers.is_empty() }
   claim if succeeds {
     @lake.closures == old @lake.closures + [Closure { from: max(from, present), until }]
       and is_fair_replan(
@@ -234,14 +267,15 @@ pub fn Day.close(edit self, from: Minute, until: Minute?, clock_time: Int) {
   @rebuild(lake, now)
 }
 
-// Sets or changes when a closure ends, and rebuilds the day. A time in the past means now. A
-// closure that ends before it has begun is called off.
+// Sets or changes when a closure ends, withdraws the offers and rebuilds the day. A time in the
+// past means now. A closure that ends before it has begun is called off.
 pub fn Day.reopen(edit self, closure: Size, until: Minute?, clock_time: Int) {
   require closure < @lake.closures.size
   spec present = (old self).present(clock_time)
   spec was = (old @lake.closures)[closure]
   claim fails == (present >= @lake.dock.dusk or (was.until is some(end) and end < present))
   claim @lake.dock == old @lake.dock and @trips.size == old @trips.size
+  claim if succeeds { @offers.is_empty() }
   claim if succeeds {
     @lake.closures == (old @lake.closures).with_item_at(closure, Closure {
       from: was.from,
@@ -298,7 +332,7 @@ pub fn Day.next_expiry(self) -> Minute? {
 }
 
 pub fn Day.expire_holds(edit self, now: Int) {
-  claim @lake == old @lake and @trips.size == old @trips.size
+  claim @lake == old @lake and @trips.size == old @trips.size and @offers == old @offers
   claim every index, was in old @trips {
     if was.status is :on_hold and not could_still_go(@lake.dock, was, now) {
       @trips[index].status is :canceled and @trips[index].is_lost_to_storm
@@ -329,7 +363,7 @@ fn Day.rebuild(edit self, take lake: Lake, now: Int) {
   }
 
   proved require lake.dock == @lake.dock
-  claim @lake == old lake
+  claim @lake == old lake and @offers.is_empty()
   claim is_fair_replan(@lake, old @trips, (old self).first_recall(@lake, now), @trips, now)
   claim every index, was in old @trips {
     if was.sails() and was.slot.launch < now { is_brought_home(@lake, was, @trips[index], now) }
@@ -353,4 +387,5 @@ fn Day.rebuild(edit self, take lake: Lake, now: Int) {
 
   @trips = trips
   @lake = lake
+  @offers = []
 }

@@ -16,21 +16,23 @@ const shortest_extra_trip = 30
 pub data Allowance { minutes: Int, trips: Int }
 
 // `owed` has the trips that qualify, in the order of booking, and `allowances` has their customers,
-// by id. `places` is what's left of the day's quota.
-pub data Demand { owed: List<Trip>, allowances: Map<Text, Allowance>, places: Int }
+// by id.
+pub data Demand { owed: List<Trip>, allowances: Map<Text, Allowance> }
 
 type Pass = as_booked | best_fit
 
+// `places` is what's left of the day's quota.
 pub fn choose_offers(
   lake: Lake,
   take traffic: Traffic,
   take demand: Demand,
+  places: Int,
   answer_by: Minute,
 ) -> List<Offer> {
   water = OpenWater(lake)
   var offers = List<Offer>(), has_offer = List.filled(demand.owed.size, false)
   for (index, pass) in turns(demand.owed) {
-    if offers.size >= demand.places { break }
+    if offers.size >= places { break }
     trip = demand.owed[index]
     edit left = demand.allowances.get(trip.booking.customer.id)
       else panic("each customer who is owed time has an allowance")

@@ -18,7 +18,7 @@ fn offers_on(
 
   owed = day.trips.filter(trip => trip.is_owed_time(at(answer_by) - 1))
   allowances = Map.of(owed, trip => (trip.booking.customer.id, allowance))
-  described(choose_offers(day.lake, traffic, Demand { owed, allowances, places }, at(answer_by)))
+  described(choose_offers(day.lake, traffic, Demand { owed, allowances }, places, at(answer_by)))
 }
 
 // The lake was to be closed from 13:00 until 16:00, but that has been changed to `until`.

@@ -3,7 +3,8 @@ import ./clock { ClockTime, Minute }
 import ./day { Day }
 import ./dock { Berths, Boats, Dock }
 import ./offer { Offer }
-import ./trip { Booking, Customer, Length, Terms }
+import ./rounds { Allowance, Demand }
+import ./trip { Booking, Customer, Length, Terms, Trip }
 
 pub const yesterday = -1
 
@@ -79,4 +80,11 @@ pub fn described(offers: [Offer]) -> List<Text> {
   offers.map(offer => {
     "{offer.original.id} {ClockTime(offer.slot.launch)}-{ClockTime(offer.slot.back)}"
   })
+}
+
+// Makes a round for these trips, whose customers have credit and quota to spare.
+pub fn offer_to(edit day: Day, owed: [Trip], answer_by: Str, now: Str = "08:00") -> List<Text> {
+  allowances =
+    Map.of(owed, trip => (trip.booking.customer.id, Allowance { minutes: 9999, trips: 20 }))
+  described(day.make_offers(Demand { owed: copy owed, allowances }, at(answer_by), at(now)))
 }

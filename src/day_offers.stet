@@ -1,0 +1,27 @@
+// A day's offers of make-up trips.
+part of day
+
+import ./rounds { Demand }
+
+pub spec fn can_be_kept(lake: Lake, offer: Offer) -> Bool {
+  lake.is_clear(offer.slot.launch, offer.slot.back)
+    and offer.answer_by <= offer.slot.launch - lake.dock.briefing_minutes
+}
+
+pub fn Day.open_offers(self, now: Int) -> List<Offer> {
+  @offers.filter(offer => offer.is_open(now))
+}
+
+// Makes a round of offers and returns them, or fails with a Refusal.
+pub fn Day.make_offers(edit self, take demand: Demand, answer_by: Minute, now: Int) -> List<Offer> {
+  claim fails == (answer_by <= now)
+
+  // **A round moves no trip,** and leaves the open offers as they are.
+  claim @lake == old @lake and @trips == old @trips
+  claim if succeeds { @offers == (old self).open_offers(now) + result }
+
+  if answer_by <= now { fail Refusal.too_late }
+  made = rounds.choose_offers(@lake, @traffic(now), demand, @places_left(now), answer_by)
+  @offers = @open_offers(now) + made
+  made
+}

@@ -1,0 +1,86 @@
+import ./day { Day, max_trips }
+import ./dock { Dock }
+import ./samples { at, booked_day, described, narrow_dock, offer_to, outcomes }
+import ./samples { sample_booking, sample_dock, yesterday }
+
+// After a false alarm, Ann has until 12:30 to accept 13:00 to 15:00.
+fn day_with_offer(dock: Dock = narrow_dock()) -> Day {
+  var day = booked_day(dock, [sample_booking("ann", "13:00", 120, 20, min_minutes: 60)])
+  day.close(at("13:00"), at("16:00"), at("08:00"))
+  day.reopen(0, 0, at("08:00"))
+  expect offer_to(edit day, copy day.trips, "12:30") == ["ann 13:00-15:00"]
+  day
+}
+
+test "a round has to be answered later than now" {
+  var day = day_with_offer()
+  expect offer_to(edit day, [], each("09:59", "10:00"), now: "10:00") fails :too_late
+  expect offer_to(edit day, [], "10:01", now: "10:00").is_empty()
+}
+
+test "an offer holds a boat against bookings and free times, until the clock shows `answer_by`" {
+  var day = day_with_offer()
+  bob = sample_booking("bob", "14:00", 30)
+  expect day.book(bob, at("12:29")) fails :no_boat
+  expect not day.free_launches(30, at("12:29")).has(at("14:00"))
+  expect day.free_launches(30, at("12:30")).has(at("14:00"))
+  day.book(bob, at("12:30"))
+}
+
+test "an offer holds its berths" {
+  var day = day_with_offer(narrow_dock(2))
+  expect day.book(sample_booking("bob", each("13:09", "14:34"), 30), at("08:00")) fails :dock_busy
+  day.book(sample_booking("bob", "13:10", 30), at("08:00"))
+  expect described(day.open_offers(at("08:00"))) == ["ann 13:00-15:00"]
+}
+
+test "an offer holds its time against later rounds, until it lapses" {
+  var day = day_with_offer()
+  owed = copy day.trips
+  expect offer_to(edit day, owed, "12:40", now: "12:29") == ["ann 15:30-17:30"]
+  expect offer_to(edit day, owed, "12:40", now: "12:30") == ["ann 13:00-15:00"]
+}
+
+test "an offer whose time has been given away stays lapsed if the clock is set back" {
+  var day = day_with_offer()
+  day.book(sample_booking("bob", "14:00", 30), at("12:30"))
+  expect day.open_offers(at("12:00")).is_empty()
+}
+
+test "an offer counts toward its customer's quota while it's open" {
+  var day = day_with_offer()
+  expect day.book(sample_booking("ann", "18:00", 30), at("12:29"), 18) fails :too_many_trips
+  day.book(sample_booking("ann", "18:00", 30), at("12:30"), 18)
+}
+
+test "an offer counts toward the day's quota while it's open" {
+  var day = day_with_offer(Dock { ..sample_dock(200, berths: 20), dusk: at("23:00") })
+  for i in 1..max_trips {
+    day.book(sample_booking("{i / 20}", "{clock.ClockTime(540 + i)}", 30), yesterday)
+  }
+
+  expect offer_to(edit day, [day.trips[0]], "12:30").is_empty()
+  expect day.book(sample_booking("bob", "22:00", 30), at("12:29")) fails :too_many_trips
+  day.book(sample_booking("bob", "22:00", 30), at("12:30"))
+}
+
+test "a closure that's added or changed withdraws the offers, but not one that's refused" {
+  var day = day_with_offer()
+  expect day.close(at("10:00"), at("10:00"), at("08:00")) fails :ends_too_soon
+  expect day.offers.size == 1
+
+  if each(true, false) {
+    day.close(at("10:00"), at("10:01"), at("08:00"))
+  } else {
+    day.reopen(0, 0, at("08:00"))
+  }
+
+  expect day.offers.is_empty()
+}
+
+test "an offer doesn't keep a delayed trip out of its time" {
+  var day = day_with_offer()
+  day.book(sample_booking("bob", "11:00", 60, max_delay: 120), at("08:00"))
+  day.close(at("11:00"), at("13:00"), at("08:00"))
+  expect outcomes(day) == ["canceled +120", "confirmed 13:00-14:00 +0"]
+}
