@@ -26,12 +26,21 @@ pub ClockTime is FromText {
 
 pub fn ClockTime.new(minute: Minute) -> ClockTime { ClockTime { minute } }
 
-// Returns the lake's local time at `moment`, in minutes from midnight on `date`. That's negative on
-// an earlier day, and more than any Minute on a later one.
-pub fn minutes_into(date: time.Date, moment: Moment) -> Int {
+// What the lake's calendar and clock show.
+pub data LakeTime { date: time.Date, minute: Minute }
+
+pub fn LakeTime.new(moment: Moment) -> LakeTime {
   local = settings.Given<Zone>.get().to_local(moment)
-  time.days_between(date, local.date) * minutes_per_day + local.time.hour * 60 + local.time.minute
+  LakeTime { date: local.date, minute: local.time.hour * 60 + local.time.minute }
 }
+
+// Returns this time in minutes from midnight on `date`. That's negative on an earlier day, and more
+// than any Minute on a later one.
+pub fn LakeTime.minutes_into(self, date: time.Date) -> Int {
+  time.days_between(date, @date) * minutes_per_day + @minute
+}
+
+pub fn minutes_into(date: time.Date, moment: Moment) -> Int { LakeTime(moment).minutes_into(date) }
 
 // Returns whether the lake's clocks are put forward or back between these times, where a difference
 // of two Minutes wouldn't be the time that passed.

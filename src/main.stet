@@ -15,6 +15,7 @@ import ./access
 import ./accounts
 import ./day_routes
 import ./holds
+import ./offer_routes
 import ./privacy
 import ./state { database }
 import ./storm_routes
@@ -25,6 +26,7 @@ fn add_routes(edit router: http.Router<Text>) {
   day_routes.add_routes(edit router)
   trip_routes.add_routes(edit router)
   storm_routes.add_routes(edit router)
+  offer_routes.add_routes(edit router)
   holds.add_job(edit router)
   router.health("/healthz", () => true)
 }

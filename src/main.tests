@@ -240,6 +240,7 @@ fn set_up_customer(name: Str) -> Customer {
     staff: [meg],
     staff_only: [
       "PUT /days/:date", "/days/:date/closures/*", "/days/:date/running-order", "/dockhands/*",
+      "/days/:date/offers",
     ],
     leavers: [(spare, spare.new_request("POST", "/logout", ""))],
   }
@@ -356,5 +357,120 @@ test "bookings that race to take a canceled trip's place lose nobody's credit" w
     })
 
     for customer in customers { expect customer.get("/rain-checks").int_at("balance") == 120 }
+  })
+}
+
+// Sets up a day for the tests of offers, with one berth, and returns the manager.
+fn open_narrow_dock(day: Str = today, boats: Int = 1, dusk: Str = "20:00") -> TestClient {
+  meg = log_in("meg")
+  setup = json.object().put("opens", "09:00").put("dusk", dusk).put("boats", boats).put("berths", 1)
+  expect meg.put(day, setup.finish()).status() == 200
+  meg
+}
+
+// Closes the lake from 13:00 until 16:00, and then changes that to `until`.
+fn forecast(meg: TestClient, until: Str = "13:00", day: Str = today) {
+  number = meg.post("{day}/closures", `{"from":"13:00","until":"16:00"}`).int_at("closures.size")
+  reopening = json.object().put("until", until).finish()
+  expect meg.put("{day}/closures/{number}", reopening).status() == 200
+}
+
+// Returns the id of Ann's trip, which is left canceled with 120 minutes credited.
+fn false_alarm(meg: TestClient, ann: TestClient, day: Str = today) -> Text {
+  trip = `{"launch":"13:00","minutes":120,"min_minutes":60}`
+  id = ann.post("{day}/trips", trip).text_at("id")
+  forecast(meg, day: day)
+  id
+}
+
+// Describes each offer in a reply, as in "ann 13:00-15:00".
+fn offers_in(reply: Reply) -> List<Text> {
+  List.filled_by(reply.int_at("offers.size"), index => {
+    [customer, launch, back] = ["customer", "launch", "back"].map(
+      field => reply.text_at("offers.{index}.{field}")
+    ) else panic("there are three fields")
+    "{customer} {launch}-{back}"
+  })
+}
+
+fn round(meg: TestClient, answer_by: Str = "12:30", day: Str = today) -> List<Text> {
+  reply = meg.post("{day}/offers", json.object().put("answer_by", answer_by).finish())
+  expect reply.status() == 201
+  offers_in(reply)
+}
+
+fn balance(customer: TestClient) -> Int { customer.get("/rain-checks").int_at("balance") }
+
+test "a manager makes a round of offers, which dockhands can list" with scenarios {
+  with_server(() => {
+    (meg, ann, dan) = (open_narrow_dock(), sign_up("ann"), sign_up("dan"))
+    id = false_alarm(meg, ann)
+    _ = meg.put("/dockhands/dan", "")
+    expect dan.post("{today}/offers", `{"answer_by":"12:30"}`).status() == 403
+    expect meg.post("/days/2027-03-02/offers", `{"answer_by":"12:30"}`).status() == 404
+    expect meg.post("{today}/offers", `{"answer_by":"09:00"}`).text_at("error") == "too_late"
+
+    made = meg.post("{today}/offers", `{"answer_by":"12:30"}`)
+    offer = json.object()
+      .put("trip", id)
+      .put("customer", "ann")
+      .put("launch", "13:00")
+      .put("back", "15:00")
+      .put("answer_by", "12:30")
+    expect made.json_at("offers") == "[{offer.finish()}]" and round(meg).is_empty()
+    expect dan.get("{today}/offers").body == made.body
+    expect ann.get("{today}/offers").status() == 403
+
+    expect book(dan, `{"launch":"14:00","minutes":30}`).text_at("error") == "no_boat"
+    expect dan.get("{today}/running-order").int_at("jobs.size") == 0 and balance(ann) == 120
+  })
+}
+
+test "a withdrawn offer doesn't count, and a trip that its customer canceled gets none"
+    with scenarios {
+  with_server(() => {
+    (meg, ann, cy) = (open_narrow_dock(), sign_up("ann"), sign_up("cy"))
+    _ = cy.post("/trips/{book(cy, `{"launch":"10:00","minutes":60}`).text_at("id")}/cancel", "")
+    _ = false_alarm(meg, ann)
+    expect round(meg) == ["ann 13:00-15:00"]
+
+    _ = meg.post("{today}/closures", `{"from":"14:00","until":"15:00"}`)
+    expect offers_in(meg.get("{today}/offers")).is_empty()
+    expect round(meg) == ["ann 15:00-17:00"]
+  })
+}
+
+test "an offer fits the customer's balance, and a trip that gets none still qualifies"
+    with scenarios {
+  with_server(() => {
+    tomorrow = "/days/2027-03-02"
+    (meg, ann) = (open_narrow_dock(), sign_up("ann"))
+    _ = (open_narrow_dock(tomorrow), false_alarm(meg, ann))
+    spent = each(50, 61)
+    trip = json.object().put("launch", "10:00").put("minutes", 90).put("use_credit", spent)
+    id = ann.post("{tomorrow}/trips", trip.finish()).text_at("id")
+    if spent == 50 {
+      expect round(meg) == ["ann 13:00-14:10"]
+    } else {
+      expect round(meg).is_empty()
+      _ = ann.post("/trips/{id}/cancel", "")
+      expect round(meg) == ["ann 13:00-15:00"]
+    }
+  })
+}
+
+test "a customer's open offers on other days count against their balance, until they lapse"
+    with scenarios {
+  with_server(() => {
+    tomorrow = "/days/2027-03-02"
+    (meg, ann) = (open_narrow_dock(), sign_up("ann"))
+    _ = (open_narrow_dock(tomorrow), false_alarm(meg, ann), false_alarm(meg, ann, tomorrow))
+    _ = book(ann, `{"launch":"17:00","minutes":50,"use_credit":50}`)
+    expect round(meg) == ["ann 13:00-15:00"]
+
+    has_lapsed = each(false, true)
+    if has_lapsed { wait(210m) }
+    expect round(meg, day: tomorrow)
+      == [if has_lapsed { "ann 13:00-15:00" } else { "ann 13:00-14:10" }]
   })
 }

@@ -1,5 +1,5 @@
 // The stored data, and the rules that every change to it has to pass.
-part customers
+part customers, make_ups
 
 import time
 import server/saved_state { Tx }
@@ -21,11 +21,24 @@ pub DayIndexes is store.Indexes<time.Date, Day> {
   }
 }
 
-pub data CanceledIndexes { customer: store.Index<Text> }
+// The last three let a round of offers do without reading the trips that customers canceled.
+pub data CanceledIndexes {
+  customer: store.Index<Text>,
+  lost_on: store.Index<time.Date>,  // only those that a storm canceled
+  booked: store.Index<(time.Date, Text)>,
+  credit: store.Index<Text>,  // with the minutes that each trip adds to its customer's balance
+}
 
 pub CanceledIndexes is store.Indexes<Text, DatedTrip> {
   fn add_keys(edit self, _id: Text, found: DatedTrip) {
-    @customer.add(found.trip.booking.customer.id)
+    DatedTrip { date, trip } = found
+    @customer.add(trip.booking.customer.id)
+    if trip.is_lost_to_storm { @lost_on.add(date) }
+    @booked.add((date, trip.booking.customer.id))
+    @credit.add_amount(
+      trip.booking.customer.id,
+      trip.booking.terms.minutes - trip.booking.credit_used,
+    )
   }
 }
 
@@ -40,6 +53,8 @@ pub type State {
   pub days: store.Table<time.Date, Day, store.InMemory, DayIndexes> = store.Table(),
   // Canceled trips that have been set aside from their days to make way for new bookings, by id.
   pub canceled: store.Table<Text, DatedTrip, store.InMemory, CanceledIndexes> = store.Table(),
+  // The trips that have had their one offer, by id, with their dates.
+  pub offered: store.Table<Text, time.Date> = store.Table(),
   // When to look for expired holds on each day that has trips on hold.
   pub hold_checks: store.Table<time.Date, Moment, store.InMemory, CheckIndexes> = store.Table(),
 }
@@ -126,7 +141,7 @@ pub State is saved_state.Stored {
 
   fn rules(before: State, after: State, edit tx: Tx) {
     // A new table won't compile until it's listed here.
-    State { days, canceled, hold_checks: _ } = after
+    State { days, canceled, offered: _, hold_checks: _ } = after
 
     is_manager = tx.role >= access.manager_role
     same_lake = days.all_changes(before.days, (_, was, now) => was?.lake == now?.lake)

@@ -67,8 +67,10 @@ fn rebuild(
   tx.allow_when_full()  // A storm doesn't wait for a disk to be cleared.
   before = error.found(state.days.get(date))
   var day = copy before, changed = List<TripView>()
-  change(edit day, clock.minutes_into(date, tx.now)) catch Refusal(e) { fail refusals.to_error(e) }
+  now = clock.minutes_into(date, tx.now)
+  change(edit day, now) catch Refusal(e) { fail refusals.to_error(e) }
   state.days.put(date, day)
+  state.forget_offers(before.open_offers(now))
   holds.schedule(edit state, date, day)
 
   for index, trip in day.trips {
