@@ -12,6 +12,15 @@ pub fn Day.open_offers(self, now: Int) -> List<Offer> {
   @offers.filter(offer => offer.is_open(now))
 }
 
+// Returns the offer that's open for one of this customer's trips, if there is one.
+pub fn Day.offer_for(self, customer_id: Str, trip_id: Str, now: Int) -> Offer? {
+  @offers.first_where(offer => {
+    offer.original.customer.id == customer_id
+      and offer.original.id == trip_id
+      and offer.is_open(now)
+  })
+}
+
 // Makes a round of offers and returns them, or fails with a Refusal.
 pub fn Day.make_offers(edit self, take demand: Demand, answer_by: Minute, now: Int) -> List<Offer> {
   claim fails == (answer_by <= now)

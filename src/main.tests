@@ -474,3 +474,39 @@ test "a customer's open offers on other days count against their balance, until 
       == [if has_lapsed { "ann 13:00-15:00" } else { "ann 13:00-14:10" }]
   })
 }
+
+test "an offer shows on its trip until it lapses" with scenarios {
+  with_server(() => {
+    (meg, ann) = (open_narrow_dock(), sign_up("ann"))
+    id = false_alarm(meg, ann)
+    plain = ann.get("/trips/{id}").body
+    expect not plain.contains("offer") and round(meg).size == 1
+
+    wait(209m)
+    shown = `{"launch":"13:00","back":"15:00","answer_by":"12:30"}`
+    expect ann.get("/trips/{id}").json_at("offer") == shown
+    expect ann.get("/trips").json_at("trips.0.offer") == shown
+    expect ann.post("/trips/{id}/cancel", "").json_at("offer") == shown
+
+    // It has had its one offer now, which a closure doesn't change.
+    wait(1m)
+    expect ann.get("/trips/{id}").body == plain and offers_in(meg.get("{today}/offers")).is_empty()
+    expect meg.post("{today}/closures", `{"from":"19:00"}`).int_at("changed.size") == 0
+    expect round(meg, "12:45").is_empty()
+  })
+}
+
+test "a closure lists the trips whose offers it withdraws, even one that's been set aside"
+    with scenarios {
+  with_server(() => {
+    (meg, ann, bo) = (open_narrow_dock(), sign_up("ann"), sign_up("bo"))
+    id = false_alarm(meg, ann)
+    if each(false, true) { _ = book(bo, `{"launch":"10:00","minutes":30}`) }
+    expect round(meg) == ["ann 13:00-15:00"]
+    expect ann.get("/trips/{id}").text_at("offer.launch") == "13:00"
+
+    closed = meg.post("{today}/closures", `{"from":"19:00"}`)
+    expect closed.json_at("changed") == "[{ann.get("/trips/{id}").body}]"
+    expect not closed.contains("offer") and round(meg) == ["ann 13:00-15:00"]
+  })
+}

@@ -6,6 +6,11 @@ import ./day { max_trips_per_customer }
 import ./offer { Offer }
 import ./rounds { Allowance, Demand }
 
+pub fn State.offer_for(self, found: DatedTrip, now: LakeTime) -> Offer? {
+  Booking { id, customer, .. } = found.trip.booking
+  try @days.read(found.date, day => day.offer_for(customer.id, id, now.minutes_into(found.date)))
+}
+
 // Makes a round of offers on a day that has been set up and returns them, or fails with a Refusal.
 pub fn State.make_offers(
   edit self,

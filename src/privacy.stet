@@ -2,7 +2,8 @@
 // Nothing calls this code. Add a case here for each new route that a customer may read.
 import error
 import time
-import ./capacity { are_as_busy, boats_used, end_of_work, plan_of }
+import ./capacity { are_as_busy, boats_used, end_of_work }
+import ./clock { LakeTime }
 import ./day { Day, bookable_launches }
 import ./day_routes { DayView, Launches }
 import ./replies { RainChecks, Trips }
@@ -10,7 +11,7 @@ import ./state { DatedTrip, State, trips_on }
 import ./trip { Length }
 import ./trip_view { TripView }
 
-pub type OwnGet = trips | one_trip(id: Text) | rain_checks
+pub type OwnGet = trips(now: LakeTime) | one_trip(id: Text, now: LakeTime) | rain_checks
 pub type PublicGet = day | launches(minutes: Length, now: Int)
 
 type Outcome =
@@ -23,8 +24,9 @@ type Outcome =
 
 fn own_outcome(state: State, viewer: Str, get: OwnGet) -> Outcome {
   match get {
-    :trips => :trips(replies.trips(state, viewer))
-    :one_trip(id) => :one_trip(replies.one_trip(state, viewer, id) catch e { return :refused(e) })
+    :trips(now) => :trips(replies.trips(state, viewer, now))
+    :one_trip(id, now) =>
+      :one_trip(replies.one_trip(state, viewer, id, now) catch e { return :refused(e) })
     :rain_checks => :rain_checks(replies.rain_checks(state, viewer))
   }
 }
@@ -38,8 +40,8 @@ fn public_outcome(state: State, date: time.Date, get: PublicGet) -> Outcome {
   }
 }
 
-// Replace any day with any other, in which only the viewer's own trips have to be the same. Their
-// trips, their rain checks and their refusals are all just as they were.
+// Replace any day with any other, in which only the viewer's own trips and offers have to be the
+// same. Their trips, their rain checks and their refusals are all just as they were.
 pub fn others_trips_change_no_reply(
   edit state: State,
   viewer: Str,
@@ -51,7 +53,9 @@ pub fn others_trips_change_no_reply(
 
   was = state.days.get(date) else return proof_only(true)
   spec is_same_for_viewer = was.trips.filter(trip => trip.booking.customer.id == viewer)
-    == other.trips.filter(trip => trip.booking.customer.id == viewer)
+      == other.trips.filter(trip => trip.booking.customer.id == viewer)
+    and was.offers.filter(offer => offer.original.customer.id == viewer)
+      == other.offers.filter(offer => offer.original.customer.id == viewer)
   spec earlier = state
   before = own_outcome(state, viewer, get)
   state.days.put(date, other)
@@ -85,7 +89,8 @@ pub fn others_canceled_trips_change_no_reply(
 }
 
 // Replace any day with any other that has the same dock and closures, and as many boats and berths
-// in use at each minute. What's public is just as it was, whoever has booked and on whatever terms.
+// in use or held by open offers at each minute. What's public is just as it was, whoever has booked
+// and on whatever terms.
 pub fn only_busy_times_are_public(
   edit state: State,
   asked: time.Date,
@@ -96,29 +101,32 @@ pub fn only_busy_times_are_public(
   claim result
 
   was = state.days.get(date) else return proof_only(true)
+  spec is_alike = match get {
+    :day => was.lake == other.lake
+    :launches(_, now) => look_alike(was, other, now)
+  }
+
   before = public_outcome(state, asked, get)
   state.days.put(date, other)
   after = public_outcome(state, asked, get)
   proof {
-    if get is :launches(minutes, now) and look_alike(was, other) {
-      have_same_launches(was, other, minutes, now)
-    }
+    if get is :launches(minutes, now) and is_alike { have_same_launches(was, other, minutes, now) }
   }
 
-  proof_only(not look_alike(was, other) or identical(before, after))
+  proof_only(not is_alike or identical(before, after))
 }
 
-spec fn look_alike(one: Day, other: Day) -> Bool {
+spec fn look_alike(one: Day, other: Day, now: Int) -> Bool {
   dock = one.lake.dock
   one.lake == other.lake
-    and are_as_busy(dock, plan_of(one.trips), plan_of(other.trips))
+    and are_as_busy(dock, one.taken(now), other.taken(now))
     and every minute in 0..end_of_work {
-      boats_used(dock, plan_of(one.trips), minute) == boats_used(dock, plan_of(other.trips), minute)
+      boats_used(dock, one.taken(now), minute) == boats_used(dock, other.taken(now), minute)
     }
 }
 
 proof fn have_same_launches(one: Day, other: Day, minutes: Length, now: Int) {
-  require look_alike(one, other)
-  claim bookable_launches(one.lake, plan_of(one.trips), minutes, now, one.lake.dock.dusk)
-    == bookable_launches(one.lake, plan_of(other.trips), minutes, now, one.lake.dock.dusk)
+  require look_alike(one, other, now)
+  claim bookable_launches(one.lake, one.taken(now), minutes, now, one.lake.dock.dusk)
+    == bookable_launches(one.lake, other.taken(now), minutes, now, one.lake.dock.dusk)
 }

@@ -3,6 +3,7 @@
 import error
 import json { Json }
 import time
+import ./clock { LakeTime }
 import ./state { DatedTrip, State }
 import ./trip_view { TripView }
 
@@ -11,15 +12,18 @@ pub fn own_trip(state: State, customer_id: Str, id: Str) -> DatedTrip {
   error.found(state.trips_of(customer_id).first_where(found => found.trip.booking.id == id))
 }
 
-pub fn one_trip(state: State, customer_id: Str, id: Str) -> TripView {
-  found = own_trip(state, customer_id, id)
-  TripView(found.date, found.trip)
+fn view(state: State, found: DatedTrip, now: LakeTime) -> TripView {
+  TripView(found.date, found.trip, state.offer_for(found, now))
+}
+
+pub fn one_trip(state: State, customer_id: Str, id: Str, now: LakeTime) -> TripView {
+  view(state, own_trip(state, customer_id, id), now)
 }
 
 pub data Trips is Json { trips: List<TripView> }
 
-pub fn trips(state: State, customer_id: Str) -> Trips {
-  Trips { trips: state.trips_of(customer_id).map(found => TripView(found.date, found.trip)) }
+pub fn trips(state: State, customer_id: Str, now: LakeTime) -> Trips {
+  Trips { trips: state.trips_of(customer_id).map(found => view(state, found, now)) }
 }
 
 pub data RainCheck is Json { trip: Text, date: time.Date, minutes: Int }

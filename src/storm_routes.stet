@@ -70,13 +70,22 @@ fn rebuild(
   now = clock.minutes_into(date, tx.now)
   change(edit day, now) catch Refusal(e) { fail refusals.to_error(e) }
   state.days.put(date, day)
-  state.forget_offers(before.open_offers(now))
+  withdrawn = before.open_offers(now)
+  state.forget_offers(withdrawn)
   holds.schedule(edit state, date, day)
 
   for index, trip in day.trips {
-    view = TripView(date, trip)
-    if view != TripView(date, before.trips[index]) { changed.push(view) }
+    view = TripView(date, trip, none)
+    offer = before.offer_for(trip.booking.customer.id, trip.booking.id, now)
+    if view != TripView(date, before.trips[index], offer) { changed.push(view) }
   }
+
+  for offer in withdrawn {
+    set_aside = state.canceled.get(offer.original.id) else continue
+    changed.push(TripView(date, set_aside.trip, none))
+  }
+
+  changed.sort_by(view => view.id[..])
 
   Replanned { closures: day_routes.closures_of(day), changed }
 }

@@ -5,7 +5,7 @@ import json { Json }
 import time
 import server/http { Created, Reply, Request, Response, SignedIn }
 import server/verbs { Verbs }
-import ./clock { ClockTime, Minute }
+import ./clock { ClockTime, LakeTime, Minute }
 import ./refusals
 import ./replies { RainChecks, Trips, own_trip }
 import ./state { database, DatedTrip }
@@ -58,28 +58,31 @@ fn book(caller: SignedIn<Text>, request: Request, date: time.Date, new: NewTrip)
       fail refusals.to_error(e)
     }
 
-    Created(replies.one_trip(state, tx.user_id, id)).respond()
+    Created(replies.one_trip(state, tx.user_id, id, LakeTime(tx.now))).respond()
   })
 }
 
 fn list(caller: SignedIn<Text>, request: Request) -> Trips {
-  database.read(request, state => replies.trips(state, caller.id))
+  now = LakeTime(Clock.now())
+  database.read(request, state => replies.trips(state, caller.id, now))
 }
 
 fn show(caller: SignedIn<Text>, request: Request, id: Str) -> TripView {
-  database.read(request, state => replies.one_trip(state, caller.id, id))
+  now = LakeTime(Clock.now())
+  database.read(request, state => replies.one_trip(state, caller.id, id, now))
 }
 
 fn cancel(caller: SignedIn<Text>, request: Request, id: Str) -> Response {
   database.write(request, caller, (state, tx) => {
     DatedTrip { date, trip } = own_trip(state, tx.user_id, id)
-    if trip.status is :canceled { return http.json_of(200, TripView(date, trip)) }
+    if trip.status is not :canceled {
+      var day = state.days.get(date) else panic("the trip was found on this day")
+      index = day.trips.find(trip) else panic("the trip was found on this day")
+      day.cancel(index, clock.minutes_into(date, tx.now)) catch e { fail refusals.to_error(e) }
+      state.days.put(date, day)
+    }
 
-    var day = state.days.get(date) else panic("the trip was found on this day")
-    index = day.trips.find(trip) else panic("the trip was found on this day")
-    day.cancel(index, clock.minutes_into(date, tx.now)) catch e { fail refusals.to_error(e) }
-    state.days.put(date, day)
-    http.json_of(200, replies.one_trip(state, tx.user_id, id))
+    http.json_of(200, replies.one_trip(state, tx.user_id, id, LakeTime(tx.now)))
   })
 }
 

@@ -2,9 +2,12 @@
 import json { Json }
 import time
 import ./clock { ClockTime }
+import ./offer { Offer }
 import ./trip { Status, Trip }
 
 pub data TermsView is Json { launch: ClockTime, minutes: Int, max_delay: Int, min_minutes: Int }
+
+pub data OfferView is Json { launch: ClockTime, back: ClockTime, answer_by: ClockTime }
 
 pub data TripView is Json {
   id: Text,
@@ -18,14 +21,18 @@ pub data TripView is Json {
   paid_with_credit: Int,
   provided_minutes: Int,
   credited_minutes: Int,
+  offer: OfferView?,  // It's left out unless one is open.
 }
 
-pub fn TripView.new(date: time.Date, trip: Trip) -> TripView {
+pub fn TripView.new(date: time.Date, trip: Trip, offer: Offer?) -> TripView {
   claim result.paid_minutes == trip.booking.terms.minutes
   claim result.provided_minutes == trip.provided and result.credited_minutes == trip.credited
   claim result.paid_minutes == result.provided_minutes + result.credited_minutes
   claim if result.launch is some(launch) { launch.minute == trip.slot.launch }
   claim if result.back is some(back) { back.minute == trip.slot.back }
+  claim result.offer?.launch.minute == offer?.slot.launch
+    and result.offer?.back.minute == offer?.slot.back
+    and result.offer?.answer_by.minute == offer?.answer_by
 
   terms = trip.booking.terms
   TripView {
@@ -45,5 +52,10 @@ pub fn TripView.new(date: time.Date, trip: Trip) -> TripView {
     paid_with_credit: trip.booking.credit_used,
     provided_minutes: trip.provided,
     credited_minutes: trip.credited,
+    offer: offer.map(open => OfferView {
+      launch: ClockTime(open.slot.launch),
+      back: ClockTime(open.slot.back),
+      answer_by: ClockTime(open.answer_by),
+    }),
   }
 }
