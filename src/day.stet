@@ -68,6 +68,8 @@ pub type Refusal =
   | has_bookings
   | lake_closed
   | ends_too_soon
+  | no_offer
+  | not_enough_credit
 
 pub fn Day.new(dock: Dock) -> Day { Day { lake: Lake { dock } } }
 

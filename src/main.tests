@@ -235,6 +235,20 @@ fn set_up_customer(name: Str) -> Customer {
   _ = meg.post("{today}/closures", `{"from":"11:15","until":"11:30"}`)
   _ = meg.put("{today}/closures/{meg.get(today).int_at("closures.size")}", `{"until":"11:20"}`)
 
+  // A false alarm takes three trips. One offer is then accepted, one is declined and one is left
+  // open.
+  hour = if name == access_test.names[0] { 14 } else { 16 }
+  lost = ["00", "15", "30"].map(minute => {
+    short = json.object().put("launch", "{hour}:{minute}").put("minutes", 30)
+    book(customer, short.finish()).text_at("id")
+  })
+
+  storm = json.object().put("from", "{hour}:00").put("until", "{hour}:45")
+  number = meg.post("{today}/closures", storm.finish()).int_at("closures.size")
+  _ = meg.put("{today}/closures/{number}", `{"until":"09:00"}`)
+  _ = round(meg)
+  _ = (accept(customer, lost[0]), decline(customer, lost[1]))
+
   Customer {
     people: [customer],
     staff: [meg],
@@ -274,7 +288,9 @@ test "nobody can tell that Ann booked a trip and canceled it" with scenarios {
       ann.post("/trips/{id}/cancel", "")
     })
 
-    expect book(bo, `{"launch":"12:00","minutes":60}`).status() == 201
+    own = book(bo, `{"launch":"12:00","minutes":60}`)
+    expect own.status() == 201
+    _ = (accept(bo, own.text_at("id")), decline(bo, own.text_at("id")))
     worlds.also_get(["{today}/launches?minutes=60"])
   })
 }
@@ -291,7 +307,9 @@ test "nobody can tell who has a slot, or what they'd accept in its place" with s
     )
 
     expect book(bo, `{"launch":"10:30","minutes":60}`).text_at("error") == "no_boat"
-    expect book(bo, `{"launch":"12:00","minutes":60}`).status() == 201
+    own = book(bo, `{"launch":"12:00","minutes":60}`)
+    expect own.status() == 201
+    _ = (accept(bo, own.text_at("id")), decline(bo, own.text_at("id")))
     worlds.also_get(["{today}/launches?minutes=60"])
   })
 }
@@ -508,5 +526,128 @@ test "a closure lists the trips whose offers it withdraws, even one that's been 
     closed = meg.post("{today}/closures", `{"from":"19:00"}`)
     expect closed.json_at("changed") == "[{ann.get("/trips/{id}").body}]"
     expect not closed.contains("offer") and round(meg) == ["ann 13:00-15:00"]
+  })
+}
+
+fn accept(customer: TestClient, id: Str) -> Reply { customer.post("/trips/{id}/offer/accept", "") }
+
+fn decline(customer: TestClient, id: Str) -> Reply {
+  customer.post("/trips/{id}/offer/decline", "")
+}
+
+test "an offer outlasts a restart, and is accepted once, as a new trip paid with credit"
+    with scenarios {
+  with_server(() => {
+    (meg, ann, bo) = (open_narrow_dock(), sign_up("ann"), sign_up("bo"))
+    id = false_alarm(meg, ann)
+    before = ann.get("/trips/{id}").body
+    expect accept(ann, id).status() == 409 and decline(ann, id).text_at("error") == "no_offer"
+    expect round(meg) == ["ann 13:00-15:00"]
+    expect accept(bo, id).status() == 404 and decline(bo, id).status() == 404
+
+    kill()
+    start([])
+    made = accept(ann, id)
+    expect made.status() == 201 and made.text_at("make_up_for") == id
+    expect made.text_at("status") == "confirmed" and made.int_at("paid_with_credit") == 120
+    expect made.text_at("launch") == "13:00" and made.text_at("back") == "15:00"
+    expect meg.get("{today}/running-order").text_at("jobs.0.trip") == made.text_at("id")
+    expect ann.get("/trips").json_at("trips") == "[{before},{made.body}]"
+    expect ann.get("/rain-checks").int_at("rain_checks.0.minutes") == 120 and balance(ann) == 0
+    expect accept(ann, id).text_at("error") == "no_offer"
+
+    // The credit comes back, but the old trip has had its offer.
+    _ = ann.post("/trips/{made.text_at("id")}/cancel", "")
+    forecast(meg)
+    expect balance(ann) == 120 and round(meg).is_empty()
+  })
+}
+
+test "a make-up trip that a storm takes gets an offer of its own" with scenarios {
+  with_server(() => {
+    (meg, ann) = (open_narrow_dock(), sign_up("ann"))
+    id = false_alarm(meg, ann)
+    _ = round(meg)
+    second = accept(ann, id).text_at("id")
+    forecast(meg)
+    expect round(meg) == ["ann 13:00-15:00"]
+    expect accept(ann, id).status() == 409 and accept(ann, second).text_at("make_up_for") == second
+  })
+}
+
+test "time that's declined or lapses goes to the next trip, and costs no credit" with scenarios {
+  with_server(() => {
+    (meg, ann, bob) = (open_narrow_dock(dusk: "16:00"), sign_up("ann"), sign_up("bob"))
+    _ = book(ann, `{"launch":"13:00","minutes":60,"min_minutes":30}`)
+    id = book(bob, `{"launch":"14:30","minutes":60}`).text_at("id")
+    forecast(meg, "14:00")
+    before = bob.get("/trips/{id}").body
+    expect round(meg) == ["bob 14:30-15:30"]
+
+    if each(true, false) {
+      declined = decline(bob, id)
+      expect declined.status() == 200 and declined.body == before
+    } else {
+      wait(210m)
+    }
+
+    expect [accept(bob, id), decline(bob, id)].all(reply => reply.text_at("error") == "no_offer")
+    expect round(meg, "13:00") == ["ann 14:00-15:00"] and balance(bob) == 60
+  })
+}
+
+test "a recalled party goes out again, with a minimum no longer than the new trip" with scenarios {
+  with_server(() => {
+    (meg, ann, bob) = (open_narrow_dock(boats: 2), sign_up("ann"), sign_up("bob"))
+    id = book(ann, `{"launch":"10:00","minutes":210,"min_minutes":60,"max_delay":7}`).text_at("id")
+    _ = book(bob, `{"launch":"12:30","minutes":120,"min_minutes":60}`)
+    wait(225m)
+    _ = meg.post("{today}/closures", `{"from":"13:00","until":"13:45"}`)
+    before = ann.get("/trips/{id}").body
+
+    expect round(meg, "13:35") == ["bob 13:45-15:45", "ann 13:55-14:25"]
+    expect accept(ann, id).json_at("booked")
+      == `{"launch":"13:55","minutes":30,"max_delay":7,"min_minutes":30}`
+    expect ann.get("/trips/{id}").body == before
+  })
+}
+
+test "credit stays free to spend, and the offer stays open if it no longer covers it"
+    with scenarios {
+  with_server(() => {
+    (meg, ann) = (open_narrow_dock(), sign_up("ann"))
+    id = false_alarm(meg, ann)
+    _ = round(meg)
+    other = book(ann, `{"launch":"10:00","minutes":30,"use_credit":1}`).text_at("id")
+    expect accept(ann, id).text_at("error") == "not_enough_credit"
+    expect ann.get("/trips/{id}").text_at("offer.back") == "15:00"
+
+    _ = ann.post("/trips/{other}/cancel", "")
+    expect accept(ann, id).status() == 201
+  })
+}
+
+test "a withdrawn offer can't be accepted" with scenarios {
+  with_server(() => {
+    (meg, ann) = (open_narrow_dock(), sign_up("ann"))
+    id = false_alarm(meg, ann)
+    _ = round(meg)
+    _ = meg.post("{today}/closures", `{"from":"14:00","until":"15:00"}`)
+    expect accept(ann, id).text_at("error") == "no_offer" and balance(ann) == 120
+  })
+}
+
+test "a hold that loses its boat to a trip that the storm missed is offered a later time"
+    with scenarios {
+  with_server(() => {
+    (meg, ann, bob) = (open_narrow_dock(), sign_up("ann"), sign_up("bob"))
+    _ = book(ann, `{"launch":"13:00","minutes":120,"max_delay":120}`)
+    _ = book(bob, `{"launch":"15:30","minutes":60}`)
+    _ = meg.post("{today}/closures", `{"from":"13:00"}`)
+    expect round(meg).is_empty()
+
+    _ = meg.put("{today}/closures/1", `{"until":"14:30"}`)
+    expect bob.get("/trips").text_at("trips.0.launch") == "15:30"
+    expect round(meg) == ["ann 17:00-19:00"]
   })
 }

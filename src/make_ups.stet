@@ -2,7 +2,7 @@
 part of state
 
 import ./clock { LakeTime, Minute }
-import ./day { max_trips_per_customer }
+import ./day { Refusal, max_trips_per_customer }
 import ./offer { Offer }
 import ./rounds { Allowance, Demand }
 
@@ -26,6 +26,19 @@ pub fn State.make_offers(
   for offer in made { @offered.insert(offer.original.id, date) }
 
   made
+}
+
+// Books the trip that's offered for this one, with this id, or fails with a Refusal.
+pub fn State.accept_offer(edit self, found: DatedTrip, id: Str, now: LakeTime) {
+  offer = @offer_for(found, now) else fail Refusal.no_offer
+  if offer.slot.minutes() > @credit_of(offer.original.customer.id) {
+    fail Refusal.not_enough_credit
+  }
+
+  @make_way(found.date)
+  var day = @days.get(found.date) else panic("the offer was found on this day")
+  day.accept(offer, id, now.minutes_into(found.date))
+  @put_day(found.date, day)
 }
 
 // Call this with the offers that a change to the closures has withdrawn, so that their trips

@@ -1,18 +1,21 @@
-// The routes that make and list offers of make-up trips.
+// The routes that make, list and answer offers of make-up trips.
 import error
 import json { Json }
 import time
-import server/http { Request, Response }
+import server/http { Request, Response, SignedIn }
 import server/verbs { Verbs }
 import ./access { Dockhand, Manager }
 import ./clock { ClockTime, LakeTime }
 import ./offer { Offer }
 import ./refusals
+import ./replies { own_trip }
 import ./state { database }
 
 pub fn add_routes(edit router: http.Router<Text>) {
   router.with(http.Options { cpu: 1s }, group => group.write("POST /days/:date/offers", make_round))
   router.read("GET /days/:date/offers", list)
+  router.write("POST /trips/:id/offer/accept", accept)
+  router.write("POST /trips/:id/offer/decline", decline)
 }
 
 data ListedOffer is Json {
@@ -54,4 +57,23 @@ fn make_round(manager: Manager, request: Request, date: time.Date, new: NewRound
 fn list(_: Dockhand, request: Request, date: time.Date) -> Offers {
   now = clock.minutes_into(date, Clock.now())
   database.read(request, state => listed(error.found(state.days.get(date)).open_offers(now)))
+}
+
+fn accept(caller: SignedIn<Text>, request: Request, id: Str) -> Response {
+  database.write(request, caller, (state, tx) => {
+    (found, now) = (own_trip(state, tx.user_id, id), LakeTime(tx.now))
+    new_id = tx.new_id()
+    state.accept_offer(found, new_id, now) catch e { fail refusals.to_error(e) }
+    http.json_of(201, replies.one_trip(state, tx.user_id, new_id, now))
+  })
+}
+
+fn decline(caller: SignedIn<Text>, request: Request, id: Str) -> Response {
+  database.write(request, caller, (state, tx) => {
+    (date, now) = (own_trip(state, tx.user_id, id).date, LakeTime(tx.now))
+    var day = state.days.get(date) else panic("a day is never removed")
+    day.decline(tx.user_id, id, now.minutes_into(date)) catch e { fail refusals.to_error(e) }
+    state.days.put(date, day)
+    http.json_of(200, replies.one_trip(state, tx.user_id, id, now))
+  })
 }

@@ -16,5 +16,7 @@ fn explain(refusal: Refusal) -> error.Sentence {
     :has_bookings => "the day already has bookings"
     :lake_closed => "the lake is closed for some of that time"
     :ends_too_soon => "a closure has to end after it begins"
+    :no_offer => "that trip has no open offer"
+    :not_enough_credit => "your rain checks don't cover that"
   }
 }

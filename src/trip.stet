@@ -11,9 +11,13 @@ pub data Terms { launch: Minute, minutes: Length, max_delay: Minute, min_minutes
 
 pub data Customer { id: Text, name: Text }
 
-// `credit_used` is how many of the minutes were paid for with rain checks.
-pub data Booking { id: Text, customer: Customer, terms: Terms, credit_used: Minute = 0 }
-  where credit_used <= terms.minutes
+pub data Booking {
+  id: Text,
+  customer: Customer,
+  terms: Terms,
+  credit_used: Minute = 0,    // how many of the minutes were paid for with rain checks
+  make_up_for: Text? = none,  // the id of the trip whose offer was accepted
+} where credit_used <= terms.minutes
 
 // A trip is `on_hold` while it waits to hear when the lake reopens.
 pub type Status = confirmed | on_hold | recalled | canceled

@@ -46,9 +46,7 @@ fn book(caller: SignedIn<Text>, request: Request, date: time.Date, new: NewTrip)
 
   database.write(request, caller, (state, tx) => {
     if not state.days.has(date) { fail error.not_found() }
-    if new.use_credit > state.credit_of(tx.user_id) {
-      fail error.conflict("your rain checks don't cover that", code: "not_enough_credit")
-    }
+    if new.use_credit > state.credit_of(tx.user_id) { fail refusals.to_error(:not_enough_credit) }
 
     member = tx.members.get(tx.user_id) else panic("a signed-in caller is a member")
     id = tx.new_id()

@@ -22,6 +22,7 @@ pub data TripView is Json {
   provided_minutes: Int,
   credited_minutes: Int,
   offer: OfferView?,  // It's left out unless one is open.
+  make_up_for: Text?,
 }
 
 pub fn TripView.new(date: time.Date, trip: Trip, offer: Offer?) -> TripView {
@@ -57,5 +58,6 @@ pub fn TripView.new(date: time.Date, trip: Trip, offer: Offer?) -> TripView {
       back: ClockTime(open.slot.back),
       answer_by: ClockTime(open.answer_by),
     }),
+    make_up_for: trip.booking.make_up_for,
   }
 }
