@@ -651,3 +651,62 @@ test "a hold that loses its boat to a trip that the storm missed is offered a la
     expect round(meg) == ["ann 17:00-19:00"]
   })
 }
+
+test "when answers, a booking and a closure race, an offer makes at most one trip" with scenarios {
+  with_server(() => {
+    (meg, ann, bo) = (open_narrow_dock(), sign_up("ann"), sign_up("bo"))
+    id = false_alarm(meg, ann)
+    _ = round(meg)
+    statuses = simulate(only: [], () => tasks.map_index(5, i => match i {
+      0 | 1 => accept(ann, id).status()
+      2 => decline(ann, id).status()
+      3 => book(bo, `{"launch":"14:00","minutes":30}`).status()
+      else => meg.post("{today}/closures", `{"from":"19:00"}`).status()
+    }))
+
+    accepted = statuses[..2].count(status => status == 201)
+    expect statuses[..3].count(status => status != 409) <= 1
+    expect accepted == 0 or statuses[3] == 409
+    expect ann.get("/trips").int_at("trips.size") == 1 + accepted
+    expect balance(ann) == 120 - 120 * accepted
+
+    // If the closure came before her answers, it withdrew the offer.
+    expect round(meg).size == if statuses[..3] == [409, 409, 409] { 1 } else { 0 }
+  })
+}
+
+test "when rounds race, and then an acceptance races with spending, nothing is given twice"
+    with scenarios {
+  with_server(() => {
+    (meg, ann) = (open_narrow_dock(), sign_up("ann"))
+    id = false_alarm(meg, ann)
+    expect simulate(only: [], () => tasks.map_index(2, _ => round(meg).size)).sum() == 1
+
+    statuses = simulate(only: [], () => tasks.map_index(2, i => match i {
+      0 => accept(ann, id).status()
+      else => book(ann, `{"launch":"10:00","minutes":30,"use_credit":30}`).status()
+    }))
+
+    expect (statuses == [201, 409] and balance(ann) == 0)
+      or (statuses == [409, 201] and balance(ann) == 90)
+  })
+}
+
+test "whatever fails, an acceptance is saved whole, and a retry books nothing twice"
+    with scenarios {
+  with_server(() => {
+    (meg, ann) = (open_narrow_dock(), sign_up("ann"))
+    id = false_alarm(meg, ann)
+    _ = round(meg)
+    answer =
+      ann.with_header("idempotency-key", "yes").new_request("POST", "/trips/{id}/offer/accept", "")
+
+    reply = simulate(() => answer.send())
+    open = offers_in(meg.get("{today}/offers")).size
+    if reply.end is :status(201) { expect open == 0 }
+    expect balance(ann) == 120 * open and ann.get("/trips").int_at("trips.size") == 2 - open
+
+    expect answer.send().status() == 201
+    expect balance(ann) == 0 and ann.get("/trips").int_at("trips.size") == 2
+  })
+}

@@ -47,6 +47,10 @@ pub fn State.forget_offers(edit self, withdrawn: [Offer]) {
   for offer in withdrawn { @offered.remove(offer.original.id) }
 }
 
+fn State.has_unanswered(self, date: time.Date, trip_id: Str) -> Bool {
+  @days.read(date, day => day.offers.any(offer => offer.original.id == trip_id)) else false
+}
+
 // Returns the day's trips that qualify and haven't had an offer, in the order of booking.
 fn State.owed_trips(self, date: time.Date, day: Day, now: Int) -> List<Trip> {
   var owed = day.trips.filter(trip => trip.is_owed_time(now) and not @offered.has(trip.booking.id))

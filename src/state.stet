@@ -141,7 +141,7 @@ pub State is saved_state.Stored {
 
   fn rules(before: State, after: State, edit tx: Tx) {
     // A new table won't compile until it's listed here.
-    State { days, canceled, offered: _, hold_checks: _ } = after
+    State { days, canceled, offered, hold_checks: _ } = after
 
     is_manager = tx.role >= access.manager_role
     same_lake = days.all_changes(before.days, (_, was, now) => was?.lake == now?.lake)
@@ -182,6 +182,28 @@ pub State is saved_state.Stored {
     is_covered = all_trip_lists(before, after, (earlier, later) => after.covers(earlier, later))
     kept_is_covered = tx.keeps_rule("nobody spends credit that they don't have", is_covered)
     proved require kept_is_covered
+
+    // With the next rule, this is why an offer that has been answered never comes back.
+    is_first_offer = days.all_changes(before.days, (_, was, now) => match now {
+      some(day) => day.offers.all(offer => {
+        (was is some(earlier) and earlier.offers.has(offer))
+          or (is_manager
+            and not before.offered.has(offer.original.id)
+            and offered.has(offer.original.id))
+      })
+      none => true
+    })
+
+    kept_is_first_offer = tx.keeps_rule("only a manager makes a trip's one offer", is_first_offer)
+    proved require kept_is_first_offer
+
+    only_withdrawn = offered.all_changes(before.offered, (id, was, _) => match was {
+      some(date) =>
+        is_manager and before.has_unanswered(date, id) and not after.has_unanswered(date, id)
+      none => true
+    })
+
+    tx.guard_rule("a trip gets another offer only if a manager withdrew its last", only_withdrawn)
 
     // A closure reads and saves the day's whole row, so that mustn't grow with canceled bookings.
     is_small = days.all_changes(before.days, (_, was, now) => {

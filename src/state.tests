@@ -1,6 +1,6 @@
 // These tests break each rule in `State.rules` on purpose. The routes never do, so nothing else
 // would notice if a rule were weakened or removed.
-import ./samples { sample_booking, sample_dock, yesterday }
+import ./samples { at, sample_booking, sample_dock, yesterday }
 import ./trip { Booking }
 
 const date = time.Date { year: 2027, month: 3, day: 1 }
@@ -115,4 +115,45 @@ test "a day that's full of canceled trips takes a booking, but its row doesn't g
 
   saved_state.run_rules(before, after, edit tx)
   expect (tx.broken_rule is none) == makes_way
+}
+
+const morning = LakeTime { date, minute: 480 }
+
+// A storm has canceled Ann's trip.
+fn after_storm() -> State {
+  var state = State {}, day = sample_day()
+  day.close(at("10:00"), at("11:00"), yesterday)
+  state.days.put(date, day)
+  state
+}
+
+fn passes_rules(before: State, after: State, user_id: Str) -> Bool {
+  role = if user_id == "meg" { access.manager_role } else { 0 }
+  var tx = saved_state.fake_tx(user_id, Moment.epoch(), role)
+  saved_state.run_rules(before, after, edit tx)
+  tx.broken_rule is none
+}
+
+test "only a manager makes an offer, and only for a trip that hasn't had one" {
+  var before = after_storm(), after = after_storm()
+  expect after.make_offers(date, at("09:00"), morning).size == 1
+  expect passes_rules(before, after, "meg") and not passes_rules(before, after, "ann")
+
+  if each(true, false) { before.offered.insert("ann", date) } else { after.offered.remove("ann") }
+  expect not passes_rules(before, after, "meg")
+}
+
+test "a trip gets another offer only if a manager withdrew its last" {
+  var before = after_storm()
+  made = before.make_offers(date, at("09:00"), morning)
+  var after = copy before
+  after.forget_offers(made)
+  expect not passes_rules(before, after, "meg")
+
+  after.days.put(date, after_storm().days.get(date) else panic("the day has been set up"))
+  expect passes_rules(before, after, "meg") and not passes_rules(before, after, "ann")
+
+  // Ann had declined it already.
+  before.days = copy after.days
+  expect not passes_rules(before, after, "meg")
 }
