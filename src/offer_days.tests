@@ -1,0 +1,283 @@
+// Plays two random days of bookings, storms, rounds and answers. A slow model keeps its own record
+// of the offers, and works each round out from the ticket's words, with none of the code for
+// offers.
+import random { Rng }
+import time
+import ./clock { LakeTime, Minute }
+import ./day { Day }
+import ./dock { Dock, Slot }
+import ./offer { Offer }
+import ./state { DatedTrip, State }
+import ./trip { Booking, Customer, Terms, Trip }
+
+const dates = [
+  time.Date { year: 2027, month: 3, day: 1 },
+  time.Date { year: 2027, month: 3, day: 2 },
+]
+
+const customers: [Str; 3] = ["ann", "bo", "cy"]
+
+data Promise { date: time.Date, offer: Offer }
+
+// It's always the first of the dates. `gets_no_offer` has the ids of the trips that have had one,
+// or that their customers canceled.
+type World {
+  state: State = State {},
+  minute: Minute = 0,
+  next_id: Int = 1000,
+  open: List<Promise> = [],
+  gets_no_offer: List<Text> = [],
+}
+
+fn World.clock(self) -> LakeTime { LakeTime { date: dates[0], minute: @minute } }
+
+fn World.now_on(self, date: time.Date) -> Int {
+  if date == dates[0] { @minute } else { @minute - 1440 }
+}
+
+fn World.day(self, date: time.Date) -> Day {
+  @state.days.get(date) else panic("both days are set up")
+}
+
+fn World.all_trips(self) -> List<DatedTrip> {
+  customers.flat_map(name => @state.trips_of(name)).sorted_by(found => found.trip.booking.id[..])
+}
+
+fn World.new_id(edit self) -> Text {
+  @next_id += 1
+  "{@next_id}"
+}
+
+// Returns whether a trip has a boat, berths and open water.
+fn World.is_free(self, date: time.Date, spare: [(Int, Int)], launch: Int, back: Int) -> Bool {
+  @state.days.read(date, day => {
+    dock = day.lake.dock
+    (briefing, landed) = (launch - dock.briefing_minutes, back + dock.landing_minutes)
+    dock.opens <= launch
+      and back < dock.dusk
+      and every minute in briefing..landed + dock.service_minutes {
+        is_closed =
+          day.lake.closures.any(closure => closure.from <= minute < (closure.until else 9999))
+        spare[minute].0 > 0
+          and (spare[minute].1 > 0 or launch <= minute < back or minute >= landed)
+          and not (is_closed and launch <= minute < back)
+      }
+  }) == true
+}
+
+// Returns how many boats and berths are neither in use nor held in each minute.
+fn World.spare(self, date: time.Date) -> List<(Int, Int)> {
+  day = @day(date)
+  dock = day.lake.dock
+  slots = day.trips.filter(trip => trip.status is :confirmed | :recalled).map(trip => trip.slot)
+    + @open.filter(promise => promise.date == date).map(promise => promise.offer.slot)
+  var spare: List<(Int, Int)> = List.filled(dock.dusk + 20, (Int(dock.boats), Int(dock.berths)))
+  for slot in slots {
+    landed = slot.back + dock.landing_minutes
+    for minute in slot.launch - dock.briefing_minutes..landed + dock.service_minutes {
+      has_berth = minute < slot.launch or slot.back <= minute < landed
+      spare[minute] = (spare[minute].0 - 1, spare[minute].1 - Int(has_berth))
+    }
+  }
+
+  spare
+}
+
+fn World.has_quota(self, date: time.Date, name: Str) -> Bool {
+  @state.trips_of(name).count(found => found.date == date)
+      + @open.count(promise => promise.date == date and promise.offer.original.customer.id == name)
+    < 20
+}
+
+// Offers a trip the longest and then the earliest time that it may have, or only its booked time.
+fn World.try_offer(edit self, date: time.Date, trip: Trip, answer_by: Minute, is_exact: Bool) {
+  Booking { id, customer, terms, .. } = trip.booking
+  if @gets_no_offer.has(id) or not @has_quota(date, customer.id) { return }
+
+  theirs = @open.filter(promise => promise.offer.original.customer == customer)
+  credit = @state.credit_of(customer.id) - theirs.sum(promise => promise.offer.slot.minutes())
+  least = if trip.provided >= terms.min_minutes { 30 } else { terms.min_minutes }
+  (dock, spare) = (@day(date).lake.dock, @spare(date))
+  for minutes in reverse least..min(trip.credited, credit) + 1 {
+    for launch in terms.launch..dock.dusk {
+      if is_exact and (launch != terms.launch or minutes != terms.minutes) { continue }
+      briefing = launch - dock.briefing_minutes
+      if trip.status is not :canceled and briefing < trip.slot.back + dock.landing_minutes {
+        continue
+      }
+
+      if briefing < answer_by or not @is_free(date, spare, launch, launch + minutes) { continue }
+
+      slot = Slot { launch, back: launch + minutes }
+      @open.push(Promise { date, offer: Offer { original: trip.booking, slot, answer_by } })
+      @gets_no_offer.push(id)
+      return
+    }
+  }
+}
+
+fn World.round(edit self, date: time.Date, answer_by: Minute) {
+  owed = @all_trips().filter(found => found.date == date).map(found => found.trip).filter(trip => {
+    has_left = trip.status is :confirmed | :recalled and trip.slot.launch <= @now_on(date)
+    trip.status is :canceled or (has_left and trip.credited > 0)
+  })
+
+  count = @open.size
+  for trip in owed {
+    if trip.status is :canceled { @try_offer(date, trip, answer_by, true) }
+  }
+
+  for trip in owed.sorted_by(trip => F64(trip.provided) / F64(trip.booking.terms.minutes)) {
+    @try_offer(date, trip, answer_by, false)
+  }
+
+  before = @all_trips()
+  expect @state.make_offers(date, answer_by, @clock())
+    == @open[count..].map(promise => promise.offer)
+  expect @all_trips() == before
+}
+
+fn World.book(edit self, edit rng: Rng, date: time.Date) {
+  name = customers[rng.below(customers.size)]
+  (launch, minutes, now) = (rng.below(220), 10 + rng.below(80), @now_on(date))
+  terms = Terms {
+    launch,
+    minutes,
+    max_delay: rng.below(2) * rng.below(60),
+    min_minutes: 1 + rng.below(minutes),
+  }
+
+  credit_used = rng.below(2) * min(minutes, @state.credit_of(name))
+  booking = Booking { id: @new_id(), customer: Customer { id: name, name }, terms, credit_used }
+  can_book = launch - @day(date).lake.dock.briefing_minutes >= now
+    and @is_free(date, @spare(date), launch, launch + minutes)
+  expect @day(date).free_launches(minutes, now).has(launch) == can_book
+
+  is_taken = can_book and @has_quota(date, name)
+  var next = copy @state
+  next.book(date, booking, now) catch _ {
+    expect not is_taken
+    return
+  }
+
+  expect is_taken
+  @state = next
+}
+
+fn World.cancel(edit self, edit rng: Rng, date: time.Date) {
+  var day = @day(date)
+  if day.trips.is_empty() { return }
+  index = rng.below(day.trips.size)
+  if day.trips[index].status is :canceled { return }
+  day.cancel(index, @now_on(date)) catch _ { return }
+  @gets_no_offer.push(day.trips[index].booking.id)
+  @state.days.put(date, day)
+}
+
+fn World.change_weather(edit self, edit rng: Rng, date: time.Date) {
+  var day = @day(date)
+  (now, from) = (@now_on(date), @minute + rng.below(100))
+  withdrawn = day.open_offers(now)
+  if day.lake.closures.is_empty() or rng.below(2) == 0 {
+    day.close(from, if rng.below(4) == 0 { none } else { from + 1 + rng.below(60) }, now) catch _ {
+      return
+    }
+  } else {
+    day.reopen(day.lake.closures.size - 1, rng.below(2) * from, now) catch _ { return }
+  }
+
+  @state.days.put(date, day)
+  @state.forget_offers(withdrawn)
+  for promise in @open.filter(promise => promise.date == date) {
+    @gets_no_offer.retain(id => id != promise.offer.original.id)
+  }
+
+  @open.retain(promise => promise.date != date)
+}
+
+fn World.answer(edit self, found: DatedTrip, is_yes: Bool) {
+  Booking { id, customer, terms, .. } = found.trip.booking
+  place = @open.find_where(promise => promise.offer.original.id == id)
+  (new_id, credit, before) = (@new_id(), @state.credit_of(customer.id), @all_trips())
+  index = place else {
+    expect @state.accept_offer(found, new_id, @clock()) fails :no_offer
+    return
+  }
+
+  slot = @open[index].offer.slot
+  if not is_yes {
+    var day = @day(found.date)
+    day.decline(customer.id, id, @now_on(found.date))
+    @state.days.put(found.date, day)
+    expect @all_trips() == before
+  } else if credit < slot.minutes() {
+    expect @state.accept_offer(found, new_id, @clock()) fails :not_enough_credit
+    return
+  } else {
+    @state.accept_offer(found, new_id, @clock())
+    after = @all_trips()
+    made = after[before.size].trip
+    expect made.status is :confirmed and made.slot == slot and made.booking.make_up_for == id
+    expect made.booking.terms.max_delay == terms.max_delay
+    expect made.booking.terms.min_minutes == min(terms.min_minutes, slot.minutes())
+    expect @state.credit_of(customer.id) == credit - slot.minutes()
+    expect every at, was in before {
+      after[at].trip.slot == was.trip.slot and after[at].trip.credited == was.trip.credited
+    }
+  }
+
+  _ = @open.remove(index)
+}
+
+fn World.let_time_pass(edit self, minutes: Int) {
+  @minute += minutes
+  @open = @open.filter(promise => @now_on(promise.date) < promise.offer.answer_by)
+  var day = @day(dates[0])
+  day.expire_holds(@minute)
+  @state.days.put(dates[0], day)
+}
+
+fn World.check(self) {
+  for date in dates {
+    expect @spare(date).all(((boats, berths)) => boats >= 0 and berths >= 0)
+    expect @day(date).open_offers(@now_on(date))
+      == @open.filter(promise => promise.date == date).map(promise => promise.offer)
+  }
+
+  for found in @all_trips() {
+    promise = @open.first_where(promise => promise.offer.original.id == found.trip.booking.id)
+    expect @state.offer_for(found, @clock()) == promise?.offer
+  }
+}
+
+test "rounds and answers agree with a slow model through two days of storms" (seed: u64) {
+  var rng = random.new(seed), world = World {}
+  for date in dates {
+    world.state.days.put(date, Day(Dock {
+      opens: 5,
+      dusk: 200 + rng.below(60),
+      boats: 1 + rng.below(12),
+      berths: 1 + rng.below(3),
+      briefing_minutes: 1 + rng.below(5),
+      landing_minutes: 1 + rng.below(5),
+      service_minutes: 1 + rng.below(8),
+      recall_minutes: 1 + rng.below(5),
+    }))
+  }
+
+  for _ in 0..50 {
+    date = dates[rng.below(3) / 2]
+    match rng.below(10) {
+      0 | 1 => for _ in 0..12 { world.book(edit rng, date) }
+      2 => world.cancel(edit rng, date)
+      3 | 4 => world.change_weather(edit rng, date)
+      5 | 6 => world.round(date, world.minute + 1 + rng.below(30))
+      7 => for found in world.all_trips() {
+        if rng.below(3) == 0 { world.answer(found, rng.below(4) > 0) }
+      }
+      else => world.let_time_pass(rng.below(20))
+    }
+
+    world.check()
+  }
+}
