@@ -1,7 +1,7 @@
 // Takes the built server through a storm on the largest day that it allows, with a dock so slow
-// that the planner has to search hard, and then on a day with 5,000 canceled bookings. The test
-// runner gives it the program's path in PROGRAM, a free port in PORT, and that port's address in
-// URL.
+// that the planner has to search hard, and then on a day with 5,000 canceled bookings. It also
+// times rounds of offers, the largest and those that follow many cancellations. The test runner
+// gives it the program's path in PROGRAM, a free port in PORT, and that port's address in URL.
 import exec
 import json { Json }
 import settings
@@ -25,6 +25,8 @@ data Trip is Json {
 
 data Trips is Json { trips: List<Trip> }
 data Replanned is Json { changed: List<Trip> }
+data Offer is Json { trip: Text, launch: Text, back: Text }
+data Offers is Json { offers: List<Offer> }
 data RainChecks is Json { balance: Int }
 
 // Starts the server, and waits until it says that it's ready.
@@ -49,6 +51,18 @@ fn sign_in(url: Url, path: Url, name: Str) -> web.Client {
   login = json.object().put("name", name).put("password", password).finish()
   client.auth = web.bearer_from_secret(client.post_json<Session>(path, login).token, url)
   client
+}
+
+fn timed_round(manager: web.Client, date: Str) -> List<Offer> {
+  began = Clock.monotonic()
+  offers = manager.post_json<Offers>("/days/{date}/offers", `{"answer_by":"08:00"}`).offers
+  if Clock.monotonic() - began > 1s { panic("a round took over a second") }
+  offers
+}
+
+fn has_too_many_trips(customer: web.Client, date: Str, trip: Str) -> Bool {
+  refusal = customer.send("/days/{date}/trips", web.Request { method: "POST", body: :json(trip) })
+  refusal is :response(reply) and reply.body.contains("too_many_trips")
 }
 
 fn book_a_free_time(customer: web.Client, number: Int) {
@@ -126,10 +140,7 @@ fn storm_after_many_cancellations(url: Url) {
     }
 
     if client.get_json<RainChecks>("/rain-checks").balance != 1200 { panic("credit was lost") }
-    refusal =
-      client.send("/days/2999-06-02/trips", web.Request { method: "POST", body: :json(hour) })
-    is_refused = refusal is :response(reply) and reply.body.contains("too_many_trips")
-    if not is_refused { panic("a 21st booking wasn't refused") }
+    if not has_too_many_trips(client, "2999-06-02", hour) { panic("a 21st booking wasn't refused") }
   }
 
   (ann, bob) = (sign_in(url, "/join", "ann"), sign_in(url, "/join", "bob"))
@@ -149,6 +160,74 @@ fn storm_after_many_cancellations(url: Url) {
     panic("the closure didn't just cut Ann's trip short")
   }
 
+  if not timed_round(manager, "2999-06-02").is_empty() {
+    panic("a trip that is owed nothing got an offer")
+  }
+
+  if exec.stop(server, :term, 10s) is not :exited(0) { panic("the server didn't stop cleanly") }
+}
+
+fn clock_time(minute: Int) -> Text { "{(minute / 60).zero_pad(2)}:{(minute % 60).zero_pad(2)}" }
+
+fn close_and_call_off(manager: web.Client, closure: Int) {
+  _ = manager.post_json<Replanned>("/days/2999-06-03/closures", `{"from":"09:00","until":"20:00"}`)
+  call_off = web.Request { method: "PUT", body: :json(`{"until":"09:00"}`) }
+  _ = manager.request("/days/2999-06-03/closures/{closure}", call_off)
+}
+
+// Fifty new customers book 10 trips each, one launching each minute. A closure cancels all 500, and
+// is called off. Returns each trip's customer and id.
+fn false_alarm(url: Url, manager: web.Client, closure: Int) -> List<(web.Client, Text)> {
+  clients = List.filled_by(50, number => sign_in(url, "/join", "alarmed{closure}x{number}"))
+  booked = List.filled_by(500, number => {
+    trip = json.object().put("launch", clock_time(540 + number)).put("minutes", 30).finish()
+    client = clients[number / 10]
+    (client, client.post_json<Trip>("/days/2999-06-03/trips", trip).id)
+  })
+
+  close_and_call_off(manager, closure)
+  booked
+}
+
+fn offers_as_booked(offers: [Offer], booked: [(web.Client, Text)]) -> Bool {
+  offers == List.filled_by(booked.size, number => Offer {
+    trip: booked[number].1,
+    launch: clock_time(540 + number),
+    back: clock_time(570 + number),
+  })
+}
+
+fn the_largest_rounds(url: Url) {
+  server = start()
+  manager = sign_in(url, "/login", "meg")
+  dock = `{"opens":"09:00","dusk":"20:00","boats":200,"berths":20}`
+  _ = manager.request("/days/2999-06-03", web.Request { method: "PUT", body: :json(dock) })
+  booked = false_alarm(url, manager, 1)
+  if not offers_as_booked(timed_round(manager, "2999-06-03"), booked) {
+    panic("a trip wasn't offered its booked time")
+  }
+
+  late = `{"launch":"19:00","minutes":30}`
+  if not has_too_many_trips(sign_in(url, "/join", "latecomer"), "2999-06-03", late) {
+    panic("the offers didn't count toward the day's quota")
+  }
+
+  for (client, id) in booked {
+    _ = client.post_json<Trip>("/trips/{id}/offer/accept", "\{}")
+  }
+
+  if booked.any(((client, _)) => client.get_json<RainChecks>("/rain-checks").balance != 0) {
+    panic("the make-up trips weren't paid for with credit")
+  }
+
+  // Storms then cancel 2,000 more. The first 500 are make-up trips, whose customers have used up
+  // their quotas, so the next 500 get the offers.
+  close_and_call_off(manager, 2)
+  later = [3, 4, 5].map(closure => false_alarm(url, manager, closure))
+  if not offers_as_booked(timed_round(manager, "2999-06-03"), later[0]) {
+    panic("trips that had been set aside didn't get their offers in the order of booking")
+  }
+
   if exec.stop(server, :term, 10s) is not :exited(0) { panic("the server didn't stop cleanly") }
 }
 
@@ -156,4 +235,5 @@ fn main() {
   url = settings.url("URL") else panic("URL isn't set")
   storm_on_the_largest_day(url)
   storm_after_many_cancellations(url)
+  the_largest_rounds(url)
 }
