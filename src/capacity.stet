@@ -57,25 +57,36 @@ pub spec fn fits(dock: Dock, plan: [Slot?]) -> Bool {
 // The same test, in one pass. The store tests a Day's claims each time that it saves or loads one.
 pub fn is_within_limits(dock: Dock, trips: [Trip], offers: [Offer]) -> Bool {
   claim result == fits(dock, promised(trips, offers))
+  claim if result { fits(dock, plan_of(trips)) }
   claim never panics
 
-  plan = trips.map(trip => if trip.sails() { some(trip.slot) } else { none })
-    + offers.map(offer => some(offer.slot))
   var boats = [0; end_of_work], berths = [0; end_of_work]
-  for index, slot in plan {
+  for index, trip in trips {
     invariant every minute in 0..end_of_work {
-      boats[minute] == boats_used(dock, plan[..index], minute)
-        and berths[minute] == berths_used(dock, plan[..index], minute)
+      boats[minute] == boats_used(dock, plan_of(trips[..index]), minute)
+        and berths[minute] == berths_used(dock, plan_of(trips[..index]), minute)
     }
 
-    Slot { launch, back } = slot else continue
-    briefing = max(dock.briefing_starts(launch), 0)
-    for minute in briefing..dock.boat_is_ready(back) { boats[minute] += 1 }
-    for minute in briefing..launch { berths[minute] += 1 }
-    for minute in back..dock.landing_ends(back) { berths[minute] += 1 }
+    if trip.sails() { tally(edit boats, edit berths, dock, trip.slot) }
+  }
+
+  for index, offer in offers {
+    invariant every minute in 0..end_of_work {
+      boats[minute] == boats_used(dock, promised(trips, offers[..index]), minute)
+        and berths[minute] == berths_used(dock, promised(trips, offers[..index]), minute)
+    }
+
+    tally(edit boats, edit berths, dock, offer.slot)
   }
 
   boats.all(used => used <= dock.boats) and berths.all(used => used <= dock.berths)
+}
+
+fn tally(edit boats: [Int; end_of_work], edit berths: [Int; end_of_work], dock: Dock, slot: Slot) {
+  briefing = max(dock.briefing_starts(slot.launch), 0)
+  for minute in briefing..dock.boat_is_ready(slot.back) { boats[minute] += 1 }
+  for minute in briefing..slot.launch { berths[minute] += 1 }
+  for minute in slot.back..dock.landing_ends(slot.back) { berths[minute] += 1 }
 }
 
 // Another party could have this slot, with the rest of the plan as it is.
@@ -123,4 +134,26 @@ pub proof fn part_uses_less(dock: Dock, less: [Slot?], plan: [Slot?]) {
     boats_used(dock, less, minute) <= boats_used(dock, plan, minute)
       and berths_used(dock, less, minute) <= berths_used(dock, plan, minute)
   }
+}
+
+// Dropping some offers frees at least what any one of them held.
+pub proof fn fewer_offers_use_less(dock: Dock, offers: [Offer], keep: fn(Offer) -> Bool) {
+  decreases offers.size
+
+  spec (kept, all) = (held_by(offers.filter(keep)), held_by(offers))
+  claim every minute in 0..end_of_work {
+    boats_used(dock, kept, minute) <= boats_used(dock, all, minute)
+      and berths_used(dock, kept, minute) <= berths_used(dock, all, minute)
+  }
+
+  claim every offer in offers {
+    keep(offer) or every minute in 0..end_of_work {
+      boats_used(dock, kept, minute) + Int(has_boat(dock, offer.slot, minute))
+          <= boats_used(dock, all, minute)
+        and berths_used(dock, kept, minute) + Int(has_berth(dock, offer.slot, minute))
+          <= berths_used(dock, all, minute)
+    }
+  }
+
+  if offers.last() is not none { fewer_offers_use_less(dock, offers[..offers.size - 1], keep) }
 }

@@ -134,6 +134,7 @@ pub fn State.book(edit self, date: time.Date, booking: Booking, now: Int) {
       and (old self).days.row(date) is some(was)
       and @days.row(date) is some(day)
       and day.lake == was.lake
+      and day.offers == was.open_offers(now)
       and day.trips.size <= max(was.trips.size, max_trips)
       and is_added(trips_left(old self, self, date, was), day.trips, booking)
   }
@@ -158,6 +159,7 @@ fn State.make_way(edit self, date: time.Date) {
     and (old self).days.row(date) is some(was)
     and @days.row(date) is some(left)
     and left.lake == was.lake
+    and left.offers == was.offers
     and left.trips == trips_left(old self, self, date, was)
     and (left.trips.size < was.trips.size
       or (left.trips == was.trips and every trip in was.trips { trip.status is not :canceled }))

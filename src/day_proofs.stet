@@ -2,7 +2,10 @@
 part of day
 
 import ./capacity { fits_during }
-import ./reasons { is_fair_move, is_untouched, lost_berth_to_recall, makes_room_freely, out_after }
+import ./reasons {
+  has_claim_to_its_time, is_fair_move, is_untouched, lost_berth_to_recall, makes_room_freely,
+  out_after,
+}
 
 // The boats were called in as in `first`, and then as in `recalled` once they had made room.
 proof fn steps_are_fair(
@@ -49,6 +52,7 @@ spec fn plans_fairly(
         and (planned[index].sails()
           or not is_untouched(lake, was)
           or not fits_during(lake.dock, plan_of(first), was.slot))
+        and (planned[index].sails() or not has_claim_to_its_time(lake, first, was, now))
     }
   }
 }

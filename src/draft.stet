@@ -1,10 +1,13 @@
 // A plan in the making. It only ever holds slots that the lake and the customers accept, and
 // that the dock has room for, so the planner can try whatever it likes.
-import ./capacity { fits, fits_during, launched_in, part_uses_less, plan_of }
+import ./capacity { fits, fits_during, has_room, launched_in, part_uses_less, plan_of }
 import ./dock { Slot }
 import ./fleet
 import ./lake { Lake, OpenWater }
-import ./reasons { has_no_better, has_no_place, is_allowed, is_fair_move, is_untouched }
+import ./reasons {
+  has_claim_to_its_time, has_no_better, has_no_place, is_allowed, is_fair_move, is_untouched,
+  missed_plan,
+}
 import ./slot_search { last_slot, longest_slot }
 import ./traffic { Traffic }
 import ./trip { Trip }
@@ -38,6 +41,19 @@ pub spec fn Draft.builds_on(self, earlier: Draft) -> Bool {
     }
 }
 
+// The same, except that a trip may have lost its place if a closure touches its promised time.
+pub spec fn Draft.spares_missed_trips(self, earlier: Draft) -> Bool {
+  @water.lake == earlier.water.lake
+    and @now == earlier.now
+    and @entries.size == earlier.entries.size
+    and every index, was in earlier.entries {
+      @entries[index].trip == was.trip
+        and (was.slot is none
+          or @entries[index].slot is not none
+          or not @water.lake.is_clear(was.trip.slot.launch, was.trip.slot.back))
+    }
+}
+
 pub spec fn drafted(entries: [Entry], now: Int) -> [Slot?] {
   entries.map(entry => if entry.trip.has_launched(now) {
     some(entry.trip.slot)
@@ -63,6 +79,10 @@ pub spec fn keeps_usable_slot(lake: Lake, trips: [Trip], entry: Entry, now: Int)
     or not fits_during(lake.dock, plan_of(trips), entry.trip.slot)
 }
 
+pub spec fn keeps_held_slot(lake: Lake, trips: [Trip], entry: Entry, now: Int) -> Bool {
+  entry.slot is not none or not has_claim_to_its_time(lake, trips, entry.trip, now)
+}
+
 // Starts with each waiting trip in the slot that it was promised, if that's still usable. If a
 // recall leaves too few berths, the parties that are being briefed keep theirs first. Trips on hold
 // come last, since another trip may have been given their time.
@@ -77,6 +97,7 @@ pub fn Draft.new(lake: Lake, trips: [Trip], now: Int) -> Draft {
     result.entries[index].trip == trip
       and (result.entries[index].slot is none or result.has_best_slot(index))
       and keeps_usable_slot(lake, trips, result.entries[index], now)
+      and keeps_held_slot(lake, trips, result.entries[index], now)
   }
 
   var traffic = Traffic.of_launched(lake.dock, trips, now)
@@ -113,8 +134,22 @@ pub fn Draft.new(lake: Lake, trips: [Trip], now: Int) -> Draft {
     entries[index].slot = trip.slot
   }
 
+  spec confirmed = entries
   var draft = Draft { water: OpenWater(lake), now, traffic, entries }
   for index, trip in trips {
+    invariant draft.water.lake == lake and draft.now == now and draft.entries.size == trips.size
+    invariant every at, entry in draft.entries {
+      entry.trip == trips[at]
+        and (entry.slot is none or entry.slot == entry.trip.slot)
+        and (confirmed[at].slot is none or entry.slot is not none)
+        and (at >= index or keeps_held_slot(lake, trips, entry, now))
+    }
+
+    proof part_uses_less(
+      lake.dock,
+      drafted(draft.entries, now).with_item_at(index, missed_plan(lake, trips, now)[index]),
+      missed_plan(lake, trips, now),
+    )
     if trip.status is :on_hold { draft.try_slot(index, trip.slot) }
   }
 
@@ -123,6 +158,18 @@ pub fn Draft.new(lake: Lake, trips: [Trip], now: Int) -> Draft {
 
 // Gives a trip that has no place this very slot, if it could take it and there's room.
 pub fn Draft.try_slot(edit self, index: Size, slot: Slot) {
+  spec was = (old @entries)[index]
+  spec is_free = was.slot is none
+    and was.trip.is_waiting(old @now)
+    and is_allowed(old @water.lake, was.trip, slot, old @now)
+    and has_room(old @water.lake.dock, drafted(old @entries, old @now), slot)
+  claim @entries
+    == if is_free {
+      (old @entries).with_item_at(index, Entry { trip: was.trip, slot })
+    } else {
+      old @entries
+    }
+
   trip = @entries[index].trip
   is_usable = @entries[index].slot is none
     and trip.is_waiting(@now)
@@ -149,12 +196,24 @@ pub fn Draft.can_go_as_promised(self, index: Size) -> Bool {
 
 // Returns this draft without the places of the trips whose promised times a closure touches.
 pub fn Draft.without_touched(self) -> Draft {
+  claim result.spares_missed_trips(self)
+
   var traffic = copy @traffic, entries = copy @entries
-  for edit entry in entries {
+  for index, entry in @entries {
+    invariant entries.size == @entries.size and every at, was in @entries {
+      entries[at] == was
+        or (at < index
+          and entries[at] == Entry { trip: was.trip }
+          and not @water.lake.is_open_for(was.trip.slot))
+    }
+
+    invariant traffic.dock == @water.lake.dock and traffic.counts(drafted(entries, @now))
+    invariant fits(@water.lake.dock, drafted(entries, @now))
+
     slot = entry.slot else continue
     if @water.lake.is_open_for(entry.trip.slot) { continue }
     traffic.remove(slot)
-    entry.slot = none
+    entries[index].slot = none
   }
 
   Draft { water: @water, now: @now, traffic, entries }

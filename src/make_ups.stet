@@ -2,7 +2,7 @@
 part of state
 
 import ./clock { LakeTime, Minute }
-import ./day { Refusal, max_trips_per_customer }
+import ./day { Refusal, is_made_up, max_trips_per_customer, without_offer }
 import ./offer { Offer }
 import ./rounds { Allowance, Demand }
 
@@ -18,18 +18,77 @@ pub fn State.make_offers(
   answer_by: Minute,
   now: LakeTime,
 ) -> List<Offer> {
+  // **A round changes no trip,** and so nobody's credit.
+  claim identical(@canceled, (old self).canceled)
+  claim if succeeds {
+    @days.differs_only_at((old self).days, date)
+      and (old self).days.row(date) is some(was)
+      and @days.row(date) is some(day)
+      and day.lake == was.lake
+      and day.trips == was.trips
+      and every offer in day.offers {
+        was.offers.has(offer)
+          or ((old self).offered.row(offer.original.id) is none
+            and @offered.row(offer.original.id) is not none)
+      }
+  }
+
   var day = @days.get(date) else panic("the day has been set up")
   owed = @owed_trips(date, day, now.minutes_into(date))
   demand = Demand { owed, allowances: @allowances(date, owed, now) }
   made = day.make_offers(demand, answer_by, now.minutes_into(date))
   @days.put(date, day)
-  for offer in made { @offered.insert(offer.original.id, date) }
-
+  record_offers(edit @offered, date, made)
   made
+}
+
+fn record_offers(edit offered: store.Table<Text, time.Date>, date: time.Date, made: [Offer]) {
+  claim every offer in made {
+    (old offered).row(offer.original.id) is none and offered.row(offer.original.id) is not none
+  }
+
+  for index, offer in made {
+    invariant every id: Text { (old offered).row(id) is none or offered.row(id) is not none }
+    invariant every done in made[..index] {
+      (old offered).row(done.original.id) is none and offered.row(done.original.id) is not none
+    }
+
+    offered.insert(offer.original.id, date)
+  }
 }
 
 // Books the trip that's offered for this one, with this id, or fails with a Refusal.
 pub fn State.accept_offer(edit self, found: DatedTrip, id: Str, now: LakeTime) {
+  spec open = (old self).offer_for(found, now)
+  spec customer_id = found.trip.booking.customer.id
+
+  // **While an offer is open and the credit covers it, accepting gets exactly that time,** and ends
+  // the offer.
+  claim succeeds
+    == (open is some(offer) and offer.slot.minutes() <= (old self).credit_left(customer_id))
+  claim if succeeds {
+    open is some(offer)
+      and @days.differs_only_at((old self).days, found.date)
+      and (old self).days.row(found.date) is some(was)
+      and @days.row(found.date) is some(day)
+      and day.lake == was.lake
+      and day.offers == without_offer(was.offers, customer_id, found.trip.booking.id)
+      and day.trips.size <= max(was.trips.size, max_trips)
+      and day.trips.last() is some(trip)
+      and is_made_up(trip, offer, id)
+      and is_added(trips_left(old self, self, found.date, was), day.trips, trip.booking)
+  }
+
+  claim if succeeds {
+    every other: Text {
+      @credit_left(other)
+        == (old self).credit_left(other)
+          - if other == customer_id { open?.slot.minutes() else 0 } else { 0 }
+    }
+  }
+
+  claim if succeeds { @credit_left(customer_id) >= 0 }
+
   offer = @offer_for(found, now) else fail Refusal.no_offer
   if offer.slot.minutes() > @credit_of(offer.original.customer.id) {
     fail Refusal.not_enough_credit

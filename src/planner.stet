@@ -3,7 +3,7 @@
 // It's a heuristic, which drafts the day in a few ways and keeps the fairest. Nothing here decides
 // whether a slot is allowed, since a Draft takes no other kind.
 import ./capacity { fits, fits_during, launched_in, plan_of }
-import ./draft { Draft, keeps_usable_slot }
+import ./draft { Draft, keeps_held_slot, keeps_usable_slot }
 import ./fleet
 import ./lake { Lake }
 import ./reasons { is_fair_move, is_untouched }
@@ -32,6 +32,7 @@ pub fn replan(lake: Lake, trips: [Trip], now: Int) -> Draft {
     result.entries[index].trip == trip
       and result.has_best_slot(index)
       and keeps_usable_slot(lake, trips, result.entries[index], now)
+      and keeps_held_slot(lake, trips, result.entries[index], now)
   }
 
   start = Draft(lake, trips, now)
@@ -65,8 +66,15 @@ pub fn replan(lake: Lake, trips: [Trip], now: Int) -> Draft {
 // planned like any other. If that left it without a place, it takes one from the trips that a
 // closure touches. This ends, since each round but the last finds a place for another such trip.
 fn put_missed_holds_first(planned: Draft) -> Draft {
+  proved require every index in 0..planned.entries.size { planned.has_best_slot(index) }
+  claim result.spares_missed_trips(planned)
+  claim every index in 0..result.entries.size { result.has_best_slot(index) }
+
   var best = copy planned
   loop {
+    invariant best.spares_missed_trips(planned)
+    invariant every index in 0..best.entries.size { best.has_best_slot(index) }
+
     var next = best.without_touched()
     bare = next.slots()
     for index, entry in best.entries {

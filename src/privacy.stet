@@ -64,6 +64,12 @@ pub fn others_trips_change_no_reply(
       == earlier.days.entries().flat_map(row => trips_on(row.0, row.1, viewer))
   }
 
+  prove every found: DatedTrip, now: LakeTime {
+    if is_same_for_viewer and found.trip.booking.customer.id == viewer {
+      state.offer_for(found, now) == earlier.offer_for(found, now)
+    }
+  }
+
   after = own_outcome(state, viewer, get)
   proof_only(not is_same_for_viewer or identical(before, after))
 }

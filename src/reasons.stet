@@ -1,5 +1,7 @@
 // The only reasons for which a storm may cost a customer their trip, in the claims' own words.
-import ./capacity { berths_used, has_berth, has_room, has_room_instead, launched_in, plan_of }
+import ./capacity {
+  berths_used, fits_during, has_berth, has_room, has_room_instead, launched_in, plan_of,
+}
 import ./dock { Dock, Slot }
 import ./lake { Lake }
 import ./trip { Trip }
@@ -22,6 +24,7 @@ pub spec fn is_fair_replan(
         and (trip.sails()
           or not is_untouched(lake, was)
           or lost_berth_to_recall(lake.dock, was.slot, before, first))
+        and (trip.sails() or not has_claim_to_its_time(lake, first, was, now))
     }
   }
 }
@@ -87,6 +90,29 @@ pub spec fn could_still_go(dock: Dock, trip: Trip, now: Int) -> Bool {
 
 pub spec fn is_untouched(lake: Lake, trip: Trip) -> Bool {
   trip.status is :confirmed and lake.is_clear(trip.slot.launch, trip.slot.back)
+}
+
+pub spec fn is_missed_hold(lake: Lake, trip: Trip, now: Int) -> Bool {
+  trip.status is :on_hold
+    and lake.is_clear(trip.slot.launch, trip.slot.back)
+    and now <= trip.slot.launch - lake.dock.briefing_minutes
+}
+
+// The boats that have left, and the waiting trips that no closure touches, at their promised times.
+pub spec fn missed_plan(lake: Lake, trips: [Trip], now: Int) -> [Slot?] {
+  trips.map(trip => {
+    if trip.has_launched(now) or is_untouched(lake, trip) or is_missed_hold(lake, trip, now) {
+      some(trip.slot)
+    } else {
+      none
+    }
+  })
+}
+
+// It's on hold and the storm missed it, and only trips that a closure touches could be in its way.
+pub spec fn has_claim_to_its_time(lake: Lake, trips: [Trip], trip: Trip, now: Int) -> Bool {
+  is_missed_hold(lake, trip, now)
+    and fits_during(lake.dock, missed_plan(lake, trips, now), trip.slot)
 }
 
 // A recalled boat is now at the dock, where it wasn't before, while this slot needs a berth.

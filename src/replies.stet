@@ -9,6 +9,8 @@ import ./trip_view { TripView }
 
 // Someone else's trip gets 404, as if it didn't exist.
 pub fn own_trip(state: State, customer_id: Str, id: Str) -> DatedTrip {
+  claim if succeeds { result.trip.booking.customer.id == customer_id }
+
   error.found(state.trips_of(customer_id).first_where(found => found.trip.booking.id == id))
 }
 

@@ -39,6 +39,14 @@ pub spec fn Traffic.counts(self, plan: [Slot?]) -> Bool {
   }
 }
 
+// All of this plan could be added.
+pub spec fn Traffic.has_room_for_all(self, plan: [Slot?]) -> Bool {
+  every minute in 0..end_of_work {
+    @boats_at(minute) + capacity.boats_used(@dock, plan, minute) <= @dock.boats
+      and @berths_at(minute) + capacity.berths_used(@dock, plan, minute) <= @dock.berths
+  }
+}
+
 // This is `before`, with `change` more parties in this slot.
 pub spec fn Traffic.differs_by(self, before: Traffic, slot: Slot, change: Int) -> Bool {
   @dock == before.dock and every minute in 0..end_of_work {
