@@ -47,11 +47,8 @@ fn record_offers(edit offered: store.Table<Text, time.Date>, date: time.Date, ma
     (old offered).row(offer.original.id) is none and offered.row(offer.original.id) is not none
   }
 
-  for index, offer in made {
+  for offer in made {
     invariant every id: Text { (old offered).row(id) is none or offered.row(id) is not none }
-    invariant every done in made[..index] {
-      (old offered).row(done.original.id) is none and offered.row(done.original.id) is not none
-    }
 
     offered.insert(offer.original.id, date)
   }

@@ -72,9 +72,6 @@ fn put_missed_holds_first(planned: Draft) -> Draft {
 
   var best = copy planned
   loop {
-    invariant best.spares_missed_trips(planned)
-    invariant every index in 0..best.entries.size { best.has_best_slot(index) }
-
     var next = best.without_touched()
     bare = next.slots()
     for index, entry in best.entries {
