@@ -627,6 +627,19 @@ test "credit stays free to spend, and the offer stays open if it no longer cover
   })
 }
 
+test "a hold that expires is offered a make-up trip once the lake reopens" with scenarios {
+  with_server(() => {
+    (meg, ann) = (open_narrow_dock(), sign_up("ann"))
+    _ = book(ann, `{"launch":"10:00","minutes":60}`)
+    _ = meg.post("{today}/closures", "\{}")
+    wait(2h)
+    expect balance(ann) == 60 and round(meg).is_empty()
+
+    _ = meg.put("{today}/closures/1", `{"until":"13:00"}`)
+    expect round(meg) == ["ann 13:00-14:00"]
+  })
+}
+
 test "a withdrawn offer can't be accepted" with scenarios {
   with_server(() => {
     (meg, ann) = (open_narrow_dock(), sign_up("ann"))
