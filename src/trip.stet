@@ -43,7 +43,7 @@ pub type Trip {
     :canceled => @provided == 0
   }
   claim not @is_lost_to_storm or @status is :canceled
-  // **Never too short.** With the claim above, only a canceled or recalled trip can provide
+  // **Never too short.** With the claims above, only a canceled or recalled trip can provide
   // nothing.
   claim @provided == 0 or @provided >= @booking.terms.min_minutes
   // **Never too late,** and never before the time that was booked.
