@@ -1,13 +1,13 @@
 # Notes
 
 ## Open questions about the spec
-- **Should a trip on hold keep offers out of the time that it was promised?** It doesn't today, just as
-  it doesn't keep bookings out. An open offer is withdrawn before holds are planned, so it costs them
-  nothing. But one that has been accepted is an ordinary trip, which may be in a hold's way if the
-  closure is then called off.
-- **Should a customer who has 20 bookings on a day get offers?** Not today, since an offer counts toward
-  their 20 and so do canceled trips. Someone who loses 20 trips gets no offer, and someone who loses 15
-  gets five.
+- **What should happen when the day's trips don't fit a smaller fleet or an earlier dusk?** The ticket
+  lists no refusal for that, but taking it would break rule 2, 6, 16 or 19. So it's still refused with
+  `has_bookings`. Trips that are over count too, since the new values are for the whole day, so a boat
+  that's lost at noon can't be taken off a day whose morning needed it.
+- **May a smaller fleet renumber a boat that has left?** It does today, since the running order has to be
+  numbered from 1 to `boats`. The manager can't say which boat is gone, so it's taken to be the highest,
+  and the dock has to be told if a party that's out gets a new number.
 
 ## Rules that must always hold
 1. No boat is launched while the lake is closed.
@@ -36,6 +36,8 @@
 17. An offer never costs anyone their trip, and spends none of my credit unless I accept it.
 18. Once no closure touches the time that my trip on hold was last promised, and I can still be briefed
     for it, my trip is never canceled to make room for one that a closure touches.
+19. Correcting a day never moves, shortens or cancels my confirmed trip.
+20. Only a manager can correct a day.
 
 ## Other rules
 - The service takes no money. It counts only minutes, and takes a booking's minutes as paid. Whoever
@@ -78,8 +80,10 @@
 - A trip on hold is planned again only when the manager adds or changes a closure. It isn't offered a
   time that another customer gives up.
 - A trip on hold that the storm turns out to miss gets its promised time back, unless a confirmed trip,
-  a recalled boat or a hold that was booked earlier has it. It then chooses another time that its
-  customer accepts ahead of the trips that a closure touches.
+  a recalled boat or a hold that was booked earlier has it, or dusk is now too early for it. It then
+  chooses another time that its customer accepts ahead of the trips that a closure touches.
+- A trip on hold doesn't keep bookings or offers out of the time that it was promised. An accepted offer
+  is an ordinary booking, so it stays even if it's in a hold's way when the closure is called off.
 - A short closure still ends the trips that it catches on the water. A recalled party goes out again
   only by booking, or by accepting an offer.
 - The service takes it that the dock follows the running order. Nobody reports launches, late returns
@@ -88,13 +92,21 @@
   terms. A refusal also shows that a day has reached its 500 trips.
 - Customers aren't sent messages. They read their trips, and the manager gets the list of changes.
 - Rain checks can be spent at once, on any day, and never expire.
-- Boat numbers in the running order may change until a party's briefing begins.
-- A day's dock can't be changed once it has a booking, even a canceled one, and its hours can't span a
-  change of the clocks.
+- Boat numbers in the running order may change until a party's briefing begins. After that they change
+  only if a smaller fleet lacks the number of a party that has been briefed. Even then, a party that
+  still has its boat keeps its number if the fleet has it.
+- Once a day has a booking, even a canceled one, only its `boats` and `dusk` can be corrected, and only
+  until the clock shows the old dusk or the new one. A day's hours can't span a change of the clocks.
+- A correction is refused if a confirmed or recalled trip, or an open offer, would have no boat or wouldn't
+  be due back before dusk. Canceled trips, trips on hold and lapsed offers never stand in its way.
+- A trip on hold expires once a briefing that began now would be too late for its `max_delay`, or for its
+  minimum before dusk. A correction that makes that so cancels it at once, and a later dusk doesn't bring
+  it back. Until then it stays on hold, even if its promised time is past the new dusk.
 - A day has at most 200 boats, 20 berths and 500 trips. An open offer counts, as does a trip that's on
   hold or over, but not one that's canceled, by its customer or by a storm. Each dock job takes 1 to 120
   minutes.
-- A customer has at most 20 bookings on a day, counting canceled ones and open offers.
+- A customer has at most 20 bookings on a day, counting canceled ones and open offers. So someone who
+  loses 20 trips gets no offer, and someone who loses 15 gets five.
 - A canceled trip keeps its id, its rain check and its place in its customer's list, which goes by date
   and then by the order of booking.
 - Lost time is shared in steps of 5% of a trip, or of 10%, 25% or 50% when over 75, 150 or 250 trips
@@ -105,6 +117,6 @@
 - A trip gets one offer, on its own day. One that's declined or lapses counts, and one that's withdrawn
   doesn't. A make-up trip that a storm takes qualifies in its own right.
 - An offer is open until the clock shows its `answer_by`. If the clock is set back, it's open again,
-  unless the day has since had a booking, a round or a change to its closures.
+  unless the day has since had a booking, a round, a correction or a change to its closures.
 - Any closure that's added or changed withdraws all of the day's open offers, even if it touches none of
   them or its `until` stays the same. Their trips are listed in `changed`. One that's refused doesn't.
