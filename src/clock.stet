@@ -51,9 +51,11 @@ pub fn changes_between(date: time.Date, first: Minute, last: Minute) -> Bool {
   (to - from).seconds() != (last - first) * 60
 }
 
-// If the clocks change at this time, it returns the later of the two moments that could be meant.
-pub fn moment_of(date: time.Date, minute: Minute) -> Moment {
-  match settings.Given<Zone>.get().to_moment(local_time(date, minute)) {
+// Undoes `minutes_into`. If the clocks change at this time, it returns the later of the two moments
+// that could be meant.
+pub fn moment_of(date: time.Date, minutes: Int) -> Moment {
+  day = date.plus_days(minutes.floor_div(minutes_per_day)) else panic("that day is on the calendar")
+  match settings.Given<Zone>.get().to_moment(local_time(day, minutes.floor_mod(minutes_per_day))) {
     :unique(moment) => moment
     :ambiguous(first, second) | :skipped(first, second) => max(first, second)
   }

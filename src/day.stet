@@ -73,10 +73,25 @@ pub type Refusal =
 
 pub fn Day.new(dock: Dock) -> Day { Day { lake: Lake { dock } } }
 
-pub fn Day.change_dock(edit self, dock: Dock) {
+pub fn Day.change_dock(edit self, dock: Dock, now: Int) {
   if dock == @lake.dock { return }
-  if not (@trips.is_empty() and @offers.is_empty()) { fail Refusal.has_bookings }
+  if @trips.is_empty() and @offers.is_empty() { @lake.dock = dock } else { @correct(dock, now) }
+}
+
+// Changes the dusk of a day that has bookings. Nothing is replanned, so it's refused unless the
+// trips and open offers fit as they are.
+fn Day.correct(edit self, dock: Dock, now: Int) {
+  if dock != (Dock { ..@lake.dock, dusk: dock.dusk }) { fail Refusal.has_bookings }
+  if now >= min(@lake.dock.dusk, dock.dusk) { fail Refusal.too_late }
+
+  open = @open_offers(now)
+  still_fits = @trips.all(trip => not trip.sails() or trip.slot.back < dock.dusk)
+    and open.all(offer => offer.slot.back < dock.dusk)
+  if not still_fits { fail Refusal.has_bookings }
+
+  @offers = open
   @lake.dock = dock
+  @expire_holds(now)
 }
 
 // The time that's in use, or that an open offer holds.
@@ -327,10 +342,11 @@ fn Day.present(self, clock_time: Int) -> Int {
   now
 }
 
-// Returns when the first of the trips on hold expires.
-pub fn Day.next_expiry(self) -> Minute? {
+// Returns when the first of the trips on hold expires. If dusk has been corrected to leave far too
+// little time for one, that's on an earlier day.
+pub fn Day.next_expiry(self) -> Int? {
   held = @trips.filter(trip => trip.status is :on_hold)
-  Minute(try held.map(trip => trip.expires(@lake.dock)).min())
+  held.map(trip => trip.expires(@lake.dock)).min()
 }
 
 pub fn Day.expire_holds(edit self, now: Int) {

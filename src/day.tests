@@ -49,10 +49,10 @@ test "a customer and a day each have a quota" {
 
 test "the dock can't change under a booking" {
   var day = Day(sample_dock(1))
-  day.change_dock(sample_dock(2))
+  day.change_dock(sample_dock(2), yesterday)
   day.book(sample_booking("ann", "11:00", 60), yesterday)
-  day.change_dock(sample_dock(2))
-  expect day.change_dock(sample_dock(1)) fails :has_bookings
+  day.change_dock(sample_dock(2), yesterday)
+  expect day.change_dock(sample_dock(1), yesterday) fails :has_bookings
 }
 
 test "canceling before the briefing frees the boat and credits every minute" {
@@ -189,4 +189,46 @@ test "a trip that sails is owed the minutes that it lost once it has left" {
   ])
   day.close(at("12:00"), at("14:00"), at("11:00"))
   expect owed_at(day, "11:14") == ["ann"] and owed_at(day, "11:15") == ["ann", "bo"]
+}
+
+fn with_dusk(day: Day, dusk: Str) -> Dock { Dock { ..day.lake.dock, dusk: at(dusk) } }
+
+test "dusk can be corrected until the clock shows the old one or the new one" {
+  var day = booked_day(sample_dock(1), [sample_booking("ann", "10:00", 60)])
+  (dusk, sooner) = each(("15:00", "15:00"), ("21:00", "18:00"))
+  expect day.change_dock(with_dusk(day, dusk), at(sooner)) fails :too_late
+  day.change_dock(with_dusk(day, dusk), at(sooner) - 1)
+  expect day.lake.dock.dusk == at(dusk)
+}
+
+test "a day without bookings can be set up afresh, even after dusk" {
+  var day = Day(sample_dock(1))
+  day.change_dock(sample_dock(2, berths: 3), at("19:00"))
+  expect day.lake.dock == sample_dock(2, berths: 3)
+}
+
+test "dusk stays after each boat is due back, but canceled trips don't count" {
+  var day = booked_day(sample_dock(2), [
+    sample_booking("ann", "10:00", 120, min_minutes: 30),
+    sample_booking("bo", "16:00", 60),
+  ])
+  expect day.change_dock(with_dusk(day, "17:00"), yesterday) fails :has_bookings
+  day.change_dock(with_dusk(day, "17:01"), yesterday)
+
+  day.close(0, at("17:00"), at("11:00"))
+  before = copy day
+  expect day.change_dock(with_dusk(day, "11:10"), at("11:00")) fails :has_bookings
+  expect day == before
+  day.change_dock(with_dusk(day, "11:11"), at("11:00"))
+  expect outcomes(day) == ["recalled 10:00-11:10 +60", "canceled +60"]
+}
+
+test "an earlier dusk cancels a trip on hold only once it has expired, and for good" {
+  var day = booked_day(sample_dock(1), [sample_booking("ann", "13:00", 120, max_delay: 240)])
+  day.close(at("13:00"), none, at("08:00"))
+  day.change_dock(with_dusk(day, "14:11"), at("12:00"))
+  expect outcomes(day) == ["on_hold +0"] and day.next_expiry() == at("12:01")
+
+  for dusk in ["14:10", "20:00"] { day.change_dock(with_dusk(day, dusk), at("12:00")) }
+  expect outcomes(day) == ["canceled +120"] and owed_at(day, "12:00") == ["ann"]
 }

@@ -84,3 +84,14 @@ test "an offer doesn't keep a delayed trip out of its time" {
   day.close(at("11:00"), at("13:00"), at("08:00"))
   expect outcomes(day) == ["canceled +120", "confirmed 13:00-14:00 +0"]
 }
+
+test "an offer keeps dusk after its trip, until it lapses" {
+  var day = day_with_offer()
+  expect day.change_dock(narrow_dock(dusk: "15:00"), at("12:29")) fails :has_bookings
+  day.change_dock(narrow_dock(dusk: "15:01"), at("12:29"))
+  expect described(day.open_offers(at("12:29"))) == ["ann 13:00-15:00"]
+
+  // It stays lapsed if the clock is set back.
+  day.change_dock(narrow_dock(dusk: "15:00"), at("12:30"))
+  expect day.open_offers(at("12:00")).is_empty()
+}

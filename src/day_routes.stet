@@ -8,6 +8,7 @@ import ./access { Dockhand, Manager }
 import ./clock { ClockTime }
 import ./day { Day }
 import ./dock { Berths, Boats, Dock, JobMinutes }
+import ./holds
 import ./refusals
 import ./running_order { Job }
 import ./state { database, State }
@@ -88,8 +89,9 @@ fn set_up(manager: Manager, request: Request, date: time.Date, setup: Setup) -> 
   database.write(request, manager, (state, tx) => {
     access.confirm_manager(tx)
     var day = state.days.get(date) else Day(dock)
-    day.change_dock(dock) catch e { fail refusals.to_error(e) }
+    day.change_dock(dock, clock.minutes_into(date, tx.now)) catch e { fail refusals.to_error(e) }
     state.days.put(date, day)
+    holds.schedule(edit state, date, day)
     http.json_of(200, view(date, day))
   })
 }

@@ -13,7 +13,7 @@ pub fn add_job(edit router: http.Router<Text>) {
   })
 }
 
-// Call this in each change that may put a trip on hold.
+// Call this in each change that may put a trip on hold, or move dusk.
 pub fn schedule(edit state: State, date: time.Date, day: Day) {
   match day.next_expiry() {
     some(minute) => state.hold_checks.put(date, clock.moment_of(date, minute))

@@ -723,3 +723,97 @@ test "whatever fails, an acceptance is saved whole, and a retry books nothing tw
     expect balance(ann) == 0 and ann.get("/trips").int_at("trips.size") == 2
   })
 }
+
+// The tests of corrections use the next day, so that they can begin at 08:00.
+const next_day = "/days/2027-03-02"
+
+fn day_setup(boats: Int = 1, dusk: Str = "20:00") -> Text {
+  json.object().put("opens", "09:00").put("dusk", dusk).put("boats", boats).finish()
+}
+
+// Sets up the next day and waits until 08:00 on it. Returns the manager, Ann and Bob.
+fn next_morning(boats: Int = 1, dusk: Str = "20:00") -> (TestClient, TestClient, TestClient) {
+  wait(23h)
+  meg = log_in("meg")
+  expect meg.put(next_day, day_setup(boats, dusk)).status() == 200
+  (meg, sign_up("ann"), sign_up("bob"))
+}
+
+fn book_at(customer: TestClient, launch: Str, minutes: Int, max_delay: Int = 0) -> Reply {
+  trip = json.object().put("launch", launch).put("minutes", minutes).put("max_delay", max_delay)
+  customer.post("{next_day}/trips", trip.finish())
+}
+
+// Describes a customer's first trip, as in "confirmed 13:00-15:00" or "on_hold".
+fn first_trip(customer: TestClient) -> Text {
+  reply = customer.get("/trips")
+  status = reply.text_at("trips.0.status")
+  if status != "confirmed" { return status }
+  "{status} {reply.text_at("trips.0.launch")}-{reply.text_at("trips.0.back")}"
+}
+
+test "a later dusk makes room for a booking" with scenarios {
+  with_server(() => {
+    (meg, ann, bob) = next_morning(dusk: "16:00")
+    expect book_at(ann, "10:00", 60).status() == 201
+    expect book_at(bob, "15:00", 120).text_at("error") == "outside_hours"
+
+    corrected = meg.put(next_day, day_setup(dusk: "18:00"))
+    expect corrected.text_at("dock.dusk") == "18:00" and corrected.body == bob.get(next_day).body
+    expect book_at(bob, "15:00", 120).status() == 201
+  })
+}
+
+test "an earlier dusk ends the free times sooner" with scenarios {
+  with_server(() => {
+    (meg, ann, bob) = next_morning()
+    expect book_at(ann, "10:00", 60).status() == 201
+    expect meg.put(next_day, day_setup(dusk: "18:00")).status() == 200
+
+    free = bob.get("{next_day}/launches?minutes=60")
+    expect free.text_at("launches.{free.int_at("launches.size") - 1}") == "16:59"
+    expect book_at(bob, "17:00", 60).text_at("error") == "outside_hours"
+  })
+}
+
+test "a later dusk keeps a trip on hold for longer" with scenarios {
+  with_server(() => {
+    (meg, ann, _) = next_morning(dusk: "16:00")
+    _ = book_at(ann, "13:00", 120, max_delay: 240)
+    _ = meg.post("{next_day}/closures", `{"from":"13:00"}`)
+    expect meg.put(next_day, day_setup(dusk: "20:00")).status() == 200
+
+    wait(6h)
+    expect first_trip(ann) == "on_hold"
+    _ = meg.put("{next_day}/closures/1", `{"until":"15:00"}`)
+    expect first_trip(ann) == "confirmed 15:00-17:00" and balance(ann) == 0
+  })
+}
+
+test "an earlier dusk has a trip on hold credited sooner" with scenarios {
+  with_server(() => {
+    (meg, ann, _) = next_morning()
+    _ = book_at(ann, "13:00", 120, max_delay: 240)
+    _ = meg.post("{next_day}/closures", `{"from":"13:00"}`)
+    expect meg.put(next_day, day_setup(dusk: "16:00")).status() == 200
+
+    wait(5h + 49m)
+    expect first_trip(ann) == "on_hold"
+    wait(1m)
+    expect first_trip(ann) == "canceled" and balance(ann) == 120
+  })
+}
+
+test "a trip on hold that's longer than the corrected day expires the night before" with scenarios {
+  with_server(() => {
+    (meg, ann) = (open_narrow_dock(next_day), sign_up("ann"))
+    _ = book_at(ann, "09:00", 600)
+    _ = meg.post("{next_day}/closures", "\{}")
+    _ = open_narrow_dock(next_day, dusk: "10:00")
+
+    wait(14h + 49m)
+    expect first_trip(ann) == "on_hold"
+    wait(1m)
+    expect first_trip(ann) == "canceled" and balance(ann) == 600
+  })
+}
