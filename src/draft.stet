@@ -50,7 +50,7 @@ pub spec fn Draft.spares_missed_trips(self, earlier: Draft) -> Bool {
       @entries[index].trip == was.trip
         and (was.slot is none
           or @entries[index].slot is not none
-          or not @water.lake.is_clear(was.trip.slot.launch, was.trip.slot.back))
+          or @water.lake.is_closed_during(was.trip.slot))
     }
 }
 
@@ -194,6 +194,15 @@ pub fn Draft.can_go_as_promised(self, index: Size) -> Bool {
     and @water.lake.is_open_for(trip.slot)
 }
 
+// Returns whether a trip is on hold for a time that no closure touches, and can still be briefed
+// for it. That time may run past a dusk that has been corrected since.
+pub fn Draft.is_missed_hold(self, index: Size) -> Bool {
+  trip = @entries[index].trip
+  trip.status is :on_hold
+    and trip.can_be_briefed(@water.lake.dock, trip.slot.launch, @now)
+    and not @water.lake.is_closed_during(trip.slot)
+}
+
 // Returns this draft without the places of the trips whose promised times a closure touches.
 pub fn Draft.without_touched(self) -> Draft {
   claim result.spares_missed_trips(self)
@@ -204,14 +213,14 @@ pub fn Draft.without_touched(self) -> Draft {
       entries[at] == was
         or (at < index
           and entries[at] == Entry { trip: was.trip }
-          and not @water.lake.is_open_for(was.trip.slot))
+          and @water.lake.is_closed_during(was.trip.slot))
     }
 
     invariant traffic.dock == @water.lake.dock and traffic.counts(drafted(entries, @now))
     invariant fits(@water.lake.dock, drafted(entries, @now))
 
     slot = entry.slot else continue
-    if @water.lake.is_open_for(entry.trip.slot) { continue }
+    if not @water.lake.is_closed_during(entry.trip.slot) { continue }
     traffic.remove(slot)
     entries[index].slot = none
   }

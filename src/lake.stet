@@ -19,9 +19,11 @@ pub fn Closure.overlaps(self, start: Int, end: Int) -> Bool {
 pub data Lake { dock: Dock, closures: List<Closure> = [] }
 
 pub fn Lake.is_open_for(self, slot: Slot) -> Bool {
-  @dock.opens <= slot.launch
-    and slot.back < @dock.dusk
-    and @closures.all(closure => not closure.overlaps(slot.launch, slot.back))
+  @dock.opens <= slot.launch and slot.back < @dock.dusk and not @is_closed_during(slot)
+}
+
+pub fn Lake.is_closed_during(self, slot: Slot) -> Bool {
+  @closures.any(closure => closure.overlaps(slot.launch, slot.back))
 }
 
 // Returns when a closure would first catch a boat that's out for this slot.

@@ -62,9 +62,10 @@ pub fn replan(lake: Lake, trips: [Trip], now: Int) -> Draft {
   put_missed_holds_first(best)
 }
 
-// A trip on hold that the storm missed may have found its promised time taken, and so have been
-// planned like any other. If that left it without a place, it takes one from the trips that a
-// closure touches. This ends, since each round but the last finds a place for another such trip.
+// A trip on hold that the storm missed may have found its promised time taken or past dusk, and so
+// have been planned like any other. If that left it without a place, it takes one from the trips
+// that a closure touches. This ends, since each round but the last finds a place for another such
+// trip.
 fn put_missed_holds_first(planned: Draft) -> Draft {
   proved require every index in 0..planned.entries.size { planned.has_best_slot(index) }
   claim result.spares_missed_trips(planned)
@@ -75,7 +76,7 @@ fn put_missed_holds_first(planned: Draft) -> Draft {
     var next = best.without_touched()
     bare = next.slots()
     for index, entry in best.entries {
-      if entry.trip.status is :on_hold and entry.slot is none and best.can_go_as_promised(index) {
+      if entry.slot is none and best.is_missed_hold(index) {
         next.place(index, entry.trip.booking.terms.min_minutes)
       }
     }

@@ -241,3 +241,15 @@ test "a trip on hold that can't have its own time still comes before one that th
   day.reopen(0, 0, at("08:00"))
   expect outcomes(day) == ["canceled +30", "confirmed 15:30-17:59 +31", "confirmed 11:30-13:00 +0"]
 }
+
+// Dusk now cuts into Bob's promised time, but no closure does. There's room for either Ann or Bob.
+test "a trip on hold that an earlier dusk shortens still comes before one that the storm hit" {
+  var day = booked_day(sample_dock(1), [
+    sample_booking("ann", "13:00", 120, max_delay: 120),
+    sample_booking("bob", "15:30", 120, min_minutes: 60),
+  ])
+  day.close(at("13:00"), none, at("08:00"))
+  day.change_dock(Dock { ..sample_dock(1), dusk: at("17:00") }, at("08:00"))
+  day.reopen(0, at("14:30"), at("08:00"))
+  expect outcomes(day) == ["canceled +120", "confirmed 15:30-16:59 +31"]
+}
