@@ -78,19 +78,24 @@ pub fn Day.change_dock(edit self, dock: Dock, now: Int) {
   if @trips.is_empty() and @offers.is_empty() { @lake.dock = dock } else { @correct(dock, now) }
 }
 
-// Changes the dusk of a day that has bookings. Nothing is replanned, so it's refused unless the
-// trips and open offers fit as they are.
+// Changes the fleet or dusk of a day that has bookings. Nothing is replanned, so it's refused
+// unless the trips and open offers fit as they are.
 fn Day.correct(edit self, dock: Dock, now: Int) {
-  if dock != (Dock { ..@lake.dock, dusk: dock.dusk }) { fail Refusal.has_bookings }
+  if dock != (Dock { ..@lake.dock, boats: dock.boats, dusk: dock.dusk }) {
+    fail Refusal.has_bookings
+  }
+
   if now >= min(@lake.dock.dusk, dock.dusk) { fail Refusal.too_late }
 
   open = @open_offers(now)
   still_fits = @trips.all(trip => not trip.sails() or trip.slot.back < dock.dusk)
     and open.all(offer => offer.slot.back < dock.dusk)
+    and capacity.is_within_limits(dock, @trips, open)
   if not still_fits { fail Refusal.has_bookings }
 
   @offers = open
   @lake.dock = dock
+  fleet.fit_to_fleet(edit @trips, dock, now)
   @expire_holds(now)
 }
 

@@ -47,12 +47,23 @@ test "a customer and a day each have a quota" {
   expect day.book(sample_booking("ann", "22:00", 30), yesterday) fails :too_many_trips
 }
 
-test "the dock can't change under a booking" {
+test "only the fleet and dusk can change under a booking" {
   var day = Day(sample_dock(1))
   day.change_dock(sample_dock(2), yesterday)
   day.book(sample_booking("ann", "11:00", 60), yesterday)
   day.change_dock(sample_dock(2), yesterday)
-  expect day.change_dock(sample_dock(1), yesterday) fails :has_bookings
+
+  fewer = sample_dock(1)
+  other = each(
+    Dock { ..fewer, opens: at("08:30") },
+    Dock { ..fewer, berths: 3 },
+    Dock { ..fewer, briefing_minutes: 9 },
+    Dock { ..fewer, landing_minutes: 4 },
+    Dock { ..fewer, service_minutes: 14 },
+    Dock { ..fewer, recall_minutes: 9 },
+  )
+  expect day.change_dock(other, each(yesterday, at("18:00"))) fails :has_bookings
+  day.change_dock(Dock { ..fewer, dusk: at("19:00") }, yesterday)
 }
 
 test "canceling before the briefing frees the boat and credits every minute" {
@@ -231,4 +242,41 @@ test "an earlier dusk cancels a trip on hold only once it has expired, and for g
 
   for dusk in ["14:10", "20:00"] { day.change_dock(with_dusk(day, dusk), at("12:00")) }
   expect outcomes(day) == ["canceled +120"] and owed_at(day, "12:00") == ["ann"]
+}
+
+test "the fleet stays large enough for the whole day's trips, even those that are over" {
+  var day = booked_day(sample_dock(3), [
+    sample_booking("ann", "10:00", 60),
+    sample_booking("bo", "11:29", 60, max_delay: 120),
+  ])
+  (before, now) = (copy day, at(each("08:00", "11:30", "15:00")))
+  expect day.change_dock(sample_dock(1), now) fails :has_bookings
+  expect day == before
+  day.change_dock(sample_dock(2), now)
+  expect day.trips == before.trips
+}
+
+test "a trip on hold neither keeps the fleet large nor is planned when it grows" {
+  var day = booked_day(sample_dock(2), [
+    sample_booking("ann", "12:00", 60),
+    sample_booking("bo", "12:00", 120),
+  ])
+  day.close(at("13:00"), none, at("08:00"))
+  for boats in [1, 3] { day.change_dock(sample_dock(boats), at("08:00")) }
+  expect outcomes(day) == ["confirmed 12:00-13:00 +0", "on_hold +0"]
+}
+
+test "a smaller fleet renumbers a party that has its boat only if that number is gone" {
+  var day = booked_day(sample_dock(3), [
+    sample_booking("ann", "09:00", 30),
+    sample_booking("bo", "10:00", 30),
+    sample_booking("cy", "11:00", 120),
+    sample_booking("di", "12:00", 120),
+  ])
+  expect day.trips.map(trip => Int(trip.boat)) == [1, 2, 3, 1]
+
+  // Before Cy's briefing, Ann and Bo keep their numbers. Later Di does, since she's out.
+  (now, boats) = each(("10:50", [1, 2, 1, 2]), ("12:30", [2, 1, 2, 1]))
+  day.change_dock(sample_dock(2), at(now))
+  expect day.trips.map(trip => Int(trip.boat)) == boats
 }

@@ -95,3 +95,10 @@ test "an offer keeps dusk after its trip, until it lapses" {
   day.change_dock(narrow_dock(dusk: "15:00"), at("12:30"))
   expect day.open_offers(at("12:00")).is_empty()
 }
+
+test "an offer keeps a boat in the fleet, until it lapses" {
+  var day = day_with_offer(narrow_dock(2))
+  day.book(sample_booking("bob", "14:00", 30), at("08:00"))
+  expect day.change_dock(narrow_dock(1), at("12:29")) fails :has_bookings
+  day.change_dock(narrow_dock(1), at("12:30"))
+}

@@ -1,6 +1,6 @@
 // Chooses which boat each trip gets.
 import ./capacity { boats_used, fits, has_boat, plan_of }
-import ./dock { Dock, Slot }
+import ./dock { Boats, Dock, Slot }
 import ./trip { Trip }
 
 // Each trip that's on the plan has one of the fleet's boats, and no two have the same one at once.
@@ -107,6 +107,36 @@ pub fn assign_boats(edit trips: List<Trip>, dock: Dock, now: Int) {
     prove trips[index].boat <= dock.boats and ready_at[trips[index].boat - 1] <= briefing
     ready_at[trips[index].boat - 1] = dock.boat_is_ready(slot.back)
     spec last_turns = last_turns.with_item_at(trips[index].boat - 1, turn)
+  }
+}
+
+// Renumbers the boats if the fleet has become too small for some trip's number. Parties that have
+// been briefed keep theirs if they all can, and otherwise those that still have their boats do.
+pub fn fit_to_fleet(edit trips: List<Trip>, dock: Dock, now: Int) {
+  stranded = trips.filter(trip => trip.sails() and trip.boat > dock.boats)
+  if stranded.is_empty() { return }
+  if stranded.all(trip => dock.briefing_starts(trip.slot.launch) >= now) {
+    return assign_boats(edit trips, dock, now)
+  }
+
+  // Number the day as if it hadn't begun. The parties that have boats now all have different ones,
+  // so giving one its old number back never disturbs another that has had its own.
+  before = copy trips
+  assign_boats(edit trips, dock, dock.briefing_starts(dock.opens))
+  for index, was in before {
+    if has_boat_now(dock, was, now) and was.boat <= dock.boats {
+      swap_numbers(edit trips, trips[index].boat, was.boat)
+    }
+  }
+}
+
+fn has_boat_now(dock: Dock, trip: Trip, now: Int) -> Bool {
+  trip.sails() and dock.briefing_starts(trip.slot.launch) < now < dock.boat_is_ready(trip.slot.back)
+}
+
+fn swap_numbers(edit trips: List<Trip>, one: Boats, other: Boats) {
+  for edit trip in trips {
+    if trip.boat == one { trip.give_boat(other) } else if trip.boat == other { trip.give_boat(one) }
   }
 }
 

@@ -817,3 +817,93 @@ test "a trip on hold that's longer than the corrected day expires the night befo
     expect first_trip(ann) == "canceled" and balance(ann) == 600
   })
 }
+
+// Lists the running order's launches, as in "ann 13:00 in boat 1".
+fn launches(meg: TestClient) -> List<Text> {
+  order = meg.get("{next_day}/running-order")
+  List
+    .filled_by(order.int_at("jobs.size"), index => "jobs.{index}")
+    .filter(job => order.text_at("{job}.task") == "launch")
+    .map(job => {
+      (customer, time) = (order.text_at("{job}.customer"), order.text_at("{job}.time"))
+      "{customer} {time} in boat {order.int_at("{job}.boat")}"
+    })
+}
+
+test "an added boat outlasts a restart, and can be booked" with scenarios {
+  with_server(() => {
+    (meg, ann, bob) = next_morning()
+    expect book_at(ann, "13:00", 120).status() == 201
+    expect book_at(bob, "13:30", 60).text_at("error") == "no_boat"
+    expect meg.put(next_day, day_setup(2)).status() == 200
+
+    kill()
+    start([])
+    expect bob.get(next_day).int_at("dock.boats") == 2 and book_at(bob, "13:30", 60).status() == 201
+    expect first_trip(ann) == "confirmed 13:00-15:00"
+    expect launches(meg) == ["ann 13:00 in boat 1", "bob 13:30 in boat 2"]
+  })
+}
+
+test "a trip keeps its time when the fleet loses its boat, even once it has left" with scenarios {
+  with_server(() => {
+    (meg, ann, bob) = next_morning(2)
+    id = book_at(ann, "10:00", 60).text_at("id")
+    _ = book_at(bob, "10:30", 60)
+    expect meg.put(next_day, day_setup(1)).text_at("error") == "has_bookings"
+    _ = ann.post("/trips/{id}/cancel", "")
+
+    wait(each(0m, 165m))
+    expect meg.put(next_day, day_setup(1)).status() == 200
+    expect first_trip(bob) == "confirmed 10:30-11:30" and launches(meg) == ["bob 10:30 in boat 1"]
+    expect balance(ann) == 60 and book_at(ann, "11:59", 60).text_at("error") == "no_boat"
+    expect book_at(ann, "12:00", 60).status() == 201
+  })
+}
+
+test "an added boat replans nothing, and goes to the next round of offers" with scenarios {
+  with_server(() => {
+    (meg, ann, bob) = next_morning(dusk: "16:00")
+    anns = ann.post("{next_day}/trips", `{"launch":"13:00","minutes":60,"min_minutes":30}`)
+    bobs = book_at(bob, "14:30", 60)
+    forecast(meg, "14:00", next_day)
+    expect round(meg, day: next_day) == ["bob 14:30-15:30"]
+
+    corrected = meg.put(next_day, day_setup(2, "16:00"))
+    expect corrected.json_at("closures") == `[{"number":1,"from":"13:00","until":"14:00"}]`
+    expect first_trip(ann) == "canceled" and first_trip(bob) == "canceled"
+    expect offers_in(meg.get("{next_day}/offers")) == ["bob 14:30-15:30"]
+
+    expect round(meg, day: next_day) == ["ann 14:00-15:00"]
+    expect accept(ann, anns.text_at("id")).status() == 201
+    expect accept(bob, bobs.text_at("id")).status() == 201
+  })
+}
+
+test "only a manager corrects a day, and only its fleet and dusk" with scenarios {
+  with_server(() => {
+    (meg, ann, bob) = next_morning()
+    _ = (book_at(ann, "10:00", 60), meg.put("/dockhands/bob", ""))
+    other = each(
+      `{"opens":"09:00","dusk":"20:00","boats":2,"berths":3}`,
+      `{"opens":"08:30","dusk":"20:00","boats":2}`,
+    )
+    expect meg.put(next_day, other).text_at("error") == "has_bookings"
+    expect bob.put(next_day, day_setup(2)).status() == 403
+    expect ann.get(next_day).int_at("dock.boats") == 1
+  })
+}
+
+test "after dusk a day takes no correction, but takes its own settings again" with scenarios {
+  with_server(() => {
+    (meg, ann, _) = next_morning()
+    _ = book_at(ann, "10:00", 60)
+    wait(7h)
+    expect meg.put(next_day, day_setup(dusk: "15:00")).text_at("error") == "too_late"
+
+    wait(5h)
+    expect meg.put(next_day, day_setup(dusk: "21:00")).text_at("error") == "too_late"
+    expect meg.put(next_day, day_setup(2)).text_at("error") == "too_late"
+    expect meg.put(next_day, day_setup()).status() == 200
+  })
+}
