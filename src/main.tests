@@ -907,3 +907,36 @@ test "after dusk a day takes no correction, but takes its own settings again" wi
     expect meg.put(next_day, day_setup()).status() == 200
   })
 }
+
+test "when a smaller fleet or an earlier dusk races with a booking that needs it, one is refused"
+    with scenarios {
+  with_server(() => {
+    (meg, ann, bob) = next_morning(2)
+    _ = book_at(ann, "13:00", 60)
+    less = each(day_setup(1), day_setup(2, "14:30"))
+    statuses = simulate(only: [], () => tasks.map_index(2, i => match i {
+      0 => meg.put(next_day, less).status()
+      else => book_at(bob, "13:30", 60).status()
+    }))
+
+    expect (statuses == [200, 409] and launches(meg).size == 1)
+      or (statuses == [409, 201] and launches(meg).size == 2)
+    expect first_trip(ann) == "confirmed 13:00-14:00"
+  })
+}
+
+test "whatever fails, a corrected dusk is saved with the time that its holds expire"
+    with scenarios {
+  with_server(() => {
+    (meg, ann, _) = next_morning()
+    _ = book_at(ann, "13:00", 120, max_delay: 240)
+    _ = meg.post("{next_day}/closures", `{"from":"13:00"}`)
+    correct = meg.new_request("PUT", next_day, day_setup(dusk: "16:00"))
+
+    reply = simulate(() => correct.send())
+    wait(6h)
+    is_saved = meg.get(next_day).text_at("dock.dusk") == "16:00"
+    if reply.end is :status(200) { expect is_saved }
+    expect first_trip(ann) == if is_saved { "canceled" } else { "on_hold" }
+  })
+}

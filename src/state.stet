@@ -101,6 +101,12 @@ fn keeps_history(earlier: [Trip], later: [Trip]) -> Bool {
   }
 }
 
+fn keeps_confirmed(earlier: [Trip], later: [Trip]) -> Bool {
+  later.size >= earlier.size and every index, was in earlier {
+    was.status is not :confirmed or differs_only_in_boat(was, later[index])
+  }
+}
+
 // Returns whether the customer of each trip that has been added has a balance of zero or more.
 fn State.covers(self, earlier: [Trip], later: [Trip]) -> Bool {
   claim result == every added in earlier.size..later.size {
@@ -148,6 +154,15 @@ pub State is saved_state.Stored {
     kept_same_lake =
       tx.keeps_rule("only a manager sets up a day or closes the lake", same_lake or is_manager)
     proved require kept_same_lake
+
+    spares_trips = days.all_changes(before.days, (_, was, now) => match (was, now) {
+      (some(earlier), some(later)) =>
+        earlier.lake.dock == later.lake.dock or keeps_confirmed(earlier.trips, later.trips)
+      else => true
+    })
+
+    kept_spares_trips = tx.keeps_rule("correcting a day changes no confirmed trip", spares_trips)
+    proved require kept_spares_trips
 
     only_own = all_trip_lists(before, after, (earlier, later) => {
       every index in 0..max(earlier.size, later.size) {

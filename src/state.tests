@@ -40,6 +40,19 @@ test "only a manager closes the lake" {
   expect is_allowed(user_id, changed => changed.close(0, 60, yesterday)) == (user_id == "meg")
 }
 
+test "only a manager corrects a day" {
+  user_id = each("ann", "meg")
+  expect is_allowed(user_id, changed => changed.change_dock(sample_dock(1), yesterday))
+    == (user_id == "meg")
+}
+
+test "correcting a day changes no confirmed trip" {
+  expect not is_allowed("meg", changed => {
+    changed.change_dock(sample_dock(1), yesterday)
+    changed.cancel(0, yesterday)
+  })
+}
+
 test "a customer changes only their own trips" {
   expect is_allowed(each("ann", "meg"), changed => changed.cancel(0, yesterday))
   expect not is_allowed(each("bo", ""), changed => changed.cancel(0, yesterday))
