@@ -1,6 +1,6 @@
-// Plays two random days of bookings, storms, rounds and answers. A slow model keeps its own record
-// of the offers, and works each round out from the ticket's words, with none of the code for
-// offers.
+// Plays two random days of bookings, storms, corrections, rounds and answers. A slow model keeps
+// its own record of the offers, and works each round out from the ticket's words, with none of the
+// code for offers.
 import random { Rng }
 import time
 import ./clock { LakeTime, Minute }
@@ -65,14 +65,17 @@ fn World.is_free(self, date: time.Date, spare: [(Int, Int)], launch: Int, back: 
   }) == true
 }
 
+// Returns the times that are in use or held.
+fn World.slots(self, date: time.Date) -> List<Slot> {
+  @day(date).trips.filter(trip => trip.status is :confirmed | :recalled).map(trip => trip.slot)
+    + @open.filter(promise => promise.date == date).map(promise => promise.offer.slot)
+}
+
 // Returns how many boats and berths are neither in use nor held in each minute.
 fn World.spare(self, date: time.Date) -> List<(Int, Int)> {
-  day = @day(date)
-  dock = day.lake.dock
-  slots = day.trips.filter(trip => trip.status is :confirmed | :recalled).map(trip => trip.slot)
-    + @open.filter(promise => promise.date == date).map(promise => promise.offer.slot)
+  dock = @day(date).lake.dock
   var spare: List<(Int, Int)> = List.filled(dock.dusk + 20, (Int(dock.boats), Int(dock.berths)))
-  for slot in slots {
+  for slot in @slots(date) {
     landed = slot.back + dock.landing_minutes
     for minute in slot.launch - dock.briefing_minutes..landed + dock.service_minutes {
       has_berth = minute < slot.launch or slot.back <= minute < landed
@@ -195,6 +198,25 @@ fn World.change_weather(edit self, edit rng: Rng, date: time.Date) {
   @open.retain(promise => promise.date != date)
 }
 
+// A correction has to leave room for the trips and the open offers, and for nothing else.
+fn World.correct(edit self, edit rng: Rng, date: time.Date) {
+  var day = @day(date)
+  (was, now) = (day.lake.dock, @now_on(date))
+  dock = Dock { ..was, boats: max(was.boats + rng.below(5) - 2, 1), dusk: 140 + rng.below(120) }
+  if day.trips.is_empty() or dock == was { return }
+
+  is_taken = now < min(was.dusk, dock.dusk)
+    and @slots(date).all(slot => slot.back < dock.dusk)
+    and @spare(date).all(((boats, _)) => boats >= was.boats - dock.boats)
+  day.change_dock(dock, now) catch _ {
+    expect not is_taken
+    return
+  }
+
+  expect is_taken
+  @state.days.put(date, day)
+}
+
 fn World.answer(edit self, found: DatedTrip, is_yes: Bool) {
   Booking { id, customer, terms, .. } = found.trip.booking
   place = @open.find_where(promise => promise.offer.original.id == id)
@@ -267,6 +289,7 @@ test "rounds and answers agree with a slow model through two days of storms" (se
 
   for _ in 0..50 {
     date = dates[rng.below(3) / 2]
+    if rng.below(5) == 0 { world.correct(edit rng, date) }
     match rng.below(10) {
       0 | 1 => for _ in 0..12 { world.book(edit rng, date) }
       2 => world.cancel(edit rng, date)

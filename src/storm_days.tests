@@ -1,5 +1,5 @@
-// Plays random days of bookings, cancellations and storms. After each step, it checks the plan
-// minute by minute against the spec's words, with none of the planner's own arithmetic.
+// Plays random days of bookings, cancellations, corrections and storms. After each step, it checks
+// the plan minute by minute against the spec's words, with none of the planner's own arithmetic.
 import random { Rng }
 import ./day { Day }
 import ./dock { Dock, Slot }
@@ -222,6 +222,47 @@ fn change_weather(edit day: Day, edit rng: Rng, now: Int) {
   }
 }
 
+// Tries another fleet, another dusk or both, and checks the answer and all that it changes.
+fn try_correction(edit day: Day, edit rng: Rng, now: Int) {
+  (before, was) = (copy day, day.lake.dock)
+  dusk = if rng.below(2) == 0 { was.dusk } else { 20 + rng.below(100) }
+  dock = Dock { ..was, boats: max(was.boats + rng.below(4) - 2, 1), dusk }
+  if day.trips.is_empty() or dock == was { return }
+
+  is_late = now >= was.dusk or now >= dusk
+  fits = day.trips.all(trip => not is_on_plan(trip) or trip.slot.back < dusk)
+    and spare(dock, day.trips).all(((boats, _)) => boats >= 0)
+  day.change_dock(dock, now) catch refusal {
+    expect day == before and if is_late { refusal is :too_late } else { refusal is :has_bookings }
+    expect is_late or not fits
+    return
+  }
+
+  expect fits and not is_late and day.lake == Lake { dock, closures: before.lake.closures }
+  check_corrected_trips(dock, before.trips, day.trips, now)
+}
+
+fn check_corrected_trips(dock: Dock, before: [Trip], after: [Trip], now: Int) {
+  briefed =
+    before.filter(trip => is_on_plan(trip) and trip.slot.launch - dock.briefing_minutes < now)
+  for index, was in before {
+    (trip, terms, launch) = (after[index], was.booking.terms, now + dock.briefing_minutes)
+    has_expired = was.status is :on_hold
+      and (launch > terms.launch + terms.max_delay or launch + terms.min_minutes >= dock.dusk)
+    expect trip.slot == was.slot
+    if has_expired {
+      expect trip.status is :canceled and trip.credited == terms.minutes
+    } else {
+      expect trip.status == was.status and trip.credited == was.credited
+    }
+
+    has_boat = use_at(dock, was.slot.launch, was.slot.back, now).0 == 1
+    keeps_number =
+      briefed.all(other => other.boat <= dock.boats) or (has_boat and was.boat <= dock.boats)
+    if briefed.has(was) and keeps_number { expect trip.boat == was.boat }
+  }
+}
+
 test "every rule holds through a day of storms" (seed: u64) {
   var rng = random.new(seed), now = -5
   var day = Day(random_dock(edit rng))
@@ -229,6 +270,7 @@ test "every rule holds through a day of storms" (seed: u64) {
 
   for _ in 0..12 {
     now += rng.below(14)
+    if rng.below(3) == 0 { try_correction(edit day, edit rng, now) }
     before = copy day
     match rng.below(6) {
       0 => try_booking(edit day, edit rng, now)
@@ -278,9 +320,11 @@ test "a recall takes a berth from a party that's being briefed only if it has to
 }
 
 // New bookings take some of the time that the holds were promised, so not all of them get it back.
-// They then compete with the trips that a second, later closure touches.
+// They then compete with the trips that a second, later closure touches. A correction may have
+// taken some of that time too.
 test "a trip on hold that the storm missed comes before the trips that it hit" (seed: u64) {
   var rng = random.new(seed)
+  is_corrected = each(false, true)
   for _ in 0..10 {
     var day = Day(random_dock(edit rng))
     from = 15 + rng.below(15)
@@ -299,6 +343,10 @@ test "a trip on hold that the storm missed comes before the trips that it hit" (
 
     now = rng.below(from)
     day.close(from, none, now)
+    if is_corrected {
+      for _ in 0..5 { try_correction(edit day, edit rng, now) }
+    }
+
     for _ in 0..100 { try_booking(edit day, edit rng, now) }
     day.close(from + 15, from + 16 + rng.below(15), now)
 
@@ -308,5 +356,19 @@ test "a trip on hold that the storm missed comes before the trips that it hit" (
     check_nothing_is_wasted(before, day, first_changeable(before, now))
     check_bystanders(before, day)
     check_holds(before, day, first_changeable(before, now))
+  }
+}
+
+// Trips are spread over more boats than they need, so most smaller fleets fit once they're
+// renumbered.
+test "a fleet can shrink at any time of day" (seed: u64) {
+  var rng = random.new(seed)
+  var booked = Day(Dock { ..random_dock(edit rng), boats: 6 })
+  for _ in 0..20 { try_booking(edit booked, edit rng, -5) }
+
+  for now in 0..120 by 7 {
+    var day = copy booked
+    for _ in 0..3 { try_correction(edit day, edit rng, now) }
+    check_rules(day)
   }
 }
