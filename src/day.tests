@@ -280,3 +280,15 @@ test "a smaller fleet renumbers a party that has its boat only if that number is
   day.change_dock(sample_dock(2), at(now))
   expect day.trips.map(trip => Int(trip.boat)) == boats
 }
+
+test "the largest day's boats are renumbered while they're out" {
+  var day = Day(sample_dock(200, berths: 20))
+  for i in 0..max_trips {
+    day.book(sample_booking("{i / 20}", "{clock.ClockTime(540 + i)}", 30), yesterday)
+  }
+
+  before = outcomes(day)
+  expect day.change_dock(sample_dock(59, berths: 20), at("13:00")) fails :has_bookings
+  day.change_dock(sample_dock(60, berths: 20), at("13:00"))
+  expect outcomes(day) == before and day.trips.all(trip => trip.boat <= 60)
+}

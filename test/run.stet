@@ -1,7 +1,8 @@
 // Takes the built server through a storm on the largest day that it allows, with a dock so slow
 // that the planner has to search hard, and then on a day with 5,000 canceled bookings. It also
-// times rounds of offers, the largest and those that follow many cancellations. The test runner
-// gives it the program's path in PROGRAM, a free port in PORT, and that port's address in URL.
+// times rounds of offers, the largest and those that follow many cancellations, and corrections of
+// a full day. The test runner gives it the program's path in PROGRAM, a free port in PORT, and that
+// port's address in URL.
 import exec
 import json { Json }
 import settings
@@ -28,6 +29,8 @@ data Replanned is Json { changed: List<Trip> }
 data Offer is Json { trip: Text, launch: Text, back: Text }
 data Offers is Json { offers: List<Offer> }
 data RainChecks is Json { balance: Int }
+data Job is Json { boat: Int }
+data RunningOrder is Json { jobs: List<Job> }
 
 // Starts the server, and waits until it says that it's ready.
 fn start() -> exec.Child {
@@ -74,6 +77,12 @@ fn book_a_free_time(customer: web.Client, number: Int) {
     .put("max_delay", 1439)
     .put("min_minutes", minutes / (1 + number % 3))
   _ = customer.post_json<Trip>("/days/2999-06-01/trips", trip.finish())
+}
+
+fn timed_correction(manager: web.Client, date: Str, dock: Str) {
+  began = Clock.monotonic()
+  _ = manager.request("/days/{date}", web.Request { method: "PUT", body: :json(dock) })
+  if Clock.monotonic() - began > 1s { panic("a correction took over a second") }
 }
 
 fn storm_on_the_largest_day(url: Url) {
@@ -212,9 +221,19 @@ fn the_largest_rounds(url: Url) {
     panic("the offers didn't count toward the day's quota")
   }
 
+  // Each trip has its boat for an hour, so they need 60, and the last is due back at 17:49.
+  timed_correction(
+    manager,
+    "2999-06-03",
+    `{"opens":"09:00","dusk":"17:50","boats":199,"berths":20}`,
+  )
   for (client, id) in booked {
     _ = client.post_json<Trip>("/trips/{id}/offer/accept", "\{}")
   }
+
+  timed_correction(manager, "2999-06-03", `{"opens":"09:00","dusk":"20:00","boats":60,"berths":20}`)
+  jobs = manager.get_json<RunningOrder>("/days/2999-06-03/running-order").jobs
+  if jobs.size != 2000 or jobs.any(job => job.boat > 60) { panic("the boats weren't renumbered") }
 
   if booked.any(((client, _)) => client.get_json<RainChecks>("/rain-checks").balance != 0) {
     panic("the make-up trips weren't paid for with credit")
