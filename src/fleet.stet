@@ -113,6 +113,17 @@ pub fn assign_boats(edit trips: List<Trip>, dock: Dock, now: Int) {
 // Renumbers the boats if the fleet has become too small for some trip's number. Parties that have
 // been briefed keep theirs if they all can, and otherwise those that still have their boats do.
 pub fn fit_to_fleet(edit trips: List<Trip>, dock: Dock, now: Int) {
+  proved require fits(dock, plan_of(trips))
+  proved require every trip in trips { not trip.sails() or dock.opens <= trip.slot.launch }
+  proved require every index, trip in trips {
+    every at, other in trips { at >= index or are_apart(dock, other, trip) }
+  }
+
+  claim have_own_boats(dock, trips) and plan_of(trips) == plan_of(old trips)
+  claim trips.size == old trips.size and every index, was in old trips {
+    trips[index].is_same_but_for_boat(was) and keeps_its_number(dock, was, trips[index], now)
+  }
+
   stranded = trips.filter(trip => trip.sails() and trip.boat > dock.boats)
   if stranded.is_empty() { return }
   if stranded.all(trip => dock.briefing_starts(trip.slot.launch) >= now) {
@@ -124,10 +135,24 @@ pub fn fit_to_fleet(edit trips: List<Trip>, dock: Dock, now: Int) {
   before = copy trips
   assign_boats(edit trips, dock, dock.briefing_starts(dock.opens))
   for index, was in before {
+    invariant have_own_boats(dock, trips) and trips.size == before.size
+    invariant every at, earlier in before {
+      trips[at].is_same_but_for_boat(earlier)
+        and (at >= index or keeps_its_number(dock, earlier, trips[at], now))
+    }
+
     if has_boat_now(dock, was, now) and was.boat <= dock.boats {
       swap_numbers(edit trips, trips[index].boat, was.boat)
     }
   }
+}
+
+// A party that had its boat before this minute, and still has it, keeps a number that's in the
+// fleet.
+pub spec fn keeps_its_number(dock: Dock, was: Trip, trip: Trip, now: Int) -> Bool {
+  trip.boat == was.boat
+    or was.boat > dock.boats
+    or not (is_briefed(dock, was, now) and has_boat(dock, was.slot, now))
 }
 
 fn has_boat_now(dock: Dock, trip: Trip, now: Int) -> Bool {
@@ -135,6 +160,12 @@ fn has_boat_now(dock: Dock, trip: Trip, now: Int) -> Bool {
 }
 
 fn swap_numbers(edit trips: List<Trip>, one: Boats, other: Boats) {
+  claim trips.size == old trips.size and every index, was in old trips {
+    trips[index].is_same_but_for_boat(was)
+      and trips[index].boat
+        == if was.boat == one { other } else if was.boat == other { one } else { was.boat }
+  }
+
   for edit trip in trips {
     if trip.boat == one { trip.give_boat(other) } else if trip.boat == other { trip.give_boat(one) }
   }
