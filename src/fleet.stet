@@ -56,7 +56,6 @@ pub fn assign_boats(edit trips: List<Trip>, dock: Dock, now: Int) {
   var ready_at = List.filled(dock.boats, 0)
   var order = List.filled_by(trips.size, index => index)
   order.sort_by(index => trips[index].slot.launch)
-  prove every index in 0..trips.size { order.has(index) }
   spec var last_turns = List.filled(dock.boats, -1)
   for turn, index in order {
     invariant only_renumbered(dock, old trips, trips, now)
@@ -96,7 +95,7 @@ pub fn assign_boats(edit trips: List<Trip>, dock: Dock, now: Int) {
       prove ready_at[rested] <= briefing by {
         if ready_at[rested] > briefing {
           spec parties = last_turns.map(last => order[last]) + [index]
-          prove parties.all_distinct(party => party)
+          prove parties.all_distinct(party => party)  // So none of them is counted twice.
           each_uses_a_boat(dock, plan_of(old trips), parties, briefing)
         }
       }
@@ -104,6 +103,7 @@ pub fn assign_boats(edit trips: List<Trip>, dock: Dock, now: Int) {
       trips[index].give_boat(rested + 1)
     }
 
+    // Whether it kept its boat or was given one, that boat is ready in time.
     prove trips[index].boat <= dock.boats and ready_at[trips[index].boat - 1] <= briefing
     ready_at[trips[index].boat - 1] = dock.boat_is_ready(slot.back)
     spec last_turns = last_turns.with_item_at(trips[index].boat - 1, turn)
