@@ -72,3 +72,55 @@ README.md or NOTES.md allows each of these, but each could hurt someone. All wer
 - **Anyone can fill a day, and get credit for it.** Joining is free and no money is taken. One new
   customer booked all 20 boats for a whole day, and canceling a booking earns all of its minutes as
   credit.
+
+## 2027-01-09, at 75e3947
+
+This one looked where the review above didn't. The code is the same, so its two bugs still stand.
+
+### What was tried
+- **On the built server:** data from five earlier builds; data files cut short, altered or removed; a
+  second server on the same data; retries after a crash of a closure, a round and an acceptance, on a
+  day of 500 trips; a manager who dismisses herself; a dismissed dockhand; logging out; mistyped
+  closures; and one customer with 31,000 trips. None of that went wrong.
+- **Through a caller of the unchanged planning code:** over 3 million small random days, most with a
+  second change to the closures that should have cost nothing. That found the bug below. A million of
+  them were checked against rule 8, for briefings that give way, and for trips that give way for nothing,
+  and showed nothing that NOTES.md doesn't allow. In a search of about 50,000 large days for a slow
+  closure, the worst took 0.25 s of the second that it may.
+
+### Bugs
+**3. Ending a storm sooner, or just sending its end again, cancels a confirmed trip that it missed.**
+Seen on the program as committed. On today's date, from 09:00 to 20:00, with 4 boats and the default dock:
+
+1. Ann, Bob and Cy book 09:00, 09:30 and 10:00, each for 240 with `min_minutes` 60. Dee books 12:13 for 60.
+2. At 11:48 the manager closes the lake from 12:00 until 12:10. Bob is due in at 11:58, Ann at 12:00 and
+   Cy at 12:05, and Dee is still confirmed for 12:13.
+3. In the same minute, the manager does any one of these: sets `until` to 12:05, sets it to 12:10 again,
+   or adds a closure from 19:00 until 20:00.
+
+*Right:* nothing changes, and Dee goes at 12:13. No closure touches her trip, and the plan of step 2 still
+works. Rule 14 says that such a trip isn't taken when the recalled boats can make room, which they had
+already done. NOTES.md also says that ending a closure early only helps.
+
+*Seen:* each time, Cy's landing moves to 12:03 and **Dee is canceled**. The lake is clear two minutes
+sooner than in step 2, but only because Bob had come in early to spare her.
+
+Dee is also canceled if step 2 has no `until`, as NOTES.md advises, and the manager sets it to 12:10 in the
+same minute. That too is against rule 14, since the same storm in one request spares her.
+
+It's rare, and the cases that were looked at had 11 to 24 minutes' warning. To reach 11:48 on the built
+server, book first, and restart it at 48 minutes past an hour with a `LAKE_ZONE` in which that hour is 11.
+
+### For the owner to decide
+README.md or NOTES.md allows each of these, but each could hurt someone. All were tried.
+
+- **An added boat goes to a newcomer ahead of a trip on hold.** With 1 boat, Ann books 10:00 for 120
+  (`max_delay` 240) and Bob 12:30 for 150. Closures from 15:00 with no `until`, and from 09:00 until 12:30,
+  put Ann on hold. The manager adds a boat, but Ann stays on hold, and a round offers her nothing. Cy books
+  12:30 for 150, and setting `until` to 15:30 then cancels Ann. Without Cy, it confirms her for 12:30.
+- **A mistyped dusk cancels trips on hold, and the manager isn't told.** Ann is on hold for 15:00, for 120.
+  At 12:30, setting dusk to 14:00 cancels her, and putting it straight back doesn't undo that. The reply
+  doesn't name her, and nor does the next closure's `changed`. She can still get an offer.
+- **Too short an `answer_by` uses up everyone's one offer.** A round that lapses a minute later is taken,
+  though customers aren't sent messages. Later rounds offer those trips nothing, even after the closure
+  is changed.
