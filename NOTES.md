@@ -1,13 +1,7 @@
 # Notes
 
 ## Open questions about the spec
-- **What should happen when the day's trips don't fit a smaller fleet or an earlier dusk?** The ticket
-  lists no refusal for that, but taking it would break rule 2, 6, 16 or 19. So it's still refused with
-  `has_bookings`. Trips that are over count too, since the new values are for the whole day, so a boat
-  that's lost at noon can't be taken off a day whose morning needed it.
-- **May a smaller fleet renumber a boat that has left?** It does today, since the running order has to be
-  numbered from 1 to `boats`. The manager can't say which boat is gone, so it's taken to be the highest,
-  and the dock has to be told if a party that's out gets a new number.
+None.
 
 ## Rules that must always hold
 1. No boat is launched while the lake is closed.
@@ -95,10 +89,12 @@
 - Boat numbers in the running order may change until a party's briefing begins. After that they change
   only if a smaller fleet lacks the number of a party that has been briefed. Even then, a party that
   still has its boat keeps its number if the fleet has it.
+- A smaller fleet loses its highest numbers, so it may renumber a party that's out.
 - Once a day has a booking, even a canceled one, only its `boats` and `dusk` can be corrected, and only
   until the clock shows the old dusk or the new one. A day's hours can't span a change of the clocks.
 - A correction is refused if a confirmed or recalled trip, or an open offer, would have no boat or wouldn't
-  be due back before dusk. Canceled trips, trips on hold and lapsed offers never stand in its way.
+  be due back before dusk. Trips that are over count, since the new values are for the whole day.
+  Canceled trips, trips on hold and lapsed offers never stand in its way.
 - A trip on hold expires once a briefing that began now would be too late for its `max_delay`, or for its
   minimum before dusk. A correction that makes that so cancels it at once, and a later dusk doesn't bring
   it back. Until then it stays on hold, even if its promised time is past the new dusk.
