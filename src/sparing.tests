@@ -118,3 +118,58 @@ test "a spared trip stays spared when the closure is changed" {
   day.reopen(0, at("15:00"), at("11:30"))
   expect outcomes(day) == ["recalled 10:00-12:55 +65", "confirmed 12:00-13:00 +0"]
 }
+
+// Ann, Bob and Cy are out when the manager says at 11:48 that the lake will close at 12:00. Dee
+// needs one of the two berths from 12:03.
+fn short_warning(until: clock.Minute?) -> Day {
+  var day = booked_day(Dock { ..sample_dock(4), dusk: at("20:00") }, [
+    sample_booking("ann", "09:00", 240, min_minutes: 60),
+    sample_booking("bob", "09:30", 240, min_minutes: 60),
+    sample_booking("cy", "10:00", 240, min_minutes: 60),
+    sample_booking("dee", "12:13", 60),
+  ])
+  day.close(at("12:00"), until, at("11:48"))
+  day
+}
+
+const dee_is_spared: List<Text> = [
+  "recalled 09:00-12:00 +60",
+  "recalled 09:30-11:58 +92",
+  "recalled 10:00-12:05 +120",
+  "confirmed 12:13-13:13 +0",
+]
+
+type News = ends_sooner | same_end | evening_closure
+
+test "a change that closes the lake no sooner for any boat leaves a spared trip its berth" {
+  var day = short_warning(at("12:10"))
+  expect outcomes(day) == dee_is_spared
+
+  now = at(each("11:48", "11:52"))
+  match each(News.all) {
+    :ends_sooner => day.reopen(0, at("12:05"), now)
+    :same_end => day.reopen(0, at("12:10"), now)
+    :evening_closure => day.close(at("19:00"), at("20:00"), now)
+  }
+
+  expect outcomes(day) == dee_is_spared
+}
+
+test "a change that closes the lake sooner times the boats afresh" {
+  var day = short_warning(at("12:10"))
+  day.close(at("11:48"), at("12:10"), at("11:48"))
+  expect outcomes(day) == [
+    "recalled 09:00-11:58 +72",
+    "recalled 09:30-11:58 +102",
+    "recalled 10:00-12:03 +132",
+    "confirmed 12:13-13:13 +0",
+  ]
+}
+
+test "a boat comes in sooner once no trip that the storm missed needs that berth" {
+  var day = short_warning(at("12:10"))
+  is_given_up = each(true, false)
+  if is_given_up { day.cancel(3, at("11:48")) }
+  day.reopen(0, at(if is_given_up { "12:10" } else { "13:00" }), at("11:48"))
+  expect outcomes(day)[2..] == ["recalled 10:00-12:03 +120", "canceled +60"]
+}
