@@ -10,7 +10,9 @@ import ./fleet
 import ./lake { Closure, Lake }
 import ./offer { Offer }
 import ./planner
-import ./reasons { could_still_go, is_brought_home, is_fair_replan, leaves_no_boat_out }
+import ./reasons {
+  could_still_go, is_brought_home, is_fair_replan, keeps_untouched_trips, leaves_no_boat_out,
+}
 import ./recalls
 import ./sparing
 import ./traffic { Traffic }
@@ -334,6 +336,11 @@ pub fn Day.close(edit self, from: Minute, until: Minute?, clock_time: Int) {
   // **No boat is forgotten on the water.**
   claim if succeeds { leaves_no_boat_out(@lake, old @trips, @trips, clock_time) }
 
+  // **Only worse news for a boat that's out can cost a trip that the storm misses.**
+  claim if succeeds {
+    keeps_untouched_trips(old @lake, @lake, old @trips, @trips, present)
+  }
+
   now = @present(clock_time)
   if now >= @lake.dock.dusk { fail Refusal.too_late }
   start = max(from, now)
@@ -368,6 +375,9 @@ pub fn Day.reopen(edit self, closure: Size, until: Minute?, clock_time: Int) {
   }
 
   claim if succeeds { leaves_no_boat_out(@lake, old @trips, @trips, clock_time) }
+  claim if succeeds {
+    keeps_untouched_trips(old @lake, @lake, old @trips, @trips, present)
+  }
 
   now = @present(clock_time)
 
@@ -443,6 +453,7 @@ fn Day.rebuild(edit self, take lake: Lake, now: Int) {
   proved require lake.dock == @lake.dock
   claim @lake == old lake and @offers.is_empty()
   claim is_fair_replan(@lake, old @trips, (old self).first_recall(@lake, now), @trips, now)
+  claim keeps_untouched_trips(old @lake, @lake, old @trips, @trips, now)
   claim every index, was in old @trips {
     if was.sails() and was.slot.launch < now { is_brought_home(@lake, was, @trips[index], now) }
   }

@@ -29,6 +29,30 @@ pub spec fn is_fair_replan(
   }
 }
 
+// Unless a change closes the lake sooner for a boat that's out, each confirmed trip that no closure
+// touches is still confirmed.
+pub spec fn keeps_untouched_trips(
+  earlier: Lake,
+  lake: Lake,
+  before: [Trip],
+  after: [Trip],
+  now: Int,
+) -> Bool {
+  after.size == before.size
+    and (is_closed_sooner(earlier, lake, before, now) or every index, was in before {
+      if is_untouched(lake, was) { after[index].status is :confirmed }
+    })
+}
+
+// A boat that has left now has less of its trip before the lake closes.
+pub spec fn is_closed_sooner(earlier: Lake, lake: Lake, trips: [Trip], now: Int) -> Bool {
+  any trip in trips {
+    trip.has_launched(now) and any back in trip.slot.launch..=trip.slot.back {
+      earlier.is_clear(trip.slot.launch, back) and not lake.is_clear(trip.slot.launch, back)
+    }
+  }
+}
+
 // Only a boat that a closure catches makes room. That costs no minimum, and doesn't slow the
 // clearing of the lake.
 pub spec fn makes_room_freely(

@@ -67,6 +67,13 @@ fn Storm.clears_as_soon(self, backs: [Int]) -> Bool {
 // How many boats and berths are spare in each minute.
 data Spare { boats: List<Int>, berths: List<Int> }
 
+fn Spare.new(dock: Dock) -> Spare {
+  Spare {
+    boats: List.filled(dock.dusk + 10, Int(dock.boats)),
+    berths: List.filled(dock.dusk + 10, Int(dock.berths)),
+  }
+}
+
 // Returns false if there isn't room for the trip.
 fn Spare.use(edit self, dock: Dock, launch: Int, back: Int) -> Bool {
   (briefing, landed) = (launch - dock.briefing_minutes, back + dock.landing_minutes)
@@ -82,11 +89,7 @@ fn Spare.use(edit self, dock: Dock, launch: Int, back: Int) -> Bool {
 // Returns what's left for the boats that are caught, if every other trip can have its slot.
 fn Storm.spare_with(self, slots: [Slot?]) -> Spare? {
   dock = @lake.dock
-  var spare = Spare {
-    boats: List.filled(dock.dusk + 10, Int(dock.boats)),
-    berths: List.filled(dock.dusk + 10, Int(dock.berths)),
-  }
-
+  var spare = Spare(dock)
   for index, place in slots {
     slot = place else continue
     if not @caught.has(index) and not spare.use(dock, slot.launch, slot.back) { return none }
@@ -173,6 +176,36 @@ fn Storm.check_least_shift(self, after: [Trip]) {
   expect shift == (0, 0) or not @has_way(slots_of(after), backs => @shift_of(backs) < shift)
 }
 
+// Unless the lake is closed sooner than it was `earlier` for some boat, the recall leaves their
+// berths to the confirmed trips that the storm missed, and they all still go.
+fn Storm.check_no_berth_is_taken(self, earlier: Lake, after: [Trip]) {
+  is_sooner = any index in @caught {
+    Slot { launch, back } = @before[index].slot
+    any end in launch + 1..=back {
+      is_touched(@lake, Slot { launch, back: end })
+        and not is_touched(earlier, Slot { launch, back: end })
+    }
+  }
+
+  if is_sooner { return }
+  var spare = Spare(@lake.dock)
+  for index, was in @before {
+    if was.sails() and was.slot.launch < @now {
+      expect spare.use(@lake.dock, was.slot.launch, @plain[index].slot.back)
+    } else if was.status is :confirmed and @misses(index) {
+      expect spare.use(@lake.dock, was.slot.launch, was.slot.back) and after[index].sails()
+    }
+  }
+}
+
+fn check_change(before: Day, after: Day, clock: Int) {
+  storm = Storm(before, after.lake, first_changeable(before, clock))
+  storm.check_none_is_lost(after.trips)
+  storm.check_cost(after.trips)
+  storm.check_least_shift(after.trips)
+  storm.check_no_berth_is_taken(before.lake, after.trips)
+}
+
 // A few boats are out on long trips, while others are briefed and land at about the storms' time.
 fn busy_day(edit rng: Rng) -> Day {
   var day = Day(Dock {
@@ -215,10 +248,30 @@ test "a trip that the storm missed is spared whenever that's free, and at the le
         day.reopen(0, clock + rng.below(20), clock) catch _ { continue }
       }
 
-      storm = Storm(before, day.lake, now)
-      storm.check_none_is_lost(day.trips)
-      storm.check_cost(day.trips)
-      storm.check_least_shift(day.trips)
+      check_change(before, day, clock)
+    }
+  }
+}
+
+// The warning is so short that some boats land after the lake has closed, among the briefings for
+// its reopening.
+test "later news of a storm costs no trip that it missed" (seed: u64) {
+  var rng = random.new(seed)
+  for _ in 0..300 {
+    var day = busy_day(edit rng)
+    from = 31 + rng.below(4)
+    var clock = from - day.lake.dock.recall_minutes - 1 - rng.below(3)
+    day.close(from, if rng.below(3) == 0 { none } else { from + 1 + rng.below(3) }, clock)
+    for _ in 0..2 {
+      clock += rng.below(3) / 2
+      before = copy day
+      if rng.below(4) == 0 {
+        day.close(70, 75, clock)
+      } else {
+        day.reopen(0, from + rng.below(4), clock) catch _ { continue }
+      }
+
+      check_change(before, day, clock)
     }
   }
 }
