@@ -32,6 +32,8 @@ None.
     for it, my trip is never canceled to make room for one that a closure touches.
 19. Correcting a day never moves, shortens or cancels my confirmed trip.
 20. Only a manager can correct a day.
+21. Unless it closes the lake sooner for a boat that's out, a change to the closures never cancels my
+    confirmed trip that no closure touches, or puts it on hold.
 
 ## Other rules
 - The service takes no money. It counts only minutes, and takes a booking's minutes as paid. Whoever
@@ -69,6 +71,9 @@ None.
 - A boat that no closure catches is never called in early, even if a recalled boat needs its landing.
 - Boats that are already due in before a second, sooner closure may trade landings, but aren't timed
   afresh.
+- A change that closes the lake no sooner for any boat may still bring in a boat that's due after the
+  closure begins, if an earlier landing has come free. But if that would move any boat into a berth that a
+  trip that the storm missed needs, confirmed or on hold, they all keep their landings.
 - A closure belongs to one day. One with no `until` lasts to the end of that day, and the next day's
   trips launch unless the manager closes that day too.
 - A trip on hold is planned again only when the manager adds or changes a closure. It isn't offered a

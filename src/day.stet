@@ -434,15 +434,24 @@ pub fn Day.expire_holds(edit self, now: Int) {
   }
 }
 
-// Returns the trips with the boats that this lake's closures catch called in, without regard to the
-// trips that haven't left.
-fn Day.first_recall(self, lake: Lake, now: Int) -> List<Trip> {
+// Returns the trips with the boats that this lake's closures catch called in, before any makes
+// room. Boats get a waiting trip's berth only when the lake closes sooner for one of them.
+// Otherwise they have all been recalled already, and keep those landings if new ones would take
+// such a berth.
+pub fn Day.first_recall(self, lake: Lake, now: Int) -> List<Trip> {
   proved require lake.dock == @lake.dock and every trip in @trips {
     if trip.has_launched(now) { lake.allows_launch(trip) }
   }
 
   proof part_uses_less(lake.dock, launched_in(@trips, now), plan_of(@trips))
-  recalls.recall_boats(lake, @trips, now)
+  recalled = recalls.recall_boats(lake, @trips, now)
+  is_sooner =
+    @trips.any(trip => trip.has_launched(now) and lake.closes_sooner_than(@lake, trip.slot))
+  if is_sooner or not recalls.takes_a_berth(lake, @trips, recalled, now) {
+    recalled
+  } else {
+    @trips
+  }
 }
 
 fn Day.rebuild(edit self, take lake: Lake, now: Int) {

@@ -186,12 +186,8 @@ pub fn Draft.trips(self) -> List<Trip> { @entries.map(entry => entry.trip) }
 
 pub fn Draft.slots(self) -> List<Slot?> { @entries.map(entry => entry.slot) }
 
-// Returns whether a trip that hasn't left could have the slot that it was promised, given room.
 pub fn Draft.can_go_as_promised(self, index: Size) -> Bool {
-  trip = @entries[index].trip
-  trip.is_waiting(@now)
-    and trip.can_be_briefed(@water.lake.dock, trip.slot.launch, @now)
-    and @water.lake.is_open_for(trip.slot)
+  @water.lake.lets_go_as_promised(@entries[index].trip, @now)
 }
 
 // Returns whether a trip is on hold for a time that no closure touches, and can still be briefed

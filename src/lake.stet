@@ -22,6 +22,13 @@ pub fn Lake.is_open_for(self, slot: Slot) -> Bool {
   @dock.opens <= slot.launch and slot.back < @dock.dusk and not @is_closed_during(slot)
 }
 
+// Returns whether a trip that hasn't left could have the slot that it was promised, given room.
+pub fn Lake.lets_go_as_promised(self, trip: Trip, now: Int) -> Bool {
+  trip.is_waiting(now)
+    and trip.can_be_briefed(@dock, trip.slot.launch, now)
+    and @is_open_for(trip.slot)
+}
+
 pub fn Lake.is_closed_during(self, slot: Slot) -> Bool {
   @closures.any(closure => closure.overlaps(slot.launch, slot.back))
 }
@@ -43,6 +50,10 @@ pub fn Lake.closes_during(self, slot: Slot) -> Minute? {
     .filter(closure => closure.overlaps(slot.launch, slot.back))
     .map(closure => closure.from)
     .min()
+}
+
+pub fn Lake.closes_sooner_than(self, earlier: Lake, slot: Slot) -> Bool {
+  (@closes_during(slot) else slot.back) < (earlier.closes_during(slot) else slot.back)
 }
 
 // Returns when each closure begins, unless it has been called off.

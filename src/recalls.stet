@@ -93,6 +93,23 @@ pub spec fn recalls_fairly(lake: Lake, trips: [Trip], recalled: [Trip], now: Int
   }
 }
 
+// Returns whether some boat, as it's `recalled`, is at the dock sooner than it was going to be,
+// when the trips that the storm missed need the berths.
+pub fn takes_a_berth(lake: Lake, trips: [Trip], recalled: [Trip], now: Int) -> Bool {
+  require recalled.size == trips.size
+
+  var traffic = Traffic(lake.dock)
+  for trip in recalled {
+    if trip.has_launched(now) or lake.lets_go_as_promised(trip, now) { traffic.add(trip.slot) }
+  }
+
+  free = traffic.free_berths()
+  any index, trip in recalled {
+    until = min(lake.dock.landing_ends(trip.slot.back), trips[index].slot.back)
+    any minute in trip.slot.back..until { free[minute] < 0 }
+  }
+}
+
 // Returns where else a boat could land, if a closure catches it and it isn't almost home. It `was`
 // one thing before the closure, and `first` after its recall. It only needs a minimum that it has.
 pub fn leeway(lake: Lake, was: Trip, first: Trip, now: Int) -> Landing? {

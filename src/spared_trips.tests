@@ -5,7 +5,6 @@ import ./day { Day }
 import ./dock { Dock, Slot }
 import ./lake { Lake }
 import ./planner
-import ./recalls
 import ./samples { booking_for, first_changeable, yesterday }
 import ./trip { Terms, Trip }
 
@@ -25,7 +24,7 @@ fn Storm.new(before: Day, lake: Lake, now: Int) -> Storm {
     trip.sails() and trip.slot.launch < now and is_touched(lake, trip.slot)
   })
 
-  plain = planner.replan(lake, recalls.recall_boats(lake, before.trips, now), now).to_trips()
+  plain = planner.replan(lake, before.first_recall(lake, now), now).to_trips()
   Storm { lake, now, before: before.trips, plain, caught }
 }
 

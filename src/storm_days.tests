@@ -5,7 +5,6 @@ import ./day { Day }
 import ./dock { Dock, Slot }
 import ./lake { Lake }
 import ./planner
-import ./recalls
 import ./samples { booking_for, first_changeable }
 import ./trip { Terms, Trip }
 import ./audit
@@ -130,7 +129,7 @@ fn check_bystanders(before: Day, after: Day) {
 
 // Returns the trips as they would be if no recalled boat made room.
 fn plain_plan(before: Day, after: Day, now: Int) -> List<Trip> {
-  planner.replan(after.lake, recalls.recall_boats(after.lake, before.trips, now), now).to_trips()
+  planner.replan(after.lake, before.first_recall(after.lake, now), now).to_trips()
 }
 
 // A trip on hold that the storm missed is left without a place only if it would have none even
