@@ -173,3 +173,30 @@ test "a boat comes in sooner once no trip that the storm missed needs that berth
   day.reopen(0, at(if is_given_up { "12:10" } else { "13:00" }), at("11:48"))
   expect outcomes(day)[2..] == ["recalled 10:00-12:03 +120", "canceled +60"]
 }
+
+test "a boat that was recalled earlier makes room, with its recall minutes from the change" {
+  var day = short_warning(none)
+  landings: List<Text> = [
+    "recalled 09:00-12:00 +60",
+    "recalled 09:30-12:00 +90",
+    "recalled 10:00-12:05 +120",
+  ]
+  expect outcomes(day) == landings + ["on_hold +0"]
+
+  now = each("11:48", "11:49")
+  day.reopen(0, at("12:10"), at(now))
+  expect outcomes(day) == if now == "11:48" { dee_is_spared } else { landings + ["canceled +60"] }
+}
+
+// Ann's trip ends at 12:00 anyway, and Bob needs all his time until then.
+test "a boat that was never recalled, and that no closure catches, doesn't make room" {
+  var day = booked_day(sample_dock(4), [
+    sample_booking("ann", "09:00", 180, min_minutes: 60),
+    sample_booking("bob", "09:30", 240, min_minutes: 150),
+    sample_booking("cy", "10:00", 240, min_minutes: 120),
+    sample_booking("dee", "12:13", 60),
+  ])
+  day.close(at("12:00"), none, at("11:48"))
+  day.reopen(0, at("12:10"), at("11:48"))
+  expect outcomes(day)[0] == "confirmed 09:00-12:00 +0" and outcomes(day)[3] == "canceled +60"
+}
