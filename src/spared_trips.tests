@@ -1,5 +1,6 @@
-// Closes the lake on random days, and tries every way to land the boats that it catches, in search
-// of one that spares a trip. It works minute by minute, with none of the code that makes room.
+// Closes the lake on random days, and tries every way to land the boats that are recalled, in
+// search of one that spares a trip. It works minute by minute, with none of the code that makes
+// room.
 import random { Rng }
 import ./day { Day }
 import ./dock { Dock, Slot }
@@ -9,7 +10,8 @@ import ./samples { booking_for, first_changeable, yesterday }
 import ./trip { Terms, Trip }
 
 // `plain` is what would become of the trips in `before` if no boat made room. `caught` lists the
-// boats that a closure catches, and a list of `backs` has a landing time for each.
+// boats that a closure catches, or that were recalled earlier and haven't landed. A list of `backs`
+// has a landing time for each.
 data Storm { lake: Lake, now: Int, before: List<Trip>, plain: List<Trip>, caught: List<Int> }
 
 fn is_touched(lake: Lake, slot: Slot) -> Bool {
@@ -21,7 +23,8 @@ fn is_touched(lake: Lake, slot: Slot) -> Bool {
 fn Storm.new(before: Day, lake: Lake, now: Int) -> Storm {
   caught = List.filled_by(before.trips.size, index => index).filter(index => {
     trip = before.trips[index]
-    trip.sails() and trip.slot.launch < now and is_touched(lake, trip.slot)
+    (trip.sails() and trip.slot.launch < now and is_touched(lake, trip.slot))
+      or (trip.status is :recalled and trip.slot.back > now)
   })
 
   plain = planner.replan(lake, before.first_recall(lake, now), now).to_trips()
