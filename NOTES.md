@@ -68,9 +68,12 @@ None.
   its minimum by a trade. The trips that are short are tried in the order that they were booked.
 - With short warning, the first boat may stay out until the closure begins, though calling it sooner
   would clear the lake sooner.
-- A boat that no closure catches is never called in early, even if a recalled boat needs its landing.
-- Boats that are already due in before a second, sooner closure may trade landings, but aren't timed
-  afresh.
+- A boat that was never recalled, and that no closure catches, is never called in early, even if a recalled
+  boat or a waiting trip needs its landing.
+- A boat that was recalled earlier, and hasn't landed, makes room like any other, even if its closure has
+  been called off. Its recall minutes count from the change.
+- Boats that are already due in before a second, sooner closure may trade landings or make room, but aren't
+  otherwise timed afresh.
 - A change that closes the lake no sooner for any boat may still bring in a boat that's due after the
   closure begins, if an earlier landing has come free. But if that would move any boat into a berth that a
   trip that the storm missed needs, confirmed or on hold, they all keep their landings.

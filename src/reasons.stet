@@ -53,8 +53,8 @@ pub spec fn is_closed_sooner(earlier: Lake, lake: Lake, trips: [Trip], now: Int)
   }
 }
 
-// Only a boat that a closure catches makes room. That costs no minimum, and doesn't slow the
-// clearing of the lake.
+// Only a boat that a closure catches, or that was recalled earlier, makes room. That costs no
+// minimum, and doesn't slow the clearing of the lake.
 pub spec fn makes_room_freely(
   lake: Lake,
   before: [Trip],
@@ -68,6 +68,7 @@ pub spec fn makes_room_freely(
       if was.has_launched(now) {
         (first[index].provided == 0 or after[index].provided > 0)
           and (after[index].is_same_but_for_boat(first[index])
+            or was.status is :recalled
             or not lake.is_clear(was.slot.launch, was.slot.back))
       }
     }

@@ -110,10 +110,10 @@ pub fn takes_a_berth(lake: Lake, trips: [Trip], recalled: [Trip], now: Int) -> B
   }
 }
 
-// Returns where else a boat could land, if a closure catches it and it isn't almost home. It `was`
-// one thing before the closure, and `first` after its recall. It only needs a minimum that it has.
+// Returns where else a boat could land, if it's recalled, now or earlier, and isn't almost home. It
+// `was` one thing before the closure, and `first` after its recall. It only needs a minimum that it
+// has.
 pub fn leeway(lake: Lake, was: Trip, first: Trip, now: Int) -> Landing? {
-  if not was.has_launched(now) or lake.closes_during(was.slot) is none { return none }
   landing = landing_for(lake, was, first.slot.back, now)
   if landing.earliest == landing.latest { return none }
   Landing { ..landing, enough: if first.provided > 0 { landing.enough } else { none } }
@@ -176,8 +176,8 @@ spec fn is_retimed(lake: Lake, was: Trip, first: Trip, trip: Trip, now: Int) -> 
   was.has_launched(now)
     and is_called_in(lake, was, trip, now)
     and trip.status is :recalled
-    and lake.closes_during(was.slot) is some(closes)
-    and keeps_time_out(was, trip, closes)
+    and must_stop_at(lake, was, now) is some(stops)
+    and keeps_time_out(was, trip, stops)
     and (first.provided == 0 or trip.provided > 0)
 }
 
@@ -243,7 +243,7 @@ spec fn can_be_back(slot: Slot, soonest: Int, back: Int) -> Bool {
 
 // Returns when a recalled boat's time stops at the latest, or none if it isn't recalled. A boat
 // that an earlier recall already brings in before the closure counts too, so that it can trade
-// landings.
+// landings or make room.
 fn must_stop_at(lake: Lake, trip: Trip, now: Int) -> Minute? {
   if not trip.has_launched(now) { return none }
   if lake.closes_during(trip.slot) is some(closes) { return closes }

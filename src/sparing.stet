@@ -1,4 +1,4 @@
-// Has the boats that a closure catches make room for trips that the storm missed, and that would
+// Has the recalled boats make room for trips that the storm missed, and that would
 // otherwise be lost. The search only proposes, and `recalls.retime` and the Draft check its answer.
 import ./clock { Minute }
 import ./draft { Draft }
