@@ -2,9 +2,8 @@
 // keeps more minimums. It works minute by minute, with none of the recall's own code.
 import random { Rng }
 import ./day { Day }
-import ./dock { Dock }
+import ./dock { Dock, Slot }
 import ./lake { Lake }
-import ./recalls
 import ./samples { booking_for, first_changeable, yesterday }
 import ./trip { Terms, Trip }
 
@@ -68,6 +67,25 @@ fn Storm.plain_backs(self) -> List<Int> {
   backs
 }
 
+// The same, except that the boats stay as they were if the lake closes no sooner for any of them,
+// and that would take a berth that the `missed` trips need.
+fn Storm.first_backs(self, earlier: Lake, missed: [Slot]) -> List<Int> {
+  (was, plain) = (Storm { ..self, lake: earlier }, @plain_backs())
+  is_sooner = @trips.any(trip => (@closes_on(trip) else 9999) < (was.closes_on(trip) else 9999))
+  Dock { berths, briefing_minutes, landing_minutes, .. } = @lake.dock
+  takes_berth = any index, back in plain {
+    any minute in back..min(back + landing_minutes, @trips[index].slot.back) {
+      landings = (plain + missed.map(slot => Int(slot.back))).count(
+        it => it <= minute < it + landing_minutes
+      )
+      landings + missed.count(slot => slot.launch - briefing_minutes <= minute < slot.launch)
+        > berths
+    }
+  }
+
+  if takes_berth and not is_sooner { @trips.map(trip => Int(trip.slot.back)) } else { plain }
+}
+
 fn Storm.clears_as_soon(self, backs: [Int], plain: [Int]) -> Bool {
   backs.all(back => plain.any(other => back <= other)) and @lake.closures.all(closure => {
     backs.count(back => back > closure.from) <= plain.count(back => back > closure.from)
@@ -128,14 +146,19 @@ fn check_recalls(before: Day, after: Day, now: Int) {
     expect if storm.is_recalled(was) { trip.status is :recalled } else { trip == was }
   }
 
-  (plain, short) = (storm.plain_backs(), storm.count_short(backs))
+  missed = before.trips.filter(trip => {
+    trip.status is :confirmed and trip.slot.launch >= now and storm.closes_on(trip) is none
+  })
+
+  plain = storm.first_backs(before.lake, missed.map(trip => trip.slot))
+  short = storm.count_short(backs)
   expect storm.fits_dock(backs) and storm.clears_as_soon(backs, plain)
   expect not storm.has_better_order([], backs, short)
   expect not storm.has_better_times([], plain, short)
 
   // A landing changes only to save a minimum, and never at the cost of another. After that it may
   // change to spare a trip, which spared_trips.tests checks.
-  traded = recalls.recall_boats(after.lake, before.trips, now)
+  traded = before.first_recall(after.lake, now)
     .filter(trip => trip.sails() and trip.slot.launch < now)
     .map(trip => Int(trip.slot.back))
   expect traded == plain or storm.count_short(traded) < storm.count_short(plain)
