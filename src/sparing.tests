@@ -200,3 +200,22 @@ test "a boat that was never recalled, and that no closure catches, doesn't make 
   day.reopen(0, at("12:10"), at("11:48"))
   expect outcomes(day)[0] == "confirmed 09:00-12:00 +0" and outcomes(day)[3] == "canceled +60"
 }
+
+// The second closure leaves Bob short of his minimum, at 12:50. Cy then comes in sooner to make
+// room for Dee, so that only her landing is in the way of the one that Bob would need.
+test "a boat makes room for a trip even if that berth would have given another boat its minimum" {
+  var day = booked_day(sample_dock(4), [
+    sample_booking("ann", "10:00", 200, min_minutes: 175),
+    sample_booking("bob", "10:00", 210, min_minutes: 174),
+    sample_booking("cy", "10:30", 240, min_minutes: 60),
+    sample_booking("dee", "12:22", 30),
+  ])
+  for from in ["12:58", "12:55"] { day.close(at(from), at("14:00"), at("12:00")) }
+
+  expect outcomes(day) == [
+    "recalled 10:00-12:55 +25",
+    "recalled 10:00-12:47 +210",
+    "recalled 10:30-12:50 +100",
+    "confirmed 12:22-12:52 +0",
+  ]
+}
