@@ -18,12 +18,11 @@ proof fn steps_are_fair(
 ) {
   require fits(lake.dock, plan_of(before)) and recalls.are_called_in(lake, before, first, now)
   require recalls.are_called_in(lake, before, recalled, now)
-    and recalls.recalls_fairly(lake, before, recalled, now)
+    and recalls.recalls_fairly(lake, before, first, recalled, now)
     and makes_room_freely(lake, before, first, recalled, now)
   require plans_fairly(lake, first, recalled, planned, now)
   claim is_fair_replan(lake, before, first, planned, now)
 
-  prove launched_in(planned, now) == launched_in(recalled, now)
   prove every closure in lake.closures {
     out_after(planned, closure.from) == out_after(recalled, closure.from)
   }
@@ -69,7 +68,7 @@ proof fn renumbering_is_fair(
     and fleet.only_renumbered(lake.dock, planned, after, now)
   claim is_fair_replan(lake, before, first, after, now)
 
-  prove plan_of(after) == plan_of(planned) and launched_in(after, now) == launched_in(planned, now)
+  prove plan_of(after) == plan_of(planned)
   prove every closure in lake.closures {
     out_after(after, closure.from) == out_after(planned, closure.from)
   }

@@ -18,7 +18,7 @@ pub spec fn is_fair_replan(
   makes_room_freely(lake, before, first, after, now) and every index, was in before {
     trip = after[index]
     if was.has_launched(now) {
-      is_fair_recall(lake, was, trip, launched_in(after, now))
+      is_fair_recall(lake, was, trip, launched_in(first, now))
     } else {
       is_fair_move(lake, was, trip, plan_of(after), now)
         and (trip.sails()

@@ -85,29 +85,3 @@ proof fn recall_is_fair(
 
   claim if was.has_launched(now) { is_fair_recall(lake, was, trip, traded) }
 }
-
-// The boat was recalled as `first` in the plan `traded`, and became `trip` in the plan `retimed`.
-proof fn retiming_is_fair(
-  lake: Lake,
-  was: Trip,
-  first: Trip,
-  trip: Trip,
-  traded: [Slot?],
-  retimed: [Slot?],
-  now: Int,
-) {
-  require if was.has_launched(now) {
-    is_fair_recall(lake, was, first, traded)
-      and lake.allows_launch(was)
-      and (trip == first or is_retimed(lake, was, first, trip, now))
-      and (trip.provided > 0
-        or every back in was.slot.launch + was.booking.terms.min_minutes
-            ..=was.slot.launch + was.provided {
-              back <= trip.slot.back
-                or not lake.is_clear(was.slot.launch, back)
-                or is_full(lake.dock, retimed, back, back + lake.dock.landing_minutes)
-            })
-  }
-
-  claim if was.has_launched(now) { is_fair_recall(lake, was, trip, retimed) }
-}

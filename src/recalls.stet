@@ -35,7 +35,7 @@ pub fn recall_boats(lake: Lake, trips: [Trip], now: Int) -> List<Trip> {
   )
 
   // **No trip is recalled, or loses its minimum, without a reason.**
-  claim recalls_fairly(lake, trips, result, now)
+  claim recalls_fairly(lake, trips, result, result, now)
 
   backs = stagger(lake, trips, now)
   var landings =
@@ -83,10 +83,17 @@ pub spec fn is_called_in(lake: Lake, was: Trip, trip: Trip, now: Int) -> Bool {
   }
 }
 
-pub spec fn recalls_fairly(lake: Lake, trips: [Trip], recalled: [Trip], now: Int) -> Bool {
+// Whether the dock was full is judged by the `first` landings, before any boat made room.
+pub spec fn recalls_fairly(
+  lake: Lake,
+  trips: [Trip],
+  first: [Trip],
+  recalled: [Trip],
+  now: Int,
+) -> Bool {
   recalled.size == trips.size and every index, was in trips {
     if was.has_launched(now) {
-      is_fair_recall(lake, was, recalled[index], launched_in(recalled, now))
+      is_fair_recall(lake, was, recalled[index], launched_in(first, now))
     } else {
       recalled[index] == was
     }
@@ -126,11 +133,12 @@ pub fn retime(lake: Lake, trips: [Trip], first: [Trip], backs: [Minute], now: In
     if trip.has_launched(now) { lake.allows_launch(trip) }
   }
 
-  proved require are_called_in(lake, trips, first, now) and recalls_fairly(lake, trips, first, now)
+  proved require are_called_in(lake, trips, first, now)
+    and recalls_fairly(lake, trips, first, first, now)
   require backs.size == trips.size
   claim if result is some(retimed) {
     are_called_in(lake, trips, retimed, now)
-      and recalls_fairly(lake, trips, retimed, now)
+      and recalls_fairly(lake, trips, first, retimed, now)
       and makes_room_freely(lake, trips, first, retimed, now)
   }
 
@@ -146,29 +154,6 @@ pub fn retime(lake: Lake, trips: [Trip], first: [Trip], backs: [Minute], now: In
   }
 
   if is_slower(lake, first, recalled) { return none }
-
-  traffic = Traffic.of_launched(lake.dock, recalled, now)
-  is_wasteful = any index, was in trips {
-    was.has_launched(now) and wastes_minimum(lake, was, recalled[index], traffic)
-  }
-
-  if is_wasteful { return none }
-  prove every index, was in trips {
-    if was.has_launched(now) {
-      is_fair_recall(lake, was, recalled[index], launched_in(recalled, now))
-    }
-  } by {
-    retiming_is_fair(
-      lake,
-      was,
-      first[index],
-      recalled[index],
-      launched_in(first, now),
-      launched_in(recalled, now),
-      now,
-    )
-  }
-
   recalled
 }
 
@@ -191,25 +176,6 @@ fn is_slower(lake: Lake, first: [Trip], trips: [Trip]) -> Bool {
 
 fn still_out(trips: [Trip], minute: Minute) -> Int {
   trips.count(trip => trip.status is :recalled and minute < trip.slot.back)
-}
-
-// The trip provides nothing, though a later landing is free that would give it its minimum.
-fn wastes_minimum(lake: Lake, was: Trip, trip: Trip, traffic: Traffic) -> Bool {
-  proved require traffic.dock == lake.dock
-  claim result
-    or trip.provided > 0
-    or every back in was.slot.launch + was.booking.terms.min_minutes
-        ..=was.slot.launch + was.provided {
-          back <= trip.slot.back
-            or not lake.is_clear(was.slot.launch, back)
-            or not traffic.berth_is_free(back, back + lake.dock.landing_minutes)
-        }
-
-  launch = was.slot.launch
-  enough = launch + was.booking.terms.min_minutes
-  trip.provided == 0 and any back in max(enough, trip.slot.back + 1)..=launch + was.provided {
-    traffic.can_land(back) and lake.is_open_for(Slot { launch, back })
-  }
 }
 
 // Recalls a boat for this landing, if it has to be recalled at all.

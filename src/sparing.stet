@@ -16,9 +16,9 @@ pub fn spare_trips(trips: [Trip], plain: Draft) -> Draft {
     if trip.has_launched(plain.now) { plain.water.lake.allows_launch(trip) }
   }
 
-  proved require is_drafted_from(trips, plain)
+  proved require is_drafted_from(trips, plain, plain)
   claim result.water.lake == plain.water.lake and result.now == plain.now
-  claim is_drafted_from(trips, result) and costs_nothing(trips, plain, result)
+  claim is_drafted_from(trips, plain, result) and costs_nothing(trips, plain, result)
 
   (lake, now, first) = (plain.water.lake, plain.now, plain.trips())
   if lost_trips(plain).is_empty() { return plain }
@@ -28,7 +28,7 @@ pub fn spare_trips(trips: [Trip], plain: Draft) -> Draft {
   var best = copy plain
   loop {
     invariant best.water.lake == lake and best.now == now
-    invariant is_drafted_from(trips, best) and costs_nothing(trips, plain, best)
+    invariant is_drafted_from(trips, plain, best) and costs_nothing(trips, plain, best)
 
     var room = Room(trips, first, best)
     gave_way = displaced(best).filter(index => best.entries[index].slot is not none)
@@ -44,9 +44,9 @@ pub fn spare_trips(trips: [Trip], plain: Draft) -> Draft {
 }
 
 // The boats on the water are fairly recalled, and each of the other trips has its best slot.
-pub spec fn is_drafted_from(trips: [Trip], draft: Draft) -> Bool {
+pub spec fn is_drafted_from(trips: [Trip], plain: Draft, draft: Draft) -> Bool {
   recalls.are_called_in(draft.water.lake, trips, draft.trips(), draft.now)
-    and recalls.recalls_fairly(draft.water.lake, trips, draft.trips(), draft.now)
+    and recalls.recalls_fairly(draft.water.lake, trips, plain.trips(), draft.trips(), draft.now)
     and every index in 0..draft.entries.size { draft.has_best_slot(index) }
 }
 
