@@ -253,3 +253,56 @@ test "a trip on hold that an earlier dusk shortens still comes before one that t
   day.reopen(0, at("14:30"), at("08:00"))
   expect outcomes(day) == ["canceled +120", "confirmed 15:30-16:59 +31"]
 }
+
+// Ann fits only if Bob is delayed, which leaves Cy no time before the corrected dusk.
+test "a trip doesn't give way to one that the storm hit if that costs a missed hold its place" {
+  dock = Dock { ..sample_dock(1), dusk: at("20:00") }
+  var day = booked_day(dock, [
+    sample_booking("ann", "10:00", 60, max_delay: 240),
+    sample_booking("bob", "14:00", 120, max_delay: 90),
+    sample_booking("cy", "17:00", 120, min_minutes: 30),
+  ])
+  day.close(at("09:00"), none, at("08:00"))
+  day.change_dock(Dock { ..dock, dusk: at("18:00") }, at("08:00"))
+  day.reopen(0, at("14:00"), at("08:00"))
+  expect outcomes(day) == ["canceled +60", "confirmed 14:00-16:00 +0", "confirmed 17:00-17:59 +61"]
+}
+
+// Dee's booking takes the start of Cy's time, and Ann fits only if Bob is delayed.
+test "a missed hold whose own time has been booked isn't lost by way of a third trip" {
+  var day = booked_day(Dock { ..sample_dock(1), dusk: at("20:00") }, [
+    sample_booking("cy", "11:00", 180, max_delay: 360, min_minutes: 150),
+    sample_booking("ann", "14:30", 30, max_delay: 60),
+    sample_booking("bob", "15:30", 60, max_delay: 60),
+  ])
+  day.close(at("13:00"), none, at("08:00"))
+  day.book(sample_booking("dee", "11:00", 60), at("08:00"))
+  day.close(at("14:00"), at("15:30"), at("08:00"))
+  day.reopen(0, at("13:00"), at("08:00"))
+  expect outcomes(day) == [
+    "confirmed 17:00-19:59 +1",
+    "canceled +30",
+    "confirmed 15:30-16:30 +0",
+    "confirmed 11:00-12:00 +0",
+  ]
+}
+
+// Di fits only if Bob is delayed by 20 minutes, which costs Cy nothing. Ann would need more.
+test "a trip still gives way to one that the storm hit as far as a missed hold can bear" {
+  dock = Dock { ..sample_dock(1), dusk: at("20:00") }
+  var day = booked_day(dock, [
+    sample_booking("di", "09:00", 20, max_delay: 270),
+    sample_booking("ann", "10:00", 40, max_delay: 260),
+    sample_booking("bob", "14:00", 120, max_delay: 90),
+    sample_booking("cy", "17:00", 120, min_minutes: 30),
+  ])
+  day.close(at("09:00"), none, at("08:00"))
+  day.change_dock(Dock { ..dock, dusk: at("18:00") }, at("08:00"))
+  day.reopen(0, at("13:30"), at("08:00"))
+  expect outcomes(day) == [
+    "confirmed 13:30-13:50 +0",
+    "canceled +40",
+    "confirmed 14:20-16:20 +0",
+    "confirmed 17:00-17:59 +61",
+  ]
+}
