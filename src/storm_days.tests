@@ -133,26 +133,62 @@ fn plain_plan(before: Day, after: Day, now: Int) -> List<Trip> {
 }
 
 // A trip on hold that the storm missed is left without a place only if it would have none even
-// without the waiting trips that a closure touches. The boats count as they were first recalled,
-// since no trip has to move for a berth that they free.
+// without the waiting trips that a closure touches. That's so whether they're taken out before the
+// day is planned or after, and whether or not the trips that gave way then go back. The boats count
+// as they were first recalled, since no trip has to move for a berth that they free.
 fn check_holds(before: Day, after: Day, now: Int) {
-  touched = List.filled_by(before.trips.size, index => index).filter(index => {
+  lake = after.lake
+  indexes = List.filled_by(before.trips.size, index => index)
+  touched = indexes.filter(index => {
     was = before.trips[index]
-    is_touched(after.lake, was.slot) and not (is_on_plan(was) and was.slot.launch < now)
+    is_touched(lake, was.slot) and not (is_on_plan(was) and was.slot.launch < now)
   })
 
-  left = spare(after.lake.dock, plain_plan(before, after, now), without: touched)
-  for index, was in before.trips {
-    is_missed = was.status is :on_hold
+  lost = indexes.filter(index => {
+    was = before.trips[index]
+    was.status is :on_hold
       and not touched.has(index)
-      and was.slot.launch - after.lake.dock.briefing_minutes >= now
-    if not is_missed or is_on_plan(after.trips[index]) { continue }
+      and was.slot.launch - lake.dock.briefing_minutes >= now
+      and not is_on_plan(after.trips[index])
+  })
 
-    terms = was.booking.terms
-    for launch in was.slot.launch..=terms.launch + terms.max_delay {
-      for minutes in terms.min_minutes..=was.provided {
-        expect not could_go(after.lake, left, launch, launch + minutes, now)
-      }
+  if lost.is_empty() { return }
+  var never_booked = before.first_recall(lake, now), plain = plain_plan(before, after, now)
+  for index in touched {
+    never_booked[index].cancel()
+    plain[index].cancel()
+  }
+
+  unhindered = planner.replan(lake, never_booked, now).to_trips()
+  expect lost.all(index => not is_on_plan(unhindered[index]))
+  for plan in [plain, sent_back(lake, before.trips, plain, now)] {
+    left = spare(lake.dock, plan)
+    expect lost.all(index => not has_a_time(lake, left, before.trips[index], now))
+  }
+}
+
+// Returns the plan with each waiting trip back in the slot that it was promised, where that's free.
+fn sent_back(lake: Lake, before: [Trip], plan: [Trip], now: Int) -> List<Trip> {
+  var trips = copy plan
+  for index in List
+      .filled_by(trips.size, index => index)
+      .sorted_by(index => before[index].slot.launch) {
+    Slot { launch, back } = before[index].slot
+    if trips[index].status is :confirmed
+        and could_go(lake, spare(lake.dock, trips, without: [index]), launch, back, now) {
+      trips[index] = before[index]
+      trips[index].move_to(before[index].slot)
+    }
+  }
+
+  trips
+}
+
+fn has_a_time(lake: Lake, left: [(Int, Int)], trip: Trip, now: Int) -> Bool {
+  terms = trip.booking.terms
+  any launch in trip.slot.launch..=terms.launch + terms.max_delay {
+    any minutes in terms.min_minutes..=trip.provided {
+      could_go(lake, left, launch, launch + minutes, now)
     }
   }
 }
