@@ -29,7 +29,8 @@ None.
 16. While my offer is open and my credit covers it, accepting gets me exactly that time, and only once.
 17. An offer never costs anyone their trip, and spends none of my credit unless I accept it.
 18. Once no closure touches the time that my trip on hold was last promised, and I can still be briefed
-    for it, my trip is never canceled to make room for one that a closure touches.
+    for it, my trip is never canceled to make room for one that a closure touches, even by way of a third
+    trip.
 19. Correcting a day never moves, shortens or cancels my confirmed trip.
 20. Only a manager can correct a day.
 21. Unless it closes the lake sooner for a boat that's out, a change to the closures never cancels my
@@ -84,6 +85,8 @@ None.
 - A trip on hold that the storm turns out to miss gets its promised time back, unless a confirmed trip,
   a recalled boat or a hold that was booked earlier has it, or dusk is now too early for it. It then
   chooses another time that its customer accepts ahead of the trips that a closure touches.
+- A trip that the storm missed doesn't give way to one that it hit if that costs a missed trip on hold its
+  place. It still does if the hold is only made shorter or later, within its customer's limits.
 - A trip on hold doesn't keep bookings or offers out of the time that it was promised. An accepted offer
   is an ordinary booking, so it stays even if it's in a hold's way when the closure is called off.
 - A short closure still ends the trips that it catches on the water. A recalled party goes out again

@@ -186,6 +186,13 @@ pub fn Draft.trips(self) -> List<Trip> { @entries.map(entry => entry.trip) }
 
 pub fn Draft.slots(self) -> List<Slot?> { @entries.map(entry => entry.slot) }
 
+// Lists the trips that haven't left and aren't canceled.
+pub fn Draft.waiting(self) -> List<Size> {
+  List
+    .filled_by(@entries.size, index => Size(index))
+    .filter(index => @entries[index].trip.is_waiting(@now))
+}
+
 pub fn Draft.can_go_as_promised(self, index: Size) -> Bool {
   @water.lake.lets_go_as_promised(@entries[index].trip, @now)
 }
@@ -302,15 +309,12 @@ pub fn Draft.offer_gaps(edit self, order: [Size]) -> Bool {
   has_moved
 }
 
-// Offers the gaps to the worst off first, until nobody moves. That has to come, since each move
-// gives a trip a better slot than it had.
-pub fn Draft.use_up_gaps(edit self) {
-  claim every index in 0..@entries.size { @has_best_slot(index) }
+// Offers the gaps to these waiting trips, the worst off first, until nobody moves. That has to
+// come, since each move gives a trip a better slot than it had.
+pub fn Draft.use_up_gaps(edit self, waiting: [Size]) {
+  claim every index in waiting { index < @entries.size and @has_best_slot(index) }
 
-  order = List
-    .filled_by(@entries.size, index => Size(index))
-    .filter(index => @entries[index].trip.is_waiting(@now))
-    .sorted_by(index => @entries[index].share())
+  order = waiting.sorted_by(index => @entries[index].share())
   loop {
     if not @offer_gaps(order) { return }
   }

@@ -36,8 +36,25 @@ pub fn replan(lake: Lake, trips: [Trip], now: Int) -> Draft {
   }
 
   start = Draft(lake, trips, now)
-  waiting =
-    List.filled_by(trips.size, index => Size(index)).filter(index => trips[index].is_waiting(now))
+  waiting = start.waiting()
+  planned = put_missed_holds_first(arrange(start, waiting))
+  lost =
+    waiting.filter(index => planned.entries[index].slot is none and planned.is_missed_hold(index))
+  missed = waiting.filter(index => not lake.is_closed_during(trips[index].slot))
+  if lost.is_empty() or missed == waiting { return planned }
+
+  // Other trips may have given way to those that the storm hit, into the only time that was left
+  // for a hold that it missed. If so, the trips that it missed get their places first. They can
+  // then still give way, but can't lose those.
+  unhindered = arrange(start, missed)
+  if lost.all(index => unhindered.entries[index].slot is none) { return planned }
+  put_missed_holds_first(arrange(unhindered, waiting))
+}
+
+// Finds places for those of these `waiting` trips that have none, and moves no other trip.
+fn arrange(start: Draft, waiting: [Size]) -> Draft {
+  trips = start.trips()
+  (lake, now) = (start.water.lake, start.now)
   displaced = waiting.filter(index => start.entries[index].slot is none)
   if displaced.is_empty() { return start }
 
@@ -58,8 +75,8 @@ pub fn replan(lake: Lake, trips: [Trip], now: Int) -> Draft {
   }
 
   // On a crowded day, the searches may have run out just after a move made room for another trip.
-  best.use_up_gaps()
-  put_missed_holds_first(best)
+  best.use_up_gaps(waiting)
+  best
 }
 
 // A trip on hold that the storm missed may have found its promised time taken or past dusk, and so
@@ -86,7 +103,7 @@ fn put_missed_holds_first(planned: Draft) -> Draft {
       if entry.slot is some(slot) { next.try_slot(index, slot) }
     }
 
-    next.use_up_gaps()
+    next.use_up_gaps(next.waiting())
     best = next
   }
 }

@@ -36,7 +36,7 @@ pub fn spare_trips(trips: [Trip], plain: Draft) -> Draft {
 
     recalled = recalls.retime(lake, trips, first, room.backs(), now) else return best
     var next = best.with_promises_kept(recalled, room.kept) else return best
-    next.use_up_gaps()
+    next.use_up_gaps(next.waiting())
     prove next.trips() == recalled
     if next.slots() == best.slots() { return next }
     best = next
