@@ -306,3 +306,18 @@ test "a trip still gives way to one that the storm hit as far as a missed hold c
     "confirmed 17:00-17:59 +61",
   ]
 }
+
+// Bob lands at 10:59, which is in the way of Cy's shortest trip, but not of one that's a minute
+// longer.
+test "a missed hold that can't land at its minimum still comes before a trip that the storm hit" {
+  dock = Dock { ..sample_dock(4, berths: 1), briefing_minutes: 3, landing_minutes: 2 }
+  var day = booked_day(dock, [
+    sample_booking("cy", "10:58", 5, min_minutes: 2),
+    sample_booking("ann", "10:23", 23, max_delay: 40, min_minutes: 1),
+    sample_booking("bob", "10:52", 31, min_minutes: 3),
+  ])
+  day.close(at("10:00"), none, at("08:00"))
+  day.change_dock(Dock { ..dock, dusk: at("11:02") }, at("08:00"))
+  day.reopen(0, at("10:51"), at("08:00"))
+  expect outcomes(day) == ["confirmed 10:58-11:01 +2", "canceled +23", "confirmed 10:52-10:59 +24"]
+}
