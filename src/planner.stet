@@ -93,9 +93,11 @@ fn put_missed_holds_first(planned: Draft) -> Draft {
     var next = best.without_touched()
     bare = next.slots()
     for index, entry in best.entries {
-      if entry.slot is none and best.is_missed_hold(index) {
-        next.place(index, entry.trip.booking.terms.min_minutes)
-      }
+      if entry.slot is not none or not best.is_missed_hold(index) { continue }
+      next.place(index, entry.trip.booking.terms.min_minutes)
+
+      // The dock may be full when its shortest trips would land.
+      if next.entries[index].slot is none { next.place(index, entry.trip.provided) }
     }
 
     if next.slots() == bare { return best }
