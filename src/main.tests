@@ -940,3 +940,21 @@ test "whatever fails, a corrected dusk is saved with the time that its holds exp
     expect first_trip(ann) == if is_saved { "canceled" } else { "on_hold" }
   })
 }
+
+test "a correction lists the trips on hold that it cancels" with scenarios {
+  with_server(() => {
+    (meg, ann, bob) = next_morning(2)
+    id = book_at(ann, "15:00", 120).text_at("id")
+    _ = book_at(bob, "13:00", 30, max_delay: 60)
+    _ = meg.post("{next_day}/closures", `{"from":"13:00"}`)
+
+    wait(270m)
+    corrected = meg.put(next_day, day_setup(2, "14:00"))
+    expect corrected.json_at("changed") == "[{ann.get("/trips/{id}").body}]"
+    expect first_trip(ann) == "canceled" and corrected.int_at("changed.0.credited_minutes") == 120
+    expect first_trip(bob) == "on_hold"
+    expect meg.put(next_day, day_setup(2, "14:00")).json_at("changed") == "[]"
+    expect not meg.get(next_day).contains("changed")
+    expect meg.put("/days/2027-03-03", day_setup()).json_at("changed") == "[]"
+  })
+}
