@@ -1,6 +1,7 @@
 // These tests run the real server on a simulated network, disk and clock, which starts just after
 // 09:00 UTC on 2027-03-01.
 import json
+import random
 import tasks
 import server/access_test { Customer }
 import server/request_search
@@ -956,5 +957,42 @@ test "a correction lists the trips on hold that it cancels" with scenarios {
     expect meg.put(next_day, day_setup(2, "14:00")).json_at("changed") == "[]"
     expect not meg.get(next_day).contains("changed")
     expect meg.put("/days/2027-03-03", day_setup()).json_at("changed") == "[]"
+  })
+}
+
+fn trips_shown(customer: TestClient) -> List<Text> {
+  reply = customer.get("/trips")
+  List.filled_by(reply.int_at("trips.size"), index => reply.json_at("trips.{index}"))
+}
+
+// Ann has all of the day's trips, so what she reads is all that there is to tell.
+test "whatever the manager changes, the reply lists just the trips that now read differently" (
+  seed: u64,
+) with scenarios {
+  with_server(() => {
+    var rng = random.new(seed)
+    (meg, ann, _) = next_morning(4)
+    for _ in 0..12 {
+      _ = book_at(ann, "{10 + rng.below(8)}:00", 30 + 30 * rng.below(6), 120 * rng.below(4))
+    }
+
+    _ = meg.post("{next_day}/closures", `{"from":"13:00"}`)
+    for _ in 0..8 {
+      wait(10m * rng.below(7))
+      if rng.below(3) == 0 { _ = round(meg, "17:00", next_day) }
+      (before, hour) = (trips_shown(ann), 13 + rng.below(8))
+      reply = match rng.below(6) {
+        0 => meg.post("{next_day}/closures", json.object().put("from", "{hour}:00").finish())
+        1 => meg.put("{next_day}/closures/1", json.object().put("until", "{hour}:00").finish())
+        else => meg.put(next_day, day_setup(2 + rng.below(3), "{hour}:30"))
+      }
+
+      changed = trips_shown(ann).filter(trip => not before.has(trip))
+      if reply.status() == 409 {
+        expect changed.is_empty()
+      } else {
+        expect reply.json_at("changed") == "[{changed.join(",")}]"
+      }
+    }
   })
 }
