@@ -1,10 +1,12 @@
 // The routes that set up a day and show its hours, free times and running order.
 import error
+import format
 import json { Json }
 import time
 import server/http { Anyone, Request, Response }
 import server/verbs { Verbs }
 import ./access { Dockhand, Manager }
+import ./changes
 import ./clock { ClockTime }
 import ./day { Day }
 import ./dock { Berths, Boats, Dock, JobMinutes }
@@ -13,6 +15,7 @@ import ./refusals
 import ./running_order { Job }
 import ./state { database, State }
 import ./trip { Length }
+import ./trip_view { TripView }
 
 pub fn add_routes(edit router: http.Router<Text>) {
   router.write("PUT /days/:date", set_up)
@@ -80,6 +83,9 @@ fn view(date: time.Date, day: Day) -> DayView {
   DayView { date, dock, closures: closures_of(day) }
 }
 
+// Only the manager sees `changed`, which has the trips on hold that a correction canceled.
+data SetUpDay is Json { day: format.Flat<DayView>, changed: List<TripView> }
+
 fn set_up(manager: Manager, request: Request, date: time.Date, setup: Setup) -> Response {
   dock = setup.to_dock()
   if clock.changes_between(date, dock.briefing_starts(dock.opens), dock.dusk) {
@@ -88,11 +94,13 @@ fn set_up(manager: Manager, request: Request, date: time.Date, setup: Setup) -> 
 
   database.write(request, manager, (state, tx) => {
     access.confirm_manager(tx)
-    var day = state.days.get(date) else Day(dock)
-    day.change_dock(dock, clock.minutes_into(date, tx.now)) catch e { fail refusals.to_error(e) }
+    (before, now) = (state.days.get(date) else Day(dock), clock.minutes_into(date, tx.now))
+    var day = copy before
+    day.change_dock(dock, now) catch e { fail refusals.to_error(e) }
     state.days.put(date, day)
     holds.schedule(edit state, date, day)
-    http.json_of(200, view(date, day))
+    changed = changes.changed_trips(state, date, before, day, now)
+    http.json_of(200, SetUpDay { day: format.Flat(view(date, day)), changed })
   })
 }
 

@@ -760,7 +760,8 @@ test "a later dusk makes room for a booking" with scenarios {
     expect book_at(bob, "15:00", 120).text_at("error") == "outside_hours"
 
     corrected = meg.put(next_day, day_setup(dusk: "18:00"))
-    expect corrected.text_at("dock.dusk") == "18:00" and corrected.body == bob.get(next_day).body
+    expect corrected.text_at("dock.dusk") == "18:00"
+    expect corrected.body == bob.get(next_day).body.trim_suffix("}") + `,"changed":[]}`
     expect book_at(bob, "15:00", 120).status() == 201
   })
 }

@@ -6,6 +6,7 @@ import server/http { Request, Response }
 import server/saved_state { Tx }
 import server/verbs { Verbs }
 import ./access { Manager }
+import ./changes
 import ./clock { ClockTime }
 import ./day { Day, Refusal }
 import ./day_routes { ClosureView }
@@ -66,26 +67,13 @@ fn rebuild(
   access.confirm_manager(tx)
   tx.allow_when_full()  // A storm doesn't wait for a disk to be cleared.
   before = error.found(state.days.get(date))
-  var day = copy before, changed = List<TripView>()
+  var day = copy before
   now = clock.minutes_into(date, tx.now)
   change(edit day, now) catch Refusal(e) { fail refusals.to_error(e) }
   state.days.put(date, day)
-  withdrawn = before.open_offers(now)
-  state.forget_offers(withdrawn)
+  state.forget_offers(before.open_offers(now))
   holds.schedule(edit state, date, day)
 
-  for index, trip in day.trips {
-    view = TripView(date, trip, none)
-    offer = before.offer_for(trip.booking.customer.id, trip.booking.id, now)
-    if view != TripView(date, before.trips[index], offer) { changed.push(view) }
-  }
-
-  for offer in withdrawn {
-    set_aside = state.canceled.get(offer.original.id) else continue
-    changed.push(TripView(date, set_aside.trip, none))
-  }
-
-  changed.sort_by(view => view.id[..])
-
+  changed = changes.changed_trips(state, date, before, day, now)
   Replanned { closures: day_routes.closures_of(day), changed }
 }
