@@ -69,8 +69,8 @@ test "only the fleet and dusk can change under a booking" {
 test "canceling before the briefing frees the boat and credits every minute" {
   var day = Day(sample_dock(1))
   day.book(sample_booking("ann", "11:00", 60), yesterday)
-  expect day.cancel(0, at("10:51")) fails :too_late
-  for _ in 0..2 { day.cancel(0, at("10:50")) }
+  expect day.cancel(0, at(each("10:50", "10:51"))) fails :too_late
+  for _ in 0..2 { day.cancel(0, at("10:49")) }
 
   expect day.trips[0].provided == 0 and day.trips[0].credited == 60
   day.book(sample_booking("bo", "11:00", 60), at("10:50"))
@@ -83,6 +83,45 @@ test "a party that's being briefed keeps its boat" {
   day.cancel(0, yesterday)
   day.book(sample_booking("cy", "10:40", 60), at("10:25"))
   expect day.trips[1].boat == 2 and day.trips[2].boat == 1
+}
+
+fn boats_of(day: Day) -> List<Int> { day.trips.map(trip => Int(trip.boat)) }
+
+// Ann and Dee are briefed from 11:50, on boats 2 and 3. Bob has canceled, so boat 1 is free.
+fn day_with_a_free_boat() -> Day {
+  var day = booked_day(
+    sample_dock(4, berths: 3),
+    ["bob", "ann", "dee"].map(name => sample_booking(name, "12:00", 60, min_minutes: 30)),
+  )
+  day.cancel(0, yesterday)
+  day
+}
+
+test "a party that books as its briefing begins gets a boat that no other party has" {
+  var day = booked_day(sample_dock(2), [sample_booking("ann", "12:00", 60)])
+  day.book(sample_booking("cy", "12:00", 60), at("11:50"))
+  expect boats_of(day) == [1, 2]
+}
+
+test "a closure in a briefing's first minute leaves the party its boat" {
+  var day = day_with_a_free_boat()
+  day.close(at(each("12:45", "17:00")), none, at("11:50"))
+  expect boats_of(day)[1..] == [2, 3]
+}
+
+test "a party keeps its boat if a storm has its briefing begin again at once" {
+  var day = booked_day(sample_dock(2), [
+    sample_booking("bob", "12:00", 60),
+    sample_booking("ann", "12:00", 60, max_delay: 5),
+  ])
+  day.close(0, at("12:05"), at("11:55"))
+  expect outcomes(day)[1] == "confirmed 12:05-13:05 +0" and day.trips[1].boat == 2
+}
+
+test "a smaller fleet in a briefing's first minute leaves the party a number that it still has" {
+  var day = day_with_a_free_boat()
+  day.change_dock(sample_dock(2, berths: 3), at("11:50"))
+  expect boats_of(day)[1..] == [2, 1]
 }
 
 test "a trip can't be booked into a closure, but can end as it begins or launch as it ends" {

@@ -997,3 +997,25 @@ test "whatever the manager changes, the reply lists just the trips that now read
     }
   })
 }
+
+test "a party keeps its boat, and can't cancel, once the clock shows its briefing's time"
+    with scenarios {
+  with_server(() => {
+    (meg, ann, bob) = next_morning(3)
+    _ = meg.put(next_day, `{"opens":"09:00","dusk":"20:00","boats":3,"berths":3}`)
+    (cy, dee) = (sign_up("cy"), sign_up("dee"))
+    ids = [bob, ann, dee].map(customer => book_at(customer, "12:00", 60).text_at("id"))
+    _ = bob.post("/trips/{ids[0]}/cancel", "")
+
+    wait(3h + 49m + 15s)
+    if each(false, true) {
+      expect dee.post("/trips/{ids[2]}/cancel", "").status() == 200
+      return
+    }
+
+    wait(1m)
+    expect book_at(cy, "16:00", 60).status() == 201
+    expect launches(meg)[..2] == ["ann 12:00 in boat 2", "dee 12:00 in boat 3"]
+    expect dee.post("/trips/{ids[2]}/cancel", "").text_at("error") == "too_late"
+  })
+}

@@ -59,6 +59,24 @@ test "a party that's being briefed doesn't give way to one that isn't, whoever b
     == ["canceled +30", "confirmed 11:05-12:00 +0", "recalled 10:00-12:00 +60"]
 }
 
+// Ann can go only if she has Bob's landing at 12:20. Cy's launch at 11:49 makes 11:50 the first
+// minute that a closure can change, but doesn't begin Bob's briefing any sooner.
+test "a party is asked to give way only until the clock shows its briefing's time" {
+  var day = booked_day(sample_dock(3, berths: 1), [
+    sample_booking("ann", "12:10", 60, min_minutes: 10),
+    sample_booking("bob", "12:00", 20, max_delay: 60),
+    sample_booking("cy", "11:49", 21),
+  ])
+  now = each("11:49", "11:50")
+  day.close(at("12:20"), at("12:30"), at(now))
+  expect outcomes(day)[..2]
+    == if now == "11:49" {
+      ["confirmed 12:10-12:20 +50", "confirmed 12:35-12:55 +0"]
+    } else {
+      ["canceled +60", "confirmed 12:00-12:20 +0"]
+    }
+}
+
 test "a trip on hold goes once the lake reopens and it has been briefed" {
   var day = booked_day(sample_dock(1), [sample_booking("ann", "12:30", 60, max_delay: 120)])
   day.close(0, none, at("12:00"))

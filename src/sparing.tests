@@ -79,7 +79,7 @@ test "if only one can be spared, it's a party that's being briefed, or else whoe
   var waiting = [bob(), sample_booking("di", "12:20", 35)]
   is_bob_first = each(true, false)
   if not is_bob_first { waiting.reverse() }
-  entered = each("11:00", "11:55")
+  entered = each("11:00", "11:49", "11:50", "11:55")
   var day = booked_day(
     sample_dock(4, berths: 1),
     [ann(170), sample_booking("cy", "10:30", 240, min_minutes: 140)] + waiting,
@@ -87,7 +87,7 @@ test "if only one can be spared, it's a party that's being briefed, or else whoe
 
   day.close(at("13:00"), at("14:00"), at(entered))
   spared = day.trips.filter(trip => trip.status is :confirmed).map(trip => trip.booking.id)
-  expect spared == [if is_bob_first or entered == "11:55" { "bob" } else { "di" }]
+  expect spared == [if is_bob_first or at(entered) >= at("11:50") { "bob" } else { "di" }]
 }
 
 test "a boat that provides nothing anyway comes in early, in place of one that would lose minutes" {
