@@ -95,6 +95,9 @@ pub fn Day.change_dock(edit self, dock: Dock, now: Int) {
     if was.status is :confirmed { @trips[index].is_same_but_for_boat(was) }
   }
 
+  // **Only a smaller fleet changes a number once that party's briefing has begun.**
+  claim dock.boats < old @lake.dock.boats or fleet.briefed_keep_boats(@lake.dock, old @trips, @trips, now)
+
   if dock == @lake.dock { return }
   if @trips.is_empty() and @offers.is_empty() { @lake.dock = dock } else { @correct(dock, now) }
 }
@@ -243,6 +246,7 @@ pub fn Day.book(edit self, booking: Booking, now: Int, set_aside: Size = 0) {
   claim @lake == old @lake
   claim @trips.size == old @trips.size + Int(succeeds)
   claim every index, was in old @trips { @trips[index].is_same_but_for_boat(was) }
+  claim fleet.briefed_keep_boats(@lake.dock, old @trips, @trips, now)
   claim every canceled: Trip {
     if canceled.status is :canceled { @trips.count_of(canceled) == (old @trips).count_of(canceled) }
   }
@@ -322,6 +326,7 @@ pub fn Day.close(edit self, from: Minute, until: Minute?, clock_time: Int) {
   claim fails == (present >= @lake.dock.dusk or (until is some(end) and end <= max(from, present)))
   claim @lake.dock == old @lake.dock and @trips.size == old @trips.size
   claim if succeeds { @offers.is_empty() }
+  claim fleet.briefed_keep_boats(@lake.dock, old @trips, @trips, clock_time)
   claim if succeeds {
     @lake.closures == old @lake.closures + [Closure { from: max(from, present), until }]
       and is_fair_replan(
@@ -360,6 +365,7 @@ pub fn Day.reopen(edit self, closure: Size, until: Minute?, clock_time: Int) {
   claim fails == (present >= @lake.dock.dusk or (was.until is some(end) and end < present))
   claim @lake.dock == old @lake.dock and @trips.size == old @trips.size
   claim if succeeds { @offers.is_empty() }
+  claim fleet.briefed_keep_boats(@lake.dock, old @trips, @trips, clock_time)
   claim if succeeds {
     @lake.closures == (old @lake.closures).with_item_at(closure, Closure {
       from: was.from,

@@ -55,6 +55,7 @@ pub fn Day.accept(edit self, offer: Offer, id: Str, now: Int) {
   // **It gets exactly the time that was offered,** and no other trip moves.
   claim @trips.size == old @trips.size + 1
   claim every index, was in old @trips { @trips[index].is_same_but_for_boat(was) }
+  claim fleet.briefed_keep_boats(@lake.dock, old @trips, @trips, now)
   claim is_made_up(@trips[@trips.size - 1], offer, id)
   claim every canceled: Trip {
     if canceled.status is :canceled { @trips.count_of(canceled) == (old @trips).count_of(canceled) }

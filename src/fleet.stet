@@ -30,8 +30,16 @@ pub spec fn briefed_have_own_boats(dock: Dock, trips: [Trip], now: Int) -> Bool 
   }
 }
 
+// A briefing has begun as soon as the clock shows its time.
 pub spec fn is_briefed(dock: Dock, trip: Trip, now: Int) -> Bool {
-  trip.sails() and trip.slot.launch - dock.briefing_minutes < now
+  trip.sails() and trip.slot.launch - dock.briefing_minutes <= now
+}
+
+// A party whose briefing has begun has the same boat, unless that briefing has been put off.
+pub spec fn briefed_keep_boats(dock: Dock, before: [Trip], after: [Trip], now: Int) -> Bool {
+  after.size >= before.size and every index, was in before {
+    if is_briefed(dock, was, now) and is_briefed(dock, after[index], now) { after[index].boat == was.boat }
+  }
 }
 
 // If this party's briefing has begun, it needs no more of its boat than it had before.
@@ -147,7 +155,7 @@ pub fn fit_to_fleet(edit trips: List<Trip>, dock: Dock, now: Int) {
   }
 }
 
-// A party that had its boat before this minute, and still has it, keeps a number that's in the
+// A party whose briefing has begun, and that still has its boat, keeps a number that's in the
 // fleet.
 pub spec fn keeps_its_number(dock: Dock, was: Trip, trip: Trip, now: Int) -> Bool {
   trip.boat == was.boat

@@ -20,6 +20,10 @@ fn is_touched(lake: Lake, slot: Slot) -> Bool {
 
 fn is_on_plan(trip: Trip) -> Bool { trip.status is :confirmed | :recalled }
 
+fn is_briefed(dock: Dock, trip: Trip, clock_time: Int) -> Bool {
+  is_on_plan(trip) and trip.slot.launch - dock.briefing_minutes <= clock_time
+}
+
 // Returns how many boats and berths a trip with these times uses in this minute.
 fn use_at(dock: Dock, launch: Int, back: Int, minute: Int) -> (Int, Int) {
   has_boat =
@@ -82,6 +86,10 @@ fn check_history(before: Day, after: Day, now: Int) {
   for index, was in before.trips {
     trip = after.trips[index]
     expect trip.credited >= was.credited and trip.slot.launch >= was.slot.launch
+    if is_briefed(after.lake.dock, was, now) and is_briefed(after.lake.dock, trip, now) {
+      expect trip.boat == was.boat
+    }
+
     if was.status is :canceled
         or (is_on_plan(was) and was.slot.back + 1 < now and was.status is :confirmed) {
       expect trip == was
@@ -196,16 +204,18 @@ fn has_a_time(lake: Lake, left: [(Int, Int)], trip: Trip, now: Int) -> Bool {
 // A party that's being briefed, for a trip that no closure touches, keeps its very slot. Only boats
 // on the water and other such parties can crowd it out. Those count as they were before any boat
 // made room, since boats don't make room for a party that can get by with another slot.
-fn check_briefings(before: Day, after: Day, now: Int) {
-  dock = after.lake.dock
+fn check_briefings(before: Day, after: Day, clock_time: Int) {
+  (dock, now) = (after.lake.dock, first_changeable(before, clock_time))
   begun = plain_plan(before, after, now).filter(trip => {
-    is_on_plan(trip) and trip.slot.launch - dock.briefing_minutes < now
+    is_briefed(dock, trip, clock_time)
+      and before.trips.any(was => was.booking == trip.booking and is_briefed(dock, was, clock_time))
   })
 
   for index, was in before.trips {
     Slot { launch, back } = was.slot
     trip = after.trips[index]
-    is_being_briefed = was.status is :confirmed and now <= launch < now + dock.briefing_minutes
+    is_being_briefed =
+      was.status is :confirmed and now <= launch and is_briefed(dock, was, clock_time)
     if not is_being_briefed or (trip.status is :confirmed and trip.slot == was.slot) { continue }
 
     others = begun.filter(other => other.booking != was.booking)
@@ -278,8 +288,7 @@ fn try_correction(edit day: Day, edit rng: Rng, now: Int) {
 }
 
 fn check_corrected_trips(dock: Dock, before: [Trip], after: [Trip], now: Int) {
-  briefed =
-    before.filter(trip => is_on_plan(trip) and trip.slot.launch - dock.briefing_minutes < now)
+  briefed = before.filter(trip => is_briefed(dock, trip, now))
   for index, was in before {
     (trip, terms, launch) = (after[index], was.booking.terms, now + dock.briefing_minutes)
     has_expired = was.status is :on_hold
@@ -322,7 +331,7 @@ test "every rule holds through a day of storms" (seed: u64) {
         check_nothing_is_wasted(before, day, first_changeable(before, now))
         check_bystanders(before, day)
         check_holds(before, day, first_changeable(before, now))
-        check_briefings(before, day, first_changeable(before, now))
+        check_briefings(before, day, now)
       }
     }
 
@@ -350,7 +359,7 @@ test "a recall takes a berth from a party that's being briefed only if it has to
     var day = copy booked
     from = now + 1 + rng.below(10)
     day.close(from, from + 1, now)
-    check_briefings(booked, day, first_changeable(booked, now))
+    check_briefings(booked, day, now)
   }
 }
 
