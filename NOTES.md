@@ -35,6 +35,7 @@ None.
 20. Only a manager can correct a day.
 21. Unless it closes the lake sooner for a boat that's out, a change to the closures never cancels my
     confirmed trip that no closure touches, or puts it on hold.
+22. Once the clock shows my briefing's time, only a smaller fleet changes my boat's number.
 
 ## Other rules
 - The service takes no money. It counts only minutes, and takes a booking's minutes as paid. Whoever
@@ -97,6 +98,9 @@ None.
   terms. A refusal also shows that a day has reached its 500 trips.
 - Customers aren't sent messages. They read their trips, and the manager gets the list of changes.
 - Rain checks can be spent at once, on any day, and never expire.
+- A briefing has begun as soon as the clock shows its time, wherever these notes speak of one. A trip can
+  still be booked for a briefing in that minute, and then can't be canceled. If a storm puts a party on hold
+  or delays it during its briefing, it gets a new briefing, and its number may change until that one begins.
 - Boat numbers in the running order may change until a party's briefing begins. After that they change
   only if a smaller fleet lacks the number of a party that has been briefed. Even then, a party that
   still has its boat keeps its number if the fleet has it.

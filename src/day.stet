@@ -96,7 +96,8 @@ pub fn Day.change_dock(edit self, dock: Dock, now: Int) {
   }
 
   // **Only a smaller fleet changes a number once that party's briefing has begun.**
-  claim dock.boats < old @lake.dock.boats or fleet.briefed_keep_boats(@lake.dock, old @trips, @trips, now)
+  claim dock.boats < old @lake.dock.boats
+    or fleet.briefed_keep_boats(@lake.dock, old @trips, @trips, now)
 
   if dock == @lake.dock { return }
   if @trips.is_empty() and @offers.is_empty() { @lake.dock = dock } else { @correct(dock, now) }
@@ -269,8 +270,7 @@ pub fn Day.book(edit self, booking: Booking, now: Int, set_aside: Size = 0) {
     + set_aside
   if @places_left(now) <= 0 or theirs >= max_trips_per_customer { fail Refusal.too_many_trips }
   @offers = open
-  @trips.push(Trip(booking))
-  fleet.assign_boats(edit @trips, @lake.dock, now)
+  fleet.add_trip(edit @trips, Trip(booking), @lake.dock, now)
 }
 
 fn Day.places_left(self, now: Int) -> Int {
@@ -309,9 +309,7 @@ pub fn Day.cancel(edit self, index: Size, now: Int) {
     :canceled => return
     :recalled => fail Refusal.too_late
     :on_hold => {}
-    :confirmed => if @lake.dock.briefing_starts(@trips[index].slot.launch) < now {
-      fail Refusal.too_late
-    }
+    :confirmed => if @trips[index].is_briefed(@lake.dock, now) { fail Refusal.too_late }
   }
 
   @trips[index].cancel()
@@ -353,7 +351,7 @@ pub fn Day.close(edit self, from: Minute, until: Minute?, clock_time: Int) {
 
   var lake = copy @lake
   lake.closures.push(Closure { from: start, until })
-  @rebuild(lake, now)
+  @rebuild(lake, now, max(clock_time, now - 1))
 }
 
 // Sets or changes when a closure ends, withdraws the offers and rebuilds the day. A time in the
@@ -393,7 +391,7 @@ pub fn Day.reopen(edit self, closure: Size, until: Minute?, clock_time: Int) {
   var lake = copy @lake
   from = lake.closures[closure].from
   lake.closures[closure] = Closure { from, until: until.map(end => max(end, max(from, now))) }
-  @rebuild(lake, now)
+  @rebuild(lake, now, max(clock_time, now - 1))
 }
 
 // Returns the first minute that a closure can still change. That's the clock's, unless a boat has
@@ -460,7 +458,9 @@ pub fn Day.first_recall(self, lake: Lake, now: Int) -> List<Trip> {
   }
 }
 
-fn Day.rebuild(edit self, take lake: Lake, now: Int) {
+// `now` is the first minute that can change, and the clock shows that or the one before.
+fn Day.rebuild(edit self, take lake: Lake, now: Int, clock_time: Int) {
+  proved require now - 1 <= clock_time <= now
   proved require every trip in @trips {
     if trip.has_launched(now) { lake.allows_launch(trip) }
   }
@@ -469,20 +469,26 @@ fn Day.rebuild(edit self, take lake: Lake, now: Int) {
   claim @lake == old lake and @offers.is_empty()
   claim is_fair_replan(@lake, old @trips, (old self).first_recall(@lake, now), @trips, now)
   claim keeps_untouched_trips(old @lake, @lake, old @trips, @trips, now)
+  claim fleet.briefed_keep_boats(@lake.dock, old @trips, @trips, clock_time)
   claim every index, was in old @trips {
     if was.sails() and was.slot.launch < now { is_brought_home(@lake, was, @trips[index], now) }
   }
 
   first = @first_recall(lake, now)
-  plain = planner.replan(lake, first, now)
+  plain = planner.replan(lake, first, now, clock_time)
   prove plain.trips() == first
   draft = sparing.spare_trips(@trips, plain)
   var trips = draft.to_trips()
   proof steps_are_fair(lake, @trips, first, draft.trips(), trips, now)
 
   spec planned = trips
-  fleet.assign_boats(edit trips, lake.dock, now)
-  proof renumbering_is_fair(lake, @trips, first, planned, trips, now)
+  kept = List.filled_by(trips.size, index => {
+    @trips[index].is_briefed(lake.dock, clock_time)
+      and trips[index].is_briefed(lake.dock, clock_time)
+  })
+
+  fleet.assign_boats(edit trips, lake.dock, kept)
+  proof renumbering_is_fair(lake, @trips, first, planned, trips, kept, now)
   prove every index, was in @trips {
     if was.sails() and was.slot.launch < now {
       is_brought_home(lake, was, planned[index], now) and trips[index] == planned[index]

@@ -68,8 +68,7 @@ pub fn Day.accept(edit self, offer: Offer, id: Str, now: Int) {
   }
 
   @end_offer(offer.original.customer.id, offer.original.id)
-  @trips.push(Trip(offer.make_up(id)))
-  fleet.assign_boats(edit @trips, @lake.dock, now)
+  fleet.add_trip(edit @trips, Trip(offer.make_up(id)), @lake.dock, now)
 }
 
 // It's the trip that the offer promised, paid wholly with credit.

@@ -62,10 +62,11 @@ proof fn renumbering_is_fair(
   first: [Trip],
   planned: [Trip],
   after: [Trip],
+  kept: [Bool],
   now: Int,
 ) {
   require is_fair_replan(lake, before, first, planned, now)
-    and fleet.only_renumbered(lake.dock, planned, after, now)
+    and fleet.only_renumbered(planned, after, kept)
   claim is_fair_replan(lake, before, first, after, now)
 
   prove plan_of(after) == plan_of(planned)

@@ -23,6 +23,7 @@ pub fn Entry.share(self) -> Int { (@minutes() * 100).ceil_div(@trip.booking.term
 pub type Draft {
   pub readonly water: OpenWater,
   pub readonly now: Int,
+  clock_time: Int,  // It's the minute before `now` if a boat has only just left.
   traffic: Traffic,
   pub readonly entries: List<Entry>,  // one for each of the day's trips, in the same order
 }
@@ -86,7 +87,7 @@ pub spec fn keeps_held_slot(lake: Lake, trips: [Trip], entry: Entry, now: Int) -
 // Starts with each waiting trip in the slot that it was promised, if that's still usable. If a
 // recall leaves too few berths, the parties that are being briefed keep theirs first. Trips on hold
 // come last, since another trip may have been given their time.
-pub fn Draft.new(lake: Lake, trips: [Trip], now: Int) -> Draft {
+pub fn Draft.new(lake: Lake, trips: [Trip], now: Int, clock_time: Int) -> Draft {
   proved require every trip in trips {
     if trip.has_launched(now) { lake.suits(trip) }
   }
@@ -104,7 +105,7 @@ pub fn Draft.new(lake: Lake, trips: [Trip], now: Int) -> Draft {
   var entries = trips.map(trip => Entry { trip })
   prove drafted(entries, now) == launched_in(trips, now)
   var order = List.filled_by(trips.size, index => index)
-  order.sort_by(index => lake.dock.briefing_starts(trips[index].slot.launch) >= now)
+  order.sort_by(index => not trips[index].is_briefed(lake.dock, clock_time))
   prove every index in 0..trips.size { order.has(index) }
   for turn, index in order {
     invariant entries.size == trips.size and every at, entry in entries {
@@ -135,7 +136,7 @@ pub fn Draft.new(lake: Lake, trips: [Trip], now: Int) -> Draft {
   }
 
   spec confirmed = entries
-  var draft = Draft { water: OpenWater(lake), now, traffic, entries }
+  var draft = Draft { water: OpenWater(lake), now, clock_time, traffic, entries }
   for index, trip in trips {
     invariant draft.water.lake == lake and draft.now == now and draft.entries.size == trips.size
     invariant every at, entry in draft.entries {
@@ -193,6 +194,10 @@ pub fn Draft.waiting(self) -> List<Size> {
     .filter(index => @entries[index].trip.is_waiting(@now))
 }
 
+pub fn Draft.is_briefed(self, index: Size) -> Bool {
+  @entries[index].trip.is_briefed(@water.lake.dock, @clock_time)
+}
+
 pub fn Draft.can_go_as_promised(self, index: Size) -> Bool {
   @water.lake.lets_go_as_promised(@entries[index].trip, @now)
 }
@@ -228,7 +233,7 @@ pub fn Draft.without_touched(self) -> Draft {
     entries[index].slot = none
   }
 
-  Draft { water: @water, now: @now, traffic, entries }
+  Draft { water: @water, now: @now, clock_time: @clock_time, traffic, entries }
 }
 
 // Returns this draft with the boats on the water as they are in `trips`, and with the trips in
@@ -270,7 +275,7 @@ pub fn Draft.with_promises_kept(self, trips: [Trip], kept: [Size]) -> Draft? {
     entries.push(Entry { trip, slot })
   }
 
-  Draft { water: @water, now: @now, traffic, entries }
+  Draft { water: @water, now: @now, clock_time: @clock_time, traffic, entries }
 }
 
 pub spec fn stays_or_goes_back(was: Entry, entry: Entry, trip: Trip) -> Bool {
@@ -347,8 +352,7 @@ pub fn Draft.to_trips(self) -> List<Trip> {
   claim every trip in result { @water.lake.suits(trip) }
   claim plan_of(result) == drafted(@entries, @now)
   claim every index, entry in @entries {
-    result[index].follows(entry.trip)
-      and fleet.can_keep_boat(@water.lake.dock, entry.trip, result[index], @now)
+    result[index].follows(entry.trip) and result[index].boat == entry.trip.boat
   }
 
   claim every index, entry in @entries {

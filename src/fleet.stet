@@ -20,12 +20,16 @@ pub spec fn are_apart(dock: Dock, one: Trip, other: Trip) -> Bool {
     or other.slot.back + gap <= one.slot.launch
 }
 
-// The same, for just the parties whose briefings have begun.
-pub spec fn briefed_have_own_boats(dock: Dock, trips: [Trip], now: Int) -> Bool {
-  every index, trip in trips {
-    not is_briefed(dock, trip, now)
-      or (trip.boat <= dock.boats and every other in 0..index {
-        not is_briefed(dock, trips[other], now) or are_apart(dock, trips[other], trip)
+// The same, for just the trips that are `kept`, which launch no later than any of the others.
+pub spec fn can_keep_boats(dock: Dock, trips: [Trip], kept: [Bool]) -> Bool {
+  kept.size == trips.size and every index, trip in trips {
+    not kept[index]
+      or (trip.sails() and trip.boat <= dock.boats and every at, other in trips {
+        if kept[at] {
+          at >= index or are_apart(dock, other, trip)
+        } else {
+          not other.sails() or trip.slot.launch <= other.slot.launch
+        }
       })
   }
 }
@@ -38,35 +42,34 @@ pub spec fn is_briefed(dock: Dock, trip: Trip, now: Int) -> Bool {
 // A party whose briefing has begun has the same boat, unless that briefing has been put off.
 pub spec fn briefed_keep_boats(dock: Dock, before: [Trip], after: [Trip], now: Int) -> Bool {
   after.size >= before.size and every index, was in before {
-    if is_briefed(dock, was, now) and is_briefed(dock, after[index], now) { after[index].boat == was.boat }
+    if is_briefed(dock, was, now) and is_briefed(dock, after[index], now) {
+      after[index].boat == was.boat
+    }
   }
 }
 
-// If this party's briefing has begun, it needs no more of its boat than it had before.
-pub spec fn can_keep_boat(dock: Dock, was: Trip, trip: Trip, now: Int) -> Bool {
-  not is_briefed(dock, trip, now)
-    or (was.sails()
-      and trip.boat == was.boat
-      and trip.slot.launch == was.slot.launch
-      and trip.slot.back <= was.slot.back)
+// Adds a trip, whose briefing may begin this very minute, and finds it a boat.
+pub fn add_trip(edit trips: List<Trip>, trip: Trip, dock: Dock, now: Int) {
+  kept = trips.map(other => other.is_briefed(dock, now)) + [false]
+  trips.push(trip)
+  assign_boats(edit trips, dock, kept)
 }
 
 // Gives each trip, in the order of launch, the boat that has been ready the longest. That always
-// finds one, as long as the fleet is never exceeded. A party keeps its boat once it's being
-// briefed.
-pub fn assign_boats(edit trips: List<Trip>, dock: Dock, now: Int) {
-  proved require fits(dock, plan_of(trips)) and briefed_have_own_boats(dock, trips, now)
+// finds one, as long as the fleet is never exceeded. The trips that are `kept` have theirs already.
+pub fn assign_boats(edit trips: List<Trip>, dock: Dock, kept: [Bool]) {
+  proved require fits(dock, plan_of(trips)) and can_keep_boats(dock, trips, kept)
   proved require every trip in trips { not trip.sails() or dock.opens <= trip.slot.launch }
-  claim only_renumbered(dock, old trips, trips, now)
+  claim only_renumbered(old trips, trips, kept)
   claim plan_of(trips) == plan_of(old trips)
   claim have_own_boats(dock, trips)
 
   var ready_at = List.filled(dock.boats, 0)
   var order = List.filled_by(trips.size, index => index)
-  order.sort_by(index => trips[index].slot.launch)
+  order.sort_by(index => (trips[index].slot.launch, not kept[index]))
   spec var last_turns = List.filled(dock.boats, -1)
   for turn, index in order {
-    invariant only_renumbered(dock, old trips, trips, now)
+    invariant only_renumbered(old trips, trips, kept)
     invariant ready_at.size == last_turns.size == dock.boats
 
     // Each boat is ready once its latest party is done with it.
@@ -95,7 +98,7 @@ pub fn assign_boats(edit trips: List<Trip>, dock: Dock, now: Int) {
     if not trips[index].sails() { continue }
     slot = trips[index].slot
     spec briefing = slot.launch - dock.briefing_minutes
-    if dock.briefing_starts(slot.launch) >= now {
+    if not kept[index] {
       rested = ready_at.find_min_by(minute => minute) else panic("a fleet has a boat")
 
       // Otherwise there would be a party in every boat as this one is briefed, which is one too
@@ -134,14 +137,14 @@ pub fn fit_to_fleet(edit trips: List<Trip>, dock: Dock, now: Int) {
 
   stranded = trips.filter(trip => trip.sails() and trip.boat > dock.boats)
   if stranded.is_empty() { return }
-  if stranded.all(trip => dock.briefing_starts(trip.slot.launch) >= now) {
-    return assign_boats(edit trips, dock, now)
+  if not stranded.any(trip => trip.is_briefed(dock, now)) {
+    return assign_boats(edit trips, dock, trips.map(trip => trip.is_briefed(dock, now)))
   }
 
   // Number the day as if it hadn't begun. The parties that have boats now all have different ones,
   // so giving one its old number back never disturbs another that has had its own.
   before = copy trips
-  assign_boats(edit trips, dock, dock.briefing_starts(dock.opens))
+  assign_boats(edit trips, dock, List.filled(trips.size, false))
   for index, was in before {
     invariant have_own_boats(dock, trips) and trips.size == before.size
     invariant every at, earlier in before {
@@ -164,7 +167,7 @@ pub spec fn keeps_its_number(dock: Dock, was: Trip, trip: Trip, now: Int) -> Boo
 }
 
 fn has_boat_now(dock: Dock, trip: Trip, now: Int) -> Bool {
-  trip.sails() and dock.briefing_starts(trip.slot.launch) < now < dock.boat_is_ready(trip.slot.back)
+  trip.is_briefed(dock, now) and now < dock.boat_is_ready(trip.slot.back)
 }
 
 fn swap_numbers(edit trips: List<Trip>, one: Boats, other: Boats) {
@@ -179,11 +182,11 @@ fn swap_numbers(edit trips: List<Trip>, one: Boats, other: Boats) {
   }
 }
 
-// Nothing has changed but the boats of parties whose briefings haven't begun.
-pub spec fn only_renumbered(dock: Dock, before: [Trip], after: [Trip], now: Int) -> Bool {
-  after.size == before.size and every index, was in before {
+// Nothing has changed but the boats of the trips that aren't `kept`.
+pub spec fn only_renumbered(before: [Trip], after: [Trip], kept: [Bool]) -> Bool {
+  after.size == before.size == kept.size and every index, was in before {
     after[index].is_same_but_for_boat(was)
-      and (after[index] == was or (was.sails() and not is_briefed(dock, was, now)))
+      and (after[index] == was or (was.sails() and not kept[index]))
   }
 }
 

@@ -21,7 +21,7 @@ table share_step(trips: Size) -> Int {
 
 const max_settling_searches = 1000
 
-pub fn replan(lake: Lake, trips: [Trip], now: Int) -> Draft {
+pub fn replan(lake: Lake, trips: [Trip], now: Int, clock_time: Int) -> Draft {
   proved require every trip in trips {
     if trip.has_launched(now) { lake.suits(trip) }
   }
@@ -35,7 +35,7 @@ pub fn replan(lake: Lake, trips: [Trip], now: Int) -> Draft {
       and keeps_held_slot(lake, trips, result.entries[index], now)
   }
 
-  start = Draft(lake, trips, now)
+  start = Draft(lake, trips, now, clock_time)
   waiting = start.waiting()
   planned = put_missed_holds_first(arrange(start, waiting))
   lost =
@@ -53,21 +53,17 @@ pub fn replan(lake: Lake, trips: [Trip], now: Int) -> Draft {
 
 // Finds places for those of these `waiting` trips that have none, and moves no other trip.
 fn arrange(start: Draft, waiting: [Size]) -> Draft {
-  trips = start.trips()
-  (lake, now) = (start.water.lake, start.now)
   displaced = waiting.filter(index => start.entries[index].slot is none)
   if displaced.is_empty() { return start }
 
   // Trips that still have their slots may be asked to give way too, until their briefing begins.
-  anyone = waiting.filter(index => {
-    start.entries[index].slot is none or lake.dock.briefing_starts(trips[index].slot.launch) >= now
-  })
+  anyone = waiting.filter(index => start.entries[index].slot is none or not start.is_briefed(index))
 
   // A tie goes to the first draft, which disturbs the fewest trips and keeps them in order.
   var best = copy start
   for movable in [displaced, anyone] {
-    in_order = movable.sorted_by(index => trips[index].booking.terms.launch)
-    most_urgent_first = movable.sorted_by(index => trips[index].latest_launch())
+    in_order = movable.sorted_by(index => start.entries[index].trip.booking.terms.launch)
+    most_urgent_first = movable.sorted_by(index => start.entries[index].trip.latest_launch())
     for order in [in_order, most_urgent_first] {
       draft = share_out(start, order)
       if fairness(draft, waiting) > fairness(best, waiting) { best = draft }

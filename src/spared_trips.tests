@@ -20,14 +20,15 @@ fn is_touched(lake: Lake, slot: Slot) -> Bool {
   }
 }
 
-fn Storm.new(before: Day, lake: Lake, now: Int) -> Storm {
+fn Storm.new(before: Day, lake: Lake, clock: Int) -> Storm {
+  now = first_changeable(before, clock)
   caught = List.filled_by(before.trips.size, index => index).filter(index => {
     trip = before.trips[index]
     (trip.sails() and trip.slot.launch < now and is_touched(lake, trip.slot))
       or (trip.status is :recalled and trip.slot.back > now)
   })
 
-  plain = planner.replan(lake, before.first_recall(lake, now), now).to_trips()
+  plain = planner.replan(lake, before.first_recall(lake, now), now, clock).to_trips()
   Storm { lake, now, before: before.trips, plain, caught }
 }
 
@@ -201,7 +202,7 @@ fn Storm.check_no_berth_is_taken(self, earlier: Lake, after: [Trip]) {
 }
 
 fn check_change(before: Day, after: Day, clock: Int) {
-  storm = Storm(before, after.lake, first_changeable(before, clock))
+  storm = Storm(before, after.lake, clock)
   storm.check_none_is_lost(after.trips)
   storm.check_cost(after.trips)
   storm.check_least_shift(after.trips)

@@ -62,12 +62,11 @@ pub spec fn costs_nothing(trips: [Trip], plain: Draft, draft: Draft) -> Bool {
 // Lists the trips that the storm missed, but that don't have the slot that they were promised.
 // Parties that are being briefed come first, and then whoever booked first.
 fn displaced(draft: Draft) -> List<Size> {
-  dock = draft.water.lake.dock
   List
     .filled_by(draft.entries.size, index => Size(index))
     .filter(index => draft.entries[index].slot != draft.entries[index].trip.slot)
     .filter(index => draft.can_go_as_promised(index))
-    .sorted_by(index => dock.briefing_starts(draft.entries[index].trip.slot.launch) >= draft.now)
+    .sorted_by(index => not draft.is_briefed(index))
 }
 
 fn lost_trips(draft: Draft) -> List<Size> {

@@ -136,16 +136,17 @@ fn check_bystanders(before: Day, after: Day) {
 }
 
 // Returns the trips as they would be if no recalled boat made room.
-fn plain_plan(before: Day, after: Day, now: Int) -> List<Trip> {
-  planner.replan(after.lake, before.first_recall(after.lake, now), now).to_trips()
+fn plain_plan(before: Day, after: Day, clock_time: Int) -> List<Trip> {
+  now = first_changeable(before, clock_time)
+  planner.replan(after.lake, before.first_recall(after.lake, now), now, clock_time).to_trips()
 }
 
 // A trip on hold that the storm missed is left without a place only if it would have none even
 // without the waiting trips that a closure touches. That's so whether they're taken out before the
 // day is planned or after, and whether or not the trips that gave way then go back. The boats count
 // as they were first recalled, since no trip has to move for a berth that they free.
-fn check_holds(before: Day, after: Day, now: Int) {
-  lake = after.lake
+fn check_holds(before: Day, after: Day, clock_time: Int) {
+  (lake, now) = (after.lake, first_changeable(before, clock_time))
   indexes = List.filled_by(before.trips.size, index => index)
   touched = indexes.filter(index => {
     was = before.trips[index]
@@ -161,13 +162,13 @@ fn check_holds(before: Day, after: Day, now: Int) {
   })
 
   if lost.is_empty() { return }
-  var never_booked = before.first_recall(lake, now), plain = plain_plan(before, after, now)
+  var never_booked = before.first_recall(lake, now), plain = plain_plan(before, after, clock_time)
   for index in touched {
     never_booked[index].cancel()
     plain[index].cancel()
   }
 
-  unhindered = planner.replan(lake, never_booked, now).to_trips()
+  unhindered = planner.replan(lake, never_booked, now, clock_time).to_trips()
   expect lost.all(index => not is_on_plan(unhindered[index]))
   for plan in [plain, sent_back(lake, before.trips, plain, now)] {
     left = spare(lake.dock, plan)
@@ -206,7 +207,7 @@ fn has_a_time(lake: Lake, left: [(Int, Int)], trip: Trip, now: Int) -> Bool {
 // made room, since boats don't make room for a party that can get by with another slot.
 fn check_briefings(before: Day, after: Day, clock_time: Int) {
   (dock, now) = (after.lake.dock, first_changeable(before, clock_time))
-  begun = plain_plan(before, after, now).filter(trip => {
+  begun = plain_plan(before, after, clock_time).filter(trip => {
     is_briefed(dock, trip, clock_time)
       and before.trips.any(was => was.booking == trip.booking and is_briefed(dock, was, clock_time))
   })
@@ -330,7 +331,7 @@ test "every rule holds through a day of storms" (seed: u64) {
 
         check_nothing_is_wasted(before, day, first_changeable(before, now))
         check_bystanders(before, day)
-        check_holds(before, day, first_changeable(before, now))
+        check_holds(before, day, now)
         check_briefings(before, day, now)
       }
     }
@@ -399,7 +400,7 @@ test "a trip on hold that the storm missed comes before the trips that it hit" (
     check_rules(day)
     check_nothing_is_wasted(before, day, first_changeable(before, now))
     check_bystanders(before, day)
-    check_holds(before, day, first_changeable(before, now))
+    check_holds(before, day, now)
   }
 }
 

@@ -69,6 +69,11 @@ pub fn Trip.has_launched(self, now: Int) -> Bool {
   @status is :recalled or (@status is :confirmed and @slot.launch < now)
 }
 
+// A briefing has begun as soon as the clock shows its time.
+pub fn Trip.is_briefed(self, dock: Dock, clock_time: Int) -> Bool {
+  @sails() and dock.briefing_starts(@slot.launch) <= clock_time
+}
+
 pub fn Trip.is_waiting(self, now: Int) -> Bool {
   @status is not :canceled and not @has_launched(now)
 }
