@@ -1019,3 +1019,27 @@ test "a party keeps its boat, and can't cancel, once the clock shows its briefin
     expect dee.post("/trips/{ids[2]}/cancel", "").text_at("error") == "too_late"
   })
 }
+
+test "a correction that's refused says what would be taken" with scenarios {
+  with_server(() => {
+    (meg, ann, bob) = next_morning(3)
+    _ = (book_at(ann, "13:00", 120), book_at(bob, "13:30", 60))
+    (boats, dusk, berths, message) = each(
+      (1, "20:00", 2, "boats can be no fewer than 2"),
+      (3, "14:00", 2, "dusk can be no earlier than 15:01"),
+      (1, "14:00", 2, "dusk can be no earlier than 15:01"),
+      (3, "20:00", 3, "only boats and dusk can be changed once a day has bookings"),
+      (1, "14:00", 3, "only boats and dusk can be changed once a day has bookings"),
+    )
+
+    setup = json.object()
+      .put("opens", "09:00")
+      .put("dusk", dusk)
+      .put("boats", boats)
+      .put("berths", berths)
+    refused = meg.put(next_day, setup.finish())
+    expect refused.status() == 409 and refused.text_at("error") == "has_bookings"
+    expect refused.text_at("message") == message
+    expect meg.put(next_day, day_setup(2, "15:01")).json_at("changed") == "[]"
+  })
+}
