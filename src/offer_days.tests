@@ -3,10 +3,11 @@
 // code for offers.
 import random { Rng }
 import time
-import ./clock { LakeTime, Minute }
+import ./clock { ClockTime, LakeTime, Minute }
 import ./day { Day }
 import ./dock { Dock, Slot }
 import ./offer { Offer }
+import ./refusals
 import ./state { DatedTrip, State }
 import ./trip { Booking, Customer, Terms, Trip }
 
@@ -198,7 +199,8 @@ fn World.change_weather(edit self, edit rng: Rng, date: time.Date) {
   @open.retain(promise => promise.date != date)
 }
 
-// A correction has to leave room for the trips and the open offers, and for nothing else.
+// A correction has to leave room for the trips and the open offers, and for nothing else. One that
+// doesn't is told the least that would do.
 fn World.correct(edit self, edit rng: Rng, date: time.Date) {
   var day = @day(date)
   (was, now) = (day.lake.dock, @now_on(date))
@@ -208,8 +210,19 @@ fn World.correct(edit self, edit rng: Rng, date: time.Date) {
   is_taken = now < min(was.dusk, dock.dusk)
     and @slots(date).all(slot => slot.back < dock.dusk)
     and @spare(date).all(((boats, _)) => boats >= was.boats - dock.boats)
-  day.change_dock(dock, now) catch _ {
+  day.change_dock(dock, now) catch refusal {
     expect not is_taken
+    last_back = @slots(date).map(slot => slot.back).max() else 0
+    most_used = was.boats - (@spare(date).map(((boats, _)) => boats).min() else was.boats)
+    expect refusals.to_error(refusal).public_message()
+      == if now >= min(was.dusk, dock.dusk) {
+        "it's too late for that"
+      } else if last_back >= dock.dusk {
+        "dusk can be no earlier than {ClockTime(last_back + 1)}"
+      } else {
+        "boats can be no fewer than {most_used}"
+      }
+
     return
   }
 
