@@ -68,6 +68,8 @@ pub type Refusal =
   | dock_busy
   | too_many_trips
   | has_bookings
+  | dusk_too_early(earliest: Minute)
+  | too_few_boats(fewest: Int)
   | lake_closed
   | ends_too_soon
   | no_offer
@@ -116,10 +118,12 @@ fn Day.correct(edit self, dock: Dock, now: Int) {
   if now >= min(@lake.dock.dusk, dock.dusk) { fail Refusal.too_late }
 
   open = @open_offers(now)
-  still_fits = @trips.all(trip => not trip.sails() or trip.slot.back < dock.dusk)
-    and open.all(offer => offer.slot.back < dock.dusk)
-    and capacity.is_within_limits(dock, @trips, open)
-  if not still_fits { fail Refusal.has_bookings }
+  backs = @trips.filter(trip => trip.sails()).map(trip => trip.slot.back)
+    + open.map(offer => offer.slot.back)
+  if backs.max() is some(last) and last >= dock.dusk { fail Refusal.dusk_too_early(last + 1) }
+
+  needed = @traffic(now).most_boats_used()
+  if needed > dock.boats { fail Refusal.too_few_boats(needed) }
 
   @offers = open
   @lake.dock = dock

@@ -262,12 +262,12 @@ test "dusk stays after each boat is due back, but canceled trips don't count" {
     sample_booking("ann", "10:00", 120, min_minutes: 30),
     sample_booking("bo", "16:00", 60),
   ])
-  expect day.change_dock(with_dusk(day, "17:00"), yesterday) fails :has_bookings
+  expect day.change_dock(with_dusk(day, "17:00"), yesterday) fails :dusk_too_early(_)
   day.change_dock(with_dusk(day, "17:01"), yesterday)
 
   day.close(0, at("17:00"), at("11:00"))
   before = copy day
-  expect day.change_dock(with_dusk(day, "11:10"), at("11:00")) fails :has_bookings
+  expect day.change_dock(with_dusk(day, "11:10"), at("11:00")) fails :dusk_too_early(_)
   expect day == before
   day.change_dock(with_dusk(day, "11:11"), at("11:00"))
   expect outcomes(day) == ["recalled 10:00-11:10 +60", "canceled +60"]
@@ -289,7 +289,7 @@ test "the fleet stays large enough for the whole day's trips, even those that ar
     sample_booking("bo", "11:29", 60, max_delay: 120),
   ])
   (before, now) = (copy day, at(each("08:00", "11:30", "15:00")))
-  expect day.change_dock(sample_dock(1), now) fails :has_bookings
+  expect day.change_dock(sample_dock(1), now) fails :too_few_boats(2)
   expect day == before
   day.change_dock(sample_dock(2), now)
   expect day.trips == before.trips
@@ -327,7 +327,7 @@ test "the largest day's boats are renumbered while they're out" {
   }
 
   before = outcomes(day)
-  expect day.change_dock(sample_dock(59, berths: 20), at("13:00")) fails :has_bookings
+  expect day.change_dock(sample_dock(59, berths: 20), at("13:00")) fails :too_few_boats(60)
   day.change_dock(sample_dock(60, berths: 20), at("13:00"))
   expect outcomes(day) == before and day.trips.all(trip => trip.boat <= 60)
 }

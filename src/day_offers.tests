@@ -87,7 +87,7 @@ test "an offer doesn't keep a delayed trip out of its time" {
 
 test "an offer keeps dusk after its trip, until it lapses" {
   var day = day_with_offer()
-  expect day.change_dock(narrow_dock(dusk: "15:00"), at("12:29")) fails :has_bookings
+  expect day.change_dock(narrow_dock(dusk: "15:00"), at("12:29")) fails :dusk_too_early(_)
   day.change_dock(narrow_dock(dusk: "15:01"), at("12:29"))
   expect described(day.open_offers(at("12:29"))) == ["ann 13:00-15:00"]
 
@@ -99,6 +99,6 @@ test "an offer keeps dusk after its trip, until it lapses" {
 test "an offer keeps a boat in the fleet, until it lapses" {
   var day = day_with_offer(narrow_dock(2))
   day.book(sample_booking("bob", "14:00", 30), at("08:00"))
-  expect day.change_dock(narrow_dock(1), at("12:29")) fails :has_bookings
+  expect day.change_dock(narrow_dock(1), at("12:29")) fails :too_few_boats(2)
   day.change_dock(narrow_dock(1), at("12:30"))
 }

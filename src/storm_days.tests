@@ -279,7 +279,13 @@ fn try_correction(edit day: Day, edit rng: Rng, now: Int) {
   fits = day.trips.all(trip => not is_on_plan(trip) or trip.slot.back < dusk)
     and spare(dock, day.trips).all(((boats, _)) => boats >= 0)
   day.change_dock(dock, now) catch refusal {
-    expect day == before and if is_late { refusal is :too_late } else { refusal is :has_bookings }
+    expect day == before
+      and if is_late {
+        refusal is :too_late
+      } else {
+        refusal is :dusk_too_early(_) | :too_few_boats(_)
+      }
+
     expect is_late or not fits
     return
   }

@@ -176,6 +176,10 @@ pub fn Traffic.has_room_for(self, slot: Slot) -> Bool {
   @has_berths_for(slot) and @has_boat_for(slot)
 }
 
+pub fn Traffic.most_boats_used(self) -> Int {
+  @boats_used.max() else panic("a day has some minutes")
+}
+
 // These two have a count for each minute, until the last boat has been cleaned.
 pub fn Traffic.free_boats(self) -> List<Int> { @boats_used.map(used => @dock.boats - used) }
 
