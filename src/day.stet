@@ -11,7 +11,8 @@ import ./lake { Closure, Lake }
 import ./offer { Offer }
 import ./planner
 import ./reasons {
-  could_still_go, is_brought_home, is_fair_replan, keeps_untouched_trips, leaves_no_boat_out,
+  could_still_go, is_brought_home, is_closed_sooner, is_fair_replan, untouched_plan,
+  keeps_untouched_trips, leaves_no_boat_out,
 }
 import ./recalls
 import ./sparing
@@ -110,6 +111,8 @@ pub fn Day.change_dock(edit self, dock: Dock, now: Int) {
 fn Day.correct(edit self, dock: Dock, now: Int) {
   claim succeeds == (old self).can_be_corrected(dock, now)
   claim if succeeds { @is_corrected(old self, dock, now) } else { self == old self }
+  claim dock.boats < old @lake.dock.boats
+    or fleet.briefed_keep_boats(@lake.dock, old @trips, @trips, now)
 
   if dock != (Dock { ..@lake.dock, boats: dock.boats, dusk: dock.dusk }) {
     fail Refusal.has_bookings
@@ -274,7 +277,11 @@ pub fn Day.book(edit self, booking: Booking, now: Int, set_aside: Size = 0) {
     + set_aside
   if @places_left(now) <= 0 or theirs >= max_trips_per_customer { fail Refusal.too_many_trips }
   @offers = open
-  fleet.add_trip(edit @trips, Trip(booking), @lake.dock, now)
+
+  // The new trip needs a boat, even if its briefing begins this minute.
+  kept = fleet.briefed(@lake.dock, @trips, now) + [false]
+  @trips.push(Trip(booking))
+  fleet.assign_boats(edit @trips, @lake.dock, kept)
 }
 
 fn Day.places_left(self, now: Int) -> Int {
@@ -451,10 +458,27 @@ pub fn Day.first_recall(self, lake: Lake, now: Int) -> List<Trip> {
     if trip.has_launched(now) { lake.allows_launch(trip) }
   }
 
+  claim recalls.are_called_in(lake, @trips, result, now)
+    and recalls.recalls_fairly(lake, @trips, result, result, now)
+    and fits(lake.dock, launched_in(result, now))
+  claim is_closed_sooner(@lake, lake, @trips, now)
+    or fits(lake.dock, untouched_plan(lake, result, now))
+
   proof part_uses_less(lake.dock, launched_in(@trips, now), plan_of(@trips))
+  proof part_uses_less(lake.dock, untouched_plan(lake, @trips, now), plan_of(@trips))
   recalled = recalls.recall_boats(lake, @trips, now)
   is_sooner =
     @trips.any(trip => trip.has_launched(now) and lake.closes_sooner_than(@lake, trip.slot))
+  prove every trip in @trips {
+    if trip.has_launched(now) and lake.closes_sooner_than(@lake, trip.slot) {
+      back = (lake.closes_during(trip.slot) else 0) + 1
+      trip.slot.launch <= back <= trip.slot.back
+        and @lake.is_clear(trip.slot.launch, back)
+        and not lake.is_clear(trip.slot.launch, back)
+    }
+  }
+
+  prove not is_sooner or is_closed_sooner(@lake, lake, @trips, now)
   if is_sooner or not recalls.takes_a_berth(lake, @trips, recalled, now) {
     recalled
   } else {

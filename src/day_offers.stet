@@ -68,7 +68,8 @@ pub fn Day.accept(edit self, offer: Offer, id: Str, now: Int) {
   }
 
   @end_offer(offer.original.customer.id, offer.original.id)
-  fleet.add_trip(edit @trips, Trip(offer.make_up(id)), @lake.dock, now)
+  @trips.push(Trip(offer.make_up(id)))
+  fleet.assign_boats(edit @trips, @lake.dock, fleet.briefed(@lake.dock, @trips, now))
 }
 
 // It's the trip that the offer promised, paid wholly with credit.

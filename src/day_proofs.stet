@@ -4,7 +4,7 @@ part of day
 import ./capacity { fits_during }
 import ./reasons {
   has_claim_to_its_time, is_fair_move, is_untouched, lost_berth_to_recall, makes_room_freely,
-  out_after,
+  out_after, untouched_plan,
 }
 
 // The boats were called in as in `first`, and then as in `recalled` once they had made room.
@@ -22,6 +22,11 @@ proof fn steps_are_fair(
     and makes_room_freely(lake, before, first, recalled, now)
   require plans_fairly(lake, first, recalled, planned, now)
   claim is_fair_replan(lake, before, first, planned, now)
+  claim if fits(lake.dock, untouched_plan(lake, first, now)) {
+    every index, was in before {
+      if is_untouched(lake, was) { planned[index].status is :confirmed }
+    }
+  }
 
   prove every closure in lake.closures {
     out_after(planned, closure.from) == out_after(recalled, closure.from)
@@ -32,6 +37,8 @@ proof fn steps_are_fair(
     fits_during(lake.dock, plan_of(first), was.slot)
       or lost_berth_to_recall(lake.dock, was.slot, before, first)
   }
+
+  part_uses_less(lake.dock, untouched_plan(lake, first, now), plan_of(first))
 }
 
 // The boats that have left stay as they're `recalled`. A trip that no closure touches keeps a
@@ -50,7 +57,7 @@ spec fn plans_fairly(
       is_fair_move(lake, was, planned[index], plan_of(planned), now)
         and (planned[index].sails()
           or not is_untouched(lake, was)
-          or not fits_during(lake.dock, plan_of(first), was.slot))
+          or not fits_during(lake.dock, untouched_plan(lake, first, now), was.slot))
         and (planned[index].sails() or not has_claim_to_its_time(lake, first, was, now))
     }
   }

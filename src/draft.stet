@@ -6,7 +6,7 @@ import ./fleet
 import ./lake { Lake, OpenWater }
 import ./reasons {
   has_claim_to_its_time, has_no_better, has_no_place, is_allowed, is_fair_move, is_untouched,
-  missed_plan,
+  missed_plan, untouched_plan,
 }
 import ./slot_search { last_slot, longest_slot }
 import ./traffic { Traffic }
@@ -77,7 +77,7 @@ pub spec fn keeps_usable_slot(lake: Lake, trips: [Trip], entry: Entry, now: Int)
   entry.slot is not none
     or entry.trip.has_launched(now)
     or not is_untouched(lake, entry.trip)
-    or not fits_during(lake.dock, plan_of(trips), entry.trip.slot)
+    or not fits_during(lake.dock, untouched_plan(lake, trips, now), entry.trip.slot)
 }
 
 pub spec fn keeps_held_slot(lake: Lake, trips: [Trip], entry: Entry, now: Int) -> Bool {
@@ -111,7 +111,8 @@ pub fn Draft.new(lake: Lake, trips: [Trip], now: Int, clock_time: Int) -> Draft 
     invariant entries.size == trips.size and every at, entry in entries {
       entry.trip == trips[at]
         and is_sound(lake, entry, now)
-        and (entry.slot is none or (entry.slot == entry.trip.slot and entry.trip.sails()))
+        and (entry.slot is none
+          or (entry.slot == entry.trip.slot and is_untouched(lake, entry.trip)))
     }
 
     invariant every done in 0..turn { keeps_usable_slot(lake, trips, entries[order[done]], now) }
@@ -121,14 +122,18 @@ pub fn Draft.new(lake: Lake, trips: [Trip], now: Int, clock_time: Int) -> Draft 
 
     proof part_uses_less(
       lake.dock,
-      drafted(entries, now).with_item_at(index, plan_of(trips)[index]),
-      plan_of(trips),
+      drafted(entries, now).with_item_at(index, untouched_plan(lake, trips, now)[index]),
+      untouched_plan(lake, trips, now),
     )
     trip = trips[index]
     is_kept = trip.is_waiting(now)
       and trip.sails()
       and lake.is_open_for(trip.slot)
       and traffic.has_room_for(trip.slot)
+    prove is_kept
+      or not is_untouched(lake, trip)
+      or trip.has_launched(now)
+      or not has_room(lake.dock, drafted(entries, now), trip.slot)
     prove is_kept or keeps_usable_slot(lake, trips, entries[index], now)
     if not is_kept { continue }
     traffic.add(trip.slot)
@@ -189,6 +194,8 @@ pub fn Draft.slots(self) -> List<Slot?> { @entries.map(entry => entry.slot) }
 
 // Lists the trips that haven't left and aren't canceled.
 pub fn Draft.waiting(self) -> List<Size> {
+  claim every index, entry in @entries { result.has(index) == entry.trip.is_waiting(@now) }
+
   List
     .filled_by(@entries.size, index => Size(index))
     .filter(index => @entries[index].trip.is_waiting(@now))

@@ -48,11 +48,9 @@ pub spec fn briefed_keep_boats(dock: Dock, before: [Trip], after: [Trip], now: I
   }
 }
 
-// Adds a trip, whose briefing may begin this very minute, and finds it a boat.
-pub fn add_trip(edit trips: List<Trip>, trip: Trip, dock: Dock, now: Int) {
-  kept = trips.map(other => other.is_briefed(dock, now)) + [false]
-  trips.push(trip)
-  assign_boats(edit trips, dock, kept)
+// Returns which of these trips have begun their briefings, and so keep their boats.
+pub fn briefed(dock: Dock, trips: [Trip], now: Int) -> List<Bool> {
+  trips.map(trip => trip.is_briefed(dock, now))
 }
 
 // Gives each trip, in the order of launch, the boat that has been ready the longest. That always
@@ -135,10 +133,12 @@ pub fn fit_to_fleet(edit trips: List<Trip>, dock: Dock, now: Int) {
     trips[index].is_same_but_for_boat(was) and keeps_its_number(dock, was, trips[index], now)
   }
 
+  claim trips == old trips or any trip in old trips { trip.sails() and trip.boat > dock.boats }
+
   stranded = trips.filter(trip => trip.sails() and trip.boat > dock.boats)
   if stranded.is_empty() { return }
   if not stranded.any(trip => trip.is_briefed(dock, now)) {
-    return assign_boats(edit trips, dock, trips.map(trip => trip.is_briefed(dock, now)))
+    return assign_boats(edit trips, dock, briefed(dock, trips, now))
   }
 
   // Number the day as if it hadn't begun. The parties that have boats now all have different ones,

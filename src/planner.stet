@@ -37,6 +37,8 @@ pub fn replan(lake: Lake, trips: [Trip], now: Int, clock_time: Int) -> Draft {
 
   start = Draft(lake, trips, now, clock_time)
   waiting = start.waiting()
+  if waiting.all(index => start.entries[index].slot is not none) { return start }
+
   planned = put_missed_holds_first(arrange(start, waiting))
   lost =
     waiting.filter(index => planned.entries[index].slot is none and planned.is_missed_hold(index))
@@ -53,8 +55,11 @@ pub fn replan(lake: Lake, trips: [Trip], now: Int, clock_time: Int) -> Draft {
 
 // Finds places for those of these `waiting` trips that have none, and moves no other trip.
 fn arrange(start: Draft, waiting: [Size]) -> Draft {
+  require waiting.any(index => start.entries[index].slot is none)
+  claim result.builds_on(start)
+  claim every index in waiting { index < result.entries.size and result.has_best_slot(index) }
+
   displaced = waiting.filter(index => start.entries[index].slot is none)
-  if displaced.is_empty() { return start }
 
   // Trips that still have their slots may be asked to give way too, until their briefing begins.
   anyone = waiting.filter(index => start.entries[index].slot is none or not start.is_briefed(index))

@@ -123,7 +123,17 @@ pub spec fn is_missed_hold(lake: Lake, trip: Trip, now: Int) -> Bool {
     and now <= trip.slot.launch - lake.dock.briefing_minutes
 }
 
-// The boats that have left, and the waiting trips that no closure touches, at their promised times.
+// The boats that have left, and the confirmed trips that no closure touches, at their promised
+// times.
+pub spec fn untouched_plan(lake: Lake, trips: [Trip], now: Int) -> [Slot?] {
+  trips.map(trip => if trip.has_launched(now) or is_untouched(lake, trip) {
+    some(trip.slot)
+  } else {
+    none
+  })
+}
+
+// The same, with the trips on hold that the storm missed.
 pub spec fn missed_plan(lake: Lake, trips: [Trip], now: Int) -> [Slot?] {
   trips.map(trip => {
     if trip.has_launched(now) or is_untouched(lake, trip) or is_missed_hold(lake, trip, now) {

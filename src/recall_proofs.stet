@@ -85,3 +85,17 @@ proof fn recall_is_fair(
 
   claim if was.has_launched(now) { is_fair_recall(lake, was, trip, traded) }
 }
+
+// At this minute, either no boat is newly at the dock, or there are berths for all that need them.
+proof fn berths_are_left(lake: Lake, trips: [Trip], recalled: [Trip], now: Int, minute: Int) {
+  require are_called_in(lake, trips, recalled, now) and 0 <= minute < end_of_work
+  require berths_used(lake.dock, plan_of(trips), minute) <= lake.dock.berths
+  require berths_used(lake.dock, missed_plan(lake, recalled, now), minute) <= lake.dock.berths
+    or every index, trip in recalled {
+      not has_berth(lake.dock, trip.slot, minute) or has_berth(lake.dock, trips[index].slot, minute)
+    }
+
+  claim berths_used(lake.dock, untouched_plan(lake, recalled, now), minute) <= lake.dock.berths
+
+  part_uses_less(lake.dock, untouched_plan(lake, recalled, now), missed_plan(lake, recalled, now))
+}

@@ -1,12 +1,18 @@
 // Calls in the boats that a closure would catch on the water, only as many at once as can land.
 part recall_proofs
 
-import ./capacity { are_as_busy, berths_used, boats_used, end_of_work, fits, launched_in }
+import ./capacity {
+  are_as_busy, berths_used, boats_used, end_of_work, fits, has_berth, launched_in, part_uses_less,
+  plan_of,
+}
 import ./clock { Minute }
 import ./dock { Dock, Slot }
 import ./lake { Lake }
 import ./landings { Landing, save_minimums, times_of }
-import ./reasons { clears_as_soon, is_brought_home, is_fair_recall, is_full, makes_room_freely }
+import ./reasons {
+  clears_as_soon, is_brought_home, is_fair_recall, is_full, makes_room_freely, missed_plan,
+  untouched_plan,
+}
 import ./traffic { Traffic }
 import ./trip { Trip }
 
@@ -103,18 +109,41 @@ pub spec fn recalls_fairly(
 // Returns whether some boat, as it's `recalled`, is at the dock sooner than it was going to be,
 // when the trips that the storm missed need the berths.
 pub fn takes_a_berth(lake: Lake, trips: [Trip], recalled: [Trip], now: Int) -> Bool {
-  require recalled.size == trips.size
+  proved require are_called_in(lake, trips, recalled, now) and fits(lake.dock, plan_of(trips))
+  claim result or fits(lake.dock, untouched_plan(lake, recalled, now))
 
   var traffic = Traffic(lake.dock)
-  for trip in recalled {
+  for index, trip in recalled {
+    invariant traffic.dock == lake.dock
+      and traffic.counts(missed_plan(lake, recalled[..index], now))
+
     if trip.has_launched(now) or lake.lets_go_as_promised(trip, now) { traffic.add(trip.slot) }
   }
 
   free = traffic.free_berths()
-  any index, trip in recalled {
+  takes = any index, trip in recalled {
     until = min(lake.dock.landing_ends(trip.slot.back), trips[index].slot.back)
     any minute in trip.slot.back..until { free[minute] < 0 }
   }
+
+  prove traffic.counts(missed_plan(lake, recalled, now))
+  prove takes or every index, trip in recalled {
+    every minute in 0..end_of_work {
+      not has_berth(lake.dock, trip.slot, minute)
+        or has_berth(lake.dock, trips[index].slot, minute)
+        or berths_used(lake.dock, missed_plan(lake, recalled, now), minute) <= lake.dock.berths
+    }
+  }
+
+  prove every minute in 0..end_of_work {
+    if not takes {
+      berths_used(lake.dock, untouched_plan(lake, recalled, now), minute) <= lake.dock.berths
+    }
+  } by {
+    berths_are_left(lake, trips, recalled, now, minute)
+  }
+
+  takes
 }
 
 // Returns where else a boat could land, if it's recalled, now or earlier, and isn't almost home. It
