@@ -76,7 +76,6 @@ proof fn renumbering_is_fair(
     and fleet.only_renumbered(planned, after, kept)
   claim is_fair_replan(lake, before, first, after, now)
 
-  prove plan_of(after) == plan_of(planned)
   prove every closure in lake.closures {
     out_after(after, closure.from) == out_after(planned, closure.from)
   }

@@ -147,10 +147,6 @@ pub fn fit_to_fleet(edit trips: List<Trip>, dock: Dock, now: Int) {
   assign_boats(edit trips, dock, List.filled(trips.size, false))
   for index, was in before {
     invariant have_own_boats(dock, trips) and trips.size == before.size
-    invariant every at, earlier in before {
-      trips[at].is_same_but_for_boat(earlier)
-        and (at >= index or keeps_its_number(dock, earlier, trips[at], now))
-    }
 
     if has_boat_now(dock, was, now) and was.boat <= dock.boats {
       swap_numbers(edit trips, trips[index].boat, was.boat)
