@@ -1,8 +1,8 @@
 // Takes the built server through a storm on the largest day that it allows, with a dock so slow
 // that the planner has to search hard, and then on a day with 5,000 canceled bookings. It also
-// times rounds of offers, the largest and those that follow many cancellations, and corrections of
-// a full day. The test runner gives it the program's path in PROGRAM, a free port in PORT, and that
-// port's address in URL.
+// times rounds of offers, the largest and those that follow many cancellations, corrections of
+// a full day, and a reopening with 500 trips on hold. The test runner gives it the program's path
+// in PROGRAM, a free port in PORT, and that port's address in URL.
 import exec
 import json { Json }
 import settings
@@ -68,15 +68,15 @@ fn has_too_many_trips(customer: web.Client, date: Str, trip: Str) -> Bool {
   refusal is :response(reply) and reply.body.contains("too_many_trips")
 }
 
-fn book_a_free_time(customer: web.Client, number: Int) {
+fn book_a_free_time(customer: web.Client, date: Str, number: Int) {
   minutes = 100 + number * 37 % 250
-  free = customer.get_json<Launches>("/days/2999-06-01/launches?minutes={minutes}").launches
+  free = customer.get_json<Launches>("/days/{date}/launches?minutes={minutes}").launches
   trip = json.object()
     .put("launch", free[number * 7919 % free.size])
     .put("minutes", minutes)
     .put("max_delay", 1439)
     .put("min_minutes", minutes / (1 + number % 3))
-  _ = customer.post_json<Trip>("/days/2999-06-01/trips", trip.finish())
+  _ = customer.post_json<Trip>("/days/{date}/trips", trip.finish())
 }
 
 fn timed_correction(manager: web.Client, date: Str, dock: Str) {
@@ -85,20 +85,37 @@ fn timed_correction(manager: web.Client, date: Str, dock: Str) {
   if Clock.monotonic() - began > 1s { panic("a correction took over a second") }
 }
 
-fn storm_on_the_largest_day(url: Url) {
-  var server = start(), clients = List<web.Client>()
-  manager = sign_in(url, "/login", "meg")
-  dock = json.object()
+fn slow_dock(dusk: Str) -> Text {
+  json.object()
     .put("opens", "00:10")
-    .put("dusk", "23:59")
+    .put("dusk", dusk)
     .put("boats", 200)
     .put("berths", 20)
     .put("briefing_minutes", 1)
     .put("landing_minutes", 35)
     .put("service_minutes", 1)
-  _ = manager.request("/days/2999-06-01", web.Request { method: "PUT", body: :json(dock.finish()) })
-  for number in 0..customers { clients.push(sign_in(url, "/join", "customer{number}")) }
-  for number in 0..customers * trips_each { book_a_free_time(clients[number % customers], number) }
+    .finish()
+}
+
+// Sets up a day and books its 500 trips. Returns the customers.
+fn fill_the_largest_day(url: Url, manager: web.Client, date: Str) -> List<web.Client> {
+  _ = manager.request("/days/{date}", web.Request {
+    method: "PUT",
+    body: :json(slow_dock("23:59")),
+  })
+
+  clients = List.filled_by(customers, number => sign_in(url, "/join", "customer{date}x{number}"))
+  for number in 0..customers * trips_each {
+    book_a_free_time(clients[number % customers], date, number)
+  }
+
+  clients
+}
+
+fn storm_on_the_largest_day(url: Url) {
+  var server = start()
+  manager = sign_in(url, "/login", "meg")
+  clients = fill_the_largest_day(url, manager, "2999-06-01")
 
   storm = json.object().put("from", "08:00").put("until", "14:00").finish()
   changed = manager.post_json<Replanned>("/days/2999-06-01/closures", storm).changed
@@ -121,6 +138,27 @@ fn storm_on_the_largest_day(url: Url) {
   }
 
   if balances != credited { panic("the rain checks don't match the storm's") }
+  if exec.stop(server, :term, 10s) is not :exited(0) { panic("the server didn't stop cleanly") }
+}
+
+// An earlier dusk takes the time of many holds that the storm then misses, so the planner has to
+// plan the day both with and without the trips that it hit.
+fn holds_on_the_largest_day(url: Url) {
+  server = start()
+  manager = sign_in(url, "/login", "meg")
+  _ = fill_the_largest_day(url, manager, "2999-06-04")
+  _ = manager.post_json<Replanned>("/days/2999-06-04/closures", "\{}")
+  timed_correction(manager, "2999-06-04", slow_dock("18:00"))
+
+  began = Clock.monotonic()
+  reopening = web.Request { method: "PUT", body: :json(`{"until":"06:00"}`) }
+  changed =
+    json.decode<Replanned>(manager.request("/days/2999-06-04/closures/1", reopening).body).changed
+  if Clock.monotonic() - began > 1s { panic("the reopening kept the manager waiting") }
+  if changed.size != customers * trips_each or changed.any(trip => trip.status == "on_hold") {
+    panic("a trip was left on hold")
+  }
+
   if exec.stop(server, :term, 10s) is not :exited(0) { panic("the server didn't stop cleanly") }
 }
 
@@ -253,6 +291,7 @@ fn the_largest_rounds(url: Url) {
 fn main() {
   url = settings.url("URL") else panic("URL isn't set")
   storm_on_the_largest_day(url)
+  holds_on_the_largest_day(url)
   storm_after_many_cancellations(url)
   the_largest_rounds(url)
 }
