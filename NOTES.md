@@ -1,7 +1,11 @@
 # Notes
 
 ## Open questions about the spec
-None.
+- **Should recalled boats make room for a missed trip on hold, even if a trip that the storm hit then has to
+  move or is canceled?** Today they don't, since the ticket keeps the four conditions, and one is that no other
+  waiting trip has to move. So rule 18 is measured before any boat makes room. Take the ticket's case 2 with a
+  fifth boat, and Eve booked for 12:05 with a `max_delay` of 60. Eve goes at 12:15 and Dee is canceled, though
+  without Eve, Dee would have been spared.
 
 ## Rules that must always hold
 1. No boat is launched while the lake is closed.

@@ -121,13 +121,14 @@ test "a spared trip stays spared when the closure is changed" {
 
 // Ann, Bob and Cy are out when the manager says at 11:48 that the lake will close at 12:00. Dee
 // needs one of the two berths from 12:03.
-fn short_warning(until: clock.Minute?) -> Day {
-  var day = booked_day(Dock { ..sample_dock(4), dusk: at("20:00") }, [
+fn short_warning(until: clock.Minute?, others: [Booking] = []) -> Day {
+  var day = booked_day(Dock { ..sample_dock(4 + others.size), dusk: at("20:00") }, [
     sample_booking("ann", "09:00", 240, min_minutes: 60),
     sample_booking("bob", "09:30", 240, min_minutes: 60),
     sample_booking("cy", "10:00", 240, min_minutes: 60),
     sample_booking("dee", "12:13", 60),
   ])
+  for booking in others { day.book(booking, at("08:00")) }
   day.close(at("12:00"), until, at("11:48"))
   day
 }
@@ -218,4 +219,12 @@ test "a boat makes room for a trip even if that berth would have given another b
     "recalled 10:30-12:50 +100",
     "confirmed 12:22-12:52 +0",
   ]
+}
+
+// This is the open question in NOTES.md. The boats' landings take Dee's berth, and Eve is then
+// planned into the one that they could have freed.
+test "boats don't make room for a missed hold if a trip that the storm hit would have to move" {
+  var day = short_warning(none, [sample_booking("eve", "12:05", 60, max_delay: 60)])
+  day.reopen(0, at("12:10"), at("11:48"))
+  expect outcomes(day)[3..] == ["canceled +60", "confirmed 12:15-13:15 +0"]
 }
