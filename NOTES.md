@@ -61,6 +61,8 @@
   into the time of a trip that lost its berth to a recall, it keeps that time, and that trip stays lost.
 - A recalled boat may land later to spare a trip, if landing sooner wouldn't do and the four conditions
   in README.md hold. It never lands after the last boat would have, or after it was last due.
+- A berth that boats free goes to the trip that they spare, even if it would have given another boat a
+  minimum that it had lost anyway.
 - Boats that make room come in no sooner than they need to. They keep their order as far as minimums
   allow, but one that provides nothing anyway comes in early before one that would lose minutes.
 - A closure includes its `from` and not its `until`, so a boat may be due back as it begins, or launch
@@ -106,9 +108,8 @@
   still be booked for a briefing in that minute, and then can't be canceled. If a storm puts a party on hold
   or delays it during its briefing, it gets a new briefing, and its number may change until that one begins.
 - Boat numbers in the running order may change until a party's briefing begins. After that they change
-  only if a smaller fleet lacks the number of a party that has been briefed. Even then, a party that
-  still has its boat keeps its number if the fleet has it.
-- A smaller fleet loses its highest numbers, so it may renumber a party that's out.
+  only if a smaller fleet lacks the number of a party that has been briefed, even one that's out. A party
+  that still has its boat keeps its number if the fleet has it. A smaller fleet loses its highest numbers.
 - Once a day has a booking, even a canceled one, only its `boats` and `dusk` can be corrected, and only
   until the clock shows the old dusk or the new one. A day's hours can't span a change of the clocks.
 - A correction is refused if a confirmed or recalled trip, or an open offer, would have no boat or wouldn't

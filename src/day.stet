@@ -11,8 +11,8 @@ import ./lake { Closure, Lake }
 import ./offer { Offer }
 import ./planner
 import ./reasons {
-  could_still_go, is_brought_home, is_closed_sooner, is_fair_replan, untouched_plan,
-  keeps_untouched_trips, leaves_no_boat_out,
+  could_still_go, is_brought_home, is_closed_sooner, is_fair_replan, keeps_untouched_trips,
+  leaves_no_boat_out, untouched_plan,
 }
 import ./recalls
 import ./sparing

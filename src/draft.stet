@@ -2,7 +2,6 @@
 // that the dock has room for, so the planner can try whatever it likes.
 import ./capacity { fits, fits_during, has_room, launched_in, part_uses_less, plan_of }
 import ./dock { Slot }
-import ./fleet
 import ./lake { Lake, OpenWater }
 import ./reasons {
   has_claim_to_its_time, has_no_better, has_no_place, is_allowed, is_fair_move, is_untouched,

@@ -53,7 +53,8 @@ pub fn replan(lake: Lake, trips: [Trip], now: Int, clock_time: Int) -> Draft {
   put_missed_holds_first(arrange(unhindered, waiting))
 }
 
-// Finds places for those of these `waiting` trips that have none, and moves no other trip.
+// Plans these `waiting` trips, some of which have no place yet. Trips that aren't listed stay as
+// they are.
 fn arrange(start: Draft, waiting: [Size]) -> Draft {
   require waiting.any(index => start.entries[index].slot is none)
   claim result.builds_on(start)

@@ -1,5 +1,5 @@
-// Has the recalled boats make room for trips that the storm missed, and that would
-// otherwise be lost. The search only proposes, and `recalls.retime` and the Draft check its answer.
+// Has the recalled boats make room for trips that the storm missed, and that would otherwise be
+// lost. The search only proposes, and `recalls.retime` and the Draft check its answer.
 import ./clock { Minute }
 import ./draft { Draft }
 import ./lake { Lake }
