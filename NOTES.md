@@ -1,12 +1,5 @@
 # Notes
 
-## Open questions about the spec
-- **Should recalled boats make room for a missed trip on hold, even if a trip that the storm hit then has to
-  move or is canceled?** Today they don't, since the ticket keeps the four conditions, and one is that no other
-  waiting trip has to move. So rule 18 is measured before any boat makes room. Take the ticket's case 2 with a
-  fifth boat, and Eve booked for 12:05 with a `max_delay` of 60. Eve goes at 12:15 and Dee is canceled, though
-  without Eve, Dee would have been spared.
-
 ## Rules that must always hold
 1. No boat is launched while the lake is closed.
 2. Every trip is planned to end before dusk.
@@ -34,7 +27,9 @@
 17. An offer never costs anyone their trip, and spends none of my credit unless I accept it.
 18. Once no closure touches the time that my trip on hold was last promised, and I can still be briefed
     for it, my trip is never canceled to make room for one that a closure touches, even by way of a third
-    trip.
+    trip. This is measured before any boat makes room, and boats make room only on the four conditions in
+    README.md. So if a recall takes my berth, I can still lose my trip, just as I would if the storm had
+    come in one request.
 19. Correcting a day never moves, shortens or cancels my confirmed trip.
 20. Only a manager can correct a day.
 21. Unless it closes the lake sooner for a boat that's out, a change to the closures never cancels my

@@ -221,10 +221,12 @@ test "a boat makes room for a trip even if that berth would have given another b
   ]
 }
 
-// This is the open question in NOTES.md. The boats' landings take Dee's berth, and Eve is then
-// planned into the one that they could have freed.
+// The boats' landings take Dee's berth, and Eve is then planned into the one that they could have
+// freed. So Dee loses her trip to the recall, as she does when the storm comes in one request.
 test "boats don't make room for a missed hold if a trip that the storm hit would have to move" {
-  var day = short_warning(none, [sample_booking("eve", "12:05", 60, max_delay: 60)])
+  eve = sample_booking("eve", "12:05", 60, max_delay: 60)
+  var day = short_warning(none, [eve])
   day.reopen(0, at("12:10"), at("11:48"))
   expect outcomes(day)[3..] == ["canceled +60", "confirmed 12:15-13:15 +0"]
+  expect outcomes(short_warning(at("12:10"), [eve])) == outcomes(day)
 }
