@@ -5,8 +5,9 @@ import random
 import tasks
 import server/access_test { Customer }
 import server/request_search
-import server/scenarios { Reply, TestClient, anonymous, as_user, kill, start, wait }
+import server/scenarios { Reply, TestClient, anonymous, as_user, kill, move_clock, start, wait }
 import server/two_worlds
+import ./clock
 
 const today = "/days/2027-03-01"
 const manager_settings: [Str; 2] = ["MANAGER_NAME=meg", "MANAGER_PASSWORD=meg password"]
@@ -1041,5 +1042,109 @@ test "a correction that's refused says what would be taken" with scenarios {
     expect refused.status() == 409 and refused.text_at("error") == "has_bookings"
     expect refused.text_at("message") == message
     expect meg.put(next_day, day_setup(2, "15:01")).json_at("changed") == "[]"
+  })
+}
+
+// Sets the clock back to 07:00 and sets up today. Returns the manager and Ann.
+fn early_start(boats: Int = 1) -> (TestClient, TestClient) {
+  move_clock(-2h)
+  meg = log_in("meg")
+  expect meg.put(today, day_setup(boats)).status() == 200
+  (meg, sign_up("ann"))
+}
+
+test "closures that overlap are ended one by one" with scenarios {
+  with_server(() => {
+    (meg, ann) = early_start()
+    id = book(ann, `{"launch":"13:00","minutes":60,"max_delay":180}`).text_at("id")
+    _ = meg.post("{today}/closures", `{"from":"12:00"}`)
+    _ = meg.post("{today}/closures", `{"from":"12:30"}`)
+    expect meg.put("{today}/closures/1", `{"until":"14:00"}`).json_at("changed") == "[]"
+    expect first_trip(ann) == "on_hold"
+
+    reopened = meg.put("{today}/closures/2", `{"until":"14:30"}`)
+    expect reopened.json_at("changed") == "[{ann.get("/trips/{id}").body}]"
+    expect first_trip(ann) == "confirmed 14:30-15:30"
+  })
+}
+
+test "a closure with no end leaves the next day alone" with scenarios {
+  with_server(() => {
+    (meg, ann) = early_start()
+    (bob, cy) = (sign_up("bob"), sign_up("cy"))
+    expect meg.put(next_day, day_setup()).status() == 200
+    id = book(ann, `{"launch":"19:00","minutes":30}`).text_at("id")
+    _ = book_at(bob, "09:00", 60)
+
+    closed = meg.post("{today}/closures", `{"from":"12:00"}`)
+    expect closed.json_at("changed") == "[{ann.get("/trips/{id}").body}]"
+    expect first_trip(ann) == "on_hold" and first_trip(bob) == "confirmed 09:00-10:00"
+    expect cy.get(next_day).json_at("closures") == "[]"
+    expect book_at(cy, "13:00", 60).status() == 201
+  })
+}
+
+test "a trip on hold gets a time that's given up only when the closures next change"
+    with scenarios {
+  with_server(() => {
+    (meg, ann) = early_start()
+    bob = sign_up("bob")
+    _ = book(ann, `{"launch":"10:00","minutes":120,"max_delay":240}`)
+    id = book(bob, `{"launch":"12:30","minutes":150}`).text_at("id")
+    _ = meg.post("{today}/closures", `{"from":"15:00"}`)
+    _ = meg.post("{today}/closures", `{"from":"09:00","until":"12:30"}`)
+    expect first_trip(ann) == "on_hold"
+
+    expect bob.post("/trips/{id}/cancel", "").status() == 200
+    expect first_trip(ann) == "on_hold"
+    _ = meg.put("{today}/closures/1", `{"until":"20:00"}`)
+    expect first_trip(ann) == "confirmed 12:30-14:30" and balance(ann) == 0
+  })
+}
+
+test "a canceled booking fixes a day's other settings, but not its fleet or dusk" with scenarios {
+  with_server(() => {
+    (meg, ann) = early_start(2)
+    id = book(ann, `{"launch":"15:00","minutes":60}`).text_at("id")
+    _ = ann.post("/trips/{id}/cancel", "")
+
+    refused = meg.put(today, `{"opens":"09:00","dusk":"20:00","boats":2,"berths":3}`)
+    expect refused.status() == 409 and refused.text_at("error") == "has_bookings"
+    expect refused.text_at("message")
+      == "only boats and dusk can be changed once a day has bookings"
+
+    corrected = meg.put(today, day_setup(1, "12:00"))
+    expect corrected.status() == 200 and corrected.json_at("changed") == "[]"
+    expect ann.get("/trips/{id}").int_at("credited_minutes") == 60 and balance(ann) == 60
+  })
+}
+
+test "a customer who loses 15 trips gets five offers, which fill their quota" with scenarios {
+  with_server(() => {
+    (meg, _) = early_start()
+    dee = sign_up("dee")
+    for number in 0..15 {
+      trip = json.object().put("launch", "{clock.ClockTime(540 + 40 * number)}").put("minutes", 10)
+      expect book(dee, trip.finish()).status() == 201
+    }
+
+    _ = meg.post("{today}/closures", `{"from":"09:00","until":"20:00"}`)
+    expect balance(dee) == 150
+    _ = meg.put("{today}/closures/1", `{"until":"09:00"}`)
+    expect round(meg, "08:30") == [
+      "dee 09:00-09:10", "dee 09:40-09:50", "dee 10:20-10:30", "dee 11:00-11:10", "dee 11:40-11:50",
+    ]
+    expect round(meg, "08:30").is_empty()
+    expect book(dee, `{"launch":"19:00","minutes":10}`).text_at("error") == "too_many_trips"
+  })
+}
+
+test "a name that nobody has can't be appointed or dismissed" with scenarios {
+  with_server(() => {
+    (meg, ann) = early_start()
+    for (caller, status) in [(meg, 404), (ann, 403)] {
+      expect caller.put("/dockhands/zed", "").status() == status
+      expect caller.delete("/dockhands/zed").status() == status
+    }
   })
 }
