@@ -35,8 +35,8 @@ pub spec fn promised(trips: [Trip], offers: [Offer]) -> [Slot?] { plan_of(trips)
 pub spec fn held_by(offers: [Offer]) -> [Slot?] { offers.map(offer => some(offer.slot)) }
 
 // The part of it that can't wait for a better time, since those boats have left.
-pub spec fn launched_in(trips: [Trip], now: Int) -> [Slot?] {
-  trips.map(trip => if trip.has_launched(now) { some(trip.slot) } else { none })
+pub spec fn launched_in(trips: [Trip], cutoff: Int) -> [Slot?] {
+  trips.map(trip => if trip.launched_before(cutoff) { some(trip.slot) } else { none })
 }
 
 pub spec fn boats_used(dock: Dock, plan: [Slot?], minute: Int) -> Int {

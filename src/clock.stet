@@ -1,4 +1,11 @@
 // Times of day at the lake. The plan counts whole minutes from local midnight.
+//
+// Two minutes are passed around, and each always has the same name. Both count from the midnight of
+// the day that's being planned, so they're negative on an earlier day.
+//
+// - `now` is what the clock shows. Bookings, corrections, offers and expiring holds go by it.
+// - `cutoff` is the first minute that a change to the closures can affect. That's `now`, unless a
+//   boat has already left during it (see `Day.cutoff`). Recalls and replanning go by it.
 import settings
 import time
 import zone { Zone }

@@ -1,5 +1,4 @@
-// One day's plan. `now` is always in minutes from this day's midnight, so it's negative on an
-// earlier day.
+// One day's plan. clock.stet explains `now` and `cutoff`.
 part day_offers, day_proofs
 
 import server/store
@@ -328,103 +327,103 @@ pub fn Day.cancel(edit self, index: Size, now: Int) {
 
 // Closes the lake, withdraws the offers and rebuilds the day. What has happened can't change, so a
 // closure that's given a start in the past begins now.
-pub fn Day.close(edit self, from: Minute, until: Minute?, clock_time: Int) {
-  spec present = (old self).present(clock_time)
+pub fn Day.close(edit self, from: Minute, until: Minute?, now: Int) {
+  spec old_cutoff = (old self).cutoff(now)
 
   // **A closure is refused only if it would end before it begins, or the day is over.**
-  claim fails == (present >= @lake.dock.dusk or (until is some(end) and end <= max(from, present)))
+  claim fails
+    == (old_cutoff >= @lake.dock.dusk or (until is some(end) and end <= max(from, old_cutoff)))
   claim @lake.dock == old @lake.dock and @trips.size == old @trips.size
   claim if succeeds { @offers.is_empty() }
-  claim fleet.briefed_keep_boats(@lake.dock, old @trips, @trips, clock_time)
+  claim fleet.briefed_keep_boats(@lake.dock, old @trips, @trips, now)
   claim if succeeds {
-    @lake.closures == old @lake.closures + [Closure { from: max(from, present), until }]
+    @lake.closures == old @lake.closures + [Closure { from: max(from, old_cutoff), until }]
       and is_fair_replan(
         @lake,
         old @trips,
-        (old self).first_recall(@lake, present),
+        (old self).first_recall(@lake, old_cutoff),
         @trips,
-        present,
+        old_cutoff,
       )
   }
 
   // **No boat is forgotten on the water.**
-  claim if succeeds { leaves_no_boat_out(@lake, old @trips, @trips, clock_time) }
+  claim if succeeds { leaves_no_boat_out(@lake, old @trips, @trips, now) }
 
   // **Only worse news for a boat that's out can cost a trip that the storm misses.**
   claim if succeeds {
-    keeps_untouched_trips(old @lake, @lake, old @trips, @trips, present)
+    keeps_untouched_trips(old @lake, @lake, old @trips, @trips, old_cutoff)
   }
 
-  now = @present(clock_time)
-  if now >= @lake.dock.dusk { fail Refusal.too_late }
-  start = max(from, now)
+  cutoff = @cutoff(now)
+  if cutoff >= @lake.dock.dusk { fail Refusal.too_late }
+  start = max(from, cutoff)
   if until is some(end) and end <= start { fail Refusal.ends_too_soon }
 
   var lake = copy @lake
   lake.closures.push(Closure { from: start, until })
-  @rebuild(lake, now, max(clock_time, now - 1))
+  @rebuild(lake, cutoff, now)
 }
 
 // Sets or changes when a closure ends, withdraws the offers and rebuilds the day. A time in the
 // past means now. A closure that ends before it has begun is called off.
-pub fn Day.reopen(edit self, closure: Size, until: Minute?, clock_time: Int) {
+pub fn Day.reopen(edit self, closure: Size, until: Minute?, now: Int) {
   require closure < @lake.closures.size
-  spec present = (old self).present(clock_time)
+  spec old_cutoff = (old self).cutoff(now)
   spec was = (old @lake.closures)[closure]
-  claim fails == (present >= @lake.dock.dusk or (was.until is some(end) and end < present))
+  claim fails == (old_cutoff >= @lake.dock.dusk or (was.until is some(end) and end < old_cutoff))
   claim @lake.dock == old @lake.dock and @trips.size == old @trips.size
   claim if succeeds { @offers.is_empty() }
-  claim fleet.briefed_keep_boats(@lake.dock, old @trips, @trips, clock_time)
+  claim fleet.briefed_keep_boats(@lake.dock, old @trips, @trips, now)
   claim if succeeds {
     @lake.closures == (old @lake.closures).with_item_at(closure, Closure {
       from: was.from,
-      until: if until is some(end) { some(max(end, max(was.from, present))) } else { none },
+      until: if until is some(end) { some(max(end, max(was.from, old_cutoff))) } else { none },
     })
       and is_fair_replan(
         @lake,
         old @trips,
-        (old self).first_recall(@lake, present),
+        (old self).first_recall(@lake, old_cutoff),
         @trips,
-        present,
+        old_cutoff,
       )
   }
 
-  claim if succeeds { leaves_no_boat_out(@lake, old @trips, @trips, clock_time) }
+  claim if succeeds { leaves_no_boat_out(@lake, old @trips, @trips, now) }
   claim if succeeds {
-    keeps_untouched_trips(old @lake, @lake, old @trips, @trips, present)
+    keeps_untouched_trips(old @lake, @lake, old @trips, @trips, old_cutoff)
   }
 
-  now = @present(clock_time)
+  cutoff = @cutoff(now)
 
   // Boats may have launched since it ended.
-  if now > @lake.closures[closure].ends() or now >= @lake.dock.dusk { fail Refusal.too_late }
+  if cutoff > @lake.closures[closure].ends() or cutoff >= @lake.dock.dusk { fail Refusal.too_late }
 
   var lake = copy @lake
   from = lake.closures[closure].from
-  lake.closures[closure] = Closure { from, until: until.map(end => max(end, max(from, now))) }
-  @rebuild(lake, now, max(clock_time, now - 1))
+  lake.closures[closure] = Closure { from, until: until.map(end => max(end, max(from, cutoff))) }
+  @rebuild(lake, cutoff, now)
 }
 
 // Returns the first minute that a closure can still change. That's the clock's, unless a boat has
 // left during it, or one that was recalled shows that the clock has been set back since.
-fn Day.present(self, clock_time: Int) -> Int {
+fn Day.cutoff(self, now: Int) -> Int {
   claim every trip in @trips {
-    if trip.has_launched(result) or (trip.sails() and trip.slot.launch <= clock_time) {
+    if trip.launched_before(result) or (trip.sails() and trip.slot.launch <= now) {
       trip.slot.launch < result
     }
   }
 
-  claim result == clock_time
-    or (result > clock_time and any trip in @trips {
-      trip.has_launched(clock_time + 1) and result == trip.slot.launch + 1
-    })
+  claim result == now
+    or (result > now
+      and any trip in @trips { trip.has_left(now) and result == trip.slot.launch + 1 })
 
-  var now = clock_time
+  var cutoff = now
   for trip in @trips {
-    if trip.has_launched(clock_time + 1) { now = max(now, trip.slot.launch + 1) }
+    if trip.has_left(now) { cutoff = max(cutoff, trip.slot.launch + 1) }
   }
 
-  now
+  cutoff
 }
 
 // Returns when the first of the trips on hold expires. If dusk has been corrected to leave far too
@@ -453,24 +452,24 @@ pub fn Day.expire_holds(edit self, now: Int) {
 // room. Boats get a waiting trip's berth only when the lake closes sooner for one of them.
 // Otherwise they have all been recalled already, and keep those landings if new ones would take
 // such a berth.
-pub fn Day.first_recall(self, lake: Lake, now: Int) -> List<Trip> {
+pub fn Day.first_recall(self, lake: Lake, cutoff: Int) -> List<Trip> {
   proved require lake.dock == @lake.dock and every trip in @trips {
-    if trip.has_launched(now) { lake.allows_launch(trip) }
+    if trip.launched_before(cutoff) { lake.allows_launch(trip) }
   }
 
-  claim recalls.are_called_in(lake, @trips, result, now)
-    and recalls.recalls_fairly(lake, @trips, result, result, now)
-    and fits(lake.dock, launched_in(result, now))
-  claim is_closed_sooner(@lake, lake, @trips, now)
-    or fits(lake.dock, untouched_plan(lake, result, now))
+  claim recalls.are_called_in(lake, @trips, result, cutoff)
+    and recalls.recalls_fairly(lake, @trips, result, result, cutoff)
+    and fits(lake.dock, launched_in(result, cutoff))
+  claim is_closed_sooner(@lake, lake, @trips, cutoff)
+    or fits(lake.dock, untouched_plan(lake, result, cutoff))
 
-  proof part_uses_less(lake.dock, launched_in(@trips, now), plan_of(@trips))
-  proof part_uses_less(lake.dock, untouched_plan(lake, @trips, now), plan_of(@trips))
-  recalled = recalls.recall_boats(lake, @trips, now)
+  proof part_uses_less(lake.dock, launched_in(@trips, cutoff), plan_of(@trips))
+  proof part_uses_less(lake.dock, untouched_plan(lake, @trips, cutoff), plan_of(@trips))
+  recalled = recalls.recall_boats(lake, @trips, cutoff)
   is_sooner =
-    @trips.any(trip => trip.has_launched(now) and lake.closes_sooner_than(@lake, trip.slot))
+    @trips.any(trip => trip.launched_before(cutoff) and lake.closes_sooner_than(@lake, trip.slot))
   prove every trip in @trips {
-    if trip.has_launched(now) and lake.closes_sooner_than(@lake, trip.slot) {
+    if trip.launched_before(cutoff) and lake.closes_sooner_than(@lake, trip.slot) {
       back = (lake.closes_during(trip.slot) else 0) + 1
       trip.slot.launch <= back <= trip.slot.back
         and @lake.is_clear(trip.slot.launch, back)
@@ -478,48 +477,54 @@ pub fn Day.first_recall(self, lake: Lake, now: Int) -> List<Trip> {
     }
   }
 
-  prove not is_sooner or is_closed_sooner(@lake, lake, @trips, now)
-  if is_sooner or not recalls.takes_a_berth(lake, @trips, recalled, now) {
+  prove not is_sooner or is_closed_sooner(@lake, lake, @trips, cutoff)
+  if is_sooner or not recalls.takes_a_berth(lake, @trips, recalled, cutoff) {
     recalled
   } else {
     @trips
   }
 }
 
-// `now` is the first minute that can change, and the clock shows that or the one before.
-fn Day.rebuild(edit self, take lake: Lake, now: Int, clock_time: Int) {
-  proved require now - 1 <= clock_time <= now
+// Recalls the boats and replans the waiting trips for these closures.
+fn Day.rebuild(edit self, take lake: Lake, cutoff: Int, now: Int) {
+  proved require now <= cutoff
   proved require every trip in @trips {
-    if trip.has_launched(now) { lake.allows_launch(trip) }
+    if trip.launched_before(cutoff) { lake.allows_launch(trip) }
   }
 
   proved require lake.dock == @lake.dock
   claim @lake == old lake and @offers.is_empty()
-  claim is_fair_replan(@lake, old @trips, (old self).first_recall(@lake, now), @trips, now)
-  claim keeps_untouched_trips(old @lake, @lake, old @trips, @trips, now)
-  claim fleet.briefed_keep_boats(@lake.dock, old @trips, @trips, clock_time)
+  claim is_fair_replan(@lake, old @trips, (old self).first_recall(@lake, cutoff), @trips, cutoff)
+  claim keeps_untouched_trips(old @lake, @lake, old @trips, @trips, cutoff)
+  claim fleet.briefed_keep_boats(@lake.dock, old @trips, @trips, now)
   claim every index, was in old @trips {
-    if was.sails() and was.slot.launch < now { is_brought_home(@lake, was, @trips[index], now) }
+    if was.sails() and was.slot.launch < cutoff {
+      is_brought_home(@lake, was, @trips[index], cutoff)
+    }
   }
 
-  first = @first_recall(lake, now)
-  plain = planner.replan(lake, first, now, clock_time)
+  // If the clock has been set back, the last launch shows how late it had been. The briefings that
+  // had begun by then still count as begun.
+  latest_now = max(now, cutoff - 1)
+
+  first = @first_recall(lake, cutoff)
+  plain = planner.replan(lake, first, cutoff, latest_now)
   prove plain.trips() == first
   draft = sparing.spare_trips(@trips, plain)
   var trips = draft.to_trips()
-  proof steps_are_fair(lake, @trips, first, draft.trips(), trips, now)
+  proof steps_are_fair(lake, @trips, first, draft.trips(), trips, cutoff)
 
   spec planned = trips
   kept = List.filled_by(trips.size, index => {
-    @trips[index].is_briefed(lake.dock, clock_time)
-      and trips[index].is_briefed(lake.dock, clock_time)
+    @trips[index].is_briefed(lake.dock, latest_now)
+      and trips[index].is_briefed(lake.dock, latest_now)
   })
 
   fleet.assign_boats(edit trips, lake.dock, kept)
-  proof renumbering_is_fair(lake, @trips, first, planned, trips, kept, now)
+  proof renumbering_is_fair(lake, @trips, first, planned, trips, kept, cutoff)
   prove every index, was in @trips {
-    if was.sails() and was.slot.launch < now {
-      is_brought_home(lake, was, planned[index], now) and trips[index] == planned[index]
+    if was.sails() and was.slot.launch < cutoff {
+      is_brought_home(lake, was, planned[index], cutoff) and trips[index] == planned[index]
     }
   }
 

@@ -14,15 +14,15 @@ proof fn steps_are_fair(
   first: [Trip],
   recalled: [Trip],
   planned: [Trip],
-  now: Int,
+  cutoff: Int,
 ) {
-  require fits(lake.dock, plan_of(before)) and recalls.are_called_in(lake, before, first, now)
-  require recalls.are_called_in(lake, before, recalled, now)
-    and recalls.recalls_fairly(lake, before, first, recalled, now)
-    and makes_room_freely(lake, before, first, recalled, now)
-  require plans_fairly(lake, first, recalled, planned, now)
-  claim is_fair_replan(lake, before, first, planned, now)
-  claim if fits(lake.dock, untouched_plan(lake, first, now)) {
+  require fits(lake.dock, plan_of(before)) and recalls.are_called_in(lake, before, first, cutoff)
+  require recalls.are_called_in(lake, before, recalled, cutoff)
+    and recalls.recalls_fairly(lake, before, first, recalled, cutoff)
+    and makes_room_freely(lake, before, first, recalled, cutoff)
+  require plans_fairly(lake, first, recalled, planned, cutoff)
+  claim is_fair_replan(lake, before, first, planned, cutoff)
+  claim if fits(lake.dock, untouched_plan(lake, first, cutoff)) {
     every index, was in before {
       if is_untouched(lake, was) { planned[index].status is :confirmed }
     }
@@ -38,7 +38,7 @@ proof fn steps_are_fair(
       or lost_berth_to_recall(lake.dock, was.slot, before, first)
   }
 
-  part_uses_less(lake.dock, untouched_plan(lake, first, now), plan_of(first))
+  part_uses_less(lake.dock, untouched_plan(lake, first, cutoff), plan_of(first))
 }
 
 // The boats that have left stay as they're `recalled`. A trip that no closure touches keeps a
@@ -48,17 +48,17 @@ spec fn plans_fairly(
   first: [Trip],
   recalled: [Trip],
   planned: [Trip],
-  now: Int,
+  cutoff: Int,
 ) -> Bool {
   planned.size == recalled.size and every index, was in recalled {
-    if was.has_launched(now) {
+    if was.launched_before(cutoff) {
       planned[index] == was
     } else {
-      is_fair_move(lake, was, planned[index], plan_of(planned), now)
+      is_fair_move(lake, was, planned[index], plan_of(planned), cutoff)
         and (planned[index].sails()
           or not is_untouched(lake, was)
-          or not fits_during(lake.dock, untouched_plan(lake, first, now), was.slot))
-        and (planned[index].sails() or not has_claim_to_its_time(lake, first, was, now))
+          or not fits_during(lake.dock, untouched_plan(lake, first, cutoff), was.slot))
+        and (planned[index].sails() or not has_claim_to_its_time(lake, first, was, cutoff))
     }
   }
 }
@@ -70,11 +70,11 @@ proof fn renumbering_is_fair(
   planned: [Trip],
   after: [Trip],
   kept: [Bool],
-  now: Int,
+  cutoff: Int,
 ) {
-  require is_fair_replan(lake, before, first, planned, now)
+  require is_fair_replan(lake, before, first, planned, cutoff)
     and fleet.only_renumbered(planned, after, kept)
-  claim is_fair_replan(lake, before, first, after, now)
+  claim is_fair_replan(lake, before, first, after, cutoff)
 
   prove every closure in lake.closures {
     out_after(after, closure.from) == out_after(planned, closure.from)

@@ -21,20 +21,20 @@ pub fn Entry.share(self) -> Int { (@minutes() * 100).ceil_div(@trip.booking.term
 
 pub type Draft {
   pub readonly water: OpenWater,
-  pub readonly now: Int,
-  clock_time: Int,  // It's the minute before `now` if a boat has only just left.
+  pub readonly cutoff: Int,
+  now: Int,  // It's used only to tell whose briefing has begun.
   traffic: Traffic,
   pub readonly entries: List<Entry>,  // one for each of the day's trips, in the same order
 }
-  claim every entry in @entries { is_sound(@water.lake, entry, @now) }
-  claim @traffic.dock == @water.lake.dock and @traffic.counts(drafted(@entries, @now))
-  claim fits(@water.lake.dock, drafted(@entries, @now))
+  claim every entry in @entries { is_sound(@water.lake, entry, @cutoff) }
+  claim @traffic.dock == @water.lake.dock and @traffic.counts(drafted(@entries, @cutoff))
+  claim fits(@water.lake.dock, drafted(@entries, @cutoff))
   claim every method { @builds_on(old self) }
 
 // It's a draft of the same day as `earlier`, and no trip that had a place there is without one.
 pub spec fn Draft.builds_on(self, earlier: Draft) -> Bool {
   @water.lake == earlier.water.lake
-    and @now == earlier.now
+    and @cutoff == earlier.cutoff
     and @entries.size == earlier.entries.size
     and every index, was in earlier.entries {
       @entries[index].trip == was.trip and (was.slot is none or @entries[index].slot is not none)
@@ -44,7 +44,7 @@ pub spec fn Draft.builds_on(self, earlier: Draft) -> Bool {
 // The same, except that a trip may have lost its place if a closure touches its promised time.
 pub spec fn Draft.spares_missed_trips(self, earlier: Draft) -> Bool {
   @water.lake == earlier.water.lake
-    and @now == earlier.now
+    and @cutoff == earlier.cutoff
     and @entries.size == earlier.entries.size
     and every index, was in earlier.entries {
       @entries[index].trip == was.trip
@@ -54,106 +54,108 @@ pub spec fn Draft.spares_missed_trips(self, earlier: Draft) -> Bool {
     }
 }
 
-pub spec fn drafted(entries: [Entry], now: Int) -> [Slot?] {
-  entries.map(entry => if entry.trip.has_launched(now) {
+pub spec fn drafted(entries: [Entry], cutoff: Int) -> [Slot?] {
+  entries.map(entry => if entry.trip.launched_before(cutoff) {
     some(entry.trip.slot)
   } else {
     entry.slot
   })
 }
 
-spec fn is_sound(lake: Lake, entry: Entry, now: Int) -> Bool {
-  (entry.trip.is_waiting(now) or lake.suits(entry.trip))
+spec fn is_sound(lake: Lake, entry: Entry, cutoff: Int) -> Bool {
+  (entry.trip.is_waiting(cutoff) or lake.suits(entry.trip))
     and if entry.slot is some(slot) {
-      entry.trip.is_waiting(now) and is_allowed(lake, entry.trip, slot, now)
+      entry.trip.is_waiting(cutoff) and is_allowed(lake, entry.trip, slot, cutoff)
     } else {
       true
     }
 }
 
 // A waiting trip keeps its slot, unless the lake is closed then or the recalls have overfilled it.
-pub spec fn keeps_usable_slot(lake: Lake, trips: [Trip], entry: Entry, now: Int) -> Bool {
+pub spec fn keeps_usable_slot(lake: Lake, trips: [Trip], entry: Entry, cutoff: Int) -> Bool {
   entry.slot is not none
-    or entry.trip.has_launched(now)
+    or entry.trip.launched_before(cutoff)
     or not is_untouched(lake, entry.trip)
-    or not fits_during(lake.dock, untouched_plan(lake, trips, now), entry.trip.slot)
+    or not fits_during(lake.dock, untouched_plan(lake, trips, cutoff), entry.trip.slot)
 }
 
-pub spec fn keeps_held_slot(lake: Lake, trips: [Trip], entry: Entry, now: Int) -> Bool {
-  entry.slot is not none or not has_claim_to_its_time(lake, trips, entry.trip, now)
+pub spec fn keeps_held_slot(lake: Lake, trips: [Trip], entry: Entry, cutoff: Int) -> Bool {
+  entry.slot is not none or not has_claim_to_its_time(lake, trips, entry.trip, cutoff)
 }
 
 // Starts with each waiting trip in the slot that it was promised, if that's still usable. If a
 // recall leaves too few berths, the parties that are being briefed keep theirs first. Trips on hold
 // come last, since another trip may have been given their time.
-pub fn Draft.new(lake: Lake, trips: [Trip], now: Int, clock_time: Int) -> Draft {
+pub fn Draft.new(lake: Lake, trips: [Trip], cutoff: Int, now: Int) -> Draft {
   proved require every trip in trips {
-    if trip.has_launched(now) { lake.suits(trip) }
+    if trip.launched_before(cutoff) { lake.suits(trip) }
   }
 
-  proved require fits(lake.dock, launched_in(trips, now))
-  claim result.water.lake == lake and result.now == now and result.entries.size == trips.size
+  proved require fits(lake.dock, launched_in(trips, cutoff))
+  claim result.water.lake == lake and result.cutoff == cutoff and result.entries.size == trips.size
   claim every index, trip in trips {
     result.entries[index].trip == trip
       and (result.entries[index].slot is none or result.has_best_slot(index))
-      and keeps_usable_slot(lake, trips, result.entries[index], now)
-      and keeps_held_slot(lake, trips, result.entries[index], now)
+      and keeps_usable_slot(lake, trips, result.entries[index], cutoff)
+      and keeps_held_slot(lake, trips, result.entries[index], cutoff)
   }
 
-  var traffic = Traffic.of_launched(lake.dock, trips, now)
+  var traffic = Traffic.of_launched(lake.dock, trips, cutoff)
   var entries = trips.map(trip => Entry { trip })
-  prove drafted(entries, now) == launched_in(trips, now)
+  prove drafted(entries, cutoff) == launched_in(trips, cutoff)
   var order = List.filled_by(trips.size, index => index)
-  order.sort_by(index => not trips[index].is_briefed(lake.dock, clock_time))
+  order.sort_by(index => not trips[index].is_briefed(lake.dock, now))
   prove every index in 0..trips.size { order.has(index) }
   for turn, index in order {
     invariant entries.size == trips.size and every at, entry in entries {
       entry.trip == trips[at]
-        and is_sound(lake, entry, now)
+        and is_sound(lake, entry, cutoff)
         and (entry.slot is none
           or (entry.slot == entry.trip.slot and is_untouched(lake, entry.trip)))
     }
 
-    invariant every done in 0..turn { keeps_usable_slot(lake, trips, entries[order[done]], now) }
+    invariant every done in 0..turn { keeps_usable_slot(lake, trips, entries[order[done]], cutoff) }
     invariant every later in turn..order.size { entries[order[later]].slot is none }
-    invariant traffic.dock == lake.dock and traffic.counts(drafted(entries, now))
-    invariant fits(lake.dock, drafted(entries, now))
+    invariant traffic.dock == lake.dock and traffic.counts(drafted(entries, cutoff))
+    invariant fits(lake.dock, drafted(entries, cutoff))
 
     proof part_uses_less(
       lake.dock,
-      drafted(entries, now).with_item_at(index, untouched_plan(lake, trips, now)[index]),
-      untouched_plan(lake, trips, now),
+      drafted(entries, cutoff).with_item_at(index, untouched_plan(lake, trips, cutoff)[index]),
+      untouched_plan(lake, trips, cutoff),
     )
     trip = trips[index]
-    is_kept = trip.is_waiting(now)
+    is_kept = trip.is_waiting(cutoff)
       and trip.sails()
       and lake.is_open_for(trip.slot)
       and traffic.has_room_for(trip.slot)
     prove is_kept
       or not is_untouched(lake, trip)
-      or trip.has_launched(now)
-      or not has_room(lake.dock, drafted(entries, now), trip.slot)
-    prove is_kept or keeps_usable_slot(lake, trips, entries[index], now)
+      or trip.launched_before(cutoff)
+      or not has_room(lake.dock, drafted(entries, cutoff), trip.slot)
+    prove is_kept or keeps_usable_slot(lake, trips, entries[index], cutoff)
     if not is_kept { continue }
     traffic.add(trip.slot)
     entries[index].slot = trip.slot
   }
 
   spec confirmed = entries
-  var draft = Draft { water: OpenWater(lake), now, clock_time, traffic, entries }
+  var draft = Draft { water: OpenWater(lake), cutoff, now, traffic, entries }
   for index, trip in trips {
-    invariant draft.water.lake == lake and draft.now == now and draft.entries.size == trips.size
+    invariant draft.water.lake == lake
+      and draft.cutoff == cutoff
+      and draft.entries.size == trips.size
     invariant every at, entry in draft.entries {
       entry.trip == trips[at]
         and (entry.slot is none or entry.slot == entry.trip.slot)
         and (confirmed[at].slot is none or entry.slot is not none)
-        and (at >= index or keeps_held_slot(lake, trips, entry, now))
+        and (at >= index or keeps_held_slot(lake, trips, entry, cutoff))
     }
 
     proof part_uses_less(
       lake.dock,
-      drafted(draft.entries, now).with_item_at(index, missed_plan(lake, trips, now)[index]),
-      missed_plan(lake, trips, now),
+      drafted(draft.entries, cutoff).with_item_at(index, missed_plan(lake, trips, cutoff)[index]),
+      missed_plan(lake, trips, cutoff),
     )
     if trip.status is :on_hold { draft.try_slot(index, trip.slot) }
   }
@@ -165,9 +167,9 @@ pub fn Draft.new(lake: Lake, trips: [Trip], now: Int, clock_time: Int) -> Draft 
 pub fn Draft.try_slot(edit self, index: Size, slot: Slot) {
   spec was = (old @entries)[index]
   spec is_free = was.slot is none
-    and was.trip.is_waiting(old @now)
-    and is_allowed(old @water.lake, was.trip, slot, old @now)
-    and has_room(old @water.lake.dock, drafted(old @entries, old @now), slot)
+    and was.trip.is_waiting(old @cutoff)
+    and is_allowed(old @water.lake, was.trip, slot, old @cutoff)
+    and has_room(old @water.lake.dock, drafted(old @entries, old @cutoff), slot)
   claim @entries
     == if is_free {
       (old @entries).with_item_at(index, Entry { trip: was.trip, slot })
@@ -177,9 +179,9 @@ pub fn Draft.try_slot(edit self, index: Size, slot: Slot) {
 
   trip = @entries[index].trip
   is_usable = @entries[index].slot is none
-    and trip.is_waiting(@now)
+    and trip.is_waiting(@cutoff)
     and trip.accepts(slot)
-    and trip.can_be_briefed(@water.lake.dock, slot.launch, @now)
+    and trip.can_be_briefed(@water.lake.dock, slot.launch, @cutoff)
     and @water.lake.is_open_for(slot)
     and @traffic.has_room_for(slot)
   if not is_usable { return }
@@ -193,19 +195,19 @@ pub fn Draft.slots(self) -> List<Slot?> { @entries.map(entry => entry.slot) }
 
 // Lists the trips that haven't left and aren't canceled.
 pub fn Draft.waiting(self) -> List<Size> {
-  claim every index, entry in @entries { result.has(index) == entry.trip.is_waiting(@now) }
+  claim every index, entry in @entries { result.has(index) == entry.trip.is_waiting(@cutoff) }
 
   List
     .filled_by(@entries.size, index => Size(index))
-    .filter(index => @entries[index].trip.is_waiting(@now))
+    .filter(index => @entries[index].trip.is_waiting(@cutoff))
 }
 
 pub fn Draft.is_briefed(self, index: Size) -> Bool {
-  @entries[index].trip.is_briefed(@water.lake.dock, @clock_time)
+  @entries[index].trip.is_briefed(@water.lake.dock, @now)
 }
 
 pub fn Draft.can_go_as_promised(self, index: Size) -> Bool {
-  @water.lake.lets_go_as_promised(@entries[index].trip, @now)
+  @water.lake.lets_go_as_promised(@entries[index].trip, @cutoff)
 }
 
 // Returns whether a trip is on hold for a time that no closure touches, and can still be briefed
@@ -213,7 +215,7 @@ pub fn Draft.can_go_as_promised(self, index: Size) -> Bool {
 pub fn Draft.is_missed_hold(self, index: Size) -> Bool {
   trip = @entries[index].trip
   trip.status is :on_hold
-    and trip.can_be_briefed(@water.lake.dock, trip.slot.launch, @now)
+    and trip.can_be_briefed(@water.lake.dock, trip.slot.launch, @cutoff)
     and not @water.lake.is_closed_during(trip.slot)
 }
 
@@ -230,8 +232,8 @@ pub fn Draft.without_touched(self) -> Draft {
           and @water.lake.is_closed_during(was.trip.slot))
     }
 
-    invariant traffic.dock == @water.lake.dock and traffic.counts(drafted(entries, @now))
-    invariant fits(@water.lake.dock, drafted(entries, @now))
+    invariant traffic.dock == @water.lake.dock and traffic.counts(drafted(entries, @cutoff))
+    invariant fits(@water.lake.dock, drafted(entries, @cutoff))
 
     slot = entry.slot else continue
     if not @water.lake.is_closed_during(entry.trip.slot) { continue }
@@ -239,15 +241,15 @@ pub fn Draft.without_touched(self) -> Draft {
     entries[index].slot = none
   }
 
-  Draft { water: @water, now: @now, clock_time: @clock_time, traffic, entries }
+  Draft { water: @water, cutoff: @cutoff, now: @now, traffic, entries }
 }
 
 // Returns this draft with the boats on the water as they are in `trips`, and with the trips in
 // `kept` in the slots that they were promised. It's none if that wouldn't fit.
 pub fn Draft.with_promises_kept(self, trips: [Trip], kept: [Size]) -> Draft? {
   proved require trips.size == @entries.size and every index, trip in trips {
-    if trip.has_launched(@now) {
-      @water.lake.suits(trip) and @entries[index].trip.has_launched(@now)
+    if trip.launched_before(@cutoff) {
+      @water.lake.suits(trip) and @entries[index].trip.launched_before(@cutoff)
     } else {
       trip == @entries[index].trip
     }
@@ -255,7 +257,7 @@ pub fn Draft.with_promises_kept(self, trips: [Trip], kept: [Size]) -> Draft? {
 
   claim if result is some(next) {
     next.water.lake == @water.lake
-      and next.now == @now
+      and next.cutoff == @cutoff
       and next.entries.size == trips.size
       and every index, entry in next.entries {
         stays_or_goes_back(@entries[index], entry, trips[index])
@@ -265,15 +267,15 @@ pub fn Draft.with_promises_kept(self, trips: [Trip], kept: [Size]) -> Draft? {
   var traffic = Traffic(@water.lake.dock), entries = List<Entry>()
   for index, trip in trips {
     invariant entries.size == index and every at, entry in entries {
-      stays_or_goes_back(@entries[at], entry, trips[at]) and is_sound(@water.lake, entry, @now)
+      stays_or_goes_back(@entries[at], entry, trips[at]) and is_sound(@water.lake, entry, @cutoff)
     }
 
-    invariant traffic.dock == @water.lake.dock and traffic.counts(drafted(entries, @now))
-    invariant fits(@water.lake.dock, drafted(entries, @now))
+    invariant traffic.dock == @water.lake.dock and traffic.counts(drafted(entries, @cutoff))
+    invariant fits(@water.lake.dock, drafted(entries, @cutoff))
 
     is_kept = kept.has(index) and @can_go_as_promised(index)
     slot = if is_kept { some(trip.slot) } else { @entries[index].slot }
-    if (if trip.has_launched(@now) { some(trip.slot) } else { slot }) is some(used) {
+    if (if trip.launched_before(@cutoff) { some(trip.slot) } else { slot }) is some(used) {
       if not traffic.has_room_for(used) { return none }
       traffic.add(used)
     }
@@ -281,7 +283,7 @@ pub fn Draft.with_promises_kept(self, trips: [Trip], kept: [Size]) -> Draft? {
     entries.push(Entry { trip, slot })
   }
 
-  Draft { water: @water, now: @now, clock_time: @clock_time, traffic, entries }
+  Draft { water: @water, cutoff: @cutoff, now: @now, traffic, entries }
 }
 
 pub spec fn stays_or_goes_back(was: Entry, entry: Entry, trip: Trip) -> Bool {
@@ -291,13 +293,13 @@ pub spec fn stays_or_goes_back(was: Entry, entry: Entry, trip: Trip) -> Bool {
 // Gives a waiting trip the longest slot of up to `wanted` minutes, and the earliest of those. If
 // there's none, it stays as it is.
 pub fn Draft.place(edit self, index: Size, wanted: Int) {
-  require @entries[index].trip.is_waiting(@now)
+  require @entries[index].trip.is_waiting(@cutoff)
   claim @entries == (old @entries).with_item_at(index, @entries[index])
   claim if wanted >= @entries[index].trip.provided { @has_best_slot(index) }
 
   current = @entries[index].slot
   if current is some(slot) { @traffic.remove(slot) }
-  chosen = longest_slot(@water, @traffic, @entries[index].trip, wanted, @now) else current
+  chosen = longest_slot(@water, @traffic, @entries[index].trip, wanted, @cutoff) else current
   if chosen is some(slot) { @traffic.add(slot) }
   @entries[index].slot = chosen
 }
@@ -335,9 +337,9 @@ pub spec fn Draft.has_best_slot(self, index: Int) -> Bool {
   require 0 <= index < @entries.size
 
   Entry { trip, slot } = @entries[index]
-  not trip.is_waiting(@now) or match slot {
-    some(own) => has_no_better(@water.lake, trip, own, drafted(@entries, @now), @now)
-    none => has_no_place(@water.lake, trip, drafted(@entries, @now), @now)
+  not trip.is_waiting(@cutoff) or match slot {
+    some(own) => has_no_better(@water.lake, trip, own, drafted(@entries, @cutoff), @cutoff)
+    none => has_no_place(@water.lake, trip, drafted(@entries, @cutoff), @cutoff)
   }
 }
 
@@ -345,7 +347,7 @@ pub spec fn Draft.has_best_slot(self, index: Int) -> Bool {
 pub fn Draft.give_way(edit self, index: Size, minutes: Int) {
   current = @entries[index].slot else return
   @traffic.remove(current)
-  chosen = last_slot(@water, @traffic, @entries[index].trip, minutes, @now) else current
+  chosen = last_slot(@water, @traffic, @entries[index].trip, minutes, @cutoff) else current
   @traffic.add(chosen)
   @entries[index].slot = chosen
 }
@@ -356,16 +358,16 @@ pub fn Draft.to_trips(self) -> List<Trip> {
   proved require every index in 0..@entries.size { @has_best_slot(index) }
   claim result.size == @entries.size
   claim every trip in result { @water.lake.suits(trip) }
-  claim plan_of(result) == drafted(@entries, @now)
+  claim plan_of(result) == drafted(@entries, @cutoff)
   claim every index, entry in @entries {
     result[index].follows(entry.trip) and result[index].boat == entry.trip.boat
   }
 
   claim every index, entry in @entries {
-    if entry.trip.has_launched(@now) {
+    if entry.trip.launched_before(@cutoff) {
       result[index] == entry.trip
     } else {
-      is_fair_move(@water.lake, entry.trip, result[index], drafted(@entries, @now), @now)
+      is_fair_move(@water.lake, entry.trip, result[index], drafted(@entries, @cutoff), @cutoff)
         and result[index].sails() == (entry.slot is not none)
     }
   }
@@ -374,8 +376,8 @@ pub fn Draft.to_trips(self) -> List<Trip> {
     var trip = copy entry.trip
     if entry.slot is some(slot) {
       trip.move_to(slot)
-    } else if trip.is_waiting(@now) {
-      can_wait = @water.lake.awaits_reopening() and @now < trip.expires(@water.lake.dock)
+    } else if trip.is_waiting(@cutoff) {
+      can_wait = @water.lake.awaits_reopening() and @cutoff < trip.expires(@water.lake.dock)
       if can_wait { trip.hold() } else { trip.lose_to_storm() }
     }
 

@@ -23,9 +23,9 @@ pub fn Lake.is_open_for(self, slot: Slot) -> Bool {
 }
 
 // Returns whether a trip that hasn't left could have the slot that it was promised, given room.
-pub fn Lake.lets_go_as_promised(self, trip: Trip, now: Int) -> Bool {
-  trip.is_waiting(now)
-    and trip.can_be_briefed(@dock, trip.slot.launch, now)
+pub fn Lake.lets_go_as_promised(self, trip: Trip, cutoff: Int) -> Bool {
+  trip.is_waiting(cutoff)
+    and trip.can_be_briefed(@dock, trip.slot.launch, cutoff)
     and @is_open_for(trip.slot)
 }
 

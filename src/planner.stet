@@ -21,21 +21,21 @@ table share_step(trips: Size) -> Int {
 
 const max_settling_searches = 1000
 
-pub fn replan(lake: Lake, trips: [Trip], now: Int, clock_time: Int) -> Draft {
+pub fn replan(lake: Lake, trips: [Trip], cutoff: Int, now: Int) -> Draft {
   proved require every trip in trips {
-    if trip.has_launched(now) { lake.suits(trip) }
+    if trip.launched_before(cutoff) { lake.suits(trip) }
   }
 
-  proved require fits(lake.dock, launched_in(trips, now))
-  claim result.water.lake == lake and result.now == now and result.entries.size == trips.size
+  proved require fits(lake.dock, launched_in(trips, cutoff))
+  claim result.water.lake == lake and result.cutoff == cutoff and result.entries.size == trips.size
   claim every index, trip in trips {
     result.entries[index].trip == trip
       and result.has_best_slot(index)
-      and keeps_usable_slot(lake, trips, result.entries[index], now)
-      and keeps_held_slot(lake, trips, result.entries[index], now)
+      and keeps_usable_slot(lake, trips, result.entries[index], cutoff)
+      and keeps_held_slot(lake, trips, result.entries[index], cutoff)
   }
 
-  start = Draft(lake, trips, now, clock_time)
+  start = Draft(lake, trips, cutoff, now)
   waiting = start.waiting()
   if waiting.all(index => start.entries[index].slot is not none) { return start }
 

@@ -13,18 +13,18 @@ pub spec fn is_fair_replan(
   before: [Trip],
   first: [Trip],
   after: [Trip],
-  now: Int,
+  cutoff: Int,
 ) -> Bool {
-  makes_room_freely(lake, before, first, after, now) and every index, was in before {
+  makes_room_freely(lake, before, first, after, cutoff) and every index, was in before {
     trip = after[index]
-    if was.has_launched(now) {
-      is_fair_recall(lake, was, trip, launched_in(first, now))
+    if was.launched_before(cutoff) {
+      is_fair_recall(lake, was, trip, launched_in(first, cutoff))
     } else {
-      is_fair_move(lake, was, trip, plan_of(after), now)
+      is_fair_move(lake, was, trip, plan_of(after), cutoff)
         and (trip.sails()
           or not is_untouched(lake, was)
           or lost_berth_to_recall(lake.dock, was.slot, before, first))
-        and (trip.sails() or not has_claim_to_its_time(lake, first, was, now))
+        and (trip.sails() or not has_claim_to_its_time(lake, first, was, cutoff))
     }
   }
 }
@@ -36,18 +36,18 @@ pub spec fn keeps_untouched_trips(
   lake: Lake,
   before: [Trip],
   after: [Trip],
-  now: Int,
+  cutoff: Int,
 ) -> Bool {
   after.size == before.size
-    and (is_closed_sooner(earlier, lake, before, now) or every index, was in before {
+    and (is_closed_sooner(earlier, lake, before, cutoff) or every index, was in before {
       if is_untouched(lake, was) { after[index].status is :confirmed }
     })
 }
 
 // A boat that has left now has less of its trip before the lake closes.
-pub spec fn is_closed_sooner(earlier: Lake, lake: Lake, trips: [Trip], now: Int) -> Bool {
+pub spec fn is_closed_sooner(earlier: Lake, lake: Lake, trips: [Trip], cutoff: Int) -> Bool {
   any trip in trips {
-    trip.has_launched(now) and any back in trip.slot.launch..=trip.slot.back {
+    trip.launched_before(cutoff) and any back in trip.slot.launch..=trip.slot.back {
       earlier.is_clear(trip.slot.launch, back) and not lake.is_clear(trip.slot.launch, back)
     }
   }
@@ -60,12 +60,12 @@ pub spec fn makes_room_freely(
   before: [Trip],
   first: [Trip],
   after: [Trip],
-  now: Int,
+  cutoff: Int,
 ) -> Bool {
   after.size == first.size == before.size
     and clears_as_soon(lake, first, after)
     and every index, was in before {
-      if was.has_launched(now) {
+      if was.launched_before(cutoff) {
         (first[index].provided == 0 or after[index].provided > 0)
           and (after[index].is_same_but_for_boat(first[index])
             or was.status is :recalled
@@ -93,23 +93,25 @@ pub spec fn out_after(trips: [Trip], minute: Int) -> Int {
 
 // A trip that hasn't left gets the best slot that's allowed and free. If there's none, it's on hold
 // for as long as there's hope, and only otherwise canceled.
-pub spec fn is_fair_move(lake: Lake, was: Trip, trip: Trip, plan: [Slot?], now: Int) -> Bool {
-  has_hope = could_still_go(lake.dock, was, now)
+pub spec fn is_fair_move(lake: Lake, was: Trip, trip: Trip, plan: [Slot?], cutoff: Int) -> Bool {
+  has_hope = could_still_go(lake.dock, was, cutoff)
     and any closure in lake.closures { closure.until is none }
   match (was.status, trip.status) {
     (:canceled, _) => trip.is_same_but_for_boat(was)
     (_, :confirmed) =>
-      is_allowed(lake, was, trip.slot, now) and has_no_better(lake, was, trip.slot, plan, now)
-    (_, :on_hold) => has_no_place(lake, was, plan, now) and has_hope and trip.slot == was.slot
-    (_, :canceled) => has_no_place(lake, was, plan, now) and not has_hope and trip.is_lost_to_storm
+      is_allowed(lake, was, trip.slot, cutoff) and has_no_better(lake, was, trip.slot, plan, cutoff)
+    (_, :on_hold) => has_no_place(lake, was, plan, cutoff) and has_hope and trip.slot == was.slot
+    (_, :canceled) =>
+      has_no_place(lake, was, plan, cutoff) and not has_hope and trip.is_lost_to_storm
     (_, :recalled) => false
   }
 }
 
-// If its briefing began now, it would launch in time for its customer and have its minimum by dusk.
-pub spec fn could_still_go(dock: Dock, trip: Trip, now: Int) -> Bool {
+// If its briefing began at this minute, it would launch in time for its customer and have its
+// minimum by dusk.
+pub spec fn could_still_go(dock: Dock, trip: Trip, briefing: Int) -> Bool {
   terms = trip.booking.terms
-  launch = now + dock.briefing_minutes
+  launch = briefing + dock.briefing_minutes
   launch <= terms.launch + terms.max_delay and launch + terms.min_minutes < dock.dusk
 }
 
@@ -117,16 +119,16 @@ pub spec fn is_untouched(lake: Lake, trip: Trip) -> Bool {
   trip.status is :confirmed and lake.is_clear(trip.slot.launch, trip.slot.back)
 }
 
-pub spec fn is_missed_hold(lake: Lake, trip: Trip, now: Int) -> Bool {
+pub spec fn is_missed_hold(lake: Lake, trip: Trip, cutoff: Int) -> Bool {
   trip.status is :on_hold
     and lake.is_clear(trip.slot.launch, trip.slot.back)
-    and now <= trip.slot.launch - lake.dock.briefing_minutes
+    and cutoff <= trip.slot.launch - lake.dock.briefing_minutes
 }
 
 // The boats that have left, and the confirmed trips that no closure touches, at their promised
 // times.
-pub spec fn untouched_plan(lake: Lake, trips: [Trip], now: Int) -> [Slot?] {
-  trips.map(trip => if trip.has_launched(now) or is_untouched(lake, trip) {
+pub spec fn untouched_plan(lake: Lake, trips: [Trip], cutoff: Int) -> [Slot?] {
+  trips.map(trip => if trip.launched_before(cutoff) or is_untouched(lake, trip) {
     some(trip.slot)
   } else {
     none
@@ -134,9 +136,11 @@ pub spec fn untouched_plan(lake: Lake, trips: [Trip], now: Int) -> [Slot?] {
 }
 
 // The same, with the trips on hold that the storm missed.
-pub spec fn missed_plan(lake: Lake, trips: [Trip], now: Int) -> [Slot?] {
+pub spec fn missed_plan(lake: Lake, trips: [Trip], cutoff: Int) -> [Slot?] {
   trips.map(trip => {
-    if trip.has_launched(now) or is_untouched(lake, trip) or is_missed_hold(lake, trip, now) {
+    if trip.launched_before(cutoff)
+        or is_untouched(lake, trip)
+        or is_missed_hold(lake, trip, cutoff) {
       some(trip.slot)
     } else {
       none
@@ -145,9 +149,9 @@ pub spec fn missed_plan(lake: Lake, trips: [Trip], now: Int) -> [Slot?] {
 }
 
 // It's on hold and the storm missed it, and only trips that a closure touches could be in its way.
-pub spec fn has_claim_to_its_time(lake: Lake, trips: [Trip], trip: Trip, now: Int) -> Bool {
-  is_missed_hold(lake, trip, now)
-    and fits_during(lake.dock, missed_plan(lake, trips, now), trip.slot)
+pub spec fn has_claim_to_its_time(lake: Lake, trips: [Trip], trip: Trip, cutoff: Int) -> Bool {
+  is_missed_hold(lake, trip, cutoff)
+    and fits_during(lake.dock, missed_plan(lake, trips, cutoff), trip.slot)
 }
 
 // A recalled boat is now at the dock, where it wasn't before, while this slot needs a berth.
@@ -184,19 +188,19 @@ pub spec fn is_fair_recall(lake: Lake, was: Trip, trip: Trip, on_water: [Slot?])
 // The dock still expects this boat, with the same party, and has recalled it unless the lake is
 // open until it's back. It has time to come in, and is never kept out longer than it was going to
 // be.
-pub spec fn is_brought_home(lake: Lake, was: Trip, trip: Trip, now: Int) -> Bool {
+pub spec fn is_brought_home(lake: Lake, was: Trip, trip: Trip, called_at: Int) -> Bool {
   Slot { launch, back } = trip.slot
   (trip.status is :recalled or (trip.status is :confirmed and lake.is_clear(launch, back)))
     and trip.boat == was.boat
     and launch == was.slot.launch
-    and min(now + lake.dock.recall_minutes, was.slot.back) <= back <= was.slot.back
+    and min(called_at + lake.dock.recall_minutes, was.slot.back) <= back <= was.slot.back
 }
 
 // That's so of each boat whose launch time has come by the clock, however recently.
-pub spec fn leaves_no_boat_out(lake: Lake, before: [Trip], after: [Trip], clock_time: Int) -> Bool {
+pub spec fn leaves_no_boat_out(lake: Lake, before: [Trip], after: [Trip], now: Int) -> Bool {
   after.size == before.size and every index, was in before {
-    if was.status is :confirmed | :recalled and was.slot.launch <= clock_time {
-      is_brought_home(lake, was, after[index], clock_time)
+    if was.status is :confirmed | :recalled and was.slot.launch <= now {
+      is_brought_home(lake, was, after[index], now)
     }
   }
 }
@@ -208,28 +212,28 @@ pub spec fn is_full(dock: Dock, plan: [Slot?], from: Int, until: Int) -> Bool {
 
 // The customer would accept this slot, it's no earlier or longer than they were last told, there's
 // time to brief them for it, and the lake is open.
-pub spec fn is_allowed(lake: Lake, trip: Trip, slot: Slot, now: Int) -> Bool {
+pub spec fn is_allowed(lake: Lake, trip: Trip, slot: Slot, brief_from: Int) -> Bool {
   terms = trip.booking.terms
   keeps_its_launch = trip.status is :confirmed and slot.launch == trip.slot.launch
   trip.status is :confirmed | :on_hold
     and trip.slot.launch <= slot.launch <= terms.launch + terms.max_delay
     and terms.min_minutes <= slot.back - slot.launch <= trip.provided
-    and (now <= slot.launch - lake.dock.briefing_minutes or keeps_its_launch)
+    and (brief_from <= slot.launch - lake.dock.briefing_minutes or keeps_its_launch)
     and lake.is_clear(slot.launch, slot.back)
 }
 
 // No slot that the trip could take has a boat and berths to spare.
-pub spec fn has_no_place(lake: Lake, trip: Trip, plan: [Slot?], now: Int) -> Bool {
+pub spec fn has_no_place(lake: Lake, trip: Trip, plan: [Slot?], cutoff: Int) -> Bool {
   every slot: Slot {
-    not (is_allowed(lake, trip, slot, now) and has_room(lake.dock, plan, slot))
+    not (is_allowed(lake, trip, slot, cutoff) and has_room(lake.dock, plan, slot))
   }
 }
 
 // There's no room for the trip to have a better slot than `own`.
-pub spec fn has_no_better(lake: Lake, trip: Trip, own: Slot, plan: [Slot?], now: Int) -> Bool {
+pub spec fn has_no_better(lake: Lake, trip: Trip, own: Slot, plan: [Slot?], cutoff: Int) -> Bool {
   every slot: Slot {
     not (is_better(slot, own)
-      and is_allowed(lake, trip, slot, now)
+      and is_allowed(lake, trip, slot, cutoff)
       and has_room_instead(lake.dock, plan, own, slot))
   }
 }

@@ -4,12 +4,12 @@ import random { Rng }
 import ./day { Day }
 import ./dock { Dock, Slot }
 import ./lake { Lake }
-import ./samples { booking_for, first_changeable, yesterday }
+import ./samples { booking_for, cutoff_at, yesterday }
 import ./trip { Terms, Trip }
 
 // The trips that had launched when the manager changed the closures, as they were until then. A
 // list of `backs` has a landing time for each.
-data Storm { lake: Lake, trips: List<Trip>, now: Int }
+data Storm { lake: Lake, trips: List<Trip>, cutoff: Int }
 
 // Returns the first minute of a trip in which the lake is closed.
 fn Storm.closes_on(self, trip: Trip) -> Int? {
@@ -24,7 +24,7 @@ fn Storm.closes_on(self, trip: Trip) -> Int? {
 
 // A boat needs its recall minutes to come in, and never lands later than it was last due.
 fn Storm.possible_backs(self, trip: Trip) -> List<Int> {
-  soonest = min(@now + @lake.dock.recall_minutes, trip.slot.back)
+  soonest = min(@cutoff + @lake.dock.recall_minutes, trip.slot.back)
   List.filled_by(trip.slot.back - soonest + 1, wait => soonest + wait)
 }
 
@@ -134,10 +134,10 @@ fn Storm.is_recalled(self, trip: Trip) -> Bool {
   trip.status is :recalled or @closes_on(trip) is not none
 }
 
-fn check_recalls(before: Day, after: Day, now: Int) {
-  var storm = Storm { lake: after.lake, trips: [], now }, backs = List<Int>()
+fn check_recalls(before: Day, after: Day, cutoff: Int) {
+  var storm = Storm { lake: after.lake, trips: [], cutoff }, backs = List<Int>()
   for index, was in before.trips {
-    if not was.sails() or was.slot.launch >= now { continue }
+    if not was.sails() or was.slot.launch >= cutoff { continue }
     trip = after.trips[index]
     storm.trips.push(was)
     backs.push(trip.slot.back)
@@ -147,7 +147,7 @@ fn check_recalls(before: Day, after: Day, now: Int) {
   }
 
   missed = before.trips.filter(trip => {
-    trip.status is :confirmed and trip.slot.launch >= now and storm.closes_on(trip) is none
+    trip.status is :confirmed and trip.slot.launch >= cutoff and storm.closes_on(trip) is none
   })
 
   plain = storm.first_backs(before.lake, missed.map(trip => trip.slot))
@@ -158,8 +158,8 @@ fn check_recalls(before: Day, after: Day, now: Int) {
 
   // A landing changes only to save a minimum, and never at the cost of another. After that it may
   // change to spare a trip, which spared_trips.tests checks.
-  traded = before.first_recall(after.lake, now)
-    .filter(trip => trip.sails() and trip.slot.launch < now)
+  traded = before.first_recall(after.lake, cutoff)
+    .filter(trip => trip.sails() and trip.slot.launch < cutoff)
     .map(trip => Int(trip.slot.back))
   expect traded == plain or storm.count_short(traded) < storm.count_short(plain)
   for index, trip in storm.trips {
@@ -198,14 +198,14 @@ test "no other way to land the boats keeps more minimums" (seed: u64) {
     for _ in 0..3 {
       now += rng.below(12)
       before = copy day
-      from = max(26 + rng.below(10), first_changeable(day, now))
+      from = max(26 + rng.below(10), cutoff_at(day, now))
       if day.lake.closures.is_empty() or rng.below(4) > 0 {
         day.close(from, from + 1 + rng.below(2) * 20, now)
       } else {
         day.reopen(0, now + rng.below(20), now) catch _ { continue }
       }
 
-      check_recalls(before, day, first_changeable(before, now))
+      check_recalls(before, day, cutoff_at(before, now))
     }
   }
 }

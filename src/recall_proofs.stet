@@ -7,50 +7,50 @@ proof fn trading_keeps_berths(
   trips: [Trip],
   backs: [Minute],
   after: [Trip],
-  now: Int,
+  cutoff: Int,
   minute: Int,
 ) {
-  require are_traded(trips, backs, after, now)
-  claim berths_used(dock, launched_in(after, now), minute)
-    == berths_used(dock, landing_at(trips, backs, now), minute)
+  require are_traded(trips, backs, after, cutoff)
+  claim berths_used(dock, launched_in(after, cutoff), minute)
+    == berths_used(dock, landing_at(trips, backs, cutoff), minute)
 
   spec traded = after.map(trip => trip.slot.back)
   prove every count in 0..=trips.size {
-    berths_used(dock, launched_in(after, now)[..count], minute)
+    berths_used(dock, launched_in(after, cutoff)[..count], minute)
         - landings_during(dock, traded[..count], minute)
-      == berths_used(dock, landing_at(trips, backs, now)[..count], minute)
+      == berths_used(dock, landing_at(trips, backs, cutoff)[..count], minute)
         - landings_during(dock, backs[..count], minute)
   }
 }
 
-proof fn trading_fits(dock: Dock, trips: [Trip], backs: [Minute], after: [Trip], now: Int) {
-  require are_traded(trips, backs, after, now)
-  require fits(dock, launched_in(trips, now)) and fits(dock, landing_at(trips, backs, now))
-  claim fits(dock, launched_in(after, now))
-  claim are_as_busy(dock, launched_in(after, now), landing_at(trips, backs, now))
+proof fn trading_fits(dock: Dock, trips: [Trip], backs: [Minute], after: [Trip], cutoff: Int) {
+  require are_traded(trips, backs, after, cutoff)
+  require fits(dock, launched_in(trips, cutoff)) and fits(dock, landing_at(trips, backs, cutoff))
+  claim fits(dock, launched_in(after, cutoff))
+  claim are_as_busy(dock, launched_in(after, cutoff), landing_at(trips, backs, cutoff))
 
   prove every minute in 0..end_of_work {
-    boats_used(dock, launched_in(after, now), minute)
-      <= boats_used(dock, launched_in(trips, now), minute)
+    boats_used(dock, launched_in(after, cutoff), minute)
+      <= boats_used(dock, launched_in(trips, cutoff), minute)
   }
 
   prove every minute in 0..end_of_work {
-    berths_used(dock, launched_in(after, now), minute)
-      == berths_used(dock, landing_at(trips, backs, now), minute)
+    berths_used(dock, launched_in(after, cutoff), minute)
+      == berths_used(dock, landing_at(trips, backs, cutoff), minute)
   } by {
-    trading_keeps_berths(dock, trips, backs, after, now, minute)
+    trading_keeps_berths(dock, trips, backs, after, cutoff, minute)
   }
 }
 
 // `after` has the same trips, with the times in `backs` shared among those that have left.
-spec fn are_traded(trips: [Trip], backs: [Minute], after: [Trip], now: Int) -> Bool {
+spec fn are_traded(trips: [Trip], backs: [Minute], after: [Trip], cutoff: Int) -> Bool {
   backs.size == after.size == trips.size
     and is_permutation(after.map(trip => trip.slot.back), backs)
     and every index, trip in trips {
-      after[index].has_launched(now) == trip.has_launched(now)
+      after[index].launched_before(cutoff) == trip.launched_before(cutoff)
         and after[index].slot.launch == trip.slot.launch < backs[index]
         and after[index].slot.back <= trip.slot.back
-        and (trip.has_launched(now) or after[index].slot.back == backs[index])
+        and (trip.launched_before(cutoff) or after[index].slot.back == backs[index])
     }
 }
 
@@ -66,14 +66,14 @@ proof fn recall_is_fair(
   trip: Trip,
   staggered: [Slot?],
   traded: [Slot?],
-  now: Int,
+  cutoff: Int,
 ) {
   require are_as_busy(lake.dock, traded, staggered)
-  require if was.has_launched(now) {
+  require if was.launched_before(cutoff) {
     lake.allows_launch(was)
       and stays_out_longest(lake, was.slot, back, staggered)
       and (lake.closes_during(was.slot) is not none or back == was.slot.back)
-      and if must_stop_at(lake, was, now) is some(stops) {
+      and if must_stop_at(lake, was, cutoff) is some(stops) {
         enough = was.slot.launch + was.booking.terms.min_minutes
         trip.status is :recalled
           and keeps_time_out(was, trip, stops)
@@ -83,19 +83,23 @@ proof fn recall_is_fair(
       }
   }
 
-  claim if was.has_launched(now) { is_fair_recall(lake, was, trip, traded) }
+  claim if was.launched_before(cutoff) { is_fair_recall(lake, was, trip, traded) }
 }
 
 // At this minute, either no boat is newly at the dock, or there are berths for all that need them.
-proof fn berths_are_left(lake: Lake, trips: [Trip], recalled: [Trip], now: Int, minute: Int) {
-  require are_called_in(lake, trips, recalled, now) and 0 <= minute < end_of_work
+proof fn berths_are_left(lake: Lake, trips: [Trip], recalled: [Trip], cutoff: Int, minute: Int) {
+  require are_called_in(lake, trips, recalled, cutoff) and 0 <= minute < end_of_work
   require berths_used(lake.dock, plan_of(trips), minute) <= lake.dock.berths
-  require berths_used(lake.dock, missed_plan(lake, recalled, now), minute) <= lake.dock.berths
+  require berths_used(lake.dock, missed_plan(lake, recalled, cutoff), minute) <= lake.dock.berths
     or every index, trip in recalled {
       not has_berth(lake.dock, trip.slot, minute) or has_berth(lake.dock, trips[index].slot, minute)
     }
 
-  claim berths_used(lake.dock, untouched_plan(lake, recalled, now), minute) <= lake.dock.berths
+  claim berths_used(lake.dock, untouched_plan(lake, recalled, cutoff), minute) <= lake.dock.berths
 
-  part_uses_less(lake.dock, untouched_plan(lake, recalled, now), missed_plan(lake, recalled, now))
+  part_uses_less(
+    lake.dock,
+    untouched_plan(lake, recalled, cutoff),
+    missed_plan(lake, recalled, cutoff),
+  )
 }

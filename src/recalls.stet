@@ -17,45 +17,45 @@ import ./traffic { Traffic }
 import ./trip { Trip }
 
 // A customer's time stops when the lake closes, so it costs nothing to be in a later wave.
-pub fn recall_boats(lake: Lake, trips: [Trip], now: Int) -> List<Trip> {
+pub fn recall_boats(lake: Lake, trips: [Trip], cutoff: Int) -> List<Trip> {
   proved require every trip in trips {
-    if trip.has_launched(now) { lake.allows_launch(trip) }
+    if trip.launched_before(cutoff) { lake.allows_launch(trip) }
   }
 
-  proved require fits(lake.dock, launched_in(trips, now))
-  claim are_called_in(lake, trips, result, now)
-  claim fits(lake.dock, launched_in(result, now))
+  proved require fits(lake.dock, launched_in(trips, cutoff))
+  claim are_called_in(lake, trips, result, cutoff)
+  claim fits(lake.dock, launched_in(result, cutoff))
 
   // **Clearing the lake comes first.** The recalled boats land at the times that were chosen
   // without regard to minimums, though maybe in another order, and no other trip is touched.
-  claim is_permutation(result.map(trip => trip.slot.back), stagger(lake, trips, now))
+  claim is_permutation(result.map(trip => trip.slot.back), stagger(lake, trips, cutoff))
   claim every index, trip in result {
     trip.status is :recalled
-      or (trip == trips[index] and trip.slot.back == stagger(lake, trips, now)[index])
+      or (trip == trips[index] and trip.slot.back == stagger(lake, trips, cutoff)[index])
   }
 
   claim are_as_busy(
     lake.dock,
-    launched_in(result, now),
-    landing_at(trips, stagger(lake, trips, now), now),
+    launched_in(result, cutoff),
+    landing_at(trips, stagger(lake, trips, cutoff), cutoff),
   )
 
   // **No trip is recalled, or loses its minimum, without a reason.**
-  claim recalls_fairly(lake, trips, result, result, now)
+  claim recalls_fairly(lake, trips, result, result, cutoff)
 
-  backs = stagger(lake, trips, now)
+  backs = stagger(lake, trips, cutoff)
   var landings =
-    List.filled_by(trips.size, index => landing_for(lake, trips[index], backs[index], now))
+    List.filled_by(trips.size, index => landing_for(lake, trips[index], backs[index], cutoff))
   prove times_of(landings) == backs
   save_minimums(edit landings)
 
   recalled =
-    List.filled_by(trips.size, index => call_in(lake, trips[index], landings[index].back, now))
+    List.filled_by(trips.size, index => call_in(lake, trips[index], landings[index].back, cutoff))
   prove recalled.map(trip => trip.slot.back) == times_of(landings)
-  proof trading_fits(lake.dock, trips, backs, recalled, now)
+  proof trading_fits(lake.dock, trips, backs, recalled, cutoff)
   prove every index, was in trips {
-    if was.has_launched(now) {
-      is_fair_recall(lake, was, recalled[index], launched_in(recalled, now))
+    if was.launched_before(cutoff) {
+      is_fair_recall(lake, was, recalled[index], launched_in(recalled, cutoff))
     }
   } by {
     recall_is_fair(
@@ -63,9 +63,9 @@ pub fn recall_boats(lake: Lake, trips: [Trip], now: Int) -> List<Trip> {
       was,
       backs[index],
       recalled[index],
-      landing_at(trips, backs, now),
-      launched_in(recalled, now),
-      now,
+      landing_at(trips, backs, cutoff),
+      launched_in(recalled, cutoff),
+      cutoff,
     )
   }
 
@@ -73,16 +73,16 @@ pub fn recall_boats(lake: Lake, trips: [Trip], now: Int) -> List<Trip> {
 }
 
 // `recalled` has the same trips, except that boats on the water may come in sooner.
-pub spec fn are_called_in(lake: Lake, trips: [Trip], recalled: [Trip], now: Int) -> Bool {
+pub spec fn are_called_in(lake: Lake, trips: [Trip], recalled: [Trip], cutoff: Int) -> Bool {
   recalled.size == trips.size
-    and every index, was in trips { is_called_in(lake, was, recalled[index], now) }
+    and every index, was in trips { is_called_in(lake, was, recalled[index], cutoff) }
 }
 
-pub spec fn is_called_in(lake: Lake, was: Trip, trip: Trip, now: Int) -> Bool {
-  if was.has_launched(now) {
+pub spec fn is_called_in(lake: Lake, was: Trip, trip: Trip, cutoff: Int) -> Bool {
+  if was.launched_before(cutoff) {
     trip.follows(was)
       and lake.suits(trip)
-      and is_brought_home(lake, was, trip, now)
+      and is_brought_home(lake, was, trip, cutoff)
       and (trip == was or trip.status is :recalled)
   } else {
     trip == was
@@ -95,11 +95,11 @@ pub spec fn recalls_fairly(
   trips: [Trip],
   first: [Trip],
   recalled: [Trip],
-  now: Int,
+  cutoff: Int,
 ) -> Bool {
   recalled.size == trips.size and every index, was in trips {
-    if was.has_launched(now) {
-      is_fair_recall(lake, was, recalled[index], launched_in(first, now))
+    if was.launched_before(cutoff) {
+      is_fair_recall(lake, was, recalled[index], launched_in(first, cutoff))
     } else {
       recalled[index] == was
     }
@@ -108,16 +108,18 @@ pub spec fn recalls_fairly(
 
 // Returns whether some boat, as it's `recalled`, is at the dock sooner than it was going to be,
 // when the trips that the storm missed need the berths.
-pub fn takes_a_berth(lake: Lake, trips: [Trip], recalled: [Trip], now: Int) -> Bool {
-  proved require are_called_in(lake, trips, recalled, now) and fits(lake.dock, plan_of(trips))
-  claim result or fits(lake.dock, untouched_plan(lake, recalled, now))
+pub fn takes_a_berth(lake: Lake, trips: [Trip], recalled: [Trip], cutoff: Int) -> Bool {
+  proved require are_called_in(lake, trips, recalled, cutoff) and fits(lake.dock, plan_of(trips))
+  claim result or fits(lake.dock, untouched_plan(lake, recalled, cutoff))
 
   var traffic = Traffic(lake.dock)
   for index, trip in recalled {
     invariant traffic.dock == lake.dock
-      and traffic.counts(missed_plan(lake, recalled[..index], now))
+      and traffic.counts(missed_plan(lake, recalled[..index], cutoff))
 
-    if trip.has_launched(now) or lake.lets_go_as_promised(trip, now) { traffic.add(trip.slot) }
+    if trip.launched_before(cutoff) or lake.lets_go_as_promised(trip, cutoff) {
+      traffic.add(trip.slot)
+    }
   }
 
   free = traffic.free_berths()
@@ -126,21 +128,21 @@ pub fn takes_a_berth(lake: Lake, trips: [Trip], recalled: [Trip], now: Int) -> B
     any minute in trip.slot.back..until { free[minute] < 0 }
   }
 
-  prove traffic.counts(missed_plan(lake, recalled, now))
+  prove traffic.counts(missed_plan(lake, recalled, cutoff))
   prove takes or every index, trip in recalled {
     every minute in 0..end_of_work {
       not has_berth(lake.dock, trip.slot, minute)
         or has_berth(lake.dock, trips[index].slot, minute)
-        or berths_used(lake.dock, missed_plan(lake, recalled, now), minute) <= lake.dock.berths
+        or berths_used(lake.dock, missed_plan(lake, recalled, cutoff), minute) <= lake.dock.berths
     }
   }
 
   prove every minute in 0..end_of_work {
     if not takes {
-      berths_used(lake.dock, untouched_plan(lake, recalled, now), minute) <= lake.dock.berths
+      berths_used(lake.dock, untouched_plan(lake, recalled, cutoff), minute) <= lake.dock.berths
     }
   } by {
-    berths_are_left(lake, trips, recalled, now, minute)
+    berths_are_left(lake, trips, recalled, cutoff, minute)
   }
 
   takes
@@ -149,48 +151,54 @@ pub fn takes_a_berth(lake: Lake, trips: [Trip], recalled: [Trip], now: Int) -> B
 // Returns where else a boat could land, if it's recalled, now or earlier, and isn't almost home. It
 // `was` one thing before the closure, and `first` after its recall. It only needs a minimum that it
 // has.
-pub fn leeway(lake: Lake, was: Trip, first: Trip, now: Int) -> Landing? {
-  landing = landing_for(lake, was, first.slot.back, now)
+pub fn leeway(lake: Lake, was: Trip, first: Trip, cutoff: Int) -> Landing? {
+  landing = landing_for(lake, was, first.slot.back, cutoff)
   if landing.earliest == landing.latest { return none }
   Landing { ..landing, enough: if first.provided > 0 { landing.enough } else { none } }
 }
 
 // Recalls the boats for these landings in place of their `first` ones. It returns none if that
 // would cost a boat its recall minutes or a customer their minimum, or be slower to clear the lake.
-pub fn retime(lake: Lake, trips: [Trip], first: [Trip], backs: [Minute], now: Int) -> List<Trip>? {
+pub fn retime(
+  lake: Lake,
+  trips: [Trip],
+  first: [Trip],
+  backs: [Minute],
+  cutoff: Int,
+) -> List<Trip>? {
   proved require every trip in trips {
-    if trip.has_launched(now) { lake.allows_launch(trip) }
+    if trip.launched_before(cutoff) { lake.allows_launch(trip) }
   }
 
-  proved require are_called_in(lake, trips, first, now)
-    and recalls_fairly(lake, trips, first, first, now)
+  proved require are_called_in(lake, trips, first, cutoff)
+    and recalls_fairly(lake, trips, first, first, cutoff)
   require backs.size == trips.size
   claim if result is some(retimed) {
-    are_called_in(lake, trips, retimed, now)
-      and recalls_fairly(lake, trips, first, retimed, now)
-      and makes_room_freely(lake, trips, first, retimed, now)
+    are_called_in(lake, trips, retimed, cutoff)
+      and recalls_fairly(lake, trips, first, retimed, cutoff)
+      and makes_room_freely(lake, trips, first, retimed, cutoff)
   }
 
   var recalled = copy first
   for index, was in trips {
     invariant recalled.size == trips.size and every at, earlier in trips {
-      recalled[at] == first[at] or is_retimed(lake, earlier, first[at], recalled[at], now)
+      recalled[at] == first[at] or is_retimed(lake, earlier, first[at], recalled[at], cutoff)
     }
 
-    landing = leeway(lake, was, first[index], now) else continue
+    landing = leeway(lake, was, first[index], cutoff) else continue
     if not landing.accepts(backs[index]) { return none }
-    recalled[index] = call_in(lake, was, backs[index], now)
+    recalled[index] = call_in(lake, was, backs[index], cutoff)
   }
 
   if is_slower(lake, first, recalled) { return none }
   recalled
 }
 
-spec fn is_retimed(lake: Lake, was: Trip, first: Trip, trip: Trip, now: Int) -> Bool {
-  was.has_launched(now)
-    and is_called_in(lake, was, trip, now)
+spec fn is_retimed(lake: Lake, was: Trip, first: Trip, trip: Trip, cutoff: Int) -> Bool {
+  was.launched_before(cutoff)
+    and is_called_in(lake, was, trip, cutoff)
     and trip.status is :recalled
-    and must_stop_at(lake, was, now) is some(stops)
+    and must_stop_at(lake, was, cutoff) is some(stops)
     and keeps_time_out(was, trip, stops)
     and (first.provided == 0 or trip.provided > 0)
 }
@@ -208,21 +216,21 @@ fn still_out(trips: [Trip], minute: Minute) -> Int {
 }
 
 // Recalls a boat for this landing, if it has to be recalled at all.
-fn call_in(lake: Lake, trip: Trip, back: Minute, now: Int) -> Trip {
+fn call_in(lake: Lake, trip: Trip, back: Minute, cutoff: Int) -> Trip {
   proved require trip.slot.launch < back <= trip.slot.back
   claim result.slot.launch == trip.slot.launch
-    and result.has_launched(now) == trip.has_launched(now)
-  claim if must_stop_at(lake, trip, now) is none {
+    and result.launched_before(cutoff) == trip.launched_before(cutoff)
+  claim if must_stop_at(lake, trip, cutoff) is none {
     result == trip
   } else {
     result.status is :recalled and result.slot.back == back
   }
 
-  claim if trip.has_launched(now) and lake.allows_launch(trip) { lake.suits(result) }
-  claim if must_stop_at(lake, trip, now) is some(stops) { keeps_time_out(trip, result, stops) }
+  claim if trip.launched_before(cutoff) and lake.allows_launch(trip) { lake.suits(result) }
+  claim if must_stop_at(lake, trip, cutoff) is some(stops) { keeps_time_out(trip, result, stops) }
 
   var next = copy trip
-  if must_stop_at(lake, trip, now) is some(stops) { next.recall(stops, back) }
+  if must_stop_at(lake, trip, cutoff) is some(stops) { next.recall(stops, back) }
   next
 }
 
@@ -239,33 +247,33 @@ spec fn can_be_back(slot: Slot, soonest: Int, back: Int) -> Bool {
 // Returns when a recalled boat's time stops at the latest, or none if it isn't recalled. A boat
 // that an earlier recall already brings in before the closure counts too, so that it can trade
 // landings or make room.
-fn must_stop_at(lake: Lake, trip: Trip, now: Int) -> Minute? {
-  if not trip.has_launched(now) { return none }
+fn must_stop_at(lake: Lake, trip: Trip, cutoff: Int) -> Minute? {
+  if not trip.launched_before(cutoff) { return none }
   if lake.closes_during(trip.slot) is some(closes) { return closes }
   if trip.status is :recalled { trip.slot.back } else { none }
 }
 
 // Only a recalled boat can land at any other time than `back`.
-fn landing_for(lake: Lake, trip: Trip, back: Minute, now: Int) -> Landing {
-  stops = must_stop_at(lake, trip, now)
+fn landing_for(lake: Lake, trip: Trip, back: Minute, cutoff: Int) -> Landing {
+  stops = must_stop_at(lake, trip, cutoff)
     else return Landing { back, earliest: back, latest: back, enough: none }
 
   enough = trip.slot.launch + trip.booking.terms.min_minutes
   Landing {
     back,
-    earliest: min(max(now + lake.dock.recall_minutes, trip.slot.launch + 1), back),
+    earliest: min(max(cutoff + lake.dock.recall_minutes, trip.slot.launch + 1), back),
     latest: trip.slot.back,
     enough: if trip.provided > 0 and enough <= stops { enough } else { none },
   }
 }
 
 // The plan of the boats that have left, if they're due back at these times.
-spec fn landing_at(trips: [Trip], backs: [Minute], now: Int) -> [Slot?] {
-  range_list(0, trips.size).map(index => slot_until(trips[index], backs.get(index) else 0, now))
+spec fn landing_at(trips: [Trip], backs: [Minute], cutoff: Int) -> [Slot?] {
+  range_list(0, trips.size).map(index => slot_until(trips[index], backs.get(index) else 0, cutoff))
 }
 
-spec fn slot_until(trip: Trip, back: Minute, now: Int) -> Slot? {
-  if trip.has_launched(now) and trip.slot.launch < back {
+spec fn slot_until(trip: Trip, back: Minute, cutoff: Int) -> Slot? {
+  if trip.launched_before(cutoff) and trip.slot.launch < back {
     Slot { launch: trip.slot.launch, back }
   } else {
     none
@@ -281,65 +289,65 @@ spec fn stays_out_longest(lake: Lake, slot: Slot, back: Int, plan: [Slot?]) -> B
 
 // A boat that's due `back` after the lake closes had no earlier landing that it could reach. Its
 // own landing doesn't count toward a full dock.
-spec fn is_in_soonest(lake: Lake, slot: Slot, back: Int, plan: [Slot?], now: Int) -> Bool {
+spec fn is_in_soonest(lake: Lake, slot: Slot, back: Int, plan: [Slot?], cutoff: Int) -> Bool {
   back <= (lake.closes_during(slot) else back)
-    or every earlier in max(now + lake.dock.recall_minutes, slot.launch + 1)..back {
+    or every earlier in max(cutoff + lake.dock.recall_minutes, slot.launch + 1)..back {
       is_full(lake.dock, plan, earlier, min(earlier + lake.dock.landing_minutes, back))
     }
 }
 
 // Returns when each trip is due back, without regard to minimums. Boats on the water get the berths
 // ahead of trips that haven't left, and the one that's due soonest chooses first.
-fn stagger(lake: Lake, trips: [Trip], now: Int) -> List<Minute> {
-  proved require fits(lake.dock, launched_in(trips, now))
-  claim result.size == trips.size and fits(lake.dock, landing_at(trips, result, now))
+fn stagger(lake: Lake, trips: [Trip], cutoff: Int) -> List<Minute> {
+  proved require fits(lake.dock, launched_in(trips, cutoff))
+  claim result.size == trips.size and fits(lake.dock, landing_at(trips, result, cutoff))
   claim every index, trip in trips {
-    if trip.has_launched(now) {
-      stays_out_longest(lake, trip.slot, result[index], landing_at(trips, result, now))
+    if trip.launched_before(cutoff) {
+      stays_out_longest(lake, trip.slot, result[index], landing_at(trips, result, cutoff))
     }
   }
 
   // **No boat is left out in a closure while there's a berth for it.**
   claim every index, trip in trips {
-    if trip.has_launched(now) {
-      is_in_soonest(lake, trip.slot, result[index], landing_at(trips, result, now), now)
+    if trip.launched_before(cutoff) {
+      is_in_soonest(lake, trip.slot, result[index], landing_at(trips, result, cutoff), cutoff)
     }
   }
 
   claim every index, trip in trips {
-    can_be_back(trip.slot, now + lake.dock.recall_minutes, result[index])
-      and ((trip.has_launched(now) and lake.closes_during(trip.slot) is not none)
+    can_be_back(trip.slot, cutoff + lake.dock.recall_minutes, result[index])
+      and ((trip.launched_before(cutoff) and lake.closes_during(trip.slot) is not none)
         or result[index] == trip.slot.back)
   }
 
-  var traffic = Traffic.of_launched(lake.dock, trips, now)
+  var traffic = Traffic.of_launched(lake.dock, trips, cutoff)
   var backs = trips.map(trip => trip.slot.back), order = List.filled_by(trips.size, index => index)
   order.sort_by(index => trips[index].slot.back)
   prove every index in 0..trips.size { order.has(index) }
-  prove landing_at(trips, backs, now) == launched_in(trips, now)
+  prove landing_at(trips, backs, cutoff) == launched_in(trips, cutoff)
   for turn, index in order {
     invariant backs.size == trips.size
-    invariant traffic.dock == lake.dock and traffic.counts(landing_at(trips, backs, now))
-    invariant fits(lake.dock, landing_at(trips, backs, now))
+    invariant traffic.dock == lake.dock and traffic.counts(landing_at(trips, backs, cutoff))
+    invariant fits(lake.dock, landing_at(trips, backs, cutoff))
     invariant every done in 0..turn {
-      if trips[order[done]].has_launched(now) {
+      if trips[order[done]].launched_before(cutoff) {
         stays_out_longest(
           lake,
           trips[order[done]].slot,
           backs[order[done]],
-          landing_at(trips, backs, now),
+          landing_at(trips, backs, cutoff),
         )
       }
     }
 
     invariant every done in 0..turn {
-      if trips[order[done]].has_launched(now) {
+      if trips[order[done]].launched_before(cutoff) {
         is_in_soonest(
           lake,
           trips[order[done]].slot,
           backs[order[done]],
-          landing_at(trips, backs, now),
-          now,
+          landing_at(trips, backs, cutoff),
+          cutoff,
         )
       }
     }
@@ -348,32 +356,32 @@ fn stagger(lake: Lake, trips: [Trip], now: Int) -> List<Minute> {
       backs[order[later]] == trips[order[later]].slot.back
     }
 
-    if not trips[index].has_launched(now) { continue }
+    if not trips[index].launched_before(cutoff) { continue }
     slot = trips[index].slot
     closes = lake.closes_during(slot) else continue
 
-    spec before = landing_at(trips, backs, now)
+    spec before = landing_at(trips, backs, cutoff)
     traffic.remove(slot)
-    backs[index] = choose_landing(traffic, slot, closes, now + lake.dock.recall_minutes)
+    backs[index] = choose_landing(traffic, slot, closes, cutoff + lake.dock.recall_minutes)
     traffic.add(Slot { launch: slot.launch, back: backs[index] })
-    prove landing_at(trips, backs, now)
+    prove landing_at(trips, backs, cutoff)
       == before.with_item_at(index, some(Slot { launch: slot.launch, back: backs[index] }))
 
     // A boat only frees its berth from when it was due, which is too late for those before it.
-    spec after = landing_at(trips, backs, now)
+    spec after = landing_at(trips, backs, cutoff)
     prove every minute in 0..slot.back {
       berths_used(lake.dock, after, minute) >= berths_used(lake.dock, before, minute)
     }
 
     prove stays_out_longest(lake, slot, backs[index], after)
-    prove is_in_soonest(lake, slot, backs[index], after, now)
+    prove is_in_soonest(lake, slot, backs[index], after, cutoff)
     prove every done in 0..turn {
       backs[order[done]] <= trips[order[done]].slot.back <= slot.back
     }
 
     prove every done in 0..turn {
-      if trips[order[done]].has_launched(now) {
-        is_in_soonest(lake, trips[order[done]].slot, backs[order[done]], after, now)
+      if trips[order[done]].launched_before(cutoff) {
+        is_in_soonest(lake, trips[order[done]].slot, backs[order[done]], after, cutoff)
       }
     }
   }

@@ -50,9 +50,8 @@ pub fn booked_day(dock: Dock, bookings: [Booking]) -> Day {
   day
 }
 
-// Returns the first minute that a closure can change, if the manager calls when the clock says
-// `now`.
-pub fn first_changeable(day: Day, now: Int) -> Int {
+// Returns the first minute that a closure can change, if the manager calls `now`.
+pub fn cutoff_at(day: Day, now: Int) -> Int {
   if day.trips.any(trip => trip.sails() and trip.slot.launch == now) { now + 1 } else { now }
 }
 

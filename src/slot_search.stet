@@ -1,4 +1,5 @@
-// Searches for a slot for one trip, among those that the other trips have left free.
+// Searches for a slot for one trip, among those that the other trips have left free. No new
+// briefing may begin before `brief_from`.
 import ./clock { minutes_per_day }
 import ./dock { Slot }
 import ./lake { OpenWater }
@@ -7,18 +8,27 @@ import ./traffic { Traffic }
 import ./trip { Trip }
 
 // Returns the latest slot of exactly this length.
-pub fn last_slot(water: OpenWater, traffic: Traffic, trip: Trip, minutes: Int, now: Int) -> Slot? {
+pub fn last_slot(
+  water: OpenWater,
+  traffic: Traffic,
+  trip: Trip,
+  minutes: Int,
+  brief_from: Int,
+) -> Slot? {
   require trip.booking.terms.min_minutes <= minutes <= trip.provided
   proved require trip.status is :confirmed | :on_hold and traffic.dock == water.lake.dock
   claim if result is some(slot) {
-    is_allowed(water.lake, trip, slot, now) and traffic.has_room(slot.launch, slot.back)
+    is_allowed(water.lake, trip, slot, brief_from) and traffic.has_room(slot.launch, slot.back)
   }
 
   dock = water.lake.dock
   var boat_needed_at = dock.boat_is_ready(dock.dusk)  // A later launch found the fleet in use here.
   for launch in reverse trip.slot.launch..min(trip.latest_launch() + 1, dock.dusk) {
     back = launch + minutes
-    if back > water.last_back(launch) or not trip.can_be_briefed(dock, launch, now) { continue }
+    if back > water.last_back(launch) or not trip.can_be_briefed(dock, launch, brief_from) {
+      continue
+    }
+
     slot = Slot { launch, back }
     ready = dock.boat_is_ready(back)
     if ready > boat_needed_at or not traffic.has_berths_for(slot) { continue }
@@ -36,16 +46,16 @@ pub fn longest_slot(
   traffic: Traffic,
   trip: Trip,
   wanted: Int,
-  now: Int,
+  brief_from: Int,
 ) -> Slot? {
   proved require trip.status is :confirmed | :on_hold and traffic.dock == water.lake.dock
   claim if result is some(slot) {
-    is_allowed(water.lake, trip, slot, now) and traffic.has_room(slot.launch, slot.back)
+    is_allowed(water.lake, trip, slot, brief_from) and traffic.has_room(slot.launch, slot.back)
   }
 
   // It finds the best slot that there is.
   claim if wanted >= trip.provided {
-    is_best_before(water, traffic, trip, result, minutes_per_day, now)
+    is_best_before(water, traffic, trip, result, minutes_per_day, brief_from)
   }
 
   dock = water.lake.dock
@@ -68,11 +78,12 @@ pub fn longest_slot(
       not traffic.berth_is_free(back, back + dock.landing_minutes)
     }
 
-    invariant wanted < trip.provided or is_best_before(water, traffic, trip, best, launch, now)
+    invariant wanted < trip.provided
+      or is_best_before(water, traffic, trip, best, launch, brief_from)
 
     if shortest > longest or launch + shortest >= dock.dusk { break }
     limit = min(launch + longest, water.last_back(launch))
-    if limit < launch + shortest or not trip.can_be_briefed(dock, launch, now) { continue }
+    if limit < launch + shortest or not trip.can_be_briefed(dock, launch, brief_from) { continue }
 
     from = max(boat_free_until, dock.briefing_starts(launch))
     boat_free_until = traffic.boats_run_out(from, dock.boat_is_ready(limit))
@@ -99,12 +110,12 @@ pub spec fn is_best_before(
   trip: Trip,
   best: Slot?,
   launch: Int,
-  now: Int,
+  brief_from: Int,
 ) -> Bool {
   every slot: Slot {
     slot.launch >= launch
       or (best is some(own) and not is_better(slot, own))
-      or not is_allowed(water.lake, trip, slot, now)
+      or not is_allowed(water.lake, trip, slot, brief_from)
       or not traffic.has_room(slot.launch, slot.back)
   }
 }

@@ -6,13 +6,13 @@ import ./day { Day }
 import ./dock { Dock, Slot }
 import ./lake { Lake }
 import ./planner
-import ./samples { booking_for, first_changeable, yesterday }
+import ./samples { booking_for, cutoff_at, yesterday }
 import ./trip { Terms, Trip }
 
 // `plain` is what would become of the trips in `before` if no boat made room. `caught` lists the
 // boats that a closure catches, or that were recalled earlier and haven't landed. A list of `backs`
 // has a landing time for each.
-data Storm { lake: Lake, now: Int, before: List<Trip>, plain: List<Trip>, caught: List<Int> }
+data Storm { lake: Lake, cutoff: Int, before: List<Trip>, plain: List<Trip>, caught: List<Int> }
 
 fn is_touched(lake: Lake, slot: Slot) -> Bool {
   any minute in slot.launch..slot.back {
@@ -20,16 +20,16 @@ fn is_touched(lake: Lake, slot: Slot) -> Bool {
   }
 }
 
-fn Storm.new(before: Day, lake: Lake, clock: Int) -> Storm {
-  now = first_changeable(before, clock)
+fn Storm.new(before: Day, lake: Lake, now: Int) -> Storm {
+  cutoff = cutoff_at(before, now)
   caught = List.filled_by(before.trips.size, index => index).filter(index => {
     trip = before.trips[index]
-    (trip.sails() and trip.slot.launch < now and is_touched(lake, trip.slot))
-      or (trip.status is :recalled and trip.slot.back > now)
+    (trip.sails() and trip.slot.launch < cutoff and is_touched(lake, trip.slot))
+      or (trip.status is :recalled and trip.slot.back > cutoff)
   })
 
-  plain = planner.replan(lake, before.first_recall(lake, now), now, clock).to_trips()
-  Storm { lake, now, before: before.trips, plain, caught }
+  plain = planner.replan(lake, before.first_recall(lake, cutoff), cutoff, now).to_trips()
+  Storm { lake, cutoff, before: before.trips, plain, caught }
 }
 
 fn slots_of(trips: [Trip]) -> List<Slot?> {
@@ -44,8 +44,8 @@ fn Storm.backs_in(self, trips: [Trip]) -> List<Int> {
 fn Storm.misses(self, index: Int) -> Bool {
   trip = @before[index]
   can_go = match trip.status {
-    :confirmed => trip.slot.launch >= @now
-    :on_hold => trip.slot.launch - @lake.dock.briefing_minutes >= @now
+    :confirmed => trip.slot.launch >= @cutoff
+    :on_hold => trip.slot.launch - @lake.dock.briefing_minutes >= @cutoff
     :recalled | :canceled => false
   }
 
@@ -55,7 +55,7 @@ fn Storm.misses(self, index: Int) -> Bool {
 // The boat gets its recall minutes, keeps any minimum that it would have had, and isn't kept out.
 fn Storm.can_land(self, index: Int, back: Int) -> Bool {
   was = @before[index]
-  min(@now + @lake.dock.recall_minutes, was.slot.back) <= back <= was.slot.back
+  min(@cutoff + @lake.dock.recall_minutes, was.slot.back) <= back <= was.slot.back
     and (@plain[index].provided == 0 or back - was.slot.launch >= was.booking.terms.min_minutes)
 }
 
@@ -152,7 +152,7 @@ fn Storm.check_cost(self, after: [Trip]) {
     trip = after[index]
     if @caught.has(index) {
       expect @can_land(index, trip.slot.back) and (trip.provided > 0 or plain.provided == 0)
-    } else if plain.sails() and plain.slot.launch < @now {
+    } else if plain.sails() and plain.slot.launch < @cutoff {
       expect trip == plain
     } else if plain.sails() {
       expect trip.sails()
@@ -193,7 +193,7 @@ fn Storm.check_no_berth_is_taken(self, earlier: Lake, after: [Trip]) {
   if is_sooner { return }
   var spare = Spare(@lake.dock)
   for index, was in @before {
-    if was.sails() and was.slot.launch < @now {
+    if was.sails() and was.slot.launch < @cutoff {
       expect spare.use(@lake.dock, was.slot.launch, @plain[index].slot.back)
     } else if was.status is :confirmed and @misses(index) {
       expect spare.use(@lake.dock, was.slot.launch, was.slot.back) and after[index].sails()
@@ -201,8 +201,8 @@ fn Storm.check_no_berth_is_taken(self, earlier: Lake, after: [Trip]) {
   }
 }
 
-fn check_change(before: Day, after: Day, clock: Int) {
-  storm = Storm(before, after.lake, clock)
+fn check_change(before: Day, after: Day, now: Int) {
+  storm = Storm(before, after.lake, now)
   storm.check_none_is_lost(after.trips)
   storm.check_cost(after.trips)
   storm.check_least_shift(after.trips)
@@ -240,18 +240,18 @@ test "a trip that the storm missed is spared whenever that's free, and at the le
 ) {
   var rng = random.new(seed)
   for _ in 0..10 {
-    var day = busy_day(edit rng), clock = 20
+    var day = busy_day(edit rng), now = 20
     for _ in 0..3 {
-      clock += rng.below(9)
-      (before, now) = (copy day, first_changeable(day, clock))
-      from = max(31 + rng.below(8), now)
+      now += rng.below(9)
+      (before, cutoff) = (copy day, cutoff_at(day, now))
+      from = max(31 + rng.below(8), cutoff)
       if day.lake.closures.is_empty() or rng.below(4) > 0 {
-        day.close(from, if rng.below(4) == 0 { none } else { from + 1 + rng.below(5) }, clock)
+        day.close(from, if rng.below(4) == 0 { none } else { from + 1 + rng.below(5) }, now)
       } else {
-        day.reopen(0, clock + rng.below(20), clock) catch _ { continue }
+        day.reopen(0, now + rng.below(20), now) catch _ { continue }
       }
 
-      check_change(before, day, clock)
+      check_change(before, day, now)
     }
   }
 }
@@ -263,18 +263,18 @@ test "later news of a storm costs no trip that it missed" (seed: u64) {
   for _ in 0..300 {
     var day = busy_day(edit rng)
     from = 31 + rng.below(4)
-    var clock = from - day.lake.dock.recall_minutes - 1 - rng.below(3)
-    day.close(from, if rng.below(3) == 0 { none } else { from + 1 + rng.below(3) }, clock)
+    var now = from - day.lake.dock.recall_minutes - 1 - rng.below(3)
+    day.close(from, if rng.below(3) == 0 { none } else { from + 1 + rng.below(3) }, now)
     for _ in 0..2 {
-      clock += rng.below(3) / 2
+      now += rng.below(3) / 2
       before = copy day
       if rng.below(4) == 0 {
-        day.close(70, 75, clock)
+        day.close(70, 75, now)
       } else {
-        day.reopen(0, from + rng.below(4), clock) catch _ { continue }
+        day.reopen(0, from + rng.below(4), now) catch _ { continue }
       }
 
-      check_change(before, day, clock)
+      check_change(before, day, now)
     }
   }
 }

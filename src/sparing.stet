@@ -13,28 +13,28 @@ import ./trip { Trip }
 // `trips` are as they were before the closure, and `plain` is the plan in which no boat makes room.
 pub fn spare_trips(trips: [Trip], plain: Draft) -> Draft {
   proved require every trip in trips {
-    if trip.has_launched(plain.now) { plain.water.lake.allows_launch(trip) }
+    if trip.launched_before(plain.cutoff) { plain.water.lake.allows_launch(trip) }
   }
 
   proved require is_drafted_from(trips, plain, plain)
-  claim result.water.lake == plain.water.lake and result.now == plain.now
+  claim result.water.lake == plain.water.lake and result.cutoff == plain.cutoff
   claim is_drafted_from(trips, plain, result) and costs_nothing(trips, plain, result)
 
-  (lake, now, first) = (plain.water.lake, plain.now, plain.trips())
+  (lake, cutoff, first) = (plain.water.lake, plain.cutoff, plain.trips())
   if lost_trips(plain).is_empty() { return plain }
 
   // A boat that's in sooner may leave a gap for some other trip, whose move changes what room there
   // is. This ends, since each round but the last gives some trip a better slot.
   var best = copy plain
   loop {
-    invariant best.water.lake == lake and best.now == now
+    invariant best.water.lake == lake and best.cutoff == cutoff
     invariant is_drafted_from(trips, plain, best) and costs_nothing(trips, plain, best)
 
     var room = Room(trips, first, best)
     gave_way = displaced(best).filter(index => best.entries[index].slot is not none)
     for lost in lost_trips(best) { room.spare(best, lost, gave_way) }
 
-    recalled = recalls.retime(lake, trips, first, room.backs(), now) else return best
+    recalled = recalls.retime(lake, trips, first, room.backs(), cutoff) else return best
     var next = best.with_promises_kept(recalled, room.kept) else return best
     next.use_up_gaps(next.waiting())
     prove next.trips() == recalled
@@ -45,15 +45,15 @@ pub fn spare_trips(trips: [Trip], plain: Draft) -> Draft {
 
 // The boats on the water are fairly recalled, and each of the other trips has its best slot.
 pub spec fn is_drafted_from(trips: [Trip], plain: Draft, draft: Draft) -> Bool {
-  recalls.are_called_in(draft.water.lake, trips, draft.trips(), draft.now)
-    and recalls.recalls_fairly(draft.water.lake, trips, plain.trips(), draft.trips(), draft.now)
+  recalls.are_called_in(draft.water.lake, trips, draft.trips(), draft.cutoff)
+    and recalls.recalls_fairly(draft.water.lake, trips, plain.trips(), draft.trips(), draft.cutoff)
     and every index in 0..draft.entries.size { draft.has_best_slot(index) }
 }
 
 // **Sparing a trip costs no minimum, no other trip's place, and no time in clearing the lake.**
 pub spec fn costs_nothing(trips: [Trip], plain: Draft, draft: Draft) -> Bool {
   draft.entries.size == plain.entries.size
-    and makes_room_freely(plain.water.lake, trips, plain.trips(), draft.trips(), plain.now)
+    and makes_room_freely(plain.water.lake, trips, plain.trips(), draft.trips(), plain.cutoff)
     and every index, was in plain.entries {
       was.slot is none or draft.entries[index].slot is not none
     }
@@ -80,7 +80,7 @@ data Boat { index: Size, landing: Landing }
 // trips in `kept`, in the slots that they were promised.
 type Room {
   lake: Lake,
-  now: Int,
+  cutoff: Int,
   boats: List<Boat>,  // from the last to land to the first
   others: Traffic,
   plain_backs: List<Minute>,
@@ -88,12 +88,12 @@ type Room {
 }
 
 fn Room.new(trips: [Trip], first: [Trip], draft: Draft) -> Room {
-  (lake, now) = (draft.water.lake, draft.now)
+  (lake, cutoff) = (draft.water.lake, draft.cutoff)
   var boats = List<Boat>(), others = Traffic(lake.dock)
   for index, entry in draft.entries {
-    if recalls.leeway(lake, trips[index], first[index], now) is some(landing) {
+    if recalls.leeway(lake, trips[index], first[index], cutoff) is some(landing) {
       boats.push(Boat { index, landing })
-    } else if entry.trip.has_launched(now) {
+    } else if entry.trip.launched_before(cutoff) {
       others.add(entry.trip.slot)
     } else if entry.slot is some(slot) {
       others.add(slot)
@@ -101,7 +101,7 @@ fn Room.new(trips: [Trip], first: [Trip], draft: Draft) -> Room {
   }
 
   boats.sort_by(boat => -boat.landing.back)
-  Room { lake, now, boats, others, plain_backs: first.map(trip => trip.slot.back) }
+  Room { lake, cutoff, boats, others, plain_backs: first.map(trip => trip.slot.back) }
 }
 
 // Spares a lost trip, if the boats can make room for it as well. If a trip that gave way has taken
@@ -159,7 +159,7 @@ fn Room.limits(self, others: Traffic) -> List<Int> {
   turnaround = @lake.dock.landing_minutes + @lake.dock.service_minutes
   var in_use = @boats.size
   for minute, free in others.free_boats() {
-    while minute >= @now and in_use > free {
+    while minute >= @cutoff and in_use > free {
       in_use -= 1
       limits[in_use] = min(limits[in_use], minute - turnaround)
     }

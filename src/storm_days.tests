@@ -5,7 +5,7 @@ import ./day { Day }
 import ./dock { Dock, Slot }
 import ./lake { Lake }
 import ./planner
-import ./samples { booking_for, first_changeable }
+import ./samples { booking_for, cutoff_at }
 import ./trip { Terms, Trip }
 import ./audit
 import ./clock
@@ -20,8 +20,8 @@ fn is_touched(lake: Lake, slot: Slot) -> Bool {
 
 fn is_on_plan(trip: Trip) -> Bool { trip.status is :confirmed | :recalled }
 
-fn is_briefed(dock: Dock, trip: Trip, clock_time: Int) -> Bool {
-  is_on_plan(trip) and trip.slot.launch - dock.briefing_minutes <= clock_time
+fn is_briefed(dock: Dock, trip: Trip, now: Int) -> Bool {
+  is_on_plan(trip) and trip.slot.launch - dock.briefing_minutes <= now
 }
 
 // Returns how many boats and berths a trip with these times uses in this minute.
@@ -47,9 +47,9 @@ fn spare(dock: Dock, trips: [Trip], without: [Int] = []) -> List<(Int, Int)> {
   left
 }
 
-fn could_go(lake: Lake, left: [(Int, Int)], launch: Int, back: Int, now: Int) -> Bool {
+fn could_go(lake: Lake, left: [(Int, Int)], launch: Int, back: Int, brief_from: Int) -> Bool {
   dock = lake.dock
-  if launch < dock.opens or launch - dock.briefing_minutes < now or back >= dock.dusk {
+  if launch < dock.opens or launch - dock.briefing_minutes < brief_from or back >= dock.dusk {
     return false
   }
 
@@ -106,7 +106,7 @@ fn check_history(before: Day, after: Day, now: Int) {
 
 // Nobody loses time that's there to be had: with the other trips as they are, no trip could be
 // longer, or as long and earlier, and none that was dropped could go.
-fn check_nothing_is_wasted(before: Day, after: Day, now: Int) {
+fn check_nothing_is_wasted(before: Day, after: Day, cutoff: Int) {
   for index, was in before.trips {
     trip = after.trips[index]
     is_unchanged = trip.status is :confirmed and trip.slot == was.slot
@@ -118,7 +118,7 @@ fn check_nothing_is_wasted(before: Day, after: Day, now: Int) {
     for launch in was.slot.launch..=terms.launch + terms.max_delay {
       for minutes in max(has, terms.min_minutes)..=was.provided {
         if minutes > has or launch < trip.slot.launch {
-          expect not could_go(after.lake, left, launch, launch + minutes, now)
+          expect not could_go(after.lake, left, launch, launch + minutes, cutoff)
         }
       }
     }
@@ -136,55 +136,55 @@ fn check_bystanders(before: Day, after: Day) {
 }
 
 // Returns the trips as they would be if no recalled boat made room.
-fn plain_plan(before: Day, after: Day, clock_time: Int) -> List<Trip> {
-  now = first_changeable(before, clock_time)
-  planner.replan(after.lake, before.first_recall(after.lake, now), now, clock_time).to_trips()
+fn plain_plan(before: Day, after: Day, now: Int) -> List<Trip> {
+  cutoff = cutoff_at(before, now)
+  planner.replan(after.lake, before.first_recall(after.lake, cutoff), cutoff, now).to_trips()
 }
 
 // A trip on hold that the storm missed is left without a place only if it would have none even
 // without the waiting trips that a closure touches. That's so whether they're taken out before the
 // day is planned or after, and whether or not the trips that gave way then go back. The boats count
 // as they were first recalled, since no trip has to move for a berth that they free.
-fn check_holds(before: Day, after: Day, clock_time: Int) {
-  (lake, now) = (after.lake, first_changeable(before, clock_time))
+fn check_holds(before: Day, after: Day, now: Int) {
+  (lake, cutoff) = (after.lake, cutoff_at(before, now))
   indexes = List.filled_by(before.trips.size, index => index)
   touched = indexes.filter(index => {
     was = before.trips[index]
-    is_touched(lake, was.slot) and not (is_on_plan(was) and was.slot.launch < now)
+    is_touched(lake, was.slot) and not (is_on_plan(was) and was.slot.launch < cutoff)
   })
 
   lost = indexes.filter(index => {
     was = before.trips[index]
     was.status is :on_hold
       and not touched.has(index)
-      and was.slot.launch - lake.dock.briefing_minutes >= now
+      and was.slot.launch - lake.dock.briefing_minutes >= cutoff
       and not is_on_plan(after.trips[index])
   })
 
   if lost.is_empty() { return }
-  var never_booked = before.first_recall(lake, now), plain = plain_plan(before, after, clock_time)
+  var never_booked = before.first_recall(lake, cutoff), plain = plain_plan(before, after, now)
   for index in touched {
     never_booked[index].cancel()
     plain[index].cancel()
   }
 
-  unhindered = planner.replan(lake, never_booked, now, clock_time).to_trips()
+  unhindered = planner.replan(lake, never_booked, cutoff, now).to_trips()
   expect lost.all(index => not is_on_plan(unhindered[index]))
-  for plan in [plain, sent_back(lake, before.trips, plain, now)] {
+  for plan in [plain, sent_back(lake, before.trips, plain, cutoff)] {
     left = spare(lake.dock, plan)
-    expect lost.all(index => not has_a_time(lake, left, before.trips[index], now))
+    expect lost.all(index => not has_a_time(lake, left, before.trips[index], cutoff))
   }
 }
 
 // Returns the plan with each waiting trip back in the slot that it was promised, where that's free.
-fn sent_back(lake: Lake, before: [Trip], plan: [Trip], now: Int) -> List<Trip> {
+fn sent_back(lake: Lake, before: [Trip], plan: [Trip], cutoff: Int) -> List<Trip> {
   var trips = copy plan
   for index in List
       .filled_by(trips.size, index => index)
       .sorted_by(index => before[index].slot.launch) {
     Slot { launch, back } = before[index].slot
     if trips[index].status is :confirmed
-        and could_go(lake, spare(lake.dock, trips, without: [index]), launch, back, now) {
+        and could_go(lake, spare(lake.dock, trips, without: [index]), launch, back, cutoff) {
       trips[index] = before[index]
       trips[index].move_to(before[index].slot)
     }
@@ -193,11 +193,11 @@ fn sent_back(lake: Lake, before: [Trip], plan: [Trip], now: Int) -> List<Trip> {
   trips
 }
 
-fn has_a_time(lake: Lake, left: [(Int, Int)], trip: Trip, now: Int) -> Bool {
+fn has_a_time(lake: Lake, left: [(Int, Int)], trip: Trip, cutoff: Int) -> Bool {
   terms = trip.booking.terms
   any launch in trip.slot.launch..=terms.launch + terms.max_delay {
     any minutes in terms.min_minutes..=trip.provided {
-      could_go(lake, left, launch, launch + minutes, now)
+      could_go(lake, left, launch, launch + minutes, cutoff)
     }
   }
 }
@@ -205,22 +205,21 @@ fn has_a_time(lake: Lake, left: [(Int, Int)], trip: Trip, now: Int) -> Bool {
 // A party that's being briefed, for a trip that no closure touches, keeps its very slot. Only boats
 // on the water and other such parties can crowd it out. Those count as they were before any boat
 // made room, since boats don't make room for a party that can get by with another slot.
-fn check_briefings(before: Day, after: Day, clock_time: Int) {
-  (dock, now) = (after.lake.dock, first_changeable(before, clock_time))
-  begun = plain_plan(before, after, clock_time).filter(trip => {
-    is_briefed(dock, trip, clock_time)
-      and before.trips.any(was => was.booking == trip.booking and is_briefed(dock, was, clock_time))
+fn check_briefings(before: Day, after: Day, now: Int) {
+  (dock, cutoff) = (after.lake.dock, cutoff_at(before, now))
+  begun = plain_plan(before, after, now).filter(trip => {
+    is_briefed(dock, trip, now)
+      and before.trips.any(was => was.booking == trip.booking and is_briefed(dock, was, now))
   })
 
   for index, was in before.trips {
     Slot { launch, back } = was.slot
     trip = after.trips[index]
-    is_being_briefed =
-      was.status is :confirmed and now <= launch and is_briefed(dock, was, clock_time)
+    is_being_briefed = was.status is :confirmed and cutoff <= launch and is_briefed(dock, was, now)
     if not is_being_briefed or (trip.status is :confirmed and trip.slot == was.slot) { continue }
 
     others = begun.filter(other => other.booking != was.booking)
-    minutes = List.filled_by(back + dock.landing_minutes - now, i => now + i)
+    minutes = List.filled_by(back + dock.landing_minutes - cutoff, i => cutoff + i)
     expect minutes.any(minute => {
       berths = others.sum(other => use_at(dock, other.slot.launch, other.slot.back, minute).1)
       (launch <= minute < back and is_closed(after.lake, minute))
@@ -335,7 +334,7 @@ test "every rule holds through a day of storms" (seed: u64) {
           continue
         }
 
-        check_nothing_is_wasted(before, day, first_changeable(before, now))
+        check_nothing_is_wasted(before, day, cutoff_at(before, now))
         check_bystanders(before, day)
         check_holds(before, day, now)
         check_briefings(before, day, now)
@@ -404,7 +403,7 @@ test "a trip on hold that the storm missed comes before the trips that it hit" (
     before = copy day
     day.reopen(0, from + rng.below(2) * rng.below(5), now)
     check_rules(day)
-    check_nothing_is_wasted(before, day, first_changeable(before, now))
+    check_nothing_is_wasted(before, day, cutoff_at(before, now))
     check_bystanders(before, day)
     check_holds(before, day, now)
   }

@@ -86,12 +86,12 @@ pub fn Traffic.new(dock: Dock) -> Traffic {
 
 fn longest_job(dock: Dock) -> Int { max(dock.briefing_minutes, dock.landing_minutes) }
 
-pub fn Traffic.of_launched(dock: Dock, trips: [Trip], now: Int) -> Traffic {
-  claim result.dock == dock and result.counts(capacity.launched_in(trips, now))
+pub fn Traffic.of_launched(dock: Dock, trips: [Trip], cutoff: Int) -> Traffic {
+  claim result.dock == dock and result.counts(capacity.launched_in(trips, cutoff))
 
   var traffic = Traffic(dock)
   for trip in trips {
-    if trip.has_launched(now) { traffic.add(trip.slot) }
+    if trip.launched_before(cutoff) { traffic.add(trip.slot) }
   }
 
   traffic

@@ -64,18 +64,20 @@ pub fn Trip.new(booking: Booking) -> Trip {
 // Returns whether the trip has used its slot, or is going to.
 pub fn Trip.sails(self) -> Bool { @status is :confirmed | :recalled }
 
-// Returns whether the boat left before this minute began.
-pub fn Trip.has_launched(self, now: Int) -> Bool {
-  @status is :recalled or (@status is :confirmed and @slot.launch < now)
+pub fn Trip.launched_before(self, cutoff: Int) -> Bool {
+  @status is :recalled or (@status is :confirmed and @slot.launch < cutoff)
 }
+
+// A boat has left as soon as the clock shows its launch time.
+pub fn Trip.has_left(self, now: Int) -> Bool { @launched_before(now + 1) }
 
 // A briefing has begun as soon as the clock shows its time.
-pub fn Trip.is_briefed(self, dock: Dock, clock_time: Int) -> Bool {
-  @sails() and dock.briefing_starts(@slot.launch) <= clock_time
+pub fn Trip.is_briefed(self, dock: Dock, now: Int) -> Bool {
+  @sails() and dock.briefing_starts(@slot.launch) <= now
 }
 
-pub fn Trip.is_waiting(self, now: Int) -> Bool {
-  @status is not :canceled and not @has_launched(now)
+pub fn Trip.is_waiting(self, cutoff: Int) -> Bool {
+  @status is not :canceled and not @launched_before(cutoff)
 }
 
 pub fn Trip.latest_launch(self) -> Int { @booking.terms.launch + @booking.terms.max_delay }
@@ -87,9 +89,10 @@ pub fn Trip.expires(self, dock: Dock) -> Int {
   last_launch - dock.briefing_minutes + 1
 }
 
-// A party that has kept its launch time may be partway through its briefing already.
-pub fn Trip.can_be_briefed(self, dock: Dock, launch: Minute, now: Int) -> Bool {
-  dock.briefing_starts(launch) >= now or (@status is :confirmed and launch == @slot.launch)
+// No new briefing begins before `brief_from`, but a party that has kept its launch time may be
+// partway through its own already.
+pub fn Trip.can_be_briefed(self, dock: Dock, launch: Minute, brief_from: Int) -> Bool {
+  dock.briefing_starts(launch) >= brief_from or (@status is :confirmed and launch == @slot.launch)
 }
 
 // What a customer has been told is relied on: they may have gone to lunch until the new time, or
@@ -139,10 +142,9 @@ pub fn Trip.lose_to_storm(edit self) {
   @is_lost_to_storm = true
 }
 
-// Returns whether it qualifies for an offer of a make-up trip, if it hasn't had one. A boat has
-// left as soon as the clock shows its launch time.
-pub fn Trip.is_owed_time(self, clock_time: Int) -> Bool {
-  @is_lost_to_storm or (@has_launched(clock_time + 1) and @credited > 0)
+// Returns whether it qualifies for an offer of a make-up trip, if it hasn't had one.
+pub fn Trip.is_owed_time(self, now: Int) -> Bool {
+  @is_lost_to_storm or (@has_left(now) and @credited > 0)
 }
 
 pub fn Trip.give_boat(edit self, boat: Boats) { @boat = boat }
