@@ -278,9 +278,9 @@ pub fn Day.book(edit self, booking: Booking, now: Int, set_aside: Size = 0) {
   @offers = open
 
   // The new trip needs a boat, even if its briefing begins this minute.
-  kept = fleet.briefed(@lake.dock, @trips, now) + [false]
+  keeps_boat = fleet.briefed(@lake.dock, @trips, now) + [false]
   @trips.push(Trip(booking))
-  fleet.assign_boats(edit @trips, @lake.dock, kept)
+  fleet.assign_boats(edit @trips, @lake.dock, keeps_boat)
 }
 
 fn Day.places_left(self, now: Int) -> Int {
@@ -515,13 +515,13 @@ fn Day.rebuild(edit self, take lake: Lake, cutoff: Int, now: Int) {
   proof steps_are_fair(lake, @trips, first, draft.trips(), trips, cutoff)
 
   spec planned = trips
-  kept = List.filled_by(trips.size, index => {
+  keeps_boat = List.filled_by(trips.size, index => {
     @trips[index].is_briefed(lake.dock, latest_now)
       and trips[index].is_briefed(lake.dock, latest_now)
   })
 
-  fleet.assign_boats(edit trips, lake.dock, kept)
-  proof renumbering_is_fair(lake, @trips, first, planned, trips, kept, cutoff)
+  fleet.assign_boats(edit trips, lake.dock, keeps_boat)
+  proof renumbering_is_fair(lake, @trips, first, planned, trips, keeps_boat, cutoff)
   prove every index, was in @trips {
     if was.sails() and was.slot.launch < cutoff {
       is_brought_home(lake, was, planned[index], cutoff) and trips[index] == planned[index]

@@ -69,11 +69,11 @@ proof fn renumbering_is_fair(
   first: [Trip],
   planned: [Trip],
   after: [Trip],
-  kept: [Bool],
+  keeps_boat: [Bool],
   cutoff: Int,
 ) {
   require is_fair_replan(lake, before, first, planned, cutoff)
-    and fleet.only_renumbered(planned, after, kept)
+    and fleet.only_renumbered(planned, after, keeps_boat)
   claim is_fair_replan(lake, before, first, after, cutoff)
 
   prove every closure in lake.closures {

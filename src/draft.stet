@@ -2,10 +2,10 @@
 // that the dock has room for, so the planner can try whatever it likes.
 import ./capacity { fits, fits_during, has_room, launched_in, part_uses_less, plan_of }
 import ./dock { Slot }
-import ./lake { Lake, OpenWater }
+import ./lake { Lake, OpenWater, Promise }
 import ./reasons {
   has_claim_to_its_time, has_no_better, has_no_place, is_allowed, is_fair_move, is_untouched,
-  missed_plan, untouched_plan,
+  usable_plan, untouched_plan,
 }
 import ./slot_search { last_slot, longest_slot }
 import ./traffic { Traffic }
@@ -125,16 +125,16 @@ pub fn Draft.new(lake: Lake, trips: [Trip], cutoff: Int, now: Int) -> Draft {
       untouched_plan(lake, trips, cutoff),
     )
     trip = trips[index]
-    is_kept = trip.is_waiting(cutoff)
+    keeps_slot = trip.is_waiting(cutoff)
       and trip.sails()
       and lake.is_open_for(trip.slot)
       and traffic.has_room_for(trip.slot)
-    prove is_kept
+    prove keeps_slot
       or not is_untouched(lake, trip)
       or trip.launched_before(cutoff)
       or not has_room(lake.dock, drafted(entries, cutoff), trip.slot)
-    prove is_kept or keeps_usable_slot(lake, trips, entries[index], cutoff)
-    if not is_kept { continue }
+    prove keeps_slot or keeps_usable_slot(lake, trips, entries[index], cutoff)
+    if not keeps_slot { continue }
     traffic.add(trip.slot)
     entries[index].slot = trip.slot
   }
@@ -154,8 +154,8 @@ pub fn Draft.new(lake: Lake, trips: [Trip], cutoff: Int, now: Int) -> Draft {
 
     proof part_uses_less(
       lake.dock,
-      drafted(draft.entries, cutoff).with_item_at(index, missed_plan(lake, trips, cutoff)[index]),
-      missed_plan(lake, trips, cutoff),
+      drafted(draft.entries, cutoff).with_item_at(index, usable_plan(lake, trips, cutoff)[index]),
+      usable_plan(lake, trips, cutoff),
     )
     if trip.status is :on_hold { draft.try_slot(index, trip.slot) }
   }
@@ -206,21 +206,16 @@ pub fn Draft.is_briefed(self, index: Size) -> Bool {
   @entries[index].trip.is_briefed(@water.lake.dock, @now)
 }
 
-pub fn Draft.can_go_as_promised(self, index: Size) -> Bool {
-  @water.lake.lets_go_as_promised(@entries[index].trip, @cutoff)
+pub fn Draft.has_usable_promise(self, index: Size) -> Bool {
+  @water.lake.has_usable_promise(@entries[index].trip, @cutoff)
 }
 
-// Returns whether a trip is on hold for a time that no closure touches, and can still be briefed
-// for it. That time may run past a dusk that has been corrected since.
-pub fn Draft.is_missed_hold(self, index: Size) -> Bool {
-  trip = @entries[index].trip
-  trip.status is :on_hold
-    and trip.can_be_briefed(@water.lake.dock, trip.slot.launch, @cutoff)
-    and not @water.lake.is_closed_during(trip.slot)
+pub fn Draft.promise_to(self, index: Size) -> Promise {
+  @water.lake.promise_to(@entries[index].trip, @cutoff)
 }
 
-// Returns this draft without the places of the trips whose promised times a closure touches.
-pub fn Draft.without_touched(self) -> Draft {
+// Returns this draft without the places of the trips that the storm hit.
+pub fn Draft.without_hit_trips(self) -> Draft {
   claim result.spares_missed_trips(self)
 
   var traffic = copy @traffic, entries = copy @entries
@@ -245,8 +240,8 @@ pub fn Draft.without_touched(self) -> Draft {
 }
 
 // Returns this draft with the boats on the water as they are in `trips`, and with the trips in
-// `kept` in the slots that they were promised. It's none if that wouldn't fit.
-pub fn Draft.with_promises_kept(self, trips: [Trip], kept: [Size]) -> Draft? {
+// `restored` in the slots that they were promised. It's none if that wouldn't fit.
+pub fn Draft.with_slots_restored(self, trips: [Trip], restored: [Size]) -> Draft? {
   proved require trips.size == @entries.size and every index, trip in trips {
     if trip.launched_before(@cutoff) {
       @water.lake.suits(trip) and @entries[index].trip.launched_before(@cutoff)
@@ -273,8 +268,8 @@ pub fn Draft.with_promises_kept(self, trips: [Trip], kept: [Size]) -> Draft? {
     invariant traffic.dock == @water.lake.dock and traffic.counts(drafted(entries, @cutoff))
     invariant fits(@water.lake.dock, drafted(entries, @cutoff))
 
-    is_kept = kept.has(index) and @can_go_as_promised(index)
-    slot = if is_kept { some(trip.slot) } else { @entries[index].slot }
+    is_restored = restored.has(index) and @has_usable_promise(index)
+    slot = if is_restored { some(trip.slot) } else { @entries[index].slot }
     if (if trip.launched_before(@cutoff) { some(trip.slot) } else { slot }) is some(used) {
       if not traffic.has_room_for(used) { return none }
       traffic.add(used)

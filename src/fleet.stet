@@ -20,12 +20,12 @@ pub spec fn are_apart(dock: Dock, one: Trip, other: Trip) -> Bool {
     or other.slot.back + gap <= one.slot.launch
 }
 
-// The same, for just the trips that are `kept`, which launch no later than any of the others.
-pub spec fn can_keep_boats(dock: Dock, trips: [Trip], kept: [Bool]) -> Bool {
-  kept.size == trips.size and every index, trip in trips {
-    not kept[index]
+// The same, for just the trips that keep their boats, which launch no later than the others.
+pub spec fn can_keep_boats(dock: Dock, trips: [Trip], keeps_boat: [Bool]) -> Bool {
+  keeps_boat.size == trips.size and every index, trip in trips {
+    not keeps_boat[index]
       or (trip.sails() and trip.boat <= dock.boats and every at, other in trips {
-        if kept[at] {
+        if keeps_boat[at] {
           at >= index or are_apart(dock, other, trip)
         } else {
           not other.sails() or trip.slot.launch <= other.slot.launch
@@ -54,20 +54,20 @@ pub fn briefed(dock: Dock, trips: [Trip], now: Int) -> List<Bool> {
 }
 
 // Gives each trip, in the order of launch, the boat that has been ready the longest. That always
-// finds one, as long as the fleet is never exceeded. The trips that are `kept` have theirs already.
-pub fn assign_boats(edit trips: List<Trip>, dock: Dock, kept: [Bool]) {
-  proved require fits(dock, plan_of(trips)) and can_keep_boats(dock, trips, kept)
+// finds one, as long as the fleet is never exceeded. It leaves alone the trips in `keeps_boat`.
+pub fn assign_boats(edit trips: List<Trip>, dock: Dock, keeps_boat: [Bool]) {
+  proved require fits(dock, plan_of(trips)) and can_keep_boats(dock, trips, keeps_boat)
   proved require every trip in trips { not trip.sails() or dock.opens <= trip.slot.launch }
-  claim only_renumbered(old trips, trips, kept)
+  claim only_renumbered(old trips, trips, keeps_boat)
   claim plan_of(trips) == plan_of(old trips)
   claim have_own_boats(dock, trips)
 
   var ready_at = List.filled(dock.boats, 0)
   var order = List.filled_by(trips.size, index => index)
-  order.sort_by(index => (trips[index].slot.launch, not kept[index]))
+  order.sort_by(index => (trips[index].slot.launch, not keeps_boat[index]))
   spec var last_turns = List.filled(dock.boats, -1)
   for turn, index in order {
-    invariant only_renumbered(old trips, trips, kept)
+    invariant only_renumbered(old trips, trips, keeps_boat)
     invariant ready_at.size == last_turns.size == dock.boats
 
     // Each boat is ready once its latest party is done with it.
@@ -96,7 +96,7 @@ pub fn assign_boats(edit trips: List<Trip>, dock: Dock, kept: [Bool]) {
     if not trips[index].sails() { continue }
     slot = trips[index].slot
     spec briefing = slot.launch - dock.briefing_minutes
-    if not kept[index] {
+    if not keeps_boat[index] {
       rested = ready_at.find_min_by(minute => minute) else panic("a fleet has a boat")
 
       // Otherwise there would be a party in every boat as this one is briefed, which is one too
@@ -178,11 +178,11 @@ fn swap_numbers(edit trips: List<Trip>, one: Boats, other: Boats) {
   }
 }
 
-// Nothing has changed but the boats of the trips that aren't `kept`.
-pub spec fn only_renumbered(before: [Trip], after: [Trip], kept: [Bool]) -> Bool {
-  after.size == before.size == kept.size and every index, was in before {
+// Nothing has changed but the boats of the trips that aren't in `keeps_boat`.
+pub spec fn only_renumbered(before: [Trip], after: [Trip], keeps_boat: [Bool]) -> Bool {
+  after.size == before.size == keeps_boat.size and every index, was in before {
     after[index].is_same_but_for_boat(was)
-      and (after[index] == was or (was.sails() and not kept[index]))
+      and (after[index] == was or (was.sails() and not keeps_boat[index]))
   }
 }
 

@@ -19,14 +19,29 @@ pub fn Closure.overlaps(self, start: Int, end: Int) -> Bool {
 pub data Lake { dock: Dock, closures: List<Closure> = [] }
 
 pub fn Lake.is_open_for(self, slot: Slot) -> Bool {
-  @dock.opens <= slot.launch and slot.back < @dock.dusk and not @is_closed_during(slot)
+  @is_within_hours(slot) and not @is_closed_during(slot)
 }
 
-// Returns whether a trip that hasn't left could have the slot that it was promised, given room.
-pub fn Lake.lets_go_as_promised(self, trip: Trip, cutoff: Int) -> Bool {
-  trip.is_waiting(cutoff)
-    and trip.can_be_briefed(@dock, trip.slot.launch, cutoff)
-    and @is_open_for(trip.slot)
+fn Lake.is_within_hours(self, slot: Slot) -> Bool {
+  @dock.opens <= slot.launch and slot.back < @dock.dusk
+}
+
+// What a storm leaves of the slot that a waiting trip was promised. The storm *hit* the trip if a
+// closure touches that slot. In the other three cases, it *missed* the trip.
+pub type Promise =
+  | hit
+  | too_late_to_brief  // The trip was on hold when its briefing should have begun.
+  | outside_hours      // Dusk was corrected while the trip was on hold.
+  | usable             // It could go as promised, given a boat and berths.
+
+pub fn Lake.promise_to(self, trip: Trip, cutoff: Int) -> Promise {
+  if @is_closed_during(trip.slot) { return :hit }
+  if not trip.can_be_briefed(@dock, trip.slot.launch, cutoff) { return :too_late_to_brief }
+  if @is_within_hours(trip.slot) { :usable } else { :outside_hours }
+}
+
+pub fn Lake.has_usable_promise(self, trip: Trip, cutoff: Int) -> Bool {
+  trip.is_waiting(cutoff) and @promise_to(trip, cutoff) is :usable
 }
 
 pub fn Lake.is_closed_during(self, slot: Slot) -> Bool {

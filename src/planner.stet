@@ -40,9 +40,10 @@ pub fn replan(lake: Lake, trips: [Trip], cutoff: Int, now: Int) -> Draft {
   if waiting.all(index => start.entries[index].slot is not none) { return start }
 
   planned = put_missed_holds_first(arrange(start, waiting))
-  lost =
-    waiting.filter(index => planned.entries[index].slot is none and planned.is_missed_hold(index))
-  missed = waiting.filter(index => not lake.is_closed_during(trips[index].slot))
+  lost = waiting.filter(
+    index => planned.entries[index].slot is none and is_protected_hold(planned, index)
+  )
+  missed = waiting.filter(index => start.promise_to(index) is not :hit)
   if lost.is_empty() or missed == waiting { return planned }
 
   // Other trips may have given way to those that the storm hit, into the only time that was left
@@ -53,6 +54,13 @@ pub fn replan(lake: Lake, trips: [Trip], cutoff: Int, now: Int) -> Draft {
   put_missed_holds_first(arrange(unhindered, waiting))
 }
 
+// A trip on hold comes before those that the storm hit if the storm missed it, and it can still be
+// briefed for its promised slot. That's so even if the slot now runs past dusk.
+fn is_protected_hold(draft: Draft, index: Size) -> Bool {
+  draft.entries[index].trip.status is :on_hold
+    and draft.promise_to(index) is :usable | :outside_hours
+}
+
 // Plans these `waiting` trips, some of which have no place yet. Trips that aren't listed stay as
 // they are.
 fn arrange(start: Draft, waiting: [Size]) -> Draft {
@@ -60,14 +68,14 @@ fn arrange(start: Draft, waiting: [Size]) -> Draft {
   claim result.builds_on(start)
   claim every index in waiting { index < result.entries.size and result.has_best_slot(index) }
 
-  displaced = waiting.filter(index => start.entries[index].slot is none)
+  unplaced = waiting.filter(index => start.entries[index].slot is none)
 
   // Trips that still have their slots may be asked to give way too, until their briefing begins.
   anyone = waiting.filter(index => start.entries[index].slot is none or not start.is_briefed(index))
 
   // A tie goes to the first draft, which disturbs the fewest trips and keeps them in order.
   var best = copy start
-  for movable in [displaced, anyone] {
+  for movable in [unplaced, anyone] {
     in_order = movable.sorted_by(index => start.entries[index].trip.booking.terms.launch)
     most_urgent_first = movable.sorted_by(index => start.entries[index].trip.latest_launch())
     for order in [in_order, most_urgent_first] {
@@ -92,10 +100,10 @@ fn put_missed_holds_first(planned: Draft) -> Draft {
 
   var best = copy planned
   loop {
-    var next = best.without_touched()
+    var next = best.without_hit_trips()
     bare = next.slots()
     for index, entry in best.entries {
-      if entry.slot is not none or not best.is_missed_hold(index) { continue }
+      if entry.slot is not none or not is_protected_hold(best, index) { continue }
       next.place(index, entry.trip.booking.terms.min_minutes)
 
       // The dock may be full when its shortest trips would land.

@@ -115,11 +115,13 @@ pub spec fn could_still_go(dock: Dock, trip: Trip, briefing: Int) -> Bool {
   launch <= terms.launch + terms.max_delay and launch + terms.min_minutes < dock.dusk
 }
 
+// It's confirmed, and the lake is open for its slot.
 pub spec fn is_untouched(lake: Lake, trip: Trip) -> Bool {
   trip.status is :confirmed and lake.is_clear(trip.slot.launch, trip.slot.back)
 }
 
-pub spec fn is_missed_hold(lake: Lake, trip: Trip, cutoff: Int) -> Bool {
+// It's on hold, the lake is open for the slot that it was promised, and it can be briefed in time.
+pub spec fn is_usable_hold(lake: Lake, trip: Trip, cutoff: Int) -> Bool {
   trip.status is :on_hold
     and lake.is_clear(trip.slot.launch, trip.slot.back)
     and cutoff <= trip.slot.launch - lake.dock.briefing_minutes
@@ -135,12 +137,12 @@ pub spec fn untouched_plan(lake: Lake, trips: [Trip], cutoff: Int) -> [Slot?] {
   })
 }
 
-// The same, with the trips on hold that the storm missed.
-pub spec fn missed_plan(lake: Lake, trips: [Trip], cutoff: Int) -> [Slot?] {
+// The same, with the trips on hold whose promised slots are usable.
+pub spec fn usable_plan(lake: Lake, trips: [Trip], cutoff: Int) -> [Slot?] {
   trips.map(trip => {
     if trip.launched_before(cutoff)
         or is_untouched(lake, trip)
-        or is_missed_hold(lake, trip, cutoff) {
+        or is_usable_hold(lake, trip, cutoff) {
       some(trip.slot)
     } else {
       none
@@ -148,10 +150,10 @@ pub spec fn missed_plan(lake: Lake, trips: [Trip], cutoff: Int) -> [Slot?] {
   })
 }
 
-// It's on hold and the storm missed it, and only trips that a closure touches could be in its way.
+// It's on hold with a usable slot, and only trips that the storm hit could be in its way.
 pub spec fn has_claim_to_its_time(lake: Lake, trips: [Trip], trip: Trip, cutoff: Int) -> Bool {
-  is_missed_hold(lake, trip, cutoff)
-    and fits_during(lake.dock, missed_plan(lake, trips, cutoff), trip.slot)
+  is_usable_hold(lake, trip, cutoff)
+    and fits_during(lake.dock, usable_plan(lake, trips, cutoff), trip.slot)
 }
 
 // A recalled boat is now at the dock, where it wasn't before, while this slot needs a berth.

@@ -90,7 +90,7 @@ proof fn recall_is_fair(
 proof fn berths_are_left(lake: Lake, trips: [Trip], recalled: [Trip], cutoff: Int, minute: Int) {
   require are_called_in(lake, trips, recalled, cutoff) and 0 <= minute < end_of_work
   require berths_used(lake.dock, plan_of(trips), minute) <= lake.dock.berths
-  require berths_used(lake.dock, missed_plan(lake, recalled, cutoff), minute) <= lake.dock.berths
+  require berths_used(lake.dock, usable_plan(lake, recalled, cutoff), minute) <= lake.dock.berths
     or every index, trip in recalled {
       not has_berth(lake.dock, trip.slot, minute) or has_berth(lake.dock, trips[index].slot, minute)
     }
@@ -100,6 +100,6 @@ proof fn berths_are_left(lake: Lake, trips: [Trip], recalled: [Trip], cutoff: In
   part_uses_less(
     lake.dock,
     untouched_plan(lake, recalled, cutoff),
-    missed_plan(lake, recalled, cutoff),
+    usable_plan(lake, recalled, cutoff),
   )
 }

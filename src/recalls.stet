@@ -10,7 +10,7 @@ import ./dock { Dock, Slot }
 import ./lake { Lake }
 import ./landings { Landing, save_minimums, times_of }
 import ./reasons {
-  clears_as_soon, is_brought_home, is_fair_recall, is_full, makes_room_freely, missed_plan,
+  clears_as_soon, is_brought_home, is_fair_recall, is_full, makes_room_freely, usable_plan,
   untouched_plan,
 }
 import ./traffic { Traffic }
@@ -107,7 +107,7 @@ pub spec fn recalls_fairly(
 }
 
 // Returns whether some boat, as it's `recalled`, is at the dock sooner than it was going to be,
-// when the trips that the storm missed need the berths.
+// when trips whose promised slots are usable need the berths.
 pub fn takes_a_berth(lake: Lake, trips: [Trip], recalled: [Trip], cutoff: Int) -> Bool {
   proved require are_called_in(lake, trips, recalled, cutoff) and fits(lake.dock, plan_of(trips))
   claim result or fits(lake.dock, untouched_plan(lake, recalled, cutoff))
@@ -115,9 +115,9 @@ pub fn takes_a_berth(lake: Lake, trips: [Trip], recalled: [Trip], cutoff: Int) -
   var traffic = Traffic(lake.dock)
   for index, trip in recalled {
     invariant traffic.dock == lake.dock
-      and traffic.counts(missed_plan(lake, recalled[..index], cutoff))
+      and traffic.counts(usable_plan(lake, recalled[..index], cutoff))
 
-    if trip.launched_before(cutoff) or lake.lets_go_as_promised(trip, cutoff) {
+    if trip.launched_before(cutoff) or lake.has_usable_promise(trip, cutoff) {
       traffic.add(trip.slot)
     }
   }
@@ -128,12 +128,12 @@ pub fn takes_a_berth(lake: Lake, trips: [Trip], recalled: [Trip], cutoff: Int) -
     any minute in trip.slot.back..until { free[minute] < 0 }
   }
 
-  prove traffic.counts(missed_plan(lake, recalled, cutoff))
+  prove traffic.counts(usable_plan(lake, recalled, cutoff))
   prove takes or every index, trip in recalled {
     every minute in 0..end_of_work {
       not has_berth(lake.dock, trip.slot, minute)
         or has_berth(lake.dock, trips[index].slot, minute)
-        or berths_used(lake.dock, missed_plan(lake, recalled, cutoff), minute) <= lake.dock.berths
+        or berths_used(lake.dock, usable_plan(lake, recalled, cutoff), minute) <= lake.dock.berths
     }
   }
 

@@ -31,11 +31,11 @@ pub fn spare_trips(trips: [Trip], plain: Draft) -> Draft {
     invariant is_drafted_from(trips, plain, best) and costs_nothing(trips, plain, best)
 
     var room = Room(trips, first, best)
-    gave_way = displaced(best).filter(index => best.entries[index].slot is not none)
+    gave_way = broken_promises(best).filter(index => best.entries[index].slot is not none)
     for lost in lost_trips(best) { room.spare(best, lost, gave_way) }
 
     recalled = recalls.retime(lake, trips, first, room.backs(), cutoff) else return best
-    var next = best.with_promises_kept(recalled, room.kept) else return best
+    var next = best.with_slots_restored(recalled, room.restored) else return best
     next.use_up_gaps(next.waiting())
     prove next.trips() == recalled
     if next.slots() == best.slots() { return next }
@@ -59,32 +59,32 @@ pub spec fn costs_nothing(trips: [Trip], plain: Draft, draft: Draft) -> Bool {
     }
 }
 
-// Lists the trips that the storm missed, but that don't have the slot that they were promised.
+// Lists the trips whose promised slots are usable, but that have another slot or none.
 // Parties that are being briefed come first, and then whoever booked first.
-fn displaced(draft: Draft) -> List<Size> {
+fn broken_promises(draft: Draft) -> List<Size> {
   List
     .filled_by(draft.entries.size, index => Size(index))
     .filter(index => draft.entries[index].slot != draft.entries[index].trip.slot)
-    .filter(index => draft.can_go_as_promised(index))
+    .filter(index => draft.has_usable_promise(index))
     .sorted_by(index => not draft.is_briefed(index))
 }
 
 fn lost_trips(draft: Draft) -> List<Size> {
-  displaced(draft).filter(index => draft.entries[index].slot is none)
+  broken_promises(draft).filter(index => draft.entries[index].slot is none)
 }
 
 // A boat that could land at another time. Its `landing` is the one that it has in the plain plan.
 data Boat { index: Size, landing: Landing }
 
 // The boats that could make room, and the traffic that they have to land among. That includes the
-// trips in `kept`, in the slots that they were promised.
+// trips in `restored`, in the slots that they were promised.
 type Room {
   lake: Lake,
   cutoff: Int,
   boats: List<Boat>,  // from the last to land to the first
   others: Traffic,
   plain_backs: List<Minute>,
-  kept: List<Size> = [],
+  restored: List<Size> = [],
 }
 
 fn Room.new(trips: [Trip], first: [Trip], draft: Draft) -> Room {
@@ -108,17 +108,17 @@ fn Room.new(trips: [Trip], first: [Trip], draft: Draft) -> Room {
 // some of its time, they may make room for that one to go back too.
 fn Room.spare(edit self, draft: Draft, lost: Size, gave_way: [Size]) {
   if @others.has_room_for(draft.entries[lost].trip.slot) {
-    _ = @keep_promises(draft, [lost])
+    _ = @restore(draft, [lost])
     return
   }
 
   for other in gave_way {
-    if not @kept.has(other) and @keep_promises(draft, [other, lost]) { return }
+    if not @restored.has(other) and @restore(draft, [other, lost]) { return }
   }
 }
 
 // Puts these trips in the slots that they were promised, unless there's no room for all of them.
-fn Room.keep_promises(edit self, draft: Draft, indexes: [Size]) -> Bool {
+fn Room.restore(edit self, draft: Draft, indexes: [Size]) -> Bool {
   var others = copy @others
   for index in indexes {
     entry = draft.entries[index]
@@ -129,7 +129,7 @@ fn Room.keep_promises(edit self, draft: Draft, indexes: [Size]) -> Bool {
 
   if @arrivals(others).latest_times(@limits(others)) is none { return false }
   @others = others
-  @kept.extend(indexes)
+  @restored.extend(indexes)
   true
 }
 

@@ -124,11 +124,11 @@ pub fn Trip.recall(edit self, closes: Minute, back: Minute) {
   proved require @sails() and @slot.launch < back <= @slot.back
 
   had = min(@provided, min(closes, back) - @slot.launch)
-  kept = if had >= @booking.terms.min_minutes { had } else { 0 }
+  counted = if had >= @booking.terms.min_minutes { had } else { 0 }
   @status = :recalled
   @slot = Slot { launch: @slot.launch, back }
-  @credited += @provided - kept
-  @provided = kept
+  @credited += @provided - counted
+  @provided = counted
 }
 
 pub fn Trip.cancel(edit self) {
