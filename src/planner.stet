@@ -2,6 +2,8 @@
 //
 // It's a heuristic, which drafts the day in a few ways and keeps the fairest. Nothing here decides
 // whether a slot is allowed, since a Draft takes no other kind.
+part planner_holds
+
 import ./capacity { fits, fits_during, launched_in, plan_of }
 import ./draft { Draft, keeps_held_slot, keeps_usable_slot }
 import ./fleet
@@ -38,27 +40,7 @@ pub fn replan(lake: Lake, trips: [Trip], cutoff: Int, now: Int) -> Draft {
   start = Draft(lake, trips, cutoff, now)
   waiting = start.waiting()
   if waiting.all(index => start.entries[index].slot is not none) { return start }
-
-  planned = put_missed_holds_first(arrange(start, waiting))
-  lost = waiting.filter(
-    index => planned.entries[index].slot is none and is_protected_hold(planned, index)
-  )
-  missed = waiting.filter(index => start.promise_to(index) is not :hit)
-  if lost.is_empty() or missed == waiting { return planned }
-
-  // Other trips may have given way to those that the storm hit, into the only time that was left
-  // for a hold that it missed. If so, the trips that it missed get their places first. They can
-  // then still give way, but can't lose those.
-  unhindered = arrange(start, missed)
-  if lost.all(index => unhindered.entries[index].slot is none) { return planned }
-  put_missed_holds_first(arrange(unhindered, waiting))
-}
-
-// A trip on hold comes before those that the storm hit if the storm missed it, and it can still be
-// briefed for its promised slot. That's so even if the slot now runs past dusk.
-fn is_protected_hold(draft: Draft, index: Size) -> Bool {
-  draft.entries[index].trip.status is :on_hold
-    and draft.promise_to(index) is :usable | :outside_hours
+  arrange_with_holds_first(start, waiting)
 }
 
 // Plans these `waiting` trips, some of which have no place yet. Trips that aren't listed stay as
@@ -87,37 +69,6 @@ fn arrange(start: Draft, waiting: [Size]) -> Draft {
   // On a crowded day, the searches may have run out just after a move made room for another trip.
   best.use_up_gaps(waiting)
   best
-}
-
-// A trip on hold that the storm missed may have found its promised time taken or past dusk, and so
-// have been planned like any other. If that left it without a place, it takes one from the trips
-// that a closure touches. This ends, since each round but the last finds a place for another such
-// trip.
-fn put_missed_holds_first(planned: Draft) -> Draft {
-  proved require every index in 0..planned.entries.size { planned.has_best_slot(index) }
-  claim result.spares_missed_trips(planned)
-  claim every index in 0..result.entries.size { result.has_best_slot(index) }
-
-  var best = copy planned
-  loop {
-    var next = best.without_hit_trips()
-    bare = next.slots()
-    for index, entry in best.entries {
-      if entry.slot is not none or not is_protected_hold(best, index) { continue }
-      next.place(index, entry.trip.booking.terms.min_minutes)
-
-      // The dock may be full when its shortest trips would land.
-      if next.entries[index].slot is none { next.place(index, entry.trip.provided) }
-    }
-
-    if next.slots() == bare { return best }
-    for index, entry in best.entries {
-      if entry.slot is some(slot) { next.try_slot(index, slot) }
-    }
-
-    next.use_up_gaps(next.waiting())
-    best = next
-  }
 }
 
 // Drafts the day by moving only the trips in `order`, which take turns in that order.
