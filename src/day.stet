@@ -10,8 +10,8 @@ import ./lake { Closure, Lake }
 import ./offer { Offer }
 import ./planner
 import ./reasons {
-  could_still_go, is_brought_home, is_closed_sooner, is_fair_replan, keeps_untouched_trips,
-  leaves_no_boat_out, untouched_plan,
+  could_still_go, is_brought_home, is_fair_replan, keeps_untouched_trips, leaves_no_boat_out,
+  untouched_plan,
 }
 import ./recalls
 import ./sparing
@@ -341,7 +341,7 @@ pub fn Day.close(edit self, from: Minute, until: Minute?, now: Int) {
       and is_fair_replan(
         @lake,
         old @trips,
-        (old self).first_recall(@lake, old_cutoff),
+        recalls.first_recall(old @lake, @lake, old @trips, old_cutoff),
         @trips,
         old_cutoff,
       )
@@ -383,7 +383,7 @@ pub fn Day.reopen(edit self, closure: Size, until: Minute?, now: Int) {
       and is_fair_replan(
         @lake,
         old @trips,
-        (old self).first_recall(@lake, old_cutoff),
+        recalls.first_recall(old @lake, @lake, old @trips, old_cutoff),
         @trips,
         old_cutoff,
       )
@@ -448,43 +448,6 @@ pub fn Day.expire_holds(edit self, now: Int) {
   }
 }
 
-// Returns the trips with the boats that this lake's closures catch called in, before any makes
-// room. Boats get a waiting trip's berth only when the lake closes sooner for one of them.
-// Otherwise they have all been recalled already, and keep those landings if new ones would take
-// such a berth.
-pub fn Day.first_recall(self, lake: Lake, cutoff: Int) -> List<Trip> {
-  proved require lake.dock == @lake.dock and every trip in @trips {
-    if trip.launched_before(cutoff) { lake.allows_launch(trip) }
-  }
-
-  claim recalls.are_called_in(lake, @trips, result, cutoff)
-    and recalls.recalls_fairly(lake, @trips, result, result, cutoff)
-    and fits(lake.dock, launched_in(result, cutoff))
-  claim is_closed_sooner(@lake, lake, @trips, cutoff)
-    or fits(lake.dock, untouched_plan(lake, result, cutoff))
-
-  proof part_uses_less(lake.dock, launched_in(@trips, cutoff), plan_of(@trips))
-  proof part_uses_less(lake.dock, untouched_plan(lake, @trips, cutoff), plan_of(@trips))
-  recalled = recalls.recall_boats(lake, @trips, cutoff)
-  is_sooner =
-    @trips.any(trip => trip.launched_before(cutoff) and lake.closes_sooner_than(@lake, trip.slot))
-  prove every trip in @trips {
-    if trip.launched_before(cutoff) and lake.closes_sooner_than(@lake, trip.slot) {
-      back = (lake.closes_during(trip.slot) else 0) + 1
-      trip.slot.launch <= back <= trip.slot.back
-        and @lake.is_clear(trip.slot.launch, back)
-        and not lake.is_clear(trip.slot.launch, back)
-    }
-  }
-
-  prove not is_sooner or is_closed_sooner(@lake, lake, @trips, cutoff)
-  if is_sooner or not recalls.takes_a_berth(lake, @trips, recalled, cutoff) {
-    recalled
-  } else {
-    @trips
-  }
-}
-
 // Recalls the boats and replans the waiting trips for these closures.
 fn Day.rebuild(edit self, take lake: Lake, cutoff: Int, now: Int) {
   proved require now <= cutoff
@@ -494,7 +457,13 @@ fn Day.rebuild(edit self, take lake: Lake, cutoff: Int, now: Int) {
 
   proved require lake.dock == @lake.dock
   claim @lake == old lake and @offers.is_empty()
-  claim is_fair_replan(@lake, old @trips, (old self).first_recall(@lake, cutoff), @trips, cutoff)
+  claim is_fair_replan(
+    @lake,
+    old @trips,
+    recalls.first_recall(old @lake, @lake, old @trips, cutoff),
+    @trips,
+    cutoff,
+  )
   claim keeps_untouched_trips(old @lake, @lake, old @trips, @trips, cutoff)
   claim fleet.briefed_keep_boats(@lake.dock, old @trips, @trips, now)
   claim every index, was in old @trips {
@@ -507,7 +476,7 @@ fn Day.rebuild(edit self, take lake: Lake, cutoff: Int, now: Int) {
   // had begun by then still count as begun.
   latest_now = max(now, cutoff - 1)
 
-  first = @first_recall(lake, cutoff)
+  first = recalls.first_recall(@lake, lake, @trips, cutoff)
   plain = planner.replan(lake, first, cutoff, latest_now)
   prove plain.trips() == first
   draft = sparing.spare_trips(@trips, plain)

@@ -4,6 +4,7 @@ import random { Rng }
 import ./day { Day }
 import ./dock { Dock, Slot }
 import ./lake { Lake }
+import ./recalls
 import ./samples { booking_for, cutoff_at, yesterday }
 import ./trip { Terms, Trip }
 
@@ -158,7 +159,7 @@ fn check_recalls(before: Day, after: Day, cutoff: Int) {
 
   // A landing changes only to save a minimum, and never at the cost of another. After that it may
   // change to spare a trip, which spared_trips.tests checks.
-  traded = before.first_recall(after.lake, cutoff)
+  traded = recalls.first_recall(before.lake, after.lake, before.trips, cutoff)
     .filter(trip => trip.sails() and trip.slot.launch < cutoff)
     .map(trip => Int(trip.slot.back))
   expect traded == plain or storm.count_short(traded) < storm.count_short(plain)

@@ -10,14 +10,48 @@ import ./dock { Dock, Slot }
 import ./lake { Lake }
 import ./landings { Landing, save_minimums, times_of }
 import ./reasons {
-  clears_as_soon, is_brought_home, is_fair_recall, is_full, makes_room_freely, usable_plan,
-  untouched_plan,
+  clears_as_soon, is_brought_home, is_closed_sooner, is_fair_recall, is_full, makes_room_freely,
+  usable_plan, untouched_plan,
 }
 import ./traffic { Traffic }
 import ./trip { Trip }
 
+// Returns the trips with the boats that this lake's closures catch called in, before any makes
+// room. Boats get a waiting trip's berth only when the lake closes sooner for one of them than it
+// did `earlier`. Otherwise they have all been recalled already, and keep those landings if new ones
+// would take such a berth.
+pub fn first_recall(earlier: Lake, lake: Lake, trips: [Trip], cutoff: Int) -> List<Trip> {
+  proved require lake.dock == earlier.dock and fits(lake.dock, plan_of(trips))
+  proved require every trip in trips {
+    if trip.launched_before(cutoff) { lake.allows_launch(trip) }
+  }
+
+  claim are_called_in(lake, trips, result, cutoff)
+    and recalls_fairly(lake, trips, result, result, cutoff)
+    and fits(lake.dock, launched_in(result, cutoff))
+  claim is_closed_sooner(earlier, lake, trips, cutoff)
+    or fits(lake.dock, untouched_plan(lake, result, cutoff))
+
+  proof part_uses_less(lake.dock, launched_in(trips, cutoff), plan_of(trips))
+  proof part_uses_less(lake.dock, untouched_plan(lake, trips, cutoff), plan_of(trips))
+  recalled = recall_boats(lake, trips, cutoff)
+  is_sooner =
+    trips.any(trip => trip.launched_before(cutoff) and lake.closes_sooner_than(earlier, trip.slot))
+  prove every trip in trips {
+    if trip.launched_before(cutoff) and lake.closes_sooner_than(earlier, trip.slot) {
+      back = (lake.closes_during(trip.slot) else 0) + 1
+      trip.slot.launch <= back <= trip.slot.back
+        and earlier.is_clear(trip.slot.launch, back)
+        and not lake.is_clear(trip.slot.launch, back)
+    }
+  }
+
+  prove not is_sooner or is_closed_sooner(earlier, lake, trips, cutoff)
+  if is_sooner or not takes_a_berth(lake, trips, recalled, cutoff) { recalled } else { copy trips }
+}
+
 // A customer's time stops when the lake closes, so it costs nothing to be in a later wave.
-pub fn recall_boats(lake: Lake, trips: [Trip], cutoff: Int) -> List<Trip> {
+fn recall_boats(lake: Lake, trips: [Trip], cutoff: Int) -> List<Trip> {
   proved require every trip in trips {
     if trip.launched_before(cutoff) { lake.allows_launch(trip) }
   }
@@ -108,7 +142,7 @@ pub spec fn recalls_fairly(
 
 // Returns whether some boat, as it's `recalled`, is at the dock sooner than it was going to be,
 // when trips whose promised slots are usable need the berths.
-pub fn takes_a_berth(lake: Lake, trips: [Trip], recalled: [Trip], cutoff: Int) -> Bool {
+fn takes_a_berth(lake: Lake, trips: [Trip], recalled: [Trip], cutoff: Int) -> Bool {
   proved require are_called_in(lake, trips, recalled, cutoff) and fits(lake.dock, plan_of(trips))
   claim result or fits(lake.dock, untouched_plan(lake, recalled, cutoff))
 

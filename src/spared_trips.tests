@@ -6,6 +6,7 @@ import ./day { Day }
 import ./dock { Dock, Slot }
 import ./lake { Lake }
 import ./planner
+import ./recalls
 import ./samples { booking_for, cutoff_at, yesterday }
 import ./trip { Terms, Trip }
 
@@ -28,7 +29,8 @@ fn Storm.new(before: Day, lake: Lake, now: Int) -> Storm {
       or (trip.status is :recalled and trip.slot.back > cutoff)
   })
 
-  plain = planner.replan(lake, before.first_recall(lake, cutoff), cutoff, now).to_trips()
+  first = recalls.first_recall(before.lake, lake, before.trips, cutoff)
+  plain = planner.replan(lake, first, cutoff, now).to_trips()
   Storm { lake, cutoff, before: before.trips, plain, caught }
 }
 

@@ -5,6 +5,7 @@ import ./day { Day }
 import ./dock { Dock, Slot }
 import ./lake { Lake }
 import ./planner
+import ./recalls
 import ./samples { booking_for, cutoff_at }
 import ./trip { Terms, Trip }
 import ./audit
@@ -138,7 +139,8 @@ fn check_bystanders(before: Day, after: Day) {
 // Returns the trips as they would be if no recalled boat made room.
 fn plain_plan(before: Day, after: Day, now: Int) -> List<Trip> {
   cutoff = cutoff_at(before, now)
-  planner.replan(after.lake, before.first_recall(after.lake, cutoff), cutoff, now).to_trips()
+  first = recalls.first_recall(before.lake, after.lake, before.trips, cutoff)
+  planner.replan(after.lake, first, cutoff, now).to_trips()
 }
 
 // A trip on hold that the storm missed is left without a place only if it would have none even
@@ -162,7 +164,8 @@ fn check_holds(before: Day, after: Day, now: Int) {
   })
 
   if lost.is_empty() { return }
-  var never_booked = before.first_recall(lake, cutoff), plain = plain_plan(before, after, now)
+  var never_booked = recalls.first_recall(before.lake, lake, before.trips, cutoff)
+  var plain = plain_plan(before, after, now)
   for index in touched {
     never_booked[index].cancel()
     plain[index].cancel()
