@@ -333,26 +333,9 @@ pub fn Day.close(edit self, from: Minute, until: Minute?, now: Int) {
   // **A closure is refused only if it would end before it begins, or the day is over.**
   claim fails
     == (old_cutoff >= @lake.dock.dusk or (until is some(end) and end <= max(from, old_cutoff)))
-  claim @lake.dock == old @lake.dock and @trips.size == old @trips.size
-  claim if succeeds { @offers.is_empty() }
-  claim fleet.briefed_keep_boats(@lake.dock, old @trips, @trips, now)
+  claim if succeeds { @is_rebuilt(old self, old_cutoff, now) } else { self == old self }
   claim if succeeds {
     @lake.closures == old @lake.closures + [Closure { from: max(from, old_cutoff), until }]
-      and is_fair_replan(
-        @lake,
-        old @trips,
-        recalls.first_recall(old @lake, @lake, old @trips, old_cutoff),
-        @trips,
-        old_cutoff,
-      )
-  }
-
-  // **No boat is forgotten on the water.**
-  claim if succeeds { leaves_no_boat_out(@lake, old @trips, @trips, now) }
-
-  // **Only worse news for a boat that's out can cost a trip that the storm misses.**
-  claim if succeeds {
-    keeps_untouched_trips(old @lake, @lake, old @trips, @trips, old_cutoff)
   }
 
   cutoff = @cutoff(now)
@@ -372,26 +355,12 @@ pub fn Day.reopen(edit self, closure: Size, until: Minute?, now: Int) {
   spec old_cutoff = (old self).cutoff(now)
   spec was = (old @lake.closures)[closure]
   claim fails == (old_cutoff >= @lake.dock.dusk or (was.until is some(end) and end < old_cutoff))
-  claim @lake.dock == old @lake.dock and @trips.size == old @trips.size
-  claim if succeeds { @offers.is_empty() }
-  claim fleet.briefed_keep_boats(@lake.dock, old @trips, @trips, now)
+  claim if succeeds { @is_rebuilt(old self, old_cutoff, now) } else { self == old self }
   claim if succeeds {
     @lake.closures == (old @lake.closures).with_item_at(closure, Closure {
       from: was.from,
       until: if until is some(end) { some(max(end, max(was.from, old_cutoff))) } else { none },
     })
-      and is_fair_replan(
-        @lake,
-        old @trips,
-        recalls.first_recall(old @lake, @lake, old @trips, old_cutoff),
-        @trips,
-        old_cutoff,
-      )
-  }
-
-  claim if succeeds { leaves_no_boat_out(@lake, old @trips, @trips, now) }
-  claim if succeeds {
-    keeps_untouched_trips(old @lake, @lake, old @trips, @trips, old_cutoff)
   }
 
   cutoff = @cutoff(now)
@@ -403,6 +372,20 @@ pub fn Day.reopen(edit self, closure: Size, until: Minute?, now: Int) {
   from = lake.closures[closure].from
   lake.closures[closure] = Closure { from, until: until.map(end => max(end, max(from, cutoff))) }
   @rebuild(lake, cutoff, now)
+}
+
+// What every change to the closures does to the `earlier` day.
+spec fn Day.is_rebuilt(self, earlier: Day, cutoff: Int, now: Int) -> Bool {
+  first = recalls.first_recall(earlier.lake, @lake, earlier.trips, cutoff)
+  @lake.dock == earlier.lake.dock
+    and @trips.size == earlier.trips.size
+    and @offers.is_empty()
+    and fleet.briefed_keep_boats(@lake.dock, earlier.trips, @trips, now)
+    and is_fair_replan(@lake, earlier.trips, first, @trips, cutoff)
+    // **No boat is forgotten on the water.**
+    and leaves_no_boat_out(@lake, earlier.trips, @trips, now)
+    // **Only worse news for a boat that's out can cost a trip that the storm misses.**
+    and keeps_untouched_trips(earlier.lake, @lake, earlier.trips, @trips, cutoff)
 }
 
 // Returns the first minute that a closure can still change. That's the clock's, unless a boat has

@@ -22,6 +22,7 @@ import ./trip { Trip }
 // would take such a berth.
 pub fn first_recall(earlier: Lake, lake: Lake, trips: [Trip], cutoff: Int) -> List<Trip> {
   proved require lake.dock == earlier.dock and fits(lake.dock, plan_of(trips))
+  proved require every trip in trips { earlier.suits(trip) }
   proved require every trip in trips {
     if trip.launched_before(cutoff) { lake.allows_launch(trip) }
   }
