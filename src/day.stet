@@ -67,7 +67,7 @@ pub type Refusal =
   | no_boat
   | dock_busy
   | too_many_trips
-  | has_bookings
+  | fixed_setting_changed  // Only `boats` and `dusk` can change once a day has bookings.
   | dusk_too_early(earliest: Minute)
   | too_few_boats(fewest: Int)
   | lake_closed
@@ -114,7 +114,7 @@ fn Day.correct(edit self, dock: Dock, now: Int) {
     or fleet.briefed_keep_boats(@lake.dock, old @trips, @trips, now)
 
   if dock != (Dock { ..@lake.dock, boats: dock.boats, dusk: dock.dusk }) {
-    fail Refusal.has_bookings
+    fail Refusal.fixed_setting_changed
   }
 
   if now >= min(@lake.dock.dusk, dock.dusk) { fail Refusal.too_late }

@@ -62,7 +62,7 @@ test "only the fleet and dusk can change under a booking" {
     Dock { ..fewer, service_minutes: 14 },
     Dock { ..fewer, recall_minutes: 9 },
   )
-  expect day.change_dock(other, each(yesterday, at("18:00"))) fails :has_bookings
+  expect day.change_dock(other, each(yesterday, at("18:00"))) fails :fixed_setting_changed
   day.change_dock(Dock { ..fewer, dusk: at("19:00") }, yesterday)
 }
 

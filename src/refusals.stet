@@ -13,7 +13,7 @@ fn code_of(refusal: Refusal) -> error.Sentence {
     :no_boat => "no_boat"
     :dock_busy => "dock_busy"
     :too_many_trips => "too_many_trips"
-    :has_bookings | :dusk_too_early(_) | :too_few_boats(_) => "has_bookings"
+    :fixed_setting_changed | :dusk_too_early(_) | :too_few_boats(_) => "has_bookings"
     :lake_closed => "lake_closed"
     :ends_too_soon => "ends_too_soon"
     :no_offer => "no_offer"
@@ -28,7 +28,7 @@ fn explain(refusal: Refusal) -> error.Sentence {
     :no_boat => "no boat is free for that long"
     :dock_busy => "the dock is full when that trip would be briefed or land"
     :too_many_trips => "the day, or this customer, has too many bookings"
-    :has_bookings => "only boats and dusk can be changed once a day has bookings"
+    :fixed_setting_changed => "only boats and dusk can be changed once a day has bookings"
     :dusk_too_early(earliest) => {
       (hour, minute) = (earliest / 60, earliest % 60)  // A Sentence can't hold a ClockTime.
       "dusk can be no earlier than {hour / 10}{hour % 10}:{minute / 10}{minute % 10}"
