@@ -1,5 +1,3 @@
-import ./day { Day, max_trips }
-import ./dock { Dock }
 import ./samples { at, booked_day, described, narrow_dock, offer_to, outcomes }
 import ./samples { sample_booking, sample_dock, yesterday }
 
@@ -101,4 +99,30 @@ test "an offer keeps a boat in the fleet, until it lapses" {
   day.book(sample_booking("bob", "14:00", 30), at("08:00"))
   expect day.change_dock(narrow_dock(1), at("12:29")) fails :too_few_boats(2)
   day.change_dock(narrow_dock(1), at("12:30"))
+}
+
+test "a trip is owed time if a storm cancels it or its hold expires, but not if its customer does" {
+  var day = booked_day(sample_dock(4, berths: 4), [
+    sample_booking("ann", "12:00", 60),
+    sample_booking("bo", "12:00", 60, max_delay: 60),
+    sample_booking("cy", "12:00", 60, max_delay: 60),
+    sample_booking("di", "12:00", 60),
+  ])
+  day.cancel(3, at("11:00"))
+  day.close(0, none, at("11:55"))
+  for index in [0, 2] { day.cancel(index, at("12:00")) }
+  expect owed_at(day, "12:00") == ["ann"]
+
+  day.expire_holds(at("12:51"))
+  expect owed_at(day, "12:51") == ["ann", "bo"]
+}
+
+test "a trip that sails is owed the minutes that it lost once it has left" {
+  var day = booked_day(sample_dock(3), [
+    sample_booking("ann", "10:00", 180, min_minutes: 60),
+    sample_booking("bo", "11:15", 60, min_minutes: 30),
+    sample_booking("cy", "10:00", 30),
+  ])
+  day.close(at("12:00"), at("14:00"), at("11:00"))
+  expect owed_at(day, "11:14") == ["ann"] and owed_at(day, "11:15") == ["ann", "bo"]
 }

@@ -1,7 +1,7 @@
 // The lemmas that join the recall's and the planner's claims into one about a whole rebuild.
 part of day
 
-import ./capacity { fits_during }
+import ./capacity { fits_during, part_uses_less, plan_of }
 import ./reasons {
   has_claim_to_its_time, is_fair_move, is_untouched, lost_berth_to_recall, makes_room_freely,
   out_after, untouched_plan,
