@@ -10,9 +10,18 @@ import server/two_worlds
 import ./clock
 
 const today = "/days/2027-03-01"
+const tomorrow = "/days/2027-03-02"
 const manager_settings: [Str; 2] = ["MANAGER_NAME=meg", "MANAGER_PASSWORD=meg password"]
 
 fn with_server(scene: fn()) { scenarios.run(main, settings: manager_settings, scene) }
+
+// Runs a scene that begins just after this hour of the same day.
+fn with_server_at(hour: Int, scene: fn()) {
+  with_server(() => {
+    move_clock(1h * (hour - 9))
+    scene()
+  })
+}
 
 fn sign_up(name: Str) -> TestClient {
   as_user(name).with_login(anonymous().post("/join", "name={name}&password={name}+password", :form))
@@ -23,15 +32,41 @@ fn log_in(name: Str) -> TestClient {
     .with_login(anonymous().post("/login", "name={name}&password={name}+password", :form))
 }
 
-// Sets up today, and returns the manager.
-fn open_dock(boats: Int) -> TestClient {
+// The body that sets up or corrects a day. Whatever it leaves out gets the server's default.
+fn settings_for(boats: Int = 1, dusk: Str = "20:00", berths: Int? = none) -> Text {
+  var body = json.object().put("opens", "09:00").put("dusk", dusk).put("boats", boats)
+  if berths is some(count) { body = body.put("berths", count) }
+  body.finish()
+}
+
+// Sets up a day, and returns the manager.
+fn open_day(
+  boats: Int = 1,
+  dusk: Str = "20:00",
+  berths: Int? = none,
+  day: Str = today,
+) -> TestClient {
   meg = log_in("meg")
-  setup = json.object().put("opens", "09:00").put("dusk", "18:00").put("boats", boats)
-  expect meg.put(today, setup.finish()).status() == 200
+  expect meg.put(day, settings_for(boats, dusk, berths)).status() == 200
   meg
 }
 
-fn book(customer: TestClient, body: Str) -> Reply { customer.post("{today}/trips", body) }
+// A term that isn't given is left out of the request.
+fn book(
+  customer: TestClient,
+  launch: Str,
+  minutes: Int,
+  max_delay: Int? = none,
+  min_minutes: Int? = none,
+  use_credit: Int? = none,
+  day: Str = today,
+) -> Reply {
+  var body = json.object().put("launch", launch).put("minutes", minutes)
+  if max_delay is some(most) { body = body.put("max_delay", most) }
+  if min_minutes is some(least) { body = body.put("min_minutes", least) }
+  if use_credit is some(spent) { body = body.put("use_credit", spent) }
+  customer.post("{day}/trips", body.finish())
+}
 
 test "a manager sets up a day, which anyone can see after a crash" with scenarios {
   with_server(() => {
@@ -58,25 +93,25 @@ test "a day that makes no sense is refused" with scenarios {
 
 test "a customer books a free time, and only they see the trip" with scenarios {
   with_server(() => {
-    _ = open_dock(1)
+    _ = open_day()
     (ann, bo) = (sign_up("ann"), sign_up("bo"))
-    expect book(ann, `{"launch":"10:00","minutes":60,"min_minutes":61}`).status() == 400
-    id = book(ann, `{"launch":"10:00","minutes":60,"max_delay":30}`).text_at("id")
+    expect book(ann, "10:00", 60, min_minutes: 61).status() == 400
+    id = book(ann, "10:00", 60, max_delay: 30).text_at("id")
 
     expect ann.get("/trips/{id}").text_at("back") == "11:00"
     expect ann.get("/trips").int_at("trips.0.booked.min_minutes") == 60
     expect bo.get("/trips/{id}").status() == 404 and bo.get("/trips").int_at("trips.size") == 0
-    expect book(bo, `{"launch":"11:00","minutes":60}`).text_at("error") == "no_boat"
+    expect book(bo, "11:00", 60).text_at("error") == "no_boat"
     expect bo.get("{today}/launches?minutes=60").text_at("launches.0") == "11:30"
   })
 }
 
 test "when three customers race for the last boat, one gets it" with scenarios {
   with_server(() => {
-    _ = open_dock(1)
+    _ = open_day()
     customers = ["ann", "bo", "cy"].map(name => sign_up(name))
     statuses = simulate(only: [], () => tasks.map_index(3, i => {
-      book(customers[i], `{"launch":"10:00","minutes":60}`).status()
+      book(customers[i], "10:00", 60).status()
     }))
 
     expect statuses.sorted() == [201, 409, 409]
@@ -86,9 +121,9 @@ test "when three customers race for the last boat, one gets it" with scenarios {
 test "times are the lake's own" with scenarios {
   settings: List<Str> = [manager_settings[0], manager_settings[1], "LAKE_ZONE=Europe/Berlin"]
   scenarios.run(main, settings: settings, () => {
-    meg = open_dock(1)
-    expect book(meg, `{"launch":"10:05","minutes":60}`).text_at("error") == "too_late"
-    expect book(meg, `{"launch":"10:15","minutes":60}`).status() == 201
+    meg = open_day()
+    expect book(meg, "10:05", 60).text_at("error") == "too_late"
+    expect book(meg, "10:15", 60).status() == 201
 
     // Summer time begins at 02:00 on this day.
     expect meg.put("/days/2027-03-28", `{"opens":"01:00","dusk":"18:00","boats":1}`).status() == 400
@@ -99,15 +134,15 @@ test "times are the lake's own" with scenarios {
 test "a rain check pays for another trip, once, even if it's spent twice at the same time"
     with scenarios {
   with_server(() => {
-    _ = open_dock(4)
+    _ = open_day(boats: 4)
     ann = sign_up("ann")
-    id = book(ann, `{"launch":"10:00","minutes":60}`).text_at("id")
+    id = book(ann, "10:00", 60).text_at("id")
     expect sign_up("bo").post("/trips/{id}/cancel", "").status() == 404
     expect ann.post("/trips/{id}/cancel", "").int_at("credited_minutes") == 60
-    expect book(ann, `{"launch":"12:00","minutes":30,"use_credit":31}`).status() == 400
+    expect book(ann, "12:00", 30, use_credit: 31).status() == 400
 
     statuses = simulate(only: [], () => tasks.map_index(2, _ => {
-      book(ann, `{"launch":"12:00","minutes":90,"use_credit":45}`).status()
+      book(ann, "12:00", 90, use_credit: 45).status()
     }))
 
     expect statuses.sorted() == [201, 409]
@@ -118,9 +153,9 @@ test "a rain check pays for another trip, once, even if it's spent twice at the 
 
 test "the running order is for dockhands, for as long as the manager says" with scenarios {
   with_server(() => {
-    meg = open_dock(1)
+    meg = open_day()
     (ann, dan) = (sign_up("ann"), sign_up("dan"))
-    expect book(ann, `{"launch":"10:00","minutes":60}`).status() == 201
+    expect book(ann, "10:00", 60).status() == 201
     expect dan.get("{today}/running-order").status() == 403
 
     expect meg.put("/dockhands/dan", "").status() == 204
@@ -135,10 +170,10 @@ test "the running order is for dockhands, for as long as the manager says" with 
 
 test "a storm recalls one customer and delays another" with scenarios {
   with_server(() => {
-    meg = open_dock(1)
+    meg = open_day()
     (ann, bo) = (sign_up("ann"), sign_up("bo"))
-    _ = book(ann, `{"launch":"10:00","minutes":120,"min_minutes":45}`)
-    _ = book(bo, `{"launch":"12:30","minutes":60,"max_delay":90}`)
+    _ = book(ann, "10:00", 120, min_minutes: 45)
+    _ = book(bo, "12:30", 60, max_delay: 90)
 
     wait(2h)
     expect ann.post("{today}/closures", "\{}").status() == 403
@@ -146,22 +181,22 @@ test "a storm recalls one customer and delays another" with scenarios {
     expect closed.json_at("closures") == `[{"number":1,"from":"11:00","until":null}]`
     expect closed.int_at("changed.size") == 2
     expect ann.get("/trips").text_at("trips.0.back") == "11:10"
-    expect ann.get("/rain-checks").int_at("balance") == 60
+    expect balance(ann) == 60
     expect bo.get("/trips").text_at("trips.0.status") == "on_hold"
-    expect book(ann, `{"launch":"16:00","minutes":60}`).text_at("error") == "lake_closed"
+    expect book(ann, "16:00", 60).text_at("error") == "lake_closed"
 
     wait(1h)
     expect meg.put("{today}/closures/2", `{"until":"13:15"}`).status() == 404
     expect meg.put("{today}/closures/1", `{"until":"13:15"}`).int_at("changed.size") == 1
     expect bo.get("/trips").text_at("trips.0.launch") == "13:15"
-    expect book(ann, `{"launch":"16:00","minutes":60,"use_credit":60}`).status() == 201
+    expect book(ann, "16:00", 60, use_credit: 60).status() == 201
   })
 }
 
 test "a boat that left seconds before the manager's call is recalled" with scenarios {
   with_server(() => {
-    (meg, ann) = (open_dock(1), sign_up("ann"))
-    _ = book(ann, `{"launch":"10:00","minutes":120}`)
+    (meg, ann) = (open_day(), sign_up("ann"))
+    _ = book(ann, "10:00", 120)
 
     wait(1h + 45s)
     _ = meg.post("{today}/closures", each("\{}", `{"from":"11:00","until":"13:00"}`))
@@ -172,67 +207,66 @@ test "a boat that left seconds before the manager's call is recalled" with scena
 
 test "a booking that races with a closure doesn't launch in it" with scenarios {
   with_server(() => {
-    (meg, ann) = (open_dock(1), sign_up("ann"))
+    (meg, ann) = (open_day(), sign_up("ann"))
     simulate(only: [], () => {
       _ = tasks.map_index(2, i => match i {
-        0 => book(ann, `{"launch":"12:00","minutes":60}`)
+        0 => book(ann, "12:00", 60)
         else => meg.post("{today}/closures", `{"from":"11:00","until":"13:00"}`)
       })
     })
 
     expect meg.get("{today}/running-order").int_at("jobs.size") == 0
-    expect ann.get("/rain-checks").int_at("balance") == 60 * ann.get("/trips").int_at("trips.size")
+    expect balance(ann) == 60 * ann.get("/trips").int_at("trips.size")
   })
 }
 
 test "whatever fails, a closure is saved with its rain checks, and a retry credits nothing twice"
     with scenarios {
   with_server(() => {
-    (meg, ann) = (open_dock(1), sign_up("ann"))
-    _ = book(ann, `{"launch":"12:00","minutes":60}`)
+    (meg, ann) = (open_day(), sign_up("ann"))
+    _ = book(ann, "12:00", 60)
     close = meg.with_header("idempotency-key", "storm")
       .new_request("POST", "{today}/closures", `{"from":"12:00","until":"13:00"}`)
 
     reply = simulate(() => close.send())
     closures = meg.get(today).int_at("closures.size")
     if reply.end is :status(201) { expect closures == 1 }
-    expect ann.get("/rain-checks").int_at("balance") == 60 * closures
+    expect balance(ann) == 60 * closures
 
     expect close.send().status() == 201
     expect meg.get(today).int_at("closures.size") == 1
-    expect ann.get("/rain-checks").int_at("balance") == 60
+    expect balance(ann) == 60
   })
 }
 
 test "if the lake is never reopened, each trip on hold is credited as it expires" with scenarios {
   with_server(() => {
-    (meg, ann) = (open_dock(2), sign_up("ann"))
-    _ = book(ann, `{"launch":"10:00","minutes":60,"max_delay":60}`)
-    _ = book(ann, `{"launch":"10:00","minutes":120,"max_delay":900}`)
+    (meg, ann) = (open_day(boats: 2, dusk: "18:00"), sign_up("ann"))
+    _ = book(ann, "10:00", 60, max_delay: 60)
+    _ = book(ann, "10:00", 120, max_delay: 900)
     expect meg.post("{today}/closures", "\{}").status() == 201
 
     wait(110m)  // At 10:50, the first could still be briefed for 11:00.
-    expect ann.get("/rain-checks").int_at("balance") == 0
+    expect balance(ann) == 0
     wait(2m)
-    expect ann.get("/rain-checks").int_at("balance") == 60
+    expect balance(ann) == 60
 
     kill()
     wait(5h)  // By 15:50, the second couldn't be back before dusk.
     start([])
     wait(1m)
-    expect ann.get("/rain-checks").int_at("balance") == 180
+    expect balance(ann) == 180
   })
 }
 
 // Passes through every route, so that the next two tests can copy its requests.
 fn set_up_customer(name: Str) -> Customer {
   (customer, spare) = (sign_up(name), log_in(name))
-  meg = open_dock(8)
+  meg = open_day(boats: 8, dusk: "18:00")
   launch = if name == access_test.names[0] { "10:00" } else { "12:00" }
-  trip = json.object().put("launch", launch).put("minutes", 60).put("max_delay", 60)
-  canceled = book(customer, trip.finish()).text_at("id")
+  canceled = book(customer, launch, 60, max_delay: 60).text_at("id")
   _ = customer.post("/trips/{canceled}/cancel", "")
-  _ = book(customer, trip.put("use_credit", 40).finish())
+  _ = book(customer, launch, 60, max_delay: 60, use_credit: 40)
   _ = customer.get("{today}/launches?minutes=60")
   _ = meg.post("{today}/closures", `{"from":"11:15","until":"11:30"}`)
   _ = meg.put("{today}/closures/{meg.get(today).int_at("closures.size")}", `{"until":"11:20"}`)
@@ -240,11 +274,7 @@ fn set_up_customer(name: Str) -> Customer {
   // A false alarm takes three trips. One offer is then accepted, one is declined and one is left
   // open.
   hour = if name == access_test.names[0] { 14 } else { 16 }
-  lost = ["00", "15", "30"].map(minute => {
-    short = json.object().put("launch", "{hour}:{minute}").put("minutes", 30)
-    book(customer, short.finish()).text_at("id")
-  })
-
+  lost = ["00", "15", "30"].map(minute => book(customer, "{hour}:{minute}", 30).text_at("id"))
   storm = json.object().put("from", "{hour}:00").put("until", "{hour}:45")
   number = meg.post("{today}/closures", storm.finish()).int_at("closures.size")
   _ = meg.put("{today}/closures/{number}", `{"until":"09:00"}`)
@@ -283,14 +313,14 @@ test "no sequence of requests breaks a rule" (seed: request_search.Seed) with sc
 // trace at all.
 test "nobody can tell that Ann booked a trip and canceled it" with scenarios {
   two_worlds.run(with_server, worlds => {
-    _ = open_dock(4)
+    _ = open_day(boats: 4)
     (ann, bo) = (sign_up("ann"), sign_up("bo"))
     _ = worlds.secretly(owner: ann, outsiders: [bo, anonymous()], () => {
-      id = book(ann, `{"launch":"10:00","minutes":60}`).text_at("id")
+      id = book(ann, "10:00", 60).text_at("id")
       ann.post("/trips/{id}/cancel", "")
     })
 
-    own = book(bo, `{"launch":"12:00","minutes":60}`)
+    own = book(bo, "12:00", 60)
     expect own.status() == 201
     _ = (accept(bo, own.text_at("id")), decline(bo, own.text_at("id")))
     worlds.also_get(["{today}/launches?minutes=60"])
@@ -299,17 +329,17 @@ test "nobody can tell that Ann booked a trip and canceled it" with scenarios {
 
 test "nobody can tell who has a slot, or what they'd accept in its place" with scenarios {
   two_worlds.run(with_server, worlds => {
-    _ = open_dock(1)
+    _ = open_day()
     (ann, bo, cy) = (sign_up("ann"), sign_up("bo"), sign_up("cy"))
     _ = worlds.secretly_either(
       owner: ann,
       outsiders: [bo, anonymous()],
-      () => book(ann, `{"launch":"10:00","minutes":60}`),
-      () => book(cy, `{"launch":"10:00","minutes":60,"max_delay":90,"min_minutes":30}`),
+      () => book(ann, "10:00", 60),
+      () => book(cy, "10:00", 60, max_delay: 90, min_minutes: 30),
     )
 
-    expect book(bo, `{"launch":"10:30","minutes":60}`).text_at("error") == "no_boat"
-    own = book(bo, `{"launch":"12:00","minutes":60}`)
+    expect book(bo, "10:30", 60).text_at("error") == "no_boat"
+    own = book(bo, "12:00", 60)
     expect own.status() == 201
     _ = (accept(bo, own.text_at("id")), decline(bo, own.text_at("id")))
     worlds.also_get(["{today}/launches?minutes=60"])
@@ -319,21 +349,16 @@ test "nobody can tell who has a slot, or what they'd accept in its place" with s
 test "canceled trips keep their ids, their credit and their places once others have booked"
     with scenarios {
   with_server(() => {
-    meg = open_dock(2)
+    meg = open_day(boats: 2)
     (ann, bo) = (sign_up("ann"), sign_up("bo"))
-    tomorrow = "/days/2027-03-02"
-    _ = meg.put(tomorrow, `{"opens":"09:00","dusk":"18:00","boats":1}`)
-    last = ann.post("{tomorrow}/trips", `{"launch":"10:00","minutes":15}`).text_at("id")
-    ids = ["16:00", "14:00", "12:00", "10:00"].map(launch => {
-      book(ann, json.object().put("launch", launch).put("minutes", 30).finish()).text_at("id")
-    })
+    _ = open_day(day: tomorrow)
+    last = book(ann, "10:00", 15, day: tomorrow).text_at("id")
+    ids = ["16:00", "14:00", "12:00", "10:00"].map(launch => book(ann, launch, 30).text_at("id"))
 
     for id in [last, ids[3]] { _ = ann.post("/trips/{id}/cancel", "") }
     _ = meg.post("{today}/closures", `{"from":"14:00","until":"14:30"}`)
     (trips, checks) = (ann.get("/trips").body, ann.get("/rain-checks").body)
-    for date in [today, today, tomorrow] {
-      expect bo.post("{date}/trips", `{"launch":"17:00","minutes":30}`).status() == 201
-    }
+    for date in [today, today, tomorrow] { expect book(bo, "17:00", 30, day: date).status() == 201 }
 
     kill()
     start([])
@@ -341,51 +366,43 @@ test "canceled trips keep their ids, their credit and their places once others h
     expect ann.get("/trips").text_at("trips.1.id") == ids[1]
     expect ann.post("/trips/{ids[1]}/cancel", "").int_at("credited_minutes") == 30
     expect bo.get("/trips/{ids[1]}").status() == 404
-    expect book(ann, `{"launch":"10:00","minutes":90,"use_credit":76}`).status() == 409
-    expect book(ann, `{"launch":"10:00","minutes":90,"use_credit":75}`).status() == 201
+    expect book(ann, "10:00", 90, use_credit: 76).status() == 409
+    expect book(ann, "10:00", 90, use_credit: 75).status() == 201
   })
 }
 
 test "a customer's canceled trips count toward their own limit, for that day alone" with scenarios {
   with_server(() => {
-    meg = open_dock(1)
+    _ = open_day()
     (ann, bo) = (sign_up("ann"), sign_up("bo"))
-    hour = `{"launch":"10:00","minutes":60}`
     for _ in 0..20 {
-      expect ann.post("/trips/{book(ann, hour).text_at("id")}/cancel", "").status() == 200
+      id = book(ann, "10:00", 60).text_at("id")
+      expect ann.post("/trips/{id}/cancel", "").status() == 200
     }
 
-    expect book(ann, hour).text_at("error") == "too_many_trips"
-    expect book(bo, `{"launch":"12:00","minutes":60}`).status() == 201
-    expect book(ann, hour).text_at("error") == "too_many_trips"
-    _ = meg.put("/days/2027-03-02", `{"opens":"09:00","dusk":"18:00","boats":1}`)
-    expect ann.post("/days/2027-03-02/trips", hour).status() == 201
+    expect book(ann, "10:00", 60).text_at("error") == "too_many_trips"
+    expect book(bo, "12:00", 60).status() == 201
+    expect book(ann, "10:00", 60).text_at("error") == "too_many_trips"
+    _ = open_day(day: tomorrow)
+    expect book(ann, "10:00", 60, day: tomorrow).status() == 201
   })
 }
 
 test "bookings that race to take a canceled trip's place lose nobody's credit" with scenarios {
   with_server(() => {
-    _ = open_dock(2)
+    _ = open_day(boats: 2)
     customers = ["ann", "bo", "cy"].map(name => sign_up(name))
     simulate(only: [], () => {
       _ = tasks.map_index(3, i => {
-        trip = json.object().put("launch", "1{2 * i}:00").put("minutes", 60).finish()
         for _ in 0..2 {
-          _ = customers[i].post("/trips/{book(customers[i], trip).text_at("id")}/cancel", "")
+          id = book(customers[i], "1{2 * i}:00", 60).text_at("id")
+          _ = customers[i].post("/trips/{id}/cancel", "")
         }
       })
     })
 
-    for customer in customers { expect customer.get("/rain-checks").int_at("balance") == 120 }
+    for customer in customers { expect balance(customer) == 120 }
   })
-}
-
-// Sets up a day for the tests of offers, with one berth, and returns the manager.
-fn open_narrow_dock(day: Str = today, boats: Int = 1, dusk: Str = "20:00") -> TestClient {
-  meg = log_in("meg")
-  setup = json.object().put("opens", "09:00").put("dusk", dusk).put("boats", boats).put("berths", 1)
-  expect meg.put(day, setup.finish()).status() == 200
-  meg
 }
 
 // Closes the lake from 13:00 until 16:00, and then changes that to `until`.
@@ -397,8 +414,7 @@ fn forecast(meg: TestClient, until: Str = "13:00", day: Str = today) {
 
 // Returns the id of Ann's trip, which is left canceled with 120 minutes credited.
 fn false_alarm(meg: TestClient, ann: TestClient, day: Str = today) -> Text {
-  trip = `{"launch":"13:00","minutes":120,"min_minutes":60}`
-  id = ann.post("{day}/trips", trip).text_at("id")
+  id = book(ann, "13:00", 120, min_minutes: 60, day: day).text_at("id")
   forecast(meg, day: day)
   id
 }
@@ -423,11 +439,11 @@ fn balance(customer: TestClient) -> Int { customer.get("/rain-checks").int_at("b
 
 test "a manager makes a round of offers, which dockhands can list" with scenarios {
   with_server(() => {
-    (meg, ann, dan) = (open_narrow_dock(), sign_up("ann"), sign_up("dan"))
+    (meg, ann, dan) = (open_day(berths: 1), sign_up("ann"), sign_up("dan"))
     id = false_alarm(meg, ann)
     _ = meg.put("/dockhands/dan", "")
     expect dan.post("{today}/offers", `{"answer_by":"12:30"}`).status() == 403
-    expect meg.post("/days/2027-03-02/offers", `{"answer_by":"12:30"}`).status() == 404
+    expect meg.post("{tomorrow}/offers", `{"answer_by":"12:30"}`).status() == 404
     expect meg.post("{today}/offers", `{"answer_by":"09:00"}`).text_at("error") == "too_late"
 
     made = meg.post("{today}/offers", `{"answer_by":"12:30"}`)
@@ -441,7 +457,7 @@ test "a manager makes a round of offers, which dockhands can list" with scenario
     expect dan.get("{today}/offers").body == made.body
     expect ann.get("{today}/offers").status() == 403
 
-    expect book(dan, `{"launch":"14:00","minutes":30}`).text_at("error") == "no_boat"
+    expect book(dan, "14:00", 30).text_at("error") == "no_boat"
     expect dan.get("{today}/running-order").int_at("jobs.size") == 0 and balance(ann) == 120
   })
 }
@@ -449,8 +465,8 @@ test "a manager makes a round of offers, which dockhands can list" with scenario
 test "a withdrawn offer doesn't count, and a trip that its customer canceled gets none"
     with scenarios {
   with_server(() => {
-    (meg, ann, cy) = (open_narrow_dock(), sign_up("ann"), sign_up("cy"))
-    _ = cy.post("/trips/{book(cy, `{"launch":"10:00","minutes":60}`).text_at("id")}/cancel", "")
+    (meg, ann, cy) = (open_day(berths: 1), sign_up("ann"), sign_up("cy"))
+    _ = cy.post("/trips/{book(cy, "10:00", 60).text_at("id")}/cancel", "")
     _ = false_alarm(meg, ann)
     expect round(meg) == ["ann 13:00-15:00"]
 
@@ -463,12 +479,10 @@ test "a withdrawn offer doesn't count, and a trip that its customer canceled get
 test "an offer fits the customer's balance, and a trip that gets none still qualifies"
     with scenarios {
   with_server(() => {
-    tomorrow = "/days/2027-03-02"
-    (meg, ann) = (open_narrow_dock(), sign_up("ann"))
-    _ = (open_narrow_dock(tomorrow), false_alarm(meg, ann))
+    (meg, ann) = (open_day(berths: 1), sign_up("ann"))
+    _ = (open_day(berths: 1, day: tomorrow), false_alarm(meg, ann))
     spent = each(50, 61)
-    trip = json.object().put("launch", "10:00").put("minutes", 90).put("use_credit", spent)
-    id = ann.post("{tomorrow}/trips", trip.finish()).text_at("id")
+    id = book(ann, "10:00", 90, use_credit: spent, day: tomorrow).text_at("id")
     if spent == 50 {
       expect round(meg) == ["ann 13:00-14:10"]
     } else {
@@ -482,10 +496,9 @@ test "an offer fits the customer's balance, and a trip that gets none still qual
 test "a customer's open offers on other days count against their balance, until they lapse"
     with scenarios {
   with_server(() => {
-    tomorrow = "/days/2027-03-02"
-    (meg, ann) = (open_narrow_dock(), sign_up("ann"))
-    _ = (open_narrow_dock(tomorrow), false_alarm(meg, ann), false_alarm(meg, ann, tomorrow))
-    _ = book(ann, `{"launch":"17:00","minutes":50,"use_credit":50}`)
+    (meg, ann) = (open_day(berths: 1), sign_up("ann"))
+    _ = (open_day(berths: 1, day: tomorrow), false_alarm(meg, ann), false_alarm(meg, ann, tomorrow))
+    _ = book(ann, "17:00", 50, use_credit: 50)
     expect round(meg) == ["ann 13:00-15:00"]
 
     has_lapsed = each(false, true)
@@ -497,7 +510,7 @@ test "a customer's open offers on other days count against their balance, until 
 
 test "an offer shows on its trip until it lapses" with scenarios {
   with_server(() => {
-    (meg, ann) = (open_narrow_dock(), sign_up("ann"))
+    (meg, ann) = (open_day(berths: 1), sign_up("ann"))
     id = false_alarm(meg, ann)
     plain = ann.get("/trips/{id}").body
     expect not plain.contains("offer") and round(meg).size == 1
@@ -519,9 +532,9 @@ test "an offer shows on its trip until it lapses" with scenarios {
 test "a closure lists the trips whose offers it withdraws, even one that's been set aside"
     with scenarios {
   with_server(() => {
-    (meg, ann, bo) = (open_narrow_dock(), sign_up("ann"), sign_up("bo"))
+    (meg, ann, bo) = (open_day(berths: 1), sign_up("ann"), sign_up("bo"))
     id = false_alarm(meg, ann)
-    if each(false, true) { _ = book(bo, `{"launch":"10:00","minutes":30}`) }
+    if each(false, true) { _ = book(bo, "10:00", 30) }
     expect round(meg) == ["ann 13:00-15:00"]
     expect ann.get("/trips/{id}").text_at("offer.launch") == "13:00"
 
@@ -540,7 +553,7 @@ fn decline(customer: TestClient, id: Str) -> Reply {
 test "an offer outlasts a restart, and is accepted once, as a new trip paid with credit"
     with scenarios {
   with_server(() => {
-    (meg, ann, bo) = (open_narrow_dock(), sign_up("ann"), sign_up("bo"))
+    (meg, ann, bo) = (open_day(berths: 1), sign_up("ann"), sign_up("bo"))
     id = false_alarm(meg, ann)
     before = ann.get("/trips/{id}").body
     expect accept(ann, id).status() == 409 and decline(ann, id).text_at("error") == "no_offer"
@@ -567,7 +580,7 @@ test "an offer outlasts a restart, and is accepted once, as a new trip paid with
 
 test "a make-up trip that a storm takes gets an offer of its own" with scenarios {
   with_server(() => {
-    (meg, ann) = (open_narrow_dock(), sign_up("ann"))
+    (meg, ann) = (open_day(berths: 1), sign_up("ann"))
     id = false_alarm(meg, ann)
     _ = round(meg)
     second = accept(ann, id).text_at("id")
@@ -579,9 +592,9 @@ test "a make-up trip that a storm takes gets an offer of its own" with scenarios
 
 test "time that's declined or lapses goes to the next trip, and costs no credit" with scenarios {
   with_server(() => {
-    (meg, ann, bob) = (open_narrow_dock(dusk: "16:00"), sign_up("ann"), sign_up("bob"))
-    _ = book(ann, `{"launch":"13:00","minutes":60,"min_minutes":30}`)
-    id = book(bob, `{"launch":"14:30","minutes":60}`).text_at("id")
+    (meg, ann, bob) = (open_day(dusk: "16:00", berths: 1), sign_up("ann"), sign_up("bob"))
+    _ = book(ann, "13:00", 60, min_minutes: 30)
+    id = book(bob, "14:30", 60).text_at("id")
     forecast(meg, "14:00")
     before = bob.get("/trips/{id}").body
     expect round(meg) == ["bob 14:30-15:30"]
@@ -600,9 +613,9 @@ test "time that's declined or lapses goes to the next trip, and costs no credit"
 
 test "a recalled party goes out again, with a minimum no longer than the new trip" with scenarios {
   with_server(() => {
-    (meg, ann, bob) = (open_narrow_dock(boats: 2), sign_up("ann"), sign_up("bob"))
-    id = book(ann, `{"launch":"10:00","minutes":210,"min_minutes":60,"max_delay":7}`).text_at("id")
-    _ = book(bob, `{"launch":"12:30","minutes":120,"min_minutes":60}`)
+    (meg, ann, bob) = (open_day(boats: 2, berths: 1), sign_up("ann"), sign_up("bob"))
+    id = book(ann, "10:00", 210, max_delay: 7, min_minutes: 60).text_at("id")
+    _ = book(bob, "12:30", 120, min_minutes: 60)
     wait(225m)
     _ = meg.post("{today}/closures", `{"from":"13:00","until":"13:45"}`)
     before = ann.get("/trips/{id}").body
@@ -617,10 +630,10 @@ test "a recalled party goes out again, with a minimum no longer than the new tri
 test "credit stays free to spend, and the offer stays open if it no longer covers it"
     with scenarios {
   with_server(() => {
-    (meg, ann) = (open_narrow_dock(), sign_up("ann"))
+    (meg, ann) = (open_day(berths: 1), sign_up("ann"))
     id = false_alarm(meg, ann)
     _ = round(meg)
-    other = book(ann, `{"launch":"10:00","minutes":30,"use_credit":1}`).text_at("id")
+    other = book(ann, "10:00", 30, use_credit: 1).text_at("id")
     expect accept(ann, id).text_at("error") == "not_enough_credit"
     expect ann.get("/trips/{id}").text_at("offer.back") == "15:00"
 
@@ -631,8 +644,8 @@ test "credit stays free to spend, and the offer stays open if it no longer cover
 
 test "a hold that expires is offered a make-up trip once the lake reopens" with scenarios {
   with_server(() => {
-    (meg, ann) = (open_narrow_dock(), sign_up("ann"))
-    _ = book(ann, `{"launch":"10:00","minutes":60}`)
+    (meg, ann) = (open_day(berths: 1), sign_up("ann"))
+    _ = book(ann, "10:00", 60)
     _ = meg.post("{today}/closures", "\{}")
     wait(2h)
     expect balance(ann) == 60 and round(meg).is_empty()
@@ -644,7 +657,7 @@ test "a hold that expires is offered a make-up trip once the lake reopens" with 
 
 test "a withdrawn offer can't be accepted" with scenarios {
   with_server(() => {
-    (meg, ann) = (open_narrow_dock(), sign_up("ann"))
+    (meg, ann) = (open_day(berths: 1), sign_up("ann"))
     id = false_alarm(meg, ann)
     _ = round(meg)
     _ = meg.post("{today}/closures", `{"from":"14:00","until":"15:00"}`)
@@ -655,9 +668,9 @@ test "a withdrawn offer can't be accepted" with scenarios {
 test "a hold that loses its boat to a trip that the storm missed is offered a later time"
     with scenarios {
   with_server(() => {
-    (meg, ann, bob) = (open_narrow_dock(), sign_up("ann"), sign_up("bob"))
-    _ = book(ann, `{"launch":"13:00","minutes":120,"max_delay":120}`)
-    _ = book(bob, `{"launch":"15:30","minutes":60}`)
+    (meg, ann, bob) = (open_day(berths: 1), sign_up("ann"), sign_up("bob"))
+    _ = book(ann, "13:00", 120, max_delay: 120)
+    _ = book(bob, "15:30", 60)
     _ = meg.post("{today}/closures", `{"from":"13:00"}`)
     expect round(meg).is_empty()
 
@@ -669,13 +682,13 @@ test "a hold that loses its boat to a trip that the storm missed is offered a la
 
 test "when answers, a booking and a closure race, an offer makes at most one trip" with scenarios {
   with_server(() => {
-    (meg, ann, bo) = (open_narrow_dock(), sign_up("ann"), sign_up("bo"))
+    (meg, ann, bo) = (open_day(berths: 1), sign_up("ann"), sign_up("bo"))
     id = false_alarm(meg, ann)
     _ = round(meg)
     statuses = simulate(only: [], () => tasks.map_index(5, i => match i {
       0 | 1 => accept(ann, id).status()
       2 => decline(ann, id).status()
-      3 => book(bo, `{"launch":"14:00","minutes":30}`).status()
+      3 => book(bo, "14:00", 30).status()
       else => meg.post("{today}/closures", `{"from":"19:00"}`).status()
     }))
 
@@ -693,13 +706,13 @@ test "when answers, a booking and a closure race, an offer makes at most one tri
 test "when rounds race, and then an acceptance races with spending, nothing is given twice"
     with scenarios {
   with_server(() => {
-    (meg, ann) = (open_narrow_dock(), sign_up("ann"))
+    (meg, ann) = (open_day(berths: 1), sign_up("ann"))
     id = false_alarm(meg, ann)
     expect simulate(only: [], () => tasks.map_index(2, _ => round(meg).size)).sum() == 1
 
     statuses = simulate(only: [], () => tasks.map_index(2, i => match i {
       0 => accept(ann, id).status()
-      else => book(ann, `{"launch":"10:00","minutes":30,"use_credit":30}`).status()
+      else => book(ann, "10:00", 30, use_credit: 30).status()
     }))
 
     expect (statuses == [201, 409] and balance(ann) == 0)
@@ -710,7 +723,7 @@ test "when rounds race, and then an acceptance races with spending, nothing is g
 test "whatever fails, an acceptance is saved whole, and a retry books nothing twice"
     with scenarios {
   with_server(() => {
-    (meg, ann) = (open_narrow_dock(), sign_up("ann"))
+    (meg, ann) = (open_day(berths: 1), sign_up("ann"))
     id = false_alarm(meg, ann)
     _ = round(meg)
     answer =
@@ -726,26 +739,6 @@ test "whatever fails, an acceptance is saved whole, and a retry books nothing tw
   })
 }
 
-// The tests of corrections use the next day, so that they can begin at 08:00.
-const next_day = "/days/2027-03-02"
-
-fn day_setup(boats: Int = 1, dusk: Str = "20:00") -> Text {
-  json.object().put("opens", "09:00").put("dusk", dusk).put("boats", boats).finish()
-}
-
-// Sets up the next day and waits until 08:00 on it. Returns the manager, Ann and Bob.
-fn next_morning(boats: Int = 1, dusk: Str = "20:00") -> (TestClient, TestClient, TestClient) {
-  wait(23h)
-  meg = log_in("meg")
-  expect meg.put(next_day, day_setup(boats, dusk)).status() == 200
-  (meg, sign_up("ann"), sign_up("bob"))
-}
-
-fn book_at(customer: TestClient, launch: Str, minutes: Int, max_delay: Int = 0) -> Reply {
-  trip = json.object().put("launch", launch).put("minutes", minutes).put("max_delay", max_delay)
-  customer.post("{next_day}/trips", trip.finish())
-}
-
 // Describes a customer's first trip, as in "confirmed 13:00-15:00" or "on_hold".
 fn first_trip(customer: TestClient) -> Text {
   reply = customer.get("/trips")
@@ -755,50 +748,50 @@ fn first_trip(customer: TestClient) -> Text {
 }
 
 test "a later dusk makes room for a booking" with scenarios {
-  with_server(() => {
-    (meg, ann, bob) = next_morning(dusk: "16:00")
-    expect book_at(ann, "10:00", 60).status() == 201
-    expect book_at(bob, "15:00", 120).text_at("error") == "outside_hours"
+  with_server_at(hour: 8, () => {
+    (meg, ann, bob) = (open_day(dusk: "16:00"), sign_up("ann"), sign_up("bob"))
+    expect book(ann, "10:00", 60).status() == 201
+    expect book(bob, "15:00", 120).text_at("error") == "outside_hours"
 
-    corrected = meg.put(next_day, day_setup(dusk: "18:00"))
+    corrected = meg.put(today, settings_for(dusk: "18:00"))
     expect corrected.text_at("dock.dusk") == "18:00"
-    expect corrected.body == bob.get(next_day).body.trim_suffix("}") + `,"changed":[]}`
-    expect book_at(bob, "15:00", 120).status() == 201
+    expect corrected.body == bob.get(today).body.trim_suffix("}") + `,"changed":[]}`
+    expect book(bob, "15:00", 120).status() == 201
   })
 }
 
 test "an earlier dusk ends the free times sooner" with scenarios {
-  with_server(() => {
-    (meg, ann, bob) = next_morning()
-    expect book_at(ann, "10:00", 60).status() == 201
-    expect meg.put(next_day, day_setup(dusk: "18:00")).status() == 200
+  with_server_at(hour: 8, () => {
+    (meg, ann, bob) = (open_day(), sign_up("ann"), sign_up("bob"))
+    expect book(ann, "10:00", 60).status() == 201
+    expect meg.put(today, settings_for(dusk: "18:00")).status() == 200
 
-    free = bob.get("{next_day}/launches?minutes=60")
+    free = bob.get("{today}/launches?minutes=60")
     expect free.text_at("launches.{free.int_at("launches.size") - 1}") == "16:59"
-    expect book_at(bob, "17:00", 60).text_at("error") == "outside_hours"
+    expect book(bob, "17:00", 60).text_at("error") == "outside_hours"
   })
 }
 
 test "a later dusk keeps a trip on hold for longer" with scenarios {
-  with_server(() => {
-    (meg, ann, _) = next_morning(dusk: "16:00")
-    _ = book_at(ann, "13:00", 120, max_delay: 240)
-    _ = meg.post("{next_day}/closures", `{"from":"13:00"}`)
-    expect meg.put(next_day, day_setup(dusk: "20:00")).status() == 200
+  with_server_at(hour: 8, () => {
+    (meg, ann) = (open_day(dusk: "16:00"), sign_up("ann"))
+    _ = book(ann, "13:00", 120, max_delay: 240)
+    _ = meg.post("{today}/closures", `{"from":"13:00"}`)
+    expect meg.put(today, settings_for(dusk: "20:00")).status() == 200
 
     wait(6h)
     expect first_trip(ann) == "on_hold"
-    _ = meg.put("{next_day}/closures/1", `{"until":"15:00"}`)
+    _ = meg.put("{today}/closures/1", `{"until":"15:00"}`)
     expect first_trip(ann) == "confirmed 15:00-17:00" and balance(ann) == 0
   })
 }
 
 test "an earlier dusk has a trip on hold credited sooner" with scenarios {
-  with_server(() => {
-    (meg, ann, _) = next_morning()
-    _ = book_at(ann, "13:00", 120, max_delay: 240)
-    _ = meg.post("{next_day}/closures", `{"from":"13:00"}`)
-    expect meg.put(next_day, day_setup(dusk: "16:00")).status() == 200
+  with_server_at(hour: 8, () => {
+    (meg, ann) = (open_day(), sign_up("ann"))
+    _ = book(ann, "13:00", 120, max_delay: 240)
+    _ = meg.post("{today}/closures", `{"from":"13:00"}`)
+    expect meg.put(today, settings_for(dusk: "16:00")).status() == 200
 
     wait(5h + 49m)
     expect first_trip(ann) == "on_hold"
@@ -809,10 +802,10 @@ test "an earlier dusk has a trip on hold credited sooner" with scenarios {
 
 test "a trip on hold that's longer than the corrected day expires the night before" with scenarios {
   with_server(() => {
-    (meg, ann) = (open_narrow_dock(next_day), sign_up("ann"))
-    _ = book_at(ann, "09:00", 600)
-    _ = meg.post("{next_day}/closures", "\{}")
-    _ = open_narrow_dock(next_day, dusk: "10:00")
+    (meg, ann) = (open_day(berths: 1, day: tomorrow), sign_up("ann"))
+    _ = book(ann, "09:00", 600, day: tomorrow)
+    _ = meg.post("{tomorrow}/closures", "\{}")
+    _ = open_day(dusk: "10:00", berths: 1, day: tomorrow)
 
     wait(14h + 49m)
     expect first_trip(ann) == "on_hold"
@@ -823,7 +816,7 @@ test "a trip on hold that's longer than the corrected day expires the night befo
 
 // Lists the running order's launches, as in "ann 13:00 in boat 1".
 fn launches(meg: TestClient) -> List<Text> {
-  order = meg.get("{next_day}/running-order")
+  order = meg.get("{today}/running-order")
   List
     .filled_by(order.int_at("jobs.size"), index => "jobs.{index}")
     .filter(job => order.text_at("{job}.task") == "launch")
@@ -834,92 +827,92 @@ fn launches(meg: TestClient) -> List<Text> {
 }
 
 test "an added boat outlasts a restart, and can be booked" with scenarios {
-  with_server(() => {
-    (meg, ann, bob) = next_morning()
-    expect book_at(ann, "13:00", 120).status() == 201
-    expect book_at(bob, "13:30", 60).text_at("error") == "no_boat"
-    expect meg.put(next_day, day_setup(2)).status() == 200
+  with_server_at(hour: 8, () => {
+    (meg, ann, bob) = (open_day(), sign_up("ann"), sign_up("bob"))
+    expect book(ann, "13:00", 120).status() == 201
+    expect book(bob, "13:30", 60).text_at("error") == "no_boat"
+    expect meg.put(today, settings_for(boats: 2)).status() == 200
 
     kill()
     start([])
-    expect bob.get(next_day).int_at("dock.boats") == 2 and book_at(bob, "13:30", 60).status() == 201
+    expect bob.get(today).int_at("dock.boats") == 2 and book(bob, "13:30", 60).status() == 201
     expect first_trip(ann) == "confirmed 13:00-15:00"
     expect launches(meg) == ["ann 13:00 in boat 1", "bob 13:30 in boat 2"]
   })
 }
 
 test "a trip keeps its time when the fleet loses its boat, even once it has left" with scenarios {
-  with_server(() => {
-    (meg, ann, bob) = next_morning(2)
-    id = book_at(ann, "10:00", 60).text_at("id")
-    _ = book_at(bob, "10:30", 60)
-    expect meg.put(next_day, day_setup(1)).text_at("error") == "has_bookings"
+  with_server_at(hour: 8, () => {
+    (meg, ann, bob) = (open_day(boats: 2), sign_up("ann"), sign_up("bob"))
+    id = book(ann, "10:00", 60).text_at("id")
+    _ = book(bob, "10:30", 60)
+    expect meg.put(today, settings_for(boats: 1)).text_at("error") == "has_bookings"
     _ = ann.post("/trips/{id}/cancel", "")
 
     wait(each(0m, 165m))
-    expect meg.put(next_day, day_setup(1)).status() == 200
+    expect meg.put(today, settings_for(boats: 1)).status() == 200
     expect first_trip(bob) == "confirmed 10:30-11:30" and launches(meg) == ["bob 10:30 in boat 1"]
-    expect balance(ann) == 60 and book_at(ann, "11:59", 60).text_at("error") == "no_boat"
-    expect book_at(ann, "12:00", 60).status() == 201
+    expect balance(ann) == 60 and book(ann, "11:59", 60).text_at("error") == "no_boat"
+    expect book(ann, "12:00", 60).status() == 201
   })
 }
 
 test "an added boat replans nothing, and goes to the next round of offers" with scenarios {
-  with_server(() => {
-    (meg, ann, bob) = next_morning(dusk: "16:00")
-    anns = ann.post("{next_day}/trips", `{"launch":"13:00","minutes":60,"min_minutes":30}`)
-    bobs = book_at(bob, "14:30", 60)
-    forecast(meg, "14:00", next_day)
-    expect round(meg, day: next_day) == ["bob 14:30-15:30"]
+  with_server_at(hour: 8, () => {
+    (meg, ann, bob) = (open_day(dusk: "16:00"), sign_up("ann"), sign_up("bob"))
+    anns = book(ann, "13:00", 60, min_minutes: 30)
+    bobs = book(bob, "14:30", 60)
+    forecast(meg, "14:00")
+    expect round(meg) == ["bob 14:30-15:30"]
 
-    corrected = meg.put(next_day, day_setup(2, "16:00"))
+    corrected = meg.put(today, settings_for(boats: 2, dusk: "16:00"))
     expect corrected.json_at("closures") == `[{"number":1,"from":"13:00","until":"14:00"}]`
     expect first_trip(ann) == "canceled" and first_trip(bob) == "canceled"
-    expect offers_in(meg.get("{next_day}/offers")) == ["bob 14:30-15:30"]
+    expect offers_in(meg.get("{today}/offers")) == ["bob 14:30-15:30"]
 
-    expect round(meg, day: next_day) == ["ann 14:00-15:00"]
+    expect round(meg) == ["ann 14:00-15:00"]
     expect accept(ann, anns.text_at("id")).status() == 201
     expect accept(bob, bobs.text_at("id")).status() == 201
   })
 }
 
 test "only a manager corrects a day, and only its fleet and dusk" with scenarios {
-  with_server(() => {
-    (meg, ann, bob) = next_morning()
-    _ = (book_at(ann, "10:00", 60), meg.put("/dockhands/bob", ""))
+  with_server_at(hour: 8, () => {
+    (meg, ann, bob) = (open_day(), sign_up("ann"), sign_up("bob"))
+    _ = (book(ann, "10:00", 60), meg.put("/dockhands/bob", ""))
     other = each(
       `{"opens":"09:00","dusk":"20:00","boats":2,"berths":3}`,
       `{"opens":"08:30","dusk":"20:00","boats":2}`,
     )
-    expect meg.put(next_day, other).text_at("error") == "has_bookings"
-    expect bob.put(next_day, day_setup(2)).status() == 403
-    expect ann.get(next_day).int_at("dock.boats") == 1
+    expect meg.put(today, other).text_at("error") == "has_bookings"
+    expect bob.put(today, settings_for(boats: 2)).status() == 403
+    expect ann.get(today).int_at("dock.boats") == 1
   })
 }
 
 test "after dusk a day takes no correction, but takes its own settings again" with scenarios {
-  with_server(() => {
-    (meg, ann, _) = next_morning()
-    _ = book_at(ann, "10:00", 60)
+  with_server_at(hour: 8, () => {
+    (meg, ann) = (open_day(), sign_up("ann"))
+    _ = book(ann, "10:00", 60)
     wait(7h)
-    expect meg.put(next_day, day_setup(dusk: "15:00")).text_at("error") == "too_late"
+    expect meg.put(today, settings_for(dusk: "15:00")).text_at("error") == "too_late"
 
     wait(5h)
-    expect meg.put(next_day, day_setup(dusk: "21:00")).text_at("error") == "too_late"
-    expect meg.put(next_day, day_setup(2)).text_at("error") == "too_late"
-    expect meg.put(next_day, day_setup()).status() == 200
+    expect meg.put(today, settings_for(dusk: "21:00")).text_at("error") == "too_late"
+    expect meg.put(today, settings_for(boats: 2)).text_at("error") == "too_late"
+    expect meg.put(today, settings_for()).status() == 200
   })
 }
 
 test "when a smaller fleet or an earlier dusk races with a booking that needs it, one is refused"
     with scenarios {
-  with_server(() => {
-    (meg, ann, bob) = next_morning(2)
-    _ = book_at(ann, "13:00", 60)
-    less = each(day_setup(1), day_setup(2, "14:30"))
+  with_server_at(hour: 8, () => {
+    (meg, ann, bob) = (open_day(boats: 2), sign_up("ann"), sign_up("bob"))
+    _ = book(ann, "13:00", 60)
+    less = each(settings_for(boats: 1), settings_for(boats: 2, dusk: "14:30"))
     statuses = simulate(only: [], () => tasks.map_index(2, i => match i {
-      0 => meg.put(next_day, less).status()
-      else => book_at(bob, "13:30", 60).status()
+      0 => meg.put(today, less).status()
+      else => book(bob, "13:30", 60).status()
     }))
 
     expect (statuses == [200, 409] and launches(meg).size == 1)
@@ -930,35 +923,35 @@ test "when a smaller fleet or an earlier dusk races with a booking that needs it
 
 test "whatever fails, a corrected dusk is saved with the time that its holds expire"
     with scenarios {
-  with_server(() => {
-    (meg, ann, _) = next_morning()
-    _ = book_at(ann, "13:00", 120, max_delay: 240)
-    _ = meg.post("{next_day}/closures", `{"from":"13:00"}`)
-    correct = meg.new_request("PUT", next_day, day_setup(dusk: "16:00"))
+  with_server_at(hour: 8, () => {
+    (meg, ann) = (open_day(), sign_up("ann"))
+    _ = book(ann, "13:00", 120, max_delay: 240)
+    _ = meg.post("{today}/closures", `{"from":"13:00"}`)
+    correct = meg.new_request("PUT", today, settings_for(dusk: "16:00"))
 
     reply = simulate(() => correct.send())
     wait(6h)
-    is_saved = meg.get(next_day).text_at("dock.dusk") == "16:00"
+    is_saved = meg.get(today).text_at("dock.dusk") == "16:00"
     if reply.end is :status(200) { expect is_saved }
     expect first_trip(ann) == if is_saved { "canceled" } else { "on_hold" }
   })
 }
 
 test "a correction lists the trips on hold that it cancels" with scenarios {
-  with_server(() => {
-    (meg, ann, bob) = next_morning(2)
-    id = book_at(ann, "15:00", 120).text_at("id")
-    _ = book_at(bob, "13:00", 30, max_delay: 60)
-    _ = meg.post("{next_day}/closures", `{"from":"13:00"}`)
+  with_server_at(hour: 8, () => {
+    (meg, ann, bob) = (open_day(boats: 2), sign_up("ann"), sign_up("bob"))
+    id = book(ann, "15:00", 120).text_at("id")
+    _ = book(bob, "13:00", 30, max_delay: 60)
+    _ = meg.post("{today}/closures", `{"from":"13:00"}`)
 
     wait(270m)
-    corrected = meg.put(next_day, day_setup(2, "14:00"))
+    corrected = meg.put(today, settings_for(boats: 2, dusk: "14:00"))
     expect corrected.json_at("changed") == "[{ann.get("/trips/{id}").body}]"
     expect first_trip(ann) == "canceled" and corrected.int_at("changed.0.credited_minutes") == 120
     expect first_trip(bob) == "on_hold"
-    expect meg.put(next_day, day_setup(2, "14:00")).json_at("changed") == "[]"
-    expect not meg.get(next_day).contains("changed")
-    expect meg.put("/days/2027-03-03", day_setup()).json_at("changed") == "[]"
+    expect meg.put(today, settings_for(boats: 2, dusk: "14:00")).json_at("changed") == "[]"
+    expect not meg.get(today).contains("changed")
+    expect meg.put(tomorrow, settings_for()).json_at("changed") == "[]"
   })
 }
 
@@ -971,22 +964,22 @@ fn trips_shown(customer: TestClient) -> List<Text> {
 test "whatever the manager changes, the reply lists just the trips that now read differently" (
   seed: u64,
 ) with scenarios {
-  with_server(() => {
+  with_server_at(hour: 8, () => {
     var rng = random.new(seed)
-    (meg, ann, _) = next_morning(4)
+    (meg, ann) = (open_day(boats: 4), sign_up("ann"))
     for _ in 0..12 {
-      _ = book_at(ann, "{10 + rng.below(8)}:00", 30 + 30 * rng.below(6), 120 * rng.below(4))
+      _ = book(ann, "{10 + rng.below(8)}:00", 30 + 30 * rng.below(6), 120 * rng.below(4))
     }
 
-    _ = meg.post("{next_day}/closures", `{"from":"13:00"}`)
+    _ = meg.post("{today}/closures", `{"from":"13:00"}`)
     for _ in 0..8 {
       wait(10m * rng.below(7))
-      if rng.below(3) == 0 { _ = round(meg, "17:00", next_day) }
+      if rng.below(3) == 0 { _ = round(meg, "17:00") }
       (before, hour) = (trips_shown(ann), 13 + rng.below(8))
       reply = match rng.below(6) {
-        0 => meg.post("{next_day}/closures", json.object().put("from", "{hour}:00").finish())
-        1 => meg.put("{next_day}/closures/1", json.object().put("until", "{hour}:00").finish())
-        else => meg.put(next_day, day_setup(2 + rng.below(3), "{hour}:30"))
+        0 => meg.post("{today}/closures", json.object().put("from", "{hour}:00").finish())
+        1 => meg.put("{today}/closures/1", json.object().put("until", "{hour}:00").finish())
+        else => meg.put(today, settings_for(2 + rng.below(3), "{hour}:30"))
       }
 
       changed = trips_shown(ann).filter(trip => not before.has(trip))
@@ -1001,11 +994,10 @@ test "whatever the manager changes, the reply lists just the trips that now read
 
 test "a party keeps its boat, and can't cancel, once the clock shows its briefing's time"
     with scenarios {
-  with_server(() => {
-    (meg, ann, bob) = next_morning(3)
-    _ = meg.put(next_day, `{"opens":"09:00","dusk":"20:00","boats":3,"berths":3}`)
+  with_server_at(hour: 8, () => {
+    (meg, ann, bob) = (open_day(boats: 3, berths: 3), sign_up("ann"), sign_up("bob"))
     (cy, dee) = (sign_up("cy"), sign_up("dee"))
-    ids = [bob, ann, dee].map(customer => book_at(customer, "12:00", 60).text_at("id"))
+    ids = [bob, ann, dee].map(customer => book(customer, "12:00", 60).text_at("id"))
     _ = bob.post("/trips/{ids[0]}/cancel", "")
 
     wait(3h + 49m + 15s)
@@ -1015,16 +1007,16 @@ test "a party keeps its boat, and can't cancel, once the clock shows its briefin
     }
 
     wait(1m)
-    expect book_at(cy, "16:00", 60).status() == 201
+    expect book(cy, "16:00", 60).status() == 201
     expect launches(meg)[..2] == ["ann 12:00 in boat 2", "dee 12:00 in boat 3"]
     expect dee.post("/trips/{ids[2]}/cancel", "").text_at("error") == "too_late"
   })
 }
 
 test "a correction that's refused says what would be taken" with scenarios {
-  with_server(() => {
-    (meg, ann, bob) = next_morning(3)
-    _ = (book_at(ann, "13:00", 120), book_at(bob, "13:30", 60))
+  with_server_at(hour: 8, () => {
+    (meg, ann, bob) = (open_day(boats: 3), sign_up("ann"), sign_up("bob"))
+    _ = (book(ann, "13:00", 120), book(bob, "13:30", 60))
     (boats, dusk, berths, message) = each(
       (1, "20:00", 2, "boats can be no fewer than 2"),
       (3, "14:00", 2, "dusk can be no earlier than 15:01"),
@@ -1033,30 +1025,17 @@ test "a correction that's refused says what would be taken" with scenarios {
       (1, "14:00", 3, "only boats and dusk can be changed once a day has bookings"),
     )
 
-    setup = json.object()
-      .put("opens", "09:00")
-      .put("dusk", dusk)
-      .put("boats", boats)
-      .put("berths", berths)
-    refused = meg.put(next_day, setup.finish())
+    refused = meg.put(today, settings_for(boats, dusk, berths))
     expect refused.status() == 409 and refused.text_at("error") == "has_bookings"
     expect refused.text_at("message") == message
-    expect meg.put(next_day, day_setup(2, "15:01")).json_at("changed") == "[]"
+    expect meg.put(today, settings_for(boats: 2, dusk: "15:01")).json_at("changed") == "[]"
   })
 }
 
-// Sets the clock back to 07:00 and sets up today. Returns the manager and Ann.
-fn early_start(boats: Int = 1) -> (TestClient, TestClient) {
-  move_clock(-2h)
-  meg = log_in("meg")
-  expect meg.put(today, day_setup(boats)).status() == 200
-  (meg, sign_up("ann"))
-}
-
 test "closures that overlap are ended one by one" with scenarios {
-  with_server(() => {
-    (meg, ann) = early_start()
-    id = book(ann, `{"launch":"13:00","minutes":60,"max_delay":180}`).text_at("id")
+  with_server_at(hour: 7, () => {
+    (meg, ann) = (open_day(), sign_up("ann"))
+    id = book(ann, "13:00", 60, max_delay: 180).text_at("id")
     _ = meg.post("{today}/closures", `{"from":"12:00"}`)
     _ = meg.post("{today}/closures", `{"from":"12:30"}`)
     expect meg.put("{today}/closures/1", `{"until":"14:00"}`).json_at("changed") == "[]"
@@ -1069,28 +1048,27 @@ test "closures that overlap are ended one by one" with scenarios {
 }
 
 test "a closure with no end leaves the next day alone" with scenarios {
-  with_server(() => {
-    (meg, ann) = early_start()
+  with_server_at(hour: 7, () => {
+    (meg, ann) = (open_day(), sign_up("ann"))
     (bob, cy) = (sign_up("bob"), sign_up("cy"))
-    expect meg.put(next_day, day_setup()).status() == 200
-    id = book(ann, `{"launch":"19:00","minutes":30}`).text_at("id")
-    _ = book_at(bob, "09:00", 60)
+    _ = open_day(day: tomorrow)
+    id = book(ann, "19:00", 30).text_at("id")
+    _ = book(bob, "09:00", 60, day: tomorrow)
 
     closed = meg.post("{today}/closures", `{"from":"12:00"}`)
     expect closed.json_at("changed") == "[{ann.get("/trips/{id}").body}]"
     expect first_trip(ann) == "on_hold" and first_trip(bob) == "confirmed 09:00-10:00"
-    expect cy.get(next_day).json_at("closures") == "[]"
-    expect book_at(cy, "13:00", 60).status() == 201
+    expect cy.get(tomorrow).json_at("closures") == "[]"
+    expect book(cy, "13:00", 60, day: tomorrow).status() == 201
   })
 }
 
 test "a trip on hold gets a time that's given up only when the closures next change"
     with scenarios {
-  with_server(() => {
-    (meg, ann) = early_start()
-    bob = sign_up("bob")
-    _ = book(ann, `{"launch":"10:00","minutes":120,"max_delay":240}`)
-    id = book(bob, `{"launch":"12:30","minutes":150}`).text_at("id")
+  with_server_at(hour: 7, () => {
+    (meg, ann, bob) = (open_day(), sign_up("ann"), sign_up("bob"))
+    _ = book(ann, "10:00", 120, max_delay: 240)
+    id = book(bob, "12:30", 150).text_at("id")
     _ = meg.post("{today}/closures", `{"from":"15:00"}`)
     _ = meg.post("{today}/closures", `{"from":"09:00","until":"12:30"}`)
     expect first_trip(ann) == "on_hold"
@@ -1103,29 +1081,27 @@ test "a trip on hold gets a time that's given up only when the closures next cha
 }
 
 test "a canceled booking fixes a day's other settings, but not its fleet or dusk" with scenarios {
-  with_server(() => {
-    (meg, ann) = early_start(2)
-    id = book(ann, `{"launch":"15:00","minutes":60}`).text_at("id")
+  with_server_at(hour: 7, () => {
+    (meg, ann) = (open_day(boats: 2), sign_up("ann"))
+    id = book(ann, "15:00", 60).text_at("id")
     _ = ann.post("/trips/{id}/cancel", "")
 
-    refused = meg.put(today, `{"opens":"09:00","dusk":"20:00","boats":2,"berths":3}`)
+    refused = meg.put(today, settings_for(boats: 2, berths: 3))
     expect refused.status() == 409 and refused.text_at("error") == "has_bookings"
     expect refused.text_at("message")
       == "only boats and dusk can be changed once a day has bookings"
 
-    corrected = meg.put(today, day_setup(1, "12:00"))
+    corrected = meg.put(today, settings_for(boats: 1, dusk: "12:00"))
     expect corrected.status() == 200 and corrected.json_at("changed") == "[]"
     expect ann.get("/trips/{id}").int_at("credited_minutes") == 60 and balance(ann) == 60
   })
 }
 
 test "a customer who loses 15 trips gets five offers, which fill their quota" with scenarios {
-  with_server(() => {
-    (meg, _) = early_start()
-    dee = sign_up("dee")
+  with_server_at(hour: 7, () => {
+    (meg, dee) = (open_day(), sign_up("dee"))
     for number in 0..15 {
-      trip = json.object().put("launch", "{clock.ClockTime(540 + 40 * number)}").put("minutes", 10)
-      expect book(dee, trip.finish()).status() == 201
+      expect book(dee, "{clock.ClockTime(540 + 40 * number)}", 10).status() == 201
     }
 
     _ = meg.post("{today}/closures", `{"from":"09:00","until":"20:00"}`)
@@ -1135,13 +1111,13 @@ test "a customer who loses 15 trips gets five offers, which fill their quota" wi
       "dee 09:00-09:10", "dee 09:40-09:50", "dee 10:20-10:30", "dee 11:00-11:10", "dee 11:40-11:50",
     ]
     expect round(meg, "08:30").is_empty()
-    expect book(dee, `{"launch":"19:00","minutes":10}`).text_at("error") == "too_many_trips"
+    expect book(dee, "19:00", 10).text_at("error") == "too_many_trips"
   })
 }
 
 test "a name that nobody has can't be appointed or dismissed" with scenarios {
-  with_server(() => {
-    (meg, ann) = early_start()
+  with_server_at(hour: 7, () => {
+    (meg, ann) = (open_day(), sign_up("ann"))
     for (caller, status) in [(meg, 404), (ann, 403)] {
       expect caller.put("/dockhands/zed", "").status() == status
       expect caller.delete("/dockhands/zed").status() == status
