@@ -1,4 +1,4 @@
-import ./samples { at, booked_day, sample_booking, sample_dock, yesterday }
+import ./samples { at, booked_day, fill, largest_dock, sample_booking, sample_dock, yesterday }
 
 test "a trip launches after opening and ends before dusk" {
   var day = Day(sample_dock(4))
@@ -36,14 +36,10 @@ test "a boat is landed, fueled, cleaned and briefed between trips" {
 }
 
 test "a customer and a day each have a quota" {
-  var day = Day(Dock { ..sample_dock(200, berths: 20), dusk: at("23:00") })
-  for i in 0..max_trips {
-    day.book(sample_booking("{i / 20}", "{clock.ClockTime(540 + i)}", 30), yesterday)
-    if i == 19 {
-      expect day.book(sample_booking("0", "22:00", 30), yesterday) fails :too_many_trips
-    }
-  }
-
+  var day = Day(largest_dock())
+  fill(edit day, 20)
+  expect day.book(sample_booking("0", "22:00", 30), yesterday) fails :too_many_trips
+  fill(edit day)
   expect day.book(sample_booking("ann", "22:00", 30), yesterday) fails :too_many_trips
 }
 
@@ -83,11 +79,8 @@ test "a trip can't be booked into a closure, but can end as it begins or launch 
 }
 
 test "only trips that aren't canceled count toward a day's quota" {
-  var day = Day(Dock { ..sample_dock(200, berths: 20), dusk: at("23:00") })
-  for i in 0..max_trips {
-    day.book(sample_booking("{i / 20}", "{clock.ClockTime(540 + i)}", 30), yesterday)
-  }
-
+  var day = Day(largest_dock())
+  fill(edit day)
   late = sample_booking("ann", "22:00", 30)
   expect day.book(late, yesterday) fails :too_many_trips
   day.cancel(7, yesterday)
@@ -97,11 +90,10 @@ test "only trips that aren't canceled count toward a day's quota" {
 }
 
 test "a trip that a storm cancels stops counting, but not one that's on hold or over" {
-  var day = Day(Dock { ..sample_dock(200, berths: 20), dusk: at("23:00") })
-  for i in 0..max_trips {
-    max_delay = if i == 400 { 0 } else { 600 }
-    day.book(sample_booking("{i / 20}", "{clock.ClockTime(540 + i)}", 30, max_delay), yesterday)
-  }
+  var day = Day(largest_dock())
+  fill(edit day, 400, max_delay: 600)
+  fill(edit day, 401)  // This one can't wait for the first closure to end.
+  fill(edit day, max_delay: 600)
 
   day.close(at("16:00"), at("16:01"), at("12:00"))
   day.close(at("17:00"), none, at("12:00"))

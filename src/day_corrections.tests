@@ -1,4 +1,4 @@
-import ./samples { at, booked_day, outcomes, sample_booking, sample_dock, yesterday }
+import ./samples { at, booked_day, fill, outcomes, sample_booking, sample_dock, yesterday }
 
 test "only the fleet and dusk can change under a booking" {
   var day = Day(sample_dock(1))
@@ -106,10 +106,7 @@ test "a smaller fleet renumbers a party that has its boat only if that number is
 
 test "the largest day's boats are renumbered while they're out" {
   var day = Day(sample_dock(200, berths: 20))
-  for i in 0..max_trips {
-    day.book(sample_booking("{i / 20}", "{clock.ClockTime(540 + i)}", 30), yesterday)
-  }
-
+  fill(edit day)
   before = outcomes(day)
   expect day.change_dock(sample_dock(59, berths: 20), at("13:00")) fails :too_few_boats(60)
   day.change_dock(sample_dock(60, berths: 20), at("13:00"))

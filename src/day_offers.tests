@@ -1,5 +1,7 @@
-import ./samples { at, booked_day, described, narrow_dock, offer_to, outcomes }
-import ./samples { sample_booking, sample_dock, yesterday }
+import ./samples {
+  at, booked_day, described, fill, largest_dock, narrow_dock, offer_to, outcomes, sample_booking,
+  sample_dock,
+}
 
 // After a false alarm, Ann has until 12:30 to accept 13:00 to 15:00.
 fn day_with_offer(dock: Dock = narrow_dock()) -> Day {
@@ -52,11 +54,8 @@ test "an offer counts toward its customer's quota while it's open" {
 }
 
 test "an offer counts toward the day's quota while it's open" {
-  var day = day_with_offer(Dock { ..sample_dock(200, berths: 20), dusk: at("23:00") })
-  for i in 1..max_trips {
-    day.book(sample_booking("{i / 20}", "{clock.ClockTime(540 + i)}", 30), yesterday)
-  }
-
+  var day = day_with_offer(largest_dock())
+  fill(edit day)  // Ann's trip is canceled, so her offer has the last place.
   expect offer_to(edit day, [day.trips[0]], "12:30").is_empty()
   expect day.book(sample_booking("bob", "22:00", 30), at("12:29")) fails :too_many_trips
   day.book(sample_booking("bob", "22:00", 30), at("12:30"))

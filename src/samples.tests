@@ -1,6 +1,6 @@
 // Docks and bookings for the tests of the plan.
 import ./clock { ClockTime, Minute }
-import ./day { Day }
+import ./day { Day, max_trips }
 import ./dock { Berths, Boats, Dock }
 import ./offer { Offer }
 import ./rounds { Allowance, Demand }
@@ -48,6 +48,18 @@ pub fn booked_day(dock: Dock, bookings: [Booking]) -> Day {
   for booking in bookings { day.book(booking, yesterday) }
 
   day
+}
+
+// A dock with room for a day's whole quota of trips, and for more in the evening.
+pub fn largest_dock() -> Dock { Dock { ..sample_dock(200, berths: 20), dusk: at("23:00") } }
+
+// Books half-hour trips until the day has `count` in all. Trip number n launches n minutes after
+// 09:00, and each 20 in turn belong to one customer, who's called "0", "1" and so on.
+pub fn fill(edit day: Day, count: Int = max_trips, max_delay: Minute = 0) {
+  for number in day.trips.size..count {
+    launch = ClockTime(at("09:00") + number)
+    day.book(sample_booking("{number / 20}", "{launch}", 30, max_delay), yesterday)
+  }
 }
 
 // Returns the first minute that a closure can change, if the manager calls `now`.
