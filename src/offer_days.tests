@@ -8,6 +8,7 @@ import ./day { Day }
 import ./dock { Dock, Slot }
 import ./offer { Offer }
 import ./refusals
+import ./slow_model { Spare, could_go, is_on_plan }
 import ./state { DatedTrip, State }
 import ./trip { Booking, Customer, Terms, Trip }
 
@@ -18,7 +19,7 @@ const dates = [
 
 const customers: [Str; 3] = ["ann", "bo", "cy"]
 
-data Promise { date: time.Date, offer: Offer }
+data OpenOffer { date: time.Date, offer: Offer }
 
 // It's always the first of the dates. `gets_no_offer` has the ids of the trips that have had one,
 // or that their customers canceled.
@@ -26,7 +27,7 @@ type World {
   state: State = State {},
   minute: Minute = 0,
   next_id: Int = 1000,
-  open: List<Promise> = [],
+  open: List<OpenOffer> = [],
   gets_no_offer: List<Text> = [],
 }
 
@@ -49,47 +50,18 @@ fn World.new_id(edit self) -> Text {
   "{@next_id}"
 }
 
-// Returns whether a trip has a boat, berths and open water.
-fn World.is_free(self, date: time.Date, spare: [(Int, Int)], launch: Int, back: Int) -> Bool {
-  @state.days.read(date, day => {
-    dock = day.lake.dock
-    (briefing, landed) = (launch - dock.briefing_minutes, back + dock.landing_minutes)
-    dock.opens <= launch
-      and back < dock.dusk
-      and every minute in briefing..landed + dock.service_minutes {
-        is_closed =
-          day.lake.closures.any(closure => closure.from <= minute < (closure.until else 9999))
-        spare[minute].0 > 0
-          and (spare[minute].1 > 0 or launch <= minute < back or minute >= landed)
-          and not (is_closed and launch <= minute < back)
-      }
-  }) == true
-}
-
 // Returns the times that are in use or held.
 fn World.slots(self, date: time.Date) -> List<Slot> {
-  @day(date).trips.filter(trip => trip.status is :confirmed | :recalled).map(trip => trip.slot)
-    + @open.filter(promise => promise.date == date).map(promise => promise.offer.slot)
+  @day(date).trips.filter(trip => is_on_plan(trip)).map(trip => trip.slot)
+    + @open.filter(held => held.date == date).map(held => held.offer.slot)
 }
 
 // Returns how many boats and berths are neither in use nor held in each minute.
-fn World.spare(self, date: time.Date) -> List<(Int, Int)> {
-  dock = @day(date).lake.dock
-  var spare: List<(Int, Int)> = List.filled(dock.dusk + 20, (Int(dock.boats), Int(dock.berths)))
-  for slot in @slots(date) {
-    landed = slot.back + dock.landing_minutes
-    for minute in slot.launch - dock.briefing_minutes..landed + dock.service_minutes {
-      has_berth = minute < slot.launch or slot.back <= minute < landed
-      spare[minute] = (spare[minute].0 - 1, spare[minute].1 - Int(has_berth))
-    }
-  }
-
-  spare
-}
+fn World.spare(self, date: time.Date) -> Spare { Spare(@day(date).lake.dock, @slots(date)) }
 
 fn World.has_quota(self, date: time.Date, name: Str) -> Bool {
   @state.trips_of(name).count(found => found.date == date)
-      + @open.count(promise => promise.date == date and promise.offer.original.customer.id == name)
+      + @open.count(held => held.date == date and held.offer.original.customer.id == name)
     < 20
 }
 
@@ -98,22 +70,18 @@ fn World.try_offer(edit self, date: time.Date, trip: Trip, answer_by: Minute, is
   Booking { id, customer, terms, .. } = trip.booking
   if @gets_no_offer.has(id) or not @has_quota(date, customer.id) { return }
 
-  theirs = @open.filter(promise => promise.offer.original.customer == customer)
-  credit = @state.credit_of(customer.id) - theirs.sum(promise => promise.offer.slot.minutes())
+  theirs = @open.filter(held => held.offer.original.customer == customer)
+  credit = @state.credit_of(customer.id) - theirs.sum(held => held.offer.slot.minutes())
   least = if trip.provided >= terms.min_minutes { 30 } else { terms.min_minutes }
-  (dock, spare) = (@day(date).lake.dock, @spare(date))
+  (lake, spare) = (@day(date).lake, @spare(date))
+  landed = if trip.status is :canceled { 0 } else { trip.slot.back + lake.dock.landing_minutes }
   for minutes in reverse least..min(trip.credited, credit) + 1 {
-    for launch in terms.launch..dock.dusk {
+    for launch in terms.launch..lake.dock.dusk {
       if is_exact and (launch != terms.launch or minutes != terms.minutes) { continue }
-      briefing = launch - dock.briefing_minutes
-      if trip.status is not :canceled and briefing < trip.slot.back + dock.landing_minutes {
-        continue
-      }
-
-      if briefing < answer_by or not @is_free(date, spare, launch, launch + minutes) { continue }
-
       slot = Slot { launch, back: launch + minutes }
-      @open.push(Promise { date, offer: Offer { original: trip.booking, slot, answer_by } })
+      if not could_go(lake, spare, slot, max(answer_by, landed)) { continue }
+
+      @open.push(OpenOffer { date, offer: Offer { original: trip.booking, slot, answer_by } })
       @gets_no_offer.push(id)
       return
     }
@@ -122,7 +90,7 @@ fn World.try_offer(edit self, date: time.Date, trip: Trip, answer_by: Minute, is
 
 fn World.round(edit self, date: time.Date, answer_by: Minute) {
   owed = @all_trips().filter(found => found.date == date).map(found => found.trip).filter(trip => {
-    has_left = trip.status is :confirmed | :recalled and trip.slot.launch <= @now_on(date)
+    has_left = is_on_plan(trip) and trip.slot.launch <= @now_on(date)
     trip.status is :canceled or (has_left and trip.credited > 0)
   })
 
@@ -136,8 +104,7 @@ fn World.round(edit self, date: time.Date, answer_by: Minute) {
   }
 
   before = @all_trips()
-  expect @state.make_offers(date, answer_by, @clock())
-    == @open[count..].map(promise => promise.offer)
+  expect @state.make_offers(date, answer_by, @clock()) == @open[count..].map(held => held.offer)
   expect @all_trips() == before
 }
 
@@ -153,8 +120,7 @@ fn World.book(edit self, edit rng: Rng, date: time.Date) {
 
   credit_used = rng.below(2) * min(minutes, @state.credit_of(name))
   booking = Booking { id: @new_id(), customer: Customer { id: name, name }, terms, credit_used }
-  can_book = launch - @day(date).lake.dock.briefing_minutes >= now
-    and @is_free(date, @spare(date), launch, launch + minutes)
+  can_book = could_go(@day(date).lake, @spare(date), Slot { launch, back: launch + minutes }, now)
   expect @day(date).free_launches(minutes, now).has(launch) == can_book
 
   is_taken = can_book and @has_quota(date, name)
@@ -192,11 +158,11 @@ fn World.change_weather(edit self, edit rng: Rng, date: time.Date) {
 
   @state.days.put(date, day)
   @state.forget_offers(withdrawn)
-  for promise in @open.filter(promise => promise.date == date) {
-    @gets_no_offer.retain(id => id != promise.offer.original.id)
+  for held in @open.filter(held => held.date == date) {
+    @gets_no_offer.retain(id => id != held.offer.original.id)
   }
 
-  @open.retain(promise => promise.date != date)
+  @open.retain(held => held.date != date)
 }
 
 // A correction has to leave room for the trips and the open offers, and for nothing else. One that
@@ -209,11 +175,11 @@ fn World.correct(edit self, edit rng: Rng, date: time.Date) {
 
   is_taken = now < min(was.dusk, dock.dusk)
     and @slots(date).all(slot => slot.back < dock.dusk)
-    and @spare(date).all(((boats, _)) => boats >= was.boats - dock.boats)
+    and @spare(date).boats.all(count => count >= was.boats - dock.boats)
   day.change_dock(dock, now) catch refusal {
     expect not is_taken
     last_back = @slots(date).map(slot => slot.back).max() else 0
-    most_used = was.boats - (@spare(date).map(((boats, _)) => boats).min() else was.boats)
+    most_used = was.boats - (@spare(date).boats.min() else was.boats)
     expect refusals.to_error(refusal).public_message()
       == if now >= min(was.dusk, dock.dusk) {
         "it's too late for that"
@@ -232,7 +198,7 @@ fn World.correct(edit self, edit rng: Rng, date: time.Date) {
 
 fn World.answer(edit self, found: DatedTrip, is_yes: Bool) {
   Booking { id, customer, terms, .. } = found.trip.booking
-  place = @open.find_where(promise => promise.offer.original.id == id)
+  place = @open.find_where(held => held.offer.original.id == id)
   (new_id, credit, before) = (@new_id(), @state.credit_of(customer.id), @all_trips())
   index = place else {
     expect @state.accept_offer(found, new_id, @clock()) fails :no_offer
@@ -266,7 +232,7 @@ fn World.answer(edit self, found: DatedTrip, is_yes: Bool) {
 
 fn World.let_time_pass(edit self, minutes: Int) {
   @minute += minutes
-  @open = @open.filter(promise => @now_on(promise.date) < promise.offer.answer_by)
+  @open = @open.filter(held => @now_on(held.date) < held.offer.answer_by)
   var day = @day(dates[0])
   day.expire_holds(@minute)
   @state.days.put(dates[0], day)
@@ -274,14 +240,14 @@ fn World.let_time_pass(edit self, minutes: Int) {
 
 fn World.check(self) {
   for date in dates {
-    expect @spare(date).all(((boats, berths)) => boats >= 0 and berths >= 0)
+    expect not @spare(date).is_overbooked()
     expect @day(date).open_offers(@now_on(date))
-      == @open.filter(promise => promise.date == date).map(promise => promise.offer)
+      == @open.filter(held => held.date == date).map(held => held.offer)
   }
 
   for found in @all_trips() {
-    promise = @open.first_where(promise => promise.offer.original.id == found.trip.booking.id)
-    expect @state.offer_for(found, @clock()) == promise?.offer
+    held = @open.first_where(held => held.offer.original.id == found.trip.booking.id)
+    expect @state.offer_for(found, @clock()) == held?.offer
   }
 }
 

@@ -5,37 +5,29 @@ import ./day { Day }
 import ./dock { Dock, Slot }
 import ./lake { Lake }
 import ./recalls
-import ./samples { booking_for, cutoff_at, yesterday }
+import ./samples { booking_for, yesterday }
+import ./slow_model { cutoff_at, first_closed_minute }
 import ./trip { Terms, Trip }
 
 // The trips that had launched when the manager changed the closures, as they were until then. A
 // list of `backs` has a landing time for each.
-data Storm { lake: Lake, trips: List<Trip>, cutoff: Int }
+data Recall { lake: Lake, trips: List<Trip>, cutoff: Int }
 
-// Returns the first minute of a trip in which the lake is closed.
-fn Storm.closes_on(self, trip: Trip) -> Int? {
-  for minute in trip.slot.launch..trip.slot.back {
-    if @lake.closures.any(closure => closure.from <= minute < (closure.until else 9999)) {
-      return minute
-    }
-  }
-
-  none
-}
+fn Recall.closes_on(self, trip: Trip) -> Int? { first_closed_minute(@lake, trip.slot) }
 
 // A boat needs its recall minutes to come in, and never lands later than it was last due.
-fn Storm.possible_backs(self, trip: Trip) -> List<Int> {
+fn Recall.possible_backs(self, trip: Trip) -> List<Int> {
   soonest = min(@cutoff + @lake.dock.recall_minutes, trip.slot.back)
   List.filled_by(trip.slot.back - soonest + 1, wait => soonest + wait)
 }
 
-fn Storm.is_short(self, trip: Trip, back: Int) -> Bool {
+fn Recall.is_short(self, trip: Trip, back: Int) -> Bool {
   had = min(back, @closes_on(trip) else back) - trip.slot.launch
   min(had, trip.provided) < trip.booking.terms.min_minutes
 }
 
 // A boat that has no landing in `backs` yet is taken to stay out for as long as it may.
-fn Storm.count_short(self, backs: [Int]) -> Int {
+fn Recall.count_short(self, backs: [Int]) -> Int {
   var short = 0
   for index, trip in @trips {
     if @is_short(trip, backs.get(index) else trip.slot.back) { short += 1 }
@@ -45,7 +37,7 @@ fn Storm.count_short(self, backs: [Int]) -> Int {
 }
 
 // Their briefings are over, so only the landings compete for berths.
-fn Storm.fits_dock(self, backs: [Int]) -> Bool {
+fn Recall.fits_dock(self, backs: [Int]) -> Bool {
   backs.all(minute => {
     backs.count(back => back <= minute < back + @lake.dock.landing_minutes) <= @lake.dock.berths
   })
@@ -53,7 +45,7 @@ fn Storm.fits_dock(self, backs: [Int]) -> Bool {
 
 // The recall that ignores minimums. The boat that's due soonest chooses first, and takes the last
 // free landing before the closure, or else the first one after.
-fn Storm.plain_backs(self) -> List<Int> {
+fn Recall.plain_backs(self) -> List<Int> {
   var backs = @trips.map(trip => Int(trip.slot.back))
   for index in List.filled_by(backs.size, index => index).sorted_by(index => backs[index]) {
     closes = @closes_on(@trips[index]) else continue
@@ -70,9 +62,13 @@ fn Storm.plain_backs(self) -> List<Int> {
 
 // The same, except that the boats stay as they were if the lake closes no sooner for any of them,
 // and that would take a berth that the `missed` trips need.
-fn Storm.first_backs(self, earlier: Lake, missed: [Slot]) -> List<Int> {
-  (was, plain) = (Storm { ..self, lake: earlier }, @plain_backs())
-  is_sooner = @trips.any(trip => (@closes_on(trip) else 9999) < (was.closes_on(trip) else 9999))
+fn Recall.first_backs(self, earlier: Lake, missed: [Slot]) -> List<Int> {
+  plain = @plain_backs()
+  is_sooner = @trips.any(trip => {
+    @closes_on(trip) is some(closes)
+      and closes < (first_closed_minute(earlier, trip.slot) else trip.slot.back)
+  })
+
   Dock { berths, briefing_minutes, landing_minutes, .. } = @lake.dock
   takes_berth = any index, back in plain {
     any minute in back..min(back + landing_minutes, @trips[index].slot.back) {
@@ -87,7 +83,7 @@ fn Storm.first_backs(self, earlier: Lake, missed: [Slot]) -> List<Int> {
   if takes_berth and not is_sooner { @trips.map(trip => Int(trip.slot.back)) } else { plain }
 }
 
-fn Storm.clears_as_soon(self, backs: [Int], plain: [Int]) -> Bool {
+fn Recall.clears_as_soon(self, backs: [Int], plain: [Int]) -> Bool {
   backs.all(back => plain.any(other => back <= other)) and @lake.closures.all(closure => {
     backs.count(back => back > closure.from) <= plain.count(back => back > closure.from)
   })
@@ -95,7 +91,7 @@ fn Storm.clears_as_soon(self, backs: [Int], plain: [Int]) -> Bool {
 
 // Returns whether `backs` can be completed with fewer than `short` trips below their minimum, by
 // landing the boats that a closure catches at any times that clear the lake as soon as `plain`.
-fn Storm.has_better_times(self, backs: [Int], plain: [Int], short: Int) -> Bool {
+fn Recall.has_better_times(self, backs: [Int], plain: [Int], short: Int) -> Bool {
   if @count_short(backs) >= short or not @fits_dock(backs) or not @clears_as_soon(backs, plain) {
     return false
   }
@@ -111,7 +107,7 @@ fn Storm.has_better_times(self, backs: [Int], plain: [Int], short: Int) -> Bool 
 }
 
 // The same, but by handing the `unused` landings to any boats that are recalled, now or earlier.
-fn Storm.has_better_order(self, backs: [Int], unused: [Int], short: Int) -> Bool {
+fn Recall.has_better_order(self, backs: [Int], unused: [Int], short: Int) -> Bool {
   if @count_short(backs) >= short { return false }
 
   trip = @trips.get(backs.size) else return true
@@ -131,40 +127,40 @@ fn Storm.has_better_order(self, backs: [Int], unused: [Int], short: Int) -> Bool
   false
 }
 
-fn Storm.is_recalled(self, trip: Trip) -> Bool {
+fn Recall.is_recalled(self, trip: Trip) -> Bool {
   trip.status is :recalled or @closes_on(trip) is not none
 }
 
 fn check_recalls(before: Day, after: Day, cutoff: Int) {
-  var storm = Storm { lake: after.lake, trips: [], cutoff }, backs = List<Int>()
+  var recall = Recall { lake: after.lake, trips: [], cutoff }, backs = List<Int>()
   for index, was in before.trips {
     if not was.sails() or was.slot.launch >= cutoff { continue }
     trip = after.trips[index]
-    storm.trips.push(was)
+    recall.trips.push(was)
     backs.push(trip.slot.back)
-    expect storm.possible_backs(was).has(trip.slot.back)
-    expect (trip.provided == 0) == storm.is_short(was, trip.slot.back)
-    expect if storm.is_recalled(was) { trip.status is :recalled } else { trip == was }
+    expect recall.possible_backs(was).has(trip.slot.back)
+    expect (trip.provided == 0) == recall.is_short(was, trip.slot.back)
+    expect if recall.is_recalled(was) { trip.status is :recalled } else { trip == was }
   }
 
   missed = before.trips.filter(trip => {
-    trip.status is :confirmed and trip.slot.launch >= cutoff and storm.closes_on(trip) is none
+    trip.status is :confirmed and trip.slot.launch >= cutoff and recall.closes_on(trip) is none
   })
 
-  plain = storm.first_backs(before.lake, missed.map(trip => trip.slot))
-  short = storm.count_short(backs)
-  expect storm.fits_dock(backs) and storm.clears_as_soon(backs, plain)
-  expect not storm.has_better_order([], backs, short)
-  expect not storm.has_better_times([], plain, short)
+  plain = recall.first_backs(before.lake, missed.map(trip => trip.slot))
+  short = recall.count_short(backs)
+  expect recall.fits_dock(backs) and recall.clears_as_soon(backs, plain)
+  expect not recall.has_better_order([], backs, short)
+  expect not recall.has_better_times([], plain, short)
 
   // A landing changes only to save a minimum, and never at the cost of another. After that it may
   // change to spare a trip, which spared_trips.tests checks.
   traded = recalls.first_recall(before.lake, after.lake, before.trips, cutoff)
     .filter(trip => trip.sails() and trip.slot.launch < cutoff)
     .map(trip => Int(trip.slot.back))
-  expect traded == plain or storm.count_short(traded) < storm.count_short(plain)
-  for index, trip in storm.trips {
-    expect storm.is_short(trip, plain[index]) or not storm.is_short(trip, backs[index])
+  expect traded == plain or recall.count_short(traded) < recall.count_short(plain)
+  for index, trip in recall.trips {
+    expect recall.is_short(trip, plain[index]) or not recall.is_short(trip, backs[index])
   }
 }
 

@@ -62,11 +62,6 @@ pub fn fill(edit day: Day, count: Int = max_trips, max_delay: Minute = 0) {
   }
 }
 
-// Returns the first minute that a closure can change, if the manager calls `now`.
-pub fn cutoff_at(day: Day, now: Int) -> Int {
-  if day.trips.any(trip => trip.sails() and trip.slot.launch == now) { now + 1 } else { now }
-}
-
 // Describes each trip by its status, its times and its rain check, as in "recalled
 // 10:00-10:40 +30".
 pub fn outcomes(day: Day) -> List<Text> {

@@ -7,21 +7,16 @@ import ./dock { Dock, Slot }
 import ./lake { Lake }
 import ./planner
 import ./recalls
-import ./samples { booking_for, cutoff_at, yesterday }
+import ./samples { booking_for, yesterday }
+import ./slow_model { Spare, cutoff_at, is_touched }
 import ./trip { Terms, Trip }
 
-// `plain` is what would become of the trips in `before` if no boat made room. `caught` lists the
-// boats that a closure catches, or that were recalled earlier and haven't landed. A list of `backs`
-// has a landing time for each.
-data Storm { lake: Lake, cutoff: Int, before: List<Trip>, plain: List<Trip>, caught: List<Int> }
+// One change to the closures. `plain` is what would become of the trips in `before` if no boat made
+// room. `caught` lists the boats that a closure catches, or that were recalled earlier and haven't
+// landed. A list of `backs` has a landing time for each.
+data Replan { lake: Lake, cutoff: Int, before: List<Trip>, plain: List<Trip>, caught: List<Int> }
 
-fn is_touched(lake: Lake, slot: Slot) -> Bool {
-  any minute in slot.launch..slot.back {
-    lake.closures.any(closure => closure.from <= minute < (closure.until else 9999))
-  }
-}
-
-fn Storm.new(before: Day, lake: Lake, now: Int) -> Storm {
+fn Replan.new(before: Day, lake: Lake, now: Int) -> Replan {
   cutoff = cutoff_at(before, now)
   caught = List.filled_by(before.trips.size, index => index).filter(index => {
     trip = before.trips[index]
@@ -31,19 +26,19 @@ fn Storm.new(before: Day, lake: Lake, now: Int) -> Storm {
 
   first = recalls.first_recall(before.lake, lake, before.trips, cutoff)
   plain = planner.replan(lake, first, cutoff, now).to_trips()
-  Storm { lake, cutoff, before: before.trips, plain, caught }
+  Replan { lake, cutoff, before: before.trips, plain, caught }
 }
 
 fn slots_of(trips: [Trip]) -> List<Slot?> {
   trips.map(trip => if trip.sails() { some(trip.slot) } else { none })
 }
 
-fn Storm.backs_in(self, trips: [Trip]) -> List<Int> {
+fn Replan.backs_in(self, trips: [Trip]) -> List<Int> {
   @caught.map(index => Int(trips[index].slot.back))
 }
 
 // The trip hasn't left, no closure touches it, and it could still go when it was promised.
-fn Storm.misses(self, index: Int) -> Bool {
+fn Replan.misses(self, index: Int) -> Bool {
   trip = @before[index]
   can_go = match trip.status {
     :confirmed => trip.slot.launch >= @cutoff
@@ -55,13 +50,13 @@ fn Storm.misses(self, index: Int) -> Bool {
 }
 
 // The boat gets its recall minutes, keeps any minimum that it would have had, and isn't kept out.
-fn Storm.can_land(self, index: Int, back: Int) -> Bool {
+fn Replan.can_land(self, index: Int, back: Int) -> Bool {
   was = @before[index]
   min(@cutoff + @lake.dock.recall_minutes, was.slot.back) <= back <= was.slot.back
     and (@plain[index].provided == 0 or back - was.slot.launch >= was.booking.terms.min_minutes)
 }
 
-fn Storm.clears_as_soon(self, backs: [Int]) -> Bool {
+fn Replan.clears_as_soon(self, backs: [Int]) -> Bool {
   plain = @backs_in(@plain)
   backs.all(back => plain.any(other => back <= other)) and @lake.closures.all(closure => {
     closure.until == closure.from
@@ -69,61 +64,37 @@ fn Storm.clears_as_soon(self, backs: [Int]) -> Bool {
   })
 }
 
-// How many boats and berths are spare in each minute.
-data Spare { boats: List<Int>, berths: List<Int> }
-
-fn Spare.new(dock: Dock) -> Spare {
-  Spare {
-    boats: List.filled(dock.dusk + 10, Int(dock.boats)),
-    berths: List.filled(dock.dusk + 10, Int(dock.berths)),
-  }
-}
-
-// Returns false if there isn't room for the trip.
-fn Spare.use(edit self, dock: Dock, launch: Int, back: Int) -> Bool {
-  (briefing, landed) = (launch - dock.briefing_minutes, back + dock.landing_minutes)
-  for minute in briefing..landed + dock.service_minutes {
-    @boats[minute] -= 1
-    if minute < launch or back <= minute < landed { @berths[minute] -= 1 }
-    if @boats[minute] < 0 or @berths[minute] < 0 { return false }
-  }
-
-  true
-}
-
 // Returns what's left for the boats that are caught, if every other trip can have its slot.
-fn Storm.spare_with(self, slots: [Slot?]) -> Spare? {
-  dock = @lake.dock
-  var spare = Spare(dock)
+fn Replan.spare_with(self, slots: [Slot?]) -> Spare? {
+  var spare = Spare(@lake.dock)
   for index, place in slots {
-    slot = place else continue
-    if not @caught.has(index) and not spare.use(dock, slot.launch, slot.back) { return none }
+    if place is some(slot) and not @caught.has(index) { spare.use(slot) }
   }
 
-  spare
+  if spare.is_overbooked() { none } else { spare }
 }
 
 // Returns whether the boats can land among those trips, at no cost and in a way that's `wanted`.
-fn Storm.has_way(self, slots: [Slot?], wanted: fn([Int]) -> Bool) -> Bool {
+fn Replan.has_way(self, slots: [Slot?], wanted: fn([Int]) -> Bool) -> Bool {
   @spare_with(slots) is some(spare) and @can_land_rest([], spare, wanted)
 }
 
-fn Storm.can_land_rest(self, backs: [Int], spare: Spare, wanted: fn([Int]) -> Bool) -> Bool {
+fn Replan.can_land_rest(self, backs: [Int], spare: Spare, wanted: fn([Int]) -> Bool) -> Bool {
   index = @caught.get(backs.size) else return wanted(backs)
   for back in 0..@lake.dock.dusk {
     if not @can_land(index, back) or not @clears_as_soon(backs + [back]) { continue }
+    slot = Slot { launch: @before[index].slot.launch, back }
+    if not spare.has_room_for(slot) { continue }
     var left = copy spare
-    if left.use(@lake.dock, @before[index].slot.launch, back)
-        and @can_land_rest(backs + [back], left, wanted) {
-      return true
-    }
+    left.use(slot)
+    if @can_land_rest(backs + [back], left, wanted) { return true }
   }
 
   false
 }
 
 // No trip that the storm missed is lost while the boats could make room for it.
-fn Storm.check_none_is_lost(self, after: [Trip]) {
+fn Replan.check_none_is_lost(self, after: [Trip]) {
   for index, trip in after {
     if trip.sails() or not @misses(index) { continue }
     var slots = slots_of(after)
@@ -143,7 +114,7 @@ fn Storm.check_none_is_lost(self, after: [Trip]) {
 
 // The plan differs from the plain one only if that spares a trip, and then nobody pays for it but
 // the recalled boats, in minutes above their minimums.
-fn Storm.check_cost(self, after: [Trip]) {
+fn Replan.check_cost(self, after: [Trip]) {
   is_any_spared = any index, trip in after {
     @misses(index) and trip.sails() and not @plain[index].sails()
   }
@@ -164,7 +135,7 @@ fn Storm.check_cost(self, after: [Trip]) {
 }
 
 // Returns by how many minutes in all these landings are later than the plain ones, and sooner.
-fn Storm.shift_of(self, backs: [Int]) -> (Int, Int) {
+fn Replan.shift_of(self, backs: [Int]) -> (Int, Int) {
   plain = @backs_in(@plain).sorted()
   var later = 0, sooner = 0
   for turn, back in backs.sorted() {
@@ -176,14 +147,14 @@ fn Storm.shift_of(self, backs: [Int]) -> (Int, Int) {
 }
 
 // The boats are left out no longer than they have to be, and then come in no sooner.
-fn Storm.check_least_shift(self, after: [Trip]) {
+fn Replan.check_least_shift(self, after: [Trip]) {
   shift = @shift_of(@backs_in(after))
   expect shift == (0, 0) or not @has_way(slots_of(after), backs => @shift_of(backs) < shift)
 }
 
 // Unless the lake is closed sooner than it was `earlier` for some boat, the recall leaves their
 // berths to the confirmed trips that the storm missed, and they all still go.
-fn Storm.check_no_berth_is_taken(self, earlier: Lake, after: [Trip]) {
+fn Replan.check_no_berth_is_taken(self, earlier: Lake, after: [Trip]) {
   is_sooner = any index in @caught {
     Slot { launch, back } = @before[index].slot
     any end in launch + 1..=back {
@@ -196,19 +167,22 @@ fn Storm.check_no_berth_is_taken(self, earlier: Lake, after: [Trip]) {
   var spare = Spare(@lake.dock)
   for index, was in @before {
     if was.sails() and was.slot.launch < @cutoff {
-      expect spare.use(@lake.dock, was.slot.launch, @plain[index].slot.back)
+      spare.use(Slot { launch: was.slot.launch, back: @plain[index].slot.back })
     } else if was.status is :confirmed and @misses(index) {
-      expect spare.use(@lake.dock, was.slot.launch, was.slot.back) and after[index].sails()
+      spare.use(was.slot)
+      expect after[index].sails()
     }
   }
+
+  expect not spare.is_overbooked()
 }
 
 fn check_change(before: Day, after: Day, now: Int) {
-  storm = Storm(before, after.lake, now)
-  storm.check_none_is_lost(after.trips)
-  storm.check_cost(after.trips)
-  storm.check_least_shift(after.trips)
-  storm.check_no_berth_is_taken(before.lake, after.trips)
+  replan = Replan(before, after.lake, now)
+  replan.check_none_is_lost(after.trips)
+  replan.check_cost(after.trips)
+  replan.check_least_shift(after.trips)
+  replan.check_no_berth_is_taken(before.lake, after.trips)
 }
 
 // A few boats are out on long trips, while others are briefed and land at about the storms' time.

@@ -1,70 +1,35 @@
 // Plays random days of bookings, cancellations, corrections and storms. After each step, it checks
 // the plan minute by minute against the spec's words, with none of the planner's own arithmetic.
 import random { Rng }
+import ./audit
+import ./clock
 import ./day { Day }
 import ./dock { Dock, Slot }
 import ./lake { Lake }
 import ./planner
 import ./recalls
-import ./samples { booking_for, cutoff_at }
+import ./samples { booking_for }
+import ./slow_model {
+  Spare, could_go, cutoff_at, is_closed, is_on_plan, is_touched, needs_berth, needs_boat,
+}
 import ./trip { Terms, Trip }
-import ./audit
-import ./clock
-
-fn is_closed(lake: Lake, minute: Int) -> Bool {
-  lake.closures.any(closure => closure.from <= minute < (closure.until else 9999))
-}
-
-fn is_touched(lake: Lake, slot: Slot) -> Bool {
-  any minute in slot.launch..slot.back { is_closed(lake, minute) }
-}
-
-fn is_on_plan(trip: Trip) -> Bool { trip.status is :confirmed | :recalled }
 
 fn is_briefed(dock: Dock, trip: Trip, now: Int) -> Bool {
   is_on_plan(trip) and trip.slot.launch - dock.briefing_minutes <= now
 }
 
-// Returns how many boats and berths a trip with these times uses in this minute.
-fn use_at(dock: Dock, launch: Int, back: Int, minute: Int) -> (Int, Int) {
-  has_boat =
-    launch - dock.briefing_minutes <= minute < back + dock.landing_minutes + dock.service_minutes
-  has_berth = launch - dock.briefing_minutes <= minute < launch
-    or back <= minute < back + dock.landing_minutes
-  (if has_boat { 1 } else { 0 }, if has_berth { 1 } else { 0 })
-}
-
-// Returns how many boats and berths are spare in each minute, if some trips are left out.
-fn spare(dock: Dock, trips: [Trip], without: [Int] = []) -> List<(Int, Int)> {
-  var left: List<(Int, Int)> = List.filled(dock.dusk + 20, (Int(dock.boats), Int(dock.berths)))
+// Returns what these trips leave spare, or would if one of them were left out.
+fn spare(dock: Dock, trips: [Trip], without: Int? = none) -> Spare {
+  var left = Spare(dock)
   for index, trip in trips {
-    if without.has(index) or not is_on_plan(trip) { continue }
-    for minute in 0..left.size {
-      (boats, berths) = use_at(dock, trip.slot.launch, trip.slot.back, minute)
-      left[minute] = (left[minute].0 - boats, left[minute].1 - berths)
-    }
+    if is_on_plan(trip) and index != without { left.use(trip.slot) }
   }
 
   left
 }
 
-fn could_go(lake: Lake, left: [(Int, Int)], launch: Int, back: Int, brief_from: Int) -> Bool {
-  dock = lake.dock
-  if launch < dock.opens or launch - dock.briefing_minutes < brief_from or back >= dock.dusk {
-    return false
-  }
-
-  for minute in launch - dock.briefing_minutes..back + 20 {
-    (boats, berths) = use_at(dock, launch, back, minute)
-    if boats > left[minute].0 or berths > left[minute].1 { return false }
-    if launch <= minute < back and is_closed(lake, minute) { return false }
-  }
-
-  true
-}
-
 fn check_rules(day: Day) {
-  expect spare(day.lake.dock, day.trips).all(((boats, berths)) => boats >= 0 and berths >= 0)
+  expect not spare(day.lake.dock, day.trips).is_overbooked()
   expect audit.fits_dock(day.lake.dock, day.trips)
   for trip in day.trips {
     terms = trip.booking.terms
@@ -113,13 +78,13 @@ fn check_nothing_is_wasted(before: Day, after: Day, cutoff: Int) {
     is_unchanged = trip.status is :confirmed and trip.slot == was.slot
     if was.status is :canceled or trip.status is :recalled or is_unchanged { continue }
 
-    left = spare(after.lake.dock, after.trips, without: [index])
+    left = spare(after.lake.dock, after.trips, without: index)
     terms = was.booking.terms
     has = if trip.status is :confirmed { trip.provided } else { 0 }
     for launch in was.slot.launch..=terms.launch + terms.max_delay {
       for minutes in max(has, terms.min_minutes)..=was.provided {
         if minutes > has or launch < trip.slot.launch {
-          expect not could_go(after.lake, left, launch, launch + minutes, cutoff)
+          expect not could_go(after.lake, left, Slot { launch, back: launch + minutes }, cutoff)
         }
       }
     }
@@ -185,22 +150,22 @@ fn sent_back(lake: Lake, before: [Trip], plan: [Trip], cutoff: Int) -> List<Trip
   for index in List
       .filled_by(trips.size, index => index)
       .sorted_by(index => before[index].slot.launch) {
-    Slot { launch, back } = before[index].slot
+    promised = before[index].slot
     if trips[index].status is :confirmed
-        and could_go(lake, spare(lake.dock, trips, without: [index]), launch, back, cutoff) {
+        and could_go(lake, spare(lake.dock, trips, without: index), promised, cutoff) {
       trips[index] = before[index]
-      trips[index].move_to(before[index].slot)
+      trips[index].move_to(promised)
     }
   }
 
   trips
 }
 
-fn has_a_time(lake: Lake, left: [(Int, Int)], trip: Trip, cutoff: Int) -> Bool {
+fn has_a_time(lake: Lake, left: Spare, trip: Trip, cutoff: Int) -> Bool {
   terms = trip.booking.terms
   any launch in trip.slot.launch..=terms.launch + terms.max_delay {
     any minutes in terms.min_minutes..=trip.provided {
-      could_go(lake, left, launch, launch + minutes, cutoff)
+      could_go(lake, left, Slot { launch, back: launch + minutes }, cutoff)
     }
   }
 }
@@ -224,9 +189,9 @@ fn check_briefings(before: Day, after: Day, now: Int) {
     others = begun.filter(other => other.booking != was.booking)
     minutes = List.filled_by(back + dock.landing_minutes - cutoff, i => cutoff + i)
     expect minutes.any(minute => {
-      berths = others.sum(other => use_at(dock, other.slot.launch, other.slot.back, minute).1)
+      berths = others.count(other => needs_berth(dock, other.slot, minute))
       (launch <= minute < back and is_closed(after.lake, minute))
-        or berths + use_at(dock, launch, back, minute).1 > dock.berths
+        or berths + Int(needs_berth(dock, was.slot, minute)) > dock.berths
     })
   }
 }
@@ -254,7 +219,12 @@ fn try_booking(edit day: Day, edit rng: Rng, now: Int) {
     min_minutes: 1 + rng.below(minutes),
   }
 
-  is_free = could_go(day.lake, spare(day.lake.dock, day.trips), launch, launch + minutes, now)
+  is_free = could_go(
+    day.lake,
+    spare(day.lake.dock, day.trips),
+    Slot { launch, back: launch + minutes },
+    now,
+  )
   count = day.trips.size
   day.book(booking_for("{count}", terms), now) catch _ {}
   expect (day.trips.size > count) == is_free
@@ -279,7 +249,7 @@ fn try_correction(edit day: Day, edit rng: Rng, now: Int) {
 
   is_late = now >= was.dusk or now >= dusk
   fits = day.trips.all(trip => not is_on_plan(trip) or trip.slot.back < dusk)
-    and spare(dock, day.trips).all(((boats, _)) => boats >= 0)
+    and spare(dock, day.trips).boats.all(count => count >= 0)
   day.change_dock(dock, now) catch refusal {
     expect day == before
       and if is_late {
@@ -309,7 +279,7 @@ fn check_corrected_trips(dock: Dock, before: [Trip], after: [Trip], now: Int) {
       expect trip.status == was.status and trip.credited == was.credited
     }
 
-    has_boat = use_at(dock, was.slot.launch, was.slot.back, now).0 == 1
+    has_boat = needs_boat(dock, was.slot, now)
     keeps_number =
       briefed.all(other => other.boat <= dock.boats) or (has_boat and was.boat <= dock.boats)
     if briefed.has(was) and keeps_number { expect trip.boat == was.boat }
