@@ -1,6 +1,6 @@
 // A last check of a plan before it's saved. It shares no code with the counting in traffic.stet, so
 // that one mistake can't fool both. Every Day is proved to pass, so it never holds up a closure.
-import ./capacity { berths_used, end_of_work, fits, has_boat, plan_of }
+import ./capacity { berths_used, fits, has_boat, plan_of }
 import ./dock { Dock }
 import ./fleet { have_own_boats }
 import ./trip { Trip }

@@ -112,7 +112,7 @@ proof fn credit_adds_up(rows: [(time.Date, Day)], customer_id: Str) {
 // Books a trip on a day that has been set up, or fails with a Refusal. If the day's row has a
 // canceled trip, one is set aside to make way, so the row grows only with the trips that stand.
 pub fn State.book(edit self, date: time.Date, booking: Booking, now: Int) {
-  require @days.has(date)
+  proved require @days.has(date)
 
   // **Nobody's credit changes,** except by what this booking spends.
   claim if succeeds {

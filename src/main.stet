@@ -16,7 +16,7 @@ import ./accounts
 import ./day_routes
 import ./holds
 import ./offer_routes
-import ./privacy
+import ./privacy  // Nothing calls it, but its claims are proved with the program's.
 import ./state { database }
 import ./storm_routes
 import ./trip_routes

@@ -1,6 +1,6 @@
 // Plays two random days of bookings, storms, corrections, rounds and answers. A slow model keeps
-// its own record of the offers, and works each round out from the ticket's words, with none of the
-// code for offers.
+// its own record of the offers, and works each round out from the rules in README.md and NOTES.md,
+// with none of the code for offers.
 import random { Rng }
 import time
 import ./clock { ClockTime, LakeTime, Minute }

@@ -4,11 +4,9 @@
 // whether a slot is allowed, since a Draft takes no other kind.
 part planner_holds
 
-import ./capacity { fits, fits_during, launched_in, plan_of }
+import ./capacity { fits, launched_in }
 import ./draft { Draft, keeps_held_slot, keeps_usable_slot }
-import ./fleet
 import ./lake { Lake }
-import ./reasons { is_fair_move, is_untouched }
 import ./trip { Trip }
 
 // A closure is planned inside one change to the store, which is refused if it takes over a second.

@@ -3,7 +3,7 @@
 import error
 import json { Json }
 import time
-import server/http { Created, Reply, Request, Response, SignedIn }
+import server/http { Created, Request, Response, SignedIn }
 import server/verbs { Verbs }
 import ./clock { ClockTime, LakeTime, Minute }
 import ./refusals
