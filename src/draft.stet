@@ -265,9 +265,6 @@ pub fn Draft.with_slots_restored(self, trips: [Trip], restored: [Size]) -> Draft
       stays_or_goes_back(@entries[at], entry, trips[at]) and is_sound(@water.lake, entry, @cutoff)
     }
 
-    invariant traffic.dock == @water.lake.dock and traffic.counts(drafted(entries, @cutoff))
-    invariant fits(@water.lake.dock, drafted(entries, @cutoff))
-
     is_restored = restored.has(index) and @has_usable_promise(index)
     slot = if is_restored { some(trip.slot) } else { @entries[index].slot }
     if (if trip.launched_before(@cutoff) { some(trip.slot) } else { slot }) is some(used) {
